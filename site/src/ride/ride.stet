@@ -1,0 +1,72 @@
+// A record of pedaling power, with one reading for each second.
+import ./span { Span }
+
+// No rider has been measured above this, so a higher reading is a fault in the meter.
+pub const max_watts = 3000
+pub const max_seconds = 86_400
+
+pub type Watts = Int where 0 <= it <= max_watts
+
+// Coasting is zero watts, and a second that wasn't recorded is none.
+pub type Reading = Watts?
+
+pub data Ride { readings: List<Reading> } where readings.size <= max_seconds
+
+pub fn Ride.length(self) -> Size { @readings.size }
+
+pub fn Ride.whole(self) -> Span { Span { start: 0, end: @readings.size } }
+
+pub fn Ride.during(self, span: Span) -> [Reading] {
+  require span.end <= @readings.size
+
+  @readings[span.start..span.end]
+}
+
+// The work that was recorded. One watt for one second is a joule.
+pub fn joules(readings: [Reading]) -> Int { readings.sum(reading => reading else 0) }
+
+pub fn recorded_count(readings: [Reading]) -> Size {
+  readings.count(reading => reading is not none)
+}
+
+pub fn missing_count(readings: [Reading]) -> Size { readings.count(reading => reading is none) }
+
+// The mean of the recorded seconds, to the nearest watt.
+pub fn average(readings: [Reading]) -> Int? {
+  claim (result is none) == (every reading in readings { reading is none })
+  claim if result is some(watts) {
+    2 * (watts * recorded_count(readings) - joules(readings)).abs() <= recorded_count(readings)
+  }
+
+  count = recorded_count(readings)
+  if count == 0 { return none }
+  (2 * joules(readings) + count) / (2 * count)
+}
+
+// Taking out a missing second leaves the average as it was.
+pub proof fn missing_counts_as_missing(readings: [Reading], at: Size) {
+  require at < readings.size <= max_seconds and readings[at] is none
+  claim average(readings.without(at)) == average(readings)
+}
+
+// A second of coasting adds no work, but it does add to the time that the work is spread over.
+pub proof fn coasting_counts_as_zero(readings: [Reading], at: Size) {
+  require at < readings.size <= max_seconds and readings[at] == some(0)
+  claim joules(readings) == joules(readings.without(at))
+  claim recorded_count(readings) == recorded_count(readings.without(at)) + 1
+}
+
+// The runs of seconds within `span` whose readings pass a test, in order.
+pub fn Ride.runs(self, span: Span, is_wanted: fn(Reading) -> Bool) -> List<Span> {
+  var runs = List<Span>()
+  var start = span.start
+  for second in span.start..=span.end {
+    if second < span.end and is_wanted(@readings[second]) { continue }
+    if start < second { runs.push(Span { start, end: second }) }
+    start = second + 1
+  }
+
+  runs
+}
+
+pub fn Ride.gaps(self, span: Span) -> List<Span> { @runs(span, reading => reading is none) }
