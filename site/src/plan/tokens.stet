@@ -1,0 +1,141 @@
+// Splits a line of a plan into the things that a coach writes: times, targets and repeats.
+
+pub type Token =
+  | duration(F64)
+  | watts(F64)
+  | percent(F64)
+  | zone(Zone)
+  | times(F64)
+  | bare(F64)
+  | open
+  | close
+  | separator
+
+// A word for how hard to ride, and the share of FTP that it stands for if no number is given.
+pub table Zone | percent: Int {
+  easy         | 55
+  endurance    | 68
+  tempo        | 83
+  sweet_spot   | 90
+  threshold    | 100
+  hard         | 105
+  vo2          | 115
+  anaerobic    | 135
+  sprint       | 180
+}
+
+table zone_named(word: Str) -> Zone? {
+  "easy" or "rest" or "recovery" or "recover" or "off" or "spin" or "z1" => :easy
+  "warm" or "warmup" or "wu" or "cool" or "cooldown" or "cd" => :easy
+  "endurance" or "z2"             => :endurance
+  "tempo" or "z3"                 => :tempo
+  "sweet" or "sweetspot" or "sst" => :sweet_spot
+  "threshold" or "ftp" or "z4"    => :threshold
+  "hard" or "on"                  => :hard
+  "vo2" or "z5"                   => :vo2
+  "anaerobic" or "z6"             => :anaerobic
+  "sprint" or "sprints" or "z7"   => :sprint
+  else                            => none
+}
+
+table seconds_in(unit: Str) -> F64? {
+  "h" or "hr" or "hrs" or "hour" or "hours" => 3600.0
+  "m" or "min" or "mins" or "minute" or "minutes" or "'" => 60.0
+  "s" or "sec" or "secs" or "second" or "seconds" or "\"" => 1.0
+  else                                      => none
+}
+
+const digits = ascii_set("0123456789")
+const number_parts = ascii_set("0123456789.:")
+const letters = ascii_set("abcdefghijklmnopqrstuvwxyz")
+
+const respellings = [
+  ("×", "x"),
+  ("–", "-"),
+  ("’", "'"),
+  ("′", "'"),
+  ("”", "\""),
+  ("\u{2033}", "\""),
+  ("''", "\""),
+  ("zone ", "z"),
+]
+
+// Words that mean nothing here, such as "seated", are left out.
+pub fn tokens_of(line: Str) -> List<Token> {
+  pieces = pieces_of(line)
+  var tokens = List<Token>()
+  for at, piece in pieces {
+    if number_in(piece) is none {
+      if token_for_word(piece) is some(token) { tokens.push(token) }
+    } else if token_for_number(pieces, at) is some(token) {
+      tokens.push(token)
+    }
+  }
+
+  tokens
+}
+
+// Cuts a line into numbers, words and single marks, so that "4x5min" is four pieces.
+fn pieces_of(line: Str) -> List<Text> {
+  var text = line.lower_ascii()
+  for (fancy, plain) in respellings { text = text.replace(fancy, plain) }
+
+  var pieces = List<Text>()
+  var at: Size = 0
+  while at < text.size {
+    end = end_of_piece(text.bytes, at)
+    if not text[at].is_space() { pieces.push(text.bytes[at..end].utf8_lossy()) }
+    at = end
+  }
+
+  pieces
+}
+
+fn end_of_piece(text: [u8], start: Size) -> Size {
+  if digits.has(text[start]) { return text.skip(start, number_parts) }
+  if not letters.has(text[start]) { return start + 1 }
+  end = text.skip(start, letters)
+  has_digit_in_name = text[start..end] == "z".bytes or text[start..end] == "vo".bytes
+  if has_digit_in_name { text.skip(end, digits) } else { end }
+}
+
+// Reads 300 or 1.5, or the seconds in 5:00.
+fn number_in(piece: Str) -> F64? {
+  if not digits.has(try piece.get(0)) { return none }
+  var number = 0.0
+  for part in piece.trim_suffix(":").trim_suffix(".").split(':') {
+    number = number * 60.0 + try part.to_float()
+  }
+
+  number
+}
+
+fn token_for_word(word: Str) -> Token? {
+  match word {
+    "(" | "[" => :open
+    ")" | "]" => :close
+    "," | ";" | "/" | "+" | "then" | "with" => :separator
+    else => :zone(try zone_named(word))
+  }
+}
+
+// The pieces round a number say what it is. A range, such as 290-310W, is read as its middle.
+fn token_for_number(pieces: [Text], at: Size) -> Token? {
+  (before, unit) = (piece_at(pieces, at - 1), piece_at(pieces, at + 1))
+  if unit == "-" and number_in(piece_at(pieces, at + 2)) is not none { return none }
+  own = try number_in(pieces[at])
+  low = if before == "-" { number_in(piece_at(pieces, at - 2)) else own } else { own }
+  number = (low + own) / 2.0
+
+  if pieces[at].trim_suffix(":").has(':') { return :duration(number) }
+  if seconds_in(unit) is some(seconds) { return :duration(number * seconds) }
+  match unit {
+    "w" | "watts" => :watts(number)
+    "%" => :percent(number)
+    "x" | "*" => :times(number)
+    "rpm" | "bpm" => none
+    else => if before is "@" | "at" { :watts(number) } else { :bare(number) }
+  }
+}
+
+fn piece_at(pieces: [Text], at: Int) -> Str { pieces.get(at) else "" }
