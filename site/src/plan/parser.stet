@@ -1,0 +1,187 @@
+// Reads a plan as a coach writes it, such as "15min warm-up, 4 x 5min @ 300W / 3min easy".
+import ../ride/ride { max_seconds }
+import ./plan { Ftp, Plan, Seconds, Step, Target }
+import ./tokens { Token, Zone }
+
+// A step is an effort from this share of FTP up, which is where the tempo zone begins.
+const effort_percent = 76
+
+// These keep the matching quick. The longest common workouts have about 60 efforts.
+pub const max_intervals = 100
+const max_steps = 1000
+const max_nesting = 8
+
+// `line` is none if the fault is in the plan as a whole.
+pub data Mistake { line: Size?, message: Text }
+
+// A line that's only a count, such as "Main set 4x", repeats the lines up to the next blank one.
+data Block { line: Size, times: F64, steps: List<Step> = [] }
+
+pub fn parse(text: Str, ftp: Ftp) -> Plan {
+  var plan = Plan { ftp, steps: [] }
+  var block: Block? = none
+  for index, written in text.lines() + [""] {
+    tokens = tokens.tokens_of(written.cut('#').0)
+    count = count_alone(tokens)
+    if (written.is_blank() or count is not none) and block.take() is some(ended) {
+      plan.steps.append(repeated(ended.steps, ended.times, ended.line))
+    }
+
+    if count is some(times) {
+      block = Block { line: index + 1, times }
+    } else if tokens.any(token => token is :duration(_) | :times(_) | :watts(_) | :percent(_)) {
+      var line = Line { number: index + 1, tokens, ftp }
+      if edit block is some(open) {
+        open.steps.append(line.read())
+      } else {
+        plan.steps.append(line.read())
+      }
+    } else if plan.title.is_empty() and plan.steps.is_empty() {
+      plan.title = written.trim().trim_prefix("#").trim()
+    }
+  }
+
+  check_whole(plan)
+  plan
+}
+
+fn count_alone(tokens: [Token]) -> F64? {
+  numbers = tokens.filter(token => token is not :zone(_) | :separator)
+  [:times(times)] = numbers else return none
+  times
+}
+
+fn check_whole(plan: Plan) {
+  message = if plan.steps.is_empty() {
+    "Write the workout, as in “4 x 5min @ 300W / 3min easy”."
+  } else if plan.seconds() > max_seconds {
+    "This plan is over 24 hours long."
+  } else if plan.intervals().is_empty() {
+    least = (plan.ftp * effort_percent).ceil_div(100)
+    "No step is hard enough to look for. At this FTP, an effort is {least} W or more."
+  } else if plan.intervals().size > max_intervals {
+    "This plan has over {max_intervals} efforts."
+  } else {
+    return
+  }
+
+  fail Mistake { line: none, message }
+}
+
+fn repeated(steps: [Step], times: F64, line: Size) -> List<Step> {
+  message = if steps.is_empty() {
+    "Say what to repeat."
+  } else if times < 1.0 or times != times.floor() {
+    "Repeat it a whole number of times."
+  } else if times * F64(steps.size) > F64(max_steps) {
+    "That's too many repeats."
+  } else if times > 1.0 and steps.size == 1 and steps[0].is_hard {
+    "Say how long the rest is, as in “4 x 5min hard / 3min easy”."
+  } else {
+    return List.filled(times.to_int_clamped(1, max_steps), steps).flat_map(again => again)
+  }
+
+  fail Mistake { line, message }
+}
+
+data Line { number: Size, tokens: List<Token>, ftp: Ftp, at: Size = 0, depth: Size = 0 }
+
+fn Line.next(self) -> Token? { @tokens.get(@at) }
+
+fn Line.mistake(self, message: Str) -> Mistake { Mistake { line: @number, message } }
+
+fn Line.read(edit self) -> List<Step> {
+  steps = @sequence(ends_at_rest: false)
+  if @next() is not none { fail @mistake("This “)” has no “(” before it.") }
+  steps
+}
+
+// A repeat without brackets ends with its rest, so that a cool-down on the same line comes once.
+fn Line.sequence(edit self, ends_at_rest: Bool = false) -> List<Step> fails Mistake {
+  if @depth == max_nesting { fail @mistake("These repeats are nested too deeply.") }
+  @depth += 1
+  var steps = List<Step>()
+  while @next() is some(token) and token is not :close {
+    if token is :separator {
+      @at += 1
+    } else if @group() is some(group) {
+      steps.append(group)
+    } else if @step() is some(step) {
+      steps.push(step)
+      if ends_at_rest and not step.is_hard and steps.any(it => it.is_hard) { break }
+    }
+  }
+
+  @depth -= 1
+  steps
+}
+
+// Reads a repeat or a bracket, if that's what comes next. Any words before it are only a label.
+fn Line.group(edit self) -> List<Step>? fails Mistake {
+  start = @at + try @tokens[@at..].find_where(token => token is not :zone(_))
+  match @tokens[start] {
+    :times(times) => {
+      @at = start + 1
+      body = if @next() is some(:open) { @bracket() } else { @sequence(ends_at_rest: true) }
+      repeated(body, times, @number)
+    }
+    :open => {
+      @at = start
+      @bracket()
+    }
+    else => none
+  }
+}
+
+fn Line.bracket(edit self) -> List<Step> fails Mistake {
+  @at += 1
+  steps = @sequence()
+  if @next() is none { fail @mistake("This “(” is never closed.") }
+  @at += 1
+  steps
+}
+
+// What has been said so far about one step.
+data Wording { seconds: F64? = none, watts: F64? = none, zones: List<Zone> = [] }
+
+// Returns none for a remark that has no numbers in it.
+fn Line.step(edit self) -> Step? {
+  var said = Wording {}
+  while @next() is some(token) {
+    match token {
+      :duration(seconds) if said.seconds is none => said.seconds = seconds
+      :duration(seconds) if @continues_a_time(seconds) =>
+        said.seconds = (said.seconds else 0.0) + seconds
+      :watts(watts) => said.watts = watts
+      :percent(percent) => said.watts = F64(@ftp) * percent / 100.0
+      :zone(zone) => said.zones.push(zone)
+      :bare(number) => fail @mistake("Give {number} a unit, such as min, s, W or %.")
+      else => break
+    }
+
+    @at += 1
+  }
+
+  if said.seconds is none and said.watts is none { return none }
+  @step_from(said)
+}
+
+// The 30s in "1m30s" belongs to the time before it, and doesn't start another step.
+fn Line.continues_a_time(self, seconds: F64) -> Bool {
+  @tokens[@at - 1] is :duration(before)
+    and [60.0, 3600.0].any(unit => seconds < unit and before.floor_mod(unit) == 0.0)
+}
+
+fn Line.step_from(self, said: Wording) -> Step {
+  length = said.seconds else fail @mistake("Say how long to ride at that power.")
+  seconds = Seconds.of(length.round().to_int_clamped())
+    else fail @mistake("A step lasts from 1 second to 24 hours.")
+  zone_watts = said.zones.first().map(zone => F64(@ftp * zone.percent) / 100.0)
+  power = said.watts
+    else zone_watts
+    else fail @mistake("Say how hard each step is, as in 300W, 105% or easy.")
+  watts =
+    Target.of(power.round().to_int_clamped()) else fail @mistake("A target is from 1 to 3000 W.")
+  is_hard = not said.zones.has(:easy) and watts * 100 >= @ftp * effort_percent
+  Step { seconds, watts, is_hard }
+}

@@ -1,0 +1,71 @@
+// Each step is its seconds and its watts, with a star if it's an effort. FTP is 200.
+fn steps(text: Str) -> Text {
+  plan = parse(text, 200) catch mistake { return "{mistake.line else 0}: {mistake.message}" }
+  plan.steps
+    .map(step => "{step.seconds}@{step.watts}{if step.is_hard { "*" } else { "" }}")
+    .join(" ")
+}
+
+test "one workout can be written in several ways" {
+  text = each(
+    "10min warm-up\n2 x 5min @ 300W / 3min easy\n1m30s cool-down",
+    "Warm up 10 min, 2x5' 150% with 3' rest, then 90s easy",
+    "10:00 z1\n2 × (5:00 at 300, 3:00 110W)  # stay seated\n1.5 min 55%",
+    "- 10m 50-60%\n\nMain set 2x\n- 5m 300w 95rpm\n- 3m recovery\n\n- 90s 110w",
+  )
+
+  expect steps(text) == "600@110 300@300* 180@110 300@300* 180@110 90@110"
+}
+
+test "repeats can be nested, with brackets or without" {
+  text = each("2 x (2 x 40s hard / 20s easy, 5min easy)", "2 x 2 x 40s on, 20s off, 5min off")
+  set = "40@210* 20@110 40@210* 20@110 300@110"
+  expect steps(text) == "{set} {set}"
+}
+
+test "an effort starts at 76% of FTP, unless it's called easy" {
+  expect steps("1min 75%, 1min 76%, 1min warm-up 90%") == "60@150 60@152* 60@180"
+}
+
+test "over-unders need no rest inside their brackets" {
+  expect steps("2 x (2min 95%, 1min 110%)") == "120@190* 60@220* 120@190* 60@220*"
+}
+
+test "the first line without a time is the title" {
+  expect parse("Tuesday 12 May\nEat first\n5min hard", 200).title == "Tuesday 12 May"
+  expect parse("# 4x5min\n5min hard", 200).title == "4x5min"
+  expect parse("5min hard\nGood luck", 200).title == ""
+}
+
+test "a mistake is told with its line" {
+  expect steps("5min easy\n4x5 @ 300W") == "2: Give 5 a unit, such as min, s, W or %."
+  expect steps("4x5min hard") == "1: Say how long the rest is, as in “4 x 5min hard / 3min easy”."
+  expect steps("5min hard, 3min") == "1: Say how hard each step is, as in 300W, 105% or easy."
+  expect steps("300W") == "1: Say how long to ride at that power."
+  expect steps("2x(1min hard, 1min easy") == "1: This “(” is never closed."
+  expect steps("1min hard)") == "1: This “)” has no “(” before it."
+  expect steps("1min hard\n3x\n\n1min easy") == "2: Say what to repeat."
+  expect steps("2.5 x 1min on, 1min off") == "1: Repeat it a whole number of times."
+  expect steps("0s hard") == "1: A step lasts from 1 second to 24 hours."
+  expect steps("1min 9000W") == "1: A target is from 1 to 3000 W."
+}
+
+test "a plan with nothing to look for, or far too much, is refused" {
+  expect steps("") == "0: Write the workout, as in “4 x 5min @ 300W / 3min easy”."
+  expect steps("1h 150W")
+    == "0: No step is hard enough to look for. At this FTP, an effort is 152 W or more."
+  expect steps("101 x 1min on, 1min off") == "0: This plan has over 100 efforts."
+  expect steps("20h hard, 5h easy") == "0: This plan is over 24 hours long."
+  expect steps("99x99x99x 1s on, 1s off") == "1: That's too many repeats."
+  expect steps("(".repeat(50) + "1min hard") == "1: These repeats are nested too deeply."
+}
+
+const words = [
+  "4x", "x", "(", ")", ",", "5min", "30s", "hard", "easy", "300W", "90%", "7", "-", ":", "\n", "#",
+  "é",
+]
+
+test "no jumble of a plan's words makes the parser panic or hang" (picks: List<u8>, text: Text) {
+  _ = steps(picks.map(pick => words[Int(pick) % words.size]).join(" "))
+  _ = steps(text)
+}
