@@ -1,0 +1,110 @@
+// Proposes the stretches of a ride that might be an attempt at an interval, and marks each one.
+// They may overlap, since only the rest of the workout can tell one effort with a traffic stop in
+// it from two short ones. Choosing among them is left to align.stet.
+import ../plan/plan { Ftp, Interval }
+import ../ride/ride { Reading, Ride, joules, missing_count, recorded_count }
+import ../ride/span { Span }
+import ./bursts { bursts }
+
+pub const full_marks = 1000
+pub type Marks = Int where 0 <= it <= full_marks
+
+const longest_traffic_stop = 180
+
+// `pauses` are where the rider stopped or eased right off, or the recording broke, partway through.
+// `fit` says how closely it resembles the interval, in length and in power.
+pub data Effort { span: Span, pauses: List<Span> = [], fit: Marks = 0 }
+
+// How long it lasted, apart from its pauses.
+pub fn Effort.seconds(self) -> Int { @span.length() - @pauses.sum(pause => pause.length()) }
+
+// Standing still and an auto-paused recording are both idle.
+pub fn is_idle(reading: Reading) -> Bool { (reading else 0) == 0 }
+
+pub fn efforts_for(ride: Ride, interval: Interval, ftp: Ftp) -> List<Effort> {
+  // A low level keeps the tail of a fading effort, and a high one parts it from brisk riding
+  // nearby.
+  high = interval.lowest_watts() * 90 / 100
+  low = min(high, max(interval.lowest_watts() * 70, ftp * 72) / 100)
+  patience = (interval.seconds() / 20).clamp(2, 10)
+
+  var found = List<Effort>()
+  for level in [low, (low + high) / 2, high] {
+    pieces = bursts(ride, level, patience)
+    for first in 0..pieces.size {
+      found.append(starting_with(pieces[first..], ride, interval, low))
+    }
+  }
+
+  without_near_copies(found)
+}
+
+// The efforts that are made of the first piece, of the first two, and so on.
+fn starting_with(pieces: [Span], ride: Ride, interval: Interval, low: Int) -> List<Effort> {
+  wanted = interval.seconds()
+  var found = List<Effort>()
+  var effort = Effort { span: pieces[0] }
+  var tally = Tally {}
+  for at, piece in pieces {
+    if at > 0 {
+      pause = Span { start: effort.span.end, end: piece.start }
+      if effort.seconds() >= wanted or not is_pause(ride, pause, wanted, low) { break }
+      effort.pauses.push(pause)
+      effort.span.end = piece.end
+      tally.unseen += missing_count(ride.during(pause))
+    }
+
+    tally.joules += joules(ride.during(piece))
+    tally.recorded += recorded_count(ride.during(piece))
+    if wanted <= effort.seconds() * 4 and effort.seconds() <= wanted * 3 {
+      found.push(Effort { ..effort, fit: fit(effort, tally, interval) })
+    }
+  }
+
+  found
+}
+
+// An effort can resume after a stop, or after easing off briefly, but not after a spell of rest.
+fn is_pause(ride: Ride, pause: Span, wanted: Int, low: Int) -> Bool {
+  if pause.length() > max(longest_traffic_stop, wanted / 2) { return false }
+  readings = ride.during(pause)
+  is_stop = readings.count(is_idle) * 2 >= readings.size
+  is_stop or (readings.size * 10 <= wanted and joules(readings) < low * recorded_count(readings))
+}
+
+// `unseen` counts the missing seconds in an effort's pauses, when the rider may have been working.
+data Tally { joules: Int = 0, recorded: Int = 0, unseen: Int = 0 }
+
+fn fit(effort: Effort, tally: Tally, interval: Interval) -> Marks {
+  wanted = interval.seconds()
+  seconds = wanted.clamp(effort.seconds(), effort.seconds() + tally.unseen)
+  share = F64(min(seconds, wanted)) / F64(max(seconds, wanted))
+
+  // Half an effort earns less than half, so that it never pays to cut one in two.
+  for_length = share * (1.0 + share) / 2.0
+
+  // Going too hard is more common than going too easy, and counts less against a match.
+  excess = F64(tally.joules) / F64(tally.recorded) / F64(interval.watts()) - 1.0
+  for_power = 1.0 - if excess < 0.0 { -1.5 * excess } else { 0.75 * excess }
+
+  for_pauses = effort.pauses.sum(pause => 30 + 150 * pause.length() / wanted)
+  marks = F64(full_marks) * for_length * for_power - F64(for_pauses)
+  marks.round().to_int_clamped(0, full_marks)
+}
+
+// The levels find much the same efforts. Of those that nearly coincide, only the best is kept.
+fn without_near_copies(efforts: [Effort]) -> List<Effort> {
+  var kept = List<Effort>()
+  for effort in efforts.sorted_by(it => -it.fit) {
+    if effort.fit > 0 and not kept.any(better => nearly_coincide(better.span, effort.span)) {
+      kept.push(effort)
+    }
+  }
+
+  kept.sorted_by(it => it.span.start)
+}
+
+fn nearly_coincide(a: Span, b: Span) -> Bool {
+  shared = a.overlap(b) else return false
+  shared.length() * 4 >= max(a.length(), b.length()) * 3
+}
