@@ -1,0 +1,68 @@
+// Says how believable it is that an effort was a certain interval, given the match before it.
+import ../ride/ride { max_seconds }
+import ./efforts { Effort, full_marks }
+
+// An interval's place in the plan. Positions count from 0. A slot `has_warm_up` if its plan does.
+pub data Slot { position: Size, due: Size, seconds: Size, rest_before: Size, has_warm_up: Bool }
+
+// The idle seconds are counted from the start of the ride, up to the effort's start and its end.
+pub data Pairing { slot: Slot, effort: Effort, idle_before: Size = 0, idle_through: Size = 0 }
+
+pub fn Pairing.comes_before(self, next: Pairing) -> Bool {
+  @slot.position < next.slot.position and @effort.span.end <= next.effort.span.start
+}
+
+// How far behind the plan's timetable the effort began.
+pub fn Pairing.lag(self) -> Int { @effort.span.start - @slot.due }
+
+// Bad timing never costs as much as a good effort earns, so any amount of extra rest is allowed.
+// It can cost more where it implies a skip, so that a skip isn't the excuse for every long rest.
+const most_for_bad_timing = 450
+const most_for_a_mistimed_skip = 600
+
+// A rider who leaves out an interval and its rest goes straight on to the next.
+const for_jumping_ahead = 100
+
+// The marks for an effort that's the first to be matched.
+pub fn first_marks(first: Pairing) -> Int {
+  claim -full_marks <= result <= first.effort.fit
+  claim if first.slot.has_warm_up { (result == first.effort.fit) == (first.lag() == 0) }
+
+  // With no warm-up in the plan, nothing says when the efforts should have begun.
+  skips = first.slot.position > 0
+  if not first.slot.has_warm_up {
+    return first.effort.fit - if skips { for_jumping_ahead } else { 0 }
+  }
+
+  first.effort.fit - penalty(first.lag(), first.slot, skips)
+}
+
+// The marks for an effort that's the next to be matched after `previous`.
+pub fn next_marks(previous: Pairing, next: Pairing) -> Int {
+  claim -full_marks <= result <= next.effort.fit
+  claim (result == next.effort.fit) == (next.lag() == previous.lag())
+
+  skips = next.slot.position > previous.slot.position + 1
+  rest = next.effort.span.start - previous.effort.span.end
+  extra_rest = rest - (next.slot.due - previous.slot.due - previous.slot.seconds)
+  idle = next.idle_before - previous.idle_through
+
+  // There are several ways to follow a plan, and the rider gets the benefit of the doubt.
+  by_the_clock = penalty(next.lag() - previous.lag(), next.slot, skips)
+  by_the_rest = 10 + penalty(extra_rest, next.slot, skips)
+  apart_from_stops = 20 + penalty(extra_rest - idle, next.slot, skips)
+  by_jumping = for_jumping_ahead + penalty(rest - next.slot.rest_before, next.slot, false)
+  next.effort.fit - min(min(by_the_clock, by_the_rest), min(apart_from_stops, by_jumping))
+}
+
+// It rises quickly at first and then levels off, at a pace that suits the length of the interval.
+// Riders often start late and seldom early, so an early second counts as three.
+fn penalty(seconds_late: Int, slot: Slot, skips: Bool) -> Int {
+  claim 0 <= result <= most_for_a_mistimed_skip and (result == 0) == (seconds_late == 0)
+
+  late = seconds_late.clamp(-max_seconds, max_seconds)
+  error = if late < 0 { -3 * late } else { late }
+  pace = 1 + (slot.rest_before + slot.seconds) / 2
+  most = if skips { most_for_a_mistimed_skip } else { most_for_bad_timing }
+  (most * error).ceil_div(error + pace)
+}
