@@ -9,7 +9,15 @@ fn repeats_for(minutes: List<Size>, has_warm_up: Bool = true) -> List<Size> {
   for position in 0..4 {
     warm_up = if has_warm_up { 600 } else { 0 }
     rest_before = if position == 0 { warm_up } else { 180 }
-    slot = Slot { position, due: warm_up + 480 * position, seconds: 300, rest_before, has_warm_up }
+    slot = Slot {
+      position,
+      due: warm_up + 480 * position,
+      seconds: 300,
+      rest_before,
+      shorter_rest: 180,
+      has_warm_up,
+    }
+
     for minute in minutes {
       span = Span { start: 60 * minute, end: 60 * minute + 300 }
       candidates.push(Pairing { slot, effort: Effort { span, fit: 1000 } })
@@ -32,6 +40,7 @@ test "extra rest isn't a skip, even when it's as long as one" {
   expect repeats_for([10, 26, 42, 90]) == [1, 2, 3, 4]
   expect repeats_for([10, 22, 30]) == [1, 2, 3]
   expect repeats_for([12, 31, 41]) == [1, 3, 4]
+  expect repeats_for([22, 38]) == [2, 4]
 }
 
 test "a long warm-up isn't a skip, and nor is one that the plan doesn't mention" {

@@ -2,11 +2,19 @@
 import ../ride/ride { max_seconds }
 import ./efforts { Effort, full_marks }
 
-// An interval's place in the plan. Positions count from 0. A slot `has_warm_up` if its plan does.
-pub data Slot { position: Size, due: Size, seconds: Size, rest_before: Size, has_warm_up: Bool }
+// An interval's place in the plan.
+pub data Slot {
+  position: Size,  // The first is 0.
+  due: Size,
+  seconds: Size,
+  rest_before: Size,
+  shorter_rest: Size,          // Whichever is shorter, of the rests on its two sides.
+  starts_a_set: Bool = false,  // Its rest is longer than that of the interval before.
+  has_warm_up: Bool,           // The plan has one.
+}
 
-// The idle seconds are counted from the start of the ride, up to the effort's start and its end.
-pub data Pairing { slot: Slot, effort: Effort, idle_before: Size = 0, idle_through: Size = 0 }
+// Time at a stop is counted from the start of the ride, up to the effort's start and its end.
+pub data Pairing { slot: Slot, effort: Effort, stopped_before: Size = 0, stopped_through: Size = 0 }
 
 pub fn Pairing.comes_before(self, next: Pairing) -> Bool {
   @slot.position < next.slot.position and @effort.span.end <= next.effort.span.start
@@ -20,8 +28,9 @@ pub fn Pairing.lag(self) -> Int { @effort.span.start - @slot.due }
 const most_for_bad_timing = 450
 const most_for_a_mistimed_skip = 600
 
-// A rider who leaves out an interval and its rest goes straight on to the next.
-const for_jumping_ahead = 100
+// A rider may leave out an interval along with its rest, and most often that's the end of a set.
+const for_jumping_ahead = 120
+const for_ending_a_set_early = 60
 
 // The marks for an effort that's the first to be matched.
 pub fn first_marks(first: Pairing) -> Int {
@@ -45,24 +54,25 @@ pub fn next_marks(previous: Pairing, next: Pairing) -> Int {
   skips = next.slot.position > previous.slot.position + 1
   rest = next.effort.span.start - previous.effort.span.end
   extra_rest = rest - (next.slot.due - previous.slot.due - previous.slot.seconds)
-  idle = next.idle_before - previous.idle_through
+  stopped = next.stopped_before - previous.stopped_through
 
   // There are several ways to follow a plan, and the rider gets the benefit of the doubt.
   by_the_clock = penalty(next.lag() - previous.lag(), next.slot, skips)
   by_the_rest = 10 + penalty(extra_rest, next.slot, skips)
-  apart_from_stops = 20 + penalty(extra_rest - idle, next.slot, skips)
-  by_jumping = for_jumping_ahead + penalty(rest - next.slot.rest_before, next.slot, false)
+  apart_from_stops = 20 + penalty(extra_rest - stopped, next.slot, skips)
+  for_the_jump = if next.slot.starts_a_set { for_ending_a_set_early } else { for_jumping_ahead }
+  by_jumping = for_the_jump + penalty(rest - next.slot.rest_before, next.slot, false)
   next.effort.fit - min(min(by_the_clock, by_the_rest), min(apart_from_stops, by_jumping))
 }
 
-// It rises quickly at first and then levels off, at a pace that suits the length of the interval.
+// It's half of the most at half a repeat late, and then levels off.
 // Riders often start late and seldom early, so an early second counts as three.
 fn penalty(seconds_late: Int, slot: Slot, skips: Bool) -> Int {
   claim 0 <= result <= most_for_a_mistimed_skip and (result == 0) == (seconds_late == 0)
 
   late = seconds_late.clamp(-max_seconds, max_seconds)
   error = if late < 0 { -3 * late } else { late }
-  pace = 1 + (slot.rest_before + slot.seconds) / 2
+  halfway = 1 + (slot.seconds + slot.shorter_rest) / 2
   most = if skips { most_for_a_mistimed_skip } else { most_for_bad_timing }
-  (most * error).ceil_div(error + pace)
+  (most * error).ceil_div(error + halfway)
 }

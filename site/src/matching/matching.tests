@@ -1,0 +1,133 @@
+import random
+import ../examples/rider { Leg }
+import ../plan/parser
+
+const ftp = 280
+const four_by_five = "15min warm-up, 4 x 5min 310W / 3min easy"
+
+const workouts = [
+  four_by_five,
+  "15min warm-up, 3 x 15min 90% / 5min easy",
+  "15min warm-up, 2 x (8 x 30s 130% / 30s easy, 5min easy)",
+  "15min warm-up, 3 x (3 x (2min 95%, 1min 110%), 5min easy)",
+  "15min warm-up, 5 x 15s 700W / 4min easy, 20min 95%",
+  "15min easy, 1min 125%, 2min easy, 2min 120%, 2min easy, 3min 115%, 3min easy, 2min 120%",
+]
+
+// When each interval was found to start, or -1 if it wasn't found.
+fn starts(workout: Str, ride: Ride, struck_out: List<Size> = []) -> List<Int> {
+  intervals = parser.parse(workout, ftp).intervals()
+  Matching(ride, intervals, ftp, struck_out).efforts.map(effort => effort?.span.start else -1)
+}
+
+fn easy(seconds: Int) -> Leg { :steady(seconds, 160) }
+
+fn hard(seconds: Int) -> Leg { :steady(seconds, 310) }
+
+// Follows a workout, but rides easily through each interval whose bit is set in `skips`. Returns
+// the legs, and when each interval really started.
+fn follow(workout: Str, skips: Int, extra_rest: fn() -> Int) -> (List<Leg>, List<Int>) {
+  var legs = List<Leg>(), truth = List<Int>(), now = 0
+  for position, interval in parser.parse(workout, ftp).intervals() {
+    is_skipped = (skips >> position) & 1 == 1
+    rest = interval.rest_before + if is_skipped { 0 } else { extra_rest() }
+    legs.push(:open_road(rest, 155))
+    if is_skipped {
+      legs.push(:open_road(interval.seconds(), 155))
+      truth.push(-1)
+    } else {
+      for step in interval.steps { legs.push(:steady(step.seconds, step.watts)) }
+      truth.push(now + rest)
+    }
+
+    now += rest + interval.seconds()
+  }
+
+  (legs + [:open_road(900, 160)], truth)
+}
+
+test "whichever intervals are skipped, the rest are found to the second" {
+  workout = workouts[each(0..workouts.size)]
+  (legs, truth) = follow(workout, each(0..16), () => 0)
+  expect starts(workout, rider.smooth(legs)) == truth
+}
+
+// If a rest overruns by a whole repeat, as a long one between sets of 30/30s easily can, the trace
+// is the same as if that repeat had been skipped. So overruns go by the shortest rest.
+test "skips shift nothing in a jagged ride whose efforts all start late" {
+  set_time_limit(120s)
+  workout = workouts[each(0..workouts.size)]
+  seed = each(0..300)
+  var rng = random.new(seed)
+  skips = rng.below(65_536) & rng.below(65_536)
+  shortest_rest = parser.parse(workout, ftp).intervals().map(it => it.rest_before).min() else 0
+  (legs, truth) = follow(workout, skips, () => rng.below(shortest_rest / 3))
+  found = starts(workout, rider.jagged(legs, seed))
+  expect found.map(start => start < 0) == truth.map(start => start < 0)
+  for position, start in found { expect (start - truth[position]).abs() <= 30 }
+}
+
+test "a traffic stop doesn't turn one repeat into two, even if the last was skipped" {
+  pause = each(Leg.stop(20), Leg.stop(170), Leg.gap(20), Leg.gap(170))
+  seconds = if pause is :stop(20) | :gap(20) { 20 } else { 170 }
+  ride = rider.smooth([
+    easy(900),
+    hard(300),
+    easy(180),
+    hard(150),
+    pause,
+    hard(150),
+    easy(180),
+    hard(300),
+    easy(900),
+  ])
+  expect starts(four_by_five, ride) == [900, 1380, 1860 + seconds, -1]
+}
+
+test "a long stop during a rest isn't taken for a skipped repeat" {
+  ride = rider.smooth([
+    easy(900), hard(300), easy(90), :stop(420), easy(90), hard(300), easy(180), hard(300),
+    easy(900),
+  ])
+  expect starts(four_by_five, ride) == [900, 1800, 2280, -1]
+}
+
+test "hill repeats with a coast back down aren't joined up" {
+  ride =
+    rider.smooth([easy(600), hard(120), :stop(120), hard(120), :stop(120), hard(240), easy(60)])
+  workout = "10min easy, 2 x 2min 310W / 2min easy, 4min 310W"
+  expect starts(workout, ride) == [600, 840, 1080]
+}
+
+test "a climb on the way home doesn't fill the place of a skipped repeat" {
+  ride = rider.smooth([
+    easy(900), hard(300), easy(660), hard(300), easy(180), hard(300), easy(1500), :steady(240, 280),
+    easy(60),
+  ])
+  expect starts(four_by_five, ride) == [900, -1, 1860, 2340]
+}
+
+test "a rung that's left out of a ladder, with its rest, shifts none of the others" {
+  workout =
+    "10min easy, 1min 310W, 2min easy, 2min 310W, 2min easy, 3min 310W, 2min easy, 4min 310W"
+  ride = rider.smooth([easy(600), hard(60), easy(120), hard(180), easy(120), hard(240), easy(60)])
+  expect starts(workout, ride) == [600, -1, 780, 1080]
+}
+
+test "giving up on a set early doesn't pull the next set forward" {
+  workout = "10min easy, 2 x (3 x 1min 310W / 1min easy, 5min easy)"
+  repeat = [hard(60), easy(60)]
+  ride = rider.smooth([easy(600)] + repeat + repeat + [easy(300)] + repeat + repeat + repeat)
+  expect starts(workout, ride) == [600, 720, -1, 1140, 1260, 1380]
+}
+
+test "an interval that's struck out gives up its effort, and the rest make room" {
+  ride = rider.smooth([easy(900), hard(300), easy(180), hard(300), easy(180), hard(300), easy(900)])
+  expect starts(four_by_five, ride) == [900, 1380, 1860, -1]
+  expect starts(four_by_five, ride, struck_out: [1]) == [900, -1, 1380, 1860]
+}
+
+test "a ride with no efforts, or no seconds, matches nothing" {
+  legs: List<Leg> = each([], [:gap(4000)], [:stop(4000)], [easy(4000)])
+  expect starts(four_by_five, rider.smooth(legs)) == [-1, -1, -1, -1]
+}

@@ -1,0 +1,81 @@
+// The proof that a skipped interval never shifts the rest out of place.
+import ./align { is_best_chain, is_chain, score }
+import ./efforts { full_marks }
+import ./pairing { Pairing }
+
+// Say that a rider keeps to the plan's timetable, rides some of its intervals perfectly, and skips
+// any of the others. Then the best chain gives every effort back to the interval that was due then,
+// whichever other intervals it resembles.
+pub proof fn a_skip_shifts_nothing(candidates: [Pairing], ridden: [Size], chosen: [Size]) {
+  require is_chain(candidates, ridden) and is_best_chain(candidates, chosen)
+  require every it in candidates { it.slot.has_warm_up and it.effort.span.length() > 0 }
+  require is_perfect(candidates, ridden)
+
+  // The ride has no other efforts.
+  require every it in candidates { starts(candidates, ridden).has(it.effort.span.start) }
+
+  claim starts(candidates, chosen) == starts(candidates, ridden)
+  claim every pick in chosen {
+    candidates[pick].effort.span.start == candidates[pick].slot.due
+  }
+
+  only_perfection_scores_in_full(candidates, ridden)
+  only_perfection_scores_in_full(candidates, chosen)
+  starts_rise(candidates, ridden)
+  starts_rise(candidates, chosen)
+  no_longer_than(starts(candidates, chosen), starts(candidates, ridden))
+}
+
+spec fn is_perfect(candidates: [Pairing], chain: [Size]) -> Bool {
+  require is_chain(candidates, chain)
+
+  every pick in chain {
+    candidates[pick].effort.fit == full_marks and candidates[pick].lag() == 0
+  }
+}
+
+spec fn starts(candidates: [Pairing], chain: [Size]) -> [Size] {
+  require is_chain(candidates, chain)
+
+  chain.map(pick => candidates[pick].effort.span.start)
+}
+
+spec fn is_rising(times: [Size]) -> Bool {
+  every later in 0..times.size {
+    every earlier in 0..later { times[earlier] < times[later] }
+  }
+}
+
+proof fn only_perfection_scores_in_full(candidates: [Pairing], chain: [Size]) {
+  require is_chain(candidates, chain)
+  require every it in candidates { it.slot.has_warm_up }
+  claim score(candidates, chain) <= full_marks * chain.size
+  claim (score(candidates, chain) == full_marks * chain.size) == is_perfect(candidates, chain)
+  decreases chain.size
+
+  if chain.size > 1 {
+    only_perfection_scores_in_full(candidates, chain[..chain.size - 1])
+  }
+}
+
+proof fn starts_rise(candidates: [Pairing], chain: [Size]) {
+  require is_chain(candidates, chain)
+  require every it in candidates { it.effort.span.length() > 0 }
+  claim is_rising(starts(candidates, chain))
+  decreases chain.size
+
+  if chain.size > 1 { starts_rise(candidates, chain[..chain.size - 1]) }
+}
+
+proof fn no_longer_than(part: [Size], whole: [Size]) {
+  require is_rising(part) and is_rising(whole) and every time in part { whole.has(time) }
+  claim part.size <= whole.size
+  claim if part.size == whole.size { part == whole }
+  decreases whole.size
+
+  if part.size > 0 {
+    prove whole.has(part[part.size - 1])
+    kept = if part[part.size - 1] == whole[whole.size - 1] { part.size - 1 } else { part.size }
+    no_longer_than(part[..kept], whole[..whole.size - 1])
+  }
+}
