@@ -1,0 +1,65 @@
+import ../examples/rider { Leg }
+import ../matching/matching { Matching }
+import ../plan/parser
+
+// Rides the legs between two minutes of easy pedaling, as an attempt at the one interval.
+fn perform(legs: List<Leg>, workout: Str = "5min 300W") -> Performance {
+  ride = rider.smooth([:steady(120, 150)] + legs + [:steady(120, 150)])
+  intervals = parser.parse("2min easy, {workout}", 280).intervals()
+  effort = Matching(ride, intervals, 280).efforts[0] else panic("no effort was found")
+  Performance(ride, intervals[0], effort)
+}
+
+test "length is judged within a tenth, or a fifth over" {
+  expect perform([:steady(270, 300)]).verdicts == [:on_target]
+  expect perform([:steady(269, 300)]).verdicts == [:cut_short]
+  expect perform([:steady(360, 300)]).verdicts == [:on_target]
+  expect perform([:steady(361, 300)]).verdicts == [:ran_long]
+}
+
+test "power is judged within 5%, or 10% for a short interval" {
+  expect perform([:steady(300, each(285, 315))]).verdicts == [:on_target]
+  expect perform([:steady(300, 282)]).verdicts == [:under]
+  expect perform([:steady(300, 318)]).verdicts == [:over]
+  expect perform([:steady(60, 270)], "1min 300W").verdicts == [:on_target]
+  expect perform([:steady(60, 267)], "1min 300W").verdicts == [:under]
+}
+
+test "an effort that sags is called faded, even if its average is on target" {
+  faded = perform([:steady(75, 330), :steady(75, 310), :steady(75, 290), :steady(75, 270)])
+  expect faded.quarters.map(quarter => quarter.watts) == [330, 310, 290, 270]
+  expect (faded.watts, faded.fade) == (300, 13) and faded.verdicts == [:faded]
+}
+
+test "settling down to the target isn't a fade, and nor is a prescribed step down" {
+  expect perform([:steady(150, 325), :steady(150, 300)]).verdicts == [:on_target]
+  stepped = perform([:steady(150, 340), :steady(150, 268)], "150s 340W, 150s 270W")
+  expect stepped.fade == 1 and stepped.verdicts == [:on_target]
+}
+
+test "a stop counts as zero in the average, but isn't held against the rider" {
+  stopped = perform([:steady(150, 300), :stop(60), :steady(150, 300)])
+  expect (stopped.watts, stopped.percent(), stopped.stopped, stopped.missing) == (250, 100, 60, 0)
+  expect stopped.verdicts == [:interrupted]
+  expect perform([:steady(120, 300), :stop(60), :steady(120, 300)]).verdicts == [:interrupted]
+}
+
+test "a gap is left out of the average" {
+  broken = perform([:steady(120, 300), :gap(60), :steady(120, 300)])
+  expect (broken.watts, broken.stopped, broken.missing) == (300, 0, 60)
+  expect broken.verdicts == [:partly_recorded]
+}
+
+test "an effort that runs into a long gap isn't said to be cut short" {
+  expect perform([:steady(180, 300), :gap(90)]).verdicts == [:partly_recorded]
+  expect perform([:gap(90), :steady(180, 300)]).verdicts == [:partly_recorded]
+  expect perform([:steady(180, 300), :gap(89)]).verdicts == [:cut_short]
+  expect perform([:steady(180, 300), :stop(90)]).verdicts == [:cut_short]
+}
+
+test "over-unders keep their targets across a stop, whether or not the clock ran" {
+  workout = "150s 270W, 150s 330W"
+  paused = perform([:steady(100, 270), :stop(40), :steady(50, 270), :steady(150, 330)], workout)
+  ran = perform([:steady(100, 270), :stop(40), :steady(10, 270), :steady(150, 330)], workout)
+  expect (paused.quarters + ran.quarters).all(quarter => quarter.watts == quarter.target)
+}
