@@ -1,0 +1,61 @@
+// Puts a review into words.
+import ../format { clock, duration }
+import ../plan/plan { Interval }
+import ./performance { Performance }
+import ./review { Repeat, Review }
+import ./verdict { Verdict }
+
+pub fn prescription(interval: Interval) -> Text {
+  watts = interval.steps.map(step => step.watts)
+  (low, high) = (watts.min() else 0, watts.max() else 0)
+  "{duration(interval.seconds())} at {if low == high { "{low}" } else { "{low}–{high}" }} W"
+}
+
+pub fn headline(review: Review) -> Text {
+  ridden = review.repeats.count(repeat => repeat.performance() is not none)
+  "{ridden} of {review.repeats.size.with_noun("interval", "intervals")} ridden"
+}
+
+// How many repeats have each verdict as their most serious.
+pub fn tally(review: Review) -> List<(Verdict, Int)> {
+  Verdict.all
+    .map(verdict => (verdict, review.repeats.count(repeat => repeat.verdict() == verdict)))
+    .filter(entry => entry.1 > 0)
+}
+
+// A sentence for each of the repeat's verdicts.
+pub fn remarks(repeat: Repeat) -> Text {
+  match repeat.outcome {
+    :ridden(performance) =>
+      performance.verdicts.map(it => remark(it, performance, repeat.interval)).join(" ")
+    :absent(:not_reached, _) => "The recording ends before this one could have been done."
+    :absent(:unrecorded, _) =>
+      "The recording has a gap where this one was due, so it may have been ridden."
+    :absent(_, some(due)) => "It was due at about {clock(due.start)}, and no effort matches it."
+    :absent(_, none) => "No effort matches it, and the ride goes straight on to the next."
+  }
+}
+
+fn remark(verdict: Verdict, performance: Performance, interval: Interval) -> Text {
+  Performance { working, effort, .. } = performance
+  planned = clock(interval.seconds())
+  match verdict {
+    :cut_short => "Ended after {clock(effort.span.length())} of {planned}."
+    :ran_long => "Went on for {clock(effort.seconds())}, where the plan has {planned}."
+    :faded => "The second half was {performance.fade}% weaker than the first."
+    :under => "Rode {working.target - working.watts} W under the target."
+    :over => "Rode {working.watts - working.target} W over the target."
+    :interrupted => "Stopped or eased off for {clock(performance.stopped)}, and averaged {working.watts} W apart from that."
+    :partly_recorded if performance.missing > 0 => "The recording is missing {clock(performance.missing)} of it, which is left out of the average."
+    :partly_recorded => "The recording breaks off next to it, so it may have been longer."
+    else => "Held {working.watts} W for {clock(effort.seconds())}."
+  }
+}
+
+// Plain text, to send to the rider.
+pub fn summary(title: Str, review: Review) -> Text {
+  lines = review.repeats.map(
+    it => "{it.number()}. {prescription(it.interval)}: {it.verdict().label}. {remarks(it)}"
+  )
+  (["{title}: {headline(review)}"] + lines).join("\n")
+}
