@@ -1,0 +1,11 @@
+.intervals { padding: 4px 6px 12px; }
+.intervals :global(:is(th, td):first-child) { text-align: start; }
+.note { padding: 10px 12px 0; }
+
+.prescribed b { display: inline-block; min-width: 1.3em; }
+.verdicts { display: flex; flex-wrap: wrap; gap: 4px; }
+
+.pacing { display: inline-flex; align-items: center; gap: 6px; vertical-align: middle; }
+.pacing span { min-width: 2.7em; }
+.pacing rect { fill: var(--tone); }
+.pacing line { stroke: var(--foreground); stroke-dasharray: 2 2; }

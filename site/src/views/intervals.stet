@@ -1,0 +1,91 @@
+// The table of intervals, with the plan beside what was done.
+import fields
+import extra/data_table
+import ../format { clock }
+import ../review/performance { Part }
+import ../review/review { Repeat }
+import ../review/wording
+import ../session
+import ./badge { Badge }
+
+// What the table sorts by. The figures are none for an interval that wasn't ridden.
+data Row { number: Int, start: Int?, seconds: Int?, watts: Int?, percent: Int?, fade: Int? }
+Row is fields.Fields { writes_null = true }
+
+fn row_for(repeat: Repeat) -> Row {
+  done = repeat.performance()
+  Row {
+    number: repeat.number(),
+    start: done?.effort.span.start,
+    seconds: done?.effort.seconds(),
+    watts: done?.watts,
+    percent: done?.percent(),
+    fade: done?.fade,
+  }
+}
+
+pub view Intervals() {
+  live columns = [
+    data_table.column("number", "Prescribed"),
+    data_table.column("verdicts", "Result", cell_class: "wrap", has_data: false),
+    data_table.column("start", "Start"),
+    data_table.column("seconds", "Time"),
+    data_table.column("watts", "Average"),
+    data_table.column("percent", "Of target"),
+    data_table.column("fade", "Pacing"),
+  ]
+  live rows = session.review.repeats.map(repeat => row_for(repeat))
+  live table = data_table.table(@rows, row => "{row.number}", @columns, is_paged: false)
+
+  <section class="panel intervals" aria-label="Intervals">
+    <data_table.Table table={@table} label="Intervals">
+      view cell(row, field) {
+        if session.review.repeats.get(row.number - 1) is some(repeat) {
+          <Cell repeat={repeat} field={field}/>
+        }
+      }
+    </data_table.Table>
+    <p class="note">
+      "The average counts a stop as zero. Time, share of target and pacing leave stops out."
+    </p>
+  </section>
+}
+
+view Cell(repeat: Repeat, field: Str) {
+  if field == "number" {
+    <span class="prescribed">
+      <b>"{repeat.number()}"</b>" {wording.prescription(repeat.interval)}"
+    </span>
+  } else if field == "verdicts" {
+    <span class="verdicts">
+      for verdict in repeat.verdicts() { <Badge verdict={verdict}/> }
+    </span>
+  } else if repeat.performance() is some(done) {
+    match field {
+      "start" => "{clock(done.effort.span.start)}"
+      "seconds" => "{clock(done.effort.seconds())}"
+      "watts" => "{done.watts} W"
+      "percent" => "{done.percent()}%"
+      else => <span class="pacing tone-{repeat.verdict().tone.name}">
+        <Quarters parts={done.quarters}/><span>{change(done.fade)}</span>
+      </span>
+    }
+  } else {
+    <span class="muted">"–"</span>
+  }
+}
+
+fn change(fade: Int) -> Text {
+  if fade > 0 { "−{fade}%" } else if fade < 0 { "+{-fade}%" } else { "even" }
+}
+
+// A bar for each quarter, against a line for the target. The bars start from 70% of the target.
+view Quarters(parts: [Part]) {
+  <svg viewBox="0 0 44 22" width="44" height="22" aria-hidden="true">
+    for at, part in parts key at {
+      height = ((100 * part.watts / part.target - 70) / 2).clamp(1, 22)
+      <rect x={2 + 10 * at} y={22 - height} width="9" height={height} rx="1"/>
+    }
+    <line x1="0" x2="44" y1="7" y2="7"/>
+  </svg>
+}
