@@ -47,3 +47,7 @@ body { background: var(--page); font-variant-numeric: tabular-nums; }
 .figures { display: flex; flex-wrap: wrap; gap: 8px 28px; margin: 0; }
 .figures dt { color: var(--muted-foreground); font-size: 0.78rem; font-weight: 400; }
 .figures dd { margin: 0; font-size: 1.25rem; font-weight: 600; }
+
+/* A drawing that's stretched over its parent, whose lines keep their width. */
+.layer { position: absolute; inset: 0; width: 100%; height: 100%; }
+.layer * { vector-effect: non-scaling-stroke; stroke-linejoin: round; }

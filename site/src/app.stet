@@ -2,6 +2,7 @@ import icons { Icon }
 import widgets/menus
 import ./examples/examples { Example }
 import ./session
+import ./views/chart { Chart }
 import ./views/intervals { Intervals }
 import ./views/summary { Summary }
 
@@ -10,6 +11,7 @@ view Page() {
     <TopBar/>
     <main>
       <Summary/>
+      <Chart/>
       <Intervals/>
     </main>
   </div>

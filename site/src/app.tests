@@ -29,3 +29,10 @@ test "the other examples are reviewed as they were ridden" {
     "Not recorded", "On target",
   ]
 }
+
+test "the chart ties each ridden interval to its effort, and marks the gap and the extra climb" {
+  tab = open_tab("/")
+  expect tab.count(css(".strip .block")) == 6 and tab.count(css(".strip .block.absent")) == 1
+  expect tab.count(css(".ribbons path")) == 5
+  expect tab.texts(css(".caption")) == ["No data", "Extra"]
+}

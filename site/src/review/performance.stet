@@ -16,7 +16,8 @@ pub data Performance {
   watts: Int,     // The average from start to finish, in which a stop counts as zero.
   working: Part,  // The same without the pauses, which is what the rider is judged on.
   quarters: List<Part>,
-  fade: Int,  // How much weaker the second half was than the first, in percent.
+  steps: List<Part>,  // One for each step of the interval, or for each side of a pause.
+  fade: Int,          // How much weaker the second half was than the first, in percent.
   stopped: Size,
   missing: Size,
   verdicts: List<Verdict> = [],
@@ -30,6 +31,7 @@ pub fn Performance.new(ride: Ride, interval: Interval, effort: Effort) -> Perfor
     watts: average(ride.during(effort.span)) else panic("an effort has readings"),
     working: part_of(beats),
     quarters: split(beats, 4),
+    steps: split_by_target(beats),
     fade: if halves is [first, second] { fade_between(first, second) } else { 0 },
     stopped: effort.pauses.sum(pause => recorded_count(ride.during(pause))),
     missing: missing_count(ride.during(effort.span)),
@@ -111,6 +113,20 @@ fn split(beats: [Beat], parts: Size) -> List<Part> {
     count,
     at => part_of(beats[beats.size * at / count..beats.size * (at + 1) / count]),
   )
+}
+
+fn split_by_target(beats: [Beat]) -> List<Part> {
+  var parts = List<Part>(), first: Size = 0
+  for at, beat in beats {
+    is_last = beats.get(at + 1)?.target != some(beat.target)
+      or beats[at + 1].second > beat.second + least_to_mention
+    if is_last {
+      parts.push(part_of(beats[first..at + 1]))
+      first = at + 1
+    }
+  }
+
+  parts
 }
 
 fn part_of(beats: [Beat]) -> Part {

@@ -62,4 +62,6 @@ test "over-unders keep their targets across a stop, whether or not the clock ran
   paused = perform([:steady(100, 270), :stop(40), :steady(50, 270), :steady(150, 330)], workout)
   ran = perform([:steady(100, 270), :stop(40), :steady(10, 270), :steady(150, 330)], workout)
   expect (paused.quarters + ran.quarters).all(quarter => quarter.watts == quarter.target)
+  expect ran.steps.map(step => (step.span.start, step.span.end, step.target))
+    == [(120, 220, 270), (260, 270, 270), (270, 420, 330)]
 }

@@ -36,6 +36,12 @@ pub fn Review.new(plan: Plan, ride: Ride, struck_out: [Size] = []) -> Review {
   Review { repeats, extras: extras(ride, plan, efforts) }
 }
 
+// The highest target among the repeats that fall within `span`.
+pub fn Review.highest_target(self, span: Span) -> Int {
+  within = @repeats.filter(repeat => repeat.span()?.overlap(span) is not none)
+  within.flat_map(repeat => repeat.interval.steps).map(step => step.watts).max() else 0
+}
+
 pub fn Repeat.number(self) -> Int { @position + 1 }
 
 pub fn Repeat.performance(self) -> read Performance? {

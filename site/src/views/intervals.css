@@ -1,6 +1,6 @@
-.intervals { padding: 4px 6px 12px; }
+.intervals { --background: var(--card); padding: 4px 18px 12px; }
 .intervals :global(:is(th, td):first-child) { text-align: start; }
-.note { padding: 10px 12px 0; }
+.note { padding-block-start: 10px; }
 
 .prescribed b { display: inline-block; min-width: 1.3em; }
 .verdicts { display: flex; flex-wrap: wrap; gap: 4px; }

@@ -1,0 +1,74 @@
+// The plan drawn as blocks, and the ribbons that tie each interval to its effort in the ride.
+import ../chart/frame { Frame, across }
+import ../plan/plan { Interval, Plan, Step }
+import ../review/review { Repeat }
+import ../review/wording
+import ../ride/span { Span }
+import ../session
+
+pub view PlanStrip() {
+  live plan = session.workout.plan
+
+  <div class="strip">
+    <Profile plan={@plan}/>
+    for repeat in session.review.repeats { <Block plan={@plan} repeat={repeat}/> }
+  </div>
+}
+
+// The whole plan's shape, in one color.
+pub view Profile(plan: Plan) {
+  <svg class="layer" viewBox="0 0 100 100" preserveAspectRatio="none" aria-hidden="true">
+    <path class="profile" d={outline(plan, plan.steps, 0)}/>
+  </svg>
+}
+
+view Block(plan: Plan, repeat: Repeat) {
+  live edges = edges_of(plan, repeat.interval)
+
+  <svg
+    class="layer tone-{repeat.verdict().tone.name}"
+    viewBox="0 0 100 100"
+    preserveAspectRatio="none"
+    aria-hidden="true"
+  >
+    <path
+      class="block"
+      class.absent={repeat.performance() is none}
+      d={outline(plan, repeat.interval.steps, repeat.interval.due)}
+    />
+  </svg>
+}
+
+pub view Ribbons(frame: Frame) {
+  <svg class="ribbons" viewBox="0 0 100 100" preserveAspectRatio="none" aria-hidden="true">
+    for repeat in session.review.repeats {
+      seen = repeat.performance()?.effort.span.overlap(frame.shown) else continue
+      (left, right) = edges_of(session.workout.plan, repeat.interval)
+      (start, end) = (frame.x(seen.start), frame.x(seen.end))
+      <path
+        class="tone-{repeat.verdict().tone.name}"
+        d="M{left} 0C{left} 55 {start} 45 {start} 100H{end}C{end} 45 {right} 55 {right} 0Z"
+      />
+    }
+  </svg>
+}
+
+fn edges_of(plan: Plan, interval: Interval) -> (F64, F64) {
+  whole = Span { start: 0, end: plan.seconds() }
+  (across(whole, interval.due), across(whole, interval.due + interval.seconds()))
+}
+
+fn outline(plan: Plan, steps: [Step], start: Int) -> Text {
+  frame = Frame {
+    shown: Span { start: 0, end: plan.seconds() },
+    top_watts: plan.steps.map(step => step.watts).max() else 1,
+  }
+
+  var path = "M{frame.x(start)} 100", now = start
+  for step in steps {
+    now += step.seconds
+    path.add("V{frame.y(step.watts)}H{frame.x(now)}")
+  }
+
+  path + "V100Z"
+}
