@@ -1,5 +1,6 @@
 import icons { Icon }
 import widgets/menus
+import widgets/tooltips
 import ./examples/examples { Example }
 import ./session
 import ./views/chart { Chart }
@@ -14,6 +15,7 @@ view Page() {
       <Chart/>
       <Intervals/>
     </main>
+    <tooltips.Tooltips/>
   </div>
 }
 

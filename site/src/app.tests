@@ -1,4 +1,5 @@
-import test_tabs { css, open_tab }
+import test_tabs { css, open_tab, wait }
+import ./helpers { choose, open_page, point_at, shown, story }
 
 with test_tabs
 
@@ -35,4 +36,58 @@ test "the chart ties each ridden interval to its effort, and marks the gap and t
   expect tab.count(css(".strip .block")) == 6 and tab.count(css(".strip .block.absent")) == 1
   expect tab.count(css(".ribbons path")) == 5
   expect tab.texts(css(".caption")) == ["No data", "Extra"]
+}
+
+test "choosing an interval zooms in on it, from the plan, the table or the trace" {
+  tab = open_page()
+  match each("plan", "table", "trace") {
+    "plan" => tab.click("Interval 5")
+    "table" => tab.click("5 5 min at 310 W")
+    else => {
+      point_at(tab, 3800.0 / 7200.0)
+      tab.pointer_down()
+      tab.pointer_up()
+    }
+  }
+
+  wait(400ms)
+  expect shown(tab) == "Power from 1:00:40 to 1:07:20"
+  expect story(tab)
+    == ["Interval 5: 5 min at 310 W Faded", "The second half was 13% weaker than the first."]
+  expect tab.count(css(".quarter")) == 4
+  choose(tab, "Whole ride")
+  expect shown(tab) == "Power from 0:00 to 2:00:00" and tab.count(css(".quarter")) == 0
+}
+
+test "the arrows step through the intervals, including one that was skipped" {
+  tab = open_page()
+  tab.click("Next interval")
+  expect tab.is_disabled("Previous interval")
+  for _ in 0..3 { tab.click("Next interval") }
+  expect story(tab) == [
+    "Interval 4: 5 min at 310 W Skipped",
+    "It was due at about 52:00, and no effort matches it.",
+  ]
+  for _ in 0..2 { tab.click("Next interval") }
+  expect tab.is_disabled("Next interval")
+}
+
+test "the buttons, the slider and the wheel move the chart" {
+  tab = open_page()
+  expect tab.is_disabled("Zoom out")
+  tab.click("Zoom in")
+  expect shown(tab) == "Power from 30:00 to 1:30:00" and tab.value("First second shown") == "1800"
+  tab.type("Last second shown", "2400")
+  expect shown(tab) == "Power from 30:00 to 40:00"
+  tab.scroll_by(css(".plot"), 5000.0, 0.0)
+  expect tab.value("First second shown").to_int() is some(second) and second > 2400
+}
+
+test "opening another example in the middle of a glide shows the whole of it" {
+  tab = open_page()
+  tab.click("Interval 6")
+  wait(50ms)
+  tab.click("Examples")
+  choose(tab, "Three sets of 30/30s")
+  expect shown(tab) == "Power from 0:00 to 1:05:40" and story(tab)[0] == "The plan and the ride"
 }

@@ -1,16 +1,105 @@
-// The workout that's on the page.
+// The workout that's on the page, and where the coach is looking.
+import ./chart/viewport { Viewport }
 import ./examples/examples { Example }
-import ./review/review { Review }
+import ./review/review { Repeat, Review }
+import ./ride/span { Span }
 import ./workout { Workout }
+
+const glide_ms = 280.0
 
 pub var workout = Example.five_minutes.workout()
 
 // This is none while the coach is looking at a workout of her own.
 pub var example: Example? = :five_minutes
 
+pub var viewport = Viewport(@workout.ride.length())
+var position: Size? = none
+
 pub live review = Review(@workout.plan, @workout.ride, @workout.struck_out)
+pub live shown = @viewport.shown
+pub live cursors = @viewport.cursors
+pub live selected: Repeat? = if @position is some(at) { @review.repeats.get(at) } else { none }
 
 pub fn open_example(chosen: Example) {
-  @workout = chosen.workout()
+  open(chosen.workout())
   @example = chosen
+}
+
+fn open(take next: Workout) {
+  glide_to.stop()
+  @viewport = Viewport(next.ride.length())
+  @workout = next
+  @position = none
+}
+
+// Zooms in on a repeat, and puts the cursors round it.
+pub fn select(at: Size) {
+  repeat = @review.repeats.get(at) else return
+  @position = at
+  span = repeat.span() else return zoom_out_fully()
+  @viewport.place_cursors(span.start, span.end)
+  zoom_to_cursors()
+}
+
+// Steps to the next or the previous repeat. From the whole ride, that's the first or the last.
+pub fn select_beside(step: Int) {
+  last = @review.repeats.size - 1
+  from = @position else if step > 0 { -1 } else { last + 1 }
+  select((from + step).clamp(0, last))
+}
+
+pub fn show_whole_ride() {
+  @position = none
+  zoom_out_fully()
+}
+
+fn zoom_out_fully() {
+  whole = @workout.ride.whole()
+  @viewport.place_cursors(whole.start, whole.end)
+  glide_to(whole)
+}
+
+pub fn zoom_to_cursors() {
+  var goal = copy @viewport
+  goal.show_around(@viewport.cursors)
+  glide_to(goal.shown)
+}
+
+pub fn zoom(scale: F64, share: F64 = 0.5) {
+  glide_to.stop()
+  @viewport.zoom(scale, share)
+}
+
+pub fn pan(share: F64) {
+  glide_to.stop()
+  @viewport.pan(share)
+}
+
+pub fn show(start: Int, seconds: Int) {
+  glide_to.stop()
+  @viewport.show(start, seconds)
+}
+
+// A short glide lets the eye follow where in the ride the chart has gone.
+action glide_to(goal: Span) {
+  restart if running
+
+  from = @viewport.shown
+  if not Window.matches_media("(prefers-reduced-motion: reduce)") {
+    began = await Window.next_frame()
+    loop {
+      left = 1.0 - (await Window.next_frame() - began) / glide_ms
+      if left <= 0.0 { break }
+      @viewport.show(
+        between(goal.start, from.start, left),
+        between(goal.length(), from.length(), left),
+      )
+    }
+  }
+
+  @viewport.show(goal.start, goal.length())
+}
+
+fn between(goal: Int, from: Int, left: F64) -> Int {
+  goal + (F64(from - goal) * left.powi(3)).round().to_int_clamped()
 }

@@ -1,22 +1,84 @@
-// The plan above the ride.
+// The plan above the ride, with the controls for looking closer.
+import icons { Icon }
 import ../chart/frame { Frame }
+import ../review/review { Repeat }
+import ../review/wording
 import ../session
+import ./badge { Badge }
+import ./navigator { Navigator }
 import ./plan_strip { PlanStrip, Ribbons }
-import ./trace { TimeAxis, Trace }
+import ./plot { Plot }
+import ./trace { TimeAxis }
 
 pub view Chart() {
-  live frame = Frame(
-    session.workout.ride,
-    session.workout.ride.whole(),
-    session.review.highest_target(session.workout.ride.whole()),
-  )
+  live frame =
+    Frame(session.workout.ride, session.shown, session.review.highest_target(session.shown))
 
-  <section class="panel chart" aria-label="Chart">
+  <section id="chart" class="panel chart" aria-label="Chart">
+    <header>
+      <div class="story" aria-live="polite">
+        if session.selected is some(repeat) {
+          <Story repeat={repeat}/>
+        } else {
+          <h2>"The plan and the ride"</h2>
+          <p>"Choose an interval to see how it was paced."</p>
+        }
+      </div>
+      <Toolbar/>
+    </header>
     <div class="lanes">
       <span class="lane-name">"Plan"</span>
       <div><PlanStrip/><Ribbons frame={@frame}/></div>
       <span class="lane-name">"Watts"</span>
-      <div><div class="plot"><Trace frame={@frame}/></div><TimeAxis frame={@frame}/></div>
+      <div><Plot frame={@frame}/><TimeAxis frame={@frame}/></div>
+      <span class="lane-name">"Zoom"</span>
+      <Navigator/>
     </div>
   </section>
+}
+
+view Story(repeat: Repeat) {
+  <h2>
+    "Interval {repeat.number()}: {wording.prescription(repeat.interval)} "
+    <Badge verdict={repeat.verdict()}/>
+  </h2>
+  <p>{wording.remarks(repeat)}</p>
+}
+
+view Toolbar() {
+  live number = session.selected?.number()
+
+  <div class="tools" role="group" aria-label="Zoom">
+    <Tool
+      label="Previous interval"
+      icon={icons.chevron_left}
+      disabled={@number == some(1)}
+      on.click={session.select_beside(-1)}
+    />
+    <Tool
+      label="Next interval"
+      icon={icons.chevron_right}
+      disabled={@number == some(session.review.repeats.size)}
+      on.click={session.select_beside(1)}
+    />
+    <Tool
+      label="Zoom in"
+      icon={icons.zoom_in}
+      disabled={not session.viewport.can_zoom_in()}
+      on.click={session.zoom(2.0)}
+    />
+    <Tool
+      label="Zoom out"
+      icon={icons.zoom_out}
+      disabled={not session.viewport.is_zoomed()}
+      on.click={session.zoom(0.5)}
+    />
+    <button class="small" on.click={session.show_whole_ride()}>"Whole ride"</button>
+  </div>
+}
+
+view Tool(label: Str, icon: icons.Drawing, ...button) {
+  <button class="ghost icon small" aria-label={label} data-tip={label} ...>
+    <Icon name={icon}/>
+  </button>
 }

@@ -53,9 +53,19 @@ pub view Intervals() {
 
 view Cell(repeat: Repeat, field: Str) {
   if field == "number" {
-    <span class="prescribed">
-      <b>"{repeat.number()}"</b>" {wording.prescription(repeat.interval)}"
-    </span>
+    <button
+      class="plain row-link prescribed"
+      aria-current={
+        if session.selected?.position == some(repeat.position) { some("true") } else { none }
+      }
+      on.click={
+        session.select(repeat.position)
+        Window.scroll_into_view("chart")
+      }
+    >
+      <b>"{repeat.number()}"</b>
+      " {wording.prescription(repeat.interval)}"
+    </button>
   } else if field == "verdicts" {
     <span class="verdicts">
       for verdict in repeat.verdicts() { <Badge verdict={verdict}/> }

@@ -37,6 +37,18 @@ view Block(plan: Plan, repeat: Repeat) {
       d={outline(plan, repeat.interval.steps, repeat.interval.due)}
     />
   </svg>
+  <button
+    class="plain number"
+    style.left="{@edges.0}%"
+    style.width="{@edges.1 - @edges.0}%"
+    aria-label="Interval {repeat.number()}"
+    aria-pressed={session.selected?.position == some(repeat.position)}
+    data-tip="{repeat.number()}. {wording.prescription(repeat.interval)}: {repeat.verdict().label}"
+    class.absent={repeat.performance() is none}
+    on.click={session.select(repeat.position)}
+  >
+    <span>"{repeat.number()}"</span>
+  </button>
 }
 
 pub view Ribbons(frame: Frame) {
