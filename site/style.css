@@ -51,3 +51,15 @@ body { background: var(--page); font-variant-numeric: tabular-nums; }
 /* A drawing that's stretched over its parent, whose lines keep their width. */
 .layer { position: absolute; inset: 0; width: 100%; height: 100%; }
 .layer * { vector-effect: non-scaling-stroke; stroke-linejoin: round; }
+
+/* On a wide screen the best efforts stay beside the chart, in sight while the cursors move. */
+@media (width >= 1100px) {
+  .app > main { grid-template-columns: minmax(0, 1fr) 360px; grid-template-rows: auto auto 1fr; align-items: start; }
+  .summary { grid-column: 1 / -1; }
+  .best-efforts { grid-area: 2 / 2 / 4; }
+}
+
+/* The tables sit on panels, and their first columns hold words, though they sort as numbers. */
+.panel tr:not(:hover, :has([aria-current="true"])) { --row-background: var(--card); }
+.panel :is(th, td):first-child { text-align: start; }
+.panel th:first-child button { flex-direction: row; }

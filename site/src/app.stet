@@ -1,8 +1,10 @@
 import icons { Icon }
 import widgets/menus
+import widgets/toasts
 import widgets/tooltips
 import ./examples/examples { Example }
 import ./session
+import ./views/best_efforts { BestEfforts }
 import ./views/chart { Chart }
 import ./views/intervals { Intervals }
 import ./views/summary { Summary }
@@ -13,8 +15,10 @@ view Page() {
     <main>
       <Summary/>
       <Chart/>
+      <BestEfforts/>
       <Intervals/>
     </main>
+    <toasts.ToastList/>
     <tooltips.Tooltips/>
   </div>
 }

@@ -2,6 +2,7 @@
 import ./chart/viewport { Viewport }
 import ./examples/examples { Example }
 import ./review/review { Repeat, Review }
+import ./ride/best { Best, best_effort }
 import ./ride/span { Span }
 import ./workout { Workout }
 
@@ -15,10 +16,21 @@ pub var example: Example? = :five_minutes
 pub var viewport = Viewport(@workout.ride.length())
 var position: Size? = none
 
+// One best effort is picked out on the chart. Pointing at another shows that one for the moment.
+var picked: Size? = none
+var pointed_at: Size? = none
+pub live duration = if @pointed_at is none { @picked } else { @pointed_at }
+
 pub live review = Review(@workout.plan, @workout.ride, @workout.struck_out)
 pub live shown = @viewport.shown
 pub live cursors = @viewport.cursors
 pub live selected: Repeat? = if @position is some(at) { @review.repeats.get(at) } else { none }
+
+pub live best: Best? = if @duration is some(seconds) {
+  best_effort(@workout.ride, @cursors, seconds)
+} else {
+  none
+}
 
 pub fn open_example(chosen: Example) {
   open(chosen.workout())
@@ -30,7 +42,17 @@ fn open(take next: Workout) {
   @viewport = Viewport(next.ride.length())
   @workout = next
   @position = none
+  pick_duration(none)
 }
+
+pub fn place_cursors(one: Int, other: Int) { @viewport.place_cursors(one, other) }
+
+pub fn pick_duration(seconds: Size?) {
+  @picked = if seconds == some(0) { none } else { seconds }
+  @pointed_at = none
+}
+
+pub fn point_at_duration(seconds: Size?) { @pointed_at = seconds }
 
 // Zooms in on a repeat, and puts the cursors round it.
 pub fn select(at: Size) {

@@ -26,7 +26,7 @@ pub fn across(span: Span, second: Int) -> F64 {
   (100.0 * F64(second - span.start) / F64(span.length())).round_to(3)
 }
 
-pub fn seconds_per_point(shown: Span) -> Size { max(shown.length().ceil_div(most_points), 1) }
+fn seconds_per_point(shown: Span) -> Size { max(shown.length().ceil_div(most_points), 1) }
 
 pub fn Frame.time_ticks(self) -> List<Int> {
   steps = [5, 10, 15, 30, 60, 120, 300, 600, 900, 1800, 3600, 7200]
@@ -71,6 +71,12 @@ pub fn Frame.bands(self, spans: [Span]) -> Text {
 // A level line for each span, at its watts, all in one SVG path.
 pub fn Frame.levels(self, levels: [(Span, Int)]) -> Text {
   levels.map(((span, watts)) => "M{@x(span.start)} {@y(watts)}H{@x(span.end)}").join("")
+}
+
+// The seconds that are averaged into the same point of the trace as this one.
+pub fn Frame.point_with(self, second: Size) -> Span? {
+  size = seconds_per_point(@shown)
+  Span { start: second / size * size, end: (second / size + 1) * size }.overlap(@shown)
 }
 
 data Bar { span: Span, watts: Int }

@@ -139,3 +139,13 @@ fn token_for_number(pieces: [Text], at: Size) -> Token? {
 }
 
 fn piece_at(pieces: [Text], at: Int) -> Str { pieces.get(at) else "" }
+
+// Reads a time that's typed by itself, such as 12:30 or 5 min. A bare number is seconds.
+pub fn read_seconds(text: Str) -> Size? {
+  tokens = tokens_of(text)
+  if tokens is [:bare(seconds)] { return Size.of(try seconds.round().to_int()) }
+  durations =
+    tokens.filter_map(token => if token is :duration(seconds) { some(seconds) } else { none })
+  if durations.is_empty() or durations.size < tokens.size { return none }
+  Size.of(try durations.sum().round().to_int())
+}

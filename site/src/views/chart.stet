@@ -21,7 +21,9 @@ pub view Chart() {
           <Story repeat={repeat}/>
         } else {
           <h2>"The plan and the ride"</h2>
-          <p>"Choose an interval to see how it was paced."</p>
+          <p>
+            "Choose an interval to see how it was paced, or drag across the ride to set the cursors."
+          </p>
         }
       </div>
       <Toolbar/>
@@ -72,6 +74,11 @@ view Toolbar() {
       icon={icons.zoom_out}
       disabled={not session.viewport.is_zoomed()}
       on.click={session.zoom(0.5)}
+    />
+    <Tool
+      label="Zoom to the cursors"
+      icon={icons.scan_search}
+      on.click={session.zoom_to_cursors()}
     />
     <button class="small" on.click={session.show_whole_ride()}>"Whole ride"</button>
   </div>

@@ -1,5 +1,4 @@
-.intervals { --background: var(--card); padding: 4px 18px 12px; }
-.intervals :global(:is(th, td):first-child) { text-align: start; }
+.intervals { padding: 4px 18px 12px; }
 .note { padding-block-start: 10px; }
 
 .prescribed b { display: inline-block; min-width: 1.3em; }

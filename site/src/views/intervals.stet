@@ -55,9 +55,7 @@ view Cell(repeat: Repeat, field: Str) {
   if field == "number" {
     <button
       class="plain row-link prescribed"
-      aria-current={
-        if session.selected?.position == some(repeat.position) { some("true") } else { none }
-      }
+      aria-current={session.selected?.position == some(repeat.position)}
       on.click={
         session.select(repeat.position)
         Window.scroll_into_view("chart")

@@ -4,3 +4,4 @@
 
 /* The thumbs' inner edges point at the values, so the slider is a thumb wider on each side. */
 .navigator > :global([role="group"]) { margin-inline: -16px; }
+.navigator { --ring: var(--muted-foreground); --primary: var(--muted-foreground); }

@@ -1,0 +1,143 @@
+// The best sustained efforts between the cursors.
+import fields
+import extra/data_table
+import widgets/toasts
+import ../format { clock, duration }
+import ../plan/tokens { read_seconds }
+import ../ride/best { Best }
+import ../ride/curve { benchmarks, curve }
+import ../ride/ride { average, missing_count }
+import ../session
+import ./curve_chart { CurveChart }
+
+pub view BestEfforts() {
+  live bests = curve(session.workout.ride, session.cursors)
+
+  <section class="panel best-efforts" aria-label="Best efforts">
+    <h2>"Best efforts between the cursors"</h2>
+    <div class="times">
+      <TimeField
+        label="From"
+        seconds={session.cursors.start}
+        on.enter={session.place_cursors(value else 0, session.cursors.end)}
+      />
+      <TimeField
+        label="To"
+        seconds={session.cursors.end}
+        on.enter={session.place_cursors(
+          session.cursors.start,
+          value else session.workout.ride.length(),
+        )}
+      />
+      <TimeField
+        label="Duration"
+        seconds={session.duration}
+        on.enter={session.pick_duration(value)}
+      />
+    </div>
+    <Between/>
+    <CurveChart bests={@bests}/>
+    <p class="answer" role="status">{answer()}</p>
+    <Benchmarks bests={@bests}/>
+  </section>
+}
+
+// Sends none if it's cleared.
+view TimeField(label: Str, seconds: Size?, on.enter: Size?) {
+  <label>
+    {label}
+    <input
+      autocomplete="off"
+      placeholder="m:ss"
+      value={seconds.map(it => clock(it)) else ""}
+      on.change={
+        if value.is_blank() or read_seconds(value) is not none {
+          on.enter(read_seconds(value))
+        } else {
+          toasts.show("Write a time such as 12:30 or 5 min.", kind: :warning)
+        }
+      }
+    />
+  </label>
+}
+
+view Between() {
+  live readings = session.workout.ride.during(session.cursors)
+
+  <dl class="figures">
+    <div><dt>"Length"</dt><dd>{clock(@readings.size)}</dd></div>
+    <div><dt>"Average"</dt><dd>{average(@readings).map(watts => "{watts} W") else "–"}</dd></div>
+    <div><dt>"Not recorded"</dt><dd>{clock(missing_count(@readings))}</dd></div>
+  </dl>
+}
+
+fn answer() -> Text {
+  seconds = session.duration else return "Point at the curve, or type any duration."
+  if session.best is some(best) {
+    return "Best {duration(seconds)}: {best.watts()} W, from {clock(best.span.start)}."
+  }
+
+  if seconds > session.cursors.length() {
+    return "The cursors are less than {duration(seconds)} apart."
+  }
+
+  "Every {duration(seconds)} here has a gap in it."
+}
+
+// The figures are none if every stretch of that length has a gap in it.
+data Row { seconds: Size, watts: Int?, percent: Int?, start: Int? }
+Row is fields.Fields { writes_null = true }
+
+fn row_for(seconds: Size, bests: [Best]) -> Row {
+  best = bests.first_where(it => it.span.length() == seconds)
+  ftp = session.workout.plan.ftp
+  Row {
+    seconds,
+    watts: best?.watts(),
+    percent: best.map(it => (200 * it.watts() + ftp) / (2 * ftp)),
+    start: best?.span.start,
+  }
+}
+
+view Benchmarks(bests: [Best]) {
+  live columns = [
+    data_table.column("seconds", "For", sortable: false),
+    data_table.column("watts", "Power", sortable: false),
+    data_table.column("percent", "Of FTP", sortable: false),
+    data_table.column("start", "Start", sortable: false),
+  ]
+  live rows = benchmarks.filter(it => it <= session.cursors.length()).map(it => row_for(it, bests))
+  live table = data_table.table(@rows, row => "{row.seconds}", @columns)
+
+  <data_table.Table
+    table={@table}
+    label="Best efforts"
+    empty="Move the cursors further apart."
+    cards={false}
+  >
+    view cell(row, field) {
+      match field {
+        "seconds" => <DurationButton seconds={row.seconds}/>
+        "watts" => if row.watts is some(watts) {
+          <b>"{watts} W"</b>
+        } else {
+          <span class="muted">"Has a gap"</span>
+        }
+        "percent" => if row.percent is some(percent) { "{percent}%" }
+        else => if row.start is some(start) { {clock(start)} }
+      }
+    }
+  </data_table.Table>
+}
+
+view DurationButton(seconds: Size) {
+  live is_picked = session.duration == some(seconds)
+
+  <button
+    class="plain row-link"
+    aria-current={@is_picked}
+    on.click={session.pick_duration(if @is_picked { none } else { seconds })}
+  >
+    {duration(seconds)}
+  </button>
+}
