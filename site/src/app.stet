@@ -6,6 +6,7 @@ import ./examples/examples { Example }
 import ./session
 import ./views/best_efforts { BestEfforts }
 import ./views/chart { Chart }
+import ./views/editor
 import ./views/intervals { Intervals }
 import ./views/summary { Summary }
 
@@ -18,6 +19,7 @@ view Page() {
       <BestEfforts/>
       <Intervals/>
     </main>
+    <editor.Editor/>
     <toasts.ToastList/>
     <tooltips.Tooltips/>
   </div>
@@ -37,5 +39,8 @@ view TopBar() {
         </menus.RadioItem>
       }
     </menus.Menu>
+    <button class="primary" on.click={editor.open()}>
+      <Icon name={icons.clipboard_paste}/>"Paste plan and ride"
+    </button>
   </header>
 }

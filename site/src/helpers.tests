@@ -37,3 +37,35 @@ pub fn hold_and_move(tab: BrowserTab, from: F64, to: F64) {
   tab.pointer_down()
   point_at(tab, to)
 }
+
+pub fn fill_in(tab: BrowserTab, plan: Str, ride: Str) {
+  tab.click("Paste plan and ride")
+  tab.type("FTP in watts", "250")
+  tab.type("Plan", plan)
+  if not ride.is_empty() { tab.paste("Ride", ride) }
+}
+
+// One line for each second. Each pair is a number of seconds and what's written for them.
+pub fn lines_of(stretches: List<(Int, Str)>) -> Text {
+  stretches.map(((seconds, watts)) => "{watts}\n".repeat(seconds)).join("")
+}
+
+pub const small_plan = "Tuesday\n1min warm-up\n4 x 2min @ 120% / 1min easy"
+
+// The first repeat has a stop in it, the second is skipped, the third fades, and the last is cut
+// short. Half a minute is missing near the end.
+pub fn small_ride() -> Text {
+  lines_of([
+    (60, "100"),
+    (60, "300"), (20, "0"), (60, "310"), (240, "100"),
+    (30, "340"), (30, "320"), (30, "280"), (30, "260"), (60, "100"),
+    (70, "300"), (50, "100"), (30, ""), (60, "150"),
+  ])
+}
+
+pub fn open_small_workout() -> BrowserTab {
+  tab = open_page()
+  fill_in(tab, small_plan, small_ride())
+  tab.click("Match them up")
+  tab
+}

@@ -1,6 +1,7 @@
 // The workout that's on the page, and where the coach is looking.
 import ./chart/viewport { Viewport }
 import ./examples/examples { Example }
+import ./plan/plan { Plan }
 import ./review/review { Repeat, Review }
 import ./ride/best { Best, best_effort }
 import ./ride/span { Span }
@@ -35,6 +36,16 @@ pub live best: Best? = if @duration is some(seconds) {
 pub fn open_example(chosen: Example) {
   open(chosen.workout())
   @example = chosen
+}
+
+pub fn open_own(take own: Workout) {
+  open(own)
+  @example = none
+}
+
+// Holds another plan against the ride that's on the page.
+pub fn change_plan(text: Str, take plan: Plan) {
+  open(Workout { plan_text: text, plan, ride: @workout.ride })
 }
 
 fn open(take next: Workout) {

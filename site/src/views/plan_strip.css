@@ -1,6 +1,7 @@
 .strip { position: relative; height: 48px; }
 .layer { pointer-events: none; }
 .profile { fill: color-mix(in srgb, var(--foreground) 12%, var(--card)); }
+.efforts { fill: var(--ring); }
 .block { fill: var(--tone); }
 .block.absent { fill: var(--card); stroke: var(--tone); stroke-width: 1.5; stroke-dasharray: 4 3; }
 

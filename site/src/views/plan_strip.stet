@@ -15,10 +15,16 @@ pub view PlanStrip() {
   </div>
 }
 
-// The whole plan's shape, in one color.
-pub view Profile(plan: Plan) {
+// The whole plan's shape. With `shows_efforts`, the steps that will be looked for stand out.
+pub view Profile(plan: Plan, shows_efforts: Bool = false) {
   <svg class="layer" viewBox="0 0 100 100" preserveAspectRatio="none" aria-hidden="true">
     <path class="profile" d={outline(plan, plan.steps, 0)}/>
+    if shows_efforts {
+      <path
+        class="efforts"
+        d={plan.intervals().map(it => outline(plan, it.steps, it.due)).join("")}
+      />
+    }
   </svg>
 }
 

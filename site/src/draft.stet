@@ -1,0 +1,24 @@
+// What the coach has typed or pasted so far, and what it comes to.
+import ./plan/parser { Mistake }
+import ./plan/plan { Ftp, Plan }
+import ./ride/pasted
+import ./ride/ride { Ride }
+
+pub type PlanDraft = ready(Plan) | wrong(Mistake)
+
+// A blank box means that she's keeping the ride that's on the page.
+pub type RideDraft = blank | ready(Ride) | wrong(Text)
+
+pub fn read_plan(text: Str, ftp: Ftp?) -> PlanDraft {
+  watts = ftp else return :wrong(Mistake {
+    line: none,
+    message: "Give the rider's FTP, from 50 to 700 watts.",
+  })
+
+  :ready(parser.parse(text, watts) catch mistake { return :wrong(mistake) })
+}
+
+pub fn read_ride(text: Str) -> RideDraft {
+  if text.is_blank() { return :blank }
+  :ready(pasted.read(text) catch error { return :wrong(error.message) })
+}

@@ -1,0 +1,150 @@
+// The dialog in which the coach gives a plan and a ride.
+import extra/code_view { CodeField, Mark }
+import widgets/dialog
+import ../chart/frame { Frame }
+import ../draft { PlanDraft, RideDraft, read_plan, read_ride }
+import ../format { clock }
+import ../plan/plan { Ftp }
+import ../ride/ride { Ride, missing_count }
+import ../session
+import ../workout { Workout }
+import ./plan_strip { Profile }
+
+var is_open = false
+
+// A stray Escape or click closes the dialog, so a draft outlives it until she cancels or submits.
+var has_draft = false
+var plan_text = ""
+var ftp: Ftp? = none
+var ride_text = ""
+
+live plan = read_plan(@plan_text, @ftp)
+live ride = read_ride(@ride_text)
+
+pub fn open() {
+  if not @has_draft {
+    @plan_text = session.workout.plan_text
+    @ftp = session.workout.plan.ftp
+    @ride_text = ""
+  }
+
+  @is_open = true
+}
+
+fn put_aside() {
+  is_same_plan = @plan_text == session.workout.plan_text and @ftp == some(session.workout.plan.ftp)
+  @has_draft = not is_same_plan or @ride is not :blank
+  @is_open = false
+}
+
+fn discard() {
+  @has_draft = false
+  @is_open = false
+}
+
+fn submit() {
+  :ready(wanted) = @plan else return
+  match @ride {
+    :ready(ride) => session.open_own(Workout { plan_text: @plan_text, plan: wanted, ride })
+    :blank => session.change_plan(@plan_text, wanted)
+    :wrong(_) => return
+  }
+
+  discard()
+}
+
+pub view Editor() {
+  if @is_open {
+    <dialog.Dialog class="editor" aria-label="Plan and ride" on.close={put_aside()}>
+      <form on.submit={submit()}>
+        <div class="halves">
+          <PlanHalf/>
+          <RideHalf/>
+        </div>
+        <footer>
+          <p class="note">"Nothing leaves this browser."</p>
+          <button type="button" class="ghost" on.click={discard()}>"Cancel"</button>
+          <button class="primary" disabled={@plan is :wrong(_) or @ride is :wrong(_)}>
+            "Match them up"
+          </button>
+        </footer>
+      </form>
+    </dialog.Dialog>
+  }
+}
+
+view PlanHalf() {
+  <section class="half">
+    <header>
+      <h2>"The plan"</h2>
+      <label class="ftp">"FTP in watts" <input inputmode="numeric" value={edit @ftp}/></label>
+    </header>
+    <CodeField aria-label="Plan" autofocus value={edit @plan_text} marks={marks()}/>
+    <div class="preview plan-status" role="status">
+      match @plan {
+        :ready(plan) => {
+          <div class="picture"><Profile plan={plan} shows_efforts={true}/></div>
+          <p>
+            "{plan.intervals().size.with_noun("interval", "intervals")} in {clock(plan.seconds())}"
+          </p>
+        }
+        :wrong(mistake) => <p class="danger">
+          {mistake.line.map(line => "Line {line}: ") else ""}{mistake.message}
+        </p>
+      }
+    </div>
+    <p class="note">
+      "Give each step a time and a target: " <code>"300W"</code> ", " <code>"105%"</code>
+      " of FTP, or a word such as " <code>"easy"</code> " or " <code>"hard"</code> ". Repeat with "
+      <code>"4 x 5min hard / 3min easy"</code>
+      ". Start a title or a note with "
+      <code>"#"</code> "."
+    </p>
+  </section>
+}
+
+fn marks() -> List<Mark> {
+  :wrong(mistake) = @plan else return []
+  line = mistake.line else return []
+  [Mark { line, start: 0, end: @plan_text.lines().get(line - 1)?.size else 0 }]
+}
+
+view RideHalf() {
+  <section class="half">
+    <header><h2>"The ride"</h2></header>
+    <textarea
+      aria-label="Ride"
+      spellcheck="false"
+      wrap="off"
+      placeholder="seconds,watts\n0,142\n1,151\n2,0\n…"
+      value={edit @ride_text}
+    ></textarea>
+    <div class="preview ride-status" role="status">
+      match @ride {
+        :ready(ride) => <RidePreview ride={ride} lead="This ride is"/>
+        :blank => <RidePreview
+          ride={session.workout.ride}
+          lead="Left blank, the ride stays as it is:"
+        />
+        :wrong(message) => <p class="danger">{message}</p>
+      }
+    </div>
+    <p class="note">
+      "Paste one number for each second, or a table with columns for time and watts. Zero is "
+      "coasting. A blank, or a jump in the time, is missing."
+    </p>
+  </section>
+}
+
+view RidePreview(ride: Ride, lead: Str) {
+  live missing = missing_count(ride.readings)
+
+  <div class="picture">
+    <svg class="layer" viewBox="0 0 100 100" preserveAspectRatio="none" aria-hidden="true">
+      <path d={Frame(ride, ride.whole(), 0).trace(ride, ride.whole())}/>
+    </svg>
+  </div>
+  <p>
+    "{lead} {clock(ride.length())} long, with {if @missing == 0 { "nothing" } else { clock(@missing) }} missing."
+  </p>
+}

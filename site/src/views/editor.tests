@@ -1,0 +1,59 @@
+import test_tabs { css }
+import ../helpers { fill_in, open_page, small_plan, small_ride }
+
+with test_tabs
+
+test "the dialog says what it has understood, and then the page shows it" {
+  tab = open_page()
+  fill_in(tab, small_plan, small_ride())
+  expect tab.texts(css(".preview p"))
+    == ["4 intervals in 13:00", "This ride is 13:50 long, with 0:30 missing."]
+  tab.click("Match them up")
+  expect tab.texts(css("h1")) == ["Tuesday"] and tab.count(css("dialog")) == 0
+}
+
+test "a mistake is pointed out, and nothing can be matched until it's mended" {
+  tab = open_page()
+  fill_in(tab, "10min easy\n4x5 hard", "200\noops")
+  expect tab.texts(css(".preview p"))
+    == ["Line 2: Give 5 a unit, such as min, s, W or %.", "Line 2: “oops” isn't a number of watts."]
+  tab.type("Plan", "5min hard")
+  expect tab.is_disabled("Match them up")
+  tab.type("Ride", "200")
+  tab.type("FTP in watts", each("", "9"))
+  expect tab.is_visible("Give the rider's FTP, from 50 to 700 watts.")
+    and tab.is_disabled("Match them up")
+  tab.type("FTP in watts", "200")
+  tab.click("Match them up")
+  expect tab.texts(css(".tally > *")) == ["0 of 1 interval ridden", "1 not reached"]
+}
+
+test "with the ride left blank, another plan is held against the same ride" {
+  tab = open_page()
+  fill_in(tab, "20min easy, 3 x 5min 310W / 4min easy", "")
+  expect tab.is_visible("Left blank, the ride stays as it is: 2:00:00 long, with 5:30 missing.")
+  tab.click("Match them up")
+  expect tab.texts(css(".tally strong")) == ["3 of 3 intervals ridden"]
+  expect tab.texts(css("h1")) == ["Workout Example"]
+}
+
+test "Escape keeps a draft, and Cancel throws it away" {
+  tab = open_page()
+  fill_in(tab, "5min hard", "200")
+  tab.press("escape")
+  tab.click("Paste plan and ride")
+  expect (tab.value("Plan"), tab.value("Ride")) == ("5min hard", "200")
+  tab.click("Cancel")
+  tab.click("Paste plan and ride")
+  expect tab.value("Plan").starts_with("# Five hard minutes") and tab.value("Ride") == ""
+}
+
+test "a dialog that was only looked at follows the next example" {
+  tab = open_page()
+  tab.click("Paste plan and ride")
+  tab.press("escape")
+  tab.click("Examples")
+  tab.click("Three sets of 30/30s")
+  tab.click("Paste plan and ride")
+  expect tab.value("Plan").starts_with("# Three sets")
+}
