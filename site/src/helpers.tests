@@ -69,3 +69,8 @@ pub fn open_small_workout() -> BrowserTab {
   tab.click("Match them up")
   tab
 }
+
+// The text of each cell of a table, with a bar between those of a row.
+pub fn rows(tab: BrowserTab, panel: Str, columns: Size) -> List<Text> {
+  tab.texts(css("{panel} tbody td")).chunks(columns).map(cells => cells.join(" | "))
+}
