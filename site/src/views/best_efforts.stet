@@ -16,19 +16,8 @@ pub view BestEfforts() {
   <section class="panel best-efforts" aria-label="Best efforts">
     <h2>"Best efforts between the cursors"</h2>
     <div class="times">
-      <TimeField
-        label="From"
-        seconds={session.cursors.start}
-        on.enter={session.place_cursors(value else 0, session.cursors.end)}
-      />
-      <TimeField
-        label="To"
-        seconds={session.cursors.end}
-        on.enter={session.place_cursors(
-          session.cursors.start,
-          value else session.workout.ride.length(),
-        )}
-      />
+      <TimeField label="From" seconds={session.cursors.start} on.enter={start_at(value)}/>
+      <TimeField label="To" seconds={session.cursors.end} on.enter={end_at(value)}/>
       <TimeField
         label="Duration"
         seconds={session.duration}
@@ -40,6 +29,24 @@ pub view BestEfforts() {
     <p class="answer" role="status">{answer()}</p>
     <Benchmarks bests={@bests}/>
   </section>
+}
+
+// A time that's typed past the other cursor sends that one to the end of the ride. Swapping them
+// would put her time in the other field, just before she types over it.
+fn start_at(typed: Size?) {
+  start = typed else 0
+  end = if start < session.cursors.end {
+    session.cursors.end
+  } else {
+    session.workout.ride.length()
+  }
+
+  session.place_cursors(start, end)
+}
+
+fn end_at(typed: Size?) {
+  end = typed else session.workout.ride.length()
+  session.place_cursors(if session.cursors.start < end { session.cursors.start } else { 0 }, end)
 }
 
 // Sends none if it's cleared.

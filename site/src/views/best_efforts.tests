@@ -48,7 +48,8 @@ test "the curve is drawn from what's between the cursors, and is empty inside a 
   enter(tab, "From", "12:50")
   expect tab.attribute(css("path.between"), "d") is some(path) and path.starts_with("M0 100L")
   expect tab.attribute(css("path.whole"), "d") is some(whole) and whole.starts_with("M0 5L")
-  enter(tab, "To", "12:30")
+  enter(tab, "From", "12:30")
+  enter(tab, "To", "12:50")
   expect tab.count(css("path.between")) == 0
   expect tab.texts(css(".best-efforts dd")) == ["0:20", "–", "0:20"]
 }

@@ -68,3 +68,14 @@ test "a time that can't be read is turned down, and one past the end stops there
   enter(tab, "From", "")
   expect cursors(tab) == ("0:00", "2:00:00")
 }
+
+test "a later stretch can be typed from left to right, and an earlier one from right to left" {
+  tab = open_page()
+  enter(tab, "To", "10:00")
+  enter(tab, "From", "20:00")
+  enter(tab, "To", "25:00")
+  expect cursors(tab) == ("20:00", "25:00")
+  enter(tab, "To", "8:00")
+  enter(tab, "From", "3:00")
+  expect cursors(tab) == ("3:00", "8:00")
+}
