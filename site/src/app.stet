@@ -1,4 +1,5 @@
 import icons { Icon }
+import site
 import widgets/menus
 import widgets/toasts
 import widgets/tooltips
@@ -9,6 +10,9 @@ import ./views/chart { Chart }
 import ./views/editor
 import ./views/intervals { Intervals }
 import ./views/summary { Summary }
+
+// A returning coach would see the example flash by if the first screen came as HTML.
+const config = site.Config { base: "./", render: :in_browser }
 
 view Page() {
   <div class="app">
@@ -30,6 +34,11 @@ view TopBar() {
     <span class="wordmark"><Icon name={icons.activity}/>"Workout as Performed"</span>
     <menus.Menu class="ghost">
       view label() { "Examples" <Icon name={icons.chevron_down}/> }
+      if session.has_saved {
+        <menus.RadioItem checked={session.example is none} on.click={session.open_saved()}>
+          "Your last workout"
+        </menus.RadioItem>
+      }
       for example in Example.all {
         <menus.RadioItem
           checked={session.example == example}

@@ -17,7 +17,7 @@ pub fn shown(tab: BrowserTab) -> Text {
   tab.attribute(css(".plot svg[role=img]"), "aria-label") else ""
 }
 
-pub fn story(tab: BrowserTab) -> List<Text> { tab.texts(css(".story > *")) }
+pub fn story(tab: BrowserTab) -> List<Text> { tab.texts(css(".story h2, .story p > span")) }
 
 // Moves the pointer to a share of the way across the trace.
 pub fn point_at(tab: BrowserTab, share: F64) {

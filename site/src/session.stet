@@ -1,10 +1,12 @@
 // The workout that's on the page, and where the coach is looking.
+import storage
 import ./chart/viewport { Viewport }
 import ./examples/examples { Example }
 import ./plan/plan { Plan }
 import ./review/review { Repeat, Review }
 import ./ride/best { Best, best_effort }
 import ./ride/span { Span }
+import ./saved { Saved }
 import ./workout { Workout }
 
 const glide_ms = 280.0
@@ -33,6 +35,22 @@ pub live best: Best? = if @duration is some(seconds) {
   none
 }
 
+// Only her own workout is saved, so looking at an example loses nothing. A tab doesn't follow what
+// another saves, since she may have a different rider in each.
+live saved = storage.slot("workout", Saved {})
+pub live has_saved = not @saved.value.ride.is_empty()
+
+task reopen { open_saved() }
+
+pub fn open_saved() {
+  open(@saved.value.workout() else return)
+  @example = none
+}
+
+fn save() {
+  if @example is none { @saved.set(Saved.of(@workout)) }
+}
+
 pub fn open_example(chosen: Example) {
   open(chosen.workout())
   @example = chosen
@@ -41,11 +59,21 @@ pub fn open_example(chosen: Example) {
 pub fn open_own(take own: Workout) {
   open(own)
   @example = none
+  save()
 }
 
 // Holds another plan against the ride that's on the page.
 pub fn change_plan(text: Str, take plan: Plan) {
   open(Workout { plan_text: text, plan, ride: @workout.ride })
+  save()
+}
+
+// The coach may know what the trace can't show, such as which of several like repeats was skipped.
+pub fn set_struck_out(at: Size, is_struck_out: Bool) {
+  @workout.struck_out.retain(other => other != at)
+  if is_struck_out { @workout.struck_out.push(at) }
+  save()
+  select(at)
 }
 
 fn open(take next: Workout) {

@@ -4,6 +4,7 @@ header { display: flex; flex-wrap: wrap; align-items: start; gap: 4px 16px; marg
 .story { flex: 1 1 20rem; min-height: 3.4rem; }
 .story h2 :global(.verdict) { vertical-align: 1px; }
 .story p { margin: 3px 0 0; color: var(--muted-foreground); font-size: 0.9rem; }
+.story .link { font-size: inherit; }
 .tools { display: flex; align-items: center; gap: 2px; }
 
 .lanes { display: grid; grid-template-columns: 44px minmax(0, 1fr); }

@@ -40,11 +40,23 @@ pub view Chart() {
 }
 
 view Story(repeat: Repeat) {
+  live is_struck_out = session.workout.struck_out.has(repeat.position)
+
   <h2>
     "Interval {repeat.number()}: {wording.prescription(repeat.interval)} "
     <Badge verdict={repeat.verdict()}/>
   </h2>
-  <p>{wording.remarks(repeat)}</p>
+  <p>
+    <span>
+      if @is_struck_out { "You marked this one as skipped." } else { {wording.remarks(repeat)} }
+    </span>
+    if repeat.verdict() != :skipped or @is_struck_out {
+      " "
+      <button class="link" on.click={session.set_struck_out(repeat.position, not @is_struck_out)}>
+        if @is_struck_out { "Undo" } else { "Mark as skipped" }
+      </button>
+    }
+  </p>
 }
 
 view Toolbar() {

@@ -1,0 +1,25 @@
+// The coach's own workout, in the form in which the browser keeps it.
+import json { Json }
+import ./plan/parser
+import ./plan/plan { Ftp }
+import ./ride/pasted
+import ./workout { Workout }
+
+pub data Saved { plan: Text = "", ftp: Ftp = 250, ride: Text = "", struck_out: List<Size> = [] }
+pub Saved is Json
+
+pub fn Saved.of(workout: Workout) -> Saved {
+  Saved {
+    plan: workout.plan_text,
+    ftp: workout.plan.ftp,
+    ride: pasted.write(workout.ride),
+    struck_out: workout.struck_out,
+  }
+}
+
+// Returns none if nothing has been saved, or if it can no longer be read.
+pub fn Saved.workout(self) -> Workout? {
+  plan = parser.parse(@plan, @ftp) catch _ { return none }
+  ride = pasted.read(@ride) catch _ { return none }
+  Workout { plan_text: @plan, plan, ride, struck_out: @struck_out }
+}

@@ -1,0 +1,57 @@
+import test_tabs { BrowserTab, css }
+import ./helpers { choose, fill_in, lines_of, open_page, open_small_workout, small_plan, story }
+
+with test_tabs
+
+fn verdicts(tab: BrowserTab) -> List<Text> { tab.texts(css(".intervals .verdict")) }
+
+test "her workout comes back after a reload, even if she was looking at an example" {
+  tab = open_small_workout()
+  tab.click("Examples")
+  tab.click("Over-unders and sprints")
+  choose(tab, "Interval 1")
+  tab.click("Mark as skipped")
+  if each(true, false) {
+    tab.reload()
+  } else {
+    tab.click("Examples")
+    tab.click("Your last workout")
+  }
+
+  expect tab.texts(css("h1")) == ["Tuesday"]
+  expect verdicts(tab) == ["Interrupted", "Skipped", "Faded", "Cut short"]
+  expect tab.texts(css(".summary dd")) == ["13:50", "180 W", "144 kJ", "0:30"]
+}
+
+test "marking an interval as skipped moves the others along, lasts, and can be undone" {
+  tab = open_page()
+  repeat = [(120, "300"), (60, "100")]
+  fill_in(tab, small_plan, lines_of([(60, "100")] + repeat + repeat + repeat + [(200, "100")]))
+  tab.click("Match them up")
+  expect verdicts(tab) == ["On target", "On target", "On target", "Skipped"]
+
+  choose(tab, "Interval 2")
+  choose(tab, "Mark as skipped")
+  tab.reload()
+  expect verdicts(tab) == ["On target", "Skipped", "On target", "On target"]
+
+  choose(tab, "Interval 2")
+  expect story(tab)[1] == "You marked this one as skipped."
+  choose(tab, "Undo")
+  expect verdicts(tab) == ["On target", "On target", "On target", "Skipped"]
+}
+
+test "two tabs can each have a rider of their own" {
+  first = open_small_workout()
+  second = open_page()
+  fill_in(second, "Wednesday\n5s hard", "260 260 260 260 260")
+  second.click("Match them up")
+  expect first.texts(css("h1")) == ["Tuesday"] and second.texts(css("h1")) == ["Wednesday"]
+}
+
+test "a saved workout that can't be read leaves the example showing" {
+  tab = open_page()
+  tab.store(:local, "workout", each("not JSON", `{"plan":"what?","ride":"200"}`))
+  tab.reload()
+  expect tab.texts(css("h1")) == ["Five hard minutes, six times over Example"]
+}
