@@ -18,7 +18,7 @@ body { background: var(--page); font-variant-numeric: tabular-nums; }
 .tone-unsure { --tone: light-dark(#6b7689, #a0abbd); }
 
 .app { max-width: 1560px; margin-inline: auto; padding: 0 clamp(12px, 2.2vw, 32px) 32px; }
-.app > main { display: grid; grid-template-columns: minmax(0, 1fr); gap: 16px; }
+.app main { display: grid; grid-template-columns: minmax(0, 1fr); gap: 16px; }
 
 .top-bar { display: flex; align-items: center; gap: 6px; padding-block: 12px; }
 .wordmark { display: flex; align-items: center; gap: 8px; margin-inline-end: auto; font-weight: 650; }
@@ -54,7 +54,7 @@ body { background: var(--page); font-variant-numeric: tabular-nums; }
 
 /* On a wide screen the best efforts stay beside the chart, in sight while the cursors move. */
 @media (width >= 1100px) {
-  .app > main { grid-template-columns: minmax(0, 1fr) 360px; grid-template-rows: auto auto 1fr; align-items: start; }
+  .app main { grid-template-columns: minmax(0, 1fr) 360px; grid-template-rows: auto auto 1fr; align-items: start; }
   .summary { grid-column: 1 / -1; }
   .best-efforts { grid-area: 2 / 2 / 4; }
 }

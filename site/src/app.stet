@@ -1,5 +1,6 @@
 import icons { Icon }
 import site
+import uploads
 import widgets/menus
 import widgets/toasts
 import widgets/tooltips
@@ -17,12 +18,14 @@ const config = site.Config { base: "./", render: :in_browser }
 view Page() {
   <div class="app">
     <TopBar/>
-    <main>
-      <Summary/>
-      <Chart/>
-      <BestEfforts/>
-      <Intervals/>
-    </main>
+    <uploads.DropZone on.files={for file in value { editor.open_file(file) }}>
+      <main>
+        <Summary/>
+        <Chart/>
+        <BestEfforts/>
+        <Intervals/>
+      </main>
+    </uploads.DropZone>
     <editor.Editor/>
     <toasts.ToastList/>
     <tooltips.Tooltips/>

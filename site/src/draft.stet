@@ -1,7 +1,7 @@
 // What the coach has typed or pasted so far, and what it comes to.
 import ./plan/parser { Mistake }
 import ./plan/plan { Ftp, Plan }
-import ./ride/pasted
+import ./ride/files
 import ./ride/ride { Ride }
 
 pub type PlanDraft = ready(Plan) | wrong(Mistake)
@@ -20,5 +20,9 @@ pub fn read_plan(text: Str, ftp: Ftp?) -> PlanDraft {
 
 pub fn read_ride(text: Str) -> RideDraft {
   if text.is_blank() { return :blank }
-  :ready(pasted.read(text) catch error { return :wrong(error.message) })
+  :ready(files.read_text(text) catch error { return :wrong(error.message) })
+}
+
+pub fn read_file(bytes: [u8]) -> RideDraft {
+  :ready(files.read_bytes(bytes) catch error { return :wrong(error.message) })
 }

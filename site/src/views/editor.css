@@ -16,7 +16,7 @@
 .ftp { display: flex; align-items: center; gap: 8px; font-weight: 400; }
 .ftp input { width: 4.5rem; }
 
-textarea { field-sizing: fixed; height: 13rem; resize: none; font: 0.85rem/1.5 ui-monospace, monospace; }
+textarea { display: block; width: 100%; field-sizing: fixed; height: 13rem; resize: none; font: 0.85rem/1.5 ui-monospace, monospace; }
 
 .preview { min-height: 76px; }
 .preview p { margin: 6px 0 0; font-size: 0.9rem; }
@@ -26,3 +26,15 @@ code { white-space: nowrap; }
 
 footer { align-items: center; }
 footer .note { margin-inline-end: auto; }
+
+.file {
+  display: grid;
+  place-content: center;
+  justify-items: center;
+  gap: 6px;
+  height: 13rem;
+  padding: 16px;
+  border: 1px dashed var(--input);
+  border-radius: var(--radius);
+  overflow-wrap: anywhere;
+}

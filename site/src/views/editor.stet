@@ -1,14 +1,21 @@
 // The dialog in which the coach gives a plan and a ride.
+import icons { Icon }
+import uploads
 import extra/code_view { CodeField, Mark }
 import widgets/dialog
 import ../chart/frame { Frame }
-import ../draft { PlanDraft, RideDraft, read_plan, read_ride }
+import ../draft { RideDraft, read_file, read_plan, read_ride }
 import ../format { clock }
 import ../plan/plan { Ftp }
 import ../ride/ride { Ride, missing_count }
 import ../session
 import ../workout { Workout }
 import ./plan_strip { Profile }
+
+// A day of riding is about 50 MB as TCX, which is the bulkiest kind of file.
+const largest_file = 100_000_000
+
+data OpenedFile { name: Text, ride: RideDraft }
 
 var is_open = false
 
@@ -17,27 +24,46 @@ var has_draft = false
 var plan_text = ""
 var ftp: Ftp? = none
 var ride_text = ""
+var opened: OpenedFile? = none
 
 live plan = read_plan(@plan_text, @ftp)
-live ride = read_ride(@ride_text)
+live ride = @opened?.ride else read_ride(@ride_text)
 
 pub fn open() {
-  if not @has_draft {
+  if not @has_draft and not @is_open {
     @plan_text = session.workout.plan_text
     @ftp = session.workout.plan.ftp
     @ride_text = ""
+    @opened = none
   }
 
   @is_open = true
 }
 
+pub action open_file(file: File) {
+  restart if running
+
+  open()
+  is_small_enough = Files.size(file) <= largest_file
+  bytes = if is_small_enough { await Files.read_bytes(file) } else { none }
+  outcome: RideDraft = if bytes is some(contents) {
+    read_file(contents)
+  } else {
+    :wrong("That file couldn't be read.")
+  }
+
+  @opened = OpenedFile { name: Files.name(file), ride: outcome }
+}
+
 fn put_aside() {
+  open_file.stop()
   is_same_plan = @plan_text == session.workout.plan_text and @ftp == some(session.workout.plan.ftp)
   @has_draft = not is_same_plan or @ride is not :blank
   @is_open = false
 }
 
 fn discard() {
+  open_file.stop()
   @has_draft = false
   @is_open = false
 }
@@ -64,7 +90,10 @@ pub view Editor() {
         <footer>
           <p class="note">"Nothing leaves this browser."</p>
           <button type="button" class="ghost" on.click={discard()}>"Cancel"</button>
-          <button class="primary" disabled={@plan is :wrong(_) or @ride is :wrong(_)}>
+          <button
+            class="primary"
+            disabled={@plan is :wrong(_) or @ride is :wrong(_) or open_file.running}
+          >
             "Match them up"
           </button>
         </footer>
@@ -111,14 +140,29 @@ fn marks() -> List<Mark> {
 
 view RideHalf() {
   <section class="half">
-    <header><h2>"The ride"</h2></header>
-    <textarea
-      aria-label="Ride"
-      spellcheck="false"
-      wrap="off"
-      placeholder="seconds,watts\n0,142\n1,151\n2,0\n…"
-      value={edit @ride_text}
-    ></textarea>
+    <header>
+      <h2>"The ride"</h2>
+      <uploads.FileButton multiple={false} on.files={for file in value { open_file(file) }}>
+        <Icon name={icons.folder_open}/>"Open a file"
+      </uploads.FileButton>
+    </header>
+    <uploads.DropZone on.files={for file in value { open_file(file) }}>
+      if @opened is some(file) {
+        <div class="file">
+          <Icon name={icons.file_chart_line}/>
+          <b>{file.name}</b>
+          <button type="button" class="link" on.click={@opened = none}>"Remove"</button>
+        </div>
+      } else {
+        <textarea
+          aria-label="Ride"
+          spellcheck="false"
+          wrap="off"
+          placeholder="seconds,watts\n0,142\n1,151\n2,0\n…"
+          value={edit @ride_text}
+        ></textarea>
+      }
+    </uploads.DropZone>
     <div class="preview ride-status" role="status">
       match @ride {
         :ready(ride) => <RidePreview ride={ride} lead="This ride is"/>
@@ -130,8 +174,8 @@ view RideHalf() {
       }
     </div>
     <p class="note">
-      "Paste one number for each second, or a table with columns for time and watts. Zero is "
-      "coasting. A blank, or a jump in the time, is missing."
+      "Paste one number for each second, or a table with columns for time and watts, or drop a "
+      "FIT, TCX, GPX or CSV file. Zero is coasting. A blank, or a jump in the time, is missing."
     </p>
   </section>
 }

@@ -1,4 +1,4 @@
-import test_tabs { css }
+import test_tabs { becomes_true, css }
 import ../helpers { fill_in, open_page, small_plan, small_ride }
 
 with test_tabs
@@ -56,4 +56,36 @@ test "a dialog that was only looked at follows the next example" {
   tab.click("Three sets of 30/30s")
   tab.click("Paste plan and ride")
   expect tab.value("Plan").starts_with("# Three sets")
+}
+
+test "a file can be chosen, or dropped on the page or the dialog" {
+  tab = open_page()
+  tab.add_file("ride.csv", "text/csv", small_ride())
+  match each("page", "dialog", "button") {
+    "page" => tab.drop_files(css("h1"), ["ride.csv"])
+    "dialog" => {
+      fill_in(tab, small_plan, "")
+      tab.drop_files("Ride", ["ride.csv"])
+    }
+    else => {
+      tab.click("Paste plan and ride")
+      tab.type(css("input[type=file]"), "ride.csv")
+    }
+  }
+
+  expect becomes_true(5s, () => tab.is_visible("This ride is 13:50 long, with 0:30 missing."))
+  tab.click("Match them up")
+  expect tab.texts(css(".summary dd")) == ["13:50", "180 W", "144 kJ", "0:30"]
+}
+
+test "a file that's no ride is refused, and removing it brings back what was typed" {
+  tab = open_page()
+  tab.add_file("empty.csv", "text/csv", "")
+  fill_in(tab, "5min hard", "200")
+  tab.drop_files("Ride", ["empty.csv"])
+  expect becomes_true(5s, () => tab.is_visible("There are no power readings in this."))
+  expect tab.is_disabled("Match them up")
+  tab.click("Remove")
+  expect (tab.value("Plan"), tab.value("Ride")) == ("5min hard", "200")
+    and tab.is_enabled("Match them up")
 }
