@@ -10,13 +10,14 @@ import ./views/best_efforts { BestEfforts }
 import ./views/chart { Chart }
 import ./views/editor
 import ./views/intervals { Intervals }
+import ./views/keys
 import ./views/summary { Summary }
 
 // A returning coach would see the example flash by if the first screen came as HTML.
 const config = site.Config { base: "./", render: :in_browser }
 
 view Page() {
-  <div class="app">
+  <div class="app" on.keydown={keys.press(event)}>
     <TopBar/>
     <uploads.DropZone on.files={for file in value { editor.open_file(file) }}>
       <main>
@@ -35,6 +36,7 @@ view Page() {
 view TopBar() {
   <header class="top-bar">
     <span class="wordmark"><Icon name={icons.activity}/>"Workout as Performed"</span>
+    <keys.HelpButton/>
     <menus.Menu class="ghost">
       view label() { "Examples" <Icon name={icons.chevron_down}/> }
       if session.has_saved {

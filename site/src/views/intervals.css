@@ -1,5 +1,5 @@
 .intervals { padding: 4px 18px 12px; }
-.note { padding-block-start: 10px; }
+footer { display: flex; flex-wrap: wrap; align-items: center; justify-content: space-between; gap: 4px 12px; padding-block-start: 8px; }
 
 .prescribed b { display: inline-block; min-width: 1.3em; }
 .verdicts { display: flex; flex-wrap: wrap; gap: 4px; }

@@ -1,6 +1,8 @@
 // The table of intervals, with the plan beside what was done.
 import fields
+import icons { Icon }
 import extra/data_table
+import widgets/toasts
 import ../format { clock }
 import ../review/performance { Part }
 import ../review/review { Repeat }
@@ -45,10 +47,23 @@ pub view Intervals() {
         }
       }
     </data_table.Table>
-    <p class="note">
-      "The average counts a stop as zero. Time, share of target and pacing leave stops out."
-    </p>
+    <footer>
+      <p class="note">
+        "The average counts a stop as zero. Time, share of target and pacing leave stops out."
+      </p>
+      <button class="ghost small" on.click={await copy_summary()}>
+        <Icon name={icons.copy_icon}/>"Copy for the rider"
+      </button>
+    </footer>
   </section>
+}
+
+fn copy_summary() {
+  if await Clipboard.write(wording.summary(session.workout.title(), session.review)) {
+    toasts.show("Copied, with a line for each interval.", kind: :success)
+  } else {
+    toasts.show("This browser wouldn't copy it.", kind: :error)
+  }
 }
 
 view Cell(repeat: Repeat, field: Str) {

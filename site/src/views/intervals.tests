@@ -45,3 +45,11 @@ test "pointing at a stop reads zero, and pointing at a gap doesn't" {
   point_at(tab, 750.0 / 830.0)
   expect tab.texts(css(".readout")) == ["12:30 · not recorded"]
 }
+
+test "the review can be copied for the rider" {
+  tab = open_small_workout()
+  tab.click("Copy for the rider")
+  lines = (tab.copied() else "").lines().map(line => Text(line))
+  expect lines.size == 5 and lines[0] == "Tuesday: 3 of 4 intervals ridden"
+  expect lines[4] == "4. 2 min at 300 W: Cut short. Ended after 1:10 of 2:00."
+}
