@@ -23,6 +23,7 @@ test "the other examples are reviewed as they were ridden" {
   tab.click("Three sets of 30/30s")
   expect tab.texts(css(".tally > *"))
     == ["21 of 24 intervals ridden", "3 skipped", "3 under target", "18 on target"]
+  expect tab.texts(css("tr:has(.tone-missed) .prescribed b")) == ["12", "23", "24"]
   tab.click("Examples")
   tab.click("Over-unders and sprints")
   expect tab.texts(css(".intervals .verdict")) == [
@@ -89,5 +90,5 @@ test "opening another example in the middle of a glide shows the whole of it" {
   wait(50ms)
   tab.click("Examples")
   choose(tab, "Three sets of 30/30s")
-  expect shown(tab) == "Power from 0:00 to 1:05:40" and story(tab)[0] == "The plan and the ride"
+  expect shown(tab) == "Power from 0:00 to 1:05:15" and story(tab)[0] == "The plan and the ride"
 }

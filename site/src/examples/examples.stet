@@ -43,7 +43,7 @@ fn thirty_thirties_ride() -> List<Leg> {
     + thirties([372, 368, 365, 370, 362, 366, 360, 364])
     + [:open_road(340, 140)]
     + thirties([368, 362, 360, 140, 366, 358, 355, 350])
-    + [:open_road(150, 135), :stop(70), :open_road(200, 140)]
+    + [:open_road(150, 135), :stop(70), :open_road(175, 140)]
     + thirties([360, 352, 340, 322, 312, 300])
     + [:open_road(900, 140)]
 }

@@ -9,15 +9,7 @@ fn repeats_for(minutes: List<Size>, has_warm_up: Bool = true) -> List<Size> {
   for position in 0..4 {
     warm_up = if has_warm_up { 600 } else { 0 }
     rest_before = if position == 0 { warm_up } else { 180 }
-    slot = Slot {
-      position,
-      due: warm_up + 480 * position,
-      seconds: 300,
-      rest_before,
-      shorter_rest: 180,
-      has_warm_up,
-    }
-
+    slot = Slot { position, due: warm_up + 480 * position, seconds: 300, rest_before, has_warm_up }
     for minute in minutes {
       span = Span { start: 60 * minute, end: 60 * minute + 300 }
       candidates.push(Pairing { slot, effort: Effort { span, fit: 1000 } })

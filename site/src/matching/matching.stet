@@ -80,13 +80,11 @@ fn candidates_for(
 
 fn slot_at(position: Size, intervals: [Interval]) -> Slot {
   Interval { due, rest_before, .. } = intervals[position]
-  rest_after = intervals.get(position + 1)?.rest_before else rest_before
   Slot {
     position,
     due,
     seconds: intervals[position].seconds(),
     rest_before,
-    shorter_rest: min(rest_before, rest_after),
     starts_a_set: position > 0 and rest_before > intervals[position - 1].rest_before,
     has_warm_up: intervals[0].due > 0,
   }

@@ -28,9 +28,15 @@ fn hard(seconds: Int) -> Leg { :steady(seconds, 310) }
 // the legs, and when each interval really started.
 fn follow(workout: Str, skips: Int, extra_rest: fn() -> Int) -> (List<Leg>, List<Int>) {
   var legs = List<Leg>(), truth = List<Int>(), now = 0
+  var has_missed_a_start = false
   for position, interval in parser.parse(workout, ftp).intervals() {
     is_skipped = (skips >> position) & 1 == 1
-    rest = interval.rest_before + if is_skipped { 0 } else { extra_rest() }
+    rest = interval.rest_before + if is_skipped or has_missed_a_start { 0 } else { extra_rest() }
+
+    // Skipping the start of a set of short repeats and then starting late leaves the same trace as
+    // a long break and giving up early. So after such a skip, this rider is on time.
+    starts_a_short_set = interval.seconds() == 30 and interval.rest_before > 30
+    has_missed_a_start = is_skipped and (has_missed_a_start or starts_a_short_set)
     legs.push(:open_road(rest, 155))
     if is_skipped {
       legs.push(:open_road(interval.seconds(), 155))
@@ -52,8 +58,7 @@ test "whichever intervals are skipped, the rest are found to the second" {
   expect starts(workout, rider.smooth(legs)) == truth
 }
 
-// If a rest overruns by a whole repeat, as a long one between sets of 30/30s easily can, the trace
-// is the same as if that repeat had been skipped. So overruns go by the shortest rest.
+// A rest that overruns by a whole repeat looks just like a skip, so overruns go by the shortest.
 test "skips shift nothing in a jagged ride whose efforts all start late" {
   set_time_limit(120s)
   workout = workouts[each(0..workouts.size)]
@@ -130,4 +135,22 @@ test "an interval that's struck out gives up its effort, and the rest make room"
 test "a ride with no efforts, or no seconds, matches nothing" {
   legs: List<Leg> = each([], [:gap(4000)], [:stop(4000)], [easy(4000)])
   expect starts(four_by_five, rider.smooth(legs)) == [-1, -1, -1, -1]
+}
+
+test "a long break before a set that's then given up isn't taken for skipping its start" {
+  workout = "10min easy, 2 x (4 x 30s 360W / 30s easy, 5min easy)"
+  extra = each(20, 45, 80, 100, 150, 400)
+  repeat = [Leg.steady(30, 360), easy(30)]
+  ride = rider.smooth(
+    [easy(600)]
+      + repeat
+      + repeat
+      + repeat
+      + repeat
+      + [easy(300 + extra)]
+      + repeat
+      + repeat
+      + [easy(600)]
+  )
+  expect starts(workout, ride) == [600, 660, 720, 780, 1140 + extra, 1200 + extra, -1, -1]
 }

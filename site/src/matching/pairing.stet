@@ -8,7 +8,6 @@ pub data Slot {
   due: Size,
   seconds: Size,
   rest_before: Size,
-  shorter_rest: Size,          // Whichever is shorter, of the rests on its two sides.
   starts_a_set: Bool = false,  // Its rest is longer than that of the interval before.
   has_warm_up: Bool,           // The plan has one.
 }
@@ -65,14 +64,15 @@ pub fn next_marks(previous: Pairing, next: Pairing) -> Int {
   next.effort.fit - min(min(by_the_clock, by_the_rest), min(apart_from_stops, by_jumping))
 }
 
-// It's half of the most at half a repeat late, and then levels off.
+// It's half of the most at half a repeat late, or at five minutes if that's less, and levels off.
+// A repeat includes the rest before it, so a long break can run over by more than a short one.
 // Riders often start late and seldom early, so an early second counts as three.
 fn penalty(seconds_late: Int, slot: Slot, skips: Bool) -> Int {
   claim 0 <= result <= most_for_a_mistimed_skip and (result == 0) == (seconds_late == 0)
 
   late = seconds_late.clamp(-max_seconds, max_seconds)
   error = if late < 0 { -3 * late } else { late }
-  halfway = 1 + (slot.seconds + slot.shorter_rest) / 2
+  halfway = ((slot.rest_before + slot.seconds) / 2).clamp(1, 300)
   most = if skips { most_for_a_mistimed_skip } else { most_for_bad_timing }
   (most * error).ceil_div(error + halfway)
 }
