@@ -24,6 +24,12 @@ body { background: var(--page); font-variant-numeric: tabular-nums; }
 .wordmark { display: flex; align-items: center; gap: 8px; margin-inline-end: auto; font-weight: 650; }
 .wordmark svg { color: var(--primary-text); }
 
+@media (width < 640px) {
+  .top-bar { flex-wrap: wrap; }
+  .wordmark { flex-basis: calc(100% - 60px); }
+  .top-bar .primary { flex: 1; }
+}
+
 .panel {
   padding: 16px 18px;
   border: 1px solid var(--border);
@@ -53,7 +59,7 @@ body { background: var(--page); font-variant-numeric: tabular-nums; }
 .layer * { vector-effect: non-scaling-stroke; stroke-linejoin: round; }
 
 /* On a wide screen the best efforts stay beside the chart, in sight while the cursors move. */
-@media (width >= 1100px) {
+@media (width >= 1180px) {
   .app main { grid-template-columns: minmax(0, 1fr) 360px; grid-template-rows: auto auto 1fr; align-items: start; }
   .summary { grid-column: 1 / -1; }
   .best-efforts { grid-area: 2 / 2 / 4; }

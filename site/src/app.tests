@@ -92,3 +92,22 @@ test "opening another example in the middle of a glide shows the whole of it" {
   choose(tab, "Three sets of 30/30s")
   expect shown(tab) == "Power from 0:00 to 1:05:15" and story(tab)[0] == "The plan and the ride"
 }
+
+test "nothing is wider than the window, from a phone up" {
+  tab = open_page()
+  tab.resize(each(360, 768, 1180), 800)
+  tab.click("Examples")
+  tab.click("Over-unders and sprints")
+  expect not tab.overflows_horizontally(css("html"))
+  for panel in [".intervals", ".best-efforts"] {
+    expect tab.bounding_box(css("{panel} table")).width <= tab.bounding_box(css(panel)).width
+  }
+
+  tab.click("Paste plan and ride")
+  expect not tab.overflows_horizontally(css("dialog"))
+}
+
+test "clicking and typing at random never breaks the page" {
+  set_time_limit(120s)
+  open_page().run_random_steps(120)
+}

@@ -9,8 +9,8 @@ pub fn CurveFrame.new(bests: [Best]) -> CurveFrame {
   watts = bests.map(best => best.watts())
   CurveFrame {
     longest: max(bests.map(best => best.span.length()).max() else 0, 2),
-    low_watts: (watts.min() else 0) / 50 * 50,
-    top_watts: (watts.max() else 0) / 50 * 50 + 50,
+    low_watts: (watts.min() else 0) / 100 * 100,
+    top_watts: (watts.max() else 0) / 100 * 100 + 100,
   }
 }
 

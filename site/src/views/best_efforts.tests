@@ -46,8 +46,8 @@ test "between the cursors, a gap is left out of the average and no effort bridge
 test "the curve is drawn from what's between the cursors, and is empty inside a gap" {
   tab = open_small_workout()
   enter(tab, "From", "12:50")
-  expect tab.attribute(css("path.between"), "d") is some(path) and path.starts_with("M0 100L")
-  expect tab.attribute(css("path.whole"), "d") is some(whole) and whole.starts_with("M0 5L")
+  expect tab.attribute(css("path.between"), "d") is some(path) and path.starts_with("M0 83.33L")
+  expect tab.attribute(css("path.whole"), "d") is some(whole) and whole.starts_with("M0 20L")
   enter(tab, "From", "12:30")
   enter(tab, "To", "12:50")
   expect tab.count(css("path.between")) == 0

@@ -160,6 +160,8 @@ view RideHalf() {
           wrap="off"
           placeholder="seconds,watts\n0,142\n1,151\n2,0\n…"
           value={edit @ride_text}
+          // A spreadsheet copies a picture of its cells too, which mustn't be opened as a file.
+          on.paste={event.stop_propagation()}
         ></textarea>
       }
     </uploads.DropZone>

@@ -4,6 +4,7 @@ import icons { Icon }
 import extra/data_table
 import widgets/toasts
 import ../format { clock }
+import ../plan/parser { max_intervals }
 import ../review/performance { Part }
 import ../review/review { Repeat }
 import ../review/wording
@@ -29,15 +30,17 @@ fn row_for(repeat: Repeat) -> Row {
 pub view Intervals() {
   live columns = [
     data_table.column("number", "Prescribed"),
-    data_table.column("verdicts", "Result", cell_class: "wrap", has_data: false),
-    data_table.column("start", "Start"),
+    data_table.column("verdicts", "Result", cell_class: "card-top wrap", has_data: false),
+    data_table.column("start", "Start", cell_class: "wide-only"),
     data_table.column("seconds", "Time"),
     data_table.column("watts", "Average"),
     data_table.column("percent", "Of target"),
     data_table.column("fade", "Pacing"),
   ]
   live rows = session.review.repeats.map(repeat => row_for(repeat))
-  live table = data_table.table(@rows, row => "{row.number}", @columns, is_paged: false)
+  var query = data_table.Query { page_size: max_intervals }
+  live table =
+    data_table.table(@rows, row => "{row.number}", @columns, @query, on.query: @query = value)
 
   <section class="panel intervals" aria-label="Intervals">
     <data_table.Table table={@table} label="Intervals">
