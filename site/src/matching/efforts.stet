@@ -87,7 +87,9 @@ fn fit(effort: Effort, tally: Tally, interval: Interval) -> Marks {
   excess = F64(tally.joules) / F64(tally.recorded) / F64(interval.watts()) - 1.0
   for_power = 1.0 - if excess < 0.0 { -1.5 * excess } else { 0.75 * excess }
 
-  for_pauses = effort.pauses.sum(pause => 30 + 150 * pause.length() / wanted)
+  // The longer an interval is, the more stops it can be expected to have.
+  for_each_pause = min(30, 9000 / wanted)
+  for_pauses = effort.pauses.sum(pause => for_each_pause + 150 * pause.length() / wanted)
   marks = F64(full_marks) * for_length * for_power - F64(for_pauses)
   marks.round().to_int_clamped(0, full_marks)
 }

@@ -154,3 +154,37 @@ test "a long break before a set that's then given up isn't taken for skipping it
   )
   expect starts(workout, ride) == [600, 660, 720, 780, 1140 + extra, 1200 + extra, -1, -1]
 }
+
+test "an hour's effort is still one effort after forty junctions" {
+  stretch = [Leg.steady(90, 240), :stop(20)]
+  ride = rider.smooth([easy(600)] + List.filled(40, stretch).flat_map(legs => legs) + [easy(600)])
+  effort = Matching(ride, parser.parse("10min easy, 1h 240W", ftp).intervals(), ftp).efforts[0]
+  expect effort?.span.start == 600 and effort?.seconds() == 3600
+}
+
+test "efforts on a rolling road, with corners to coast round, are found near where they began" {
+  seed = each(0..100)
+  repeat = [Leg.open_road(300, 310), :open_road(180, 150)]
+  ride = rider.jagged(
+    [Leg.open_road(900, 170)]
+      + repeat
+      + [:open_road(480, 150)]
+      + repeat
+      + repeat
+      + [:open_road(900, 170)],
+    seed,
+  )
+  found = starts(four_by_five, ride)
+  expect found[1] == -1
+  for position in [0, 2, 3] {
+    expect (found[position] - (900 + 480 * position)).abs() <= 120
+  }
+}
+
+test "a recording with a reading only every few seconds is still matched" {
+  (legs, truth) = follow(four_by_five, 2, () => 0)
+  readings = rider.smooth(legs).readings
+  sparse =
+    List.filled_by(readings.size, second => if second % 5 == 0 { readings[second] } else { none })
+  expect starts(four_by_five, Ride { readings: sparse }) == truth
+}
