@@ -69,3 +69,14 @@ test "no jumble of a plan's words makes the parser panic or hang" (picks: List<u
   _ = steps(picks.map(pick => words[Int(pick) % words.size]).join(" "))
   _ = steps(text)
 }
+
+test "a count can come after what it repeats, and a target can be in brackets" {
+  text = each(
+    "10min easy\n5min 300W, 3min easy x2",
+    "10min easy, (5min @ 300W, 3min easy) x 2",
+    "10min easy\n5min hard (300W), 3min easy (90rpm), repeat 2 times",
+    "10min easy\n2 sets of 5min (150%) with 3min rest",
+  )
+
+  expect steps(text) == "600@110 300@300* 180@110 300@300* 180@110"
+}

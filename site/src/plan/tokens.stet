@@ -72,7 +72,46 @@ pub fn tokens_of(line: Str) -> List<Token> {
     }
   }
 
-  tokens
+  with_count_in_front(without_asides(tokens))
+}
+
+// Brackets with no time in them, as in "5min (300W)", don't group anything.
+fn without_asides(tokens: [Token]) -> List<Token> {
+  var kept = List<Token>()
+  for token in tokens {
+    last = kept.find_last_where(it => it is :open | :duration(_))
+    if token is :close and last is some(at) and kept[at] is :open {
+      _ = kept.remove(at)
+    } else {
+      kept.push(token)
+    }
+  }
+
+  kept
+}
+
+// A count at the end of a line repeats the bracket before it, or else the whole line.
+fn with_count_in_front(take tokens: List<Token>) -> List<Token> {
+  if tokens.last() is not some(:times(_)) or not tokens.any(it => it is :duration(_)) {
+    return tokens
+  }
+
+  (body, count) = (tokens[..tokens.size - 1], tokens[tokens.size - 1])
+  start = start_of_last_bracket(body) else return [count, :open] + body + [:close]
+  body[..start] + [count] + body[start..]
+}
+
+// Returns none unless the tokens end with a bracket.
+fn start_of_last_bracket(tokens: [Token]) -> Size? {
+  var depth = 0
+  for at, token in reverse tokens {
+    if token is :close { depth += 1 }
+    if depth == 0 { return none }
+    if token is :open { depth -= 1 }
+    if depth == 0 { return at }
+  }
+
+  none
 }
 
 // Cuts a line into numbers, words and single marks, so that "4x5min" is four pieces.
@@ -132,9 +171,11 @@ fn token_for_number(pieces: [Text], at: Size) -> Token? {
   match unit {
     "w" | "watts" => :watts(number)
     "%" => :percent(number)
-    "x" | "*" => :times(number)
+    "x" | "*" | "times" | "sets" | "reps" => :times(number)
     "rpm" | "bpm" => none
-    else => if before is "@" | "at" { :watts(number) } else { :bare(number) }
+    _ if before is "@" | "at" => :watts(number)
+    _ if before == "x" and number_in(piece_at(pieces, at - 2)) is none => :times(number)
+    else => :bare(number)
   }
 }
 
