@@ -1,4 +1,4 @@
-import test_tabs { BrowserTab, css }
+import test_tabs { BrowserTab, becomes_true, css }
 import ./helpers { choose, fill_in, lines_of, open_page, open_small_workout, small_plan, story }
 
 with test_tabs
@@ -54,4 +54,24 @@ test "a saved workout that can't be read leaves the example showing" {
   tab.store(:local, "workout", each("not JSON", `{"plan":"what?","ride":"200"}`))
   tab.reload()
   expect tab.texts(css("h1")) == ["Five hard minutes, six times over Example"]
+}
+
+test "the longest ride and the longest plan are both reviewed" {
+  set_time_limit(120s)
+  tab = open_page()
+  efforts = lines_of([(20, "350"), (20, "0")]).repeat(100)
+  tab.add_file(
+    "day.csv",
+    "text/csv",
+    lines_of([(600, "150")]) + efforts + lines_of([(81_800, "150")]),
+  )
+  fill_in(tab, "10min easy, 100 x 20s 350W / 20s easy", "")
+  tab.drop_files("Ride", ["day.csv"])
+  expect becomes_true(
+    20s,
+    () => tab.is_visible("This ride is 24:00:00 long, with nothing missing."),
+  )
+  tab.click("Match them up")
+  expect tab.texts(css(".tally > *")) == ["100 of 100 intervals ridden", "100 on target"]
+  expect verdicts(tab).size == 100
 }

@@ -31,11 +31,20 @@ pub fn Matching.new(
   claim every position in struck_out { result.efforts.get(position) is not some(some(_)) }
 
   candidates = candidates_for(ride, intervals, ftp, struck_out)
-  chain = best_chain(candidates)
-  proof every_link_comes_before_the_later(candidates, chain)
+  matching_of(best_chain(candidates), candidates, intervals.size)
+}
 
-  efforts = List.filled_by(intervals.size, position => effort_at(position, candidates, chain))
-  Matching { efforts }
+fn matching_of(chain: [Size], candidates: [Pairing], count: Size) -> Matching {
+  proved require is_chain(candidates, chain)
+
+  // Every effort in the chain goes to its own interval.
+  claim every pick in chain {
+    position = candidates[pick].slot.position
+    if position < count { result.efforts[position] == some(candidates[pick].effort) }
+  }
+
+  proof every_link_comes_before_the_later(candidates, chain)
+  Matching { efforts: List.filled_by(count, position => effort_at(position, candidates, chain)) }
 }
 
 fn effort_at(position: Size, candidates: [Pairing], chain: [Size]) -> Effort? {
