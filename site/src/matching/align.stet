@@ -43,6 +43,7 @@ pub fn best_chain(candidates: [Pairing]) -> List<Size> {
 
   var endings = List<Ending>()
   for at in 0..candidates.size {
+    // Each candidate so far knows the best score of any chain that ends with it.
     invariant endings.size == at
       and every done in 0..at { is_best_ending(candidates, endings, done, endings[done]) }
 

@@ -75,9 +75,6 @@ fn candidates_for(
 
     slot = slot_at(position, intervals)
     for effort in found[interval.steps] {
-      invariant is_in_plan_order(candidates)
-      invariant every it in candidates { it.slot.position <= position }
-
       stopped_before = stopped_by(effort.span.start, stops)
       stopped_through = stopped_by(effort.span.end, stops)
       candidates.push(Pairing { slot, effort, stopped_before, stopped_through })

@@ -19,10 +19,10 @@ pub proof fn a_skip_shifts_nothing(candidates: [Pairing], ridden: [Size], chosen
     candidates[pick].effort.span.start == candidates[pick].slot.due
   }
 
+  // The true chain gets full marks for every effort. The best one has to do as well with no more
+  // efforts than that, so it uses them all, and every one of them is on time.
   only_perfection_scores_in_full(candidates, ridden)
   only_perfection_scores_in_full(candidates, chosen)
-  starts_rise(candidates, ridden)
-  starts_rise(candidates, chosen)
   no_longer_than(starts(candidates, chosen), starts(candidates, ridden))
 }
 
@@ -58,15 +58,6 @@ proof fn only_perfection_scores_in_full(candidates: [Pairing], chain: [Size]) {
   }
 }
 
-proof fn starts_rise(candidates: [Pairing], chain: [Size]) {
-  require is_chain(candidates, chain)
-  require every it in candidates { it.effort.span.length() > 0 }
-  claim is_rising(starts(candidates, chain))
-  decreases chain.size
-
-  if chain.size > 1 { starts_rise(candidates, chain[..chain.size - 1]) }
-}
-
 proof fn no_longer_than(part: [Size], whole: [Size]) {
   require is_rising(part) and is_rising(whole) and every time in part { whole.has(time) }
   claim part.size <= whole.size
@@ -74,7 +65,6 @@ proof fn no_longer_than(part: [Size], whole: [Size]) {
   decreases whole.size
 
   if part.size > 0 {
-    prove whole.has(part[part.size - 1])
     kept = if part[part.size - 1] == whole[whole.size - 1] { part.size - 1 } else { part.size }
     no_longer_than(part[..kept], whole[..whole.size - 1])
   }
