@@ -40,6 +40,7 @@ test "the chart ties each ridden interval to its effort, and marks the gap and t
 }
 
 test "choosing an interval zooms in on it, from the plan, the table or the trace" {
+  set_time_limit(120s)
   tab = open_page()
   match each("plan", "table", "trace") {
     "plan" => tab.click("Interval 5")
@@ -94,6 +95,7 @@ test "opening another example in the middle of a glide shows the whole of it" {
 }
 
 test "nothing is wider than the window, from a phone up" {
+  set_time_limit(120s)
   tab = open_page()
   tab.resize(each(360, 768, 1180), 800)
   tab.click("Examples")

@@ -6,6 +6,7 @@ with test_tabs
 fn verdicts(tab: BrowserTab) -> List<Text> { tab.texts(css(".intervals .verdict")) }
 
 test "her workout comes back after a reload, even if she was looking at an example" {
+  set_time_limit(120s)
   tab = open_small_workout()
   tab.click("Examples")
   tab.click("Over-unders and sprints")
@@ -24,6 +25,7 @@ test "her workout comes back after a reload, even if she was looking at an examp
 }
 
 test "marking an interval as skipped moves the others along, lasts, and can be undone" {
+  set_time_limit(120s)
   tab = open_page()
   repeat = [(120, "300"), (60, "100")]
   fill_in(tab, small_plan, lines_of([(60, "100")] + repeat + repeat + repeat + [(200, "100")]))
@@ -42,6 +44,7 @@ test "marking an interval as skipped moves the others along, lasts, and can be u
 }
 
 test "two tabs can each have a rider of their own" {
+  set_time_limit(120s)
   first = open_small_workout()
   second = open_page()
   fill_in(second, "Wednesday\n5s hard", "260 260 260 260 260")

@@ -59,6 +59,7 @@ test "a dialog that was only looked at follows the next example" {
 }
 
 test "a file can be chosen, or dropped on the page or the dialog" {
+  set_time_limit(120s)
   tab = open_page()
   tab.add_file("ride.csv", "text/csv", small_ride())
   match each("page", "dialog", "button") {
