@@ -1,4 +1,5 @@
 import ../examples/rider { Leg }
+import ../format { clock }
 import ../plan/parser
 
 const three_repeats = "10min easy, 3 x 4min 300W / 2min easy"
@@ -57,4 +58,45 @@ test "any ride at all gets a review whose spans lie within it" (
   plan =
     parser.parse(each("3 x 2min 300W / 1min easy", "9s easy, 4 x 1s 250W / 5s easy, 30s hard"), 280)
   for repeat in Review(plan, ride).repeats { expect (repeat.span()?.end else 0) <= ride.length() }
+}
+
+const four_by_five = "15min warm-up, 4 x 5min 310W / 3min easy"
+const three_of_four = "5@310 3@150 5@310 3@150 5@310"
+
+// What's said of each interval and each extra. In the ride, 5@160 is five minutes at 160 W.
+fn told(plan: Str, ride: Str) -> List<Text> {
+  legs = ride.words().list().map(word => {
+    (minutes, watts) = word.cut('@')
+    Leg.steady(60 * (minutes.to_int() else panic("minutes")), watts?.to_int() else panic("watts"))
+  })
+
+  review = Review(parser.parse(plan, 280), rider.smooth(legs))
+  repeats = review.repeats.map(it => if it.performance() is some(done) {
+    "{it.verdict().label} {clock(done.effort.span.start)}"
+  } else {
+    Text(it.verdict().label)
+  })
+
+  repeats + review.extras.map(it => "Extra {clock(it.start)} to {clock(it.end)}")
+}
+
+test "a climb in the warm-up doesn't take a skipped repeat's place" {
+  expect told(four_by_five, "5@160 5@240 5@160 {three_of_four} 15@160")
+    == ["On target 15:00", "On target 23:00", "On target 31:00", "Skipped"]
+  expect told(four_by_five, "5@160 5@280 5@160 5@310 11@150 5@310 3@150 5@310 15@160")
+    == ["On target 15:00", "Skipped", "On target 31:00", "On target 39:00", "Extra 5:00 to 10:00"]
+}
+
+test "a climb long after the last repeat isn't the next one, unless it's as good as one" {
+  ridden: List<Text> = ["On target 15:00", "On target 23:00", "On target 31:00"]
+  expect told(four_by_five, "15@160 {three_of_four} 40@160 4@260 10@160")
+    == ridden + ["Skipped", "Extra 1:16:00 to 1:20:00"]
+  expect told(four_by_five, "15@160 {three_of_four} 40@160 5@310 10@160")
+    == ridden + ["On target 1:16:00"]
+}
+
+test "a weak repeat still counts if it's a little late, or if the whole workout began early" {
+  expect told(four_by_five, "15@160 {three_of_four} 10@160 5@260 10@160")[3] == "Under target 46:00"
+  expect told(four_by_five, "5@160 {"5@260 3@150 ".repeat(4)} 10@160")
+    == ["5:00", "13:00", "21:00", "29:00"].map(start => "Under target {start}")
 }
