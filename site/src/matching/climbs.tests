@@ -1,0 +1,82 @@
+import random
+import ../examples/rider { Leg }
+import ../plan/parser
+import ../review/review { Review }
+import ../ride/span { Span }
+
+const workouts = [
+  "15min warm-up, 4 x 5min 310W / 3min easy",
+  "20min warm-up, 3 x 8min 290W / 4min easy",
+  "15min warm-up, 6 x 1min 340W / 1min easy",
+  "15min warm-up, 3 x 5min 310W / 3min easy, 3min 250W",
+]
+
+fn easy(seconds: Int) -> Leg { :steady(seconds, 160) }
+
+// `is_weak` goes by the results that the coach is shown.
+data Match { position: Size, span: Span, is_weak: Bool }
+
+fn matches(workout: Str, legs: [Leg]) -> List<Match> {
+  Review(parser.parse(workout, 280), rider.smooth(legs)).repeats.filter_map(repeat => Match {
+    position: repeat.position,
+    span: (try repeat.performance()).effort.span,
+    is_weak: repeat.verdicts().any(it => it is :under | :cut_short),
+  })
+}
+
+test "weak climbs in the warm-up or long after the workout change no match, whatever is skipped" {
+  workout = workouts[each(0..workouts.size)]
+  var rng = random.new(each(0..60))
+  intervals = parser.parse(workout, 280).intervals()
+  first = intervals[0]
+  climbs = List.filled_by(3, _ => if rng.chance(0.5) {
+    Leg.steady(first.seconds(), first.watts() * rng.between(75, 88) / 100)
+  } else {
+    :steady(first.seconds() * rng.between(40, 88) / 100, first.watts())
+  })
+
+  var legs: List<Leg> = [easy(rng.between(10, 200)), climbs[0]]
+  legs.push(easy(first.due - rider.smooth(legs).length()))
+  var truth = List<(Size, Size)>()
+  surely_ridden = rng.below(intervals.size)
+  for position, interval in intervals {
+    is_ridden = position == surely_ridden or rng.chance(0.6)
+    if position > 0 { legs.push(easy(interval.rest_before)) }
+    legs.push(:steady(interval.seconds(), if is_ridden { interval.watts() } else { 160 }))
+    if is_ridden { truth.push((position, interval.due)) }
+  }
+
+  // These are weak and over 15 minutes late, whichever intervals they're taken for.
+  if intervals.all(it => it.steps == first.steps) {
+    longest_wait = intervals[intervals.size - 1].due - first.due - first.seconds()
+    for climb in climbs[1..] { legs += [easy(longest_wait + rng.between(901, 2000)), climb] }
+  }
+
+  expect matches(workout, legs + [easy(600)]).map(it => (it.position, it.span.start)) == truth
+}
+
+test "any ride's first and last matches keep to the two rules" {
+  workout = workouts[each(0..workouts.size)]
+  var rng = random.new(each(0..150))
+  intervals = parser.parse(workout, 280).intervals()
+  var legs = List<Leg>()
+  for _ in 0..rng.between(1, 7) {
+    legs.push(easy(rng.between(60, if rng.chance(0.7) { 600 } else { 2400 })))
+    like = intervals[rng.below(intervals.size)]
+    seconds = like.seconds() * rng.between(70, 110) / 100
+    legs.push(:steady(seconds, like.watts() * rng.between(85, 108) / 100))
+  }
+
+  found = matches(workout, legs + [easy(600)])
+  warm_up = intervals[0].due
+  if found.first_where(it => not it.is_weak) is some(first) and first.span.start >= warm_up - 30 {
+    expect found.all(it => not it.is_weak or it.span.end > warm_up)
+  }
+
+  if found.size >= 2 {
+    (before, last) = (found[found.size - 2], found[found.size - 1])
+    planned_end = intervals[before.position].due + intervals[before.position].seconds()
+    expected = before.span.end + intervals[last.position].due - planned_end
+    expect not last.is_weak or last.span.start <= expected + 15 * 60
+  }
+}
