@@ -80,3 +80,43 @@ test "any ride's first and last matches keep to the two rules" {
     expect not last.is_weak or last.span.start <= expected + 15 * 60
   }
 }
+
+const hard = Leg.steady(300, 310)
+const weak = Leg.steady(300, 285)
+
+// The interval that each effort is taken for, in four times five minutes.
+fn numbers(legs: List<Leg>) -> List<Int> {
+  matches(workouts[0], legs + [easy(900)]).map(it => it.position + 1)
+}
+
+test "the warm-up counts as done if the first good effort is at most 30 seconds early" {
+  rest = [hard, easy(180), hard, easy(180), hard]
+  expect numbers([easy(300), weak, easy(270)] + rest) == [1, 2, 3]
+  expect numbers([easy(300), weak, easy(269)] + rest) == [1, 2, 3, 4]
+}
+
+test "a weak stretch that outlasts the warm-up may be an interval" {
+  expect numbers([easy(600), weak, easy(180), hard]).size == 1
+  expect numbers([easy(601), weak, easy(180), hard]) == [1, 2]
+}
+
+test "a weak last effort may be 15 minutes late, on top of what the plan has before it" {
+  three = [easy(900), hard, easy(180), hard, easy(180), hard]
+  expect numbers(three + [easy(180 + 900), weak]) == [1, 2, 3, 4]
+  expect numbers(three + [easy(180 + 901), weak]) == [1, 2, 3]
+  expect numbers([easy(900), hard, easy(1140 + 900), weak]) == [1, 4]
+  expect numbers([easy(900), hard, easy(1140 + 901), weak]) == [1]
+}
+
+test "a weak effort may be as late as it likes if it's the only one, or isn't the last" {
+  expect numbers([easy(5000), weak]) == [1]
+  expect numbers([easy(900), hard, easy(3000), weak, easy(180), hard]) == [1, 2, 3]
+}
+
+test "the efforts aren't moved up to make a late climb look punctual" {
+  expect numbers([easy(900), hard, easy(660), hard, easy(180 + 901), weak]) == [1, 3]
+}
+
+test "efforts that made room for a late climb go back to their places" {
+  expect numbers([easy(900), hard, easy(660), hard, easy(180), hard, easy(1500), weak]) == [1, 3, 4]
+}

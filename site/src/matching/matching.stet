@@ -1,8 +1,10 @@
 // Fits a ride's efforts to a plan's intervals.
 import ../plan/plan { Ftp, Interval, Step }
+import ../review/performance
 import ../ride/ride { Ride }
 import ../ride/span { Span }
-import ./align { best_chain, is_chain, is_in_plan_order }
+import ./align { is_chain, is_in_plan_order }
+import ./climbs
 import ./efforts { Effort, efforts_for, is_idle }
 import ./pairing { Pairing, Slot }
 
@@ -30,8 +32,9 @@ pub fn Matching.new(
   claim result.efforts.size == intervals.size
   claim every position in struck_out { result.efforts.get(position) is not some(some(_)) }
 
-  candidates = candidates_for(ride, intervals, ftp, struck_out)
-  matching_of(best_chain(candidates), candidates, intervals.size)
+  warm_up = intervals.first()?.due else 0
+  choice = climbs.choose(candidates_for(ride, intervals, ftp, struck_out), warm_up)
+  matching_of(choice.chain, choice.candidates, intervals.size)
 }
 
 fn matching_of(chain: [Size], candidates: [Pairing], count: Size) -> Matching {
@@ -64,20 +67,23 @@ fn candidates_for(
   stops = ride.runs(ride.whole(), is_idle).filter(run => run.length() >= shortest_stop)
 
   // Repeats are alike, so the ride is searched once for each kind of interval.
-  var found = Map<List<Step>, List<Effort>>()
+  var found = Map<List<Step>, List<(Effort, Bool)>>()
   var candidates = List<Pairing>()
   for position, interval in intervals {
     invariant is_in_plan_order(candidates)
     invariant every it in candidates { it.slot.position < position }
 
     if struck_out.has(position) { continue }
-    if not found.has(interval.steps) { found[interval.steps] = efforts_for(ride, interval, ftp) }
+    if not found.has(interval.steps) {
+      found[interval.steps] = efforts_for(ride, interval, ftp)
+        .map(effort => (effort, performance.is_weak(ride, interval, effort)))
+    }
 
     slot = slot_at(position, intervals)
-    for effort in found[interval.steps] {
+    for (effort, is_weak) in found[interval.steps] {
       stopped_before = stopped_by(effort.span.start, stops)
       stopped_through = stopped_by(effort.span.end, stops)
-      candidates.push(Pairing { slot, effort, stopped_before, stopped_through })
+      candidates.push(Pairing { slot, effort, is_weak, stopped_before, stopped_through })
     }
   }
 

@@ -13,7 +13,13 @@ pub data Slot {
 }
 
 // Time at a stop is counted from the start of the ride, up to the effort's start and its end.
-pub data Pairing { slot: Slot, effort: Effort, stopped_before: Size = 0, stopped_through: Size = 0 }
+pub data Pairing {
+  slot: Slot,
+  effort: Effort,
+  is_weak: Bool = false,  // As this interval, it would be under target or cut short.
+  stopped_before: Size = 0,
+  stopped_through: Size = 0,
+}
 
 pub fn Pairing.comes_before(self, next: Pairing) -> Bool {
   @slot.position < next.slot.position and @effort.span.end <= next.effort.span.start
@@ -21,6 +27,12 @@ pub fn Pairing.comes_before(self, next: Pairing) -> Bool {
 
 // How far behind the plan's timetable the effort began.
 pub fn Pairing.lag(self) -> Int { @effort.span.start - @slot.due }
+
+// How much longer the rider took between two efforts than the plan has between their intervals.
+pub fn extra_rest(previous: Pairing, next: Pairing) -> Int {
+  rest = next.effort.span.start - previous.effort.span.end
+  rest - (next.slot.due - previous.slot.due - previous.slot.seconds)
+}
 
 // Bad timing never costs as much as a good effort earns, so any amount of extra rest is allowed.
 // It can cost more where it implies a skip, so that a skip isn't the excuse for every long rest.
@@ -52,13 +64,13 @@ pub fn next_marks(previous: Pairing, next: Pairing) -> Int {
 
   skips = next.slot.position > previous.slot.position + 1
   rest = next.effort.span.start - previous.effort.span.end
-  extra_rest = rest - (next.slot.due - previous.slot.due - previous.slot.seconds)
+  extra = extra_rest(previous, next)
   stopped = next.stopped_before - previous.stopped_through
 
   // There are several ways to follow a plan, and the rider gets the benefit of the doubt.
   by_the_clock = penalty(next.lag() - previous.lag(), next.slot, skips)
-  by_the_rest = 10 + penalty(extra_rest, next.slot, skips)
-  apart_from_stops = 20 + penalty(extra_rest - stopped, next.slot, skips)
+  by_the_rest = 10 + penalty(extra, next.slot, skips)
+  apart_from_stops = 20 + penalty(extra - stopped, next.slot, skips)
   for_the_jump = if next.slot.starts_a_set { for_ending_a_set_early } else { for_jumping_ahead }
   by_jumping = for_the_jump + penalty(rest - next.slot.rest_before, next.slot, false)
   next.effort.fit - min(min(by_the_clock, by_the_rest), min(apart_from_stops, by_jumping))

@@ -42,6 +42,15 @@ pub fn Plan.intervals(self) -> List<Interval> {
 
 pub fn Interval.seconds(self) -> Size { @steps.sum(step => step.seconds) }
 
+// How many percent an effort's power may be off. Short efforts are harder to pace, and give noisier
+// averages.
+pub fn Interval.tolerance(self) -> Int {
+  if @seconds() < 120 { 10 } else { 5 }
+}
+
+// An effort may be this many seconds short, or twice as many long.
+pub fn Interval.slack(self) -> Size { max(@seconds() / 10, 3) }
+
 // The target's average over the whole interval.
 pub fn Interval.watts(self) -> Int {
   (2 * @steps.sum(step => step.seconds * step.watts) + @seconds()) / (2 * @seconds())

@@ -44,10 +44,18 @@ pub fn Performance.new(ride: Ride, interval: Interval, effort: Effort) -> Perfor
   performance
 }
 
-// The working power as a percentage of the target.
-pub fn Performance.percent(self) -> Int {
-  (200 * @working.watts + @working.target) / (2 * @working.target)
+// Whether the effort's result would be Under target or Cut short.
+pub fn is_weak(ride: Ride, interval: Interval, effort: Effort) -> Bool {
+  is_cut_short(ride, interval, effort)
+    or part_of(working_beats(ride, interval, effort)).is_under(interval)
 }
+
+// The working power as a percentage of the target.
+pub fn Performance.percent(self) -> Int { @working.percent() }
+
+fn Part.percent(self) -> Int { (200 * @watts + @target) / (2 * @target) }
+
+fn Part.is_under(self, interval: Interval) -> Bool { @percent() < 100 - interval.tolerance() }
 
 fn Performance.earns(
   self,
@@ -56,22 +64,29 @@ fn Performance.earns(
   ride: Ride,
   ends_under_target: Bool,
 ) -> Bool {
-  // Short efforts are harder to pace, and give noisier averages.
-  tolerance = if interval.seconds() < 120 { 10 } else { 5 }
-  slack = max(interval.seconds() / 10, 3)
-  shortfall = interval.seconds() - slack - @effort.span.length()
-  may_be_unseen = shortfall > 0 and could_hide(shortfall, ride, @effort.span)
-
   match verdict {
-    :cut_short => shortfall > 0 and not may_be_unseen
-    :faded => @fade > tolerance and ends_under_target
-    :under => @percent() < 100 - tolerance
-    :over => @percent() > 100 + tolerance
-    :ran_long => @effort.seconds() > interval.seconds() + 2 * slack
+    :cut_short => is_cut_short(ride, interval, @effort)
+    :faded => @fade > interval.tolerance() and ends_under_target
+    :under => @working.is_under(interval)
+    :over => @percent() > 100 + interval.tolerance()
+    :ran_long => @effort.seconds() > interval.seconds() + 2 * interval.slack()
     :interrupted => @stopped >= least_to_mention
-    :partly_recorded => @missing >= least_to_mention or may_be_unseen
+    :partly_recorded => @missing >= least_to_mention or may_be_unseen(ride, interval, @effort)
     :skipped | :not_reached | :unrecorded | :on_target => false
   }
+}
+
+fn shortfall(interval: Interval, effort: Effort) -> Int {
+  interval.seconds() - interval.slack() - effort.span.length()
+}
+
+fn is_cut_short(ride: Ride, interval: Interval, effort: Effort) -> Bool {
+  shortfall(interval, effort) > 0 and not may_be_unseen(ride, interval, effort)
+}
+
+fn may_be_unseen(ride: Ride, interval: Interval, effort: Effort) -> Bool {
+  seconds = shortfall(interval, effort)
+  seconds > 0 and could_hide(seconds, ride, effort.span)
 }
 
 // Whether the effort could have been this much longer, in seconds next to it that weren't recorded.
@@ -79,8 +94,8 @@ fn could_hide(seconds: Int, ride: Ride, span: Span) -> Bool {
   // A burst's edge may be a weak pedal stroke or two away from the gap.
   near = Span { start: max(span.start - 3, 0), end: span.end + 3 }
   if span.start == 0 or near.end > ride.length() { return true }
-  gaps = ride.gaps(ride.whole())
-    .filter(gap => gap.overlap(near) is not none and gap.overlap(span) is none)
+  reach = Span { start: max(near.start - seconds, 0), end: min(near.end + seconds, ride.length()) }
+  gaps = ride.gaps(reach).filter(gap => gap.overlap(near) is not none and gap.overlap(span) is none)
   gaps.sum(gap => gap.length()) >= seconds
 }
 
