@@ -100,3 +100,26 @@ test "a weak repeat still counts if it's a little late, or if the whole workout 
   expect told(four_by_five, "5@160 {"5@260 3@150 ".repeat(4)} 10@160")
     == ["5:00", "13:00", "21:00", "29:00"].map(start => "Under target {start}")
 }
+
+const tempo = "20min endurance, 3 x 15min 80% / 5min endurance"
+
+test "tempo blocks are found inside an endurance ride" {
+  legs = [Leg.steady(1200, 205)]
+    + List.filled(3, [Leg.steady(900, 230), :steady(300, 205)]).flat_map(block => block)
+    + [:steady(900, 205)]
+  done = Review(parser.parse(tempo, 280), rider.smooth(legs)).repeats.map(it => it.performance())
+  expect done.map(it => (it?.effort.span.start, it?.effort.seconds(), it?.watts))
+    == [(1200, 900, 230), (2400, 900, 230), (3600, 900, 230)]
+  expect done.all(it => it?.verdicts == [:on_target])
+  expect Review(parser.parse(tempo, 280), rider.jagged(legs, each(0..20))).verdicts()
+    == [:on_target, :on_target, :on_target]
+}
+
+test "a tempo block that's left out of an endurance ride is skipped" {
+  expect told(tempo, "20@205 15@230 25@205 15@230 20@205")
+    == ["On target 20:00", "Skipped", "On target 1:00:00"]
+}
+
+test "steady riding is no effort, even at the target" {
+  expect told(tempo, "95@{each(205, 224, 230)}") == ["Skipped", "Skipped", "Skipped"]
+}
