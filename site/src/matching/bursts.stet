@@ -11,11 +11,16 @@ const shortest_burst = 3
 // when it had the most, once it has spent it all, or as much as `patience` seconds of coasting
 // would.
 pub fn bursts(ride: Ride, level: Int, patience: Int) -> List<Span> {
+  bursts_within(ride, ride.whole(), level, level * patience)
+}
+
+// The same for a part of the ride, with the most that a burst may spend given in joules.
+pub fn bursts_within(ride: Ride, part: Span, level: Int, most_to_spend: Int) -> List<Span> {
   var found = List<Span>()
-  var burst = Span { start: 0, end: 0 }
+  var burst = Span { start: part.start, end: part.start }
   var credit = 0, most = 0, missing = 0
-  for second, reading in ride.readings {
-    if reading is some(watts) {
+  for second in part.start..part.end {
+    if ride.readings[second] is some(watts) {
       // The limit keeps one spike from paying for a long stretch of easy riding.
       credit += min(watts - level, level / 3)
       missing = 0
@@ -26,7 +31,7 @@ pub fn bursts(ride: Ride, level: Int, patience: Int) -> List<Span> {
     if credit > most {
       most = credit
       burst.end = second + 1
-    } else if credit <= 0 or most - credit > level * patience or missing > longest_dropout {
+    } else if credit <= 0 or most - credit > most_to_spend or missing > longest_dropout {
       if burst.length() >= shortest_burst { found.push(burst) }
       burst = Span { start: second + 1, end: second + 1 }
       (credit, most) = (0, 0)

@@ -2,9 +2,11 @@
 // They may overlap, since only the rest of the workout can tell one effort with a traffic stop in
 // it from two short ones. Choosing among them is left to align.stet.
 import ../plan/plan { Ftp, Interval }
-import ../ride/ride { Reading, Ride, joules, missing_count, recorded_count }
+import ../ride/ride { Reading, Ride, joules, max_seconds, missing_count, recorded_count }
 import ../ride/span { Span }
 import ./bursts { bursts }
+import ./hidden { hidden_efforts }
+import ./sides { Sides }
 
 pub const full_marks = 1000
 pub type Marks = Int where 0 <= it <= full_marks
@@ -12,8 +14,9 @@ pub type Marks = Int where 0 <= it <= full_marks
 const longest_traffic_stop = 180
 
 // `pauses` are where the rider stopped or eased right off, or the recording broke, partway through.
-// `fit` says how closely it resembles the interval, in length and in power.
-pub data Effort { span: Span, pauses: List<Span> = [], fit: Marks = 0 }
+// `watts` is its average apart from those. `fit` says how closely it resembles the interval, in
+// length and in power.
+pub data Effort { span: Span, pauses: List<Span> = [], watts: Int = 0, fit: Marks = 0 }
 
 // How long it lasted, apart from its pauses.
 pub fn Effort.seconds(self) -> Int { @span.length() - @pauses.sum(pause => pause.length()) }
@@ -21,22 +24,52 @@ pub fn Effort.seconds(self) -> Int { @span.length() - @pauses.sum(pause => pause
 // Standing still and an auto-paused recording are both idle.
 pub fn is_idle(reading: Reading) -> Bool { (reading else 0) == 0 }
 
-pub fn efforts_for(ride: Ride, interval: Interval, ftp: Ftp) -> List<Effort> {
+// `shortest_rest` is the least that the plan has between this interval and another.
+pub fn efforts_for(
+  ride: Ride,
+  interval: Interval,
+  ftp: Ftp,
+  shortest_rest: Size = max_seconds,
+) -> List<Effort> {
   // A low level keeps the tail of a fading effort, and a high one parts it from brisk riding
-  // nearby.
+  // nearby. Any effort that's on target is above the low one.
   high = interval.lowest_watts() * 90 / 100
-  low = min(high, max(interval.lowest_watts() * 70, ftp * 72) / 100)
-  patience = (interval.seconds() / 20).clamp(2, 10)
+  below_target = interval.lowest_watts() * (99 - interval.tolerance()) / 100
+  low = min(min(high, below_target), max(interval.lowest_watts() * 70, ftp * 72) / 100)
 
   var found = List<Effort>()
   for level in [low, (low + high) / 2, high] {
-    pieces = bursts(ride, level, patience)
-    for first in 0..pieces.size {
-      found.append(starting_with(pieces[first..], ride, interval, low))
-    }
+    found.append(made_of(bursts(ride, level, patience(interval)), ride, interval, low))
   }
 
-  without_near_copies(found)
+  // Steady riding that's close to a level crosses it now and then by chance.
+  sides = Sides(interval, shortest_rest)
+  plain = without_near_copies(found).filter(it => not sides.are_alike(ride, it.span))
+
+  // An effort that's been found already is only seen another way if that makes it on target.
+  more = without_near_copies(hidden_efforts(ride, interval, sides)).filter(it => {
+    it.is_on_target(interval) or not plain.any(other => nearly_coincide(other.span, it.span))
+  })
+
+  (plain + more).sorted_by(it => it.span.start)
+}
+
+pub fn patience(interval: Interval) -> Int { (interval.seconds() / 20).clamp(2, 10) }
+
+// This errs toward yes, since the verdict goes by rounded figures.
+pub fn Effort.is_on_target(self, interval: Interval) -> Bool {
+  -interval.slack() <= @seconds() - interval.seconds() <= 2 * interval.slack()
+    and (@watts - interval.watts()).abs() * 100 <= interval.watts() * (interval.tolerance() + 1)
+}
+
+// The efforts that are made of one piece, or of several in a row.
+pub fn made_of(pieces: [Span], ride: Ride, interval: Interval, low: Int) -> List<Effort> {
+  var found = List<Effort>()
+  for first in 0..pieces.size {
+    found.append(starting_with(pieces[first..], ride, interval, low))
+  }
+
+  found
 }
 
 // The efforts that are made of the first piece, of the first two, and so on.
@@ -57,7 +90,11 @@ fn starting_with(pieces: [Span], ride: Ride, interval: Interval, low: Int) -> Li
     tally.joules += joules(ride.during(piece))
     tally.recorded += recorded_count(ride.during(piece))
     if wanted <= effort.seconds() * 4 and effort.seconds() <= wanted * 3 {
-      found.push(Effort { ..effort, fit: fit(effort, tally, interval) })
+      found.push(Effort {
+        ..effort,
+        watts: tally.joules / tally.recorded,
+        fit: fit(effort, tally, interval),
+      })
     }
   }
 

@@ -1,7 +1,7 @@
 // Fits a ride's efforts to a plan's intervals.
 import ../plan/plan { Ftp, Interval, Step }
 import ../review/performance
-import ../ride/ride { Ride }
+import ../ride/ride { Ride, max_seconds }
 import ../ride/span { Span }
 import ./align { is_chain, is_in_plan_order }
 import ./climbs
@@ -75,7 +75,7 @@ fn candidates_for(
 
     if struck_out.has(position) { continue }
     if not found.has(interval.steps) {
-      found[interval.steps] = efforts_for(ride, interval, ftp)
+      found[interval.steps] = efforts_for(ride, interval, ftp, shortest_rest(interval, intervals))
         .map(effort => (effort, performance.is_weak(ride, interval, effort)))
     }
 
@@ -88,6 +88,18 @@ fn candidates_for(
   }
 
   candidates
+}
+
+// The least that the plan has before or after an interval like this one, apart from the warm-up.
+fn shortest_rest(like: Interval, intervals: [Interval]) -> Size {
+  var shortest: Size = max_seconds
+  for at in 1..intervals.size {
+    if intervals[at - 1].steps == like.steps or intervals[at].steps == like.steps {
+      shortest = min(shortest, intervals[at].rest_before)
+    }
+  }
+
+  shortest
 }
 
 fn slot_at(position: Size, intervals: [Interval]) -> Slot {

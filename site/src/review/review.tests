@@ -123,3 +123,40 @@ test "a tempo block that's left out of an endurance ride is skipped" {
 test "steady riding is no effort, even at the target" {
   expect told(tempo, "95@{each(205, 224, 230)}") == ["Skipped", "Skipped", "Skipped"]
 }
+
+test "a tempo block in an endurance ride gets its own result when it isn't on target" {
+  expect told(tempo, "20@205 22@230 5@205 10@230 10@205 15@250 20@205")
+    == ["Ran long 20:00", "Cut short 47:00", "Over target 1:07:00"]
+
+  half = Leg.steady(450, 230)
+  ride = rider.smooth([:steady(1200, 205), half, :stop(60), half, :steady(3600, 205)])
+  expect Review(parser.parse(tempo, 280), ride).verdicts() == [:interrupted, :skipped, :skipped]
+}
+
+test "a tempo block is found after a short lead-in, or a rest that's cut to a minute" {
+  expect told(tempo, "16@150 4@205 15@230 1@205 15@230 5@205 15@230 3@205 20@150")
+    == ["On target 20:00", "On target 36:00", "On target 56:00"]
+}
+
+test "in a smooth trace, a rise of less than a tenth doesn't make an effort" {
+  expect told(tempo, "20@207 15@230 60@207")[0] == "On target 20:00"
+  expect told(tempo, "20@208 15@230 60@208")[0] == "Skipped"
+}
+
+test "coasting round corners doesn't cut steady riding into efforts" {
+  legs = List.filled(8, [Leg.steady(900, 228), :stop(8)]).flat_map(stretch => stretch)
+  expect Review(parser.parse(tempo, 280), rider.smooth(legs)).verdicts()
+    == [:skipped, :skipped, :skipped]
+}
+
+test "an effort that goes on too long isn't trimmed to look right" {
+  plan = parser.parse("15min easy, 5min 310W", 280)
+  ride = rider.jagged([easy(900), :steady(380, 310), easy(900)], each(0..50))
+  expect Review(plan, ride).verdicts() == [:ran_long]
+  expect told("20min easy, 3 x (1min 125%, 2min 85%)", "20@150 {"1@350 2@238 ".repeat(4)} 20@150")
+    == ["Ran long 20:00"]
+}
+
+test "a short effort is found at the very least power that's on target" {
+  expect told("10min easy, 1min 80%", "10@150 1@201 10@150") == ["On target 10:00"]
+}
