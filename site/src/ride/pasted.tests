@@ -1,3 +1,5 @@
+import ./best { best_effort }
+
 fn complaint(text: Str) -> Text {
   _ = read(text) catch error { return error.message }
   "It was read."
@@ -47,3 +49,25 @@ test "a ride reads back as it was written" (readings: List<Reading>, last: ride.
 }
 
 test "no text makes the reader panic" (text: Text) { _ = complaint(text) }
+
+// Seconds 0 to 179 and 300 to 479, at 300 W.
+fn with_a_jump(heading: Str, written: fn(Int) -> Text) -> Text {
+  seconds = List.filled_by(480, second => second).filter(second => not (180 <= second < 300))
+  "{heading},Watts\n" + seconds.map(second => "{written(second)},300").join("\n")
+}
+
+fn as_clock(second: Int) -> Text {
+  "{second / 3600}:{(second / 60 % 60).zero_pad(2)}:{(second % 60).zero_pad(2)}"
+}
+
+test "a best effort doesn't bridge a jump in a column of time that has an unusual heading" {
+  text = each(
+    with_a_jump(each("Time", "Ride time", "Duration"), second => "{second}"),
+    with_a_jump(each("hh:mm:ss", "Zeit"), as_clock),
+  )
+
+  jumped = read(text)
+  expect (jumped.length(), ride.missing_count(jumped.readings)) == (480, 120)
+  expect best_effort(jumped, jumped.whole(), 180)?.watts() == 300
+  expect best_effort(jumped, jumped.whole(), 300) is none
+}

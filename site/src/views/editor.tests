@@ -90,3 +90,24 @@ test "a file that's no ride is refused, and removing it brings back what was typ
   expect (tab.value("Plan"), tab.value("Ride")) == ("5min hard", "200")
     and tab.is_enabled("Match them up")
 }
+
+test "the dialog says when a table has no column for time" {
+  tab = open_page()
+  rows = "90,300\n".repeat(360)
+  if each(true, false) {
+    fill_in(tab, "5min hard", "Cadence,Watts\n{rows}")
+  } else {
+    tab.add_file("ride.csv", "text/csv", "Cadence,Watts\n{rows}")
+    fill_in(tab, "5min hard", "")
+    tab.drop_files("Ride", ["ride.csv"])
+  }
+
+  expect becomes_true(
+    5s,
+    () => tab.texts(css(".ride-status p")) == [
+      "This ride is 6:00 long, with nothing missing.",
+      "No column for time was found, so each row counts as one second.",
+    ],
+  )
+  expect tab.is_enabled("Match them up")
+}
