@@ -1,3 +1,4 @@
+import random
 import ./best { best_effort }
 
 fn complaint(text: Str) -> Text {
@@ -70,4 +71,50 @@ test "a best effort doesn't bridge a jump in a column of time that has an unusua
   expect (jumped.length(), ride.missing_count(jumped.readings)) == (480, 120)
   expect best_effort(jumped, jumped.whole(), 180)?.watts() == 300
   expect best_effort(jumped, jumped.whole(), 300) is none
+}
+
+const headings_for_time: List<Text> = [
+  "Time", "secs", "Ride time", "Moving Time (s)", "ride_time", "rideTime", "DURATION",
+  "Total duration",
+]
+
+const other_headings: List<Text> = ["Zeit", "hh:mm:ss", "Date", "Clock", ""]
+
+// Each is a heading and a cell, in a column that only looks like one for time.
+const decoys = [
+  ("Cadence", "90"), ("Lifetime km", "5120"), ("Day", "2026-05-01"), ("Pace", "2:10/km"),
+  ("Lap", ""),
+]
+
+test "every reading lands on its own second, however the column for time is headed or written" {
+  var rng = random.new(each(0..500))
+  var wanted: List<Reading> = [200]
+  for _ in 0..rng.between(1, 12) {
+    if rng.chance(0.4) { wanted.grow_by(rng.between(1, 200), none) }
+    wanted.push(ride.Watts(rng.below(500)))
+  }
+
+  (start, style) = (rng.below(7200), rng.below(5))
+  headings = headings_for_time + if style == 0 { [] } else { other_headings }
+  decoy = decoys[rng.below(decoys.size)]
+  var table: List<List<Text>> = [[headings[rng.below(headings.size)], "Watts", decoy.0]]
+  for second, reading in wanted {
+    watts = reading else continue
+    now = start + second
+    time = match style {
+      0 => "{now}"
+      1 => as_clock(now)
+      2 => "{now / 60}:{(now % 60).zero_pad(2)}.0"
+      3 => "2026-05-01 0{as_clock(now)}"
+      else => "2026-05-01T0{as_clock(now)}+02:00"
+    }
+
+    table.push([time, "{watts}", decoy.1])
+  }
+
+  var order = [0, 1, 2]
+  rng.shuffle(edit order)
+  separator = [",", ";", "\t"][rng.below(3)]
+  text = table.map(row => order.map(column => row[column]).join(separator)).join("\n")
+  expect read(text).readings == wanted
 }
