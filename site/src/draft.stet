@@ -2,12 +2,12 @@
 import ./plan/parser { Mistake }
 import ./plan/plan { Ftp, Plan }
 import ./ride/files
-import ./ride/ride { Ride }
+import ./ride/samples { Recording }
 
 pub type PlanDraft = ready(Plan) | wrong(Mistake)
 
 // A blank box means that she's keeping the ride that's on the page.
-pub type RideDraft = blank | ready(Ride) | wrong(Text)
+pub type RideDraft = blank | ready(Recording) | wrong(Text)
 
 pub fn read_plan(text: Str, ftp: Ftp?) -> PlanDraft {
   watts = ftp else return :wrong(Mistake {

@@ -20,6 +20,6 @@ pub fn Saved.of(workout: Workout) -> Saved {
 // Returns none if nothing has been saved, or if it can no longer be read.
 pub fn Saved.workout(self) -> Workout? {
   plan = parser.parse(@plan, @ftp) catch _ { return none }
-  ride = pasted.read(@ride) catch _ { return none }
+  ride = pasted.read(@ride).ride catch _ { return none }
   Workout { plan_text: @plan, plan, ride, struck_out: @struck_out }
 }

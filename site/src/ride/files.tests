@@ -29,12 +29,12 @@ fn complaint(bytes: [u8]) -> Text {
 }
 
 test "a FIT file's records are read, in either byte order and with either kind of time" {
-  expect read_bytes(recorded_fit()).readings == [300, none, 0, none, none, 310]
+  expect read_bytes(recorded_fit()).ride.readings == [300, none, 0, none, none, 310]
 }
 
 test "a FIT file that stops short gives what it has" {
   file = recorded_fit()
-  expect read_bytes(file[..file.size - 4]).readings == [300, none, 0]
+  expect read_bytes(file[..file.size - 4]).ride.readings == [300, none, 0]
 }
 
 test "no damage to a FIT file makes the reader panic" (changes: List<(u8, u8)>) {
@@ -58,7 +58,7 @@ test "a TCX or GPX point with no power is missing" {
     <trkpt lat="1" lon="2"><time>2026-05-01T08:00:03Z</time><pwr:PowerInWatts>0</pwr:PowerInWatts></trkpt>
     """
 
-  expect read_bytes(each(tcx, gpx)).readings == [200, none, none, 0]
+  expect read_bytes(each(tcx, gpx)).ride.readings == [200, none, none, 0]
 }
 
 test "a file that's no ride is refused with a reason" {

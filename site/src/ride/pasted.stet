@@ -2,22 +2,25 @@
 import csv
 import time
 import ./ride { Reading, Ride }
-import ./samples { Sample, Unreadable }
+import ./samples { Recording, Sample, Unreadable }
 
 // Says where a table keeps what we need. With no column for time, each row is one second.
 data Layout { power: Size, time: Size? = none, seconds_per_unit: F64 = 1.0 }
 
 data Row { line: Size, cells: List<Text> }
 
-pub fn read(text: Str) -> Ride {
-  rows = rows_of(text.trim_prefix("\u{feff}").trim())
+pub fn read(text: Str) -> Recording {
+  rows = rows_of(text.trim_prefix("\u{feff}"))
   for at, row in rows {
-    if layout_named_by(row) is some(layout) { return read_rows(rows[at + 1..], layout) }
+    body = rows[at + 1..]
+    layout = layout_named_by(row, body) else continue
+    lacks_time = layout.time is none and row.cells.size > 1
+    return Recording { ride: read_rows(body, layout), lacks_time }
   }
 
   match rows.map(row => row.cells.size).max() else 1 {
-    1 => read_rows(rows, Layout { power: 0 })
-    2 => read_rows(rows, Layout { power: 1, time: 0 })
+    1 => Recording { ride: read_rows(rows, Layout { power: 0 }) }
+    2 => Recording { ride: read_rows(rows, Layout { power: 1, time: 0 }) }
     else => fail Unreadable { message: "None of these columns is headed “watts” or “power”." }
   }
 }
@@ -32,7 +35,9 @@ pub fn write(ride: Ride) -> Text {
   text
 }
 
-fn rows_of(text: Str) -> List<Row> {
+fn rows_of(pasted: Str) -> List<Row> {
+  text = pasted.trim()
+
   // A list that's all on one line, such as a JSON array, is stood up as a column.
   if not text.has('\n') {
     list = text.trim_prefix("[").trim_suffix("]")
@@ -40,7 +45,12 @@ fn rows_of(text: Str) -> List<Row> {
     return cells.map(cell => Row { line: 1, cells: [cell.trim()] })
   }
 
-  var reader = csv.reader_with_blank_lines(text, csv.guess_separator(text))
+  // In a table from a spreadsheet, a tab at the start is a first column with no heading.
+  separator = csv.guess_separator(text)
+  var start = pasted.size - pasted.trim_start().size
+  while separator == '\t' and start > 0 and pasted[start - 1] == '\t' { start -= 1 }
+
+  var reader = csv.reader_with_blank_lines(pasted[start..].trim_end(), separator)
   var rows = List<Row>()
   while reader.next() catch error {
     fail Unreadable { message: "Line {error.line} isn't valid CSV." }
@@ -52,7 +62,7 @@ fn rows_of(text: Str) -> List<Row> {
 }
 
 // Returns none unless the row is a header that names a column of power.
-fn layout_named_by(row: Row) -> Layout? {
+fn layout_named_by(row: Row, body: [Row]) -> Layout? {
   if row.cells.any(cell => cell.to_float() is not none) { return none }
   names = row.cells.map(cell => plain_name(cell))
   power = try names.find_where(name => name is "watts" | "power" | "powerw" | "powerwatts" | "pwr")
@@ -60,7 +70,21 @@ fn layout_named_by(row: Row) -> Layout? {
     return Layout { power, time: at, seconds_per_unit: 60.0 }
   }
 
-  Layout { power, time: names.find_where(name => is_name_for_time(name)) }
+  if names.find_where(name => is_name_for_time(name)) is some(at) {
+    return Layout { power, time: at }
+  }
+
+  for column, heading in row.cells {
+    if has_clock_times(body, column) { return Layout { power, time: column } }
+    words = words_in(heading)
+    if words.any(word => word is "time" | "duration") {
+      is_plain = body.all(it => not it.cell(column).has(':'))
+      unit = if is_plain { seconds_per(words[words.size - 1]) } else { 1.0 }
+      return Layout { power, time: column, seconds_per_unit: unit }
+    }
+  }
+
+  Layout { power }
 }
 
 // Makes "Power (W)" and "power_w" the same.
@@ -72,12 +96,47 @@ fn is_name_for_time(name: Str) -> Bool {
   name is "t" | "s" | "datetime" or ["time", "sec", "elapsed"].any(start => name.starts_with(start))
 }
 
+// Makes "Ride time", "ride_time" and "rideTime" the same.
+fn words_in(heading: Str) -> List<Text> {
+  var spaced = ""
+  for at, byte in heading.bytes {
+    if at > 0 and byte is 'A'..='Z' and heading[at - 1] is 'a'..='z' { spaced.push(' ') }
+    spaced.push(if byte is 'a'..='z' | 'A'..='Z' { byte } else { ' ' })
+  }
+
+  spaced.lower_ascii().words().list().map(word => Text(word))
+}
+
+// A heading may end with its unit, as in "Duration (min)".
+table seconds_per(unit: Str) -> F64 {
+  "ms" or "milliseconds"       => 0.001
+  "min" or "mins" or "minutes" => 60.0
+  "h" or "hours"               => 3600.0
+  else                         => 1.0
+}
+
+fn has_clock_times(rows: [Row], column: Size) -> Bool {
+  rows.all(row => row.is_blank() or is_clock_time(row.cell(column)))
+}
+
+const in_a_clock_time = ascii_set("0123456789:.,+-ZAPMapm")
+
+// This allows more ways to write one than `seconds_in` does, so that a column of them is refused
+// and not passed over. A date has over four digits along with the hour.
+fn is_clock_time(cell: Str) -> Bool {
+  (lead, some(rest)) = cell.cut(':') else return false
+  digits = lead.bytes.count(byte => byte.is_digit())
+  (digits == lead.size > 0 or digits > 4)
+    and rest.bytes is ['0'..='5', '0'..='9', ..]
+    and rest.cut(' ').0.bytes.all(byte => in_a_clock_time.has(byte))
+}
+
 fn read_rows(rows: [Row], layout: Layout) -> Ride {
   var found = List<Sample>()
   for row in rows {
     var time = F64(found.size)
     if layout.time is some(column) {
-      if row.cells.all(cell => cell.is_empty()) { continue }
+      if row.is_blank() { continue }
       seconds = seconds_in(row.cell(column)) else fail row.complaint(column, "a time")
       time = seconds * layout.seconds_per_unit
     }
@@ -87,6 +146,8 @@ fn read_rows(rows: [Row], layout: Layout) -> Ride {
 
   samples.ride_from(found)
 }
+
+fn Row.is_blank(self) -> Bool { @cells.all(cell => cell.is_empty()) }
 
 // A row may leave off its last cells.
 fn Row.cell(self, column: Size) -> Str { @cells.get(column) else "" }

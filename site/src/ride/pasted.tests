@@ -7,10 +7,10 @@ fn complaint(text: Str) -> Text {
 }
 
 test "a bare list has a number for each second, and a blank is a missing one" {
-  expect read("200\n0\n\n210.6\n").readings == [200, 0, none, 211]
-  expect read("\u{feff}watts\r\n200\r\n-\r\n0").readings == [200, none, 0]
-  expect read("[200, null, 0, 210]").readings == [200, none, 0, 210]
-  expect read("200 0 210").readings == [200, 0, 210]
+  expect read("200\n0\n\n210.6\n").ride.readings == [200, 0, none, 211]
+  expect read("\u{feff}watts\r\n200\r\n-\r\n0").ride.readings == [200, none, 0]
+  expect read("[200, null, 0, 210]").ride.readings == [200, none, 0, 210]
+  expect read("200 0 210").ride.readings == [200, 0, 210]
 }
 
 test "the seconds that a table's clock jumps over are missing" {
@@ -22,15 +22,15 @@ test "the seconds that a table's clock jumps over are missing" {
     "timestamp,power\n2026-05-01T23:59:58Z,200\n2026-05-01 23:59:59,0\n2026-05-02T00:00:02Z,210",
   )
 
-  expect read(text).readings == [200, 0, none, none, 210]
+  expect read(text).ride.readings == [200, 0, none, none, 210]
 }
 
 test "several samples in one second are averaged" {
-  expect read("0,100\n0.2,300\n0.4,\n1,250").readings == [200, 250]
+  expect read("0,100\n0.2,300\n0.4,\n1,250").ride.readings == [200, 250]
 }
 
 test "a reading that no rider could produce is missing, and not zero" {
-  expect read("200\n65535\n-1\n3000").readings == [200, none, none, 3000]
+  expect read("200\n65535\n-1\n3000").ride.readings == [200, none, none, 3000]
 }
 
 test "what can't be read is refused with a reason" {
@@ -46,7 +46,7 @@ test "what can't be read is refused with a reason" {
 
 test "a ride reads back as it was written" (readings: List<Reading>, last: ride.Watts) {
   written = Ride { readings: readings + [last] + readings }
-  expect read(write(written)) == written
+  expect read(write(written)).ride == written
 }
 
 test "no text makes the reader panic" (text: Text) { _ = complaint(text) }
@@ -67,7 +67,7 @@ test "a best effort doesn't bridge a jump in a column of time that has an unusua
     with_a_jump(each("hh:mm:ss", "Zeit"), as_clock),
   )
 
-  jumped = read(text)
+  jumped = read(text).ride
   expect (jumped.length(), ride.missing_count(jumped.readings)) == (480, 120)
   expect best_effort(jumped, jumped.whole(), 180)?.watts() == 300
   expect best_effort(jumped, jumped.whole(), 300) is none
@@ -116,5 +116,49 @@ test "every reading lands on its own second, however the column for time is head
   rng.shuffle(edit order)
   separator = [",", ";", "\t"][rng.below(3)]
   text = table.map(row => order.map(column => row[column]).join(separator)).join("\n")
-  expect read(text).readings == wanted
+  expect read(text).ride.readings == wanted
+}
+
+test "a usual heading for time comes first, and then the first column that could be one" {
+  text = each(
+    "Lap time,secs,Watts\n7,0,200\n8,2,210",
+    "Clock,Minutes,Watts\n0:07,0,200\n0:08,0.033,210",
+    "Zeit,Duration,Watts\n0:00,7,200\n0:02,8,210",
+    "Duration,Zeit,Watts\n0,0:07,200\n2,0:08,210",
+    "Lap,Zeit,Watts\n0:07,0:00,200\n\n,0:02,210",
+  )
+
+  expect read(text).ride.readings == [200, none, 210]
+}
+
+test "a heading's unit applies to plain numbers" {
+  text = each(
+    "Ride time (min),Watts\n0,200\n0.033,210",
+    "duration_ms,Watts\n0,200\n2000,210",
+    "Ride time (min),Watts\n0:00,200\n0:02,210",
+  )
+
+  expect read(text).ride.readings == [200, none, 210]
+}
+
+test "a column for time that can't be read, or goes backward, is refused" {
+  expect complaint("Ride time,Watts\n0,1\nnoon,2") == "Line 3: “noon” isn't a time."
+  expect complaint("Zeit,Watts\n1.5.2026 8:00:00,1") == "Line 2: “1.5.2026 8:00:00” isn't a time."
+  expect complaint("Clock,Watts\n8:00:00 AM,1") == "Line 2: “8:00:00 AM” isn't a time."
+  expect complaint("{each("Duration", "Zeit")},Watts\n0:05,1\n0:03,2")
+    == "The time goes backward at reading 2."
+}
+
+test "only a table of several columns can lack one for time" {
+  expect read("{each("Cadence", "Overtime")},Watts\n90,200\n95,210")
+    == Recording { ride: Ride { readings: [200, 210] }, lacks_time: true }
+  text =
+    each("200\n210", "200,210", "Watts\n200", "0,200\n1,210", "t,Watts\n0,1", "a,Watts\n0:00,1")
+  expect not read(text).lacks_time
+}
+
+test "a spreadsheet's first column stays in place when it has no heading" {
+  expect read("\n\tWatts\n0:00\t200\n0:02\t210\n").ride.readings == [200, none, 210]
+  expect read("\tWatts\n1\t200\n2\t210").ride.readings == [200, 210]
+  expect read(each("\t200\n210", "\tt,Watts\n\t0,200\n\t1,210")).ride.readings == [200, 210]
 }

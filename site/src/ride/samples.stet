@@ -4,6 +4,10 @@ import ./ride { Reading, Ride, Watts, max_seconds }
 // Says why a record can't be read, in words for the person who gave it.
 pub data Unreadable { message: Text }
 
+// A ride as it was read. `lacks_time` says that it came from a table with no column for time, so
+// any gaps in it can't be seen.
+pub data Recording { ride: Ride, lacks_time: Bool = false }
+
 // The time is in seconds, on any clock.
 pub data Sample { time: F64, reading: Reading }
 

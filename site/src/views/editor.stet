@@ -71,7 +71,8 @@ fn discard() {
 fn submit() {
   :ready(wanted) = @plan else return
   match @ride {
-    :ready(ride) => session.open_own(Workout { plan_text: @plan_text, plan: wanted, ride })
+    :ready(read) =>
+      session.open_own(Workout { plan_text: @plan_text, plan: wanted, ride: read.ride })
     :blank => session.change_plan(@plan_text, wanted)
     :wrong(_) => return
   }
@@ -167,7 +168,14 @@ view RideHalf() {
     </uploads.DropZone>
     <div class="preview ride-status" role="status">
       match @ride {
-        :ready(ride) => <RidePreview ride={ride} lead="This ride is"/>
+        :ready(read) => {
+          <RidePreview ride={read.ride} lead="This ride is"/>
+          if read.lacks_time {
+            <p>
+              <strong>"No column for time was found, so each row counts as one second."</strong>
+            </p>
+          }
+        }
         :blank => <RidePreview
           ride={session.workout.ride}
           lead="Left blank, the ride stays as it is:"
