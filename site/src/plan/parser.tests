@@ -80,3 +80,11 @@ test "a count can come after what it repeats, and a target can be in brackets" {
 
   expect steps(text) == "600@110 300@300* 180@110 300@300* 180@110"
 }
+
+test "a range in percent means its middle" {
+  expect parse("5min {each("88-93%", "88%-93%")}", 280).steps[0].watts == 253
+}
+
+test "a dash between a time and a target is no range" {
+  expect steps("4 x 5min - 300W / 3min - 150W") == "300@300* 180@150 ".repeat(4).trim()
+}

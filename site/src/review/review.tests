@@ -1,6 +1,7 @@
 import ../examples/rider { Leg }
 import ../format { clock }
 import ../plan/parser
+import ./wording
 
 const three_repeats = "10min easy, 3 x 4min 300W / 2min easy"
 const hard = Leg.steady(240, 300)
@@ -159,4 +160,13 @@ test "an effort that goes on too long isn't trimmed to look right" {
 
 test "a short effort is found at the very least power that's on target" {
   expect told("10min easy, 1min 80%", "10@150 1@201 10@150") == ["On target 10:00"]
+}
+
+test "a range of power means its middle" {
+  range = each("290-310W", "290W-310W", "290 to 310W", "290W to 310W", "@ 290 to 310W")
+  plan = parser.parse("5min easy, 2 x 5min {range} / 3min easy", 280)
+  ride = rider.smooth([easy(300), :steady(300, 292), easy(180), :steady(300, 292), easy(180)])
+  expect Review(plan, ride).repeats
+      .map(it => (wording.prescription(it.interval), it.verdict(), it.performance()?.percent()))
+    == [("5 min at 300 W", :on_target, 97), ("5 min at 300 W", :on_target, 97)]
 }
