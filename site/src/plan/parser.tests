@@ -88,3 +88,29 @@ test "a range in percent means its middle" {
 test "a dash between a time and a target is no range" {
   expect steps("4 x 5min - 300W / 3min - 150W") == "300@300* 180@150 ".repeat(4).trim()
 }
+
+test "a range gives the same target however it's written" {
+  (low, high, unit, target) = each(
+    (290, 310, each("W", " watts"), 300),
+    (201, 250, "w", 226),
+    (88, 94, each("%", " %", "% FTP", "% of FTP"), 182),
+  )
+
+  link = each("-", " - ", "–", "—", " − ", " to ", " TO ")
+  (first, second) = each((unit, unit), ("", unit), (unit, ""))
+  range = "{low}{first}{link}{high}{second}"
+  step =
+    each("5min {range}", "5min @ {range}", "5min - {range}", "{range} for 5min", "5min ({range})")
+  expect steps("2 x {step} / 3min easy") == "300@{target}* 180@110 300@{target}* 180@110"
+}
+
+test "a target is no range with whatever else follows it" {
+  link = each("-", "—", "to")
+  expect steps("5min 300W {link} {each("3min", "3:00", "2-4min")} easy") == "300@300* 180@110"
+  expect steps("5min 300W {link} {each("90rpm", "85-95 rpm", "seated")}") == "300@300*"
+  expect steps("1min 300W {link} 2 x (1min on, 1min off)")
+    == "60@300* 60@210* 60@110 60@210* 60@110"
+  expect steps("5min 300W {link} 90 cadence") == "1: Give 90 a unit, such as min, s, W or %."
+  expect steps("{each("5min", "5:00")} {each("—", "to")} 300W") == "300@300*"
+  expect steps("x2 — 300W 5min, 3min easy") == "300@300* 180@110 300@300* 180@110"
+}
