@@ -58,18 +58,28 @@ const respellings = [
   ("\u{2033}", "\""),
   ("''", "\""),
   ("zone ", "z"),
+
+  // A long dash or a minus can join a range of power, as "to" does, but never one of times.
+  ("—", " to "),
+  ("−", " to "),
 ]
 
 // Words that mean nothing here, such as "seated", are left out.
 pub fn tokens_of(line: Str) -> List<Token> {
   pieces = pieces_of(line)
   var tokens = List<Token>()
-  for at, piece in pieces {
-    if number_in(piece) is none {
-      if token_for_word(piece) is some(token) { tokens.push(token) }
+  var at: Size = 0
+  while at < pieces.size {
+    if number_in(pieces[at]) is none {
+      if token_for_word(pieces[at]) is some(token) { tokens.push(token) }
+    } else if range_of_power(pieces, at) is some((middle, last)) {
+      tokens.push(middle)
+      at = last
     } else if token_for_number(pieces, at) is some(token) {
       tokens.push(token)
     }
+
+    at += 1
   }
 
   with_count_in_front(without_asides(tokens))
@@ -158,7 +168,28 @@ fn token_for_word(word: Str) -> Token? {
   }
 }
 
-// The pieces round a number say what it is. A range, such as 290-310W, is read as its middle.
+// Reads a range such as 290W-310W or 88 to 93% as its middle, and says where its second number is.
+fn range_of_power(pieces: [Text], at: Size) -> (Token, Size)? {
+  if pieces[at].has(':') or token_for_number(pieces, at) is some(:times(_)) { return none }
+  var link: Size = at + 1
+  while piece_at(pieces, link) is "w" | "watts" | "%" | "of" | "ftp" { link += 1 }
+  if piece_at(pieces, link) is not "-" | "to" { return none }
+
+  last = link + 1
+  (low, high) = (try number_in(pieces[at]), try number_in(piece_at(pieces, last)))
+  middle = (low + high) / 2.0
+
+  // A lower number with no unit is likelier to be a cadence than the end of a range.
+  match (piece_at(pieces, at + 1), try token_for_number(pieces, last)) {
+    ("w" | "watts" | "-" | "to", :watts(_)) => (:watts(middle), last)
+    ("%" | "-" | "to", :percent(_)) => (:percent(middle), last)
+    ("w" | "watts", :bare(_)) if high >= low => (:watts(middle), last)
+    ("%", :bare(_)) if high >= low => (:percent(middle), last)
+    else => none
+  }
+}
+
+// The pieces round a number say what it is. A range, such as 4-6min, is read as its middle.
 fn token_for_number(pieces: [Text], at: Size) -> Token? {
   (before, unit) = (piece_at(pieces, at - 1), piece_at(pieces, at + 1))
   if unit == "-" and number_in(piece_at(pieces, at + 2)) is not none { return none }
