@@ -1,5 +1,7 @@
 import test_tabs { BrowserTab, becomes_true, css }
-import ./helpers { choose, fill_in, lines_of, open_page, open_small_workout, small_plan, story }
+import ./helpers {
+  choose, fill_in, lines_of, open_page, open_small_workout, rows, small_plan, story,
+}
 
 with test_tabs
 
@@ -77,4 +79,31 @@ test "the longest ride and the longest plan are both reviewed" {
   tab.click("Match them up")
   expect tab.texts(css(".tally > *")) == ["100 of 100 intervals ridden", "100 on target"]
   expect verdicts(tab).size == 100
+}
+
+test "the page tells the coach that the rider quit, though she climbed in the warm-up" {
+  tab = open_page()
+  repeat = [(300, "310"), (180, "150")]
+  warm_up: List<(Int, Str)> = [(300, "160"), (300, "280"), (300, "160")]
+  ride = lines_of(warm_up + repeat + repeat + repeat + [(720, "160")])
+  fill_in(tab, "15min warm-up, 4 x 5min 300W-320W / 3min easy", ride)
+  tab.type("FTP in watts", "280")
+  tab.click("Match them up")
+  expect tab.texts(css(".tally > *")) == ["3 of 4 intervals ridden", "1 skipped", "3 on target"]
+  expect verdicts(tab) == ["On target", "On target", "On target", "Skipped"]
+  expect tab.texts(css(".caption")) == ["Extra"]
+}
+
+test "the page shows tempo blocks inside an endurance ride" {
+  tab = open_page()
+  block = [(900, "230"), (300, "205")]
+  ride = lines_of([(1200, "205")] + block + block + block + [(900, "205")])
+  fill_in(tab, "20min endurance, 3 x 15min 80% / 5min endurance", ride)
+  tab.type("FTP in watts", "280")
+  tab.click("Match them up")
+  expect rows(tab, ".intervals", 7) == [
+    "1 15 min at 224 W | On target | 20:00 | 15:00 | 230 W | 103% | even",
+    "2 15 min at 224 W | On target | 40:00 | 15:00 | 230 W | 103% | even",
+    "3 15 min at 224 W | On target | 1:00:00 | 15:00 | 230 W | 103% | even",
+  ]
 }
