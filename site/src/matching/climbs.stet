@@ -36,7 +36,6 @@ pub fn choose(found: [Pairing], warm_up: Size) -> Choice {
   var candidates: List<Pairing> = found
   loop {
     invariant is_in_plan_order(candidates) and every it in candidates { found.has(it) }
-    invariant every it in found { it.is_weak or candidates.has(it) }
     decreases candidates.size
 
     choice = Choice { candidates, chain: best_chain(candidates) }

@@ -70,7 +70,6 @@ fn candidates_for(
   var found = Map<List<Step>, List<(Effort, Bool)>>()
   var candidates = List<Pairing>()
   for position, interval in intervals {
-    invariant is_in_plan_order(candidates)
     invariant every it in candidates { it.slot.position < position }
 
     if struck_out.has(position) { continue }

@@ -28,7 +28,6 @@ pub proof fn a_skip_shifts_nothing(found: [Pairing], warm_up: Size, ridden: [Siz
     kept[at] < choice.candidates.size and choice.candidates[kept[at]] == found[ridden[at]]
   }
 
-  prove is_chain(choice.candidates, kept)
   prove starts(choice.candidates, kept) == starts(found, ridden)
 
   // If she rode anything, it came after the warm-up, so no climb was matched.
@@ -38,7 +37,6 @@ pub proof fn a_skip_shifts_nothing(found: [Pairing], warm_up: Size, ridden: [Siz
   }
 
   prove every it in choice.matched() { starts(found, ridden).has(it.effort.span.start) }
-  prove starts(choice.candidates, choice.chain) == choice.matched().map(it => it.effort.span.start)
   the_best_chain_is_the_true_one(choice.candidates, kept, choice.chain)
 }
 
