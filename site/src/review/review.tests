@@ -56,8 +56,14 @@ test "any ride at all gets a review whose spans lie within it" (
   })
 
   ride = rider.jagged(legs, seed)
-  plan =
-    parser.parse(each("3 x 2min 300W / 1min easy", "9s easy, 4 x 1s 250W / 5s easy, 30s hard"), 280)
+  plan = parser.parse(
+    each(
+      "3 x 2min 300W / 1min easy",
+      "9s easy, 4 x 1s 250W / 5s easy, 30s hard",
+      "1min easy, 2 x (40s 85%, 20s 125%), 1s easy, 1min 80%",
+    ),
+    280,
+  )
   for repeat in Review(plan, ride).repeats { expect (repeat.span()?.end else 0) <= ride.length() }
 }
 
