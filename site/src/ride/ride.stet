@@ -38,6 +38,8 @@ pub fn average(readings: [Reading]) -> Int? {
     2 * (watts * recorded_count(readings) - joules(readings)).abs() <= recorded_count(readings)
   }
 
+  claim if joules(readings) == 0 { (result else 0) == 0 }
+
   count = recorded_count(readings)
   if count == 0 { return none }
   (2 * joules(readings) + count) / (2 * count)
