@@ -66,25 +66,23 @@ fn layout_named_by(row: Row, body: [Row]) -> Layout? {
   if row.cells.any(cell => cell.to_float() is not none) { return none }
   names = row.cells.map(cell => plain_name(cell))
   power = try names.find_where(name => name is "watts" | "power" | "powerw" | "powerwatts" | "pwr")
-  if names.find_where(name => name is "minutes" | "min" | "timemin") is some(at) {
-    return Layout { power, time: at, seconds_per_unit: 60.0 }
-  }
+  time = column_for_time(row.cells, body) else return Layout { power }
+  is_plain = body.all(it => not it.cell(time).has(':'))
+  unit = if is_plain { seconds_per(words_in(row.cells[time]).last() else "") } else { 1.0 }
+  Layout { power, time, seconds_per_unit: unit }
+}
 
-  if names.find_where(name => is_name_for_time(name)) is some(at) {
-    return Layout { power, time: at }
-  }
-
-  for column, heading in row.cells {
-    if has_clock_times(body, column) { return Layout { power, time: column } }
-    words = words_in(heading)
-    if words.any(word => word is "time" | "duration") {
-      is_plain = body.all(it => not it.cell(column).has(':'))
-      unit = if is_plain { seconds_per(words[words.size - 1]) } else { 1.0 }
-      return Layout { power, time: column, seconds_per_unit: unit }
+fn column_for_time(headings: [Text], body: [Row]) -> Size? {
+  names = headings.map(cell => plain_name(cell))
+  if names.find_where(name => name is "minutes" | "min" | "timemin") is some(at) { return at }
+  if names.find_where(name => is_name_for_time(name)) is some(at) { return at }
+  for column, heading in headings {
+    if has_clock_times(body, column) or words_in(heading).any(word => word is "time" | "duration") {
+      return column
     }
   }
 
-  Layout { power }
+  none
 }
 
 // Makes "Power (W)" and "power_w" the same.
@@ -109,10 +107,10 @@ fn words_in(heading: Str) -> List<Text> {
 
 // A heading may end with its unit, as in "Duration (min)".
 table seconds_per(unit: Str) -> F64 {
-  "ms" or "milliseconds"       => 0.001
-  "min" or "mins" or "minutes" => 60.0
-  "h" or "hours"               => 3600.0
-  else                         => 1.0
+  "ms" or "milliseconds"                    => 0.001
+  "min" or "mins" or "minutes" or "timemin" => 60.0
+  "h" or "hours"                            => 3600.0
+  else                                      => 1.0
 }
 
 fn has_clock_times(rows: [Row], column: Size) -> Bool {

@@ -136,9 +136,19 @@ test "a heading's unit applies to plain numbers" {
     "Ride time (min),Watts\n0,200\n0.033,210",
     "duration_ms,Watts\n0,200\n2000,210",
     "Ride time (min),Watts\n0:00,200\n0:02,210",
+    "timemin,Watts\n0,200\n0.033,210",
+    "Minutes,Watts\n0:00,200\n0:02,210",
   )
 
   expect read(text).ride.readings == [200, none, 210]
+}
+
+test "a best effort doesn't bridge a jump in time when a usual heading has a unit" {
+  (unit, seconds) = each(("min", 60.0), ("minutes", 60.0), ("ms", 0.001), ("h", 3600.0), ("s", 1.0))
+  heading = each("Time ({unit})", "Elapsed {unit}", "timestamp_{unit}")
+  jumped = read(with_a_jump(heading, second => (F64(second) / seconds).to_fixed(5))).ride
+  expect (jumped.length(), ride.missing_count(jumped.readings)) == (480, 120)
+  expect best_effort(jumped, jumped.whole(), 181) is none
 }
 
 test "a column for time that can't be read, or goes backward, is refused" {
