@@ -35,6 +35,9 @@ pub live best: Best? = if @duration is some(seconds) {
   none
 }
 
+// The cursors never outlast the ride that they were set on, so every figure is about this one.
+tested claim @cursors.end <= @workout.ride.length() and @shown.end <= @workout.ride.length()
+
 // Only her own workout is saved, so looking at an example loses nothing. A tab doesn't follow what
 // another saves, since she may have a different rider in each.
 live saved = storage.slot("workout", Saved {})

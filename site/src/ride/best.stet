@@ -12,7 +12,7 @@ pub fn Best.watts(self) -> Int {
   (2 * @joules + @span.length()) / (2 * @span.length())
 }
 
-spec fn is_unbroken(readings: [Reading], start: Int, end: Int) -> Bool {
+pub spec fn is_unbroken(readings: [Reading], start: Int, end: Int) -> Bool {
   every second in start..end { readings[second] is not none }
 }
 

@@ -60,14 +60,40 @@ pub proof fn coasting_counts_as_zero(readings: [Reading], at: Size) {
 
 // The runs of seconds within `span` whose readings pass a test, in order.
 pub fn Ride.runs(self, span: Span, is_wanted: fn(Reading) -> Bool) -> List<Span> {
+  require span.end <= @readings.size
+
+  // Each run is as long as it can be, and no second that passes is left out.
+  claim every run in result {
+    span.start <= run.start < run.end <= span.end
+      and (every second in run.start..run.end { is_wanted(@readings[second]) })
+      and (run.start == span.start or not is_wanted(@readings[run.start - 1]))
+      and (run.end == span.end or not is_wanted(@readings[run.end]))
+  }
+
+  claim every second in span.start..span.end {
+    if is_wanted(@readings[second]) {
+      any run in result { run.has(second) }
+    }
+  }
+
   var runs = List<Span>()
   var start = span.start
-  for second in span.start..=span.end {
-    if second < span.end and is_wanted(@readings[second]) { continue }
+  for second in span.start..span.end {
+    invariant span.start <= start <= second
+    invariant start == span.start or not is_wanted(@readings[start - 1])
+    invariant every at in start..second { is_wanted(@readings[at]) }
+    invariant every at in span.start..start {
+      if is_wanted(@readings[at]) {
+        any run in runs { run.has(at) }
+      }
+    }
+
+    if is_wanted(@readings[second]) { continue }
     if start < second { runs.push(Span { start, end: second }) }
     start = second + 1
   }
 
+  if start < span.end { runs.push(Span { start, end: span.end }) }
   runs
 }
 

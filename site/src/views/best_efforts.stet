@@ -1,17 +1,14 @@
 // The best sustained efforts between the cursors.
-import fields
 import extra/data_table
 import widgets/toasts
 import ../format { clock, duration }
 import ../plan/tokens { read_seconds }
-import ../ride/best { Best }
-import ../ride/curve { benchmarks, curve }
-import ../ride/ride { average, missing_count }
+import ../ride/figures { Benchmark, Figures }
 import ../session
 import ./curve_chart { CurveChart }
 
 pub view BestEfforts() {
-  live bests = curve(session.workout.ride, session.cursors)
+  live figures = Figures(session.workout.ride, session.cursors, session.workout.plan.ftp)
 
   <section class="panel best-efforts" aria-label="Best efforts">
     <h2>"Best efforts between the cursors"</h2>
@@ -24,10 +21,10 @@ pub view BestEfforts() {
         on.enter={session.pick_duration(value)}
       />
     </div>
-    <Between/>
-    <CurveChart bests={@bests}/>
+    <Between figures={@figures}/>
+    <CurveChart bests={@figures.curve}/>
     <p class="answer" role="status">{answer()}</p>
-    <Benchmarks bests={@bests}/>
+    <Benchmarks rows={@figures.benchmarks}/>
   </section>
 }
 
@@ -68,13 +65,11 @@ view TimeField(label: Str, seconds: Size?, on.enter: Size?) {
   </label>
 }
 
-view Between() {
-  live readings = session.workout.ride.during(session.cursors)
-
+view Between(figures: Figures) {
   <dl class="figures">
-    <div><dt>"Length"</dt><dd>{clock(@readings.size)}</dd></div>
-    <div><dt>"Average"</dt><dd>{average(@readings).map(watts => "{watts} W") else "–"}</dd></div>
-    <div><dt>"Not recorded"</dt><dd>{clock(missing_count(@readings))}</dd></div>
+    <div><dt>"Length"</dt><dd>{clock(figures.seconds)}</dd></div>
+    <div><dt>"Average"</dt><dd>{figures.watts.map(watts => "{watts} W") else "–"}</dd></div>
+    <div><dt>"Not recorded"</dt><dd>{clock(figures.missing)}</dd></div>
   </dl>
 }
 
@@ -91,30 +86,14 @@ fn answer() -> Text {
   "Every {duration(seconds)} here has a gap in it."
 }
 
-// The figures are none if every stretch of that length has a gap in it.
-data Row { seconds: Size, watts: Int?, percent: Int?, start: Int? }
-Row is fields.Fields { writes_null = true }
-
-fn row_for(seconds: Size, bests: [Best]) -> Row {
-  best = bests.first_where(it => it.span.length() == seconds)
-  ftp = session.workout.plan.ftp
-  Row {
-    seconds,
-    watts: best?.watts(),
-    percent: best.map(it => (200 * it.watts() + ftp) / (2 * ftp)),
-    start: best?.span.start,
-  }
-}
-
-view Benchmarks(bests: [Best]) {
+view Benchmarks(rows: List<Benchmark>) {
   live columns = [
     data_table.column("seconds", "For", sortable: false),
     data_table.column("watts", "Power", sortable: false),
     data_table.column("percent", "Of FTP", sortable: false),
     data_table.column("start", "Start", sortable: false),
   ]
-  live rows = benchmarks.filter(it => it <= session.cursors.length()).map(it => row_for(it, bests))
-  live table = data_table.table(@rows, row => "{row.seconds}", @columns)
+  live table = data_table.table(rows, row => "{row.seconds}", @columns)
 
   <data_table.Table
     table={@table}
