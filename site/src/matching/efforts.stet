@@ -58,7 +58,7 @@ pub fn patience(interval: Interval) -> Int { (interval.seconds() / 20).clamp(2, 
 
 // This errs toward yes, since the verdict goes by rounded figures.
 pub fn Effort.is_on_target(self, interval: Interval) -> Bool {
-  -interval.slack() <= @seconds() - interval.seconds() <= 2 * interval.slack()
+  interval.seconds() - interval.slack() <= @seconds() <= interval.most_seconds()
     and (@watts - interval.watts()).abs() * 100 <= interval.watts() * (interval.tolerance() + 1)
 }
 

@@ -42,7 +42,7 @@ pub fn hidden_efforts(ride: Ride, interval: Interval, sides: Sides) -> List<Effo
 
     // A single weaker minute is little to go on, for a stretch that's not much like the interval.
     judged = if effort.is_on_target(interval) { sides } else { Sides { ..sides, near: sides.far } }
-    brisk_seconds > interval.seconds() + 2 * slack
+    brisk_seconds > interval.most_seconds()
       and effort.watts * 100 >= interval.watts() * (99 - tolerance)
       and effort.seconds() >= min(interval.seconds() - slack, shortest_attempt)
       and judged.are_weaker(ride, effort.span, around)

@@ -29,7 +29,7 @@ test "any effort that's on target is found to the second, if each side is a tent
   weakest = if rng.chance(0.5) { 90 } else { 50 }
   var legs = List<Leg>(), truth = List<Span?>(), now = 0
   for rest in [1200, plan.rest, plan.rest] {
-    seconds = plan.seconds + rng.between(-plan.seconds / 10, plan.seconds / 10 * 2)
+    seconds = plan.seconds + rng.between(-plan.seconds / 10, plan.seconds / 5)
     legs += [:steady(rest, watts * rng.between(weakest, 90) / 100), :steady(seconds, watts)]
     truth.push(Span { start: now + rest, end: now + rest + seconds })
     now += rest + seconds

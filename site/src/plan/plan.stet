@@ -48,8 +48,11 @@ pub fn Interval.tolerance(self) -> Int {
   if @seconds() < 120 { 10 } else { 5 }
 }
 
-// An effort may be this many seconds short, or twice as many long.
+// An effort may be this many seconds short.
 pub fn Interval.slack(self) -> Size { max(@seconds() / 10, 3) }
+
+// The longest that an effort may last and still be on target.
+pub fn Interval.most_seconds(self) -> Size { @seconds() + max(@seconds() / 5, 6) }
 
 // The target's average over the whole interval.
 pub fn Interval.watts(self) -> Int {

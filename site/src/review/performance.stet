@@ -69,7 +69,7 @@ fn Performance.earns(
     :faded => @fade > interval.tolerance() and ends_under_target
     :under => @working.is_under(interval)
     :over => @percent() > 100 + interval.tolerance()
-    :ran_long => @effort.seconds() > interval.seconds() + 2 * interval.slack()
+    :ran_long => @effort.seconds() > interval.most_seconds()
     :interrupted => @stopped >= least_to_mention
     :partly_recorded => @missing >= least_to_mention or may_be_unseen(ride, interval, @effort)
     :skipped | :not_reached | :unrecorded | :on_target => false

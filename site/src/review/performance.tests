@@ -17,6 +17,19 @@ test "length is judged within a tenth, or a fifth over" {
   expect perform([:steady(361, 300)]).verdicts == [:ran_long]
 }
 
+test "every length of interval is allowed a tenth less and a fifth more, or else 3 and 6 seconds" {
+  planned = each(7..400)
+  (least, most) = (min((9 * planned).ceil_div(10), planned - 3), max(6 * planned / 5, planned + 6))
+  (seconds, verdict) = each(
+    (least - 1, Verdict.cut_short),
+    (least, Verdict.on_target),
+    (most, Verdict.on_target),
+    (most + 1, Verdict.ran_long),
+  )
+
+  expect perform([:steady(seconds, 300)], "{planned}s 300W").verdicts == [verdict]
+}
+
 test "power is judged within 5%, or 10% for a short interval" {
   expect perform([:steady(300, each(285, 315))]).verdicts == [:on_target]
   expect perform([:steady(300, 282)]).verdicts == [:under]
