@@ -17,14 +17,36 @@ pub data Interval {
   due: Size,  // When it starts, if the ride keeps to the plan's timetable.
   rest_before: Size,
   steps: List<Step>,
-} where not steps.is_empty()
+} where 1 <= steps.size <= max_seconds
 
 pub fn Plan.seconds(self) -> Size { @steps.sum(step => step.seconds) }
 
 pub fn Plan.intervals(self) -> List<Interval> {
+  // The intervals are made of the plan's hard steps, in order.
+  claim result.flat_map(it => it.steps) == @steps.filter(step => step.is_hard)
+  claim is_timetable(result)
+
+  // Each is due when all the steps before its first are over.
+  claim every it in result {
+    any first in 0..@steps.size {
+      @steps[first] == it.steps[0] and it.due == @steps[..first].sum(step => step.seconds)
+    }
+  }
+
   var intervals = List<Interval>()
   var now: Size = 0, rested: Size = 0
-  for step in @steps {
+  for at, step in @steps {
+    invariant intervals.flat_map(it => it.steps) == @steps[..at].filter(it => it.is_hard)
+    invariant is_timetable(intervals) and now == @steps[..at].sum(it => it.seconds)
+    invariant every it in intervals {
+      any first in 0..at {
+        @steps[first] == it.steps[0] and it.due == @steps[..first].sum(earlier => earlier.seconds)
+      }
+    }
+
+    invariant now
+      == rested + if intervals.last() is some(last) { last.due + last.seconds() } else { 0 }
+
     if not step.is_hard {
       rested += step.seconds
     } else if rested == 0 and not intervals.is_empty() {
@@ -38,6 +60,15 @@ pub fn Plan.intervals(self) -> List<Interval> {
   }
 
   intervals
+}
+
+// Each interval is due when the one before it, and the rest between them, are over.
+pub spec fn is_timetable(intervals: [Interval]) -> Bool {
+  (intervals.is_empty() or intervals[0].due == intervals[0].rest_before)
+    and every at in 1..intervals.size {
+      (before, next) = (intervals[at - 1], intervals[at])
+      next.rest_before > 0 and next.due == before.due + before.seconds() + next.rest_before
+    }
 }
 
 pub fn Interval.seconds(self) -> Size { @steps.sum(step => step.seconds) }
@@ -62,7 +93,14 @@ pub fn Interval.watts(self) -> Int {
 pub fn Interval.lowest_watts(self) -> Int { @steps.map(step => step.watts).min() else @watts() }
 
 // The target at a second of the interval. The last step's goes on for anyone who rides longer.
-pub fn Interval.watts_at(self, second: Int) -> Int {
+pub fn Interval.watts_at(self, second: Int) -> Target {
+  claim every at, step in @steps {
+    start = @steps[..at].sum(it => it.seconds)
+    if start <= second and (second < start + step.seconds or at == @steps.size - 1) {
+      result == step.watts
+    }
+  }
+
   var end = 0
   for step in @steps {
     end += step.seconds
