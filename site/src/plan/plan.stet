@@ -94,6 +94,7 @@ pub fn Interval.lowest_watts(self) -> Int { @steps.map(step => step.watts).min()
 
 // The target at a second of the interval. The last step's goes on for anyone who rides longer.
 pub fn Interval.watts_at(self, second: Int) -> Target {
+  claim any step in @steps { step.watts == result }
   claim every at, step in @steps {
     start = @steps[..at].sum(it => it.seconds)
     if start <= second and (second < start + step.seconds or at == @steps.size - 1) {

@@ -1,7 +1,7 @@
 // Measures how an effort was ridden.
 import ../matching/efforts { Effort }
-import ../plan/plan { Interval }
-import ../ride/ride { Reading, Ride, average, missing_count, recorded_count }
+import ../plan/plan { Interval, Target }
+import ../ride/ride { Reading, Ride, Watts, average, joules, missing_count, recorded_count }
 import ../ride/span { Span }
 import ./verdict { Verdict }
 
@@ -9,12 +9,13 @@ import ./verdict { Verdict }
 const least_to_mention = 10
 
 // Some of an effort's working seconds, with their average and the average that was asked for.
-pub data Part { span: Span, watts: Int, target: Int }
+pub data Part { span: Span, watts: Watts, target: Target }
 
 pub data Performance {
   effort: Effort,
   watts: Int,     // The average from start to finish, in which a stop counts as zero.
   working: Part,  // The same without the pauses, which is what the rider is judged on.
+  halves: List<Part>,
   quarters: List<Part>,
   steps: List<Part>,  // One for each step of the interval, or for each side of a pause.
   fade: Int,          // How much weaker the second half was than the first, in percent.
@@ -24,12 +25,29 @@ pub data Performance {
 }
 
 pub fn Performance.new(ride: Ride, interval: Interval, effort: Effort) -> Performance {
+  claim result.effort == effort and result.has_its_results(ride, interval)
+
+  // The climb rules go by the results that are shown.
+  claim is_weak(ride, interval, effort)
+    == (result.verdicts.has(:under) or result.verdicts.has(:cut_short))
+
+  // A stop counts as zero in the average, and is left out of the power that's judged.
+  spec worked = working_beats(ride, interval, effort)
+  claim average(ride.during(effort.span)) == some(result.watts)
+  claim result.working == part_of(worked)
+  claim result.halves == split(worked, 2) and result.quarters == split(worked, 4)
+  claim result.fade
+    == if result.halves is [first, second] { fade_between(first, second) } else { 0 }
+  claim result.missing == ride.during(effort.span).count(reading => reading is none)
+  claim result.stopped == effort.pauses.sum(pause => recorded_count(ride.during(pause)))
+
   beats = working_beats(ride, interval, effort)
   halves = split(beats, 2)
   var performance = Performance {
     effort,
     watts: average(ride.during(effort.span)) else panic("an effort has readings"),
     working: part_of(beats),
+    halves,
     quarters: split(beats, 4),
     steps: split_by_target(beats),
     fade: if halves is [first, second] { fade_between(first, second) } else { 0 },
@@ -37,11 +55,74 @@ pub fn Performance.new(ride: Ride, interval: Interval, effort: Effort) -> Perfor
     missing: missing_count(ride.during(effort.span)),
   }
 
-  ends_under_target = halves.last() is some(half) and half.watts < half.target
-  performance.verdicts =
-    Verdict.all.filter(it => performance.earns(it, interval, ride, ends_under_target))
-  if performance.verdicts.is_empty() { performance.verdicts = [:on_target] }
+  performance.judge(ride, interval)
   performance
+}
+
+// README.md's table of results, for an interval that was ridden. Its numbers are written out again
+// on purpose, so that a slip in the code's can't change both.
+pub spec fn Performance.has_its_results(self, ride: Ride, interval: Interval) -> Bool {
+  planned = interval.seconds()
+  short_by = planned - @effort.span.length()
+  long_by = @effort.span.length() - @effort.pauses.sum(pause => pause.length()) - planned
+  is_short = 10 * short_by > planned and short_by > 3
+  is_unseen = is_short and could_hide(short_by - max(planned / 10, 3), ride, @effort.span)
+
+  // Power goes by the nearest whole percent, so the line is half a percent further out.
+  tolerance = if planned < 120 { 10 } else { 5 }
+  Part { watts, target, .. } = @working
+  ends_under_target = @halves.last() is some(half) and half.watts < half.target
+
+  @verdicts.has(:cut_short) == (is_short and not is_unseen)
+    and @verdicts.has(:ran_long) == (5 * long_by > planned and long_by > 6)
+    and @verdicts.has(:faded) == (ends_under_target and @fade > tolerance)
+    and @verdicts.has(:under) == (200 * watts < (199 - 2 * tolerance) * target)
+    and @verdicts.has(:over) == (200 * watts >= (201 + 2 * tolerance) * target)
+    and @verdicts.has(:interrupted) == (@stopped >= 10)
+    and @verdicts.has(:partly_recorded) == (@missing >= 10 or is_unseen)
+    and @verdicts.size > 0
+    and (@verdicts.size == 1 or not @verdicts.has(:on_target))
+    and every it in @verdicts { it is not :skipped | :not_reached | :unrecorded }
+}
+
+// A rider who holds a steady target for the whole time is never told that she fell short, whatever
+// she does in her pauses, and however many seconds are missing.
+pub proof fn holding_the_target_is_enough(ride: Ride, interval: Interval, effort: Effort) {
+  require interval.steps.size == 1
+  require interval.seconds() <= effort.span.length() and effort.span.end <= ride.length()
+  require every second in effort.span.start..effort.span.end {
+    if ride.readings[second] is some(watts) and watts < interval.steps[0].watts {
+      effort.pauses.any(pause => pause.has(second))
+    }
+  }
+
+  claim if Performance(ride, interval, effort) returns done {
+    every it in done.verdicts { it is not :cut_short | :faded | :under }
+  }
+
+  if Performance(ride, interval, effort) returns done {
+    beats = working_beats(ride, interval, effort)
+    prove every beat in beats {
+      beat.reading is some(watts) and watts >= interval.steps[0].watts
+    }
+
+    prove every beat in beats { beat.target == interval.steps[0].watts }
+    strong_beats_make_a_strong_part(beats, interval.steps[0].watts)
+    strong_beats_make_a_strong_part(beats[beats.size / 2..], interval.steps[0].watts)
+    prove done.halves.last() == some(part_of(beats[beats.size / 2..]))
+  }
+}
+
+proof fn strong_beats_make_a_strong_part(beats: [Beat], target: Target) {
+  require every beat in beats {
+    beat.target == target and beat.reading is some(watts) and watts >= target
+  }
+
+  claim if part_of(beats) returns part { part.watts >= part.target }
+
+  prove beats.sum(beat => beat.target) == target * beats.size
+  prove recorded_count(beats.map(beat => beat.reading)) == beats.size
+  prove joules(beats.map(beat => beat.reading)) >= target * beats.size
 }
 
 // Whether the effort's result would be Under target or Cut short.
@@ -53,20 +134,29 @@ pub fn is_weak(ride: Ride, interval: Interval, effort: Effort) -> Bool {
 // The working power as a percentage of the target.
 pub fn Performance.percent(self) -> Int { @working.percent() }
 
-fn Part.percent(self) -> Int { (200 * @watts + @target) / (2 * @target) }
+fn Part.percent(self) -> Int {
+  claim 2 * (result * @target - 100 * @watts).abs() <= @target
+
+  (200 * @watts + @target) / (2 * @target)
+}
 
 fn Part.is_under(self, interval: Interval) -> Bool { @percent() < 100 - interval.tolerance() }
 
-fn Performance.earns(
-  self,
-  verdict: Verdict,
-  interval: Interval,
-  ride: Ride,
-  ends_under_target: Bool,
-) -> Bool {
+fn Performance.judge(edit self, ride: Ride, interval: Interval) {
+  claim identical(self, Performance { ..old self, verdicts: @verdicts })
+  claim @has_its_results(ride, interval)
+  claim @verdicts.has(:cut_short) == is_cut_short(ride, interval, @effort)
+  claim @verdicts.has(:under) == @working.is_under(interval)
+
+  earned = Verdict.all.filter(it => @earns(it, interval, ride))
+  @verdicts = if earned.is_empty() { [:on_target] } else { earned }
+}
+
+fn Performance.earns(self, verdict: Verdict, interval: Interval, ride: Ride) -> Bool {
   match verdict {
     :cut_short => is_cut_short(ride, interval, @effort)
-    :faded => @fade > interval.tolerance() and ends_under_target
+    :faded =>
+      @fade > interval.tolerance() and @halves.last() is some(half) and half.watts < half.target
     :under => @working.is_under(interval)
     :over => @percent() > 100 + interval.tolerance()
     :ran_long => @effort.seconds() > interval.most_seconds()
@@ -91,6 +181,17 @@ fn may_be_unseen(ride: Ride, interval: Interval, effort: Effort) -> Bool {
 
 // Whether the effort could have been this much longer, in seconds next to it that weren't recorded.
 fn could_hide(seconds: Int, ride: Ride, span: Span) -> Bool {
+  require seconds > 0
+
+  // Away from the ends of the recording, there's no such doubt unless a second is missing nearby.
+  spec is_inside = span.start > 0 and span.end + 3 <= ride.length()
+  claim if not is_inside { result }
+  claim if is_inside and result {
+    any second in max(span.start - 3, 0)..span.end + 3 {
+      ride.readings[second] is none and not span.has(second)
+    }
+  }
+
   // A burst's edge may be a weak pedal stroke or two away from the gap.
   near = Span { start: max(span.start - 3, 0), end: span.end + 3 }
   if span.start == 0 or near.end > ride.length() { return true }
@@ -99,10 +200,27 @@ fn could_hide(seconds: Int, ride: Ride, span: Span) -> Bool {
   gaps.sum(gap => gap.length()) >= seconds
 }
 
-data Beat { second: Size, reading: Reading, target: Int }
+data Beat { second: Size, reading: Reading, target: Target }
 
 // The effort's recorded seconds outside its pauses, each with the target at that point.
 fn working_beats(ride: Ride, interval: Interval, effort: Effort) -> List<Beat> {
+  require effort.span.end <= ride.length()
+  claim result.map(beat => beat.second)
+    == range_list(effort.span.start, effort.span.end).filter(second => {
+      ride.readings[second] is not none and effort.pauses.all(pause => not pause.has(second))
+    })
+
+  claim every beat in result { beat.reading == ride.readings[beat.second] }
+  claim every beat in result {
+    any step in interval.steps { step.watts == beat.target }
+  }
+
+  claim if effort.pauses.is_empty() {
+    every beat in result {
+      beat.target == interval.watts_at(beat.second - effort.span.start)
+    }
+  }
+
   // Some riders stop the workout's clock for a pause, and some let it run.
   wanted = interval.seconds()
   clock_ran = (effort.span.length() - wanted).abs() < (effort.seconds() - wanted).abs()
@@ -123,6 +241,11 @@ fn working_beats(ride: Ride, interval: Interval, effort: Effort) -> List<Beat> {
 
 // There are fewer parts if there aren't enough beats to go round.
 fn split(beats: [Beat], parts: Size) -> List<Part> {
+  claim result.size == min(parts, beats.size)
+  claim every at, part in result {
+    part == part_of(beats[beats.size * at / result.size..beats.size * (at + 1) / result.size])
+  }
+
   count = min(parts, beats.size)
   List.filled_by(
     count,
@@ -145,6 +268,9 @@ fn split_by_target(beats: [Beat]) -> List<Part> {
 }
 
 fn part_of(beats: [Beat]) -> Part {
+  claim average(beats.map(beat => beat.reading)) == some(result.watts)
+  claim 2 * (result.target * beats.size - beats.sum(beat => beat.target)).abs() <= beats.size
+
   Part {
     span: Span { start: beats[0].second, end: beats[beats.size - 1].second + 1 },
     watts: average(beats.map(beat => beat.reading)) else panic("a beat is recorded"),
@@ -154,7 +280,15 @@ fn part_of(beats: [Beat]) -> Part {
 
 // Each half is held against its own target, so that a prescribed step down isn't a fade.
 fn fade_between(first: Part, second: Part) -> Int {
+  // It's to the nearest percent, and a second half that's over twice as strong counts as twice.
+  spec whole = first.watts * second.target
+  spec lost = whole - second.watts * first.target
+  claim if first.watts > 0 and lost >= -whole { 2 * (result * whole - 100 * lost).abs() <= whole }
+  claim if lost <= 0 { result <= 0 }
+
   if first.watts == 0 { return 0 }
-  kept = F64(second.watts * first.target) / F64(first.watts * second.target)
-  (100.0 - 100.0 * kept).round().to_int_clamped(-100, 100)
+  before = first.watts * second.target
+  after = second.watts * first.target
+  percent = min((200 * (before - after).abs() + before) / (2 * before), 100)
+  if after > before { -percent } else { percent }
 }

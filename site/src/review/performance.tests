@@ -44,6 +44,14 @@ test "an effort that sags is called faded, even if its average is on target" {
   expect (faded.watts, faded.fade) == (300, 13) and faded.verdicts == [:faded]
 }
 
+test "a fade is over 5% to the nearest percent, or 10% for a short interval" {
+  expect perform([:steady(150, 300), :steady(150, 284)]).verdicts == [:on_target]
+  expect perform([:steady(150, 300), :steady(150, 283)]).verdicts == [:faded]
+  expect perform([:steady(30, 300), :steady(30, 269)], "1min 300W").verdicts == [:on_target]
+  expect perform([:steady(30, 300), :steady(30, 268)], "1min 300W").verdicts == [:faded]
+  expect perform([:steady(150, 400), :steady(150, 378)], "5min 390W").fade == 6
+}
+
 test "settling down to the target isn't a fade, and nor is a prescribed step down" {
   expect perform([:steady(150, 325), :steady(150, 300)]).verdicts == [:on_target]
   stepped = perform([:steady(150, 340), :steady(150, 268)], "150s 340W, 150s 270W")
