@@ -21,6 +21,30 @@ pub data Effort { span: Span, pauses: List<Span> = [], watts: Int = 0, fit: Mark
 // How long it lasted, apart from its pauses.
 pub fn Effort.seconds(self) -> Int { @span.length() - @pauses.sum(pause => pause.length()) }
 
+// What's true of every effort that's proposed for an interval of `planned` seconds. The limits are
+// README.md's, and are written out again on purpose.
+pub spec fn Effort.is_within_limits(self, ride: Ride, planned: Int) -> Bool {
+  worked = @span.length() - @pauses.sum(pause => pause.length())
+  @span.start < @span.end <= ride.length()
+    and planned <= 4 * worked
+    and worked <= 3 * planned
+    and every pause in @pauses {
+      @span.start <= pause.start and pause.end <= @span.end and is_allowed(pause, ride, planned)
+    }
+}
+
+// A stop may last 3 minutes or half the interval, and easing off a tenth of the interval.
+spec fn is_allowed(pause: Span, ride: Ride, planned: Int) -> Bool {
+  require pause.end <= ride.length()
+
+  if 2 * ride.during(pause).count(reading => reading is none or reading == some(0))
+      >= pause.length() {
+    pause.length() <= 180 or 2 * pause.length() <= planned
+  } else {
+    10 * pause.length() <= planned
+  }
+}
+
 // Standing still and an auto-paused recording are both idle.
 pub fn is_idle(reading: Reading) -> Bool { (reading else 0) == 0 }
 
@@ -31,6 +55,8 @@ pub fn efforts_for(
   ftp: Ftp,
   shortest_rest: Size = max_seconds,
 ) -> List<Effort> {
+  claim every it in result { it.is_within_limits(ride, interval.seconds()) }
+
   // A low level keeps the tail of a fading effort, and a high one parts it from brisk riding
   // nearby. Any effort that's on target is above the low one.
   high = interval.lowest_watts() * 90 / 100
@@ -64,6 +90,8 @@ pub fn Effort.is_on_target(self, interval: Interval) -> Bool {
 
 // The efforts that are made of one piece, or of several in a row.
 pub fn made_of(pieces: [Span], ride: Ride, interval: Interval, low: Int) -> List<Effort> {
+  claim every it in result { it.is_within_limits(ride, interval.seconds()) }
+
   var found = List<Effort>()
   for first in 0..pieces.size {
     found.append(starting_with(pieces[first..], ride, interval, low))
@@ -74,11 +102,21 @@ pub fn made_of(pieces: [Span], ride: Ride, interval: Interval, low: Int) -> List
 
 // The efforts that are made of the first piece, of the first two, and so on.
 fn starting_with(pieces: [Span], ride: Ride, interval: Interval, low: Int) -> List<Effort> {
+  claim every it in result { it.is_within_limits(ride, interval.seconds()) }
+
   wanted = interval.seconds()
   var found = List<Effort>()
   var effort = Effort { span: pieces[0] }
   var tally = Tally {}
   for at, piece in pieces {
+    invariant at > 0 or effort == Effort { span: pieces[0] }
+    invariant every pause in effort.pauses {
+      effort.span.start <= pause.start
+        and pause.end <= effort.span.end
+        and pause.end <= ride.length()
+        and is_allowed(pause, ride, wanted)
+    }
+
     if at > 0 {
       pause = Span { start: effort.span.end, end: piece.start }
       if effort.seconds() >= wanted or not is_pause(ride, pause, wanted, low) { break }
@@ -103,6 +141,12 @@ fn starting_with(pieces: [Span], ride: Ride, interval: Interval, low: Int) -> Li
 
 // An effort can resume after a stop, or after easing off briefly, but not after a spell of rest.
 fn is_pause(ride: Ride, pause: Span, wanted: Int, low: Int) -> Bool {
+  require pause.end <= ride.length() and wanted > 0
+  claim if result { is_allowed(pause, ride, wanted) }
+
+  // Standing still, or a gap in the recording, is a pause for as long as it's allowed.
+  claim if ride.during(pause).all(is_idle) { result == is_allowed(pause, ride, wanted) }
+
   if pause.length() > max(longest_traffic_stop, wanted / 2) { return false }
   readings = ride.during(pause)
   is_stop = readings.count(is_idle) * 2 >= readings.size
@@ -133,6 +177,8 @@ fn fit(effort: Effort, tally: Tally, interval: Interval) -> Marks {
 
 // The levels find much the same efforts. Of those that nearly coincide, only the best is kept.
 fn without_near_copies(efforts: [Effort]) -> List<Effort> {
+  claim every it in result { efforts.has(it) }
+
   var kept = List<Effort>()
   for effort in efforts.sorted_by(it => -it.fit) {
     if effort.fit > 0 and not kept.any(better => nearly_coincide(better.span, effort.span)) {

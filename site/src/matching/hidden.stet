@@ -12,6 +12,8 @@ import ./sides { Sides }
 const shortest_attempt = 120
 
 pub fn hidden_efforts(ride: Ride, interval: Interval, sides: Sides) -> List<Effort> {
+  claim every it in result { it.is_within_limits(ride, interval.seconds()) }
+
   (tolerance, slack) = (interval.tolerance(), interval.slack())
   low = interval.lowest_watts() * 80 / 100
   spells = bursts(ride, low, patience(interval))
@@ -19,10 +21,14 @@ pub fn hidden_efforts(ride: Ride, interval: Interval, sides: Sides) -> List<Effo
   // One of these levels lies between any power that's on target and a tenth less.
   var found = List<Effort>()
   for percent in 95 - tolerance..=97 + tolerance by 3 {
+    invariant every it in found { it.is_within_limits(ride, interval.seconds()) }
+
     level = interval.lowest_watts() * percent / 100
 
     // It takes the second amount for a short rest at a tenth less to end a burst.
     for most_to_spend in [level * patience(interval), level * sides.near / 40] {
+      invariant every it in found { it.is_within_limits(ride, interval.seconds()) }
+
       pieces = spells.flat_map(spell => {
         out_to_edges(bursts_within(ride, spell, level, most_to_spend), spell, sides)
       })
@@ -33,6 +39,8 @@ pub fn hidden_efforts(ride: Ride, interval: Interval, sides: Sides) -> List<Effo
   }
 
   for span in spells.flat_map(spell => lined_up_with_overs(ride, spell, interval)) {
+    invariant every it in found { it.is_within_limits(ride, interval.seconds()) }
+
     found.append(made_of([span], ride, interval, low))
   }
 

@@ -65,6 +65,50 @@ test "a stop counts as zero in the average, but isn't held against the rider" {
   expect perform([:steady(120, 300), :stop(60), :steady(120, 300)]).verdicts == [:interrupted]
 }
 
+// Rides all of a steady interval, with a pause halfway through.
+fn paused(planned: Int, pause: Leg) -> List<Verdict> {
+  half = Leg.steady(planned / 2, 300)
+  perform([half, pause, half], "{planned}s 300W").verdicts
+}
+
+test "a stop may last 3 minutes, or half the interval if that's longer" {
+  (planned, most) = each((60, 180), (120, 180), (300, 180), (360, 180), (362, 181), (1200, 600))
+  expect paused(planned, :stop(each(11, most / 2, most))) == [:interrupted]
+  expect paused(planned, :stop(most + 1)) == [:cut_short]
+}
+
+test "easing off may last a tenth of the interval" {
+  planned = each(120, 300, 600, 1200, 3600)
+  expect paused(planned, :steady(planned / 10, 100)) == [:interrupted]
+  expect paused(planned, :steady(planned / 10 + 1, 100)) == [:cut_short]
+}
+
+test "a pause is a stop if at least half of it is spent standing still" {
+  half = Leg.steady(150, 300)
+  expect perform([half, :stop(30), :steady(30, 100), half]).verdicts == [:interrupted]
+  expect perform([half, :stop(29), :steady(31, 100), half]).verdicts == [:cut_short]
+}
+
+test "each pause is held to the limit by itself" {
+  third = Leg.steady(100, 300)
+  twice = perform([third, :stop(180), third, :stop(180), third])
+  expect twice.verdicts == [:interrupted] and twice.stopped == 360
+}
+
+test "a pause that's brief or slight isn't mentioned" {
+  expect paused(120, :stop(9)) == [:on_target] and paused(120, :stop(10)) == [:interrupted]
+  expect paused(300, :stop(10)) == [:on_target] and paused(300, :stop(11)) == [:interrupted]
+  expect paused(300, :steady(22, 150)) == [:on_target]
+  expect paused(300, :steady(23, 150)) == [:interrupted]
+  expect paused(300, :steady(70, 200)) == [:under, :ran_long]
+}
+
+test "one side of a stop is taken alone if it's the better fit" {
+  expect paused(30, :stop(118)) == [:interrupted] and paused(30, :stop(119)) == [:cut_short]
+  late = perform([:steady(57, 300), :stop(60), :steady(3, 300)], "1min 300W")
+  expect late.verdicts == [:on_target] and late.effort.seconds() == 57
+}
+
 test "a gap is left out of the average" {
   broken = perform([:steady(120, 300), :gap(60), :steady(120, 300)])
   expect (broken.watts, broken.stopped, broken.missing) == (300, 0, 60)

@@ -108,6 +108,17 @@ test "a weak repeat still counts if it's a little late, or if the whole workout 
     == ["5:00", "13:00", "21:00", "29:00"].map(start => "Under target {start}")
 }
 
+test "a pause that's over the limit splits an effort, and the other part is an extra" {
+  expect told("15min easy, 5min 310W", "15@160 3@310 3@0 2@310 15@160") == ["Interrupted 15:00"]
+  expect told("15min easy, 5min 310W", "15@160 3@310 4@0 2@310 15@160")
+    == ["Cut short 15:00", "Extra 22:00 to 24:00"]
+
+  expect told("15min easy, 20min 280W", "15@160 12@280 2@120 8@280 15@160") == ["Interrupted 15:00"]
+  eased = [easy(900), :steady(720, 280), :steady(150, 120), :steady(480, 280), easy(900)]
+  review = Review(parser.parse("15min easy, 20min 280W", 280), rider.smooth(eased))
+  expect review.verdicts() == [:cut_short] and review.extras == [Span { start: 1770, end: 2250 }]
+}
+
 const tempo = "20min endurance, 3 x 15min 80% / 5min endurance"
 
 test "tempo blocks are found inside an endurance ride" {
