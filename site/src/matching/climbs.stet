@@ -11,6 +11,14 @@ const most_lateness = 15 * 60
 pub type Choice { pub readonly candidates: List<Pairing>, pub readonly chain: List<Size> }
   claim is_best_chain(@candidates, @chain)
 
+fn Choice.new(take candidates: List<Pairing>) -> Choice {
+  proved require is_in_plan_order(candidates)
+  claim result.candidates == candidates
+
+  chain = best_chain(candidates)
+  Choice { candidates, chain }
+}
+
 pub fn Choice.matched(self) -> List<Pairing> { @chain.map(pick => @candidates[pick]) }
 
 // A climb may have pushed the other efforts out of place, so the choice is made again without it.
@@ -22,33 +30,96 @@ pub fn choose(found: [Pairing], warm_up: Size) -> Choice {
   claim every it in result.candidates { found.has(it) }
   claim every it in found { it.is_weak or result.candidates.has(it) }
 
-  // The first effort that isn't weak can be the first that's matched, or the first that's found.
-  claim if starts_after_warm_up(result.matched(), warm_up) or starts_after_warm_up(found, warm_up) {
-    every it in result.matched() { not it.is_weak or it.effort.span.end > warm_up }
+  // Nothing is left out unless the best chain of all would break a rule.
+  claim if Choice(found) returns first {
+    result == first or first.has_early_climb(found, warm_up) or first.has_late_climb()
   }
 
-  // The last effort is never a weak one that's over 15 minutes late.
-  claim if result.matched() is [.., before, last] and last.is_weak {
-    planned_between = last.slot.due - (before.slot.due + before.slot.seconds)
-    last.effort.span.start <= before.effort.span.end + planned_between + 900
-  }
-
-  var candidates: List<Pairing> = found
-  loop {
-    invariant is_in_plan_order(candidates) and every it in candidates { found.has(it) }
-    decreases candidates.size
-
-    choice = Choice { candidates, chain: best_chain(candidates) }
-    matched = choice.matched()
-    if matched.any(it => is_weak_in_warm_up(it, warm_up))
-        and (waits_for(warm_up, matched) or waits_for(warm_up, found)) {
-      candidates.retain(it => not is_weak_in_warm_up(it, warm_up))
-    } else if matched is [.., previous, last] and is_weak_and_late(previous, last) {
-      candidates.retain(it => not is_weak_and_late(previous, it))
-    } else {
-      return choice
+  // Each stretch that's left out is one that a rule is about, in a best chain that broke that rule.
+  claim every it in found {
+    result.candidates.has(it) or any earlier: Choice {
+      earlier.rules_out(it, found, warm_up) and earlier.is_between(result.candidates, found)
     }
   }
+
+  claim not result.has_early_climb(found, warm_up)
+  claim not result.has_late_climb()
+
+  var choice = Choice(found)
+  spec first = choice
+  loop {
+    invariant is_in_plan_order(choice.candidates)
+      and every it in choice.candidates { found.has(it) }
+    invariant every it in found {
+      choice.candidates.has(it) or any earlier: Choice {
+        earlier.rules_out(it, found, warm_up) and earlier.is_between(choice.candidates, found)
+      }
+    }
+
+    invariant choice == first or first.has_early_climb(found, warm_up) or first.has_late_climb()
+    decreases choice.candidates.size
+
+    kept = choice.without_climbs(found, warm_up) else return choice
+    prove choice.is_between(kept, found)
+    prove every earlier: Choice {
+      if earlier.is_between(choice.candidates, found) { earlier.is_between(kept, found) }
+    }
+
+    choice = Choice(kept)
+  }
+}
+
+// The candidates that remain, or none if this choice breaks neither rule.
+fn Choice.without_climbs(self, found: [Pairing], warm_up: Size) -> List<Pairing>? {
+  proved require is_in_plan_order(@candidates)
+  claim (result is not none) == (@has_early_climb(found, warm_up) or @has_late_climb())
+  claim if result is some(kept) {
+    kept.size < @candidates.size
+      and is_in_plan_order(kept)
+      and (every it in kept { @candidates.has(it) })
+      and every it in @candidates { kept.has(it) or @rules_out(it, found, warm_up) }
+  }
+
+  matched = @matched()
+  if matched.any(it => is_weak_in_warm_up(it, warm_up))
+      and (waits_for(warm_up, matched) or waits_for(warm_up, found)) {
+    @candidates.filter(it => not is_weak_in_warm_up(it, warm_up))
+  } else if matched is [.., previous, last] and is_weak_and_late(previous, last) {
+    @candidates.filter(it => not is_weak_and_late(previous, it))
+  } else {
+    none
+  }
+}
+
+// A weak stretch is matched inside the warm-up, though the first effort that isn't weak comes after
+// it. That can be the first that's matched, or the first that's found.
+pub spec fn Choice.has_early_climb(self, found: [Pairing], warm_up: Size) -> Bool {
+  (starts_after_warm_up(@matched(), warm_up) or starts_after_warm_up(found, warm_up))
+    and any it in @matched() { it.is_weak and it.effort.span.end <= warm_up }
+}
+
+// The last effort is a weak one that's over 15 minutes late.
+pub spec fn Choice.has_late_climb(self) -> Bool {
+  @matched() is [.., before, last] and last.is_weak and is_late(before, last)
+}
+
+pub spec fn is_late(before: Pairing, next: Pairing) -> Bool {
+  planned_between = next.slot.due - (before.slot.due + before.slot.seconds)
+  next.effort.span.start > before.effort.span.end + planned_between + 900
+}
+
+spec fn Choice.rules_out(self, it: Pairing, found: [Pairing], warm_up: Size) -> Bool {
+  opaque
+  in_warm_up = @has_early_climb(found, warm_up) and it.effort.span.end <= warm_up
+  on_way_home = @has_late_climb()
+    and @matched() is [.., before, _]
+    and it.effort.span.start >= before.effort.span.end
+    and is_late(before, it)
+  it.is_weak and @candidates.has(it) and (in_warm_up or on_way_home)
+}
+
+spec fn Choice.is_between(self, kept: [Pairing], found: [Pairing]) -> Bool {
+  (every it in kept { @candidates.has(it) }) and every it in @candidates { found.has(it) }
 }
 
 pub spec fn starts_after_warm_up(efforts: [Pairing], warm_up: Size) -> Bool {
@@ -62,6 +133,8 @@ fn is_weak_in_warm_up(it: Pairing, warm_up: Size) -> Bool {
 
 // Whether the first of these efforts that isn't weak leaves time for the whole warm-up.
 fn waits_for(warm_up: Size, efforts: [Pairing]) -> Bool {
+  claim result == starts_after_warm_up(efforts, warm_up)
+
   efforts.any(it => not it.is_weak)
     and efforts.all(it => it.is_weak or it.effort.span.start >= warm_up - early_start)
 }

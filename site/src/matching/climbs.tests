@@ -81,6 +81,35 @@ test "any ride's first and last matches keep to the two rules" {
   }
 }
 
+test "a poor attempt that's on time is never taken for a climb, wherever it comes" {
+  workout = workouts[each(0..workouts.size)]
+  var rng = random.new(each(0..100))
+  var legs = List<Leg>(), truth = List<(Size, Size, Bool)>()
+  intervals = parser.parse(workout, 280).intervals()
+  for position, interval in intervals {
+    (planned, target) = (interval.seconds(), interval.watts())
+    (seconds, watts) = match rng.below(4) {
+      0 => (planned, target)
+      1 => (planned, target * rng.between(84, 88) / 100)
+      2 => (planned * rng.between(60, 88) / 100, target)
+      else => (0, target)
+    }
+
+    legs += [easy(interval.rest_before), :steady(seconds, watts), easy(planned - seconds)]
+    if seconds > 0 {
+      truth.push((position, interval.due, (seconds, watts) != (planned, target)))
+    }
+  }
+
+  found = matches(workout, legs + [easy(600)])
+  expect found.map(it => it.span.start) == truth.map(it => it.1)
+
+  // A poor attempt at one interval can be a fair one at another that's unlike it.
+  if intervals.all(it => it.steps == intervals[0].steps) {
+    expect found.map(it => (it.position, it.span.start, it.is_weak)) == truth
+  }
+}
+
 const hard = Leg.steady(300, 310)
 const weak = Leg.steady(300, 285)
 
