@@ -109,6 +109,7 @@ fn slot_at(position: Size, intervals: [Interval]) -> Slot {
     seconds: intervals[position].seconds(),
     rest_before,
     starts_a_set: position > 0 and rest_before > intervals[position - 1].rest_before,
+    is_a_repeat: position > 0 and intervals[position].steps == intervals[position - 1].steps,
     has_warm_up: intervals[0].due > 0,
   }
 }

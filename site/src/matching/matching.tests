@@ -126,10 +126,30 @@ test "giving up on a set early doesn't pull the next set forward" {
   expect starts(workout, ride) == [600, 720, -1, 1140, 1260, 1380]
 }
 
+test "going on to the next block a repeat early doesn't move the repeats that were on time" {
+  workout = "{each("15min warm-up, ", "")}4 x 5min 310W / 3min easy, 2min 360W"
+  ridden = each(2, 3)
+  legs = [easy(900)]
+    + List.filled(ridden, [hard(300), easy(180)]).flat_map(repeat => repeat)
+    + [:steady(120, 360), easy(1800)]
+  truth = [900, 1380, if ridden == 3 { 1860 } else { -1 }, -1, 900 + 480 * ridden]
+  expect starts(workout, rider.smooth(legs)) == truth
+  expect starts(workout, rider.jagged(legs, each(0..50))).map(start => start < 0)
+    == truth.map(start => start < 0)
+}
+
 test "an interval that's struck out gives up its effort, and the rest make room" {
   ride = rider.smooth([easy(900), hard(300), easy(180), hard(300), easy(180), hard(300), easy(900)])
   expect starts(four_by_five, ride) == [900, 1380, 1860, -1]
   expect starts(four_by_five, ride, struck_out: [1]) == [900, -1, 1380, 1860]
+  expect starts("6 x 5min 310W / 3min easy", ride, struck_out: [1]) == [900, -1, 1380, 1860, -1, -1]
+}
+
+test "a repeat that's cut to the next interval's length passes for it, until that's struck out" {
+  workout = "15min warm-up, 3 x 5min 310W / 3min easy, 3min 250W"
+  ride = rider.smooth([easy(900), hard(300), easy(180), hard(300), easy(180), hard(180), easy(900)])
+  expect starts(workout, ride) == [900, 1380, -1, 1860]
+  expect starts(workout, ride, struck_out: [3]) == [900, 1380, 1860, -1]
 }
 
 test "a ride with no efforts, or no seconds, matches nothing" {

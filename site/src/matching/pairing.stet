@@ -9,6 +9,7 @@ pub data Slot {
   seconds: Size,
   rest_before: Size,
   starts_a_set: Bool = false,  // Its rest is longer than that of the interval before.
+  is_a_repeat: Bool = false,   // It has the same steps as the interval before.
   has_warm_up: Bool,           // The plan has one.
 }
 
@@ -43,6 +44,10 @@ const most_for_a_mistimed_skip = 600
 const for_jumping_ahead = 120
 const for_ending_a_set_early = 60
 
+// Leaving out one of several like repeats looks the same whichever it was. The last is the
+// likeliest, and moves none of the others.
+const for_jumping_into_a_set = 200
+
 // The marks for an effort that's the first to be matched.
 pub fn first_marks(first: Pairing) -> Int {
   claim -full_marks <= result <= first.effort.fit
@@ -51,7 +56,7 @@ pub fn first_marks(first: Pairing) -> Int {
   // With no warm-up in the plan, nothing says when the efforts should have begun.
   skips = first.slot.position > 0
   if not first.slot.has_warm_up {
-    return first.effort.fit - if skips { for_jumping_ahead } else { 0 }
+    return first.effort.fit - if skips { for_jumping_to(first.slot) } else { 0 }
   }
 
   first.effort.fit - penalty(first.lag(), first.slot, skips)
@@ -71,9 +76,18 @@ pub fn next_marks(previous: Pairing, next: Pairing) -> Int {
   by_the_clock = penalty(next.lag() - previous.lag(), next.slot, skips)
   by_the_rest = 10 + penalty(extra, next.slot, skips)
   apart_from_stops = 20 + penalty(extra - stopped, next.slot, skips)
-  for_the_jump = if next.slot.starts_a_set { for_ending_a_set_early } else { for_jumping_ahead }
+  for_the_jump = if next.slot.starts_a_set {
+    for_ending_a_set_early
+  } else {
+    for_jumping_to(next.slot)
+  }
+
   by_jumping = for_the_jump + penalty(rest - next.slot.rest_before, next.slot, false)
   next.effort.fit - min(min(by_the_clock, by_the_rest), min(apart_from_stops, by_jumping))
+}
+
+fn for_jumping_to(slot: Slot) -> Int {
+  if slot.is_a_repeat { for_jumping_into_a_set } else { for_jumping_ahead }
 }
 
 // It's half of the most at half a repeat late, or at five minutes if that's less, and levels off.
