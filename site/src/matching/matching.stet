@@ -1,15 +1,12 @@
 // Fits a ride's efforts to a plan's intervals.
-import ../plan/plan { Ftp, Interval, Step }
-import ../review/performance
-import ../ride/ride { Ride, max_seconds }
-import ../ride/span { Span }
-import ./align { is_chain, is_in_plan_order }
-import ./climbs
-import ./efforts { Effort, efforts_for, is_idle }
-import ./pairing { Pairing, Slot }
-
-// Anything shorter is just coasting, which is part of a rest and doesn't hold it up.
-const shortest_stop = 30
+import ../plan/plan { Ftp, Interval }
+import ../review/performance { is_weak }
+import ../ride/ride { Ride }
+import ./align { is_best_chain, is_chain }
+import ./candidates { candidates_for, describes, proposed_for }
+import ./climbs { choose, is_late, starts_after_warm_up }
+import ./efforts { Effort }
+import ./pairing { Pairing }
 
 // Each interval has one place here, so it has at most one effort.
 pub type Matching { pub readonly efforts: List<Effort?> }
@@ -32,19 +29,100 @@ pub fn Matching.new(
   claim result.efforts.size == intervals.size
   claim every position in struck_out { result.efforts.get(position) is not some(some(_)) }
 
+  // The efforts are those of the best chain, among all the candidates that aren't taken for climbs.
+  claim if candidates_for(ride, intervals, ftp, struck_out) returns found
+      and choose(found, intervals.first()?.due else 0) returns choice {
+    is_best_chain(choice.candidates, choice.chain) and result.is_made_of(choice.matched())
+  }
+
+  // Each was found for its own interval, and keeps to the limits on length and pauses.
+  claim every position, effort in result.efforts {
+    if effort is some(it) {
+      proposed_for(position, ride, intervals, ftp).has(it)
+        and it.is_within_limits(ride, intervals[position].seconds())
+    }
+  }
+
+  // Both climb rules hold of the efforts that the page is given.
+  claim result.keeps_climbs_from_the_warm_up(ride, intervals)
+  claim result.keeps_climbs_from_the_way_home(ride, intervals)
+
   warm_up = intervals.first()?.due else 0
-  choice = climbs.choose(candidates_for(ride, intervals, ftp, struck_out), warm_up)
-  matching_of(choice.chain, choice.candidates, intervals.size)
+  choice = choose(candidates_for(ride, intervals, ftp, struck_out), warm_up)
+  matching = matching_of(choice.chain, choice.candidates, intervals.size)
+  proof every_link_comes_before_the_later(choice.candidates, choice.chain)
+  proof the_first_rule_carries_over(matching, choice.matched(), ride, intervals)
+  proof the_second_rule_carries_over(matching, choice.matched(), ride, intervals)
+  matching
+}
+
+// If the first effort that isn't weak leaves time for the warm-up, no weak one ends inside that.
+pub spec fn Matching.keeps_climbs_from_the_warm_up(
+  self,
+  ride: Ride,
+  intervals: [Interval],
+) -> Bool {
+  require @efforts.size == intervals.size
+
+  every first, effort in @efforts {
+    if effort is some(good)
+        and @is_first_good_one(first, ride, intervals)
+        and good.span.start + 30 >= intervals[0].due {
+      every earlier in 0..first {
+        if @efforts[earlier] is some(weak) { weak.span.end > intervals[0].due }
+      }
+    }
+  }
+}
+
+spec fn Matching.is_first_good_one(self, first: Int, ride: Ride, intervals: [Interval]) -> Bool {
+  require 0 <= first < @efforts.size == intervals.size
+
+  every at in 0..=first {
+    if @efforts[at] is some(it) {
+      is_weak(ride, intervals[at], it) returns _
+        and is_weak(ride, intervals[at], it) == (at < first)
+    }
+  }
+}
+
+// The last effort is never a weak one that's over 15 minutes late.
+pub spec fn Matching.keeps_climbs_from_the_way_home(
+  self,
+  ride: Ride,
+  intervals: [Interval],
+) -> Bool {
+  require @efforts.size == intervals.size
+
+  every at, effort in @efforts {
+    every before in 0..at {
+      if effort is some(last)
+          and @efforts[before] is some(previous)
+          and @are_last_two(before, at)
+          and is_weak(ride, intervals[at], last) returns true {
+        planned_between = intervals[at].due - (intervals[before].due + intervals[before].seconds())
+        last.span.start <= previous.span.end + planned_between + 900
+      }
+    }
+  }
+}
+
+// Each of these pairings has its effort at its own interval, and no other interval has one.
+pub spec fn Matching.is_made_of(self, matched: [Pairing]) -> Bool {
+  (every it in matched { @efforts.get(it.slot.position) == some(some(it.effort)) })
+    and every position, effort in @efforts {
+      effort is none or any it in matched { it.slot.position == position }
+    }
+}
+
+spec fn Matching.are_last_two(self, before: Int, last: Int) -> Bool {
+  every position, effort in @efforts { position <= before or position == last or effort is none }
 }
 
 fn matching_of(chain: [Size], candidates: [Pairing], count: Size) -> Matching {
   proved require is_chain(candidates, chain)
-
-  // Every effort in the chain goes to its own interval.
-  claim every pick in chain {
-    position = candidates[pick].slot.position
-    if position < count { result.efforts[position] == some(candidates[pick].effort) }
-  }
+  proved require every it in candidates { it.slot.position < count }
+  claim result.efforts.size == count and result.is_made_of(chain.map(pick => candidates[pick]))
 
   proof every_link_comes_before_the_later(candidates, chain)
   Matching { efforts: List.filled_by(count, position => effort_at(position, candidates, chain)) }
@@ -53,69 +131,6 @@ fn matching_of(chain: [Size], candidates: [Pairing], count: Size) -> Matching {
 fn effort_at(position: Size, candidates: [Pairing], chain: [Size]) -> Effort? {
   pick = try chain.first_where(pick => candidates[pick].slot.position == position)
   candidates[pick].effort
-}
-
-fn candidates_for(
-  ride: Ride,
-  intervals: [Interval],
-  ftp: Ftp,
-  struck_out: [Size],
-) -> List<Pairing> {
-  claim is_in_plan_order(result)
-  claim every it in result { not struck_out.has(it.slot.position) }
-
-  stops = ride.runs(ride.whole(), is_idle).filter(run => run.length() >= shortest_stop)
-
-  // Repeats are alike, so the ride is searched once for each kind of interval.
-  var found = Map<List<Step>, List<(Effort, Bool)>>()
-  var candidates = List<Pairing>()
-  for position, interval in intervals {
-    invariant every it in candidates { it.slot.position < position }
-
-    if struck_out.has(position) { continue }
-    if not found.has(interval.steps) {
-      found[interval.steps] = efforts_for(ride, interval, ftp, shortest_rest(interval, intervals))
-        .map(effort => (effort, performance.is_weak(ride, interval, effort)))
-    }
-
-    slot = slot_at(position, intervals)
-    for (effort, is_weak) in found[interval.steps] {
-      stopped_before = stopped_by(effort.span.start, stops)
-      stopped_through = stopped_by(effort.span.end, stops)
-      candidates.push(Pairing { slot, effort, is_weak, stopped_before, stopped_through })
-    }
-  }
-
-  candidates
-}
-
-// The least that the plan has before or after an interval like this one, apart from the warm-up.
-fn shortest_rest(like: Interval, intervals: [Interval]) -> Size {
-  var shortest: Size = max_seconds
-  for at in 1..intervals.size {
-    if intervals[at - 1].steps == like.steps or intervals[at].steps == like.steps {
-      shortest = min(shortest, intervals[at].rest_before)
-    }
-  }
-
-  shortest
-}
-
-fn slot_at(position: Size, intervals: [Interval]) -> Slot {
-  Interval { due, rest_before, .. } = intervals[position]
-  Slot {
-    position,
-    due,
-    seconds: intervals[position].seconds(),
-    rest_before,
-    starts_a_set: position > 0 and rest_before > intervals[position - 1].rest_before,
-    is_a_repeat: position > 0 and intervals[position].steps == intervals[position - 1].steps,
-    has_warm_up: intervals[0].due > 0,
-  }
-}
-
-fn stopped_by(second: Size, stops: [Span]) -> Size {
-  stops.sum(stop => if stop.end <= second { stop.length() } else { 0 })
 }
 
 proof fn every_link_comes_before_the_later(candidates: [Pairing], chain: [Size]) {
@@ -130,5 +145,66 @@ proof fn every_link_comes_before_the_later(candidates: [Pairing], chain: [Size])
 
   if chain.size > 1 {
     every_link_comes_before_the_later(candidates, chain[..chain.size - 1])
+  }
+}
+
+spec fn is_in_order(matched: [Pairing]) -> Bool {
+  every later in 0..matched.size {
+    every earlier in 0..later { matched[earlier].comes_before(matched[later]) }
+  }
+}
+
+// `choose` keeps each climb rule for its pairings. These two lemmas carry that over to the
+// matching.
+proof fn the_first_rule_carries_over(
+  matching: Matching,
+  matched: [Pairing],
+  ride: Ride,
+  intervals: [Interval],
+) {
+  require matching.efforts.size == intervals.size and matching.is_made_of(matched)
+  require every it in matched { describes(it, ride, intervals) }
+  require if intervals.size > 0 and starts_after_warm_up(matched, intervals[0].due) {
+    every it in matched { not it.is_weak or it.effort.span.end > intervals[0].due }
+  }
+
+  claim matching.keeps_climbs_from_the_warm_up(ride, intervals)
+
+  prove every first, effort in matching.efforts {
+    if effort is some(good)
+        and matching.is_first_good_one(first, ride, intervals)
+        and good.span.start + 30 >= intervals[0].due {
+      starts_after_warm_up(matched, intervals[0].due)
+    }
+  } by {
+    prove any it in matched { not it.is_weak }
+    prove every it in matched { it.is_weak or it.slot.position >= first }
+    prove every it in matched { it.is_weak or it.effort.span.start + 30 >= intervals[0].due }
+  }
+}
+
+proof fn the_second_rule_carries_over(
+  matching: Matching,
+  matched: [Pairing],
+  ride: Ride,
+  intervals: [Interval],
+) {
+  require matching.efforts.size == intervals.size
+    and matching.is_made_of(matched)
+    and is_in_order(matched)
+  require every it in matched { describes(it, ride, intervals) }
+  require if matched is [.., before, last] { not last.is_weak or not is_late(before, last) }
+  claim matching.keeps_climbs_from_the_way_home(ride, intervals)
+
+  prove every at, effort in matching.efforts {
+    every before in 0..at {
+      if effort is not none
+          and matching.efforts[before] is not none
+          and matching.are_last_two(before, at) {
+        matched.size >= 2
+          and matched[matched.size - 1].slot.position == at
+          and matched[matched.size - 2].slot.position == before
+      }
+    }
   }
 }

@@ -1,0 +1,184 @@
+// Pairs each interval with every effort that might be an attempt at it.
+import ../plan/plan { Ftp, Interval, Step }
+import ../review/performance { is_weak }
+import ../ride/ride { Ride, max_seconds }
+import ../ride/span { Span }
+import ./align { is_in_plan_order }
+import ./efforts { Effort, efforts_for, is_idle }
+import ./pairing { Pairing, Slot }
+
+// Anything shorter is just coasting, which is part of a rest and doesn't hold it up.
+const shortest_stop = 30
+
+pub fn candidates_for(
+  ride: Ride,
+  intervals: [Interval],
+  ftp: Ftp,
+  struck_out: [Size],
+) -> List<Pairing> {
+  claim is_in_plan_order(result)
+  claim every it in result { not struck_out.has(it.slot.position) }
+
+  // They pair each interval with the efforts that were found for it, and with no others.
+  claim every it in result { is_candidate(it, ride, intervals, ftp) }
+  claim every position in 0..intervals.size {
+    if not struck_out.has(position)
+        and proposed_for(position, ride, intervals, ftp) returns efforts {
+      every effort in efforts {
+        any it in result { it.slot.position == position and it.effort == effort }
+      }
+    }
+  }
+
+  stops = ride.runs(ride.whole(), is_idle).filter(run => run.length() >= shortest_stop)
+
+  // Repeats are alike, so the ride is searched once for each kind of interval.
+  var found = Map<List<Step>, List<(Effort, Bool)>>()
+  var candidates = List<Pairing>()
+  for position, interval in intervals {
+    invariant every it in candidates { it.slot.position < position }
+    invariant every it in candidates { is_candidate(it, ride, intervals, ftp) }
+    invariant every done in 0..position {
+      if not struck_out.has(done) and proposed_for(done, ride, intervals, ftp) returns efforts {
+        every effort in efforts {
+          any it in candidates { it.slot.position == done and it.effort == effort }
+        }
+      }
+    }
+
+    invariant every at in 0..intervals.size {
+      if found.get(intervals[at].steps) is some(known) {
+        is_all_found(known, at, ride, intervals, ftp)
+      }
+    }
+
+    if struck_out.has(position) { continue }
+    if not found.has(interval.steps) {
+      found[interval.steps] = search(position, ride, intervals, ftp)
+      prove every at in 0..intervals.size {
+        if intervals[at].steps == interval.steps {
+          is_all_found(found[interval.steps], at, ride, intervals, ftp)
+        }
+      } by {
+        like_intervals_are_searched_alike(position, at, ride, intervals, ftp)
+      }
+    }
+
+    candidates.append(paired(slot_at(position, intervals), found[interval.steps], stops))
+  }
+
+  candidates
+}
+
+fn paired(slot: Slot, found: [(Effort, Bool)], stops: [Span]) -> List<Pairing> {
+  claim result.size == found.size
+  claim every at, it in result {
+    it.slot == slot and it.effort == found[at].0 and it.is_weak == found[at].1
+  }
+
+  found.map(((effort, is_weak)) => Pairing {
+    slot,
+    effort,
+    is_weak,
+    stopped_before: stopped_by(effort.span.start, stops),
+    stopped_through: stopped_by(effort.span.end, stops),
+  })
+}
+
+pub spec fn is_candidate(it: Pairing, ride: Ride, intervals: [Interval], ftp: Ftp) -> Bool {
+  describes(it, ride, intervals)
+    and proposed_for(it.slot.position, ride, intervals, ftp) returns _
+    and proposed_for(it.slot.position, ride, intervals, ftp).has(it.effort)
+    and it.effort.is_within_limits(ride, it.slot.seconds)
+}
+
+// What a pairing says of its interval and its effort is true.
+pub spec fn describes(it: Pairing, ride: Ride, intervals: [Interval]) -> Bool {
+  interval = intervals.get(it.slot.position) else return false
+  is_weak(ride, interval, it.effort) returns _
+    and it.is_weak == is_weak(ride, interval, it.effort)
+    and it.slot.due == interval.due
+    and it.slot.seconds == interval.seconds()
+    and it.slot.rest_before == interval.rest_before
+    and it.slot.has_warm_up == (intervals[0].due > 0)
+}
+
+// The efforts that might be an attempt at the interval in this position.
+pub fn proposed_for(position: Size, ride: Ride, intervals: [Interval], ftp: Ftp) -> List<Effort> {
+  efforts_for(ride, intervals[position], ftp, shortest_rest(intervals[position], intervals))
+}
+
+// The same, each with whether it's weak.
+fn search(position: Size, ride: Ride, intervals: [Interval], ftp: Ftp) -> List<(Effort, Bool)> {
+  require position < intervals.size
+  claim is_all_found(result, position, ride, intervals, ftp)
+
+  proposed_for(position, ride, intervals, ftp)
+    .map(effort => (effort, is_weak(ride, intervals[position], effort)))
+}
+
+spec fn is_all_found(
+  found: [(Effort, Bool)],
+  position: Size,
+  ride: Ride,
+  intervals: [Interval],
+  ftp: Ftp,
+) -> Bool {
+  require position < intervals.size
+
+  proposed_for(position, ride, intervals, ftp) returns _
+    and found.map(it => it.0) == proposed_for(position, ride, intervals, ftp)
+    and every it in found {
+      is_weak(ride, intervals[position], it.0) returns _
+        and it.1 == is_weak(ride, intervals[position], it.0)
+    }
+}
+
+// The least that the plan has before or after an interval like this one, apart from the warm-up.
+fn shortest_rest(like: Interval, intervals: [Interval]) -> Size {
+  var shortest: Size = max_seconds
+  for at in 1..intervals.size {
+    if intervals[at - 1].steps == like.steps or intervals[at].steps == like.steps {
+      shortest = min(shortest, intervals[at].rest_before)
+    }
+  }
+
+  shortest
+}
+
+fn slot_at(position: Size, intervals: [Interval]) -> Slot {
+  Interval { due, rest_before, .. } = intervals[position]
+  Slot {
+    position,
+    due,
+    seconds: intervals[position].seconds(),
+    rest_before,
+    starts_a_set: position > 0 and rest_before > intervals[position - 1].rest_before,
+    is_a_repeat: position > 0 and intervals[position].steps == intervals[position - 1].steps,
+    has_warm_up: intervals[0].due > 0,
+  }
+}
+
+fn stopped_by(second: Size, stops: [Span]) -> Size {
+  stops.sum(stop => if stop.end <= second { stop.length() } else { 0 })
+}
+
+proof fn like_intervals_are_searched_alike(
+  one: Size,
+  other: Size,
+  ride: Ride,
+  intervals: [Interval],
+  ftp: Ftp,
+) {
+  require one < intervals.size and other < intervals.size
+  require intervals[one].steps == intervals[other].steps
+  claim if search(one, ride, intervals, ftp) returns found {
+    is_all_found(found, other, ride, intervals, ftp)
+  }
+
+  if search(one, ride, intervals, ftp) returns _ {
+    prove shortest_rest(intervals[one], intervals) == shortest_rest(intervals[other], intervals)
+    prove proposed_for(other, ride, intervals, ftp) returns _
+    prove proposed_for(one, ride, intervals, ftp) == proposed_for(other, ride, intervals, ftp)
+  }
+}
