@@ -1,13 +1,184 @@
 // The proof that a skipped interval never shifts the rest out of place.
+import ../plan/plan { Ftp, Interval, Plan, is_timetable }
+import ../review/performance { is_weak }
+import ../ride/ride { Ride }
 import ./align { is_best_chain, is_chain, is_in_plan_order, score }
+import ./candidates { candidates_for, is_candidate, proposed_for }
 import ./climbs { choose, starts_after_warm_up }
-import ./efforts { full_marks }
+import ./efforts { Effort, full_marks }
+import ./matching { Matching }
 import ./pairing { Pairing }
 
-// Say that a rider keeps to the plan's timetable, rides some of its intervals perfectly, and skips
-// any of the others. Then every effort goes back to the interval that was due then, whichever other
-// intervals it resembles.
-pub proof fn a_skip_shifts_nothing(found: [Pairing], warm_up: Size, ridden: [Size]) {
+// Say that a rider keeps to the plan's timetable, rides the intervals at the positions in `ridden`
+// perfectly, and skips the others. Then each of those is matched at the second that it was due, and
+// no other is matched, whichever intervals her efforts resemble. The coach may mark any of the
+// skipped ones, or none.
+pub proof fn a_skip_shifts_nothing(ride: Ride, plan: Plan, ridden: [Size], struck_out: [Size]) {
+  require is_rising(ridden) and every position in ridden { not struck_out.has(position) }
+  claim if plan.intervals() returns intervals
+      and is_ideal(ride, intervals, plan.ftp, ridden) returns true
+      and Matching(ride, intervals, plan.ftp, struck_out) returns matching {
+    every position, effort in matching.efforts {
+      effort?.span.start == if ridden.has(position) { some(intervals[position].due) } else { none }
+    }
+  }
+
+  if plan.intervals() returns intervals
+      and is_ideal(ride, intervals, plan.ftp, ridden) returns true
+      and Matching(ride, intervals, plan.ftp, struck_out) returns matching {
+    found = candidates_for(ride, intervals, plan.ftp, struck_out)
+    each_is_due_after_the_earlier(intervals)
+    picks = ridden.map(position => found.find_where(it => is_true_pairing(it, position)) else 0)
+    prove every position in ridden {
+      any it in found { is_true_pairing(it, position) }
+    }
+
+    prove picks.size == ridden.size and every at in 0..ridden.size {
+      picks[at] < found.size and is_true_pairing(found[picks[at]], ridden[at])
+    }
+
+    prove is_chain(found, picks)
+    prove starts(found, picks) == ridden.map(position => intervals[position].due)
+    prove every it in found { is_explained(it, intervals, ridden) } by {
+      a_candidate_is_explained(it, ride, intervals, plan.ftp, ridden)
+    }
+
+    prove every position in ridden { starts(found, picks).has(intervals[position].due) }
+    the_true_pairings_are_chosen(found, intervals[0].due, picks)
+    matched = choose(found, intervals[0].due).matched()
+    prove every it in matched {
+      it.slot.position < intervals.size and it.effort.span.start == intervals[it.slot.position].due
+    }
+
+    prove matched.size == ridden.size
+      and every at in 0..ridden.size { matched[at].effort.span.start == intervals[ridden[at]].due }
+    prove matching.is_made_of(matched)
+    each_effort_is_in_its_place(matching, matched, intervals, ridden)
+  }
+}
+
+// Whether the plan has a warm-up, and what's found in the ride is a perfect effort for each
+// interval in `ridden`. All else that's found has to start with one of those, or be a weak climb in
+// the warm-up of a ride that has some. This is ordinary code so that tests can show that rides meet
+// it.
+pub fn is_ideal(ride: Ride, intervals: [Interval], ftp: Ftp, ridden: [Size]) -> Bool {
+  claim if result {
+    intervals.size > 0
+      and intervals[0].due > 0
+      and (every position in ridden { position < intervals.size })
+      and every position in 0..intervals.size {
+        is_ideal_at(position, ride, intervals, ftp, ridden) returns _
+          and is_ideal_at(position, ride, intervals, ftp, ridden)
+      }
+  }
+
+  if intervals.is_empty() or intervals[0].due == 0 or ridden.any(it => it >= intervals.size) {
+    return false
+  }
+
+  for position in 0..intervals.size {
+    invariant every done in 0..position {
+      is_ideal_at(done, ride, intervals, ftp, ridden) returns _
+        and is_ideal_at(done, ride, intervals, ftp, ridden)
+    }
+
+    if not is_ideal_at(position, ride, intervals, ftp, ridden) { return false }
+  }
+
+  true
+}
+
+fn is_ideal_at(
+  position: Size,
+  ride: Ride,
+  intervals: [Interval],
+  ftp: Ftp,
+  ridden: [Size],
+) -> Bool {
+  interval = intervals[position]
+  efforts = proposed_for(position, ride, intervals, ftp)
+  is_found = efforts.any(
+    it => is_exact(it, interval.due, interval.seconds()) and not is_weak(ride, interval, it)
+  )
+  (is_found or not ridden.has(position)) and efforts.all(it => {
+    ridden.any(other => it.span.start == intervals[other].due)
+      or (ridden.size > 0 and it.span.end <= intervals[0].due and is_weak(ride, interval, it))
+  })
+}
+
+fn is_exact(effort: Effort, due: Size, seconds: Size) -> Bool {
+  effort.fit == full_marks and effort.span.start == due and effort.span.length() == seconds
+}
+
+spec fn is_true_pairing(it: Pairing, position: Size) -> Bool {
+  it.slot.position == position
+    and is_exact(it.effort, it.slot.due, it.slot.seconds)
+    and not it.is_weak
+}
+
+spec fn is_explained(it: Pairing, intervals: [Interval], ridden: [Size]) -> Bool {
+  require intervals.size > 0 and every position in ridden { position < intervals.size }
+
+  (any position in ridden { it.effort.span.start == intervals[position].due })
+    or (it.is_weak and it.effort.span.end <= intervals[0].due and ridden.size > 0)
+}
+
+proof fn a_candidate_is_explained(
+  it: Pairing,
+  ride: Ride,
+  intervals: [Interval],
+  ftp: Ftp,
+  ridden: [Size],
+) {
+  require is_candidate(it, ride, intervals, ftp)
+    and every position in ridden { position < intervals.size }
+  require is_ideal_at(it.slot.position, ride, intervals, ftp, ridden) returns _
+  require is_ideal_at(it.slot.position, ride, intervals, ftp, ridden)
+  claim is_explained(it, intervals, ridden)
+}
+
+proof fn each_is_due_after_the_earlier(intervals: [Interval]) {
+  require is_timetable(intervals)
+  claim every later in 0..intervals.size {
+    every earlier in 0..later {
+      intervals[earlier].due + intervals[earlier].seconds() < intervals[later].due
+    }
+  }
+
+  decreases intervals.size
+
+  if intervals.size > 1 {
+    each_is_due_after_the_earlier(intervals[..intervals.size - 1])
+  }
+}
+
+proof fn each_effort_is_in_its_place(
+  matching: Matching,
+  matched: [Pairing],
+  intervals: [Interval],
+  ridden: [Size],
+) {
+  require is_timetable(intervals)
+    and matching.efforts.size == intervals.size
+    and matching.is_made_of(matched)
+  require every it in matched {
+    it.slot.position < intervals.size and it.effort.span.start == intervals[it.slot.position].due
+  }
+
+  require matched.size == ridden.size and every at in 0..ridden.size {
+    ridden[at] < intervals.size and matched[at].effort.span.start == intervals[ridden[at]].due
+  }
+
+  claim every position, effort in matching.efforts {
+    effort?.span.start == if ridden.has(position) { some(intervals[position].due) } else { none }
+  }
+
+  each_is_due_after_the_earlier(intervals)
+  prove every at in 0..ridden.size { matched[at].slot.position == ridden[at] }
+}
+
+// This is the heart of it, for any candidates. Here `ridden` picks the true ones among them.
+pub proof fn the_true_pairings_are_chosen(found: [Pairing], warm_up: Size, ridden: [Size]) {
   require is_in_plan_order(found) and is_chain(found, ridden) and is_perfect(found, ridden)
   require every it in found { it.slot.has_warm_up and it.effort.span.length() > 0 }
   require every it in found { it.slot.due >= warm_up }
