@@ -17,10 +17,39 @@ pub data Repeat { key position: Size, interval: Interval, outcome: Outcome }
 pub data Review { repeats: List<Repeat>, extras: List<Span> }
 
 pub fn Review.new(plan: Plan, ride: Ride, struck_out: [Size] = []) -> Review {
+  // Each of the plan's intervals has one repeat, which tells of the effort that was matched to it.
+  claim if plan.intervals() returns planned
+      and Matching(ride, planned, plan.ftp, struck_out) returns matching {
+    result.repeats.size == planned.size and every at, it in result.repeats {
+      it.position == at and it.interval == planned[at] and it.tells_of(matching.efforts[at], ride)
+    }
+  }
+
+  // One that's marked as skipped says so, and no extra shares a second with an effort.
+  claim every at, it in result.repeats {
+    if struck_out.has(at) { it.outcome is :absent(:skipped, _) }
+  }
+
+  claim every it in result.repeats {
+    if it.outcome is :ridden(done) {
+      every extra in result.extras {
+        extra.end <= done.effort.span.start or done.effort.span.end <= extra.start
+      }
+    }
+  }
+
   intervals = plan.intervals()
   efforts = Matching(ride, intervals, plan.ftp, struck_out).efforts
   var repeats = List<Repeat>()
   for position, interval in intervals {
+    invariant repeats.size == position and every at, it in repeats {
+      it.position == at and it.interval == intervals[at] and it.tells_of(efforts[at], ride)
+    }
+
+    invariant every at, it in repeats {
+      if struck_out.has(at) { it.outcome is :absent(:skipped, _) }
+    }
+
     outcome: Outcome = if efforts[position] is some(effort) {
       :ridden(Performance(ride, interval, effort))
     } else {
@@ -34,6 +63,15 @@ pub fn Review.new(plan: Plan, ride: Ride, struck_out: [Size] = []) -> Review {
   }
 
   Review { repeats, extras: extras(ride, plan, efforts) }
+}
+
+pub spec fn Repeat.tells_of(self, matched: Effort?, ride: Ride) -> Bool {
+  match @outcome {
+    :ridden(done) => matched == some(done.effort)
+      and Performance(ride, @interval, done.effort) returns _
+      and done == Performance(ride, @interval, done.effort)
+    :absent(verdict, _) => matched is none and verdict is :skipped | :not_reached | :unrecorded
+  }
 }
 
 // The highest target among the repeats that fall within `span`.
@@ -97,6 +135,14 @@ fn why_absent(due: Span, room: Span, ride: Ride) -> Verdict {
     2 * missing_count(ride.during(seen)) < seen.length()
   }
 
+  // The other two are only said for their own reasons.
+  claim result is :skipped | :not_reached | :unrecorded
+  claim (result == :not_reached)
+    == (room.end == ride.length() and 2 * (room.end - due.start) <= due.length())
+  claim if result == :unrecorded {
+    due.overlap(room) is some(seen) and 2 * missing_count(ride.during(seen)) >= seen.length()
+  }
+
   if room.end == ride.length() and due.start + due.length() / 2 >= room.end { return :not_reached }
   seen = due.overlap(room) else return :skipped
   if 2 * missing_count(ride.during(seen)) >= seen.length() { :unrecorded } else { :skipped }
@@ -104,6 +150,10 @@ fn why_absent(due: Span, room: Span, ride: Ride) -> Verdict {
 
 // A minute or more at 90% of FTP costs the rider enough for the coach to want to know.
 fn extras(ride: Ride, plan: Plan, efforts: [Effort?]) -> List<Span> {
+  claim every extra in result {
+    extra.length() >= 60 and every effort in efforts { effort?.span.overlap(extra) is none }
+  }
+
   matched = efforts.filter_map(effort => effort?.span)
   bursts(ride, plan.ftp * 90 / 100, 10)
     .filter(burst => burst.length() >= 60 and matched.all(span => span.overlap(burst) is none))
