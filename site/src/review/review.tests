@@ -43,6 +43,21 @@ test "a repeat that the coach strikes out is skipped, and a spare effort is an e
   expect review.extras == [Span { start: 1320, end: 1560 }]
 }
 
+test "an extra is a minute or more above 90% of FTP" {
+  (seconds, watts, count) = each((60, 253, 1), (59, 400, 0), (90, 252, 0))
+  repeat = [hard, easy(120)]
+  review = review_of([easy(600)] + repeat + repeat + repeat + [easy(600), :steady(seconds, watts)])
+  expect review.extras.size == count
+}
+
+test "half of an interval's time decides whether it's unrecorded, not reached or skipped" {
+  two = [easy(600), hard, easy(120), hard, easy(120)]
+  expect review_of(two + [:gap(120), easy(600)]).verdicts()[2] == :unrecorded
+  expect review_of(two + [:gap(119), easy(600)]).verdicts()[2] == :skipped
+  expect review_of(two + [easy(120)]).verdicts()[2] == :not_reached
+  expect review_of(two + [easy(121)]).verdicts()[2] == :skipped
+}
+
 data Stretch { seconds: u8, watts: u16? }
 
 test "any ride at all gets a review whose spans lie within it" (
