@@ -163,6 +163,7 @@ fn stopped_by(second: Size, stops: [Span]) -> Size {
   stops.sum(stop => if stop.end <= second { stop.length() } else { 0 })
 }
 
+// This is why a search can be kept for the next interval that has the same steps.
 proof fn like_intervals_are_searched_alike(
   one: Size,
   other: Size,
@@ -174,11 +175,5 @@ proof fn like_intervals_are_searched_alike(
   require intervals[one].steps == intervals[other].steps
   claim if search(one, ride, intervals, ftp) returns found {
     is_all_found(found, other, ride, intervals, ftp)
-  }
-
-  if search(one, ride, intervals, ftp) returns _ {
-    prove shortest_rest(intervals[one], intervals) == shortest_rest(intervals[other], intervals)
-    prove proposed_for(other, ride, intervals, ftp) returns _
-    prove proposed_for(one, ride, intervals, ftp) == proposed_for(other, ride, intervals, ftp)
   }
 }

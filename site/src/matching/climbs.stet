@@ -46,17 +46,14 @@ pub fn choose(found: [Pairing], warm_up: Size) -> Choice {
   claim not result.has_late_climb()
 
   var choice = Choice(found)
-  spec first = choice
   loop {
-    invariant is_in_plan_order(choice.candidates)
-      and every it in choice.candidates { found.has(it) }
+    // Whatever has gone so far was ruled out by one of the choices on the way.
     invariant every it in found {
       choice.candidates.has(it) or any earlier: Choice {
         earlier.rules_out(it, found, warm_up) and earlier.is_between(choice.candidates, found)
       }
     }
 
-    invariant choice == first or first.has_early_climb(found, warm_up) or first.has_late_climb()
     decreases choice.candidates.size
 
     kept = choice.without_climbs(found, warm_up) else return choice
@@ -108,6 +105,7 @@ pub spec fn is_late(before: Pairing, next: Pairing) -> Bool {
   next.effort.span.start > before.effort.span.end + planned_between + 900
 }
 
+// This choice breaks a rule, and `it` is one of the weak stretches that the rule is about.
 spec fn Choice.rules_out(self, it: Pairing, found: [Pairing], warm_up: Size) -> Bool {
   opaque
   in_warm_up = @has_early_climb(found, warm_up) and it.effort.span.end <= warm_up

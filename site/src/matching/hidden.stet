@@ -27,8 +27,6 @@ pub fn hidden_efforts(ride: Ride, interval: Interval, sides: Sides) -> List<Effo
 
     // It takes the second amount for a short rest at a tenth less to end a burst.
     for most_to_spend in [level * patience(interval), level * sides.near / 40] {
-      invariant every it in found { it.is_within_limits(ride, interval.seconds()) }
-
       pieces = spells.flat_map(spell => {
         out_to_edges(bursts_within(ride, spell, level, most_to_spend), spell, sides)
       })
@@ -39,8 +37,6 @@ pub fn hidden_efforts(ride: Ride, interval: Interval, sides: Sides) -> List<Effo
   }
 
   for span in spells.flat_map(spell => lined_up_with_overs(ride, spell, interval)) {
-    invariant every it in found { it.is_within_limits(ride, interval.seconds()) }
-
     found.append(made_of([span], ride, interval, low))
   }
 

@@ -50,7 +50,6 @@ pub fn Matching.new(
   warm_up = intervals.first()?.due else 0
   choice = choose(candidates_for(ride, intervals, ftp, struck_out), warm_up)
   matching = matching_of(choice.chain, choice.candidates, intervals.size)
-  proof every_link_comes_before_the_later(choice.candidates, choice.chain)
   proof the_first_rule_carries_over(matching, choice.matched(), ride, intervals)
   proof the_second_rule_carries_over(matching, choice.matched(), ride, intervals)
   matching
@@ -195,16 +194,4 @@ proof fn the_second_rule_carries_over(
   require every it in matched { describes(it, ride, intervals) }
   require if matched is [.., before, last] { not last.is_weak or not is_late(before, last) }
   claim matching.keeps_climbs_from_the_way_home(ride, intervals)
-
-  prove every at, effort in matching.efforts {
-    every before in 0..at {
-      if effort is not none
-          and matching.efforts[before] is not none
-          and matching.are_last_two(before, at) {
-        matched.size >= 2
-          and matched[matched.size - 1].slot.position == at
-          and matched[matched.size - 2].slot.position == before
-      }
-    }
-  }
 }

@@ -28,6 +28,8 @@ pub proof fn a_skip_shifts_nothing(ride: Ride, plan: Plan, ridden: [Size], struc
       and Matching(ride, intervals, plan.ftp, struck_out) returns matching {
     found = candidates_for(ride, intervals, plan.ftp, struck_out)
     each_is_due_after_the_earlier(intervals)
+
+    // The true pairings are among the candidates, and make a chain.
     picks = ridden.map(position => found.find_where(it => is_true_pairing(it, position)) else 0)
     prove every position in ridden {
       any it in found { is_true_pairing(it, position) }
@@ -43,16 +45,12 @@ pub proof fn a_skip_shifts_nothing(ride: Ride, plan: Plan, ridden: [Size], struc
       a_candidate_is_explained(it, ride, intervals, plan.ftp, ridden)
     }
 
-    prove every position in ridden { starts(found, picks).has(intervals[position].due) }
     the_true_pairings_are_chosen(found, intervals[0].due, picks)
     matched = choose(found, intervals[0].due).matched()
     prove every it in matched {
       it.slot.position < intervals.size and it.effort.span.start == intervals[it.slot.position].due
     }
 
-    prove matched.size == ridden.size
-      and every at in 0..ridden.size { matched[at].effort.span.start == intervals[ridden[at]].due }
-    prove matching.is_made_of(matched)
     each_effort_is_in_its_place(matching, matched, intervals, ridden)
   }
 }
@@ -77,11 +75,6 @@ pub fn is_ideal(ride: Ride, intervals: [Interval], ftp: Ftp, ridden: [Size]) -> 
   }
 
   for position in 0..intervals.size {
-    invariant every done in 0..position {
-      is_ideal_at(done, ride, intervals, ftp, ridden) returns _
-        and is_ideal_at(done, ride, intervals, ftp, ridden)
-    }
-
     if not is_ideal_at(position, ride, intervals, ftp, ridden) { return false }
   }
 
@@ -173,6 +166,7 @@ proof fn each_effort_is_in_its_place(
     effort?.span.start == if ridden.has(position) { some(intervals[position].due) } else { none }
   }
 
+  // No two intervals are due at once, so an effort's start tells which one it was matched to.
   each_is_due_after_the_earlier(intervals)
   prove every at in 0..ridden.size { matched[at].slot.position == ridden[at] }
 }
@@ -207,7 +201,6 @@ pub proof fn the_true_pairings_are_chosen(found: [Pairing], warm_up: Size, ridde
     found.has(found[ridden[0]]) and starts_after_warm_up(found, warm_up)
   }
 
-  prove every it in choice.matched() { starts(found, ridden).has(it.effort.span.start) }
   the_best_chain_is_the_true_one(choice.candidates, kept, choice.chain)
 }
 

@@ -120,9 +120,7 @@ proof fn strong_beats_make_a_strong_part(beats: [Beat], target: Target) {
 
   claim if part_of(beats) returns part { part.watts >= part.target }
 
-  prove beats.sum(beat => beat.target) == target * beats.size
   prove recorded_count(beats.map(beat => beat.reading)) == beats.size
-  prove joules(beats.map(beat => beat.reading)) >= target * beats.size
 }
 
 // Whether the effort's result would be Under target or Cut short.

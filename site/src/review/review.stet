@@ -46,10 +46,6 @@ pub fn Review.new(plan: Plan, ride: Ride, struck_out: [Size] = []) -> Review {
       it.position == at and it.interval == intervals[at] and it.tells_of(efforts[at], ride)
     }
 
-    invariant every at, it in repeats {
-      if struck_out.has(at) { it.outcome is :absent(:skipped, _) }
-    }
-
     outcome: Outcome = if efforts[position] is some(effort) {
       :ridden(Performance(ride, interval, effort))
     } else {

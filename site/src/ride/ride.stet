@@ -80,13 +80,6 @@ pub fn Ride.runs(self, span: Span, is_wanted: fn(Reading) -> Bool) -> List<Span>
   var start = span.start
   for second in span.start..span.end {
     invariant span.start <= start <= second
-    invariant start == span.start or not is_wanted(@readings[start - 1])
-    invariant every at in start..second { is_wanted(@readings[at]) }
-    invariant every at in span.start..start {
-      if is_wanted(@readings[at]) {
-        any run in runs { run.has(at) }
-      }
-    }
 
     if is_wanted(@readings[second]) { continue }
     if start < second { runs.push(Span { start, end: second }) }
