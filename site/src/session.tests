@@ -45,6 +45,17 @@ test "marking an interval as skipped moves the others along, lasts, and can be u
   expect verdicts(tab) == ["On target", "On target", "On target", "Skipped"]
 }
 
+test "a mark outlasts a correction to the FTP" {
+  set_time_limit(120s)
+  tab = open_small_workout()
+  choose(tab, "Interval 4")
+  choose(tab, "Mark as skipped")
+  tab.click("Paste plan and ride")
+  tab.type("FTP in watts", "255")
+  tab.click("Match them up")
+  expect verdicts(tab) == ["Interrupted", "Skipped", "Faded", "Skipped"]
+}
+
 test "two tabs can each have a rider of their own" {
   set_time_limit(120s)
   first = open_small_workout()
@@ -52,6 +63,9 @@ test "two tabs can each have a rider of their own" {
   fill_in(second, "Wednesday\n5s hard", "260 260 260 260 260")
   second.click("Match them up")
   expect first.texts(css("h1")) == ["Tuesday"] and second.texts(css("h1")) == ["Wednesday"]
+  first.reload()
+  expect first.texts(css("h1")) == ["Tuesday"]
+  expect open_page().texts(css("h1")) == ["Wednesday"]
 }
 
 test "a saved workout that can't be read leaves the example showing" {
@@ -59,6 +73,16 @@ test "a saved workout that can't be read leaves the example showing" {
   tab.store(:local, "workout", each("not JSON", `{"plan":"what?","ride":"200"}`))
   tab.reload()
   expect tab.texts(css("h1")) == ["Five hard minutes, six times over Example"]
+}
+
+test "a saved plan that's now refused opens in the dialog, with its ride" {
+  tab = open_page()
+  tab.store(:local, "workout", `{"plan":"5 hard, 3min easy","ride":"200"}`)
+  tab.reload()
+  tab.click("Examples")
+  tab.click("Your last workout")
+  expect tab.count(css("dialog")) == 1
+  expect (tab.value("Plan"), tab.value("Ride")) == ("5 hard, 3min easy", "200")
 }
 
 test "the longest ride and the longest plan are both reviewed" {

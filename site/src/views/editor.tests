@@ -48,6 +48,28 @@ test "Escape keeps a draft, and Cancel throws it away" {
   expect tab.value("Plan").starts_with("# Five hard minutes") and tab.value("Ride") == ""
 }
 
+test "a draft outlasts a reload, unless it was canceled" {
+  tab = open_page()
+  fill_in(tab, "5min hard", "200")
+  tab.reload()
+  tab.click("Paste plan and ride")
+  expect (tab.value("Plan"), tab.value("Ride")) == ("5min hard", "200")
+  tab.click("Cancel")
+  tab.reload()
+  tab.click("Paste plan and ride")
+  expect tab.value("Plan").starts_with("# Five hard minutes") and tab.value("Ride") == ""
+}
+
+test "a plan that she tried on an example's ride is still there after another example" {
+  tab = open_page()
+  fill_in(tab, "5min hard", "")
+  tab.click("Match them up")
+  tab.click("Examples")
+  tab.click("Three sets of 30/30s")
+  tab.click("Paste plan and ride")
+  expect tab.value("Plan") == "5min hard"
+}
+
 test "a dialog that was only looked at follows the next example" {
   tab = open_page()
   tab.click("Paste plan and ride")
