@@ -41,7 +41,7 @@ test "her workout and its marks can be had back, whatever she does next" {
   be_distracted(tab)
   tab.click("Examples")
   tab.click("Your last workout")
-  expect tab.texts(css(".intervals .verdict")) == ["Interrupted", "Skipped", "Faded", "Skipped"]
+  expect tab.texts(css(".intervals .verdict")) == ["Interrupted", "Faded", "Cut short", "Skipped"]
 }
 
 test "what she typed in the dialog can be had back, whatever she does next" {

@@ -1,5 +1,6 @@
 // The workout that's on the page, and where the coach is looking.
 import storage
+import widgets/toasts
 import ./chart/viewport { Viewport }
 import ./examples/examples { Example }
 import ./plan/plan { Plan }
@@ -67,7 +68,12 @@ pub fn open_own(take own: Workout) {
 
 // Holds another plan against the ride that's on the page.
 pub fn change_plan(text: Str, take plan: Plan) {
-  open(Workout { plan_text: text, plan, ride: @workout.ride })
+  changed = @workout.with_plan(text, plan)
+  if changed.struck_out != @workout.struck_out {
+    toasts.show("The intervals have changed, so mark any skipped ones again.", kind: :warning)
+  }
+
+  open(changed)
   save()
 }
 

@@ -53,7 +53,13 @@ test "a mark outlasts a correction to the FTP" {
   tab.click("Paste plan and ride")
   tab.type("FTP in watts", "255")
   tab.click("Match them up")
-  expect verdicts(tab) == ["Interrupted", "Skipped", "Faded", "Skipped"]
+  expect verdicts(tab) == ["Interrupted", "Faded", "Cut short", "Skipped"]
+
+  notice = "The intervals have changed, so mark any skipped ones again."
+  expect not tab.is_visible(notice)
+  fill_in(tab, "4 x 110s 300W / 1min easy", "")
+  tab.click("Match them up")
+  expect tab.is_visible(notice)
 }
 
 test "two tabs can each have a rider of their own" {
