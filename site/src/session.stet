@@ -39,20 +39,27 @@ pub live best: Best? = if @duration is some(seconds) {
 // The cursors never outlast the ride that they were set on, so every figure is about this one.
 tested claim @cursors.end <= @workout.ride.length() and @shown.end <= @workout.ride.length()
 
-// Only her own workout is saved, so looking at an example loses nothing. A tab doesn't follow what
-// another saves, since she may have a different rider in each.
-live saved = storage.slot("workout", Saved {})
-pub live has_saved = not @saved.value.ride.is_empty()
+// Only her own workout is saved, so looking at an example loses nothing. Each tab keeps its own,
+// since she may have a different rider in each, and a new tab starts from the latest.
+live in_browser = storage.slot("workout", Saved {})
+live in_tab = storage.slot("tab workout", Saved {}, area: :session)
+pub live saved = if @in_tab.value.ride.is_empty() { @in_browser.value } else { @in_tab.value }
+pub live has_saved = not @saved.ride.is_empty()
 
-task reopen { open_saved() }
+task reopen { _ = open_saved() }
 
-pub fn open_saved() {
-  open(@saved.value.workout() else return)
+// Returns false if there's none, or if it can no longer be read.
+pub fn open_saved() -> Bool {
+  open(@saved.workout() else return false)
   @example = none
+  @in_tab.set(@saved)
+  true
 }
 
 fn save() {
-  if @example is none { @saved.set(Saved.of(@workout)) }
+  if @example is not none { return }
+  @in_tab.set(Saved.of(@workout))
+  @in_browser.set(@in_tab.value)
 }
 
 pub fn open_example(chosen: Example) {

@@ -8,6 +8,7 @@ import ../draft { RideDraft, read_file, read_plan, read_ride }
 import ../format { clock }
 import ../plan/plan { Ftp }
 import ../ride/ride { Ride, missing_count }
+import ../saved { Saved }
 import ../session
 import ../workout { Workout }
 import ./plan_strip { Profile }
@@ -38,6 +39,12 @@ pub fn open() {
   }
 
   @is_open = true
+}
+
+// Shows her why a saved workout is now refused. A draft that's under way comes first.
+pub fn open_to_mend(saved: Saved) {
+  open()
+  if not @has_draft { (@plan_text, @ftp, @ride_text) = (saved.plan, saved.ftp, saved.ride) }
 }
 
 pub action open_file(file: File) {
