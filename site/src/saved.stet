@@ -1,4 +1,4 @@
-// The coach's own workout, in the form in which the browser keeps it.
+// The coach's own work, in the form in which the browser keeps it.
 import json { Json }
 import ./plan/parser
 import ./plan/plan { Ftp }
@@ -7,6 +7,10 @@ import ./workout { Workout }
 
 pub data Saved { plan: Text = "", ftp: Ftp = 250, ride: Text = "", struck_out: List<Size> = [] }
 pub Saved is Json
+
+// What she has typed in the dialog, and hasn't yet made into a workout.
+pub data SavedDraft { plan: Text, ftp: Ftp?, ride: Text }
+pub SavedDraft is Json
 
 pub fn Saved.of(workout: Workout) -> Saved {
   Saved {

@@ -17,6 +17,9 @@ pub var workout = Example.five_minutes.workout()
 // This is none while the coach is looking at a workout of her own.
 pub var example: Example? = :five_minutes
 
+// An example isn't saved, so nor is a plan of her own that she holds against its ride.
+pub var has_unsaved_plan = false
+
 pub var viewport = Viewport(@workout.ride.length())
 var position: Size? = none
 
@@ -80,7 +83,9 @@ pub fn change_plan(text: Str, take plan: Plan) {
     toasts.show("The intervals have changed, so mark any skipped ones again.", kind: :warning)
   }
 
+  is_unsaved = @example is not none and (@has_unsaved_plan or text != @workout.plan_text)
   open(changed)
+  @has_unsaved_plan = is_unsaved
   save()
 }
 
@@ -96,6 +101,7 @@ fn open(take next: Workout) {
   glide_to.stop()
   @viewport = Viewport(next.ride.length())
   @workout = next
+  @has_unsaved_plan = false
   @position = none
   pick_duration(none)
 }

@@ -1,5 +1,6 @@
 // The dialog in which the coach gives a plan and a ride.
 import icons { Icon }
+import storage
 import uploads
 import extra/code_view { CodeField, Mark }
 import widgets/dialog
@@ -8,7 +9,7 @@ import ../draft { RideDraft, read_file, read_plan, read_ride }
 import ../format { clock }
 import ../plan/plan { Ftp }
 import ../ride/ride { Ride, missing_count }
-import ../saved { Saved }
+import ../saved { Saved, SavedDraft }
 import ../session
 import ../workout { Workout }
 import ./plan_strip { Profile }
@@ -20,31 +21,55 @@ data OpenedFile { name: Text, ride: RideDraft }
 
 var is_open = false
 
+// The tab keeps a draft through a reload. A file that she opened is still on her disk.
+live kept = storage.slot<SavedDraft?>("draft", none, area: :session)
+
 // A stray Escape or click closes the dialog, so a draft outlives it until she cancels or submits.
-var has_draft = false
-var plan_text = ""
-var ftp: Ftp? = none
-var ride_text = ""
+var has_draft = @kept.value is not none
+var plan_text: Text = @kept.value?.plan else ""
+var ftp: Ftp? = @kept.value?.ftp
+var ride_text: Text = @kept.value?.ride else ""
 var opened: OpenedFile? = none
 
 live plan = read_plan(@plan_text, @ftp)
 live ride = @opened?.ride else read_ride(@ride_text)
 
-pub fn open() {
-  if not @has_draft and not @is_open {
-    @plan_text = session.workout.plan_text
-    @ftp = session.workout.plan.ftp
-    @ride_text = ""
-    @opened = none
-  }
+// Whether the fields have anything that isn't saved with the workout on the page.
+live has_changes = @plan_text != session.workout.plan_text
+  or @ftp != some(session.workout.plan.ftp)
+  or @ride is not :blank
+  or session.has_unsaved_plan
 
+live typed: SavedDraft? = if @has_draft or (@is_open and @has_changes) {
+  SavedDraft { plan: @plan_text, ftp: @ftp, ride: @ride_text }
+} else {
+  none
+}
+
+task save_draft {
+  restart on @typed
+
+  if @typed != @kept.value { @kept.set(@typed) }
+}
+
+pub fn open() {
+  if not @has_draft and not @is_open { fill_from_page() }
   @is_open = true
+}
+
+fn fill_from_page() {
+  @plan_text = session.workout.plan_text
+  @ftp = session.workout.plan.ftp
+  @ride_text = ""
+  @opened = none
 }
 
 // Shows her why a saved workout is now refused. A draft that's under way comes first.
 pub fn open_to_mend(saved: Saved) {
   open()
-  if not @has_draft { (@plan_text, @ftp, @ride_text) = (saved.plan, saved.ftp, saved.ride) }
+  if not @has_draft {
+    (@plan_text, @ftp, @ride_text) = (saved.plan, saved.ftp, saved.ride)
+  }
 }
 
 pub action open_file(file: File) {
@@ -64,14 +89,14 @@ pub action open_file(file: File) {
 
 fn put_aside() {
   open_file.stop()
-  is_same_plan = @plan_text == session.workout.plan_text and @ftp == some(session.workout.plan.ftp)
-  @has_draft = not is_same_plan or @ride is not :blank
+  @has_draft = @has_changes
   @is_open = false
 }
 
 fn discard() {
   open_file.stop()
-  @has_draft = false
+  fill_from_page()
+  @has_draft = session.has_unsaved_plan
   @is_open = false
 }
 
