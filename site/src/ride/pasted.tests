@@ -172,3 +172,22 @@ test "a spreadsheet's first column stays in place when it has no heading" {
   expect read("\tWatts\n1\t200\n2\t210").ride.readings == [200, 210]
   expect read(each("\t200\n210", "\tt,Watts\n\t0,200\n\t1,210")).ride.readings == [200, 210]
 }
+
+test "a best effort doesn't bridge a pause that only the second column for time shows" {
+  text = "timer_time,timestamp,power\n"
+    + [(0, 0), (1, 1), (2, 2), (3, 6), (4, 7)]
+      .map(((timer, clock)) => "{timer},2026-05-01T08:00:0{clock}Z,300")
+      .join("\n")
+  expect read(text).ride.readings == [300, 300, 300, none, none, none, 300, 300]
+}
+
+test "a column isn't taken for time or watts because its heading looks a little like theirs" {
+  text = each(
+    "Sector,Time,Watts\n1,0,200\n2,2,210",
+    "Time,Min,Watts\n0,0,200\n2,0,210",
+    "Time,Power (%),Watts\n0,80,200\n2,84,210",
+    "Time,Power 30,Power\n0,80,200\n2,84,210",
+  )
+
+  expect read(text).ride.readings == [200, none, 210]
+}
