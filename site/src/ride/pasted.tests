@@ -191,3 +191,56 @@ test "a column isn't taken for time or watts because its heading looks a little 
 
   expect read(text).ride.readings == [200, none, 210]
 }
+
+// What a column has in a row, given the second of the ride and how many rows came before.
+type Beside = timer | timer_as_clock | milliseconds | lap_start | count | zone | percent
+
+fn Beside.cell(self, second: Int, row: Int) -> Text {
+  match self {
+    :timer => "{row}"
+    :timer_as_clock => as_clock(row)
+    :milliseconds => "{1000 * second}"
+    :lap_start => as_clock(second / 100 * 100)
+    :count => "{1 + row / 10}"
+    :zone => "UTC"
+    :percent => "{80 + row % 7}"
+  }
+}
+
+// `comes_first` says whether it may be to the left of the true column for time.
+data Neighbor { heading: Text, holds: Beside, comes_first: Bool = true }
+
+const neighbors = [
+  Neighbor { heading: "timer_time", holds: :timer },
+  Neighbor { heading: "Moving time", holds: :timer_as_clock },
+  Neighbor { heading: "secs", holds: :timer },
+  Neighbor { heading: "Device time", holds: :milliseconds, comes_first: false },
+  Neighbor { heading: "Lap start time", holds: :lap_start, comes_first: false },
+  Neighbor { heading: "Min", holds: :count, comes_first: false },
+  Neighbor { heading: "Section", holds: :count },
+  Neighbor { heading: "Timezone", holds: :zone },
+  Neighbor { heading: "% Power", holds: :percent },
+  Neighbor { heading: "Power 3", holds: :percent },
+]
+
+test "every reading lands on its own second, whatever other columns the table has" {
+  var rng = random.new(each(0..500))
+  var wanted = List<Reading>()
+  for stretch in 0..rng.between(1, 4) {
+    if stretch > 0 { wanted.grow_by(rng.between(1, 200), none) }
+    for _ in 0..rng.between(4, 20) { wanted.push(ride.Watts(rng.below(500))) }
+  }
+
+  others = List.filled_by(2, _ => neighbors[rng.below(neighbors.size)])
+  heading = if others.all(it => it.comes_first) and rng.chance(0.5) { "Zeit" } else { "Elapsed" }
+  var table: List<List<Text>> = [[heading, "Watts"] + others.map(it => it.heading)]
+  for second, reading in wanted {
+    watts = reading else continue
+    table.push([as_clock(second), "{watts}"] + others.map(it => it.holds.cell(second, table.size)))
+  }
+
+  var order = [0, 1, 2, 3]
+  if others.all(it => it.comes_first) { rng.shuffle(edit order) }
+  text = table.map(row => order.map(column => row[column]).join(",")).join("\n")
+  expect read(text).ride.readings == wanted
+}
