@@ -5,7 +5,8 @@ import ./ride { Reading, Ride }
 import ./samples { Recording, Sample, Unreadable }
 
 // Says where a table keeps what we need. With no column for time, each row is one second.
-data Layout { power: Size, time: Size? = none, seconds_per_unit: F64 = 1.0 }
+data Layout { power: Size, time: TimeColumn? = none }
+data TimeColumn { at: Size, seconds_per_unit: F64 = 1.0 }
 
 data Row { line: Size, cells: List<Text> }
 
@@ -20,7 +21,7 @@ pub fn read(text: Str) -> Recording {
 
   match rows.map(row => row.cells.size).max() else 1 {
     1 => Recording { ride: read_rows(rows, Layout { power: 0 }) }
-    2 => Recording { ride: read_rows(rows, Layout { power: 1, time: 0 }) }
+    2 => Recording { ride: read_rows(rows, Layout { power: 1, time: TimeColumn { at: 0 } }) }
     else => fail Unreadable { message: "None of these columns is headed “watts” or “power”." }
   }
 }
@@ -64,25 +65,64 @@ fn rows_of(pasted: Str) -> List<Row> {
 // Returns none unless the row is a header that names a column of power.
 fn layout_named_by(row: Row, body: [Row]) -> Layout? {
   if row.cells.any(cell => cell.to_float() is not none) { return none }
-  names = row.cells.map(cell => plain_name(cell))
-  power = try names.find_where(name => name is "watts" | "power" | "powerw" | "powerwatts" | "pwr")
-  time = column_for_time(row.cells, body) else return Layout { power }
-  is_plain = body.all(it => not it.cell(time).has(':'))
-  unit = if is_plain { seconds_per(words_in(row.cells[time]).last() else "") } else { 1.0 }
-  Layout { power, time, seconds_per_unit: unit }
+  Layout { power: try column_for_power(row.cells), time: column_for_time(row.cells, body) }
 }
 
-fn column_for_time(headings: [Text], body: [Row]) -> Size? {
-  names = headings.map(cell => plain_name(cell))
-  if names.find_where(name => name is "minutes" | "min" | "timemin") is some(at) { return at }
-  if names.find_where(name => is_name_for_time(name)) is some(at) { return at }
-  for column, heading in headings {
-    if has_clock_times(body, column) or words_in(heading).any(word => word is "time" | "duration") {
-      return column
+// A heading with a number in it, such as "Power 30", may be a rolling average, so it comes last.
+fn column_for_power(headings: [Text]) -> Size? {
+  columns = List.filled_by(headings.size, at => Size(at)).filter(at => {
+    plain_name(headings[at]) is "watts" | "power" | "powerw" | "powerwatts" | "pwr"
+      and not headings[at].has('%')
+  })
+
+  columns.min_by(at => headings[at].bytes.count(byte => byte.is_digit()))
+}
+
+fn column_for_time(headings: [Text], body: [Row]) -> TimeColumn? {
+  var usual = List<TimeColumn>(), others = List<TimeColumn>()
+  for at, heading in headings {
+    if plain_name(heading) is "minutes" | "timemin" {
+      usual.insert(0, TimeColumn(at, heading, body))
+    } else if is_usual_for_time(heading) {
+      usual.push(TimeColumn(at, heading, body))
+    } else if has_clock_times(body, at) or words_in(heading).any(it => it is "time" | "duration") {
+      others.push(TimeColumn(at, heading, body))
     }
   }
 
-  none
+  // A timer stops when the recording is paused, so a clock beside it has gaps that it lacks.
+  columns = usual + others
+  var chosen = try columns.first()
+  for other in columns[1..] {
+    if other.shows_more_gaps(chosen, body) else false { chosen = other }
+  }
+
+  chosen
+}
+
+fn TimeColumn.new(at: Size, heading: Str, body: [Row]) -> TimeColumn {
+  if body.any(row => row.cell(at).has(':')) { return TimeColumn { at } }
+  TimeColumn { at, seconds_per_unit: seconds_per(words_in(heading).last() else "") }
+}
+
+fn TimeColumn.time_in(self, row: Row) -> F64? {
+  (try seconds_in(row.cell(@at))) * @seconds_per_unit
+}
+
+// Whether it mostly keeps step with the other column, never goes backward, and runs for longer.
+// Returns none if either can't be read.
+fn TimeColumn.shows_more_gaps(self, other: TimeColumn, body: [Row]) -> Bool? {
+  rows = body.filter(row => not row.is_blank())
+  var in_step = 0, gained = 0.0
+  for at in 1..rows.size {
+    step = (try @time_in(rows[at])) - try @time_in(rows[at - 1])
+    other_step = (try other.time_in(rows[at])) - try other.time_in(rows[at - 1])
+    if step < 0.0 { return false }
+    if (step - other_step).abs() <= step / 2.0 { in_step += 1 }
+    gained += step - other_step
+  }
+
+  2 * in_step >= rows.size and gained >= 1.0
 }
 
 // Makes "Power (W)" and "power_w" the same.
@@ -90,8 +130,12 @@ fn plain_name(cell: Str) -> Text {
   cell.lower_ascii().bytes.filter(byte => byte is 'a'..='z').utf8_lossy()
 }
 
-fn is_name_for_time(name: Str) -> Bool {
-  name is "t" | "s" | "datetime" or ["time", "sec", "elapsed"].any(start => name.starts_with(start))
+fn is_usual_for_time(heading: Str) -> Bool {
+  name = plain_name(heading)
+  name is "t" | "s" | "datetime" | "min"
+    or ["elapsed", "secs", "seconds"].any(start => name.starts_with(start))
+    or (name.starts_with("time") and name != "timezone")
+    or (words_in(heading).first() else "") is "sec" | "second"
 }
 
 // Makes "Ride time", "ride_time" and "rideTime" the same.
@@ -135,8 +179,7 @@ fn read_rows(rows: [Row], layout: Layout) -> Ride {
     var time = F64(found.size)
     if layout.time is some(column) {
       if row.is_blank() { continue }
-      seconds = seconds_in(row.cell(column)) else fail row.complaint(column, "a time")
-      time = seconds * layout.seconds_per_unit
+      time = column.time_in(row) else fail row.complaint(column.at, "a time")
     }
 
     found.push(Sample { time, reading: row.reading(layout.power) })
