@@ -244,3 +244,15 @@ test "every reading lands on its own second, whatever other columns the table ha
   text = table.map(row => order.map(column => row[column]).join(",")).join("\n")
   expect read(text).ride.readings == wanted
 }
+
+test "a unit is read however it's shortened, and wherever it is in the heading" {
+  (heading, seconds) = each(
+    ("Time (hrs)", 3600.0),
+    ("Time (minute)", 60.0),
+    ("Time (mins elapsed)", 60.0),
+    ("Time (msec)", 0.001),
+  )
+
+  jumped = read(with_a_jump(heading, second => (F64(second) / seconds).to_fixed(5))).ride
+  expect (jumped.length(), ride.missing_count(jumped.readings)) == (480, 120)
+}
