@@ -256,3 +256,22 @@ test "a unit is read however it's shortened, and wherever it is in the heading" 
   jumped = read(with_a_jump(heading, second => (F64(second) / seconds).to_fixed(5))).ride
   expect (jumped.length(), ride.missing_count(jumped.readings)) == (480, 120)
 }
+
+test "whatever the heading says or leaves out, a ride is read at its true length or refused" {
+  heading = each("Time", "Elapsed (Std)", "Time (Minuten)", "Time (min)", "Time (h)", "Duration")
+  seconds = if heading == "Time (min)" {
+    60.0
+  } else if heading == "Time (h)" {
+    3600.0
+  } else {
+    each(0.001, 1.0, 60.0, 3600.0, 86_400.0)
+  }
+
+  text = each(
+    with_a_jump(heading, second => (F64(second) / seconds).to_fixed(7)),
+    with_a_jump(heading, second => "8:{(second / 60).zero_pad(2)}"),
+  )
+
+  jumped = read(text).ride catch _ { return }
+  expect (jumped.length(), ride.missing_count(jumped.readings)) == (480, 120)
+}
