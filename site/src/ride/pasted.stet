@@ -102,7 +102,8 @@ fn column_for_time(headings: [Text], body: [Row]) -> TimeColumn? {
 
 fn TimeColumn.new(at: Size, heading: Str, body: [Row]) -> TimeColumn {
   if body.any(row => row.cell(at).has(':')) { return TimeColumn { at } }
-  TimeColumn { at, seconds_per_unit: seconds_per(words_in(heading).last() else "") }
+  units = words_in(heading).filter_map(word => seconds_per(word))
+  TimeColumn { at, seconds_per_unit: units.last() else 1.0 }
 }
 
 fn TimeColumn.time_in(self, row: Row) -> F64? {
@@ -149,12 +150,13 @@ fn words_in(heading: Str) -> List<Text> {
   spaced.lower_ascii().words().list().map(word => Text(word))
 }
 
-// A heading may end with its unit, as in "Duration (min)".
-table seconds_per(unit: Str) -> F64 {
-  "ms" or "milliseconds"                    => 0.001
-  "min" or "mins" or "minutes" or "timemin" => 60.0
-  "h" or "hours"                            => 3600.0
-  else                                      => 1.0
+// A heading may give its unit, as in "Duration (min)".
+table seconds_per(unit: Str) -> F64? {
+  "ms" or "msec" or "msecs" or "millis" or "milliseconds" => 0.001
+  "s" or "sec" or "secs" or "seconds"       => 1.0
+  "min" or "mins" or "minute" or "minutes" or "timemin" => 60.0
+  "h" or "hr" or "hrs" or "hour" or "hours" => 3600.0
+  else                                      => none
 }
 
 fn has_clock_times(rows: [Row], column: Size) -> Bool {
@@ -185,7 +187,24 @@ fn read_rows(rows: [Row], layout: Layout) -> Ride {
     found.push(Sample { time, reading: row.reading(layout.power) })
   }
 
+  if is_crowded(found) {
+    fail Unreadable {
+      message: "Over {most_in_a_second} rows fall in one second. Give the time in seconds, or its unit in the heading.",
+    }
+  }
+
   samples.ride_from(found)
+}
+
+// Minutes that are taken for seconds put 60 rows in each, and no bike computer records that fast.
+const most_in_a_second = 55
+
+fn is_crowded(found: [Sample]) -> Bool {
+  for at in most_in_a_second..found.size {
+    if 0.0 <= found[at].time - found[at - most_in_a_second].time < 1.0 { return true }
+  }
+
+  false
 }
 
 fn Row.is_blank(self) -> Bool { @cells.all(cell => cell.is_empty()) }

@@ -275,3 +275,9 @@ test "whatever the heading says or leaves out, a ride is read at its true length
   jumped = read(text).ride catch _ { return }
   expect (jumped.length(), ride.missing_count(jumped.readings)) == (480, 120)
 }
+
+test "a table may have 50 rows in each second, but not 60" {
+  rate = each(50, 60)
+  text = List.filled_by(3 * rate, row => "{F64(row) / F64(rate)},200").join("\n")
+  expect complaint(text).starts_with(if rate == 50 { "It was read." } else { "Over 55 rows" })
+}
