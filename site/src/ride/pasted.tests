@@ -281,3 +281,12 @@ test "a table may have 50 rows in each second, but not 60" {
   text = List.filled_by(3 * rate, row => "{F64(row) / F64(rate)},200").join("\n")
   expect complaint(text).starts_with(if rate == 50 { "It was read." } else { "Over 55 rows" })
 }
+
+test "a sprint with a thousands separator isn't read as one watt" {
+  text = each("Time\tWatts\n0\t900\n1\t1,050", "Watts\n900\n1,050", "t;Watts\n0;900\n1;1.050")
+  expect read(text).ride.readings == [900, 1050]
+}
+
+test "a blank cell in a spreadsheet's row is a missing second" {
+  expect read("200\t\t210").ride.readings == [200, none, 210]
+}
