@@ -15,8 +15,11 @@ pub fn read(text: Str) -> Recording {
   for at, row in rows {
     body = rows[at + 1..]
     layout = layout_named_by(row, body) else continue
-    lacks_time = layout.time is none and row.cells.size > 1
-    return Recording { ride: read_rows(body, layout), lacks_time }
+    if row.cells.size == 1 {
+      return Recording { ride: read_rows(body.map(it => it.as_one_cell()), layout) }
+    }
+
+    return Recording { ride: read_rows(body, layout), lacks_time: layout.time is none }
   }
 
   match rows.map(row => row.cells.size).max() else 1 {
@@ -42,7 +45,14 @@ fn rows_of(pasted: Str) -> List<Row> {
   // A list that's all on one line, such as a JSON array, is stood up as a column.
   if not text.has('\n') {
     list = text.trim_prefix("[").trim_suffix("]")
-    cells = if list.has(',') { list.split(',').list() } else { list.words().list() }
+    cells = if list.has('\t') {
+      list.split('\t').list()
+    } else if list.has(',') {
+      list.split(',').list()
+    } else {
+      list.words().list()
+    }
+
     return cells.map(cell => Row { line: 1, cells: [cell.trim()] })
   }
 
@@ -163,19 +173,21 @@ fn has_clock_times(rows: [Row], column: Size) -> Bool {
   rows.all(row => row.is_blank() or is_clock_time(row.cell(column)))
 }
 
+const digits = ascii_set("0123456789")
 const in_a_clock_time = ascii_set("0123456789:.,+-ZAPMapm")
 
 // This allows more ways to write one than `seconds_in` does, so that a column of them is refused
 // and not passed over. A date has over four digits along with the hour.
 fn is_clock_time(cell: Str) -> Bool {
   (lead, some(rest)) = cell.cut(':') else return false
-  digits = lead.bytes.count(byte => byte.is_digit())
-  (digits == lead.size > 0 or digits > 4)
+  count = lead.bytes.count(byte => byte.is_digit())
+  (count == lead.size > 0 or count > 4)
     and rest.bytes is ['0'..='5', '0'..='9', ..]
     and rest.cut(' ').0.bytes.all(byte => in_a_clock_time.has(byte))
 }
 
 fn read_rows(rows: [Row], layout: Layout) -> Ride {
+  thousands = thousands_mark(rows.map(row => Text(row.cell(layout.power))))
   var found = List<Sample>()
   for row in rows {
     var time = F64(found.size)
@@ -184,7 +196,7 @@ fn read_rows(rows: [Row], layout: Layout) -> Ride {
       time = column.time_in(row) else fail row.complaint(column.at, "a time")
     }
 
-    found.push(Sample { time, reading: row.reading(layout.power) })
+    found.push(Sample { time, reading: row.reading(layout.power, thousands) })
   }
 
   if is_crowded(found) {
@@ -212,10 +224,30 @@ fn Row.is_blank(self) -> Bool { @cells.all(cell => cell.is_empty()) }
 // A row may leave off its last cells.
 fn Row.cell(self, column: Size) -> Str { @cells.get(column) else "" }
 
-fn Row.reading(self, column: Size) -> Reading {
+// Under a single heading, a comma is part of the number.
+fn Row.as_one_cell(self) -> Row {
+  Row { line: @line, cells: [@cells.filter(cell => not cell.is_empty()).join(",")] }
+}
+
+fn Row.reading(self, column: Size, thousands: Text?) -> Reading {
   cell = @cell(column)
   if cell.lower_ascii() is "" | "-" | "--" | "null" | "nan" | "na" | "n/a" | "none" { return none }
-  samples.reading_of(number_in(cell) else fail @complaint(column, "a number of watts"))
+  plain = if thousands is some(mark) { cell.replace(mark, "") } else { Text(cell) }
+  samples.reading_of(number_in(plain) else fail @complaint(column, "a number of watts"))
+}
+
+// By itself, 1,050 could be about one watt. The rest of its column shows which it is.
+fn thousands_mark(cells: [Text]) -> Text? {
+  marks: List<Text> = [",", "."]
+  marks.first_where(mark => {
+    marked = cells.filter(cell => cell.contains(mark))
+    not marked.is_empty() and marked.all(cell => has_thousands(cell, mark))
+  })
+}
+
+fn has_thousands(cell: Str, mark: Str) -> Bool {
+  (lead, some(rest)) = cell.cut_text(mark) else return false
+  lead.bytes is ['1'..='9'] | ['1'..='9', '0'..='9'] and rest.bytes.skip(0, digits) == 3
 }
 
 fn Row.complaint(self, column: Size, wanted: Str) -> Unreadable {
