@@ -114,3 +114,21 @@ test "a target is no range with whatever else follows it" {
   expect steps("{each("5min", "5:00")} {each("—", "to")} 300W") == "300@300*"
   expect steps("x2 — 300W 5min, 3min easy") == "300@300* 180@110 300@300* 180@110"
 }
+
+test "a count repeats the set, and not the warm-up or the cool-down" {
+  text = each(
+    "10min warm-up, (5min 300W / 3min easy) x 2, 90s cool-down",
+    "10min warm-up, 2 x 5min 300W (3min easy), 90s cool-down",
+    "10min warm-up\n2x\n5min 300W\n3min easy\n90s cool-down",
+  )
+
+  expect steps(text) == "600@110 300@300* 180@110 300@300* 180@110 90@110"
+}
+
+test "a count that could be about several things is refused" {
+  expect steps("10min warm-up, 5min 300W / 3min easy x 2{each("", ", 90s easy")}")
+    == "1: Put brackets round what's repeated."
+  expect steps("5min 300W\n3min easy\nRepeat 2 times\n90s easy")
+    == "3: Put the count before the lines that it repeats."
+  expect steps("2 x 5min 300W, 90s cool-down").starts_with("1: Say how long the rest is")
+}
