@@ -132,3 +132,33 @@ test "a count that could be about several things is refused" {
     == "3: Put the count before the lines that it repeats."
   expect steps("2 x 5min 300W, 90s cool-down").starts_with("1: Say how long the rest is")
 }
+
+// Ways to write three times five minutes, and whether each is clear enough that it has to be read.
+const sets = [
+  ("3 x 5min 300W / 3min easy", true),
+  ("3 x 5min 300W (3min easy)", true),
+  ("3 x (5min 300W, 3min easy)", true),
+  ("(5min 300W, 3min easy) x 3", true),
+  ("3 sets, 5min 300W with 3min easy", true),
+  ("5min 300W / 3min easy x 3", false),
+  ("5min 300W x 3, 3min easy", false),
+  ("5min 300W, 3min easy, repeat 3 times", false),
+  ("5min 300W\n3min easy\nRepeat 3 times", false),
+  ("Main set 3x\n5min 300W\n3min easy", false),
+]
+
+test "whatever comes before and after a set, the plan is read as it was meant or refused" {
+  (set, is_clear) = sets[each(0..sets.size)]
+  (before, first) =
+    each(("", ""), ("10min warm-up{each(", ", " then ", "\n", "\n\n")}", "600@110 "))
+  (after, last) = each(("", ""), ("{each(", ", " then ", "\n", "\n\n")}90s cool-down", " 90@110"))
+  read = steps(before + set + after)
+  if is_clear or not read.contains(": ") {
+    expect read == first + "300@300* 180@110 ".repeat(3).trim() + last
+  }
+}
+
+test "a set whose rest comes first ends before the cool-down" {
+  expect steps("2 x 3min easy / 5min 300W, 90s cool-down")
+    == "180@110 300@300* 180@110 300@300* 90@110"
+}
