@@ -14,7 +14,8 @@ const max_nesting = 8
 // `line` is none if the fault is in the plan as a whole.
 pub data Mistake { line: Size?, message: Text }
 
-// A line that's only a count, such as "Main set 4x", repeats the lines up to the next blank one.
+// A line that's only a count, such as "Main set 4x", repeats the lines up to the next blank one or
+// the cool-down.
 data Block { line: Size, times: F64, steps: List<Step> = [] }
 
 pub fn parse(text: Str, ftp: Ftp) -> Plan {
@@ -23,13 +24,19 @@ pub fn parse(text: Str, ftp: Ftp) -> Plan {
   for index, written in text.lines() + [""] {
     tokens = tokens.tokens_of(written.cut('#').0)
     count = count_alone(tokens)
-    if (written.is_blank() or count is not none) and block.take() is some(ended) {
+    is_step = tokens.any(token => token is :duration(_) | :times(_) | :watts(_) | :percent(_))
+    cools_down = is_step and tokens.has(:zone(:cool_down))
+    if (written.is_blank() or count is not none or cools_down) and block.take() is some(ended) {
+      if cools_down and tokens.has(:separator) and tokens.count(it => it is :duration(_)) > 1 {
+        fail Mistake { line: index + 1, message: "Put a blank line where the repeats end." }
+      }
+
       plan.steps.append(repeated(ended.steps, ended.times, ended.line))
     }
 
     if count is some(times) {
       block = Block { line: index + 1, times }
-    } else if tokens.any(token => token is :duration(_) | :times(_) | :watts(_) | :percent(_)) {
+    } else if is_step {
       var line = Line { number: index + 1, tokens, ftp }
       if edit block is some(open) {
         open.steps.append(line.read())
@@ -44,6 +51,8 @@ pub fn parse(text: Str, ftp: Ftp) -> Plan {
   check_whole(plan)
   plan
 }
+
+fn has_hard(steps: [Step]) -> Bool { steps.any(step => step.is_hard) }
 
 fn count_alone(tokens: [Token]) -> F64? {
   numbers = tokens.filter(token => token is not :zone(_) | :separator)
@@ -77,6 +86,8 @@ fn repeated(steps: [Step], times: F64, line: Size) -> List<Step> {
     "That's too many repeats."
   } else if times > 1.0 and steps.size == 1 and steps[0].is_hard {
     "Say how long the rest is, as in “4 x 5min hard / 3min easy”."
+  } else if times > 1.0 and steps.size == 1 {
+    "This only repeats one easy step. Put the count before the whole set."
   } else {
     return List.filled(times.to_int_clamped(1, max_steps), steps).flat_map(again => again)
   }
@@ -96,7 +107,7 @@ fn Line.read(edit self) -> List<Step> {
   steps
 }
 
-// A repeat without brackets ends with its rest, so that a cool-down on the same line comes once.
+// A repeat without brackets ends with its rest, and never takes in a cool-down.
 fn Line.sequence(edit self, ends_at_rest: Bool = false) -> List<Step> fails Mistake {
   if @depth == max_nesting { fail @mistake("These repeats are nested too deeply.") }
   @depth += 1
@@ -104,12 +115,18 @@ fn Line.sequence(edit self, ends_at_rest: Bool = false) -> List<Step> fails Mist
   while @next() is some(token) and token is not :close {
     if token is :separator {
       @at += 1
-    } else if @group() is some(group) {
-      steps.append(group)
-    } else if @step() is some(step) {
-      steps.push(step)
-      if ends_at_rest and not step.is_hard and steps.any(it => it.is_hard) { break }
+      continue
     }
+
+    start = @at
+    more = @group() else @step_alone()
+    if ends_at_rest and @tokens[start..@at].has(:zone(:cool_down)) {
+      @at = start
+      break
+    }
+
+    steps.append(more)
+    if ends_at_rest and not more.is_empty() and not has_hard(more) and has_hard(steps) { break }
   }
 
   @depth -= 1
@@ -127,10 +144,25 @@ fn Line.group(edit self) -> List<Step>? fails Mistake {
     }
     :open => {
       @at = start
-      @bracket()
+      body = @bracket()
+      times = @count_at_end() else return body
+      @at += 1
+      repeated(body, times, @number)
     }
     else => none
   }
+}
+
+// A count that comes next, if nothing follows that it could be the count of.
+fn Line.count_at_end(self) -> F64? {
+  some(:times(times)) = @next() else return none
+  if @tokens.get(@at + 1) is none | some(:separator | :close) { times } else { none }
+}
+
+fn Line.step_alone(edit self) -> List<Step> {
+  step = @step() else return []
+  if @count_at_end() is not none { fail @mistake("Put brackets round what's repeated.") }
+  [step]
 }
 
 fn Line.bracket(edit self) -> List<Step> fails Mistake {
@@ -182,6 +214,6 @@ fn Line.step_from(self, said: Wording) -> Step {
     else fail @mistake("Say how hard each step is, as in 300W, 105% or easy.")
   watts =
     Target.of(power.round().to_int_clamped()) else fail @mistake("A target is from 1 to 3000 W.")
-  is_hard = not said.zones.has(:easy) and watts * 100 >= @ftp * effort_percent
+  is_hard = not said.zones.any(zone => zone.is_easy()) and watts * 100 >= @ftp * effort_percent
   Step { seconds, watts, is_hard }
 }

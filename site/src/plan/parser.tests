@@ -129,7 +129,9 @@ test "a count that could be about several things is refused" {
   expect steps("10min warm-up, 5min 300W / 3min easy x 2{each("", ", 90s easy")}")
     == "1: Put brackets round what's repeated."
   expect steps("5min 300W\n3min easy\nRepeat 2 times\n90s easy")
-    == "3: Put the count before the lines that it repeats."
+    == "3: This only repeats one easy step. Put the count before the whole set."
+  expect steps("2x\n5min 300W\n1min 400W\n3min easy, 90s cool-down")
+    == "4: Put a blank line where the repeats end."
   expect steps("2 x 5min 300W, 90s cool-down").starts_with("1: Say how long the rest is")
 }
 
@@ -142,6 +144,7 @@ const sets = [
   ("3 sets, 5min 300W with 3min easy", true),
   ("5min 300W / 3min easy x 3", false),
   ("5min 300W x 3, 3min easy", false),
+  ("5min 300W (3min easy) x 3", false),
   ("5min 300W, 3min easy, repeat 3 times", false),
   ("5min 300W\n3min easy\nRepeat 3 times", false),
   ("Main set 3x\n5min 300W\n3min easy", false),

@@ -14,6 +14,8 @@ pub type Token =
 // A word for how hard to ride, and the share of FTP that it stands for if no number is given.
 pub table Zone | percent: Int {
   easy         | 55
+  warm_up      | 55
+  cool_down    | 55
   endurance    | 68
   tempo        | 83
   sweet_spot   | 90
@@ -24,9 +26,12 @@ pub table Zone | percent: Int {
   sprint       | 180
 }
 
+pub fn Zone.is_easy(self) -> Bool { self is :easy | :warm_up | :cool_down }
+
 table zone_named(word: Str) -> Zone? {
   "easy" or "rest" or "recovery" or "recover" or "off" or "spin" or "z1" => :easy
-  "warm" or "warmup" or "wu" or "cool" or "cooldown" or "cd" => :easy
+  "warm" or "warmup" or "wu" => :warm_up
+  "cool" or "cooldown" or "cd" => :cool_down
   "endurance" or "z2"             => :endurance
   "tempo" or "z3"                 => :tempo
   "sweet" or "sweetspot" or "sst" => :sweet_spot
@@ -100,15 +105,17 @@ fn without_asides(tokens: [Token]) -> List<Token> {
   kept
 }
 
-// A count at the end of a line repeats the bracket before it, or else the whole line.
+// A count at the end of a line repeats the bracket before it, or else the whole line. If that
+// has a warm-up or a cool-down, the count is left where it is, for the parser to refuse.
 fn with_count_in_front(take tokens: List<Token>) -> List<Token> {
   if tokens.last() is not some(:times(_)) or not tokens.any(it => it is :duration(_)) {
     return tokens
   }
 
   (body, count) = (tokens[..tokens.size - 1], tokens[tokens.size - 1])
-  start = start_of_last_bracket(body) else return [count, :open] + body + [:close]
-  body[..start] + [count] + body[start..]
+  if start_of_last_bracket(body) is some(start) { return body[..start] + [count] + body[start..] }
+  if body.any(it => it is :zone(:warm_up | :cool_down)) { return tokens }
+  [count, :open] + body + [:close]
 }
 
 // Returns none unless the tokens end with a bracket.
