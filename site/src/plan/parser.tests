@@ -165,3 +165,21 @@ test "a set whose rest comes first ends before the cool-down" {
   expect steps("2 x 3min easy / 5min 300W, 90s cool-down")
     == "180@110 300@300* 180@110 300@300* 90@110"
 }
+
+test "a dash only makes a range between two numbers of one kind" {
+  expect steps("2 x 4:00 - 300W / 3:00 - 150W") == "240@300* 180@150 240@300* 180@150"
+  expect steps("5min hard @ 300 - 3min easy") == "300@300* 180@110"
+  expect steps("Interval 1 - 5min @ 300W") == "300@300*"
+  expect steps("Set 1 - 3 x 1min on / 1min off") == "60@210* 60@110 ".repeat(3).trim()
+}
+
+test "a time means what it says" {
+  expect steps(".5h easy, .5min hard") == "1800@110 30@210*"
+  expect steps("1:30h endurance, 1:30 min hard") == "5400@136 90@210*"
+}
+
+test "a step is never passed over" {
+  expect steps("1min on\n1min off\nRep #2: 5min 300W") == "60@210* 60@110 300@300*"
+  expect steps("1min on\n1min off\n5-min hard") == "60@210* 60@110 300@210*"
+  expect steps("1min on\n1min off\n5 hard minutes") == "3: Give 5 a unit, such as min, s, W or %."
+}
