@@ -183,3 +183,19 @@ test "a step is never passed over" {
   expect steps("1min on\n1min off\n5-min hard") == "60@210* 60@110 300@210*"
   expect steps("1min on\n1min off\n5 hard minutes") == "3: Give 5 a unit, such as min, s, W or %."
 }
+
+// Ways to write half an hour, and whether each is clear enough that it has to be read.
+const half_hours = [
+  ("30min", true), ("30:00", true), ("0:30:00", true), ("0.5h", true), (".5h", true),
+  ("0:30h", true), ("0:30 hours", true), ("30-min", true), ("25-35min", true),
+  ("25:00-35:00", true), ("30\u{a0}min", true), ("30mn", false), ("30", false),
+  ("1/2 hour", false), ("0,5h", false), ("0h30", false),
+]
+
+test "however a step is labeled, timed and joined to its target, it's read as meant or refused" {
+  (time, is_clear) = half_hours[each(0..half_hours.size)]
+  label = each("", "- ", "Interval 2 - ", "Interval 2: ", "Rep #2: ", "Block 2 – ")
+  target = each("210W", "105%", "hard", "200-220W")
+  read = steps("1min on\n1min off\n{label}{time}{each(" ", " - ", " @ ")}{target}")
+  if is_clear or not read.contains(": ") { expect read == "60@210* 60@110 1800@210*" }
+}
