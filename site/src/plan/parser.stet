@@ -22,9 +22,10 @@ pub fn parse(text: Str, ftp: Ftp) -> Plan {
   var plan = Plan { ftp, steps: [] }
   var block: Block? = none
   for index, written in text.lines() + [""] {
-    tokens = tokens.tokens_of(written.cut('#').0)
+    tokens = tokens.tokens_of(written)
     count = count_alone(tokens)
-    is_step = tokens.any(token => token is :duration(_) | :times(_) | :watts(_) | :percent(_))
+    is_step = has_units(tokens)
+      or (lacks_a_unit(tokens) and (block is not none or not plan.steps.is_empty()))
     cools_down = is_step and tokens.has(:zone(:cool_down))
     if (written.is_blank() or count is not none or cools_down) and block.take() is some(ended) {
       if cools_down and tokens.has(:separator) and tokens.count(it => it is :duration(_)) > 1 {
@@ -50,6 +51,15 @@ pub fn parse(text: Str, ftp: Ftp) -> Plan {
 
   check_whole(plan)
   plan
+}
+
+fn has_units(tokens: [Token]) -> Bool {
+  tokens.any(token => token is :duration(_) | :times(_) | :watts(_) | :percent(_))
+}
+
+// Above the steps, "Week 3 threshold" is a heading. Among them, "20mn tempo" is a mistake.
+fn lacks_a_unit(tokens: [Token]) -> Bool {
+  tokens.any(token => token is :bare(_)) and tokens.any(token => token is :zone(_))
 }
 
 fn has_hard(steps: [Step]) -> Bool { steps.any(step => step.is_hard) }

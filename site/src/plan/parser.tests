@@ -169,12 +169,15 @@ test "a set whose rest comes first ends before the cool-down" {
 test "a dash only makes a range between two numbers of one kind" {
   expect steps("2 x 4:00 - 300W / 3:00 - 150W") == "240@300* 180@150 240@300* 180@150"
   expect steps("5min hard @ 300 - 3min easy") == "300@300* 180@110"
+  expect steps("5min hard @ 290-310 - 3min easy") == "1: Give 300 a unit, such as min, s, W or %."
   expect steps("Interval 1 - 5min @ 300W") == "300@300*"
   expect steps("Set 1 - 3 x 1min on / 1min off") == "60@210* 60@110 ".repeat(3).trim()
 }
 
 test "a time means what it says" {
   expect steps(".5h easy, .5min hard") == "1800@110 30@210*"
+  expect steps("10min easy...5min hard") == "600@110 300@210*"
+  expect steps("1h30 - 210W") == "5400@210*"
   expect steps("1:30h endurance, 1:30 min hard") == "5400@136 90@210*"
 }
 

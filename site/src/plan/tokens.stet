@@ -62,6 +62,8 @@ const respellings = [
   ("”", "\""),
   ("\u{2033}", "\""),
   ("''", "\""),
+  ("\u{a0}", " "),
+  ("\u{202f}", " "),
   ("zone ", "z"),
 
   // A long dash or a minus can join a range of power, as "to" does, but never one of times.
@@ -69,7 +71,7 @@ const respellings = [
   ("−", " to "),
 ]
 
-// Words that mean nothing here, such as "seated", are left out.
+// Notes are left out, and so are words that mean nothing here, such as "seated".
 pub fn tokens_of(line: Str) -> List<Token> {
   pieces = pieces_of(line)
   var tokens = List<Token>()
@@ -133,31 +135,58 @@ fn start_of_last_bracket(tokens: [Token]) -> Size? {
 
 // Cuts a line into numbers, words and single marks, so that "4x5min" is four pieces.
 fn pieces_of(line: Str) -> List<Text> {
-  var text = line.lower_ascii()
+  var text = Text(without_numbering(line.lower_ascii()).cut('#').0)
   for (fancy, plain) in respellings { text = text.replace(fancy, plain) }
 
   var pieces = List<Text>()
   var at: Size = 0
   while at < text.size {
     end = end_of_piece(text.bytes, at)
-    if not text[at].is_space() { pieces.push(text.bytes[at..end].utf8_lossy()) }
+    piece = text.bytes[at..end].utf8_lossy()
+
+    // The hyphen in "5-min" joins nothing.
+    if seconds_in(piece) is not none and pieces.last() == "-" { _ = pieces.pop() }
+    follows_hours = pieces.last() == "h" and text[at - 1] == 'h' and piece.size == 2
+    if not text[at].is_space() { pieces.push(piece) }
+
+    // The 30 in "1h30" is minutes.
+    if follows_hours and digits.has(text[at]) and text.get(end) is none | some(' ' | ',') {
+      pieces.push("min")
+    }
+
     at = end
   }
 
   pieces
 }
 
+// The 2 in "Interval 2 - 5min" or "Rep #2: 5min" is no time, and starts no range or note.
+fn without_numbering(line: Str) -> Text {
+  words = line.words().list().map(word => Text(word))
+  var kept = List<Text>()
+  for at, word in words {
+    number = word.trim_prefix("#").trim_suffix(":")
+    is_numbering = piece_at(words, at - 1) is "interval" | "rep" | "set" | "block" | "step"
+      and number.parse_digits(10) is not none
+      and (number != word or piece_at(words, at + 1) is "-" | "–" | "—")
+    if not is_numbering { kept.push(word) }
+  }
+
+  kept.join(" ")
+}
+
 fn end_of_piece(text: [u8], start: Size) -> Size {
-  if digits.has(text[start]) { return text.skip(start, number_parts) }
+  is_fraction = text[start..] is ['.', '0'..='9', ..] and text[..start] is [] | [.., ' ' | '(']
+  if digits.has(text[start]) or is_fraction { return text.skip(start, number_parts) }
   if not letters.has(text[start]) { return start + 1 }
   end = text.skip(start, letters)
   has_digit_in_name = text[start..end] == "z".bytes or text[start..end] == "vo".bytes
   if has_digit_in_name { text.skip(end, digits) } else { end }
 }
 
-// Reads 300 or 1.5, or the seconds in 5:00.
+// Reads 300, 1.5 or .5, or the seconds in 5:00.
 fn number_in(piece: Str) -> F64? {
-  if not digits.has(try piece.get(0)) { return none }
+  if not digits.has(try piece.trim_prefix(".").get(0)) { return none }
   var number = 0.0
   for part in piece.trim_suffix(":").trim_suffix(".").split(':') {
     number = number * 60.0 + try part.to_float()
@@ -199,12 +228,15 @@ fn range_of_power(pieces: [Text], at: Size) -> (Token, Size)? {
 // The pieces round a number say what it is. A range, such as 4-6min, is read as its middle.
 fn token_for_number(pieces: [Text], at: Size) -> Token? {
   (before, unit) = (piece_at(pieces, at - 1), piece_at(pieces, at + 1))
-  if unit == "-" and number_in(piece_at(pieces, at + 2)) is not none { return none }
+  if starts_a_range(pieces, at) { return none }
   own = try number_in(pieces[at])
-  low = if before == "-" { number_in(piece_at(pieces, at - 2)) else own } else { own }
+  low = if starts_a_range(pieces, at - 2) { try number_in(pieces[at - 2]) } else { own }
   number = (low + own) / 2.0
 
-  if pieces[at].trim_suffix(":").has(':') { return :duration(number) }
+  // 1:30 is a minute and a half, and 1:30h is an hour and a half.
+  colons = colons_in(pieces[at])
+  if colons == 1 and seconds_in(unit) == some(3600.0) { return :duration(number * 60.0) }
+  if colons > 0 { return :duration(number) }
   if seconds_in(unit) is some(seconds) { return :duration(number * seconds) }
   match unit {
     "w" | "watts" => :watts(number)
@@ -212,10 +244,29 @@ fn token_for_number(pieces: [Text], at: Size) -> Token? {
     "x" | "*" | "times" | "sets" | "reps" => :times(number)
     "rpm" | "bpm" => none
     _ if before is "@" | "at" => :watts(number)
-    _ if before == "x" and number_in(piece_at(pieces, at - 2)) is none => :times(number)
+    _ if follows_lone_x(pieces, at) => :times(number)
     else => :bare(number)
   }
 }
+
+// A dash only makes a range of two numbers of one kind. It doesn't in "4:00 - 300W", "x2 - 5min" or
+// "@ 300 - 3min".
+fn starts_a_range(pieces: [Text], at: Int) -> Bool {
+  (before, low, high) = (piece_at(pieces, at - 1), piece_at(pieces, at), piece_at(pieces, at + 2))
+  piece_at(pieces, at + 1) == "-"
+    and number_in(low) is not none
+    and number_in(high) is not none
+    and (colons_in(low) > 0) == (colons_in(high) > 0)
+    and not follows_lone_x(pieces, at)
+    and not (before == "-" and number_in(piece_at(pieces, at - 2)) is not none)
+    and not (before is "@" | "at" and seconds_in(piece_at(pieces, at + 3)) is not none)
+}
+
+fn follows_lone_x(pieces: [Text], at: Int) -> Bool {
+  piece_at(pieces, at - 1) == "x" and number_in(piece_at(pieces, at - 2)) is none
+}
+
+fn colons_in(number: Str) -> Size { number.trim_suffix(":").bytes.count(byte => byte == ':') }
 
 fn piece_at(pieces: [Text], at: Int) -> Str { pieces.get(at) else "" }
 
