@@ -202,3 +202,17 @@ test "however a step is labeled, timed and joined to its target, it's read as me
   read = steps("1min on\n1min off\n{label}{time}{each(" ", " - ", " @ ")}{target}")
   if is_clear or not read.contains(": ") { expect read == "60@210* 60@110 1800@210*" }
 }
+
+test "a number that isn't the target doesn't replace it" {
+  remark = each("300W @ 90 cadence", "300W on a 6% grade", "300W (HR under 90%)")
+  expect steps("5min {remark}") == "1: This step has two targets. Put a note after “#”."
+  expect steps("5min {each("hard on a 6% grade", "FTP - 10W")}")
+    == "1: This step is called hard, but its target is under half of FTP."
+  expect steps("5min {each("@ 4.5 W/kg", "90% of max HR")}")
+    == "1: Give the target in watts, or as a percentage of FTP."
+}
+
+test "“on” and “off” can be plain English" {
+  expect steps("30min on the flat at endurance pace, 2min 300W off the saddle")
+    == "1800@136 120@300*"
+}
