@@ -216,3 +216,29 @@ test "“on” and “off” can be plain English" {
   expect steps("30min on the flat at endurance pace, 2min 300W off the saddle")
     == "1800@136 120@300*"
 }
+
+// What a coach may add to a step, and whether it's so plainly no target that it has to be read.
+const remarks = [
+  ("seated", true), ("at 95 rpm", true), ("on the flat", true), ("on rollers", true),
+  ("off the saddle", true), ("on a 6% grade", false), ("@ 90 cadence", false), ("at 8", false),
+  ("85% HRmax", false), ("(85% of max heart rate)", false), ("about 4.5 W/kg", false),
+  ("10% above FTP", false),
+]
+
+test "whatever remark is added to a step, it keeps its target or is refused" {
+  (remark, is_clear) = remarks[each(0..remarks.size)]
+  (target, wanted) = each(
+    ("300W", "300@300*"),
+    ("110%", "300@220*"),
+    ("220W (110% of FTP)", "300@220*"),
+    ("vo2", "300@230*"),
+    ("tempo", "300@166*"),
+  )
+
+  read = steps("5min {each("{target} {remark}", "{remark} {target}")}\n1min on")
+  if is_clear or not read.contains(": ") { expect read == "{wanted} 60@210*" }
+}
+
+test "a low target is no mistake in a step that isn't called hard" {
+  expect steps("5min 40% FTP, 5min 40% of FTP, 1min 20W, 1min on") == "300@80 300@80 60@20 60@210*"
+}
