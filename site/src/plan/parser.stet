@@ -54,7 +54,7 @@ pub fn parse(text: Str, ftp: Ftp) -> Plan {
 }
 
 fn has_units(tokens: [Token]) -> Bool {
-  tokens.any(token => token is :duration(_) | :times(_) | :watts(_) | :percent(_))
+  tokens.any(token => token is :duration(_) | :times(_) | :watts(_) | :percent(_) | :other_measure)
 }
 
 // Above the steps, "Week 3 threshold" is a heading. Among them, "20mn tempo" is a mistake.
@@ -184,7 +184,7 @@ fn Line.bracket(edit self) -> List<Step> fails Mistake {
 }
 
 // What has been said so far about one step.
-data Wording { seconds: F64? = none, watts: F64? = none, zones: List<Zone> = [] }
+data Wording { seconds: F64? = none, targets: List<F64> = [], zones: List<Zone> = [] }
 
 // Returns none for a remark that has no numbers in it.
 fn Line.step(edit self) -> Step? {
@@ -194,17 +194,18 @@ fn Line.step(edit self) -> Step? {
       :duration(seconds) if said.seconds is none => said.seconds = seconds
       :duration(seconds) if @continues_a_time(seconds) =>
         said.seconds = (said.seconds else 0.0) + seconds
-      :watts(watts) => said.watts = watts
-      :percent(percent) => said.watts = F64(@ftp) * percent / 100.0
+      :watts(watts) => said.targets.push(watts)
+      :percent(percent) => said.targets.push(F64(@ftp) * percent / 100.0)
       :zone(zone) => said.zones.push(zone)
       :bare(number) => fail @mistake("Give {number} a unit, such as min, s, W or %.")
+      :other_measure => fail @mistake("Give the target in watts, or as a percentage of FTP.")
       else => break
     }
 
     @at += 1
   }
 
-  if said.seconds is none and said.watts is none { return none }
+  if said.seconds is none and said.targets.is_empty() { return none }
   @step_from(said)
 }
 
@@ -218,12 +219,27 @@ fn Line.step_from(self, said: Wording) -> Step {
   length = said.seconds else fail @mistake("Say how long to ride at that power.")
   seconds = Seconds.of(length.round().to_int_clamped())
     else fail @mistake("A step lasts from 1 second to 24 hours.")
-  zone_watts = said.zones.first().map(zone => F64(@ftp * zone.percent) / 100.0)
-  power = said.watts
-    else zone_watts
+
+  // "On" only says how hard if nothing else does, since it may be as in "on rollers".
+  zone = said.zones.min_by(it => it == :on)
+  power = said.targets.last()
+    else zone.map(it => F64(@ftp * it.percent) / 100.0)
     else fail @mistake("Say how hard each step is, as in 300W, 105% or easy.")
   watts =
     Target.of(power.round().to_int_clamped()) else fail @mistake("A target is from 1 to 3000 W.")
-  is_hard = not said.zones.any(zone => zone.is_easy()) and watts * 100 >= @ftp * effort_percent
-  Step { seconds, watts, is_hard }
+  if said.zones.any(it => it.is_easy()) { return Step { seconds, watts, is_hard: false } }
+
+  // A gradient or a cadence can look like a target, but seldom agrees with the rest of the step.
+  if said.targets.any(other => (other - power).abs() > power / 10.0) {
+    fail @mistake("This step has two targets. Put a note after “#”.")
+  }
+
+  if zone is some(called)
+      and called != :on
+      and called.percent >= effort_percent
+      and 2 * watts < @ftp {
+    fail @mistake("This step is called hard, but its target is under half of FTP.")
+  }
+
+  Step { seconds, watts, is_hard: watts * 100 >= @ftp * effort_percent }
 }

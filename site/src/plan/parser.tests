@@ -204,11 +204,11 @@ test "however a step is labeled, timed and joined to its target, it's read as me
 }
 
 test "a number that isn't the target doesn't replace it" {
-  remark = each("300W @ 90 cadence", "300W on a 6% grade", "300W (HR under 90%)")
+  remark = each("300W @ 90", "300W on a 6% grade")
   expect steps("5min {remark}") == "1: This step has two targets. Put a note after “#”."
   expect steps("5min {each("hard on a 6% grade", "FTP - 10W")}")
     == "1: This step is called hard, but its target is under half of FTP."
-  expect steps("5min {each("@ 4.5 W/kg", "90% of max HR")}")
+  expect steps("5min {each("@ 4.5 W/kg", "90% of max HR", "300W (HR under 90%)")}")
     == "1: Give the target in watts, or as a percentage of FTP."
 }
 
@@ -239,6 +239,11 @@ test "whatever remark is added to a step, it keeps its target or is refused" {
   if is_clear or not read.contains(": ") { expect read == "{wanted} 60@210*" }
 }
 
+test "an easy step may ramp between two targets, and an hour is no heart rate" {
+  expect steps("10min warm-up from 100W up to 200W, 1 hr 80%") == "600@200 3600@160*"
+}
+
 test "a low target is no mistake in a step that isn't called hard" {
-  expect steps("5min 40% FTP, 5min 40% of FTP, 1min 20W, 1min on") == "300@80 300@80 60@20 60@210*"
+  expect steps("5min 40% FTP, 5min 40% of threshold, 1min 20W, 1min on")
+    == "300@80 300@80 60@20 60@210*"
 }

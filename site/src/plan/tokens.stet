@@ -7,6 +7,7 @@ pub type Token =
   | zone(Zone)
   | times(F64)
   | bare(F64)
+  | other_measure  // Of how hard to ride, such as W/kg or a share of heart rate.
   | open
   | close
   | separator
@@ -21,6 +22,7 @@ pub table Zone | percent: Int {
   sweet_spot   | 90
   threshold    | 100
   hard         | 105
+  on           | 105
   vo2          | 115
   anaerobic    | 135
   sprint       | 180
@@ -36,7 +38,8 @@ table zone_named(word: Str) -> Zone? {
   "tempo" or "z3"                 => :tempo
   "sweet" or "sweetspot" or "sst" => :sweet_spot
   "threshold" or "ftp" or "z4"    => :threshold
-  "hard" or "on"                  => :hard
+  "hard"                          => :hard
+  "on"                            => :on
   "vo2" or "z5"                   => :vo2
   "anaerobic" or "z6"             => :anaerobic
   "sprint" or "sprints" or "z7"   => :sprint
@@ -78,7 +81,9 @@ pub fn tokens_of(line: Str) -> List<Token> {
   var at: Size = 0
   while at < pieces.size {
     if number_in(pieces[at]) is none {
-      if token_for_word(pieces[at]) is some(token) { tokens.push(token) }
+      if not is_no_zone(pieces, at) and token_for_word(pieces[at]) is some(token) {
+        tokens.push(token)
+      }
     } else if range_of_power(pieces, at) is some((middle, last)) {
       tokens.push(middle)
       at = last
@@ -195,6 +200,15 @@ fn number_in(piece: Str) -> F64? {
   number
 }
 
+// As in "off the saddle" or "40% of FTP".
+fn is_no_zone(pieces: [Text], at: Size) -> Bool {
+  match pieces[at] {
+    "on" | "off" => piece_at(pieces, at + 1) is "the" | "a" | "an" | "your"
+    "ftp" | "threshold" => piece_at(pieces, if piece_at(pieces, at - 1) == "of" { at - 2 } else { at - 1 }) == "%"
+    else => false
+  }
+}
+
 fn token_for_word(word: Str) -> Token? {
   match word {
     "(" | "[" => :open
@@ -239,10 +253,13 @@ fn token_for_number(pieces: [Text], at: Size) -> Token? {
   if colons > 0 { return :duration(number) }
   if seconds_in(unit) is some(seconds) { return :duration(number * seconds) }
   match unit {
+    "w" | "watts" if piece_at(pieces, at + 3) == "kg" => :other_measure
+    "%" if is_near_heart_rate(pieces, at) => :other_measure
     "w" | "watts" => :watts(number)
     "%" => :percent(number)
     "x" | "*" | "times" | "sets" | "reps" => :times(number)
     "rpm" | "bpm" => none
+    "cadence" => :bare(number)
     _ if before is "@" | "at" => :watts(number)
     _ if follows_lone_x(pieces, at) => :times(number)
     else => :bare(number)
@@ -260,6 +277,16 @@ fn starts_a_range(pieces: [Text], at: Int) -> Bool {
     and not follows_lone_x(pieces, at)
     and not (before == "-" and number_in(piece_at(pieces, at - 2)) is not none)
     and not (before is "@" | "at" and seconds_in(piece_at(pieces, at + 3)) is not none)
+}
+
+fn is_near_heart_rate(pieces: [Text], at: Size) -> Bool {
+  for near in at - 3..=at + 4 {
+    word = piece_at(pieces, near)
+    is_hours = number_in(piece_at(pieces, near - 1)) is not none
+    if word is "hrmax" | "mhr" | "lthr" | "heart" or (word == "hr" and not is_hours) { return true }
+  }
+
+  false
 }
 
 fn follows_lone_x(pieces: [Text], at: Int) -> Bool {
