@@ -202,3 +202,15 @@ test "a range of power means its middle" {
       .map(it => (wording.prescription(it.interval), it.verdict(), it.performance()?.percent()))
     == [("5 min at 300 W", :on_target, 97), ("5 min at 300 W", :on_target, 97)]
 }
+
+test "a repeat that was ridden a little late, in a gap, isn't called skipped" {
+  review = review_of([easy(600), hard, easy(250), :gap(260), easy(120), hard, easy(600)])
+  expect review.verdicts() == [:on_target, :unrecorded, :on_target]
+}
+
+test "an effort isn't cut short by a gap that lasts to the end of the recording" {
+  (half, rest) = (Leg.steady(120, 300), easy(120))
+  expect review_of([easy(600), hard, rest, hard, rest, half, :gap(20)]).verdicts()[2]
+    == :partly_recorded
+  expect review_of([:gap(20), half, rest, hard, rest, hard, rest]).verdicts()[0] == :partly_recorded
+}
