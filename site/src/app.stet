@@ -40,7 +40,10 @@ view TopBar() {
     <menus.Menu class="ghost">
       view label() { "Examples" <Icon name={icons.chevron_down}/> }
       if session.has_saved {
-        <menus.RadioItem checked={session.example is none} on.click={if not session.open_saved() { editor.open_to_mend(session.saved) }}>
+        <menus.RadioItem
+          checked={session.example is none}
+          on.click={if not session.open_saved() { editor.open_to_mend(session.saved) }}
+        >
           "Your last workout"
         </menus.RadioItem>
       }

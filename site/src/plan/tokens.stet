@@ -32,8 +32,8 @@ pub fn Zone.is_easy(self) -> Bool { self is :easy | :warm_up | :cool_down }
 
 table zone_named(word: Str) -> Zone? {
   "easy" or "rest" or "recovery" or "recover" or "off" or "spin" or "z1" => :easy
-  "warm" or "warmup" or "wu" => :warm_up
-  "cool" or "cooldown" or "cd" => :cool_down
+  "warm" or "warmup" or "wu"      => :warm_up
+  "cool" or "cooldown" or "cd"    => :cool_down
   "endurance" or "z2"             => :endurance
   "tempo" or "z3"                 => :tempo
   "sweet" or "sweetspot" or "sst" => :sweet_spot
@@ -204,7 +204,8 @@ fn number_in(piece: Str) -> F64? {
 fn is_no_zone(pieces: [Text], at: Size) -> Bool {
   match pieces[at] {
     "on" | "off" => piece_at(pieces, at + 1) is "the" | "a" | "an" | "your"
-    "ftp" | "threshold" => piece_at(pieces, if piece_at(pieces, at - 1) == "of" { at - 2 } else { at - 1 }) == "%"
+    "ftp" | "threshold" =>
+      piece_at(pieces, if piece_at(pieces, at - 1) == "of" { at - 2 } else { at - 1 }) == "%"
     else => false
   }
 }
