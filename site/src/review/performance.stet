@@ -31,6 +31,12 @@ pub fn Performance.new(ride: Ride, interval: Interval, effort: Effort) -> Perfor
   claim is_weak(ride, interval, effort)
     == (result.verdicts.has(:under) or result.verdicts.has(:cut_short))
 
+  // An effort is only Cut short if something was recorded on each side of it.
+  claim if result.verdicts.has(:cut_short) {
+    (any second in 0..effort.span.start { ride.readings[second] is not none })
+      and any second in effort.span.end..ride.length() { ride.readings[second] is not none }
+  }
+
   // A stop counts as zero in the average, and is left out of the power that's judged.
   spec worked = working_beats(ride, interval, effort)
   claim average(ride.during(effort.span)) == some(result.watts)

@@ -25,6 +25,13 @@ pub fn Review.new(plan: Plan, ride: Ride, struck_out: [Size] = []) -> Review {
     }
   }
 
+  // Nobody is said to have skipped an interval that a gap could be hiding.
+  claim every at, it in result.repeats {
+    if it.outcome is :absent(:skipped, some(due)) and not struck_out.has(at) {
+      not gap_could_hide(it.interval.seconds(), due, ride)
+    }
+  }
+
   // One that's marked as skipped says so, and no extra shares a second with an effort.
   claim every at, it in result.repeats {
     if struck_out.has(at) { it.outcome is :absent(:skipped, _) }
@@ -68,6 +75,17 @@ pub spec fn Repeat.tells_of(self, matched: Effort?, ride: Ride) -> Bool {
       and done == Performance(ride, @interval, done.effort)
     :absent(verdict, _) => matched is none and verdict is :skipped | :not_reached | :unrecorded
   }
+}
+
+// Half of `due` is missing, or some of it is in a gap that's as long as the interval.
+spec fn gap_could_hide(planned: Int, due: Span, ride: Ride) -> Bool {
+  due.end <= ride.length()
+    and (2 * ride.during(due).count(reading => reading is none) >= due.length()
+      or any start in 0..=ride.length() - planned {
+        start < due.end
+          and due.start < start + planned
+          and every second in start..start + planned { ride.readings[second] is none }
+      })
 }
 
 // The highest target among the repeats that fall within `span`.
