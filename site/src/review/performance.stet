@@ -185,7 +185,9 @@ fn may_be_unseen(ride: Ride, interval: Interval, effort: Effort) -> Bool {
 
 // Whether the effort could have been this much longer, in seconds next to it that weren't recorded.
 fn could_hide(seconds: Int, ride: Ride, span: Span) -> Bool {
-  require seconds > 0
+  require seconds > 0 and span.end <= ride.length()
+  claim if every second in 0..span.start { ride.readings[second] is none } { result }
+  claim if every second in span.end..ride.length() { ride.readings[second] is none } { result }
 
   // Away from the ends of the recording, there's no such doubt unless a second is missing nearby.
   spec is_inside = span.start > 0 and span.end + 3 <= ride.length()
@@ -198,7 +200,14 @@ fn could_hide(seconds: Int, ride: Ride, span: Span) -> Bool {
 
   // A burst's edge may be a weak pedal stroke or two away from the gap.
   near = Span { start: max(span.start - 3, 0), end: span.end + 3 }
-  if span.start == 0 or near.end > ride.length() { return true }
+  if near.end > ride.length() { return true }
+
+  // A gap at either end of the recording could be of any length.
+  if ride.readings[..span.start].all(it => it is none)
+      or ride.readings[near.end - 1..].all(it => it is none) {
+    return true
+  }
+
   reach = Span { start: max(near.start - seconds, 0), end: min(near.end + seconds, ride.length()) }
   gaps = ride.gaps(reach).filter(gap => gap.overlap(near) is not none and gap.overlap(span) is none)
   gaps.sum(gap => gap.length()) >= seconds

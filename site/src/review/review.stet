@@ -25,12 +25,8 @@ pub fn Review.new(plan: Plan, ride: Ride, struck_out: [Size] = []) -> Review {
     }
   }
 
-  // Nobody is said to have skipped an interval that a gap could be hiding.
-  claim every at, it in result.repeats {
-    if it.outcome is :absent(:skipped, some(due)) and not struck_out.has(at) {
-      not gap_could_hide(it.interval.seconds(), due, ride)
-    }
-  }
+  // Unless it's marked, the reason that's given for an absent one fits the recording.
+  claim every at, it in result.repeats { struck_out.has(at) or it.has_a_fair_reason(ride) }
 
   // One that's marked as skipped says so, and no extra shares a second with an effort.
   claim every at, it in result.repeats {
@@ -53,6 +49,8 @@ pub fn Review.new(plan: Plan, ride: Ride, struck_out: [Size] = []) -> Review {
       it.position == at and it.interval == intervals[at] and it.tells_of(efforts[at], ride)
     }
 
+    invariant every at, it in repeats { struck_out.has(at) or it.has_a_fair_reason(ride) }
+
     outcome: Outcome = if efforts[position] is some(effort) {
       :ridden(Performance(ride, interval, effort))
     } else {
@@ -74,6 +72,18 @@ pub spec fn Repeat.tells_of(self, matched: Effort?, ride: Ride) -> Bool {
       and Performance(ride, @interval, done.effort) returns _
       and done == Performance(ride, @interval, done.effort)
     :absent(verdict, _) => matched is none and verdict is :skipped | :not_reached | :unrecorded
+  }
+}
+
+// Nobody is said to have skipped an interval that a gap could be hiding, or is excused without one.
+spec fn Repeat.has_a_fair_reason(self, ride: Ride) -> Bool {
+  match @outcome {
+    :absent(:skipped, some(due)) => not gap_could_hide(@interval.seconds(), due, ride)
+    :absent(:unrecorded, some(due)) => gap_could_hide(@interval.seconds(), due, ride)
+    :absent(:unrecorded, none) => false
+    :absent(:not_reached, some(due)) =>
+      due.end == ride.length() and 2 * due.length() <= @interval.seconds()
+    else => true
   }
 }
 
@@ -144,22 +154,49 @@ fn where_due(
 fn why_absent(due: Span, room: Span, ride: Ride) -> Verdict {
   require room.end <= ride.length()
 
-  // Nobody is said to have skipped an interval whose time is mostly missing from the recording.
-  claim if result == :skipped and due.overlap(room) is some(seen) {
-    2 * missing_count(ride.during(seen)) < seen.length()
-  }
-
-  // The other two are only said for their own reasons.
   claim result is :skipped | :not_reached | :unrecorded
   claim (result == :not_reached)
     == (room.end == ride.length() and 2 * (room.end - due.start) <= due.length())
-  claim if result == :unrecorded {
-    due.overlap(room) is some(seen) and 2 * missing_count(ride.during(seen)) >= seen.length()
+  claim if result != :not_reached {
+    (result == :unrecorded)
+      == (due.overlap(room) is some(seen) and gap_could_hide(due.length(), seen, ride))
   }
 
   if room.end == ride.length() and due.start + due.length() / 2 >= room.end { return :not_reached }
   seen = due.overlap(room) else return :skipped
-  if 2 * missing_count(ride.during(seen)) >= seen.length() { :unrecorded } else { :skipped }
+  if 2 * missing_count(ride.during(seen)) >= seen.length() { return :unrecorded }
+
+  // She may have started a little early or late, and ridden all of it in the gap.
+  if meets_a_gap(seen, due.length(), ride) { :unrecorded } else { :skipped }
+}
+
+fn meets_a_gap(span: Span, least_seconds: Size, ride: Ride) -> Bool {
+  require span.start < span.end <= ride.length() and least_seconds > 0
+  claim result == any start in 0..=ride.length() - least_seconds {
+    start < span.end
+      and span.start < start + least_seconds
+      and every second in start..start + least_seconds { ride.readings[second] is none }
+  }
+
+  first = max(span.start + 1 - least_seconds, 0)
+  var gap_start = first
+  for second in first..min(span.end - 1 + least_seconds, ride.length()) {
+    invariant first <= gap_start <= second < gap_start + least_seconds
+    invariant every earlier in gap_start..second { ride.readings[earlier] is none }
+    invariant every start in first..gap_start {
+      any earlier in start..start + least_seconds {
+        earlier < gap_start and ride.readings[earlier] is not none
+      }
+    }
+
+    if ride.readings[second] is not none {
+      gap_start = second + 1
+    } else if second + 1 - gap_start == least_seconds {
+      return true
+    }
+  }
+
+  false
 }
 
 // A minute or more at 90% of FTP costs the rider enough for the coach to want to know.

@@ -58,6 +58,13 @@ test "half of an interval's time decides whether it's unrecorded, not reached or
   expect review_of(two + [easy(121)]).verdicts()[2] == :skipped
 }
 
+test "a gap only hides a late repeat if it's as long as the repeat, and begins in its time" {
+  two = [easy(600), hard, easy(120), hard, easy(120)]
+  expect review_of(two + [easy(239), :gap(240), easy(600)]).verdicts()[2] == :unrecorded
+  expect review_of(two + [easy(239), :gap(239), easy(600)]).verdicts()[2] == :skipped
+  expect review_of(two + [easy(240), :gap(900), easy(600)]).verdicts()[2] == :skipped
+}
+
 data Stretch { seconds: u8, watts: u16? }
 
 test "any ride at all gets a review whose spans lie within it" (
