@@ -221,3 +221,8 @@ test "an effort isn't cut short by a gap that lasts to the end of the recording"
     == :partly_recorded
   expect review_of([:gap(20), half, rest, hard, rest, hard, rest]).verdicts()[0] == :partly_recorded
 }
+
+test "hard riding that runs on from an effort is an extra" {
+  expect told(four_by_five, "15@160 {three_of_four} 3@150 5@310 20@270 15@160")[3..]
+    == ["On target 39:00", "Extra 44:00 to 1:04:00"]
+}
