@@ -1,3 +1,4 @@
+import random
 import ../examples/rider { Leg }
 import ../format { clock }
 import ../plan/parser
@@ -220,6 +221,23 @@ test "an effort isn't cut short by a gap that lasts to the end of the recording"
   expect review_of([easy(600), hard, rest, hard, rest, half, :gap(20)]).verdicts()[2]
     == :partly_recorded
   expect review_of([:gap(20), half, rest, hard, rest, hard, rest]).verdicts()[0] == :partly_recorded
+}
+
+test "any minute that's all above 90% of FTP, and outside the efforts, is part of an extra" {
+  var rng = random.new(each(0..300))
+  ride =
+    rider.smooth(List.filled_by(14, _ => Leg.steady(rng.between(10, 400), rng.between(150, 330))))
+  review = Review(parser.parse(three_repeats, 280), ride)
+  efforts = review.repeats.filter_map(it => it.performance()?.effort.span)
+  var run = 0
+  for second, reading in ride.readings {
+    is_unasked = (reading else 0) > 252 and not efforts.any(it => it.has(second))
+    run = if is_unasked { run + 1 } else { 0 }
+    if run == 60 {
+      minute = Span { start: second - 59, end: second + 1 }
+      expect review.extras.any(it => it.overlap(minute) == some(minute))
+    }
+  }
 }
 
 test "hard riding that runs on from an effort is an extra" {
