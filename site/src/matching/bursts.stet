@@ -16,6 +16,8 @@ pub fn bursts(ride: Ride, level: Int, patience: Int) -> List<Span> {
 
 // The same for a part of the ride, with the most that a burst may spend given in joules.
 pub fn bursts_within(ride: Ride, part: Span, level: Int, most_to_spend: Int) -> List<Span> {
+  claim every it in result { part.start <= it.start and it.end <= part.end }
+
   var found = List<Span>()
   var burst = Span { start: part.start, end: part.start }
   var credit = 0, most = 0, missing = 0

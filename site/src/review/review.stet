@@ -1,5 +1,5 @@
 // The workout as it was performed: what became of each interval in the plan.
-import ../matching/bursts { bursts }
+import ../matching/bursts { bursts_within }
 import ../matching/efforts { Effort }
 import ../matching/matching { Matching }
 import ../plan/plan { Interval, Plan }
@@ -205,7 +205,29 @@ fn extras(ride: Ride, plan: Plan, efforts: [Effort?]) -> List<Span> {
     extra.length() >= 60 and every effort in efforts { effort?.span.overlap(extra) is none }
   }
 
-  matched = efforts.filter_map(effort => effort?.span)
-  bursts(ride, plan.ftp * 90 / 100, 10)
-    .filter(burst => burst.length() >= 60 and matched.all(span => span.overlap(burst) is none))
+  var free: List<Span> = [ride.whole()]
+  for at, effort in efforts {
+    invariant every part in free {
+      part.end <= ride.length() and every done in efforts[..at] { done?.span.overlap(part) is none }
+    }
+
+    taken = effort?.span else continue
+    free = free.flat_map(part => part.without(taken))
+  }
+
+  free.flat_map(part => hard_stretches(ride, part, plan.ftp * 90 / 100))
+}
+
+fn hard_stretches(ride: Ride, part: Span, level: Int) -> List<Span> {
+  require part.end <= ride.length()
+  claim every it in result {
+    it.length() >= 60 and part.start <= it.start and it.end <= part.end
+  }
+
+  // A burst ends at its peak, so it leaves out riding after a dip that's only just above the level.
+  found = bursts_within(ride, part, level, 10 * level).filter(it => it.length() >= 60)
+  steady = ride
+    .runs(part, reading => (reading else 0) > level)
+    .filter(run => run.length() >= 60 and found.all(it => it.overlap(run) is none))
+  (found + steady).sorted_by(it => it.start)
 }

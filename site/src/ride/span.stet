@@ -16,5 +16,13 @@ pub fn Span.overlap(self, other: Span) -> Span? {
   if start < end { Span { start, end } } else { none }
 }
 
+// What's left before `other` and after it.
+pub fn Span.without(self, other: Span) -> List<Span> {
+  claim every it in result { @start <= it.start and it.end <= @end and it.overlap(other) is none }
+
+  shared = @overlap(other) else return [self]
+  [Span { start: @start, end: shared.start }, Span { start: shared.end, end: @end }]
+}
+
 expect Span { start: 2, end: 6 }.overlap(Span { start: 4, end: 9 }) == Span { start: 4, end: 6 }
 expect Span { start: 2, end: 4 }.overlap(Span { start: 4, end: 9 }) is none
