@@ -33,6 +33,9 @@ pub fn Plan.intervals(self) -> List<Interval> {
     }
   }
 
+  // Any rest, however short, parts two intervals.
+  claim result.size == range_list(0, @steps.size).count(at => starts_an_interval(at, @steps))
+
   var intervals = List<Interval>()
   var now: Size = 0, rested: Size = 0
   for at, step in @steps {
@@ -44,6 +47,8 @@ pub fn Plan.intervals(self) -> List<Interval> {
       }
     }
 
+    invariant intervals.size == range_list(0, at).count(it => starts_an_interval(it, @steps))
+    invariant at == 0 or (rested == 0) == @steps[at - 1].is_hard
     invariant now
       == rested + if intervals.last() is some(last) { last.due + last.seconds() } else { 0 }
 
@@ -60,6 +65,10 @@ pub fn Plan.intervals(self) -> List<Interval> {
   }
 
   intervals
+}
+
+spec fn starts_an_interval(at: Int, steps: [Step]) -> Bool {
+  steps.get(at)?.is_hard == some(true) and steps.get(at - 1)?.is_hard != some(true)
 }
 
 // Each interval is due when the one before it, and the rest between them, are over.

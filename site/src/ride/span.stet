@@ -18,7 +18,9 @@ pub fn Span.overlap(self, other: Span) -> Span? {
 
 // What's left before `other` and after it.
 pub fn Span.without(self, other: Span) -> List<Span> {
-  claim every it in result { @start <= it.start and it.end <= @end and it.overlap(other) is none }
+  claim every it in result {
+    @start <= it.start and it.end <= @end and it.overlap(other) is none
+  }
 
   shared = @overlap(other) else return [self]
   [Span { start: @start, end: shared.start }, Span { start: shared.end, end: @end }]
