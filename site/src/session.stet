@@ -61,8 +61,9 @@ pub fn open_saved() -> Bool {
 
 fn save() {
   if @example is not none { return }
-  @in_tab.set(Saved.of(@workout))
-  @in_browser.set(@in_tab.value)
+  latest = Saved.of(@workout)
+  @in_tab.set(latest)
+  @in_browser.set(latest)
 }
 
 pub fn open_example(chosen: Example) {
