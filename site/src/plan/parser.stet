@@ -26,7 +26,7 @@ pub fn parse(text: Str, ftp: Ftp) -> Plan {
     count = count_alone(tokens)
     is_step = has_units(tokens)
       or (lacks_a_unit(tokens) and (block is not none or not plan.steps.is_empty()))
-    cools_down = is_step and tokens.has(:zone(:cool_down))
+    cools_down = tokens.has(:zone(:cool_down)) and (is_step or written.words().list().size <= 2)
     if (written.is_blank() or count is not none or cools_down) and block.take() is some(ended) {
       if cools_down and tokens.has(:separator) and tokens.count(it => it is :duration(_)) > 1 {
         fail Mistake { line: index + 1, message: "Put a blank line where the repeats end." }

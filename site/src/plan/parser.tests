@@ -161,6 +161,11 @@ test "whatever comes before and after a set, the plan is read as it was meant or
   }
 }
 
+test "a heading for the cool-down ends a set, and a remark about keeping cool doesn't" {
+  expect steps("2x\n5min 300W\n3min easy, keep cool\nCool down\n90s z1")
+    == "300@300* 180@110 300@300* 180@110 90@110"
+}
+
 test "a set whose rest comes first ends before the cool-down" {
   expect steps("2 x 3min easy / 5min 300W, 90s cool-down")
     == "180@110 300@300* 180@110 300@300* 90@110"

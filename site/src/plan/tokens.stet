@@ -32,8 +32,9 @@ pub fn Zone.is_easy(self) -> Bool { self is :easy | :warm_up | :cool_down }
 
 table zone_named(word: Str) -> Zone? {
   "easy" or "rest" or "recovery" or "recover" or "off" or "spin" or "z1" => :easy
+  "cool"                          => :easy
   "warm" or "warmup" or "wu"      => :warm_up
-  "cool" or "cooldown" or "cd"    => :cool_down
+  "cooldown" or "cd"              => :cool_down
   "endurance" or "z2"             => :endurance
   "tempo" or "z3"                 => :tempo
   "sweet" or "sweetspot" or "sst" => :sweet_spot
@@ -68,6 +69,8 @@ const respellings = [
   ("\u{a0}", " "),
   ("\u{202f}", " "),
   ("zone ", "z"),
+  ("cool down", "cooldown"),
+  ("cool-down", "cooldown"),
 
   // A long dash or a minus can join a range of power, as "to" does, but never one of times.
   ("—", " to "),
