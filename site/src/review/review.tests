@@ -93,14 +93,23 @@ test "any ride at all gets a review whose spans lie within it" (
 const four_by_five = "15min warm-up, 4 x 5min 310W / 3min easy"
 const three_of_four = "5@310 3@150 5@310 3@150 5@310"
 
-// What's said of each interval and each extra. In the ride, 5@160 is five minutes at 160 W.
-fn told(plan: Str, ride: Str) -> List<Text> {
+// In a ride, 5@160 is five minutes at 160 W, 0:40@0 is a stop, and 0:40@gap wasn't recorded.
+fn written(ride: Str) -> Ride {
   legs = ride.words().list().map(word => {
-    (minutes, watts) = word.cut('@')
-    Leg.steady(60 * (minutes.to_int() else panic("minutes")), watts?.to_int() else panic("watts"))
+    (time, power) = word.cut('@')
+    (minutes, rest) = time.cut(':')
+    seconds = 60 * whole(minutes) + whole(rest else "0")
+    if power == "gap" { Leg.gap(seconds) } else { :steady(seconds, whole(power else "")) }
   })
 
-  review = Review(parser.parse(plan, 280), rider.smooth(legs))
+  rider.smooth(legs)
+}
+
+fn whole(number: Str) -> Int { number.to_int() else panic("“{number}” is no number") }
+
+// What's said of each interval and each extra.
+fn told(plan: Str, ride: Str) -> List<Text> {
+  review = Review(parser.parse(plan, 280), written(ride))
   repeats = review.repeats.map(it => if it.performance() is some(done) {
     "{it.verdict().label} {clock(done.effort.span.start)}"
   } else {
@@ -243,4 +252,34 @@ test "any minute that's all above 90% of FTP, and outside the efforts, is part o
 test "hard riding that runs on from an effort is an extra" {
   expect told(four_by_five, "15@160 {three_of_four} 3@150 5@310 20@270 15@160")[3..]
     == ["On target 39:00", "Extra 44:00 to 1:04:00"]
+}
+
+// The review of four repeats, of which the first is ridden like this and the others are perfect.
+fn first_ridden_as(attempt: Str) -> Review {
+  ride = written("15@160 {attempt} 3@140 5@310 3@140 5@310 3@140 5@310 15@150")
+  Review(parser.parse(four_by_five, 280), ride)
+}
+
+test "a long stop doesn't make up for riding little of a repeat" {
+  repeats = first_ridden_as("0:45@310 3@0 0:45@310").repeats
+  expect repeats[0].verdicts() == [:cut_short, :interrupted]
+  expect wording.remarks(repeats[0])
+    == "Rode 1:30 of 5:00. Stopped or eased off for 3:00, and averaged 310 W apart from that."
+  expect repeats[1..].map(it => (it.verdict(), clock(it.span()?.start else 0)))
+    == [(:on_target, "22:30"), (:on_target, "30:30"), (:on_target, "38:30")]
+}
+
+test "a stop counts for a quarter of the planned time at most, and a gap counts in full" {
+  expect first_ridden_as("1:40@310 1:45@0 1:35@310").repeats[0].verdicts() == [:interrupted]
+  expect first_ridden_as("1:40@310 1:46@gap 1:34@310").repeats[0].verdicts() == [:partly_recorded]
+
+  short = first_ridden_as("1:40@310 1:46@0 1:34@310").repeats[0]
+  expect short.verdicts() == [:cut_short, :interrupted]
+  expect wording.remarks(short).starts_with("Rode 3:14 of 5:00. ")
+}
+
+test "the time that she's said to have ridden takes in the missing seconds" {
+  short = first_ridden_as("0:45@310 2@0 0:30@gap 0:45@310").repeats[0]
+  expect short.verdicts() == [:cut_short, :interrupted, :partly_recorded]
+  expect wording.remarks(short).starts_with("Rode 2:00 of 5:00. ")
 }
