@@ -37,6 +37,17 @@ pub fn Performance.new(ride: Ride, interval: Interval, effort: Effort) -> Perfor
       and any second in effort.span.end..ride.length() { ride.readings[second] is not none }
   }
 
+  // A stop never passes for work: under half of an interval is Cut short, unless a gap could hide
+  // the rest. The briefest are left out, since any may be 3 seconds short.
+  spec ridden =
+    effort.span.length() - effort.pauses.sum(pause => recorded_count(ride.during(pause)))
+  claim if 2 * ridden < interval.seconds() and interval.seconds() >= 12 {
+    result.verdicts.has(:cut_short) or result.verdicts.has(:partly_recorded)
+  }
+
+  // She's never Cut short if she pedaled for the whole time, or could have in the missing seconds.
+  claim if ridden >= interval.seconds() { not result.verdicts.has(:cut_short) }
+
   // A stop counts as zero in the average, and is left out of the power that's judged.
   spec worked = working_beats(ride, interval, effort)
   claim average(ride.during(effort.span)) == some(result.watts)

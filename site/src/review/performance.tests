@@ -1,3 +1,4 @@
+import random
 import ../examples/rider { Leg }
 import ../matching/matching { Matching }
 import ../plan/parser
@@ -129,4 +130,21 @@ test "over-unders keep their targets across a stop, whether or not the clock ran
   expect (paused.quarters + ran.quarters).all(quarter => quarter.watts == quarter.target)
   expect ran.steps.map(step => (step.span.start, step.span.end, step.target))
     == [(120, 220, 270), (260, 270, 270), (270, 420, 330)]
+}
+
+test "her riding and the gaps count in full toward the length, and her stops up to a quarter" {
+  planned = each(180, 301, 303, 600, 1200)
+  var rng = random.new(each(0..100))
+  pieces = rng.between(2, 3)
+  piece = planned * rng.between(35, 110) / 100 / pieces
+  var legs: List<Leg> = [:steady(piece, 300)]
+  var stopped = 0, missing = 0
+  for _ in 1..pieces {
+    (stop, gap) = (rng.between(11, 100), rng.below(2) * rng.below(40))
+    legs += [:stop(stop), :gap(gap), :steady(piece, 300)]
+    (stopped, missing) = (stopped + stop, missing + gap)
+  }
+
+  counted = pieces * piece + missing + min(stopped, planned / 4)
+  expect perform(legs, "{planned}s 300W").verdicts.has(:cut_short) == (10 * counted < 9 * planned)
 }
