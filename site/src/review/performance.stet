@@ -68,7 +68,7 @@ pub fn Performance.new(ride: Ride, interval: Interval, effort: Effort) -> Perfor
     quarters: split(beats, 4),
     steps: split_by_target(beats),
     fade: if halves is [first, second] { fade_between(first, second) } else { 0 },
-    stopped: effort.pauses.sum(pause => recorded_count(ride.during(pause))),
+    stopped: stopped_in(ride, effort),
     missing: missing_count(ride.during(effort.span)),
   }
 
@@ -80,7 +80,7 @@ pub fn Performance.new(ride: Ride, interval: Interval, effort: Effort) -> Perfor
 // on purpose, so that a slip in the code's can't change both.
 pub spec fn Performance.has_its_results(self, ride: Ride, interval: Interval) -> Bool {
   planned = interval.seconds()
-  short_by = planned - @effort.span.length()
+  short_by = planned - (@effort.span.length() - @stopped + min(@stopped, planned / 4))
   long_by = @effort.span.length() - @effort.pauses.sum(pause => pause.length()) - planned
   is_short = 10 * short_by > planned and short_by > 3
   is_unseen = is_short and could_hide(short_by - max(planned / 10, 3), ride, @effort.span)
@@ -102,8 +102,9 @@ pub spec fn Performance.has_its_results(self, ride: Ride, interval: Interval) ->
     and every it in @verdicts { it is not :skipped | :not_reached | :unrecorded }
 }
 
-// A rider who holds a steady target for the whole time is never told that she fell short, whatever
-// she does in her pauses, and however many seconds are missing.
+// A rider who holds a steady target for the whole time is never told that she fell short, however
+// many seconds are missing. Her pauses may take up a quarter of that time, or more if she makes it
+// up.
 pub proof fn holding_the_target_is_enough(ride: Ride, interval: Interval, effort: Effort) {
   require interval.steps.size == 1
   require interval.seconds() <= effort.span.length() and effort.span.end <= ride.length()
@@ -114,7 +115,9 @@ pub proof fn holding_the_target_is_enough(ride: Ride, interval: Interval, effort
   }
 
   claim if Performance(ride, interval, effort) returns done {
-    every it in done.verdicts { it is not :cut_short | :faded | :under }
+    is_made_up = effort.span.length() - done.stopped >= interval.seconds() - interval.seconds() / 4
+    (every it in done.verdicts { it is not :faded | :under })
+      and not (is_made_up and done.verdicts.has(:cut_short))
   }
 
   if Performance(ride, interval, effort) returns done {
@@ -158,6 +161,7 @@ fn Part.percent(self) -> Int {
 fn Part.is_under(self, interval: Interval) -> Bool { @percent() < 100 - interval.tolerance() }
 
 fn Performance.judge(edit self, ride: Ride, interval: Interval) {
+  proved require @stopped == stopped_in(ride, @effort)
   claim identical(self, Performance { ..old self, verdicts: @verdicts })
   claim @has_its_results(ride, interval)
   claim @verdicts.has(:cut_short) == is_cut_short(ride, interval, @effort)
@@ -181,16 +185,23 @@ fn Performance.earns(self, verdict: Verdict, interval: Interval, ride: Ride) -> 
   }
 }
 
-fn shortfall(interval: Interval, effort: Effort) -> Int {
-  interval.seconds() - interval.slack() - effort.span.length()
+// The recorded seconds of its pauses. She may have been working in the missing ones.
+fn stopped_in(ride: Ride, effort: Effort) -> Size {
+  effort.pauses.sum(pause => recorded_count(ride.during(pause)))
+}
+
+// The workout's clock may have run on at a stop, so stops count for up to a quarter of the time.
+fn shortfall(ride: Ride, interval: Interval, effort: Effort) -> Int {
+  uncounted = max(stopped_in(ride, effort) - interval.seconds() / 4, 0)
+  interval.seconds() - interval.slack() - (effort.span.length() - uncounted)
 }
 
 fn is_cut_short(ride: Ride, interval: Interval, effort: Effort) -> Bool {
-  shortfall(interval, effort) > 0 and not may_be_unseen(ride, interval, effort)
+  shortfall(ride, interval, effort) > 0 and not may_be_unseen(ride, interval, effort)
 }
 
 fn may_be_unseen(ride: Ride, interval: Interval, effort: Effort) -> Bool {
-  seconds = shortfall(interval, effort)
+  seconds = shortfall(ride, interval, effort)
   seconds > 0 and could_hide(seconds, ride, effort.span)
 }
 

@@ -148,3 +148,28 @@ test "her riding and the gaps count in full toward the length, and her stops up 
   counted = pieces * piece + missing + min(stopped, planned / 4)
   expect perform(legs, "{planned}s 300W").verdicts.has(:cut_short) == (10 * counted < 9 * planned)
 }
+
+test "a rider who pedals for the whole time isn't cut short by three stops, however long each is" {
+  planned = each(240, 300, 600, 1200)
+  var rng = random.new(each(0..100))
+  var legs = List<Leg>(), left = planned
+  for _ in 0..3 {
+    (piece, pause) = (rng.between(20, left / 2), rng.between(11, max(180, planned / 2)))
+    legs += [:steady(piece, 300), if rng.chance(0.7) { :stop(pause) } else { :gap(pause) }]
+    left -= piece
+  }
+
+  expect not perform(legs + [:steady(left, 300)], "{planned}s 300W").verdicts.has(:cut_short)
+}
+
+test "easing off counts toward the length as a stop does" {
+  fifth = [Leg.steady(36, 300), :steady(30, 100)]
+  eased = perform(List.filled(4, fifth).flat_map(legs => legs) + [:steady(36, 300)])
+  expect eased.stopped == 120 and eased.verdicts == [:cut_short, :interrupted]
+}
+
+test "a gap next to an effort only has to hide what its stop doesn't count for" {
+  stopped = [Leg.steady(60, 300), :stop(120), :steady(60, 300)]
+  expect perform(stopped + [:gap(75)]).verdicts == [:interrupted, :partly_recorded]
+  expect perform(stopped + [:gap(74)]).verdicts == [:cut_short, :interrupted]
+}

@@ -40,6 +40,8 @@ fn remark(verdict: Verdict, performance: Performance, interval: Interval) -> Tex
   Performance { working, effort, .. } = performance
   planned = clock(interval.seconds())
   match verdict {
+    :cut_short if performance.verdicts.has(:interrupted) =>
+      "Rode {clock(effort.span.length() - performance.stopped)} of {planned}."
     :cut_short => "Ended after {clock(effort.span.length())} of {planned}."
     :ran_long => "Went on for {clock(effort.seconds())}, where the plan has {planned}."
     :faded => "The second half was {performance.fade}% weaker than the first."
