@@ -283,3 +283,18 @@ test "the time that she's said to have ridden takes in the missing seconds" {
   expect short.verdicts() == [:cut_short, :interrupted, :partly_recorded]
   expect wording.remarks(short).starts_with("Rode 2:00 of 5:00. ")
 }
+
+test "a repeat with soft pedaling in it takes one place, and doesn't hide a skip" {
+  ride = "15@160 2:10@310 0:40@140 2:10@310 3@140 5@310 3@140 5@310 15@150"
+  expect told(four_by_five, ride)
+    == ["Cut short 15:00", "On target 23:00", "On target 31:00", "Skipped", "Extra 17:50 to 20:00"]
+  expect wording.headline(Review(parser.parse(four_by_five, 280), written(ride)))
+    == "3 of 4 intervals ridden"
+  expect told("15min warm-up, 2 x 20min 270W / 5min easy", "15@160 9@270 2:30@120 8:30@270 15@150")
+    == ["Cut short 15:00", "Skipped", "Extra 26:30 to 35:00"]
+}
+
+test "two real attempts that are cut short stay two" {
+  expect told(four_by_five, "15@160 5@310 3@140 5@310 3@140 1:40@310 3@140 2@310 15@150")
+    == ["On target 15:00", "On target 23:00", "Cut short 31:00", "Cut short 35:40"]
+}
