@@ -1,6 +1,6 @@
 // Fits a ride's efforts to a plan's intervals.
 import ../plan/plan { Ftp, Interval }
-import ../review/performance { is_weak }
+import ../review/performance { is_cut_short, is_weak }
 import ../ride/ride { Ride }
 import ./align { is_best_chain, is_chain }
 import ./candidates { candidates_for, describes, proposed_for }
@@ -46,6 +46,9 @@ pub fn Matching.new(
   // Both climb rules hold of the efforts that the page is given.
   claim result.keeps_climbs_from_the_warm_up(ride, intervals)
   claim result.keeps_climbs_from_the_way_home(ride, intervals)
+
+  // No repeat takes two places, whether or not another effort is matched between its parts.
+  claim result.has_no_split_repeat(ride, intervals)
 
   warm_up = intervals.first()?.due else 0
   choice = choose(candidates_for(ride, intervals, ftp, struck_out), warm_up)
@@ -101,6 +104,25 @@ pub spec fn Matching.keeps_climbs_from_the_way_home(
           and is_weak(ride, intervals[at], last) returns true {
         planned_between = intervals[at].due - (intervals[before].due + intervals[before].seconds())
         last.span.start <= previous.span.end + planned_between + 900
+      }
+    }
+  }
+}
+
+// Of any two efforts that are Cut short, the second starts once the first's planned length is up,
+// or after over half of the time that the plan has between them.
+pub spec fn Matching.has_no_split_repeat(self, ride: Ride, intervals: [Interval]) -> Bool {
+  require @efforts.size == intervals.size
+
+  every at, effort in @efforts {
+    every before in 0..at {
+      if effort is some(second)
+          and @efforts[before] is some(first)
+          and is_cut_short(ride, intervals[before], first) returns true
+          and is_cut_short(ride, intervals[at], second) returns true {
+        planned_between = intervals[at].due - (intervals[before].due + intervals[before].seconds())
+        second.span.start >= first.span.start + intervals[before].seconds()
+          or 2 * (second.span.start - first.span.end) > planned_between
       }
     }
   }

@@ -208,3 +208,38 @@ test "a recording with a reading only every few seconds is still matched" {
     List.filled_by(readings.size, second => if second % 5 == 0 { readings[second] } else { none })
   expect starts(four_by_five, Ride { readings: sparse }) == truth
 }
+
+test "a repeat that's split by soft pedaling keeps its own place, whichever others are skipped" {
+  set_time_limit(120s)
+  (workout, shortest_lull, longest_lull) = each(
+    (four_by_five, 35, 80),
+    ("15min warm-up, 3 x 12min 280W / 6min easy", 80, 170),
+    ("15min warm-up, 6 x 2min 330W / 2min easy", 15, 40),
+  )
+
+  seed = each(0..200)
+  var rng = random.new(seed)
+  intervals = parser.parse(workout, ftp).intervals()
+  (planned, watts) = (intervals[0].seconds(), intervals[0].watts())
+  split = rng.below(intervals.size)
+  var legs = List<Leg>(), is_ridden = List<Bool>()
+  for position, interval in intervals {
+    is_ridden.push(position == split or rng.chance(0.6))
+    legs.push(easy(interval.rest_before))
+    if position == split {
+      lull = rng.between(shortest_lull, longest_lull)
+      first = (planned - lull) * rng.between(20, 80) / 100
+      legs += [:steady(first, watts), :steady(lull, 140), :steady(planned - lull - first, watts)]
+    } else {
+      legs.push(:steady(planned, if is_ridden[position] { watts } else { 160 }))
+    }
+  }
+
+  legs.push(easy(900))
+  found =
+    starts(workout, if each(true, false) { rider.smooth(legs) } else { rider.jagged(legs, seed) })
+  expect found.map(start => start >= 0) == is_ridden
+  for position, start in found {
+    expect start < 0 or -30 <= start - intervals[position].due < planned
+  }
+}

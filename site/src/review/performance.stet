@@ -27,7 +27,8 @@ pub data Performance {
 pub fn Performance.new(ride: Ride, interval: Interval, effort: Effort) -> Performance {
   claim result.effort == effort and result.has_its_results(ride, interval)
 
-  // The climb rules go by the results that are shown.
+  // The rules for climbs and for split repeats go by the results that are shown.
+  claim is_cut_short(ride, interval, effort) == result.verdicts.has(:cut_short)
   claim is_weak(ride, interval, effort)
     == (result.verdicts.has(:under) or result.verdicts.has(:cut_short))
 
@@ -196,7 +197,7 @@ fn shortfall(ride: Ride, interval: Interval, effort: Effort) -> Int {
   interval.seconds() - interval.slack() - (effort.span.length() - uncounted)
 }
 
-fn is_cut_short(ride: Ride, interval: Interval, effort: Effort) -> Bool {
+pub fn is_cut_short(ride: Ride, interval: Interval, effort: Effort) -> Bool {
   shortfall(ride, interval, effort) > 0 and not may_be_unseen(ride, interval, effort)
 }
 
