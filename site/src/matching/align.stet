@@ -1,10 +1,11 @@
 // Chooses the pairings that tell the most believable story of the whole ride.
 import ./pairing { Pairing, first_marks, next_marks }
 
-// A chain picks candidates by their indexes, and goes forward in both the plan and the ride.
+// A chain picks candidates by their indexes, and goes forward in both the plan and the ride. No two
+// in a row are the parts of one repeat.
 pub spec fn is_chain(candidates: [Pairing], chain: [Size]) -> Bool {
   (every pick in chain { pick < candidates.size }) and every link in 1..chain.size {
-    candidates[chain[link - 1]].comes_before(candidates[chain[link]])
+    candidates[chain[link - 1]].may_lead_to(candidates[chain[link]])
   }
 }
 
@@ -81,7 +82,7 @@ spec fn is_reached(candidates: [Pairing], endings: [Ending], at: Int, ending: En
 
   previous = ending.previous else return ending.score == first_marks(candidates[at])
   previous < at
-    and candidates[previous].comes_before(candidates[at])
+    and candidates[previous].may_lead_to(candidates[at])
     and ending.score == endings[previous].score + next_marks(candidates[previous], candidates[at])
 }
 
@@ -91,7 +92,7 @@ spec fn is_best_ending(candidates: [Pairing], endings: [Ending], at: Int, ending
   is_reached(candidates, endings, at, ending)
     and ending.score >= first_marks(candidates[at])
     and every previous in 0..at {
-      if candidates[previous].comes_before(candidates[at]) {
+      if candidates[previous].may_lead_to(candidates[at]) {
         ending.score >= endings[previous].score + next_marks(candidates[previous], candidates[at])
       }
     }
@@ -108,7 +109,7 @@ fn best_ending(candidates: [Pairing], endings: [Ending]) -> Ending {
   // The latest endings tend to score most, so going backward lets the first test rule out the rest.
   for previous in reverse 0..endings.size {
     so_far = endings[previous].score
-    if so_far + next.effort.fit > best.score and candidates[previous].comes_before(next) {
+    if so_far + next.effort.fit > best.score and candidates[previous].may_lead_to(next) {
       score = so_far + next_marks(candidates[previous], next)
       if score > best.score { best = Ending { score, previous } }
     }

@@ -1,6 +1,6 @@
 // Pairs each interval with every effort that might be an attempt at it.
 import ../plan/plan { Ftp, Interval, Step }
-import ../review/performance { is_weak }
+import ../review/performance { is_cut_short, is_weak }
 import ../ride/ride { Ride, max_seconds }
 import ../ride/span { Span }
 import ./align { is_in_plan_order }
@@ -9,6 +9,9 @@ import ./pairing { Pairing, Slot }
 
 // Anything shorter is just coasting, which is part of a rest and doesn't hold it up.
 const shortest_stop = 30
+
+// An effort, and how it falls short as the interval that it was found for.
+data Attempt { effort: Effort, is_weak: Bool, is_cut_short: Bool }
 
 pub fn candidates_for(
   ride: Ride,
@@ -33,7 +36,7 @@ pub fn candidates_for(
   stops = ride.runs(ride.whole(), is_idle).filter(run => run.length() >= shortest_stop)
 
   // Repeats are alike, so the ride is searched once for each kind of interval.
-  var found = Map<List<Step>, List<(Effort, Bool)>>()
+  var found = Map<List<Step>, List<Attempt>>()
   var candidates = List<Pairing>()
   for position, interval in intervals {
     invariant every it in candidates { it.slot.position < position }
@@ -70,18 +73,21 @@ pub fn candidates_for(
   candidates
 }
 
-fn paired(slot: Slot, found: [(Effort, Bool)], stops: [Span]) -> List<Pairing> {
+fn paired(slot: Slot, found: [Attempt], stops: [Span]) -> List<Pairing> {
   claim result.size == found.size
   claim every at, it in result {
-    it.slot == slot and it.effort == found[at].0 and it.is_weak == found[at].1
+    it.slot == slot
+      and Attempt { effort: it.effort, is_weak: it.is_weak, is_cut_short: it.is_cut_short }
+        == found[at]
   }
 
-  found.map(((effort, is_weak)) => Pairing {
+  found.map(it => Pairing {
     slot,
-    effort,
-    is_weak,
-    stopped_before: stopped_by(effort.span.start, stops),
-    stopped_through: stopped_by(effort.span.end, stops),
+    effort: it.effort,
+    is_weak: it.is_weak,
+    is_cut_short: it.is_cut_short,
+    stopped_before: stopped_by(it.effort.span.start, stops),
+    stopped_through: stopped_by(it.effort.span.end, stops),
   })
 }
 
@@ -97,6 +103,7 @@ pub spec fn describes(it: Pairing, ride: Ride, intervals: [Interval]) -> Bool {
   interval = intervals.get(it.slot.position) else return false
   is_weak(ride, interval, it.effort) returns _
     and it.is_weak == is_weak(ride, interval, it.effort)
+    and it.is_cut_short == is_cut_short(ride, interval, it.effort)
     and it.slot.due == interval.due
     and it.slot.seconds == interval.seconds()
     and it.slot.rest_before == interval.rest_before
@@ -108,17 +115,20 @@ pub fn proposed_for(position: Size, ride: Ride, intervals: [Interval], ftp: Ftp)
   efforts_for(ride, intervals[position], ftp, shortest_rest(intervals[position], intervals))
 }
 
-// The same, each with whether it's weak.
-fn search(position: Size, ride: Ride, intervals: [Interval], ftp: Ftp) -> List<(Effort, Bool)> {
+// The same, each with how it falls short.
+fn search(position: Size, ride: Ride, intervals: [Interval], ftp: Ftp) -> List<Attempt> {
   require position < intervals.size
   claim is_all_found(result, position, ride, intervals, ftp)
 
-  proposed_for(position, ride, intervals, ftp)
-    .map(effort => (effort, is_weak(ride, intervals[position], effort)))
+  proposed_for(position, ride, intervals, ftp).map(effort => Attempt {
+    effort,
+    is_weak: is_weak(ride, intervals[position], effort),
+    is_cut_short: is_cut_short(ride, intervals[position], effort),
+  })
 }
 
 spec fn is_all_found(
-  found: [(Effort, Bool)],
+  found: [Attempt],
   position: Size,
   ride: Ride,
   intervals: [Interval],
@@ -127,10 +137,11 @@ spec fn is_all_found(
   require position < intervals.size
 
   proposed_for(position, ride, intervals, ftp) returns _
-    and found.map(it => it.0) == proposed_for(position, ride, intervals, ftp)
+    and found.map(it => it.effort) == proposed_for(position, ride, intervals, ftp)
     and every it in found {
-      is_weak(ride, intervals[position], it.0) returns _
-        and it.1 == is_weak(ride, intervals[position], it.0)
+      is_weak(ride, intervals[position], it.effort) returns _
+        and it.is_weak == is_weak(ride, intervals[position], it.effort)
+        and it.is_cut_short == is_cut_short(ride, intervals[position], it.effort)
     }
 }
 

@@ -1,13 +1,15 @@
 // Keeps a climb in the warm-up, or on the way home, from taking a skipped interval's place. The
-// trace can't always tell a climb from a poor attempt, so there's a simple rule for each end.
+// trace can't always tell a climb from a poor attempt, so there's a simple rule for each end. The
+// spare part of a split repeat is left out in the same way.
 import ./align { best_chain, is_best_chain, is_in_plan_order }
 import ./pairing { Pairing, extra_rest }
+import ./splits { has_split_repeat, is_spare, spare_part }
 
 // A rider who starts no more than this many seconds early has still done her warm-up.
 const early_start = 30
 const most_lateness = 15 * 60
 
-// The candidates that weren't taken for climbs, and the best chain among them.
+// The candidates that weren't left out, and the best chain among them.
 pub type Choice { pub readonly candidates: List<Pairing>, pub readonly chain: List<Size> }
   claim is_best_chain(@candidates, @chain)
 
@@ -31,9 +33,7 @@ pub fn choose(found: [Pairing], warm_up: Size) -> Choice {
   claim every it in found { it.is_weak or result.candidates.has(it) }
 
   // Nothing is left out unless the best chain of all would break a rule.
-  claim if Choice(found) returns first {
-    result == first or first.has_early_climb(found, warm_up) or first.has_late_climb()
-  }
+  claim if Choice(found) returns first { result == first or first.breaks_a_rule(found, warm_up) }
 
   // Each stretch that's left out is one that a rule is about, in a best chain that broke that rule.
   claim every it in found {
@@ -44,6 +44,7 @@ pub fn choose(found: [Pairing], warm_up: Size) -> Choice {
 
   claim not result.has_early_climb(found, warm_up)
   claim not result.has_late_climb()
+  claim not has_split_repeat(result.matched())
 
   var choice = Choice(found)
   loop {
@@ -56,7 +57,7 @@ pub fn choose(found: [Pairing], warm_up: Size) -> Choice {
 
     decreases choice.candidates.size
 
-    kept = choice.without_climbs(found, warm_up) else return choice
+    kept = choice.without_strays(found, warm_up) else return choice
     prove choice.is_between(kept, found)
     prove every earlier: Choice {
       if earlier.is_between(choice.candidates, found) { earlier.is_between(kept, found) }
@@ -66,10 +67,10 @@ pub fn choose(found: [Pairing], warm_up: Size) -> Choice {
   }
 }
 
-// The candidates that remain, or none if this choice breaks neither rule.
-fn Choice.without_climbs(self, found: [Pairing], warm_up: Size) -> List<Pairing>? {
+// The candidates that remain, or none if this choice breaks no rule.
+fn Choice.without_strays(self, found: [Pairing], warm_up: Size) -> List<Pairing>? {
   proved require is_in_plan_order(@candidates)
-  claim (result is not none) == (@has_early_climb(found, warm_up) or @has_late_climb())
+  claim (result is not none) == @breaks_a_rule(found, warm_up)
   claim if result is some(kept) {
     kept.size < @candidates.size
       and is_in_plan_order(kept)
@@ -84,8 +85,13 @@ fn Choice.without_climbs(self, found: [Pairing], warm_up: Size) -> List<Pairing>
   } else if matched is [.., previous, last] and is_weak_and_late(previous, last) {
     @candidates.filter(it => not is_weak_and_late(previous, it))
   } else {
-    none
+    spare = try spare_part(matched)
+    @candidates.filter(it => it != spare)
   }
+}
+
+pub spec fn Choice.breaks_a_rule(self, found: [Pairing], warm_up: Size) -> Bool {
+  @has_early_climb(found, warm_up) or @has_late_climb() or has_split_repeat(@matched())
 }
 
 // A weak stretch is matched inside the warm-up, though the first effort that isn't weak comes after
@@ -113,7 +119,7 @@ spec fn Choice.rules_out(self, it: Pairing, found: [Pairing], warm_up: Size) -> 
     and @matched() is [.., before, _]
     and it.effort.span.start >= before.effort.span.end
     and is_late(before, it)
-  it.is_weak and @candidates.has(it) and (in_warm_up or on_way_home)
+  it.is_weak and @candidates.has(it) and (in_warm_up or on_way_home or is_spare(it, @matched()))
 }
 
 spec fn Choice.is_between(self, kept: [Pairing], found: [Pairing]) -> Bool {

@@ -7,6 +7,7 @@ import ./candidates { candidates_for, describes, proposed_for }
 import ./climbs { choose, is_late, starts_after_warm_up }
 import ./efforts { Effort }
 import ./pairing { Pairing }
+import ./splits { has_split_repeat }
 
 // Each interval has one place here, so it has at most one effort.
 pub type Matching { pub readonly efforts: List<Effort?> }
@@ -29,7 +30,7 @@ pub fn Matching.new(
   claim result.efforts.size == intervals.size
   claim every position in struck_out { result.efforts.get(position) is not some(some(_)) }
 
-  // The efforts are those of the best chain, among all the candidates that aren't taken for climbs.
+  // The efforts are those of the best chain, among all the candidates that aren't left out.
   claim if candidates_for(ride, intervals, ftp, struck_out) returns found
       and choose(found, intervals.first()?.due else 0) returns choice {
     is_best_chain(choice.candidates, choice.chain) and result.is_made_of(choice.matched())
@@ -55,6 +56,7 @@ pub fn Matching.new(
   matching = matching_of(choice.chain, choice.candidates, intervals.size)
   proof the_first_rule_carries_over(matching, choice.matched(), ride, intervals)
   proof the_second_rule_carries_over(matching, choice.matched(), ride, intervals)
+  proof the_rule_for_splits_carries_over(matching, choice.matched(), ride, intervals)
   matching
 }
 
@@ -175,8 +177,7 @@ spec fn is_in_order(matched: [Pairing]) -> Bool {
   }
 }
 
-// `choose` keeps each climb rule for its pairings. These two lemmas carry that over to the
-// matching.
+// `choose` keeps each rule for its pairings. These lemmas carry that over to the matching.
 proof fn the_first_rule_carries_over(
   matching: Matching,
   matched: [Pairing],
@@ -216,4 +217,16 @@ proof fn the_second_rule_carries_over(
   require every it in matched { describes(it, ride, intervals) }
   require if matched is [.., before, last] { not last.is_weak or not is_late(before, last) }
   claim matching.keeps_climbs_from_the_way_home(ride, intervals)
+}
+
+proof fn the_rule_for_splits_carries_over(
+  matching: Matching,
+  matched: [Pairing],
+  ride: Ride,
+  intervals: [Interval],
+) {
+  require matching.efforts.size == intervals.size and matching.is_made_of(matched)
+  require every it in matched { describes(it, ride, intervals) }
+  require not has_split_repeat(matched)
+  claim matching.has_no_split_repeat(ride, intervals)
 }

@@ -18,12 +18,27 @@ pub data Pairing {
   slot: Slot,
   effort: Effort,
   is_weak: Bool = false,  // As this interval, it would be under target or cut short.
+  is_cut_short: Bool = false,
   stopped_before: Size = 0,
   stopped_through: Size = 0,
-}
+} where is_weak or not is_cut_short
 
 pub fn Pairing.comes_before(self, next: Pairing) -> Bool {
   @slot.position < next.slot.position and @effort.span.end <= next.effort.span.start
+}
+
+// The trace can't always tell one repeat with a lull in it from two poor attempts, so this is the
+// rule for when two efforts are the parts of one.
+pub fn Pairing.is_resumed_by(self, later: Pairing) -> Bool {
+  @is_cut_short
+    and later.is_cut_short
+    and later.effort.span.start < @effort.span.start + @slot.seconds
+    and 2 * (later.effort.span.start - @effort.span.end) <= planned_between(self, later)
+}
+
+// Whether `next` can be the very next to be matched.
+pub fn Pairing.may_lead_to(self, next: Pairing) -> Bool {
+  @comes_before(next) and not @is_resumed_by(next)
 }
 
 // How far behind the plan's timetable the effort began.
@@ -31,8 +46,11 @@ pub fn Pairing.lag(self) -> Int { @effort.span.start - @slot.due }
 
 // How much longer the rider took between two efforts than the plan has between their intervals.
 pub fn extra_rest(previous: Pairing, next: Pairing) -> Int {
-  rest = next.effort.span.start - previous.effort.span.end
-  rest - (next.slot.due - previous.slot.due - previous.slot.seconds)
+  next.effort.span.start - previous.effort.span.end - planned_between(previous, next)
+}
+
+fn planned_between(earlier: Pairing, later: Pairing) -> Int {
+  later.slot.due - earlier.slot.due - earlier.slot.seconds
 }
 
 // Bad timing never costs as much as a good effort earns, so any amount of extra rest is allowed.

@@ -298,3 +298,25 @@ test "two real attempts that are cut short stay two" {
   expect told(four_by_five, "15@160 5@310 3@140 5@310 3@140 1:40@310 3@140 2@310 15@150")
     == ["On target 15:00", "On target 23:00", "Cut short 31:00", "Cut short 35:40"]
 }
+
+test "two short efforts are one repeat up to half of the rest apart, within the planned length" {
+  (attempts, places) = each(
+    ("2@310 1:30@140 3@310", 1),
+    ("2@310 1:31@140 3@310", 2),
+    ("4@310 0:59@140 3@310", 1),
+    ("4@310 1:00@140 3@310", 2),
+    ("2@310 1@140 4:29@310", 1),
+    ("2@310 1@140 4:30@310", 2),
+  )
+
+  said = told("15min easy, 2 x 5min 310W / 3min easy", "15@160 {attempts} 15@150")
+  expect said.count(it => it.starts_with("Cut short") or it.starts_with("On target")) == places
+}
+
+test "the parts of a repeat don't take two places when another effort is matched between them" {
+  workout = "15min easy, 5min 310W, 2min easy, 15s 700W, 2min easy, 5min 310W"
+  expect told(workout, "15@160 3@310 0:50@100 0:15@700 0:50@100 4@310 15@150")
+    == ["Skipped", "On target 18:50", "Cut short 19:55", "Extra 15:00 to 18:00"]
+  expect told(workout, "15@160 3@310 0:50@100 0:15@700 0:50@100 2:55@310 15@150")
+    == ["Cut short 15:00", "On target 18:50", "Skipped", "Extra 19:55 to 22:50"]
+}
