@@ -320,3 +320,9 @@ test "the parts of a repeat don't take two places when another effort is matched
   expect told(workout, "15@160 3@310 0:50@100 0:15@700 0:50@100 2:55@310 15@150")
     == ["Cut short 15:00", "On target 18:50", "Skipped", "Extra 19:55 to 22:50"]
 }
+
+test "a split repeat that follows a skipped one doesn't pull the rest forward" {
+  ride = "15@160 4@140 0:42@330 0:53@140 1:18@330 2@140 2@330 2@140 2@330 15@150"
+  expect told("15min warm-up, 4 x 2min 330W / 2min easy", ride)
+    == ["Skipped", "Cut short 20:35", "On target 23:53", "On target 27:53"]
+}
