@@ -243,3 +243,47 @@ test "a repeat that's split by soft pedaling keeps its own place, whichever othe
     expect start < 0 or -30 <= start - intervals[position].due < planned
   }
 }
+
+test "a repeat that's split into two efforts has the place that it would have had whole" {
+  set_time_limit(120s)
+  workout = each(
+    four_by_five,
+    "15min warm-up, 3 x 20min 270W / 10min easy",
+    "15min warm-up, 6 x 2min 330W / 2min easy",
+    "15min warm-up, 6 x 1min 340W / 1min easy",
+    "15min warm-up, 2 x (4 x 30s 360W / 30s easy, 5min easy)",
+  )
+
+  var rng = random.new(each(0..300))
+  intervals = parser.parse(workout, ftp).intervals()
+  (planned, watts) = (intervals[0].seconds(), intervals[0].watts())
+
+  // Both parts are cut short, and she may or may not make up the time of the lull.
+  quarter = planned.ceil_div(4)
+  lull = rng.between(planned / 10 + 1, min(intervals[1].rest_before / 2, planned - 2 * quarter))
+  first = rng.between(quarter, planned - lull - quarter)
+  made_up = rng.below(2) * lull
+  split = rng.below(intervals.size)
+  var whole = List<Leg>(), parted = List<Leg>()
+  for position, interval in intervals {
+    whole.push(easy(interval.rest_before))
+    parted.push(easy(interval.rest_before))
+    if position == split {
+      whole += [:steady(planned, watts), easy(made_up)]
+      parted += [
+        :steady(first, watts),
+        easy(lull),
+        :steady(planned - first - lull + made_up, watts),
+      ]
+    } else {
+      repeat = Leg.steady(planned, if rng.chance(0.6) { watts } else { 160 })
+      whole.push(repeat)
+      parted.push(repeat)
+    }
+  }
+
+  wanted = starts(workout, rider.smooth(whole + [easy(900)]))
+  found = starts(workout, rider.smooth(parted + [easy(900)]))
+  later_part = intervals[split].due + first + lull
+  expect found.map(it => if it == later_part { intervals[split].due } else { it }) == wanted
+}
