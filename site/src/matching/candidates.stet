@@ -5,7 +5,7 @@ import ../ride/ride { Ride, max_seconds }
 import ../ride/span { Span }
 import ./align { is_in_plan_order }
 import ./efforts { Effort, efforts_for, is_idle }
-import ./pairing { Pairing, Slot }
+import ./pairing { Pairing, Slot, is_resumed }
 
 // Anything shorter is just coasting, which is part of a rest and doesn't hold it up.
 const shortest_stop = 30
@@ -86,9 +86,28 @@ fn paired(slot: Slot, found: [Attempt], stops: [Span]) -> List<Pairing> {
     effort: it.effort,
     is_weak: it.is_weak,
     is_cut_short: it.is_cut_short,
+    lead: lead_of(it, found, slot),
     stopped_before: stopped_by(it.effort.span.start, stops),
     stopped_through: stopped_by(it.effort.span.end, stops),
   })
+}
+
+// How long before this attempt an earlier part of the same repeat began, or 0 if there's none.
+// `found` is in order of start.
+fn lead_of(attempt: Attempt, found: [Attempt], slot: Slot) -> Size {
+  if not attempt.is_cut_short { return 0 }
+  span = attempt.effort.span
+  for earlier in found[
+    found.partition_point(it => it.effort.span.start + slot.seconds <= span.start)..
+  ] {
+    first = earlier.effort.span
+    if first.start >= span.start { break }
+    if earlier.is_cut_short and is_resumed(first, span, slot.seconds, slot.rest_before) {
+      return span.start - first.start
+    }
+  }
+
+  0
 }
 
 pub spec fn is_candidate(it: Pairing, ride: Ride, intervals: [Interval], ftp: Ftp) -> Bool {

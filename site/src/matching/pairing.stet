@@ -1,5 +1,6 @@
 // Says how believable it is that an effort was a certain interval, given the match before it.
 import ../ride/ride { max_seconds }
+import ../ride/span { Span }
 import ./efforts { Effort, full_marks }
 
 // An interval's place in the plan.
@@ -19,6 +20,7 @@ pub data Pairing {
   effort: Effort,
   is_weak: Bool = false,  // As this interval, it would be under target or cut short.
   is_cut_short: Bool = false,
+  lead: Size = 0,  // If it's the later part of a split repeat, how long before it that began.
   stopped_before: Size = 0,
   stopped_through: Size = 0,
 } where is_weak or not is_cut_short
@@ -27,13 +29,16 @@ pub fn Pairing.comes_before(self, next: Pairing) -> Bool {
   @slot.position < next.slot.position and @effort.span.end <= next.effort.span.start
 }
 
-// The trace can't always tell one repeat with a lull in it from two poor attempts, so this is the
-// rule for when two efforts are the parts of one.
+// The trace can't always tell one repeat with a lull in it from two poor attempts. So this is the
+// rule for efforts that are both cut short, where the plan has `rest` between their intervals.
+pub fn is_resumed(first: Span, second: Span, planned: Size, rest: Int) -> Bool {
+  first.end <= second.start < first.start + planned and 2 * (second.start - first.end) <= rest
+}
+
 pub fn Pairing.is_resumed_by(self, later: Pairing) -> Bool {
   @is_cut_short
     and later.is_cut_short
-    and later.effort.span.start < @effort.span.start + @slot.seconds
-    and 2 * (later.effort.span.start - @effort.span.end) <= planned_between(self, later)
+    and is_resumed(@effort.span, later.effort.span, @slot.seconds, planned_between(self, later))
 }
 
 // Whether `next` can be the very next to be matched.
@@ -66,6 +71,9 @@ const for_ending_a_set_early = 60
 // likeliest, and moves none of the others.
 const for_jumping_into_a_set = 200
 
+// Being timed from an earlier part is never quite as good as starting on time.
+const for_a_later_part = 10
+
 // The marks for an effort that's the first to be matched.
 pub fn first_marks(first: Pairing) -> Int {
   claim -full_marks <= result <= first.effort.fit
@@ -77,7 +85,7 @@ pub fn first_marks(first: Pairing) -> Int {
     return first.effort.fit - if skips { for_jumping_to(first.slot) } else { 0 }
   }
 
-  first.effort.fit - penalty(first.lag(), first.slot, skips)
+  first.effort.fit - for_timing(first.lag(), first, skips)
 }
 
 // The marks for an effort that's the next to be matched after `previous`.
@@ -91,9 +99,9 @@ pub fn next_marks(previous: Pairing, next: Pairing) -> Int {
   stopped = next.stopped_before - previous.stopped_through
 
   // There are several ways to follow a plan, and the rider gets the benefit of the doubt.
-  by_the_clock = penalty(next.lag() - previous.lag(), next.slot, skips)
-  by_the_rest = 10 + penalty(extra, next.slot, skips)
-  apart_from_stops = 20 + penalty(extra - stopped, next.slot, skips)
+  by_the_clock = for_timing(next.lag() - previous.lag(), next, skips)
+  by_the_rest = 10 + for_timing(extra, next, skips)
+  apart_from_stops = 20 + for_timing(extra - stopped, next, skips)
   for_the_jump = if next.slot.starts_a_set {
     for_ending_a_set_early
   } else {
@@ -106,6 +114,14 @@ pub fn next_marks(previous: Pairing, next: Pairing) -> Int {
 
 fn for_jumping_to(slot: Slot) -> Int {
   if slot.is_a_repeat { for_jumping_into_a_set } else { for_jumping_ahead }
+}
+
+// The later part of a split repeat starts late, which mustn't count against a skip before it. So
+// after one, it may be timed from when its repeat began.
+fn for_timing(seconds_late: Int, it: Pairing, skips: Bool) -> Int {
+  by_itself = penalty(seconds_late, it.slot, skips)
+  if not skips or it.lead == 0 { return by_itself }
+  min(by_itself, for_a_later_part + penalty(seconds_late - it.lead, it.slot, skips))
 }
 
 // It's half of the most at half a repeat late, or at five minutes if that's less, and levels off.
