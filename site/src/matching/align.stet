@@ -109,9 +109,13 @@ fn best_ending(candidates: [Pairing], endings: [Ending]) -> Ending {
   // The latest endings tend to score most, so going backward lets the first test rule out the rest.
   for previous in reverse 0..endings.size {
     so_far = endings[previous].score
-    if so_far + next.effort.fit > best.score and candidates[previous].may_lead_to(next) {
+    if so_far + next.effort.fit > best.score and candidates[previous].comes_before(next) {
       score = so_far + next_marks(candidates[previous], next)
-      if score > best.score { best = Ending { score, previous } }
+
+      // Few get this far, so the rule for split repeats costs little here.
+      if score > best.score and candidates[previous].may_lead_to(next) {
+        best = Ending { score, previous }
+      }
     }
   }
 

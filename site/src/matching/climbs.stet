@@ -86,7 +86,7 @@ fn Choice.without_strays(self, found: [Pairing], warm_up: Size) -> List<Pairing>
     @candidates.filter(it => not is_weak_and_late(previous, it))
   } else {
     spare = try spare_part(matched)
-    @candidates.filter(it => it != spare)
+    @candidates.filter(it => not (it.is_cut_short and it.effort == spare.effort))
   }
 }
 
@@ -119,7 +119,9 @@ spec fn Choice.rules_out(self, it: Pairing, found: [Pairing], warm_up: Size) -> 
     and @matched() is [.., before, _]
     and it.effort.span.start >= before.effort.span.end
     and is_late(before, it)
-  it.is_weak and @candidates.has(it) and (in_warm_up or on_way_home or is_spare(it, @matched()))
+  is_a_spare_part = it.is_cut_short
+    and any part in @matched() { part.effort == it.effort and is_spare(part, @matched()) }
+  it.is_weak and @candidates.has(it) and (in_warm_up or on_way_home or is_a_spare_part)
 }
 
 spec fn Choice.is_between(self, kept: [Pairing], found: [Pairing]) -> Bool {
