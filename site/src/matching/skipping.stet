@@ -3,7 +3,7 @@ import ../plan/plan { Ftp, Interval, Plan, is_timetable }
 import ../review/performance { is_weak }
 import ../ride/ride { Ride }
 import ./align { is_best_chain, is_chain, is_in_plan_order, score }
-import ./candidates { candidates_for, is_candidate, proposed_for }
+import ./candidates { candidates_for, describes, is_candidate, proposed_for }
 import ./climbs { choose, starts_after_warm_up }
 import ./efforts { Effort, full_marks }
 import ./matching { Matching }
@@ -33,6 +33,8 @@ pub proof fn a_skip_shifts_nothing(ride: Ride, plan: Plan, ridden: [Size], struc
     picks = ridden.map(position => found.find_where(it => is_true_pairing(it, position)) else 0)
     prove every position in ridden {
       any it in found { is_true_pairing(it, position) }
+    } by {
+      a_true_pairing_is_found(position, found, ride, intervals, plan.ftp, ridden)
     }
 
     prove picks.size == ridden.size and every at in 0..ridden.size {
@@ -114,6 +116,25 @@ spec fn is_explained(it: Pairing, intervals: [Interval], ridden: [Size]) -> Bool
 
   (any position in ridden { it.effort.span.start == intervals[position].due })
     or (it.is_weak and it.effort.span.end <= intervals[0].due and ridden.size > 0)
+}
+
+proof fn a_true_pairing_is_found(
+  position: Size,
+  found: [Pairing],
+  ride: Ride,
+  intervals: [Interval],
+  ftp: Ftp,
+  ridden: [Size],
+) {
+  require position < intervals.size and ridden.has(position)
+  require is_ideal_at(position, ride, intervals, ftp, ridden) returns _
+  require is_ideal_at(position, ride, intervals, ftp, ridden)
+  require every it in found { describes(it, ride, intervals) }
+  require every effort in proposed_for(position, ride, intervals, ftp) {
+    any it in found { it.slot.position == position and it.effort == effort }
+  }
+
+  claim any it in found { is_true_pairing(it, position) }
 }
 
 proof fn a_candidate_is_explained(
