@@ -252,3 +252,23 @@ test "a low target is no mistake in a step that isn't called hard" {
   expect steps("5min 40% FTP, 5min 40% of threshold, 1min 20W, 1min on")
     == "300@80 300@80 60@20 60@210*"
 }
+
+const in_words = "Write the time in digits, or begin the line with # if it's only a note."
+
+test "a step whose time is in words is refused, and a note isn't" {
+  before = "15min warm-up\n5min 310W\n"
+  expect steps(before + each("ten minutes hard", "five hard minutes, four times over"))
+    == "3: {in_words}"
+  expect steps(before + each("# ten minutes hard", "Go hard in the last minute"))
+    == "900@110 300@310*"
+}
+
+const called_easy = "This step is called easy, but its target is hard."
+
+test "a step that's called easy is refused at 90% of FTP, unless it's a warm-up" {
+  expect steps("15min warm-up, 2min 300W spin fast, 5min easy, 5min 310W") == "1: {called_easy}"
+  expect steps("2 x 5min 310W / 3min recovery at 90%") == "1: {called_easy}"
+  expect steps("2 x 5min 310W / 3min recovery at 89%") == "300@310* 180@178 300@310* 180@178"
+  expect steps("15min warm-up building to 95%, 2 x 5min 310W / 3min spin")
+    == "900@190 300@310* 180@110 300@310* 180@110"
+}
