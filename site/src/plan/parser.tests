@@ -272,3 +272,56 @@ test "a step that's called easy is refused at 90% of FTP, unless it's a warm-up"
   expect steps("15min warm-up building to 95%, 2 x 5min 310W / 3min spin")
     == "900@190 300@310* 180@110 300@310* 180@110"
 }
+
+const numbers_in_words = [
+  "one", "two", "three", "four", "five", "six", "seven", "eight", "nine", "ten", "eleven", "twelve",
+  "thirteen", "fourteen", "fifteen", "sixteen", "seventeen", "eighteen", "nineteen", "Twenty",
+  "twenty-five", "thirty", "forty", "forty five", "fifty", "sixty", "seventy", "eighty", "NINETY",
+]
+
+test "a step that's written out in words is never passed over, wherever it is" {
+  number = numbers_in_words[each(0..numbers_in_words.size)]
+  unit = each("minutes", "min", "second", "Hours", "s")
+  zone = each("hard", "sweet spot", "easy", "on", "VO2", "zone 4")
+  step = each("{number} {unit} {zone}", "- {zone}: {number}-{unit}")
+  (before, line) = each(("", 1), ("1min on\n1min off\n", 3), ("2x\n1min on\n", 3))
+  expect steps("{before}{step}\n1min on") == "{line}: {in_words}"
+  expect parse("{before}  # {step}\n1min off\n1min on", 200) succeeds
+}
+
+test "a remark is ignored unless it has a number, a unit and how hard, and no digits" {
+  remark = each(
+    "Ten minutes to the climb",
+    "Make the last one hard",
+    "This one's hard, and I'm sorry",
+    "Spend five minutes on the stretches",
+    "Often the minutes feel hard",
+    "Block 2: ten minutes hard",
+  )
+
+  expect steps("{remark}\n1min on # ten minutes hard") == "60@210*"
+}
+
+test "whatever word calls a step easy, a hard target in it is never taken for a rest" {
+  ftp: Ftp = each(50, 203, 280, 700)
+  word = each("easy", "rest", "recovery", "recover", "off", "spin fast", "Zone 1", "keep cool")
+  least = (9 * ftp).ceil_div(10)
+  (target, is_hard) = each(
+    ("{least}W", true),
+    ("{least - 1}W", false),
+    ("90%", true),
+    ("89.9%", false),
+    ("85-95%", true),
+    ("80-95%", false),
+    ("120% @ 40", true),
+  )
+
+  step = each("2min {target} {word}", "{word} 2min {target}")
+  label = each("", "warm-up ", "Cool down: ")
+  said = parse("5min hard, {label}{step}", ftp) catch mistake {
+    expect is_hard and label.is_empty() and mistake.message == called_easy
+    return
+  }
+
+  expect not (is_hard and label.is_empty()) and not said.steps[1].is_hard
+}
