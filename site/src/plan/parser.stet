@@ -1,10 +1,13 @@
 // Reads a plan as a coach writes it, such as "15min warm-up, 4 x 5min @ 300W / 3min easy".
 import ../ride/ride { max_seconds }
 import ./plan { Ftp, Plan, Seconds, Step, Target }
-import ./tokens { Token, Zone }
+import ./tokens { Token, Zone, is_step_in_words }
 
 // A step is an effort from this share of FTP up, which is where the tempo zone begins.
 const effort_percent = 76
+
+// A step can't be called easy from this share of FTP up, unless it's a warm-up or a cool-down.
+const never_easy_percent = 90.0
 
 // These keep the matching quick. The longest common workouts have about 60 efforts.
 pub const max_intervals = 100
@@ -22,6 +25,13 @@ pub fn parse(text: Str, ftp: Ftp) -> Plan {
   var plan = Plan { ftp, steps: [] }
   var block: Block? = none
   for index, written in text.lines() + [""] {
+    if is_step_in_words(written) {
+      fail Mistake {
+        line: index + 1,
+        message: "Write the time in digits, or begin the line with # if it's only a note.",
+      }
+    }
+
     tokens = tokens.tokens_of(written)
     count = count_alone(tokens)
     is_step = has_units(tokens)
@@ -227,7 +237,14 @@ fn Line.step_from(self, said: Wording) -> Step {
     else fail @mistake("Say how hard each step is, as in 300W, 105% or easy.")
   watts =
     Target.of(power.round().to_int_clamped()) else fail @mistake("A target is from 1 to 3000 W.")
-  if said.zones.any(it => it.is_easy()) { return Step { seconds, watts, is_hard: false } }
+  if said.zones.any(it => it.is_easy()) {
+    if not said.zones.any(it => it is :warm_up | :cool_down)
+        and said.targets.any(it => it >= F64(@ftp) * never_easy_percent / 100.0) {
+      fail @mistake("This step is called easy, but its target is hard.")
+    }
+
+    return Step { seconds, watts, is_hard: false }
+  }
 
   // A gradient or a cadence can look like a target, but seldom agrees with the rest of the step.
   if said.targets.any(other => (other - power).abs() > power / 10.0) {

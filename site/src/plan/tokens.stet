@@ -54,6 +54,13 @@ table seconds_in(unit: Str) -> F64? {
   else                                      => none
 }
 
+fn is_number_word(word: Str) -> Bool {
+  word is "one" | "two" | "three" | "four" | "five" | "six" | "seven" | "eight" | "nine" | "ten"
+    or word is "eleven" | "twelve" | "thirteen" | "fourteen" | "fifteen" | "sixteen" | "seventeen"
+    or word is "eighteen" | "nineteen" | "twenty" | "thirty" | "forty" | "fifty" | "sixty"
+    or word is "seventy" | "eighty" | "ninety"
+}
+
 const digits = ascii_set("0123456789")
 const number_parts = ascii_set("0123456789.:")
 const letters = ascii_set("abcdefghijklmnopqrstuvwxyz")
@@ -79,7 +86,7 @@ const respellings = [
 
 // Notes are left out, and so are words that mean nothing here, such as "seated".
 pub fn tokens_of(line: Str) -> List<Token> {
-  pieces = pieces_of(line)
+  pieces = pieces_of(without_numbering(line.lower_ascii()).cut('#').0)
   var tokens = List<Token>()
   var at: Size = 0
   while at < pieces.size {
@@ -98,6 +105,26 @@ pub fn tokens_of(line: Str) -> List<Token> {
   }
 
   with_count_in_front(without_asides(tokens))
+}
+
+// Whether a line reads as a step, such as "ten minutes hard", but has no digits to time it by. The
+// digit in a zone's name is no number.
+pub fn is_step_in_words(line: Str) -> Bool {
+  pieces = pieces_of(line.lower_ascii())
+  var has_unit = false, has_zone = false
+  for at, piece in pieces {
+    if zone_named(piece) is not none {
+      has_zone = has_zone or not is_no_zone(pieces, at)
+    } else if piece.bytes.find_in(digits) is not none {
+      return false
+    } else if seconds_in(piece) is not none {
+      // Neither the mark nor the letter in "one's" or "I'm" is a unit.
+      follows_a_number = letters.has(piece[0]) and is_number_word(piece_at(pieces, at - 1))
+      has_unit = has_unit or piece.size > 1 or follows_a_number
+    }
+  }
+
+  has_unit and has_zone and pieces.any(it => is_number_word(it)) and pieces[0] != "#"
 }
 
 // Brackets with no time in them, as in "5min (300W)", don't group anything.
@@ -141,9 +168,9 @@ fn start_of_last_bracket(tokens: [Token]) -> Size? {
   none
 }
 
-// Cuts a line into numbers, words and single marks, so that "4x5min" is four pieces.
+// Cuts a line of lower case into numbers, words and single marks, so that "4x5min" is four pieces.
 fn pieces_of(line: Str) -> List<Text> {
-  var text = Text(without_numbering(line.lower_ascii()).cut('#').0)
+  var text = Text(line)
   for (fancy, plain) in respellings { text = text.replace(fancy, plain) }
 
   var pieces = List<Text>()
