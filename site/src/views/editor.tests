@@ -133,3 +133,23 @@ test "the dialog says when a table has no column for time" {
   )
   expect tab.is_enabled("Match them up")
 }
+
+const timer_warning = "This time stops when the ride is paused, so gaps can't be seen."
+
+test "the dialog warns of a table that's timed by a timer, and still takes it" {
+  tab = open_page()
+  (headings, is_timer) =
+    each(("Moving time,Watts", true), ("timer_time,power", true), ("Time,Watts", false))
+  rows = List.filled_by(360, second => "{second},300").join("\n")
+  fill_in(tab, "5min hard", "{headings}\n{rows}")
+  whole: List<Text> = ["This ride is 6:00 long, with nothing missing."]
+  expect tab.texts(css(".ride-status p")) == if is_timer { whole + [timer_warning] } else { whole }
+  expect tab.is_enabled("Match them up")
+}
+
+test "there's no warning of a timer if a clock beside it is used" {
+  tab = open_page()
+  rows = List.filled_by(360, second => "{second},{second + second / 180 * 120},300").join("\n")
+  fill_in(tab, "5min hard", "Moving time,Elapsed,Watts\n{rows}")
+  expect tab.texts(css(".ride-status p")) == ["This ride is 8:00 long, with 2:00 missing."]
+}
