@@ -324,3 +324,30 @@ test "any ride reads back from a spreadsheet, whatever its number format and its
 test "a reading of about one watt isn't taken for a thousand" {
   expect read("Watts\n{each("1.050\n200.125", "1,050\n200,125")}").ride.readings == [1, 200]
 }
+
+test "a pause is either seen or warned of, whatever the timer is called and wherever it is" {
+  timer = each(
+    "Moving time",
+    "MOVING TIME (s)",
+    "timer_time",
+    "Timer",
+    "totalTimerTime",
+    "movingDuration",
+  )
+  (other, is_clock) = each(
+    (each("Elapsed", "timestamp", "Ride time"), true),
+    (each("Cadence", "Moving average"), false),
+  )
+
+  rows = List.filled_by(8, row => [Text("{row}"), "{row + row / 4 * 10}", "300"])
+  order = each([0, 1, 2], [1, 0, 2], [2, 1, 0])
+  table = [[Text(timer), other, "Watts"]][..] + rows
+  recording = read(table.map(row => order.map(column => row[column]).join(",")).join("\n"))
+  expect ride.missing_count(recording.ride.readings) == if is_clock { 10 } else { 0 }
+  expect recording.is_by_timer == not is_clock and not recording.lacks_time
+}
+
+test "only the heading of the column that's used for time makes it a timer" {
+  text = each("Time,Moving,Watts\n0,1,200", "Elapsed,Timer,Watts\n0,0,200", "Timer\nWatts\n200")
+  expect not read(text).is_by_timer
+}

@@ -4,9 +4,9 @@ import ./ride { Reading, Ride, Watts, average, max_seconds }
 // Says why a record can't be read, in words for the person who gave it.
 pub data Unreadable { message: Text }
 
-// A ride as it was read. `lacks_time` says that it came from a table with no column for time, so
-// any gaps in it can't be seen.
-pub data Recording { ride: Ride, lacks_time: Bool = false }
+// A ride as it was read. Its gaps can't be seen if it came from a table with no column for time, or
+// if that column is a timer, which stops when the ride is paused.
+pub data Recording { ride: Ride, lacks_time: Bool = false, is_by_timer: Bool = false }
 
 // The time is in seconds, on any clock.
 pub data Sample { time: F64, reading: Reading }
