@@ -19,7 +19,11 @@ pub fn read(text: Str) -> Recording {
       return Recording { ride: read_rows(body.map(it => it.as_one_cell()), layout) }
     }
 
-    return Recording { ride: read_rows(body, layout), lacks_time: layout.time is none }
+    return Recording {
+      ride: read_rows(body, layout),
+      lacks_time: layout.time is none,
+      is_by_timer: layout.time is some(column) and names_a_timer(row.cell(column.at)),
+    }
   }
 
   match rows.map(row => row.cells.size).max() else 1 {
@@ -147,6 +151,11 @@ fn is_usual_for_time(heading: Str) -> Bool {
     or ["elapsed", "secs", "seconds"].any(start => name.starts_with(start))
     or (name.starts_with("time") and name != "timezone")
     or (words_in(heading).first() else "") is "sec" | "second"
+}
+
+fn names_a_timer(heading: Str) -> Bool {
+  name = heading.lower_ascii()
+  name.contains("moving") or name.contains("timer")
 }
 
 // Makes "Ride time", "ride_time" and "rideTime" the same.

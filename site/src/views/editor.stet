@@ -206,6 +206,10 @@ view RideHalf() {
             <p>
               <strong>"No column for time was found, so each row counts as one second."</strong>
             </p>
+          } else if read.is_by_timer {
+            <p>
+              <strong>"This time stops when the ride is paused, so gaps can't be seen."</strong>
+            </p>
           }
         }
         :blank => <RidePreview
