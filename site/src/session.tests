@@ -137,3 +137,24 @@ test "the page shows tempo blocks inside an endurance ride" {
     "3 15 min at 224 W | On target | 1:00:00 | 15:00 | 230 W | 103% | even",
   ]
 }
+
+test "the page counts a split repeat once, and doesn't pass a stop for work" {
+  tab = open_page()
+  ride = lines_of([
+    (900, "160"),
+    (130, "310"), (40, "140"), (130, "310"), (180, "140"),
+    (45, "310"), (180, "0"), (45, "310"), (210, "140"),
+    (300, "310"), (900, "150"),
+  ])
+
+  fill_in(tab, "15min warm-up, 4 x 5min 310W / 3min easy", ride)
+  tab.type("FTP in watts", "280")
+  tab.click("Match them up")
+  expect tab.texts(css(".tally > *"))
+    == ["3 of 4 intervals ridden", "1 skipped", "2 cut short", "1 on target"]
+  expect verdicts(tab) == ["Cut short", "Cut short", "Interrupted", "On target", "Skipped"]
+  expect tab.texts(css(".caption")) == ["Extra"]
+  choose(tab, "Interval 2")
+  expect story(tab)[1]
+    == "Rode 1:30 of 5:00. Stopped or eased off for 3:00, and averaged 310 W apart from that."
+}
