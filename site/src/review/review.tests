@@ -326,3 +326,8 @@ test "a split repeat that follows a skipped one doesn't pull the rest forward" {
   expect told("15min warm-up, 4 x 2min 330W / 2min easy", ride)
     == ["Skipped", "Cut short 20:35", "On target 23:53", "On target 27:53"]
 }
+
+test "short repeats with a coast between them pass for one" {
+  expect told(four_by_five, "15@160 2@310 3@0 2@310 3@0 2@310 3@0 2@310 15@150")
+    == ["Interrupted 15:00", "Interrupted 25:00", "Skipped", "Skipped"]
+}
