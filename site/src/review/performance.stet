@@ -116,9 +116,12 @@ pub proof fn holding_the_target_is_enough(ride: Ride, interval: Interval, effort
   }
 
   claim if Performance(ride, interval, effort) returns done {
-    is_made_up = effort.span.length() - done.stopped >= interval.seconds() - interval.seconds() / 4
-    (every it in done.verdicts { it is not :faded | :under })
-      and not (is_made_up and done.verdicts.has(:cut_short))
+    every it in done.verdicts { it is not :faded | :under }
+  }
+
+  claim if Performance(ride, interval, effort) returns done
+      and effort.span.length() - done.stopped >= interval.seconds() - interval.seconds() / 4 {
+    not done.verdicts.has(:cut_short)
   }
 
   if Performance(ride, interval, effort) returns done {
