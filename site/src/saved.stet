@@ -1,5 +1,6 @@
 // The coach's own work, in the form in which the browser keeps it.
 import json { Json }
+import ./matching/corrections { Corrections }
 import ./plan/parser
 import ./plan/plan { Ftp }
 import ./ride/pasted
@@ -17,7 +18,7 @@ pub fn Saved.of(workout: Workout) -> Saved {
     plan: workout.plan_text,
     ftp: workout.plan.ftp,
     ride: pasted.write(workout.ride),
-    struck_out: workout.struck_out,
+    struck_out: workout.corrections.struck_out(),
   }
 }
 
@@ -25,5 +26,5 @@ pub fn Saved.of(workout: Workout) -> Saved {
 pub fn Saved.workout(self) -> Workout? {
   plan = parser.parse(@plan, @ftp) catch _ { return none }
   ride = pasted.read(@ride).ride catch _ { return none }
-  Workout { plan_text: @plan, plan, ride, struck_out: @struck_out }
+  Workout { plan_text: @plan, plan, ride, corrections: Corrections(@struck_out) }
 }

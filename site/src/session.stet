@@ -28,7 +28,7 @@ var picked: Size? = none
 var pointed_at: Size? = none
 pub live duration = if @pointed_at is none { @picked } else { @pointed_at }
 
-pub live review = Review(@workout.plan, @workout.ride, @workout.struck_out)
+pub live review = Review(@workout.plan, @workout.ride, @workout.corrections)
 pub live shown = @viewport.shown
 pub live cursors = @viewport.cursors
 pub live selected: Repeat? = if @position is some(at) { @review.repeats.get(at) } else { none }
@@ -80,7 +80,7 @@ pub fn open_own(take own: Workout) {
 // Holds another plan against the ride that's on the page.
 pub fn change_plan(text: Str, take plan: Plan) {
   changed = @workout.with_plan(text, plan)
-  if changed.struck_out != @workout.struck_out {
+  if changed.corrections.struck_out() != @workout.corrections.struck_out() {
     toasts.show("The intervals have changed, so mark any skipped ones again.", kind: :warning)
   }
 
@@ -91,9 +91,14 @@ pub fn change_plan(text: Str, take plan: Plan) {
 }
 
 // The coach may know what the trace can't show, such as which of several like repeats was skipped.
-pub fn set_struck_out(at: Size, is_struck_out: Bool) {
-  @workout.struck_out.retain(other => other != at)
-  if is_struck_out { @workout.struck_out.push(at) }
+pub fn strike_out(at: Size) {
+  @workout.corrections.strike_out(at)
+  save()
+  select(at)
+}
+
+pub fn undo_correction(at: Size) {
+  @workout.corrections.undo(at)
   save()
   select(at)
 }

@@ -1,23 +1,24 @@
 // A plan and the ride that answered it.
+import ./matching/corrections { Corrections }
 import ./plan/parser
 import ./plan/plan { Ftp, Plan }
 import ./ride/ride { Ride }
 
-// `struck_out` has the positions of the intervals that the coach has marked as skipped.
-pub data Workout { plan_text: Text, plan: Plan, ride: Ride, struck_out: List<Size> = [] }
+pub data Workout {
+  plan_text: Text,
+  plan: Plan,
+  ride: Ride,
+  corrections: Corrections = Corrections(),
+}
 
 pub fn Workout.new(plan_text: Str, ftp: Ftp, take ride: Ride) -> Workout {
   Workout { plan_text, plan: parser.parse(plan_text, ftp), ride }
 }
 
-// Holds another plan against the same ride. A mark stays if it's still on the same interval, going
-// by the lengths of that one and those before it.
+// Holds another plan against the same ride.
 pub fn Workout.with_plan(self, plan_text: Str, take plan: Plan) -> Workout {
-  before = @plan.intervals().map(it => it.seconds())
-  after = plan.intervals().map(it => it.seconds())
-  struck_out =
-    @struck_out.filter(at => at < min(before.size, after.size) and before[..=at] == after[..=at])
-  Workout { plan_text, plan, ride: @ride, struck_out }
+  corrections = @corrections.carried_over(@plan.intervals(), plan.intervals())
+  Workout { plan_text, plan, ride: @ride, corrections }
 }
 
 pub fn Workout.title(self) -> Str {
@@ -33,6 +34,7 @@ test "a mark stays while the intervals up to it keep their lengths" {
   )
 
   unmarked = Workout("4 x 5min 300W / 3min easy", 280, Ride { readings: [200] })
-  changed = Workout { ..unmarked, struck_out: [1, 3] }.with_plan(text, parser.parse(text, 250))
-  expect changed.struck_out.map(at => "{at}").join(" ") == kept
+  marked = Workout { ..unmarked, corrections: Corrections([1, 3]) }
+  changed = marked.with_plan(text, parser.parse(text, 250))
+  expect changed.corrections.struck_out().map(at => "{at}").join(" ") == kept
 }

@@ -4,6 +4,7 @@ import ../review/performance { is_cut_short, is_weak }
 import ../ride/ride { Ride, max_seconds }
 import ../ride/span { Span }
 import ./align { is_in_plan_order }
+import ./corrections { Corrections }
 import ./efforts { Effort, efforts_for, is_idle }
 import ./pairing { Pairing, Slot, is_resumed }
 
@@ -17,15 +18,15 @@ pub fn candidates_for(
   ride: Ride,
   intervals: [Interval],
   ftp: Ftp,
-  struck_out: [Size],
+  corrections: Corrections,
 ) -> List<Pairing> {
   claim is_in_plan_order(result)
-  claim every it in result { not struck_out.has(it.slot.position) }
+  claim every it in result { not corrections.is_struck_out(it.slot.position) }
 
   // They pair each interval with the efforts that were found for it, and with no others.
   claim every it in result { is_candidate(it, ride, intervals, ftp) }
   claim every position in 0..intervals.size {
-    if not struck_out.has(position)
+    if not corrections.is_struck_out(position)
         and proposed_for(position, ride, intervals, ftp) returns efforts {
       every effort in efforts {
         any it in result { it.slot.position == position and it.effort == effort }
@@ -42,7 +43,8 @@ pub fn candidates_for(
     invariant every it in candidates { it.slot.position < position }
     invariant every it in candidates { is_candidate(it, ride, intervals, ftp) }
     invariant every done in 0..position {
-      if not struck_out.has(done) and proposed_for(done, ride, intervals, ftp) returns efforts {
+      if not corrections.is_struck_out(done)
+          and proposed_for(done, ride, intervals, ftp) returns efforts {
         every effort in efforts {
           any it in candidates { it.slot.position == done and it.effort == effort }
         }
@@ -55,7 +57,7 @@ pub fn candidates_for(
       }
     }
 
-    if struck_out.has(position) { continue }
+    if corrections.is_struck_out(position) { continue }
     if not found.has(interval.steps) {
       found[interval.steps] = search(position, ride, intervals, ftp)
       prove every at in 0..intervals.size {

@@ -5,6 +5,7 @@ import ../ride/ride { Ride }
 import ./align { is_best_chain, is_chain }
 import ./candidates { candidates_for, describes, proposed_for }
 import ./climbs { choose, is_late, starts_after_warm_up }
+import ./corrections { Corrections }
 import ./efforts { Effort }
 import ./pairing { Pairing }
 import ./splits { has_split_repeat }
@@ -20,18 +21,19 @@ pub type Matching { pub readonly efforts: List<Effort?> }
     }
   }
 
-// `struck_out` has the positions of any intervals that the coach knows were skipped.
 pub fn Matching.new(
   ride: Ride,
   intervals: [Interval],
   ftp: Ftp,
-  struck_out: [Size] = [],
+  corrections: Corrections = Corrections(),
 ) -> Matching {
   claim result.efforts.size == intervals.size
-  claim every position in struck_out { result.efforts.get(position) is not some(some(_)) }
+  claim every position, effort in result.efforts {
+    if corrections.is_struck_out(position) { effort is none }
+  }
 
   // The efforts are those of the best chain, among all the candidates that aren't left out.
-  claim if candidates_for(ride, intervals, ftp, struck_out) returns found
+  claim if candidates_for(ride, intervals, ftp, corrections) returns found
       and choose(found, intervals.first()?.due else 0) returns choice {
     is_best_chain(choice.candidates, choice.chain) and result.is_made_of(choice.matched())
   }
@@ -52,7 +54,7 @@ pub fn Matching.new(
   claim result.has_no_split_repeat(ride, intervals)
 
   warm_up = intervals.first()?.due else 0
-  choice = choose(candidates_for(ride, intervals, ftp, struck_out), warm_up)
+  choice = choose(candidates_for(ride, intervals, ftp, corrections), warm_up)
   matching = matching_of(choice.chain, choice.candidates, intervals.size)
   proof the_first_rule_carries_over(matching, choice.matched(), ride, intervals)
   proof the_second_rule_carries_over(matching, choice.matched(), ride, intervals)

@@ -17,7 +17,8 @@ const workouts = [
 // When each interval was found to start, or -1 if it wasn't found.
 fn starts(workout: Str, ride: Ride, struck_out: List<Size> = []) -> List<Int> {
   intervals = parser.parse(workout, ftp).intervals()
-  Matching(ride, intervals, ftp, struck_out).efforts.map(effort => effort?.span.start else -1)
+  Matching(ride, intervals, ftp, Corrections(struck_out)).efforts
+    .map(effort => effort?.span.start else -1)
 }
 
 fn easy(seconds: Int) -> Leg { :steady(seconds, 160) }

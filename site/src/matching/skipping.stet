@@ -5,6 +5,7 @@ import ../ride/ride { Ride }
 import ./align { is_best_chain, is_chain, is_in_plan_order, score }
 import ./candidates { candidates_for, describes, is_candidate, proposed_for }
 import ./climbs { choose, starts_after_warm_up }
+import ./corrections { Corrections }
 import ./efforts { Effort, full_marks }
 import ./matching { Matching }
 import ./pairing { Pairing }
@@ -13,11 +14,11 @@ import ./pairing { Pairing }
 // perfectly, and skips the others. Then each of those is matched at the second that it was due, and
 // no other is matched, whichever intervals her efforts resemble. The coach may mark any of the
 // skipped ones, or none.
-pub proof fn a_skip_shifts_nothing(ride: Ride, plan: Plan, ridden: [Size], struck_out: [Size]) {
-  require is_rising(ridden) and every position in ridden { not struck_out.has(position) }
+pub proof fn a_skip_shifts_nothing(ride: Ride, plan: Plan, ridden: [Size], marks: Corrections) {
+  require is_rising(ridden) and every position in ridden { not marks.is_struck_out(position) }
   claim if plan.intervals() returns intervals
       and is_ideal(ride, intervals, plan.ftp, ridden) returns true
-      and Matching(ride, intervals, plan.ftp, struck_out) returns matching {
+      and Matching(ride, intervals, plan.ftp, marks) returns matching {
     every position, effort in matching.efforts {
       effort?.span.start == if ridden.has(position) { some(intervals[position].due) } else { none }
     }
@@ -25,8 +26,8 @@ pub proof fn a_skip_shifts_nothing(ride: Ride, plan: Plan, ridden: [Size], struc
 
   if plan.intervals() returns intervals
       and is_ideal(ride, intervals, plan.ftp, ridden) returns true
-      and Matching(ride, intervals, plan.ftp, struck_out) returns matching {
-    found = candidates_for(ride, intervals, plan.ftp, struck_out)
+      and Matching(ride, intervals, plan.ftp, marks) returns matching {
+    found = candidates_for(ride, intervals, plan.ftp, marks)
     each_is_due_after_the_earlier(intervals)
 
     // The true pairings are among the candidates, and make a chain.

@@ -1,5 +1,6 @@
 // The workout as it was performed: what became of each interval in the plan.
 import ../matching/bursts { bursts_within }
+import ../matching/corrections { Corrections }
 import ../matching/efforts { Effort }
 import ../matching/matching { Matching }
 import ../plan/plan { Interval, Plan }
@@ -16,21 +17,23 @@ pub data Repeat { key position: Size, interval: Interval, outcome: Outcome }
 // `extras` are hard stretches that the plan didn't ask for.
 pub data Review { repeats: List<Repeat>, extras: List<Span> }
 
-pub fn Review.new(plan: Plan, ride: Ride, struck_out: [Size] = []) -> Review {
+pub fn Review.new(plan: Plan, ride: Ride, corrections: Corrections = Corrections()) -> Review {
   // Each of the plan's intervals has one repeat, which tells of the effort that was matched to it.
   claim if plan.intervals() returns planned
-      and Matching(ride, planned, plan.ftp, struck_out) returns matching {
+      and Matching(ride, planned, plan.ftp, corrections) returns matching {
     result.repeats.size == planned.size and every at, it in result.repeats {
       it.position == at and it.interval == planned[at] and it.tells_of(matching.efforts[at], ride)
     }
   }
 
   // Unless it's marked, the reason that's given for an absent one fits the recording.
-  claim every at, it in result.repeats { struck_out.has(at) or it.has_a_fair_reason(ride) }
+  claim every at, it in result.repeats {
+    corrections.is_struck_out(at) or it.has_a_fair_reason(ride)
+  }
 
   // One that's marked as skipped says so, and no extra shares a second with an effort.
   claim every at, it in result.repeats {
-    if struck_out.has(at) { it.outcome is :absent(:skipped, _) }
+    if corrections.is_struck_out(at) { it.outcome is :absent(:skipped, _) }
   }
 
   claim every it in result.repeats {
@@ -42,21 +45,28 @@ pub fn Review.new(plan: Plan, ride: Ride, struck_out: [Size] = []) -> Review {
   }
 
   intervals = plan.intervals()
-  efforts = Matching(ride, intervals, plan.ftp, struck_out).efforts
+  efforts = Matching(ride, intervals, plan.ftp, corrections).efforts
   var repeats = List<Repeat>()
   for position, interval in intervals {
     invariant repeats.size == position and every at, it in repeats {
       it.position == at and it.interval == intervals[at] and it.tells_of(efforts[at], ride)
     }
 
-    invariant every at, it in repeats { struck_out.has(at) or it.has_a_fair_reason(ride) }
+    invariant every at, it in repeats {
+      corrections.is_struck_out(at) or it.has_a_fair_reason(ride)
+    }
 
     outcome: Outcome = if efforts[position] is some(effort) {
       :ridden(Performance(ride, interval, effort))
     } else {
       (start, room) = where_due(position, intervals, efforts, ride)
       due = Span { start, end: start + interval.seconds() }
-      verdict = if struck_out.has(position) { :skipped } else { why_absent(due, room, ride) }
+      verdict = if corrections.is_struck_out(position) {
+        :skipped
+      } else {
+        why_absent(due, room, ride)
+      }
+
       :absent(verdict, due.overlap(room))
     }
 

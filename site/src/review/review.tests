@@ -10,7 +10,7 @@ const hard = Leg.steady(240, 300)
 fn easy(seconds: Int) -> Leg { :steady(seconds, 150) }
 
 fn review_of(legs: List<Leg>, struck_out: List<Size> = []) -> Review {
-  Review(parser.parse(three_repeats, 280), rider.smooth(legs), struck_out)
+  Review(parser.parse(three_repeats, 280), rider.smooth(legs), Corrections(struck_out))
 }
 
 fn Review.verdicts(self) -> List<Verdict> { @repeats.map(repeat => repeat.verdict()) }

@@ -40,7 +40,7 @@ pub view Chart() {
 }
 
 view Story(repeat: Repeat) {
-  live is_struck_out = session.workout.struck_out.has(repeat.position)
+  live is_struck_out = session.workout.corrections.is_struck_out(repeat.position)
 
   <h2>
     "Interval {repeat.number()}: {wording.prescription(repeat.interval)} "
@@ -52,7 +52,16 @@ view Story(repeat: Repeat) {
     </span>
     if repeat.verdict() != :skipped or @is_struck_out {
       " "
-      <button class="link" on.click={session.set_struck_out(repeat.position, not @is_struck_out)}>
+      <button
+        class="link"
+        on.click={
+          if @is_struck_out {
+            session.undo_correction(repeat.position)
+          } else {
+            session.strike_out(repeat.position)
+          }
+        }
+      >
         if @is_struck_out { "Undo" } else { "Mark as skipped" }
       </button>
     }
