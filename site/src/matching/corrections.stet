@@ -1,11 +1,28 @@
 // What the coach knows that the trace can't show.
 import ../plan/plan { Interval }
+import ../ride/ride { Ride }
+import ../ride/span { Span }
+import ./by_hand { trimmed }
 
-pub type Correction = skipped
+pub type Correction = skipped | by_hand(Span)
+
+// Why a stretch can't be matched by hand. A clash is with the interval in that position.
+pub type Refusal = no_effort | clash(Size)
 
 // Each interval has one at most. They're only looked up by its position in the plan, so no answer
 // can depend on the order in which she made them.
 pub type Corrections { made: Map<Size, Correction> }
+  claim every _, it in @made {
+    if it is :by_hand(span) { span.start < span.end }
+  }
+  // The hand matches are in the plan's order, and no two share a second.
+  claim every earlier, one in @made {
+    every later, other in @made {
+      if earlier < later and one is :by_hand(first) and other is :by_hand(second) {
+        first.end <= second.start
+      }
+    }
+  }
 
 pub fn Corrections.new(struck_out: [Size] = []) -> Corrections {
   var corrections = Corrections { made: Map() }
@@ -17,6 +34,10 @@ pub fn Corrections.at(self, position: Size) -> Correction? { @made.get(position)
 
 pub fn Corrections.is_struck_out(self, position: Size) -> Bool { @at(position) is some(:skipped) }
 
+pub fn Corrections.hand_match(self, position: Size) -> Span? {
+  if @at(position) is some(:by_hand(span)) { span } else { none }
+}
+
 // The positions of the intervals that are marked as skipped.
 pub fn Corrections.struck_out(self) -> List<Size> {
   @made.keys().filter(position => @is_struck_out(position)).sorted()
@@ -27,6 +48,49 @@ pub fn Corrections.strike_out(edit self, position: Size) {
   claim every other: Size { other == position or @at(other) == old @at(other) }
 
   @made[position] = :skipped
+}
+
+pub fn Corrections.match_by_hand(
+  edit self,
+  position: Size,
+  stretch: Span,
+  ride: Ride,
+  interval: Interval,
+) -> Refusal? {
+  // A refusal changes nothing. Otherwise the trimmed stretch replaces this interval's correction.
+  spec kept = trimmed(stretch, ride, interval)
+  claim if result is none { @hand_match(position) == kept } else { identical(self, old self) }
+  claim every other: Size { other == position or @at(other) == old @at(other) }
+
+  // It's refused just when it has no effort in it or it clashes, and the lowest clash is named.
+  claim (result == some(:no_effort)) == (kept is none)
+  claim every other: Size {
+    if kept is some(span) and (old self).clashes(position, span, other) {
+      result is some(:clash(named)) and named <= other
+    }
+  }
+
+  claim if result is some(:clash(named)) {
+    kept is some(span) and (old self).clashes(position, span, named)
+  }
+
+  span = trimmed(stretch, ride, interval) else return :no_effort
+  in_the_way = @made.keys().filter(other => {
+    @hand_match(other) is some(taken)
+      and ((other < position and taken.end > span.start)
+        or (other > position and taken.start < span.end))
+  })
+
+  if in_the_way.min() is some(lowest) { return :clash(lowest) }
+  @made[position] = :by_hand(span)
+  none
+}
+
+// Another interval's hand match shares a second with `span`, or is out of the plan's order with it.
+spec fn Corrections.clashes(self, position: Size, span: Span, other: Size) -> Bool {
+  other != position
+    and @hand_match(other) is some(taken)
+    and (taken.overlap(span) is not none or (other < position) != (taken.start < span.start))
 }
 
 // Hands the interval back to the page.
