@@ -104,12 +104,13 @@ fn best_ending(candidates: [Pairing], endings: [Ending]) -> Ending {
   claim is_best_ending(candidates, endings, endings.size, result)
 
   next = candidates[endings.size]
+  worth = next.worth()
   var best = Ending { score: first_marks(next), previous: none }
 
   // The latest endings tend to score most, so going backward lets the first test rule out the rest.
   for previous in reverse 0..endings.size {
     so_far = endings[previous].score
-    if so_far + next.effort.fit > best.score and candidates[previous].comes_before(next) {
+    if so_far + worth > best.score and candidates[previous].comes_before(next) {
       score = so_far + next_marks(candidates[previous], next)
 
       // Few get this far, so the rule for split repeats costs little here.

@@ -4,6 +4,7 @@ import ../review/performance { is_cut_short, is_weak }
 import ../ride/ride { Ride, max_seconds }
 import ../ride/span { Span }
 import ./align { is_in_plan_order }
+import ./by_hand { effort_by_hand }
 import ./corrections { Corrections }
 import ./efforts { Effort, efforts_for, is_idle }
 import ./pairing { Pairing, Slot, is_resumed }
@@ -13,6 +14,14 @@ const shortest_stop = 30
 
 // An effort, and how it falls short as the interval that it was found for.
 data Attempt { effort: Effort, is_weak: Bool, is_cut_short: Bool }
+
+fn Attempt.new(take effort: Effort, ride: Ride, interval: Interval) -> Attempt {
+  Attempt {
+    is_weak: is_weak(ride, interval, effort),
+    is_cut_short: is_cut_short(ride, interval, effort),
+    effort,
+  }
+}
 
 pub fn candidates_for(
   ride: Ride,
@@ -69,21 +78,23 @@ pub fn candidates_for(
       }
     }
 
-    candidates.append(paired(slot_at(position, intervals), found[interval.steps], stops))
+    slot = slot_at(position, intervals)
+    free = found[interval.steps].filter(it => not corrections.overlap(it.effort.span))
+    candidates.append(free.map(it => paired(slot, it, free, stops)))
+    if corrections.hand_match(position) is some(span) {
+      attempt = Attempt(effort_by_hand(span, ride, interval), ride, interval)
+      candidates.push(Pairing { ..paired(slot, attempt, free, stops), is_by_hand: true })
+    }
   }
 
   candidates
 }
 
-fn paired(slot: Slot, found: [Attempt], stops: [Span]) -> List<Pairing> {
-  claim result.size == found.size
-  claim every at, it in result {
-    it.slot == slot
-      and Attempt { effort: it.effort, is_weak: it.is_weak, is_cut_short: it.is_cut_short }
-        == found[at]
-  }
+fn paired(slot: Slot, it: Attempt, found: [Attempt], stops: [Span]) -> Pairing {
+  claim result.slot == slot and result.effort == it.effort and not result.is_by_hand
+  claim result.is_weak == it.is_weak and result.is_cut_short == it.is_cut_short
 
-  found.map(it => Pairing {
+  Pairing {
     slot,
     effort: it.effort,
     is_weak: it.is_weak,
@@ -91,7 +102,7 @@ fn paired(slot: Slot, found: [Attempt], stops: [Span]) -> List<Pairing> {
     lead: lead_of(it, found, slot),
     stopped_before: stopped_by(it.effort.span.start, stops),
     stopped_through: stopped_by(it.effort.span.end, stops),
-  })
+  }
 }
 
 // How long before this attempt an earlier part of the same repeat began, or 0 if there's none.
@@ -141,11 +152,7 @@ fn search(position: Size, ride: Ride, intervals: [Interval], ftp: Ftp) -> List<A
   require position < intervals.size
   claim is_all_found(result, position, ride, intervals, ftp)
 
-  proposed_for(position, ride, intervals, ftp).map(effort => Attempt {
-    effort,
-    is_weak: is_weak(ride, intervals[position], effort),
-    is_cut_short: is_cut_short(ride, intervals[position], effort),
-  })
+  proposed_for(position, ride, intervals, ftp).map(it => Attempt(it, ride, intervals[position]))
 }
 
 spec fn is_all_found(

@@ -1,7 +1,8 @@
 // Keeps a climb in the warm-up, or on the way home, from taking a skipped interval's place. The
 // trace can't always tell a climb from a poor attempt, so there's a simple rule for each end. The
-// spare part of a split repeat is left out in the same way.
+// spare part of a split repeat is left out in the same way. A hand match never is.
 import ./align { best_chain, is_best_chain, is_in_plan_order }
+import ./around { around_hand_matches }
 import ./pairing { Pairing, extra_rest }
 import ./splits { has_split_repeat, is_spare, spare_part }
 
@@ -46,7 +47,7 @@ pub fn choose(found: [Pairing], warm_up: Size) -> Choice {
   claim not result.has_late_climb()
   claim not has_split_repeat(result.matched())
 
-  var choice = Choice(found)
+  var choice = Choice(around_hand_matches(found))
   loop {
     // Whatever has gone so far was ruled out by one of the choices on the way.
     invariant every it in found {
@@ -86,7 +87,7 @@ fn Choice.without_strays(self, found: [Pairing], warm_up: Size) -> List<Pairing>
     @candidates.filter(it => not is_weak_and_late(previous, it))
   } else {
     spare = try spare_part(matched)
-    @candidates.filter(it => not (it.is_cut_short and it.effort == spare.effort))
+    @candidates.filter(it => it.is_by_hand or not (it.is_cut_short and it.effort == spare.effort))
   }
 }
 
@@ -134,7 +135,7 @@ pub spec fn starts_after_warm_up(efforts: [Pairing], warm_up: Size) -> Bool {
 }
 
 fn is_weak_in_warm_up(it: Pairing, warm_up: Size) -> Bool {
-  it.is_weak and it.effort.span.end <= warm_up
+  it.is_weak and not it.is_by_hand and it.effort.span.end <= warm_up
 }
 
 // Whether the first of these efforts that isn't weak leaves time for the whole warm-up.
@@ -147,6 +148,7 @@ fn waits_for(warm_up: Size, efforts: [Pairing]) -> Bool {
 
 fn is_weak_and_late(previous: Pairing, next: Pairing) -> Bool {
   next.is_weak
+    and not next.is_by_hand
     and next.effort.span.start >= previous.effort.span.end
     and extra_rest(previous, next) > most_lateness
 }

@@ -38,6 +38,13 @@ pub fn Corrections.hand_match(self, position: Size) -> Span? {
   if @at(position) is some(:by_hand(span)) { span } else { none }
 }
 
+// Whether `span` shares a second with any hand match.
+pub fn Corrections.overlap(self, span: Span) -> Bool {
+  claim result == any position: Size { @hand_match(position)?.overlap(span) is not none }
+
+  @made.any((_, it) => it is :by_hand(taken) and taken.overlap(span) is not none)
+}
+
 // The positions of the intervals that are marked as skipped.
 pub fn Corrections.struck_out(self) -> List<Size> {
   @made.keys().filter(position => @is_struck_out(position)).sorted()

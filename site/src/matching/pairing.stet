@@ -20,6 +20,7 @@ pub data Pairing {
   effort: Effort,
   is_weak: Bool = false,  // As this interval, it would be under target or cut short.
   is_cut_short: Bool = false,
+  is_by_hand: Bool = false,
   lead: Size = 0,  // If it's the later part of a split repeat, how long before it that began.
   stopped_before: Size = 0,
   stopped_through: Size = 0,
@@ -35,9 +36,11 @@ pub fn is_resumed(first: Span, second: Span, planned: Size, rest: Int) -> Bool {
   first.end <= second.start < first.start + planned and 2 * (second.start - first.end) <= rest
 }
 
+// The coach may know that they were two attempts, and match both by hand.
 pub fn Pairing.is_resumed_by(self, later: Pairing) -> Bool {
   @is_cut_short
     and later.is_cut_short
+    and not (@is_by_hand and later.is_by_hand)
     and is_resumed(@effort.span, later.effort.span, @slot.seconds, planned_between(self, later))
 }
 
@@ -74,24 +77,30 @@ const for_jumping_into_a_set = 200
 // Being timed from an earlier part is never quite as good as starting on time.
 const for_a_later_part = 10
 
+// A hand match earns more than its timing and the next effort's can cost, so it's never passed over.
+const for_a_hand_match = 3 * full_marks
+
+// The marks for an effort that's on time.
+pub fn Pairing.worth(self) -> Int { if @is_by_hand { for_a_hand_match } else { @effort.fit } }
+
 // The marks for an effort that's the first to be matched.
 pub fn first_marks(first: Pairing) -> Int {
-  claim -full_marks <= result <= first.effort.fit
-  claim if first.slot.has_warm_up { (result == first.effort.fit) == (first.lag() == 0) }
+  claim first.worth() - full_marks <= result <= first.worth()
+  claim if first.slot.has_warm_up { (result == first.worth()) == (first.lag() == 0) }
 
   // With no warm-up in the plan, nothing says when the efforts should have begun.
   skips = first.slot.position > 0
   if not first.slot.has_warm_up {
-    return first.effort.fit - if skips { for_jumping_to(first.slot) } else { 0 }
+    return first.worth() - if skips { for_jumping_to(first.slot) } else { 0 }
   }
 
-  first.effort.fit - for_timing(first.lag(), first, skips)
+  first.worth() - for_timing(first.lag(), first, skips)
 }
 
 // The marks for an effort that's the next to be matched after `previous`.
 pub fn next_marks(previous: Pairing, next: Pairing) -> Int {
-  claim -full_marks <= result <= next.effort.fit
-  claim (result == next.effort.fit) == (next.lag() == previous.lag())
+  claim next.worth() - full_marks <= result <= next.worth()
+  claim (result == next.worth()) == (next.lag() == previous.lag())
 
   skips = next.slot.position > previous.slot.position + 1
   rest = next.effort.span.start - previous.effort.span.end
@@ -109,7 +118,7 @@ pub fn next_marks(previous: Pairing, next: Pairing) -> Int {
   }
 
   by_jumping = for_the_jump + penalty(rest - next.slot.rest_before, next.slot, false)
-  next.effort.fit - min(min(by_the_clock, by_the_rest), min(apart_from_stops, by_jumping))
+  next.worth() - min(min(by_the_clock, by_the_rest), min(apart_from_stops, by_jumping))
 }
 
 fn for_jumping_to(slot: Slot) -> Int {

@@ -3,12 +3,13 @@
 import ./pairing { Pairing }
 
 // Both would be cut short, the second starts before the first's planned length is up, and the lull
-// is at most half of what the plan has between them.
+// is at most half of what the plan has between them. Two hand matches are never one repeat.
 pub spec fn are_one_repeat(first: Pairing, second: Pairing) -> Bool {
   planned_between = second.slot.due - (first.slot.due + first.slot.seconds)
   first.comes_before(second)
     and first.is_cut_short
     and second.is_cut_short
+    and not (first.is_by_hand and second.is_by_hand)
     and second.effort.span.start - first.effort.span.start < first.slot.seconds
     and 2 * (second.effort.span.start - first.effort.span.end) <= planned_between
 }

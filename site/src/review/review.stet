@@ -12,7 +12,7 @@ import ./verdict { Verdict }
 // An interval that wasn't found has the span where it was due, if the ride leaves room for one.
 pub type Outcome = ridden(Performance) | absent(verdict: Verdict, due: Span?)
 
-pub data Repeat { key position: Size, interval: Interval, outcome: Outcome }
+pub data Repeat { key position: Size, interval: Interval, outcome: Outcome, is_by_hand: Bool }
 
 // `extras` are hard stretches that the plan didn't ask for.
 pub data Review { repeats: List<Repeat>, extras: List<Span> }
@@ -70,7 +70,8 @@ pub fn Review.new(plan: Plan, ride: Ride, corrections: Corrections = Corrections
       :absent(verdict, due.overlap(room))
     }
 
-    repeats.push(Repeat { position, interval, outcome })
+    is_by_hand = corrections.hand_match(position) is not none
+    repeats.push(Repeat { position, interval, outcome, is_by_hand })
   }
 
   Review { repeats, extras: extras(ride, plan, efforts) }

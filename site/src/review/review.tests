@@ -1,6 +1,7 @@
 import random
 import ../examples/rider { Leg }
 import ../format { clock }
+import ../plan/tokens { read_seconds }
 import ../plan/parser
 import ./wording
 
@@ -109,14 +110,17 @@ fn whole(number: Str) -> Int { number.to_int() else panic("“{number}” is no 
 
 // What's said of each interval and each extra.
 fn told(plan: Str, ride: Str) -> List<Text> {
-  review = Review(parser.parse(plan, 280), written(ride))
-  repeats = review.repeats.map(it => if it.performance() is some(done) {
-    "{it.verdict().label} {clock(done.effort.span.start)}"
+  Review(parser.parse(plan, 280), written(ride)).told()
+}
+
+fn Review.told(self) -> List<Text> {
+  repeats = @repeats.map(it => if it.performance() is some(done) {
+    "{it.verdict().label} {clock(done.effort.span.start)}{if it.is_by_hand { " by hand" } else { "" }}"
   } else {
     Text(it.verdict().label)
   })
 
-  repeats + review.extras.map(it => "Extra {clock(it.start)} to {clock(it.end)}")
+  repeats + @extras.map(it => "Extra {clock(it.start)} to {clock(it.end)}")
 }
 
 test "a climb in the warm-up doesn't take a skipped repeat's place" {
@@ -330,4 +334,146 @@ test "a split repeat that follows a skipped one doesn't pull the rest forward" {
 test "short repeats with a coast between them pass for one" {
   expect told(four_by_five, "15@160 2@310 3@0 2@310 3@0 2@310 3@0 2@310 15@150")
     == ["Interrupted 15:00", "Interrupted 25:00", "Skipped", "Skipped"]
+}
+
+// Each hand match is an interval's number, and the times at the two cursors.
+fn by_hand(ride: Str, matches: List<(Size, Str, Str)>, workout: Str = four_by_five) -> Review {
+  (plan, recorded) = (parser.parse(workout, 280), written(ride))
+  var corrections = Corrections()
+  for (number, from, to) in matches {
+    stretch = Span { start: second_at(from), end: second_at(to) }
+    refusal = corrections.match_by_hand(number - 1, stretch, recorded, plan.intervals()[number - 1])
+    if refusal is not none { panic("interval {number} was refused") }
+  }
+
+  Review(plan, recorded, corrections)
+}
+
+fn second_at(time: Str) -> Size { read_seconds(time) else panic("“{time}” is no time") }
+
+const two_more = "3@140 5@310 3@140 5@310"
+const long_wait = "15@160 2:30@310 4@0 2:30@310 {two_more} 15@150"
+
+test "a hand match joins the halves of a repeat, and the skip after it comes to light" {
+  expect told(four_by_five, long_wait)
+    == ["Cut short 15:00", "Cut short 21:30", "On target 27:00", "On target 35:00"]
+
+  review = by_hand(long_wait, [(1, "15:00", "24:20")])
+  expect review.told()
+    == ["Interrupted 15:00 by hand", "On target 27:00", "On target 35:00", "Skipped"]
+  expect review.repeats[0].span() == Span { start: 900, end: 1440 }
+  expect review.repeats[0].performance().map(it => (it.watts, it.percent())) == some((172, 100))
+  expect review.repeats[0].verdicts() == [:interrupted]
+  expect wording.summary("Tuesday", review).lines()[..3] == [
+    "Tuesday: 3 of 4 intervals ridden",
+    "1. 5 min at 310 W: Interrupted. Stopped or eased off for 4:00, and averaged 310 W apart from that. Matched by hand.",
+    "2. 5 min at 310 W: On target. Held 310 W for 5:00.",
+  ]
+}
+
+test "the earlier intervals are fitted again, and timed by the hand match" {
+  ride = "4@160 5@310 6@160 5@310 {two_more} 15@150"
+  expect told(four_by_five, ride)[0] == "On target 4:00"
+  expect by_hand(ride, [(3, "31:00", "36:00")]).told() == [
+    "On target 15:00",
+    "On target 23:00",
+    "On target 31:00 by hand",
+    "Skipped",
+    "Extra 4:00 to 9:00",
+  ]
+}
+
+test "a weak and late effort is the last interval if the coach says so" {
+  ride = "15@160 5@310 {two_more} 25@150 3@310 15@150"
+  ridden: List<Text> = ["On target 15:00", "On target 23:00", "On target 31:00"]
+  expect told(four_by_five, ride) == ridden + ["Skipped", "Extra 1:01:00 to 1:04:00"]
+  review = by_hand(ride, [(4, "1:01:00", "1:04:00")])
+  expect review.told() == ridden + ["Cut short 1:01:00 by hand"]
+  expect wording.remarks(review.repeats[3]) == "Ended after 3:00 of 5:00. Matched by hand."
+}
+
+test "the parts of a split repeat only take two places if both are matched by hand" {
+  ride = "15@160 2:10@310 0:40@140 2:10@310 {two_more} 15@150"
+  first: (Size, Str, Str) = (1, "15:00", "17:10")
+  second: (Size, Str, Str) = (2, "17:50", "20:00")
+  expect by_hand(ride, [first]).told() == [
+    "Cut short 15:00 by hand",
+    "On target 23:00",
+    "On target 31:00",
+    "Skipped",
+    "Extra 17:50 to 20:00",
+  ]
+  expect by_hand(ride, [second]).told() == [
+    "Skipped",
+    "Cut short 17:50 by hand",
+    "On target 23:00",
+    "On target 31:00",
+    "Extra 15:00 to 17:10",
+  ]
+  expect by_hand(ride, [first, second]).told()
+    == ["Cut short 15:00 by hand", "Cut short 17:50 by hand", "On target 23:00", "On target 31:00"]
+  expect by_hand(ride, [second, first]) == by_hand(ride, [first, second])
+}
+
+test "the page's own part is the one that's left out, even if it fits better" {
+  workout = "15min easy, 5min 310W, 2min easy, 15s 700W, 2min easy, 5min 310W"
+  ride = "15@160 3@310 0:50@100 0:15@700 0:50@100 4@310 15@150"
+  expect by_hand(ride, [(1, "15:00", "18:00")], workout).told()
+    == ["Cut short 15:00 by hand", "On target 18:50", "Skipped", "Extra 19:55 to 23:55"]
+}
+
+test "a hand match goes on across a gap of any length" {
+  ride = "15@160 1:15@310 3:01@gap 1:15@310 3@140 5@310 {two_more} 15@150"
+  review = by_hand(ride, [(1, "15:00", "20:31")])
+  expect review.told()
+    == ["Partly recorded 15:00 by hand", "On target 23:31", "On target 31:31", "On target 39:31"]
+  expect review.repeats[0].verdicts() == [:partly_recorded]
+  expect review.repeats[0].performance()?.watts == some(310)
+}
+
+test "a hand match is judged apart from its own kind of pause, at any power" {
+  (attempt, verdict, percent) = each(
+    ("2:30@310 0:11@154 2:19@310", Verdict.interrupted, 100),
+    ("2:30@310 0:11@155 2:19@310", Verdict.on_target, 98),
+    ("2:30@310 0:10@154 2:20@310", Verdict.on_target, 98),
+    ("5@190", Verdict.under, 61),
+  )
+
+  ride = "15@160 {attempt} 3@140 5@310 {two_more} 15@150"
+  first = by_hand(ride, [(1, "15:00", "20:00")]).repeats[0]
+  expect first.verdicts() == [verdict] and first.performance()?.percent() == some(percent)
+  expect (told(four_by_five, ride)[0] == "Skipped") == (attempt == "5@190")
+}
+
+test "an interval between two hand matches gets only what lies between them" {
+  two: List<(Size, Str, Str)> = [(1, "15:00", "24:20"), (3, "27:00", "32:00")]
+  expect by_hand(long_wait, two).told()
+    == ["Interrupted 15:00 by hand", "Skipped", "On target 27:00 by hand", "On target 35:00"]
+  expect by_hand(long_wait, two + [(3, "35:00", "40:00")]).told()
+    == ["Interrupted 15:00 by hand", "On target 27:00", "On target 35:00 by hand", "Skipped"]
+}
+
+test "what's left of an effort that a hand match overlaps is an extra" {
+  expect by_hand("15@160 5@310 {two_more} 15@150", [(1, "15:00", "23:01")]).told() == [
+    "Interrupted 15:00 by hand",
+    "Skipped",
+    "On target 31:00",
+    "Skipped",
+    "Extra 23:01 to 28:00",
+  ]
+}
+
+test "the rules for climbs count from a hand match, and never leave one out" {
+  // The page finds no good effort here, since the one at 23:00 is no harder than its sides.
+  steady = "5@160 4@260 6@160 25@310"
+  expect by_hand(steady, [(2, "23:00", "28:00")]).told()[0] == "Skipped"
+
+  climb = "5@160 5@260 5@160 5@310 {two_more} 15@150"
+  expect by_hand(climb, [(1, "5:00", "10:00")]).told()
+    == ["Under target 5:00 by hand", "On target 15:00", "On target 23:00", "On target 31:00"]
+
+  (wait, last) = each(("18", "Under target 38:00"), ("18:01", "Skipped"))
+  late = "15@150 5@190 {wait}@150 5@240 15@150"
+  expect by_hand(late, [(1, "15:00", "20:00")], "15min easy, 2 x 5min 310W / 3min easy").told()
+    == ["Under target 15:00 by hand", last]
 }

@@ -26,8 +26,10 @@ pub fn tally(review: Review) -> List<(Verdict, Int)> {
 // A sentence for each of the repeat's verdicts.
 pub fn remarks(repeat: Repeat) -> Text {
   match repeat.outcome {
-    :ridden(performance) =>
-      performance.verdicts.map(it => remark(it, performance, repeat.interval)).join(" ")
+    :ridden(performance) => {
+      said = performance.verdicts.map(it => remark(it, performance, repeat.interval)).join(" ")
+      if repeat.is_by_hand { "{said} Matched by hand." } else { said }
+    }
     :absent(:not_reached, _) => "The recording ends before this one could have been done."
     :absent(:unrecorded, _) =>
       "The recording has a gap where this one was due, so it may have been ridden."
