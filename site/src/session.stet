@@ -84,6 +84,10 @@ pub fn change_plan(text: Str, take plan: Plan) {
     toasts.show("The intervals have changed, so mark any skipped ones again.", kind: :warning)
   }
 
+  if changed.corrections.hand_matches().size < @workout.corrections.hand_matches().size {
+    toasts.show("The intervals have changed, so check your hand matches.", kind: :warning)
+  }
+
   is_unsaved = @example is not none and (@has_unsaved_plan or text != @workout.plan_text)
   open(changed)
   @has_unsaved_plan = is_unsaved

@@ -62,6 +62,19 @@ test "a mark outlasts a correction to the FTP" {
   expect tab.is_visible(notice)
 }
 
+test "a workout that was saved before there were hand matches opens with its marks" {
+  tab = open_page()
+  ride = "100 ".repeat(60) + "300 ".repeat(60) + "100 ".repeat(200)
+  plan = "1min easy, 2 x 1min 300W / 1min easy"
+  tab.store(
+    :local,
+    "workout",
+    `{"plan":"` + plan + `","ftp":250,"ride":"` + ride + `","struck_out":[0]}`,
+  )
+  tab.reload()
+  expect verdicts(tab) == ["Skipped", "On target"]
+}
+
 test "two tabs can each have a rider of their own" {
   set_time_limit(120s)
   first = open_small_workout()

@@ -38,6 +38,11 @@ pub fn Corrections.hand_match(self, position: Size) -> Span? {
   if @at(position) is some(:by_hand(span)) { span } else { none }
 }
 
+// Each has its interval's position.
+pub fn Corrections.hand_matches(self) -> List<(Size, Span)> {
+  @made.keys().sorted().filter_map(position => (position, try @hand_match(position)))
+}
+
 // Whether `span` shares a second with any hand match.
 pub fn Corrections.overlap(self, span: Span) -> Bool {
   claim result == any position: Size { @hand_match(position)?.overlap(span) is not none }
@@ -109,9 +114,38 @@ pub fn Corrections.undo(edit self, position: Size) {
 }
 
 // A correction outlasts a change to the plan if it's still on the same interval, going by the
-// lengths of that one and those before it.
-pub fn Corrections.carried_over(self, before: [Interval], after: [Interval]) -> Corrections {
-  Corrections { made: @made.filter((position, _) => keeps_its_place(position, before, after)) }
+// lengths of that one and those before it. A hand match is then trimmed for its new target.
+pub fn Corrections.carried_over(
+  self,
+  before: [Interval],
+  after: [Interval],
+  ride: Ride,
+) -> Corrections {
+  claim every position: Size {
+    result.at(position)
+      == if keeps_its_place(position, before, after) {
+        @at(position)?.trimmed_for(after[position], ride)
+      } else {
+        none
+      }
+  }
+
+  var made = Map<Size, Correction>()
+  for position, interval in after {
+    if keeps_its_place(position, before, after)
+        and @at(position)?.trimmed_for(interval, ride) is some(kept) {
+      made[position] = kept
+    }
+  }
+
+  Corrections { made }
+}
+
+fn Correction.trimmed_for(self, interval: Interval, ride: Ride) -> Correction? {
+  match self {
+    :skipped => :skipped
+    :by_hand(span) => :by_hand(try trimmed(span, ride, interval))
+  }
 }
 
 fn keeps_its_place(position: Size, before: [Interval], after: [Interval]) -> Bool {

@@ -77,11 +77,14 @@ const for_jumping_into_a_set = 200
 // Being timed from an earlier part is never quite as good as starting on time.
 const for_a_later_part = 10
 
-// A hand match earns more than its timing and the next effort's can cost, so it's never passed over.
+// A hand match earns more than its timing and the next effort's can cost, so it's never passed
+// over.
 const for_a_hand_match = 3 * full_marks
 
 // The marks for an effort that's on time.
-pub fn Pairing.worth(self) -> Int { if @is_by_hand { for_a_hand_match } else { @effort.fit } }
+pub fn Pairing.worth(self) -> Int {
+  if @is_by_hand { for_a_hand_match } else { @effort.fit }
+}
 
 // The marks for an effort that's the first to be matched.
 pub fn first_marks(first: Pairing) -> Int {
