@@ -5,6 +5,7 @@ import ./chart/viewport { Viewport }
 import ./examples/examples { Example }
 import ./plan/plan { Plan }
 import ./review/review { Repeat, Review }
+import ./review/wording
 import ./ride/best { Best, best_effort }
 import ./ride/span { Span }
 import ./saved { Saved }
@@ -99,6 +100,18 @@ pub fn strike_out(at: Size) {
   @workout.corrections.strike_out(at)
   save()
   select(at)
+}
+
+// Makes the stretch between the cursors this interval's effort, and leaves the cursors alone.
+pub fn match_by_hand(at: Size) {
+  if @workout.match_by_hand(at, @viewport.cursors) is some(refusal) {
+    toasts.show(wording.refusal(refusal), kind: :warning)
+    return
+  }
+
+  save()
+  @position = at
+  zoom_to_cursors()
 }
 
 pub fn undo_correction(at: Size) {

@@ -1,5 +1,6 @@
 // Puts a review into words.
 import ../format { clock, duration }
+import ../matching/corrections { Refusal }
 import ../plan/plan { Interval }
 import ./performance { Performance }
 import ./review { Repeat, Review }
@@ -53,6 +54,13 @@ fn remark(verdict: Verdict, performance: Performance, interval: Interval) -> Tex
     :partly_recorded if performance.missing > 0 => "The recording is missing {clock(performance.missing)} of it, which is left out of the average."
     :partly_recorded => "The recording breaks off next to it, so it may have been longer."
     else => "Held {working.watts} W for {clock(effort.seconds())}."
+  }
+}
+
+pub fn refusal(reason: Refusal) -> Text {
+  match reason {
+    :no_effort => "There's no effort between the cursors."
+    :clash(position) => "This clashes with interval {position + 1}, which is matched by hand."
   }
 }
 

@@ -5,6 +5,8 @@ header { display: grid; grid-template-columns: minmax(0, 1fr) auto; align-items:
 .story h2 :global(.verdict) { vertical-align: 1px; }
 .story p { grid-area: 2 / 1 / 3 / -1; margin: 0; color: var(--muted-foreground); font-size: 0.9rem; }
 .story .link { font-size: inherit; }
+.story .link:not(:last-child) { margin-inline-end: 8px; }
+.controls { display: flex; flex-wrap: wrap; align-items: center; gap: 6px 10px; }
 .tools { display: flex; align-items: center; gap: 2px; }
 
 .lanes { display: grid; grid-template-columns: 44px minmax(0, 1fr); }

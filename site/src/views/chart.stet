@@ -5,6 +5,7 @@ import ../review/review { Repeat }
 import ../review/wording
 import ../session
 import ./badge { Badge }
+import ./hand_menu { HandMenu }
 import ./navigator { Navigator }
 import ./plan_strip { PlanStrip, Ribbons }
 import ./plot { Plot }
@@ -26,7 +27,7 @@ pub view Chart() {
           </p>
         }
       </div>
-      <Toolbar/>
+      <div class="controls"><HandMenu/><Toolbar/></div>
     </header>
     <div class="lanes">
       <span class="lane-name">"Plan"</span>
@@ -41,6 +42,7 @@ pub view Chart() {
 
 view Story(repeat: Repeat) {
   live is_struck_out = session.workout.corrections.is_struck_out(repeat.position)
+  live is_corrected = @is_struck_out or repeat.is_by_hand
 
   <h2>
     "Interval {repeat.number()}: {wording.prescription(repeat.interval)} "
@@ -55,15 +57,19 @@ view Story(repeat: Repeat) {
       <button
         class="link"
         on.click={
-          if @is_struck_out {
+          if @is_corrected {
             session.undo_correction(repeat.position)
           } else {
             session.strike_out(repeat.position)
           }
         }
       >
-        if @is_struck_out { "Undo" } else { "Mark as skipped" }
+        if @is_corrected { "Undo" } else { "Mark as skipped" }
       </button>
+    }
+    if repeat.is_by_hand {
+      " "
+      <button class="link" on.click={session.strike_out(repeat.position)}>"Mark as skipped"</button>
     }
   </p>
 }

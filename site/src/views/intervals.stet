@@ -85,6 +85,9 @@ view Cell(repeat: Repeat, field: Str) {
   } else if field == "verdicts" {
     <span class="verdicts">
       for verdict in repeat.verdicts() { <Badge verdict={verdict}/> }
+      if repeat.is_by_hand {
+        <span class="badge"><Icon name={icons.hand}/>"By hand"</span>
+      }
     </span>
   } else if repeat.performance() is some(done) {
     match field {

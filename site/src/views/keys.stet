@@ -3,8 +3,9 @@ import icons { Icon }
 import widgets/dialog
 import widgets/shortcuts { Command }
 import ../session
+import ./hand_menu
 
-type Shortcut = next | previous | zoom_in | zoom_out | cursors | whole_ride | help
+type Shortcut = next | previous | zoom_in | zoom_out | cursors | whole_ride | by_hand | help
 
 const commands: List<Command<Shortcut>> = [
   Command { id: :next, label: "Next interval", keys: "n" },
@@ -13,6 +14,7 @@ const commands: List<Command<Shortcut>> = [
   Command { id: :zoom_out, label: "Zoom out", keys: "o" },
   Command { id: :cursors, label: "Zoom to the cursors", keys: "z" },
   Command { id: :whole_ride, label: "Whole ride", keys: "w" },
+  Command { id: :by_hand, label: "Match by hand", keys: "m" },
   Command { id: :help, label: "Help", keys: "?" },
 ]
 
@@ -28,6 +30,7 @@ pub fn press(event: KeyEvent) {
     :zoom_out => session.zoom(0.5)
     :cursors => session.zoom_to_cursors()
     :whole_ride => session.show_whole_ride()
+    :by_hand => hand_menu.open()
     :help => @shows_help = true
   }
 }
@@ -39,7 +42,8 @@ pub view HelpButton() {
   if @shows_help {
     <dialog.Dialog aria-label="How to read this page" on.close={@shows_help = false}>
       <div class="stack">
-        <h2>"How to read this page"</h2>
+        // Otherwise the focus would go to Close, and scroll the heading out of sight.
+        <h2 tabindex="-1" autofocus>"How to read this page"</h2>
         <p>
           "The plan is on top and the ride is under it. A ribbon ties each interval to the effort "
           "that was found for it. A dashed line is a target, and a dashed box is an interval that "
@@ -53,6 +57,13 @@ pub view HelpButton() {
         <p>
           "Drag across the ride to set the cursors, or drag one of them. To zoom, use the slider "
           "under the chart, or hold Ctrl and scroll."
+        </p>
+        <p>
+          "If you know which stretch was an interval, set the cursors round it, use Match by hand, "
+          "and name the interval. Seconds that are missing or under half of its lowest target are "
+          "trimmed off the ends, and more than 10 of them in a row are a pause. The other intervals "
+          "are fitted around it. It has a frame and a hand on the chart. Choose it, and Undo hands "
+          "it back to the page."
         </p>
         <shortcuts.Sheet commands={commands}/>
         <button on.click={@shows_help = false}>"Close"</button>

@@ -23,6 +23,9 @@
 .target { fill: none; stroke: var(--foreground); stroke-width: 1.2; stroke-dasharray: 4 3; }
 .absent { fill: none; stroke: var(--tone); stroke-width: 1.5; stroke-dasharray: 4 3; }
 
+.by-hand { position: absolute; inset-block: 0; border: 1.5px solid var(--foreground); border-block-end: 0; pointer-events: none; }
+.by-hand :global(svg) { position: absolute; bottom: calc(100% + 3px); left: 50%; translate: -50%; width: 16px; max-width: none; height: 16px; }
+
 .watt-tick, .caption, .time-axis span {
   position: absolute;
   color: var(--muted-foreground);

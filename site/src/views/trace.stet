@@ -1,4 +1,5 @@
 // The ride's power, with each matched effort in the color of its verdict.
+import icons { Icon }
 import ../chart/frame { Frame }
 import ../format { clock }
 import ../review/review { Repeat }
@@ -43,6 +44,19 @@ pub view Trace(frame: Frame) {
   for extra in session.review.extras key extra.start {
     if extra.overlap(frame.shown) is some(seen) {
       <Caption frame={frame} span={seen} text="Extra"/>
+    }
+  }
+  for repeat in session.review.repeats {
+    if repeat.is_by_hand and repeat.span()?.overlap(frame.shown) is some(seen) {
+      <div
+        class="by-hand"
+        role="img"
+        aria-label="Interval {repeat.number()} is matched by hand"
+        style.left="{frame.x(seen.start)}%"
+        style.width="{frame.width(seen)}%"
+      >
+        <Icon name={icons.hand}/>
+      </div>
     }
   }
 }

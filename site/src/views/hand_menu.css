@@ -1,0 +1,2 @@
+.question { padding: 6px 10px; }
+.prescribed { margin-inline-end: auto; }
