@@ -1,4 +1,4 @@
-import test_tabs { BrowserTab, css, open_blank_tab, wait }
+import test_tabs { BrowserTab, becomes_true, css, open_blank_tab, wait }
 import ../helpers { choose, cursors, enter, fill_in, lines_of, open_page, rows, story }
 
 with test_tabs
@@ -188,4 +188,20 @@ test "on a phone, the last of 100 intervals can be named, and the chart shows it
   expect tab.texts(css(".intervals .verdicts"))[99] == "On target By hand"
   expect tab.is_visible(css(".by-hand svg")) and tab.is_visible("Undo")
   expect not tab.overflows_horizontally(css("html"))
+}
+
+test "the longest ride can be one hand match, with as many pauses as will fit" {
+  set_time_limit(120s)
+  tab = open_page()
+  tab.add_file("day.csv", "text/csv", lines_of([(1, "350"), (11, "0")]).repeat(7200))
+  fill_in(tab, "10min easy, 100 x 20s 350W / 20s easy", "")
+  tab.drop_files("Ride", ["day.csv"])
+  expect becomes_true(
+    20s,
+    () => tab.is_visible("This ride is 24:00:00 long, with nothing missing."),
+  )
+  tab.click("Match them up")
+  match_by_hand(tab, 50, "0:00", "24:00:00")
+  expect rows(tab, ".intervals", 7)[49]
+    == "50 20 s at 350 W | Ran long Interrupted By hand | 0:00 | 2:00:00 | 29 W | 100% | even"
 }
