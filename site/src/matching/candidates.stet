@@ -4,6 +4,7 @@ import ../review/performance { is_cut_short, is_weak }
 import ../ride/ride { Ride, max_seconds }
 import ../ride/span { Span }
 import ./align { is_in_plan_order }
+import ./around { has_orderly_hand_matches }
 import ./by_hand { effort_by_hand }
 import ./corrections { Corrections }
 import ./efforts { Effort, efforts_for, is_idle }
@@ -32,13 +33,22 @@ pub fn candidates_for(
   claim is_in_plan_order(result)
   claim every it in result { not corrections.is_struck_out(it.slot.position) }
 
-  // They pair each interval with the efforts that were found for it, and with no others.
-  claim every it in result { is_candidate(it, ride, intervals, ftp) }
+  claim has_orderly_hand_matches(result)
+
+  // They pair each interval with its hand match, and with the efforts that were found for it and
+  // overlap no hand match, and with no others.
+  claim every it in result { is_candidate(it, ride, intervals, ftp, corrections) }
+  claim every position in 0..intervals.size {
+    corrections.hand_match(position) is none
+      or any it in result { it.slot.position == position and it.is_by_hand }
+  }
+
   claim every position in 0..intervals.size {
     if not corrections.is_struck_out(position)
         and proposed_for(position, ride, intervals, ftp) returns efforts {
       every effort in efforts {
-        any it in result { it.slot.position == position and it.effort == effort }
+        corrections.overlap(effort.span)
+          or any it in result { it.slot.position == position and it.effort == effort }
       }
     }
   }
@@ -50,12 +60,19 @@ pub fn candidates_for(
   var candidates = List<Pairing>()
   for position, interval in intervals {
     invariant every it in candidates { it.slot.position < position }
-    invariant every it in candidates { is_candidate(it, ride, intervals, ftp) }
+    invariant every it in candidates { is_candidate(it, ride, intervals, ftp, corrections) }
+    invariant has_orderly_hand_matches(candidates)
+    invariant every done in 0..position {
+      corrections.hand_match(done) is none
+        or any it in candidates { it.slot.position == done and it.is_by_hand }
+    }
+
     invariant every done in 0..position {
       if not corrections.is_struck_out(done)
           and proposed_for(done, ride, intervals, ftp) returns efforts {
         every effort in efforts {
-          any it in candidates { it.slot.position == done and it.effort == effort }
+          corrections.overlap(effort.span)
+            or any it in candidates { it.slot.position == done and it.effort == effort }
         }
       }
     }
@@ -123,11 +140,24 @@ fn lead_of(attempt: Attempt, found: [Attempt], slot: Slot) -> Size {
   0
 }
 
-pub spec fn is_candidate(it: Pairing, ride: Ride, intervals: [Interval], ftp: Ftp) -> Bool {
+pub spec fn is_candidate(
+  it: Pairing,
+  ride: Ride,
+  intervals: [Interval],
+  ftp: Ftp,
+  corrections: Corrections,
+) -> Bool {
   describes(it, ride, intervals)
-    and proposed_for(it.slot.position, ride, intervals, ftp) returns _
-    and proposed_for(it.slot.position, ride, intervals, ftp).has(it.effort)
-    and it.effort.is_within_limits(ride, it.slot.seconds)
+    and if it.is_by_hand {
+      corrections.hand_match(it.slot.position) == some(it.effort.span)
+        and effort_by_hand(it.effort.span, ride, intervals[it.slot.position]) returns _
+        and it.effort == effort_by_hand(it.effort.span, ride, intervals[it.slot.position])
+    } else {
+      proposed_for(it.slot.position, ride, intervals, ftp) returns _
+        and proposed_for(it.slot.position, ride, intervals, ftp).has(it.effort)
+        and it.effort.is_within_limits(ride, it.slot.seconds)
+        and not corrections.overlap(it.effort.span)
+    }
 }
 
 // What a pairing says of its interval and its effort is true.

@@ -2,7 +2,10 @@
 // trace can't always tell a climb from a poor attempt, so there's a simple rule for each end. The
 // spare part of a split repeat is left out in the same way. A hand match never is.
 import ./align { best_chain, is_best_chain, is_in_plan_order }
-import ./around { around_hand_matches }
+import ./around {
+  around_hand_matches, fits_around_hand_matches, has_orderly_hand_matches,
+  the_best_chain_has_every_hand_match,
+}
 import ./pairing { Pairing, extra_rest }
 import ./splits { has_split_repeat, is_spare, spare_part }
 
@@ -26,20 +29,23 @@ pub fn Choice.matched(self) -> List<Pairing> { @chain.map(pick => @candidates[pi
 
 // A climb may have pushed the other efforts out of place, so the choice is made again without it.
 pub fn choose(found: [Pairing], warm_up: Size) -> Choice {
-  proved require is_in_plan_order(found)
+  proved require is_in_plan_order(found) and has_orderly_hand_matches(found)
   claim terminates
 
-  // Only a weak stretch is ever left out.
-  claim every it in result.candidates { found.has(it) }
-  claim every it in found { it.is_weak or result.candidates.has(it) }
+  // Every hand match is chosen. Of the stretches that fit around those, only a weak one is ever
+  // left out.
+  spec usable = around_hand_matches(found)
+  claim every it in found { not it.is_by_hand or result.matched().has(it) }
+  claim every it in result.candidates { found.has(it) and usable.has(it) }
+  claim every it in usable { it.is_weak or result.candidates.has(it) }
 
   // Nothing is left out unless the best chain of all would break a rule.
-  claim if Choice(found) returns first { result == first or first.breaks_a_rule(found, warm_up) }
+  claim if Choice(usable) returns first { result == first or first.breaks_a_rule(found, warm_up) }
 
   // Each stretch that's left out is one that a rule is about, in a best chain that broke that rule.
-  claim every it in found {
+  claim every it in usable {
     result.candidates.has(it) or any earlier: Choice {
-      earlier.rules_out(it, found, warm_up) and earlier.is_between(result.candidates, found)
+      earlier.rules_out(it, found, warm_up) and earlier.is_between(result.candidates, usable)
     }
   }
 
@@ -50,18 +56,21 @@ pub fn choose(found: [Pairing], warm_up: Size) -> Choice {
   var choice = Choice(around_hand_matches(found))
   loop {
     // Whatever has gone so far was ruled out by one of the choices on the way.
-    invariant every it in found {
+    invariant every it in usable {
       choice.candidates.has(it) or any earlier: Choice {
-        earlier.rules_out(it, found, warm_up) and earlier.is_between(choice.candidates, found)
+        earlier.rules_out(it, found, warm_up) and earlier.is_between(choice.candidates, usable)
       }
     }
 
+    invariant every it in choice.candidates { usable.has(it) }
+    invariant every it in usable { not it.is_by_hand or choice.candidates.has(it) }
     decreases choice.candidates.size
 
+    proof the_best_chain_has_every_hand_match(choice.candidates, choice.chain)
     kept = choice.without_strays(found, warm_up) else return choice
-    prove choice.is_between(kept, found)
+    prove choice.is_between(kept, usable)
     prove every earlier: Choice {
-      if earlier.is_between(choice.candidates, found) { earlier.is_between(kept, found) }
+      if earlier.is_between(choice.candidates, usable) { earlier.is_between(kept, usable) }
     }
 
     choice = Choice(kept)
@@ -70,13 +79,15 @@ pub fn choose(found: [Pairing], warm_up: Size) -> Choice {
 
 // The candidates that remain, or none if this choice breaks no rule.
 fn Choice.without_strays(self, found: [Pairing], warm_up: Size) -> List<Pairing>? {
-  proved require is_in_plan_order(@candidates)
+  proved require is_in_plan_order(@candidates) and fits_around_hand_matches(@candidates)
   claim (result is not none) == @breaks_a_rule(found, warm_up)
   claim if result is some(kept) {
     kept.size < @candidates.size
       and is_in_plan_order(kept)
       and (every it in kept { @candidates.has(it) })
-      and every it in @candidates { kept.has(it) or @rules_out(it, found, warm_up) }
+      and every it in @candidates {
+        kept.has(it) or (not it.is_by_hand and @rules_out(it, found, warm_up))
+      }
   }
 
   matched = @matched()
@@ -95,16 +106,21 @@ pub spec fn Choice.breaks_a_rule(self, found: [Pairing], warm_up: Size) -> Bool 
   @has_early_climb(found, warm_up) or @has_late_climb() or has_split_repeat(@matched())
 }
 
-// A weak stretch is matched inside the warm-up, though the first effort that isn't weak comes after
-// it. That can be the first that's matched, or the first that's found.
+// The page has matched a weak stretch inside the warm-up, though the first effort that isn't weak
+// comes after it. That can be the first that's matched, or the first that's found.
 pub spec fn Choice.has_early_climb(self, found: [Pairing], warm_up: Size) -> Bool {
   (starts_after_warm_up(@matched(), warm_up) or starts_after_warm_up(found, warm_up))
-    and any it in @matched() { it.is_weak and it.effort.span.end <= warm_up }
+    and any it in @matched() {
+      it.is_weak and not it.is_by_hand and it.effort.span.end <= warm_up
+    }
 }
 
-// The last effort is a weak one that's over 15 minutes late.
+// The last effort is a weak one of the page's own that's over 15 minutes late.
 pub spec fn Choice.has_late_climb(self) -> Bool {
-  @matched() is [.., before, last] and last.is_weak and is_late(before, last)
+  @matched() is [.., before, last]
+    and last.is_weak
+    and not last.is_by_hand
+    and is_late(before, last)
 }
 
 pub spec fn is_late(before: Pairing, next: Pairing) -> Bool {

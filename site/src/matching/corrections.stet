@@ -34,6 +34,8 @@ pub fn Corrections.at(self, position: Size) -> Correction? { @made.get(position)
 
 pub fn Corrections.is_struck_out(self, position: Size) -> Bool { @at(position) is some(:skipped) }
 
+pub fn Corrections.is_by_hand(self, position: Size) -> Bool { @at(position) is some(:by_hand(_)) }
+
 pub fn Corrections.hand_match(self, position: Size) -> Span? {
   if @at(position) is some(:by_hand(span)) { span } else { none }
 }
@@ -132,6 +134,21 @@ pub fn Corrections.carried_over(
 
   var made = Map<Size, Correction>()
   for position, interval in after {
+    invariant every done: Size {
+      made.get(done)
+        == if done < position and keeps_its_place(done, before, after) {
+          @at(done)?.trimmed_for(after[done], ride)
+        } else {
+          none
+        }
+    }
+
+    invariant every done, it in made {
+      if it is :by_hand(kept) {
+        @hand_match(done) is some(span) and span.start <= kept.start < kept.end <= span.end
+      }
+    }
+
     if keeps_its_place(position, before, after)
         and @at(position)?.trimmed_for(interval, ride) is some(kept) {
       made[position] = kept

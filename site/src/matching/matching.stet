@@ -3,7 +3,8 @@ import ../plan/plan { Ftp, Interval }
 import ../review/performance { is_cut_short, is_weak }
 import ../ride/ride { Ride }
 import ./align { is_best_chain, is_chain }
-import ./candidates { candidates_for, describes, proposed_for }
+import ./by_hand { effort_by_hand }
+import ./candidates { candidates_for, describes, is_candidate, proposed_for }
 import ./climbs { choose, is_late, starts_after_warm_up }
 import ./corrections { Corrections }
 import ./efforts { Effort }
@@ -38,35 +39,52 @@ pub fn Matching.new(
     is_best_chain(choice.candidates, choice.chain) and result.is_made_of(choice.matched())
   }
 
-  // Each was found for its own interval, and keeps to the limits on length and pauses.
+  // A hand match is never moved, dropped or given to another interval.
   claim every position, effort in result.efforts {
-    if effort is some(it) {
+    if corrections.hand_match(position) is some(span) {
+      effort is some(it)
+        and it.span == span
+        and it == effort_by_hand(span, ride, intervals[position])
+    }
+  }
+
+  // Each of the others was found for its own interval, and keeps to the limits on length and
+  // pauses.
+  claim every position, effort in result.efforts {
+    if effort is some(it) and not corrections.is_by_hand(position) {
       proposed_for(position, ride, intervals, ftp).has(it)
         and it.is_within_limits(ride, intervals[position].seconds())
     }
   }
 
   // Both climb rules hold of the efforts that the page is given.
-  claim result.keeps_climbs_from_the_warm_up(ride, intervals)
-  claim result.keeps_climbs_from_the_way_home(ride, intervals)
+  claim result.keeps_climbs_from_the_warm_up(ride, intervals, corrections)
+  claim result.keeps_climbs_from_the_way_home(ride, intervals, corrections)
 
   // No repeat takes two places, whether or not another effort is matched between its parts.
-  claim result.has_no_split_repeat(ride, intervals)
+  claim result.has_no_split_repeat(ride, intervals, corrections)
 
   warm_up = intervals.first()?.due else 0
   choice = choose(candidates_for(ride, intervals, ftp, corrections), warm_up)
   matching = matching_of(choice.chain, choice.candidates, intervals.size)
-  proof the_first_rule_carries_over(matching, choice.matched(), ride, intervals)
-  proof the_second_rule_carries_over(matching, choice.matched(), ride, intervals)
-  proof the_rule_for_splits_carries_over(matching, choice.matched(), ride, intervals)
+  prove every it in choice.matched() {
+    is_candidate(it, ride, intervals, ftp, corrections)
+      and not corrections.is_struck_out(it.slot.position)
+  }
+
+  proof the_first_rule_carries_over(matching, choice.matched(), ride, intervals, corrections)
+  proof the_second_rule_carries_over(matching, choice.matched(), ride, intervals, corrections)
+  proof the_rule_for_splits_carries_over(matching, choice.matched(), ride, intervals, corrections)
   matching
 }
 
-// If the first effort that isn't weak leaves time for the warm-up, no weak one ends inside that.
+// If the first effort that isn't weak leaves time for the warm-up, no weak one ends inside that,
+// unless it's a hand match.
 pub spec fn Matching.keeps_climbs_from_the_warm_up(
   self,
   ride: Ride,
   intervals: [Interval],
+  corrections: Corrections,
 ) -> Bool {
   require @efforts.size == intervals.size
 
@@ -75,7 +93,9 @@ pub spec fn Matching.keeps_climbs_from_the_warm_up(
         and @is_first_good_one(first, ride, intervals)
         and good.span.start + 30 >= intervals[0].due {
       every earlier in 0..first {
-        if @efforts[earlier] is some(weak) { weak.span.end > intervals[0].due }
+        if @efforts[earlier] is some(weak) and not corrections.is_by_hand(earlier) {
+          weak.span.end > intervals[0].due
+        }
       }
     }
   }
@@ -92,11 +112,12 @@ spec fn Matching.is_first_good_one(self, first: Int, ride: Ride, intervals: [Int
   }
 }
 
-// The last effort is never a weak one that's over 15 minutes late.
+// The last effort is never a weak one that's over 15 minutes late, unless it's a hand match.
 pub spec fn Matching.keeps_climbs_from_the_way_home(
   self,
   ride: Ride,
   intervals: [Interval],
+  corrections: Corrections,
 ) -> Bool {
   require @efforts.size == intervals.size
 
@@ -105,6 +126,7 @@ pub spec fn Matching.keeps_climbs_from_the_way_home(
       if effort is some(last)
           and @efforts[before] is some(previous)
           and @are_last_two(before, at)
+          and not corrections.is_by_hand(at)
           and is_weak(ride, intervals[at], last) returns true {
         planned_between = intervals[at].due - (intervals[before].due + intervals[before].seconds())
         last.span.start <= previous.span.end + planned_between + 900
@@ -114,14 +136,20 @@ pub spec fn Matching.keeps_climbs_from_the_way_home(
 }
 
 // Of any two efforts that are Cut short, the second starts once the first's planned length is up,
-// or after over half of the time that the plan has between them.
-pub spec fn Matching.has_no_split_repeat(self, ride: Ride, intervals: [Interval]) -> Bool {
+// or after over half of the time that the plan has between them. Only two hand matches are excused.
+pub spec fn Matching.has_no_split_repeat(
+  self,
+  ride: Ride,
+  intervals: [Interval],
+  corrections: Corrections,
+) -> Bool {
   require @efforts.size == intervals.size
 
   every at, effort in @efforts {
     every before in 0..at {
       if effort is some(second)
           and @efforts[before] is some(first)
+          and not (corrections.is_by_hand(before) and corrections.is_by_hand(at))
           and is_cut_short(ride, intervals[before], first) returns true
           and is_cut_short(ride, intervals[at], second) returns true {
         planned_between = intervals[at].due - (intervals[before].due + intervals[before].seconds())
@@ -185,14 +213,21 @@ proof fn the_first_rule_carries_over(
   matched: [Pairing],
   ride: Ride,
   intervals: [Interval],
+  corrections: Corrections,
 ) {
   require matching.efforts.size == intervals.size and matching.is_made_of(matched)
   require every it in matched { describes(it, ride, intervals) }
-  require if intervals.size > 0 and starts_after_warm_up(matched, intervals[0].due) {
-    every it in matched { not it.is_weak or it.effort.span.end > intervals[0].due }
+  require every it in matched {
+    not it.is_by_hand or corrections.is_by_hand(it.slot.position)
   }
 
-  claim matching.keeps_climbs_from_the_warm_up(ride, intervals)
+  require if intervals.size > 0 and starts_after_warm_up(matched, intervals[0].due) {
+    every it in matched {
+      not it.is_weak or it.is_by_hand or it.effort.span.end > intervals[0].due
+    }
+  }
+
+  claim matching.keeps_climbs_from_the_warm_up(ride, intervals, corrections)
 
   prove every first, effort in matching.efforts {
     if effort is some(good)
@@ -212,13 +247,21 @@ proof fn the_second_rule_carries_over(
   matched: [Pairing],
   ride: Ride,
   intervals: [Interval],
+  corrections: Corrections,
 ) {
   require matching.efforts.size == intervals.size
     and matching.is_made_of(matched)
     and is_in_order(matched)
   require every it in matched { describes(it, ride, intervals) }
-  require if matched is [.., before, last] { not last.is_weak or not is_late(before, last) }
-  claim matching.keeps_climbs_from_the_way_home(ride, intervals)
+  require every it in matched {
+    not it.is_by_hand or corrections.is_by_hand(it.slot.position)
+  }
+
+  require if matched is [.., before, last] {
+    not last.is_weak or last.is_by_hand or not is_late(before, last)
+  }
+
+  claim matching.keeps_climbs_from_the_way_home(ride, intervals, corrections)
 }
 
 proof fn the_rule_for_splits_carries_over(
@@ -226,9 +269,14 @@ proof fn the_rule_for_splits_carries_over(
   matched: [Pairing],
   ride: Ride,
   intervals: [Interval],
+  corrections: Corrections,
 ) {
   require matching.efforts.size == intervals.size and matching.is_made_of(matched)
   require every it in matched { describes(it, ride, intervals) }
+  require every it in matched {
+    not it.is_by_hand or corrections.is_by_hand(it.slot.position)
+  }
+
   require not has_split_repeat(matched)
-  claim matching.has_no_split_repeat(ride, intervals)
+  claim matching.has_no_split_repeat(ride, intervals, corrections)
 }

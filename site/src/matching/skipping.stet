@@ -13,9 +13,10 @@ import ./pairing { Pairing }
 // Say that a rider keeps to the plan's timetable, rides the intervals at the positions in `ridden`
 // perfectly, and skips the others. Then each of those is matched at the second that it was due, and
 // no other is matched, whichever intervals her efforts resemble. The coach may mark any of the
-// skipped ones, or none.
+// skipped ones, or none, and has matched none by hand.
 pub proof fn a_skip_shifts_nothing(ride: Ride, plan: Plan, ridden: [Size], marks: Corrections) {
   require is_rising(ridden) and every position in ridden { not marks.is_struck_out(position) }
+  require every position: Size { not marks.is_by_hand(position) }
   claim if plan.intervals() returns intervals
       and is_ideal(ride, intervals, plan.ftp, ridden) returns true
       and Matching(ride, intervals, plan.ftp, marks) returns matching {
@@ -45,7 +46,7 @@ pub proof fn a_skip_shifts_nothing(ride: Ride, plan: Plan, ridden: [Size], marks
     prove is_chain(found, picks)
     prove starts(found, picks) == ridden.map(position => intervals[position].due)
     prove every it in found { is_explained(it, intervals, ridden) } by {
-      a_candidate_is_explained(it, ride, intervals, plan.ftp, ridden)
+      a_candidate_is_explained(it, ride, intervals, plan.ftp, ridden, marks)
     }
 
     the_true_pairings_are_chosen(found, intervals[0].due, picks)
@@ -144,8 +145,10 @@ proof fn a_candidate_is_explained(
   intervals: [Interval],
   ftp: Ftp,
   ridden: [Size],
+  marks: Corrections,
 ) {
-  require is_candidate(it, ride, intervals, ftp)
+  require is_candidate(it, ride, intervals, ftp, marks)
+    and not it.is_by_hand
     and every position in ridden { position < intervals.size }
   require is_ideal_at(it.slot.position, ride, intervals, ftp, ridden) returns _
   require is_ideal_at(it.slot.position, ride, intervals, ftp, ridden)
@@ -197,7 +200,7 @@ proof fn each_effort_is_in_its_place(
 pub proof fn the_true_pairings_are_chosen(found: [Pairing], warm_up: Size, ridden: [Size]) {
   require is_in_plan_order(found) and is_chain(found, ridden) and is_perfect(found, ridden)
   require every it in found { it.slot.has_warm_up and it.effort.span.length() > 0 }
-  require every it in found { it.slot.due >= warm_up }
+  require every it in found { it.slot.due >= warm_up and not it.is_by_hand }
   require every pick in ridden { not found[pick].is_weak }
 
   // The ride has no other efforts, apart from weak climbs in the warm-up if she rode any interval.
@@ -229,6 +232,7 @@ pub proof fn the_true_pairings_are_chosen(found: [Pairing], warm_up: Size, ridde
 proof fn the_best_chain_is_the_true_one(candidates: [Pairing], ridden: [Size], chosen: [Size]) {
   require is_chain(candidates, ridden) and is_best_chain(candidates, chosen)
   require every it in candidates { it.slot.has_warm_up and it.effort.span.length() > 0 }
+  require every it in candidates { not it.is_by_hand }
   require is_perfect(candidates, ridden)
   require every start in starts(candidates, chosen) { starts(candidates, ridden).has(start) }
   claim starts(candidates, chosen) == starts(candidates, ridden)
@@ -265,7 +269,7 @@ spec fn is_rising(times: [Size]) -> Bool {
 
 proof fn only_perfection_scores_in_full(candidates: [Pairing], chain: [Size]) {
   require is_chain(candidates, chain)
-  require every it in candidates { it.slot.has_warm_up }
+  require every it in candidates { it.slot.has_warm_up and not it.is_by_hand }
   claim score(candidates, chain) <= full_marks * chain.size
   claim (score(candidates, chain) == full_marks * chain.size) == is_perfect(candidates, chain)
   decreases chain.size

@@ -26,6 +26,16 @@ pub fn Review.new(plan: Plan, ride: Ride, corrections: Corrections = Corrections
     }
   }
 
+  // Just the hand matches are shown as such, each as ridden, over the seconds that the coach gave
+  // it.
+  claim every at, it in result.repeats {
+    if it.is_by_hand {
+      it.outcome is :ridden(done) and corrections.hand_match(at) == some(done.effort.span)
+    } else {
+      corrections.hand_match(at) is none
+    }
+  }
+
   // Unless it's marked, the reason that's given for an absent one fits the recording.
   claim every at, it in result.repeats {
     corrections.is_struck_out(at) or it.has_a_fair_reason(ride)
@@ -56,6 +66,8 @@ pub fn Review.new(plan: Plan, ride: Ride, corrections: Corrections = Corrections
       corrections.is_struck_out(at) or it.has_a_fair_reason(ride)
     }
 
+    invariant every at, it in repeats { it.is_by_hand == corrections.is_by_hand(at) }
+
     outcome: Outcome = if efforts[position] is some(effort) {
       :ridden(Performance(ride, interval, effort))
     } else {
@@ -70,8 +82,12 @@ pub fn Review.new(plan: Plan, ride: Ride, corrections: Corrections = Corrections
       :absent(verdict, due.overlap(room))
     }
 
-    is_by_hand = corrections.hand_match(position) is not none
-    repeats.push(Repeat { position, interval, outcome, is_by_hand })
+    repeats.push(Repeat {
+      position,
+      interval,
+      outcome,
+      is_by_hand: corrections.is_by_hand(position),
+    })
   }
 
   Review { repeats, extras: extras(ride, plan, efforts) }
