@@ -49,6 +49,8 @@ pub proof fn a_skip_shifts_nothing(ride: Ride, plan: Plan, ridden: [Size], marks
       a_candidate_is_explained(it, ride, intervals, plan.ftp, ridden, marks)
     }
 
+    // This step isn't needed, but it makes the proof steadier.
+    prove every it in found { not it.is_by_hand and it.slot.has_warm_up and it.effort.span.length() > 0 }
     the_true_pairings_are_chosen(found, intervals[0].due, picks)
     matched = choose(found, intervals[0].due).matched()
     prove every it in matched {

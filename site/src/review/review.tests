@@ -383,6 +383,13 @@ test "the earlier intervals are fitted again, and timed by the hand match" {
   ]
 }
 
+test "a later effort is timed from the hand match, and not from the start of the ride" {
+  ride = "23@150 5@190 11@150 5@310 15@150"
+  expect by_hand(ride, [(1, "23:00", "28:00")]).told()
+    == ["Under target 23:00 by hand", "Skipped", "On target 39:00", "Skipped"]
+  expect told(four_by_five, ride)[2] == "Skipped"
+}
+
 test "a weak and late effort is the last interval if the coach says so" {
   ride = "15@160 5@310 {two_more} 25@150 3@310 15@150"
   ridden: List<Text> = ["On target 15:00", "On target 23:00", "On target 31:00"]
@@ -464,8 +471,9 @@ test "what's left of an effort that a hand match overlaps is an extra" {
 }
 
 test "the rules for climbs count from a hand match, and never leave one out" {
-  // The page finds no good effort here, since the one at 23:00 is no harder than its sides.
+  // The page finds no good effort here, since the hard riding goes on for too long to be one.
   steady = "5@160 4@260 6@160 25@310"
+  expect told(four_by_five, steady)[0] == "Cut short 5:00"
   expect by_hand(steady, [(2, "23:00", "28:00")]).told()[0] == "Skipped"
 
   climb = "5@160 5@260 5@160 5@310 {two_more} 15@150"
