@@ -62,16 +62,12 @@ pub fn choose(found: [Pairing], warm_up: Size) -> Choice {
       }
     }
 
-    invariant every it in choice.candidates { usable.has(it) }
     invariant every it in usable { not it.is_by_hand or choice.candidates.has(it) }
     decreases choice.candidates.size
 
     proof the_best_chain_has_every_hand_match(choice.candidates, choice.chain)
     kept = choice.without_strays(found, warm_up) else return choice
     prove choice.is_between(kept, usable)
-    prove every earlier: Choice {
-      if earlier.is_between(choice.candidates, usable) { earlier.is_between(kept, usable) }
-    }
 
     choice = Choice(kept)
   }

@@ -25,15 +25,12 @@ pub type Corrections { made: Map<Size, Correction> }
   }
 
 pub fn Corrections.new(struck_out: [Size] = []) -> Corrections {
-  claim every it: Size { result.at(it) == if struck_out.has(it) { some(:skipped) } else { none } }
-
-  var corrections = Corrections { made: Map() }
-  for done, position in struck_out {
-    invariant every it: Size { corrections.at(it) == if struck_out[..done].has(it) { some(:skipped) } else { none } }
-
-    corrections.strike_out(position)
+  claim every it: Size {
+    result.at(it) == if struck_out.has(it) { some(:skipped) } else { none }
   }
 
+  var corrections = Corrections { made: Map() }
+  for position in struck_out { corrections.strike_out(position) }
   corrections
 }
 

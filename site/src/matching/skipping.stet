@@ -50,7 +50,10 @@ pub proof fn a_skip_shifts_nothing(ride: Ride, plan: Plan, ridden: [Size], marks
     }
 
     // This step isn't needed, but it makes the proof steadier.
-    prove every it in found { not it.is_by_hand and it.slot.has_warm_up and it.effort.span.length() > 0 }
+    prove every it in found {
+      not it.is_by_hand and it.slot.has_warm_up and it.effort.span.length() > 0
+    }
+
     the_true_pairings_are_chosen(found, intervals[0].due, picks)
     matched = choose(found, intervals[0].due).matched()
     prove every it in matched {

@@ -66,8 +66,6 @@ pub fn Review.new(plan: Plan, ride: Ride, corrections: Corrections = Corrections
       corrections.is_struck_out(at) or it.has_a_fair_reason(ride)
     }
 
-    invariant every at, it in repeats { it.is_by_hand == corrections.is_by_hand(at) }
-
     outcome: Outcome = if efforts[position] is some(effort) {
       :ridden(Performance(ride, interval, effort))
     } else {
