@@ -103,6 +103,7 @@ proof fn a_hand_match_adds_to_the_score(candidates: [Pairing], chain: [Size], fi
       fixed
     }
 
+  // While it comes last, it has enough to spare for the timing of an effort that follows it.
   claim score(candidates, longer)
     > score(candidates, chain) + if longer[chain.size] == fixed { 1000 } else { 0 }
 
