@@ -11,6 +11,9 @@ pub data Recording { ride: Ride, lacks_time: Bool = false, is_by_timer: Bool = f
 // The time is in seconds, on any clock.
 pub data Sample { time: F64, reading: Reading }
 
+// The seconds per reading, which is the longest that one lasts.
+pub type Spacing = Int where 1 <= it <= 10
+
 // A number that no rider could produce is a fault in the meter, so its second counts as missing.
 pub fn reading_of(watts: F64) -> Reading {
   claim if watts == 0.0 { result == some(0) }
@@ -33,39 +36,62 @@ spec fn taken_in(second: Int, samples: [Sample], origin: F64) -> [Reading] {
   samples.filter(it => it.second(origin) == second).map(it => it.reading)
 }
 
-// A second that has no sample is missing, and one that has several gets their average.
-pub fn ride_from(samples: [Sample]) -> Ride {
+// A second that has several samples gets their average. That lasts until the next sample, for up to
+// `spacing` seconds in all, and any second that's left over is missing.
+pub fn ride_from(samples: [Sample], spacing: Spacing = 1) -> Ride {
   spec origin = samples.first()?.time else 0.0
+  spec last = samples.last()?.second(origin) else 0
 
   // It's only refused if it has no power, goes backward or is over a day long.
   claim succeeds
     == ((any it in samples { it.reading is not none })
-      and (every it in samples { 0 <= it.second(origin) < max_seconds })
+      and (every it in samples { 0 <= it.second(origin) <= max_seconds - spacing })
       and every at in 1..samples.size {
         samples[at - 1].second(origin) <= samples[at].second(origin)
       })
 
-  // The ride ends with the last sample, and each second is made from its own samples alone.
+  // A second that has samples is made from its own alone. At a spacing of 1, so is every second.
   claim if succeeds {
-    result.length() == samples[samples.size - 1].second(origin) + 1
+    every it in samples {
+      result.readings[it.second(origin)] == average(taken_in(it.second(origin), samples, origin))
+    }
   }
 
-  claim if succeeds {
+  claim if succeeds and spacing == 1 {
     every second, reading in result.readings {
       reading == average(taken_in(second, samples, origin))
     }
   }
 
-  // So a jump in the time is missing,
+  // The seconds between two samples take the earlier one's power, and the rest of a jump is
+  // missing.
   claim if succeeds {
     every at in 1..samples.size {
-      every second in samples[at - 1].second(origin) + 1..samples[at].second(origin) {
-        result.readings[second] is none
+      earlier = samples[at - 1].second(origin)
+      every second in earlier + 1..samples[at].second(origin) {
+        result.readings[second]
+          == if second < earlier + spacing { result.readings[earlier] } else { none }
       }
     }
   }
 
-  // and a second in which every sample is coasting is zero.
+  // The last sample lasts for the whole spacing, and the ride ends there.
+  claim if succeeds {
+    result.length() == last + spacing
+      and every second in last..last + spacing { result.readings[second] == result.readings[last] }
+  }
+
+  // No gap is ever papered over: a second only has power if some was recorded just before it or in
+  // it.
+  claim if succeeds {
+    every second, reading in result.readings {
+      reading is none or any it in samples {
+        it.reading is not none and second - spacing < it.second(origin) <= second
+      }
+    }
+  }
+
+  // A second in which every sample is coasting is zero.
   claim if succeeds {
     every it in samples {
       if every other in samples {
@@ -95,35 +121,34 @@ pub fn ride_from(samples: [Sample]) -> Ride {
   var in_this_second = List<Reading>()
   for number, sample in samples {
     invariant readings.size <= max_seconds
-    invariant readings.size == if number == 0 { 0 } else { samples[number - 1].second(origin) + 1 }
-    invariant every it in samples[..number] { 0 <= it.second(origin) < readings.size }
+    invariant readings.size
+      == if number == 0 { 0 } else { samples[number - 1].second(origin) + spacing }
+    invariant every it in samples[..number] { 0 <= it.second(origin) <= readings.size - spacing }
     invariant every later in 0..number {
       every earlier in 0..later {
         samples[earlier].second(origin) <= samples[later].second(origin)
       }
     }
 
-    invariant in_this_second == taken_in(readings.size - 1, samples[..number], origin)
-    invariant every at, reading in readings {
-      reading == average(taken_in(at, samples[..number], origin))
-    }
+    invariant in_this_second == taken_in(readings.size - spacing, samples[..number], origin)
 
     second = sample.second(samples[0].time)
-    if second < max(readings.size - 1, 0) {
+    if second < max(readings.size - spacing, 0) {
       fail Unreadable { message: "The time goes backward at reading {number + 1}." }
     }
 
-    if second == max_seconds {
+    if second + spacing > max_seconds {
       fail Unreadable { message: "This ride is over 24 hours long." }
     }
 
-    if second >= readings.size {
-      readings.grow_by(second + 1 - readings.size, none)
+    if second + spacing > readings.size {
+      readings.grow_by(second + spacing - readings.size, none)
       in_this_second.clear()
     }
 
+    // The next sample writes over whichever of these seconds are its own.
     in_this_second.push(sample.reading)
-    readings[second] = average(in_this_second).map(watts => Watts(watts))
+    readings[second..].fill(average(in_this_second).map(watts => Watts(watts)))
   }
 
   Ride { readings }
