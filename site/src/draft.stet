@@ -20,7 +20,7 @@ pub fn read_plan(text: Str, ftp: Ftp?) -> PlanDraft {
 
 pub fn read_ride(text: Str) -> RideDraft {
   if text.is_blank() { return :blank }
-  :ready(files.read_text(text) catch error { return :wrong(error.message) })
+  :ready(files.read_text(text, 1) catch error { return :wrong(error.message) })
 }
 
 pub fn read_file(bytes: [u8]) -> RideDraft {

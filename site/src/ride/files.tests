@@ -61,6 +61,26 @@ test "a TCX or GPX point with no power is missing" {
   expect read_bytes(each(tcx, gpx)).ride.readings == [200, none, none, 0]
 }
 
+test "every kind of file is read at the spacing that's given" {
+  expect read_bytes(recorded_fit(), 2).ride.readings == [300, none, 0, 0, none, 310, 310]
+
+  points = [(0, 200), (3, 0)]
+  tcx = points.map(
+    ((
+      second,
+      watts,
+    )) => "<Trackpoint><Time>2026-05-01T08:00:0{second}Z</Time><Watts>{watts}</Watts></Trackpoint>"
+  )
+  gpx = points.map(
+    ((
+      second,
+      watts,
+    )) => "<trkpt><time>2026-05-01T08:00:0{second}Z</time><power>{watts}</power></trkpt>"
+  )
+  file = each(tcx.join("\n"), gpx.join("\n"), "secs,watts\n0,200\n3,0")
+  expect read_bytes(file, 2).ride.readings == [200, 200, none, 0, 0]
+}
+
 test "a file that's no ride is refused with a reason" {
   expect complaint([0x50, 0x4b, 3, 4, 0]).starts_with("This isn't a FIT, TCX, GPX or CSV file.")
   expect complaint(fit_file([[0x05, 1, 2]])) == "This FIT file is damaged."

@@ -1,34 +1,36 @@
-// Reads a ride from text: a table with columns for time and power, or just a number a second.
+// Reads a ride from text: a table with columns for time and power, or just a list of numbers.
 import csv
 import time
 import ./ride { Reading, Ride }
-import ./samples { Recording, Sample, Unreadable }
+import ./samples { Recording, Sample, Spacing, Unreadable }
 
-// Says where a table keeps what we need. With no column for time, each row is one second.
+// Says where a table keeps what we need. With no column for time, the rows are evenly spaced.
 data Layout { power: Size, time: TimeColumn? = none }
 data TimeColumn { at: Size, seconds_per_unit: F64 = 1.0 }
 
 data Row { line: Size, cells: List<Text> }
 
-pub fn read(text: Str) -> Recording {
+pub fn read(text: Str, spacing: Spacing = 1) -> Recording {
   rows = rows_of(text.trim_prefix("\u{feff}"))
   for at, row in rows {
     body = rows[at + 1..]
     layout = layout_named_by(row, body) else continue
     if row.cells.size == 1 {
-      return Recording { ride: read_rows(body.map(it => it.as_one_cell()), layout) }
+      return Recording { ride: read_rows(body.map(it => it.as_one_cell()), layout, spacing) }
     }
 
     return Recording {
-      ride: read_rows(body, layout),
+      ride: read_rows(body, layout, spacing),
       lacks_time: layout.time is none,
       is_by_timer: layout.time is some(column) and names_a_timer(row.cell(column.at)),
     }
   }
 
   match rows.map(row => row.cells.size).max() else 1 {
-    1 => Recording { ride: read_rows(rows, Layout { power: 0 }) }
-    2 => Recording { ride: read_rows(rows, Layout { power: 1, time: TimeColumn { at: 0 } }) }
+    1 => Recording { ride: read_rows(rows, Layout { power: 0 }, spacing) }
+    2 => Recording {
+      ride: read_rows(rows, Layout { power: 1, time: TimeColumn { at: 0 } }, spacing),
+    }
     else => fail Unreadable { message: "None of these columns is headed “watts” or “power”." }
   }
 }
@@ -195,11 +197,11 @@ fn is_clock_time(cell: Str) -> Bool {
     and rest.cut(' ').0.bytes.all(byte => in_a_clock_time.has(byte))
 }
 
-fn read_rows(rows: [Row], layout: Layout) -> Ride {
+fn read_rows(rows: [Row], layout: Layout, spacing: Spacing) -> Ride {
   thousands = thousands_mark(rows.map(row => Text(row.cell(layout.power))))
   var found = List<Sample>()
   for row in rows {
-    var time = F64(found.size)
+    var time = F64(found.size * spacing)
     if layout.time is some(column) {
       if row.is_blank() { continue }
       time = column.time_in(row) else fail row.complaint(column.at, "a time")
@@ -214,7 +216,7 @@ fn read_rows(rows: [Row], layout: Layout) -> Ride {
     }
   }
 
-  samples.ride_from(found)
+  samples.ride_from(found, spacing)
 }
 
 // Minutes that are taken for seconds put 60 rows in each, and no bike computer records that fast.

@@ -351,3 +351,44 @@ test "only the heading of the column that's used for time makes it a timer" {
   text = each("Time,Moving,Watts\n0,1,200", "Elapsed,Timer,Watts\n0,0,200", "Timer\nWatts\n200")
   expect not read(text).is_by_timer
 }
+
+test "with no column for time, each reading lasts for the spacing, and so does a blank" {
+  text = each(
+    "200\n\n0",
+    "[200, null, 0]",
+    "200 - 0",
+    "watts\n200\n\n0",
+    "watts,cadence\n200,90\n,90\n0,0",
+  )
+
+  expect read(text, 2).ride.readings == [200, 200, none, none, 0, 0]
+}
+
+test "a table's own times aren't stretched by the spacing" {
+  text = each("0,200\n1,0\n4,210", "Time,Watts\n0:59:58,200\n0:59:59,0\n1:00:02,210")
+  expect read(text, 2).ride.readings == [200, 0, 0, none, 210, 210]
+}
+
+test "a list can't be spaced out to over 24 hours" {
+  expect read("200\n".repeat(8640), 10).ride.length() == 86_400
+  expect read("200\n".repeat(8641), 10) fails Unreadable {
+    message: "This ride is over 24 hours long.",
+  }
+}
+
+test "a best effort doesn't bridge a dropout in a ride that has a reading every few seconds" {
+  spacing = Spacing(each(2, 5, 10))
+  seconds = List.filled_by(480 / spacing, at => at * spacing).filter(it => not (180 <= it < 300))
+  jumped = read(seconds.map(second => "{second},300").join("\n"), spacing).ride
+  expect (jumped.length(), ride.missing_count(jumped.readings)) == (480, 120)
+  expect best_effort(jumped, jumped.whole(), 180)?.watts() == 300
+  expect best_effort(jumped, jumped.whole(), 181) is none
+}
+
+test "a ride that was read at any spacing is written so that it reads back at 1" (
+  readings: List<Reading>,
+  spacing: Spacing,
+) {
+  spaced = read(write(Ride { readings: readings + [200] + readings }), spacing).ride
+  expect read(write(spaced)).ride == spaced
+}
