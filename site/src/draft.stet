@@ -2,7 +2,7 @@
 import ./plan/parser { Mistake }
 import ./plan/plan { Ftp, Plan }
 import ./ride/files
-import ./ride/samples { Recording }
+import ./ride/samples { Recording, Spacing }
 
 pub type PlanDraft = ready(Plan) | wrong(Mistake)
 
@@ -18,11 +18,13 @@ pub fn read_plan(text: Str, ftp: Ftp?) -> PlanDraft {
   :ready(parser.parse(text, watts) catch mistake { return :wrong(mistake) })
 }
 
-pub fn read_ride(text: Str) -> RideDraft {
+pub fn read_spacing(text: Str) -> Spacing? { Spacing.of(try text.trim().parse_digits(10)) }
+
+pub fn read_ride(text: Str, spacing: Spacing) -> RideDraft {
   if text.is_blank() { return :blank }
-  :ready(files.read_text(text, 1) catch error { return :wrong(error.message) })
+  :ready(files.read_text(text, spacing) catch error { return :wrong(error.message) })
 }
 
-pub fn read_file(bytes: [u8]) -> RideDraft {
-  :ready(files.read_bytes(bytes) catch error { return :wrong(error.message) })
+pub fn read_file(bytes: [u8], spacing: Spacing) -> RideDraft {
+  :ready(files.read_bytes(bytes, spacing) catch error { return :wrong(error.message) })
 }

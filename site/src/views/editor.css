@@ -13,8 +13,8 @@
 
 .half header { display: flex; align-items: center; justify-content: space-between; min-height: 2.4rem; }
 .half h2 { margin: 0; font-size: 1.15rem; }
-.ftp { display: flex; align-items: center; gap: 8px; font-weight: 400; }
-.ftp input { width: 4.5rem; }
+.setting { display: flex; align-items: center; gap: 8px; font-weight: 400; }
+.setting input { width: 4.5rem; }
 
 textarea { display: block; width: 100%; field-sizing: fixed; height: 13rem; resize: none; font: 0.85rem/1.5 ui-monospace, monospace; }
 

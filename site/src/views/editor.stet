@@ -5,7 +5,7 @@ import uploads
 import extra/code_view { CodeField, Mark }
 import widgets/dialog
 import ../chart/frame { Frame }
-import ../draft { RideDraft, read_file, read_plan, read_ride }
+import ../draft { RideDraft, read_file, read_plan, read_ride, read_spacing }
 import ../format { clock }
 import ../plan/plan { Ftp }
 import ../ride/ride { Ride, missing_count }
@@ -17,7 +17,8 @@ import ./plan_strip { Profile }
 // A day of riding is about 50 MB as TCX, which is the bulkiest kind of file.
 const largest_file = 100_000_000
 
-data OpenedFile { name: Text, ride: RideDraft }
+// Its bytes are kept, since she may change the seconds per reading after opening it.
+data OpenedFile { name: Text, bytes: List<u8>? }
 
 var is_open = false
 
@@ -29,10 +30,18 @@ var has_draft = @kept.value is not none
 var plan_text: Text = @kept.value?.plan else ""
 var ftp: Ftp? = @kept.value?.ftp
 var ride_text: Text = @kept.value?.ride else ""
+var spacing_text = "1"
 var opened: OpenedFile? = none
 
 live plan = read_plan(@plan_text, @ftp)
-live ride = @opened?.ride else read_ride(@ride_text)
+live spacing = read_spacing(@spacing_text)
+live ride = read_given_ride()
+
+fn read_given_ride() -> RideDraft {
+  seconds = @spacing else return :wrong("Give the seconds per reading, from 1 to 10.")
+  file = @opened else return read_ride(@ride_text, seconds)
+  read_file(file.bytes else return :wrong("That file couldn't be read."), seconds)
+}
 
 // Whether the fields have anything that isn't saved with the workout on the page.
 live has_changes = @plan_text != session.workout.plan_text
@@ -61,6 +70,7 @@ fn fill_from_page() {
   @plan_text = session.workout.plan_text
   @ftp = session.workout.plan.ftp
   @ride_text = ""
+  @spacing_text = "1"
   @opened = none
 }
 
@@ -78,13 +88,7 @@ pub action open_file(file: File) {
   open()
   is_small_enough = Files.size(file) <= largest_file
   bytes = if is_small_enough { await Files.read_bytes(file) } else { none }
-  outcome: RideDraft = if bytes is some(contents) {
-    read_file(contents)
-  } else {
-    :wrong("That file couldn't be read.")
-  }
-
-  @opened = OpenedFile { name: Files.name(file), ride: outcome }
+  @opened = OpenedFile { name: Files.name(file), bytes }
 }
 
 fn put_aside() {
@@ -139,7 +143,7 @@ view PlanHalf() {
   <section class="half">
     <header>
       <h2>"The plan"</h2>
-      <label class="ftp">"FTP in watts" <input inputmode="numeric" value={edit @ftp}/></label>
+      <label class="setting">"FTP in watts" <input inputmode="numeric" value={edit @ftp}/></label>
     </header>
     <CodeField aria-label="Plan" autofocus value={edit @plan_text} marks={marks()}/>
     <div class="preview plan-status" role="status">
@@ -198,13 +202,17 @@ view RideHalf() {
         ></textarea>
       }
     </uploads.DropZone>
+    <label class="setting">
+      "Seconds per reading" <input inputmode="numeric" value={edit @spacing_text}/>
+    </label>
     <div class="preview ride-status" role="status">
       match @ride {
         :ready(read) => {
           <RidePreview ride={read.ride} lead="This ride is"/>
-          if read.lacks_time {
+          if read.lacks_time and @spacing is some(seconds) {
+            length = if seconds == 1 { "one second" } else { "{seconds} seconds" }
             <p>
-              <strong>"No column for time was found, so each row counts as one second."</strong>
+              <strong>"No column for time was found, so each row counts as {length}."</strong>
             </p>
           } else if read.is_by_timer {
             <p>
@@ -222,6 +230,10 @@ view RideHalf() {
     <p class="note">
       "Paste one number for each second, or a table with columns for time and watts, or drop a "
       "FIT, TCX, GPX or CSV file. Zero is coasting. A blank, or a jump in the time, is missing."
+    </p>
+    <p class="note">
+      "If there's a reading only every few seconds, set the seconds per reading. Each then lasts "
+      "until the next, for up to that long, and the rest of a longer jump is still missing."
     </p>
   </section>
 }

@@ -1,5 +1,5 @@
-import test_tabs { becomes_true, css }
-import ../helpers { fill_in, open_page, small_plan, small_ride }
+import test_tabs { BrowserTab, becomes_true, css }
+import ../helpers { choose, enter, fill_in, open_page, small_plan, small_ride, story }
 
 with test_tabs
 
@@ -152,4 +152,150 @@ test "there's no warning of a timer if a clock beside it is used" {
   rows = List.filled_by(360, second => "{second},{second + second / 180 * 120},300").join("\n")
   fill_in(tab, "5min hard", "Moving time,Elapsed,Watts\n{rows}")
   expect tab.texts(css(".ride-status p")) == ["This ride is 8:00 long, with 2:00 missing."]
+}
+
+const spacing_field = "Seconds per reading"
+
+fn ride_status(tab: BrowserTab) -> List<Text> { tab.texts(css(".ride-status p")) }
+
+fn best(tab: BrowserTab, seconds: Int) -> Text {
+  enter(tab, "Duration", "{seconds}")
+  tab.texts(css(".answer")).join("")
+}
+
+// She rode two repeats, skipped the third and cut the last short. There's a row every 5 seconds.
+fn paste_sparse_ride(tab: BrowserTab) {
+  minutes = [(15, 160), (5, 310), (3, 140), (5, 310), (11, 140), (3, 310), (15, 150)]
+  var table = "secs,watts"
+  for at, watts in minutes.flat_map(((count, power)) => List.filled(12 * count, power)) {
+    table.add("\n{5 * at},{watts}")
+  }
+
+  fill_in(tab, "15min warm-up, 4 x 5min 310W / 3min easy", table)
+  tab.type("FTP in watts", "280")
+}
+
+fn expect_sparse_review(tab: BrowserTab) {
+  expect helpers.rows(tab, ".intervals", 7) == [
+    "1 5 min at 310 W | On target | 15:00 | 5:00 | 310 W | 100% | even",
+    "2 5 min at 310 W | On target | 23:00 | 5:00 | 310 W | 100% | even",
+    "3 5 min at 310 W | Skipped | – | – | – | – | –",
+    "4 5 min at 310 W | Cut short | 39:00 | 3:00 | 310 W | 100% | even",
+  ]
+  expect tab.texts(css(".summary dd")) == ["57:00", "187 W", "638 kJ", "0:00"]
+  expect best(tab, 300) == "Best 5 min: 310 W, from 15:00."
+  choose(tab, "Interval 4")
+  expect story(tab)[1] == "Ended after 3:00 of 5:00."
+}
+
+test "a ride with a reading every 5 seconds is reviewed as it was ridden" {
+  set_time_limit(120s)
+  tab = open_page()
+  paste_sparse_ride(tab)
+  expect tab.value(spacing_field) == "1"
+  tab.type(spacing_field, "5")
+  expect ride_status(tab) == ["This ride is 57:00 long, with nothing missing."]
+  tab.click("Match them up")
+  expect_sparse_review(tab)
+}
+
+test "the line about the ride and its picture follow the seconds per reading, there and back" {
+  set_time_limit(120s)
+  tab = open_page()
+  paste_sparse_ride(tab)
+  at_one = tab.attribute(css(".ride-status path"), "d")
+  tab.type(spacing_field, "5")
+  expect tab.attribute(css(".ride-status path"), "d") != at_one
+  tab.type(spacing_field, "1")
+  expect ride_status(tab) == ["This ride is 56:56 long, with 45:32 missing."]
+  expect tab.attribute(css(".ride-status path"), "d") == at_one
+}
+
+test "each number in a list, or row with no time, lasts for the seconds per reading" {
+  tab = open_page()
+  fill_in(tab, "5min hard", "")
+  tab.type(spacing_field, "5")
+  var wanted: List<Text> = ["This ride is 0:20 long, with nothing missing."]
+  if each(true, false) {
+    tab.paste("Ride", "100 400 0 300")
+  } else {
+    tab.paste("Ride", "watts,cadence\n100,90\n400,90\n0,0\n300,90")
+    wanted.push("No column for time was found, so each row counts as 5 seconds.")
+  }
+
+  expect ride_status(tab) == wanted
+  tab.click("Match them up")
+  expect tab.texts(css(".summary dd")) == ["0:20", "200 W", "4 kJ", "0:00"]
+  expect best(tab, 5) == "Best 5 s: 400 W, from 0:05."
+  expect best(tab, 8) == "Best 8 s: 288 W, from 0:02."
+  expect best(tab, 15) == "Best 15 s: 233 W, from 0:05."
+}
+
+test "a file is read at the seconds per reading, whether they're set before or after it's opened" {
+  tab = open_page()
+  points = [(0, 200), (2, 300), (7, 100), (8, 400)].map(
+    ((
+      second,
+      watts,
+    )) => "<Trackpoint><Time>2026-05-01T08:00:0{second}Z</Time><Watts>{watts}</Watts></Trackpoint>"
+  )
+  tab.add_file("ride.tcx", "text/xml", points.join("\n"))
+  fill_in(tab, "5min hard", "")
+  is_set_first = each(true, false)
+  if is_set_first { tab.type(spacing_field, "5") }
+  tab.type(css("input[type=file]"), "ride.tcx")
+  expect becomes_true(5s, () => tab.is_visible("ride.tcx"))
+  if not is_set_first { tab.type(spacing_field, "5") }
+  expect ride_status(tab) == ["This ride is 0:13 long, with nothing missing."]
+  tab.click("Match them up")
+  expect tab.texts(css(".summary dd")) == ["0:13", "308 W", "4 kJ", "0:00"]
+  expect best(tab, 10) == "Best 10 s: 330 W, from 0:03."
+}
+
+test "a real gap is still missing at 5 seconds per reading, and no best effort bridges it" {
+  tab = open_page()
+  fill_in(tab, "5min hard", "secs,watts\n0,300\n5,300\n10,300\n60,200\n65,200")
+  tab.type(spacing_field, "5")
+  expect ride_status(tab) == ["This ride is 1:10 long, with 0:45 missing."]
+  tab.click("Match them up")
+  expect tab.texts(css(".summary dd")) == ["1:10", "260 W", "7 kJ", "0:45"]
+  expect best(tab, 15) == "Best 15 s: 300 W, from 0:00."
+  expect best(tab, 16) == "Every 16 s here has a gap in it."
+}
+
+test "she can't go on without seconds per reading from 1 to 10, even with the ride left blank" {
+  tab = open_page()
+  fill_in(tab, "5min hard", each("200", ""))
+  for wrong in ["0", "11", "2.5", ""] {
+    tab.type(spacing_field, wrong)
+    expect ride_status(tab) == ["Give the seconds per reading, from 1 to 10."]
+    expect tab.is_disabled("Match them up")
+    tab.press_in(spacing_field, "enter")
+    tab.type(spacing_field, "10")
+    expect tab.is_enabled("Match them up")
+  }
+}
+
+test "the limit of 24 hours is on the ride as it stands at the seconds per reading" {
+  set_time_limit(120s)
+  tab = open_page()
+  fill_in(tab, "5min hard", "200\n".repeat(8640))
+  tab.type(spacing_field, "10")
+  expect ride_status(tab) == ["This ride is 24:00:00 long, with nothing missing."]
+  tab.type("Ride", "")
+  tab.paste("Ride", "200\n".repeat(8641))
+  expect ride_status(tab) == ["This ride is over 24 hours long."]
+  expect tab.is_disabled("Match them up")
+  tab.type(spacing_field, "9")
+  expect ride_status(tab) == ["This ride is 21:36:09 long, with nothing missing."]
+}
+
+test "the seconds per reading fit on a phone's screen" {
+  tab = open_page()
+  tab.resize(each(320, 390), 700)
+  fill_in(tab, "5min hard", "watts,cadence\n100,90")
+  tab.type(spacing_field, "10")
+  (box, half) = (tab.bounding_box(spacing_field), tab.bounding_box(css(".ride-status")))
+  expect half.x <= box.x and box.x + box.width <= half.x + half.width
+  expect not tab.overflows_horizontally(css("dialog"))
 }
