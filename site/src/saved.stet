@@ -21,7 +21,7 @@ pub data SavedMatch { position: Size, start: Size, end: Size }
 pub SavedMatch is Json
 
 // What she has typed in the dialog, and hasn't yet made into a workout.
-pub data SavedDraft { plan: Text, ftp: Ftp?, ride: Text }
+pub data SavedDraft { plan: Text, ftp: Ftp?, ride: Text, spacing: Text = "1" }
 pub SavedDraft is Json
 
 pub fn Saved.of(workout: Workout) -> Saved {

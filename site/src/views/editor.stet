@@ -30,7 +30,7 @@ var has_draft = @kept.value is not none
 var plan_text: Text = @kept.value?.plan else ""
 var ftp: Ftp? = @kept.value?.ftp
 var ride_text: Text = @kept.value?.ride else ""
-var spacing_text = "1"
+var spacing_text: Text = @kept.value?.spacing else "1"
 var opened: OpenedFile? = none
 
 live plan = read_plan(@plan_text, @ftp)
@@ -47,10 +47,11 @@ fn read_given_ride() -> RideDraft {
 live has_changes = @plan_text != session.workout.plan_text
   or @ftp != some(session.workout.plan.ftp)
   or @ride is not :blank
+  or @spacing != some(1)
   or session.has_unsaved_plan
 
 live typed: SavedDraft? = if @has_draft or (@is_open and @has_changes) {
-  SavedDraft { plan: @plan_text, ftp: @ftp, ride: @ride_text }
+  SavedDraft { plan: @plan_text, ftp: @ftp, ride: @ride_text, spacing: @spacing_text }
 } else {
   none
 }

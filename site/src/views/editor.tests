@@ -290,6 +290,56 @@ test "the limit of 24 hours is on the ride as it stands at the seconds per readi
   expect ride_status(tab) == ["This ride is 21:36:09 long, with nothing missing."]
 }
 
+test "the seconds per reading are kept until she matches up, and never change the page's ride" {
+  set_time_limit(120s)
+  tab = open_page()
+  paste_sparse_ride(tab)
+  table = tab.value("Ride")
+  tab.type(spacing_field, "5")
+  tab.press("escape")
+  tab.reload()
+  tab.click("Paste plan and ride")
+  expect (tab.value("Ride"), tab.value(spacing_field)) == (table, "5")
+  tab.click("Match them up")
+  tab.reload()
+  expect_sparse_review(tab)
+
+  tab.click("Paste plan and ride")
+  expect tab.value(spacing_field) == "1"
+  tab.type(spacing_field, "3")
+  tab.type("Plan", "15min warm-up, 4 x 5min 300W / 3min easy")
+  expect ride_status(tab)
+    == ["Left blank, the ride stays as it is: 57:00 long, with nothing missing."]
+  tab.click("Match them up")
+  expect tab.texts(css(".summary dd")) == ["57:00", "187 W", "638 kJ", "0:00"]
+  expect helpers.rows(tab, ".intervals", 7)[0]
+    == "1 5 min at 300 W | On target | 15:00 | 5:00 | 310 W | 103% | even"
+  tab.click("Paste plan and ride")
+  expect tab.value(spacing_field) == "1"
+}
+
+test "the seconds per reading are kept as typed, though nothing else has changed, until Cancel" {
+  tab = open_page()
+  text = each("5", "2.5", "")
+  tab.click("Paste plan and ride")
+  tab.type(spacing_field, text)
+  tab.press("escape")
+  if each(true, false) { tab.reload() }
+  tab.click("Paste plan and ride")
+  expect tab.value(spacing_field) == text
+  tab.click("Cancel")
+  tab.click("Paste plan and ride")
+  expect tab.value(spacing_field) == "1"
+}
+
+test "a draft that was kept before there were seconds per reading opens at 1" {
+  tab = open_page()
+  tab.store(:session, "draft", `{"plan":"5min hard","ftp":250,"ride":"200 210"}`)
+  tab.reload()
+  tab.click("Paste plan and ride")
+  expect (tab.value("Ride"), tab.value(spacing_field)) == ("200 210", "1")
+}
+
 test "the seconds per reading fit on a phone's screen" {
   tab = open_page()
   tab.resize(each(320, 390), 700)
