@@ -1,5 +1,5 @@
 // Lays timed samples out second by second, whichever kind of file they came from.
-import ./ride { Reading, Ride, Watts, average, max_seconds }
+import ./ride { Reading, Ride, Watts, average, joules, max_seconds }
 
 // Says why a record can't be read, in words for the person who gave it.
 pub data Unreadable { message: Text }
@@ -110,6 +110,8 @@ pub fn ride_from(samples: [Sample], spacing: Spacing = 1) -> Ride {
       every reading in taken { reading == some(0) }
     }
 
+    prove if every reading in taken { reading == some(0) } { joules(taken) == 0 }
+    prove (average(taken) is none) == (every reading in taken { reading is none })
     prove if every reading in taken { reading == some(0) } { average(taken) == some(0) }
   }
 
@@ -131,6 +133,22 @@ pub fn ride_from(samples: [Sample], spacing: Spacing = 1) -> Ride {
     }
 
     invariant in_this_second == taken_in(readings.size - spacing, samples[..number], origin)
+    invariant every at, reading in readings {
+      if spacing == 1 or any it in samples[..number] { it.second(origin) == at } {
+        reading == average(taken_in(at, samples[..number], origin))
+      }
+    }
+
+    invariant every at in max(readings.size - spacing, 0)..readings.size {
+      readings[at] == average(in_this_second)
+    }
+
+    invariant every later in 1..number {
+      earlier = samples[later - 1].second(origin)
+      every at in earlier + 1..samples[later].second(origin) {
+        readings[at] == if at < earlier + spacing { readings[earlier] } else { none }
+      }
+    }
 
     second = sample.second(samples[0].time)
     if second < max(readings.size - spacing, 0) {
