@@ -109,3 +109,101 @@ is `15min warm-up, 4 x 5min 310W / 3min easy` unless another is given.
 - **Should a reading that's a second late be a gap?** At 5, readings at 0, 5, 11 and 16 leave a
   second missing, which no best effort can cross. A device whose timing wanders has no long ones
   unless she sets 6.
+
+## 2027-01-09, a second review, at a9c8d54
+
+The code is as it was for the review above, so its bugs stand. These go on from its numbers, and use
+its notation, its FTP and its *usual ride*. *The usual plan* is
+`15min warm-up, 4 x 5min 310W / 3min easy`.
+
+**Tried,** all on the released page in Chromium: about 55 files and tables, among them FIT, TCX and
+GPX files that were whole, cut short, doubled or of two sports; about 80 more wordings of a plan;
+and 2,750 generated rides with a stop or a gap in a repeat or a rest, 1,250 of them with a skip too.
+I also tried intervals of several steps, dragged and typed cursors, the text for the rider, a
+phone's width and a 6 MB paste. Nothing panicked, no proved claim broke, and a stop or a gap with no
+skip moved nothing. The slowest match took 3 seconds, for 80 intervals against 3 very jagged hours.
+I made the files myself, so still no real ride has been tried.
+
+### Bugs, worst first
+
+**6. If she coasts in her rests, a skip shifts the repeats after it.**
+
+- Plan: `15min warm-up, 5 x 3min 330W / 3min easy`. Ride: 15:00@160, 3:00@330, 3:00@0, 2:50@140,
+  3:00@0, then three of 3:00@330 and 3:00@0, then 15:00@150. Those are hill repeats with the second
+  one ridden easy, and the last three start 10 seconds ahead of the plan.
+- Right: 2 is Skipped, and 3 to 5 are On target. SPEC.md says that a skip never shifts the rest, and
+  README.md that a rest which runs over by a whole repeat is read as a skip. The page does say that
+  if the rests are at 100 W.
+- The page: 2 to 4 are On target from 26:50, 32:50 and 38:50, and 5 is Skipped.
+- It's only right from 8 seconds early to 26 late. At 10 early and at 30 late, it's wrong on all of
+  30 jagged rides, and on none of them with rests at 100 W.
+- Sitting one out does it too. Take the usual plan, and 15:00@160, 5:00@310, 3:00@140, 8:10@0, two
+  of 5:00@310 and 3:00@140, and 15:00@150. Interval 4 is Skipped, and not 2.
+
+**7. A percentage of heart rate is taken for one of FTP.**
+
+- Plan: `15min warm-up, 4 x 5min @ 95% FTHR / 3min easy`, against the usual ride.
+- Right: a refusal, which README.md promises, and which `90% HRmax` gets.
+- The page: the target is 266 W, and the text for the rider says "Over target. Rode 44 W over the
+  target." The dialog says only "4 intervals in 47:00".
+- It's the same with `90% MaxHR`, `85% HRR`, `90% of your threshold HR` and
+  `90% of your max heart rate`.
+
+**8. A run in the same file passes for a skipped interval.**
+
+- Ride: a TCX file with two activities. `Sport="Biking"` is 15:00@160, then three of 5:00@310 and
+  3:00@140. `Sport="Running"` follows at once, with a watch's running power: 1:00@0, 5:00@305 and
+  10:00@200. The plan is the usual one.
+- Right: three ridden in a ride of 39:00, or a refusal or a warning. SPEC.md's record is of pedaling
+  power, and the file says which part is a run.
+- The page: "4 of 4 intervals ridden", all On target, with no warning. The ride is 55:00 long, and
+  its average and work include the run. A FIT file with a cycling and a running session is the same.
+
+**9. Two more plans are misread, and a skip then shifts the rest.** The dialog's length and picture
+are the only hints.
+
+| Plan and ride | Right | The page |
+|-|-|-|
+| `15min warm-up, 4 x 5min 310W, 1:1 rest`. The ride is 15:00@160, 5:00@310, 15:00@140, two of 5:00@310 and 5:00@140, and 10:00@150 | 2 is Skipped, as with `5min rest`, or a refusal | The rest is 61 seconds, and 4 is Skipped |
+| `15min warm-up`, `4x`, `5min 310W`, `3min easy` and `10min warm-down`, on five lines, against the usual ride | 3 is Skipped and 4 is Cut short, as with `cool-down`. README.md says that only brackets can put a cool-down in a repeat | The warm-down is repeated, so the plan is 1:27:00 long. Interval 3 is Cut short, and 4 is Not reached |
+
+**10. A rider who got stronger is told that she got weaker.**
+
+- Plan: `15min warm-up, 3 x (5min 250W, 5min 310W, 5min easy)`. Ride: 15:00@160, then three of
+  5:00@260, 5:00@295 and 5:00@140, then 5:00@150.
+- Right: not Faded, by README.md's table, which asks for a second half that's "over 5% weaker than
+  its first". Hers is 13% stronger.
+- The page: three Faded, and the text for the rider says "The second half was 8% weaker than the
+  first." A flat 9:00@270 against `3 x (2min 90%, 1min 120%)` is Faded too.
+- The owner may well want each half held against its own target. If so, it's that sentence and
+  README.md that are wrong.
+
+**11. Three kinds of file give the wrong ride, and aren't refused.** The first has no hint at all.
+The others show in the dialog's line or picture.
+
+| File | Right | The page |
+|-|-|-|
+| Bug 4's table, with its `timestamp` in Unix milliseconds from 1777622400000 | 15:00 long with 10:00 missing, as under the heading `timestamp (ms)`, or a refusal or a warning | "5:00 long, with nothing missing", and the best 5 minutes bridge the pause |
+| The usual ride as a chained FIT file, which the format allows: two whole files end to end, split at 22:00 | 57:00 long, or a refusal or a warning | "22:00 long, with nothing missing". Intervals 2 to 4 are Not reached |
+| The usual ride with more cells than headings, as R's `write.table` gives it with commas: `"secs","watts"`, `"1",0,160`, `"2",1,160` and so on | The usual results, or a refusal | The seconds are read as watts, so the average is 1,500 W and all four are Skipped |
+
+### For the owner to decide
+
+- **Should a block be On target when its hardest step was left out?** Against
+  `15min warm-up, 3 x (10min 90%, 1min 130%, 5min easy)`, three of 10:00@252 and 6:00@154 after the
+  warm-up are all On target, at 100%. She rode none of the hard minutes, and nothing says so.
+- **Should a note without `#` change the plan?** Take a rider who did all four repeats. A line
+  `Try to finish all 4 reps` above the set makes it "4 of 16 intervals ridden", and
+  `(aim for at least 3 reps)` at the end of the set's own line "4 of 12". A last line
+  `The last 30s should feel hard` is a fifth interval, and Skipped.
+- **Should a ramp be read as its middle?** `6min from 340 to 280W`, ridden to the watt, is Faded.
+- **Should a slightly short warm-up move a skip?** If she rides the usual plan with the first repeat
+  easy and a warm-up of 13:30, the fourth is Skipped. With 14:00, it's the first.
+- **Should a file that's cut short get a warning?** The first 45% of the usual ride's FIT file is
+  "25:34 long, with nothing missing", though its header says that there's more. Two intervals are
+  Not reached. A TCX file with no end is much the same.
+- **Should a reload forget an opened file without saying so?** The dialog comes back with the new
+  rider's plan and FTP, over "Left blank, the ride stays as it is". Match them up would then hold
+  them against the last rider's ride.
+- **Should the rider's text say "no effort matches it" of an interval that the coach marked?** It
+  does, even of one that was On target until she marked it.
