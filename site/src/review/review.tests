@@ -485,3 +485,35 @@ test "the rules for climbs count from a hand match, and never leave one out" {
   expect by_hand(late, [(1, "15:00", "20:00")], "15min easy, 2 x 5min 310W / 3min easy").told()
     == ["Under target 15:00 by hand", last]
 }
+
+const blocks = "3 x (3 x (2min 92%, 1min 110%), 5min easy)"
+const short_set = "4 x 1min 120% / 2min easy"
+
+fn ridden_blocks(count: Size) -> Text { "{"2@258 1@308 ".repeat(3)}5@154 ".repeat(count) }
+
+fn on_target(starts: List<Text>) -> List<Text> { starts.map(start => "On target {start}") }
+
+fn skipped(count: Size) -> List<Text> { List.filled(count, "Skipped") }
+
+test "leaving out a short set doesn't cost her a block of over-unders" {
+  expect told("15min warm-up\n{blocks}\n{short_set}", "15@154 {ridden_blocks(3)} 22@154")
+    == on_target(["15:00", "29:00", "43:00"]) + skipped(4)
+  expect told("15min warm-up\n{short_set}\n{blocks}", "27@154 {ridden_blocks(3)} 10@154")
+    == skipped(4) + on_target(["27:00", "41:00", "55:00"])
+}
+
+test "leaving out a block of over-unders doesn't cost her the short set" {
+  ride = "15@154 {ridden_blocks(2)} 14@154 {"1@336 2@154 ".repeat(4)} 10@154"
+  expect told("15min warm-up\n{blocks}\n{short_set}", ride)
+    == on_target(["15:00", "29:00"])
+      + skipped(1)
+      + on_target(["57:00", "1:00:00", "1:03:00", "1:06:00"])
+}
+
+test "the surges in a steady block aren't taken for a short set that she left out" {
+  plan = "15min warm-up, 2 x 20min threshold / 5min easy, 5 x 1min 115% / 1min easy"
+  ride = "15@154 {"{"1@310 1@250 ".repeat(10)}5@154 ".repeat(2)} 20@154"
+  review = Review(parser.parse(plan, 280), written(ride))
+  expect review.told() == on_target(["15:00", "40:00"]) + skipped(5)
+  expect review.repeats[..2].all(it => it.performance()?.watts == some(280))
+}
