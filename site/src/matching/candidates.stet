@@ -1,6 +1,6 @@
 // Pairs each interval with every effort that might be an attempt at it.
 import ../plan/plan { Ftp, Interval, Step }
-import ../review/performance { is_cut_short, is_weak }
+import ../review/performance { is_as_planned, is_cut_short, is_weak }
 import ../ride/ride { Ride, max_seconds }
 import ../ride/span { Span }
 import ./align { is_in_plan_order }
@@ -14,12 +14,13 @@ import ./pairing { Pairing, Slot, is_resumed }
 const shortest_stop = 30
 
 // An effort, and how it falls short as the interval that it was found for.
-data Attempt { effort: Effort, is_weak: Bool, is_cut_short: Bool }
+data Attempt { effort: Effort, is_weak: Bool, is_cut_short: Bool, is_as_planned: Bool }
 
 fn Attempt.new(take effort: Effort, ride: Ride, interval: Interval) -> Attempt {
   Attempt {
     is_weak: is_weak(ride, interval, effort),
     is_cut_short: is_cut_short(ride, interval, effort),
+    is_as_planned: is_as_planned(ride, interval, effort),
     effort,
   }
 }
@@ -110,12 +111,14 @@ pub fn candidates_for(
 fn paired(slot: Slot, it: Attempt, found: [Attempt], stops: [Span]) -> Pairing {
   claim result.slot == slot and result.effort == it.effort and not result.is_by_hand
   claim result.is_weak == it.is_weak and result.is_cut_short == it.is_cut_short
+  claim result.is_as_planned == it.is_as_planned
 
   Pairing {
     slot,
     effort: it.effort,
     is_weak: it.is_weak,
     is_cut_short: it.is_cut_short,
+    is_as_planned: it.is_as_planned,
     lead: lead_of(it, found, slot),
     stopped_before: stopped_by(it.effort.span.start, stops),
     stopped_through: stopped_by(it.effort.span.end, stops),
@@ -166,6 +169,7 @@ pub spec fn describes(it: Pairing, ride: Ride, intervals: [Interval]) -> Bool {
   is_weak(ride, interval, it.effort) returns _
     and it.is_weak == is_weak(ride, interval, it.effort)
     and it.is_cut_short == is_cut_short(ride, interval, it.effort)
+    and it.is_as_planned == is_as_planned(ride, interval, it.effort)
     and it.slot.due == interval.due
     and it.slot.seconds == interval.seconds()
     and it.slot.rest_before == interval.rest_before
@@ -200,6 +204,7 @@ spec fn is_all_found(
       is_weak(ride, intervals[position], it.effort) returns _
         and it.is_weak == is_weak(ride, intervals[position], it.effort)
         and it.is_cut_short == is_cut_short(ride, intervals[position], it.effort)
+        and it.is_as_planned == is_as_planned(ride, intervals[position], it.effort)
     }
 }
 

@@ -1,6 +1,7 @@
 // Keeps a climb in the warm-up, or on the way home, from taking a skipped interval's place. The
 // trace can't always tell a climb from a poor attempt, so there's a simple rule for each end. The
-// spare part of a split repeat is left out in the same way. A hand match never is.
+// spare part of a split repeat is left out in the same way, and so are the surges in a long effort.
+// A hand match never is.
 import ./align { best_chain, is_best_chain, is_in_plan_order }
 import ./around {
   around_hand_matches, fits_around_hand_matches, has_orderly_hand_matches,
@@ -8,6 +9,7 @@ import ./around {
 }
 import ./pairing { Pairing, extra_rest }
 import ./splits { has_split_repeat, is_spare, spare_part }
+import ./surges { is_shared_out, is_surge_in, shared_out }
 
 // A rider who starts no more than this many seconds early has still done her warm-up.
 const early_start = 30
@@ -33,11 +35,12 @@ pub fn choose(found: [Pairing], warm_up: Size) -> Choice {
   claim terminates
 
   // Every hand match is chosen. Of the stretches that fit around those, only a weak one is ever
-  // left out.
+  // left out, unless a long effort is still shared out once no climb is matched in the warm-up.
   spec usable = around_hand_matches(found)
   claim every it in found { not it.is_by_hand or result.matched().has(it) }
   claim every it in result.candidates { found.has(it) and usable.has(it) }
-  claim every it in usable { it.is_weak or result.candidates.has(it) }
+  claim result.has_every_good_one(usable)
+    or any earlier: Choice { earlier.is_first_to_share_out(usable, found, warm_up) }
 
   // Nothing is left out unless the best chain of all would break a rule.
   claim if Choice(usable) returns first { result == first or first.breaks_a_rule(found, warm_up) }
@@ -52,6 +55,7 @@ pub fn choose(found: [Pairing], warm_up: Size) -> Choice {
   claim not result.has_early_climb(found, warm_up)
   claim not result.has_late_climb()
   claim not has_split_repeat(result.matched())
+  claim not result.shares_out_a_long_effort()
 
   var choice = Choice(around_hand_matches(found))
   loop {
@@ -61,6 +65,9 @@ pub fn choose(found: [Pairing], warm_up: Size) -> Choice {
         earlier.rules_out(it, found, warm_up) and earlier.is_between(choice.candidates, usable)
       }
     }
+
+    invariant choice.has_every_good_one(usable)
+      or any earlier: Choice { earlier.is_first_to_share_out(usable, found, warm_up) }
 
     invariant every it in usable { not it.is_by_hand or choice.candidates.has(it) }
     decreases choice.candidates.size
@@ -86,10 +93,17 @@ fn Choice.without_strays(self, found: [Pairing], warm_up: Size) -> List<Pairing>
       }
   }
 
+  claim if result is some(kept)
+      and (@has_early_climb(found, warm_up) or not @shares_out_a_long_effort()) {
+    every it in @candidates { it.is_weak or kept.has(it) }
+  }
+
   matched = @matched()
   if matched.any(it => is_weak_in_warm_up(it, warm_up))
       and (waits_for(warm_up, matched) or waits_for(warm_up, found)) {
     @candidates.filter(it => not is_weak_in_warm_up(it, warm_up))
+  } else if shared_out(matched, @candidates) is some(long) {
+    @candidates.filter(it => not is_surge_in(long, it))
   } else if matched is [.., previous, last] and is_weak_and_late(previous, last) {
     @candidates.filter(it => not is_weak_and_late(previous, it))
   } else {
@@ -99,7 +113,31 @@ fn Choice.without_strays(self, found: [Pairing], warm_up: Size) -> List<Pairing>
 }
 
 pub spec fn Choice.breaks_a_rule(self, found: [Pairing], warm_up: Size) -> Bool {
-  @has_early_climb(found, warm_up) or @has_late_climb() or has_split_repeat(@matched())
+  @has_early_climb(found, warm_up)
+    or @has_late_climb()
+    or has_split_repeat(@matched())
+    or @shares_out_a_long_effort()
+}
+
+pub spec fn Choice.shares_out_a_long_effort(self) -> Bool {
+  any long in @candidates { is_shared_out(long, @matched(), @candidates) }
+}
+
+pub spec fn Choice.has_every_good_one(self, usable: [Pairing]) -> Bool {
+  every it in usable { it.is_weak or @candidates.has(it) }
+}
+
+// It shares out a long effort, with only weak stretches left out so far and no climb to blame.
+pub spec fn Choice.is_first_to_share_out(
+  self,
+  usable: [Pairing],
+  found: [Pairing],
+  warm_up: Size,
+) -> Bool {
+  @shares_out_a_long_effort()
+    and not @has_early_climb(found, warm_up)
+    and @has_every_good_one(usable)
+    and every it in @candidates { usable.has(it) }
 }
 
 // The page has matched a weak stretch inside the warm-up, though the first effort that isn't weak
@@ -124,7 +162,7 @@ pub spec fn is_late(before: Pairing, next: Pairing) -> Bool {
   next.effort.span.start > before.effort.span.end + planned_between + 900
 }
 
-// This choice breaks a rule, and `it` is one of the weak stretches that the rule is about.
+// This choice breaks a rule, and `it` is one of the stretches that the rule is about.
 spec fn Choice.rules_out(self, it: Pairing, found: [Pairing], warm_up: Size) -> Bool {
   opaque
   in_warm_up = @has_early_climb(found, warm_up) and it.effort.span.end <= warm_up
@@ -134,7 +172,12 @@ spec fn Choice.rules_out(self, it: Pairing, found: [Pairing], warm_up: Size) -> 
     and is_late(before, it)
   is_a_spare_part = it.is_cut_short
     and any part in @matched() { part.effort == it.effort and is_spare(part, @matched()) }
-  it.is_weak and @candidates.has(it) and (in_warm_up or on_way_home or is_a_spare_part)
+  is_a_surge = any long in @candidates {
+    is_shared_out(long, @matched(), @candidates) and is_surge_in(long, it)
+  }
+
+  @candidates.has(it)
+    and (is_a_surge or (it.is_weak and (in_warm_up or on_way_home or is_a_spare_part)))
 }
 
 spec fn Choice.is_between(self, kept: [Pairing], found: [Pairing]) -> Bool {

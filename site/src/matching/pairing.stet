@@ -20,6 +20,7 @@ pub data Pairing {
   effort: Effort,
   is_weak: Bool = false,  // As this interval, it would be under target or cut short.
   is_cut_short: Bool = false,
+  is_as_planned: Bool = false,  // Neither its length nor its power would be off.
   is_by_hand: Bool = false,
   lead: Size = 0,  // If it's the later part of a split repeat, how long before it that began.
   stopped_before: Size = 0,

@@ -4,7 +4,7 @@ import ../review/performance { is_weak }
 import ../ride/ride { Ride }
 import ./align { is_best_chain, is_chain, is_in_plan_order, score }
 import ./candidates { candidates_for, describes, is_candidate, proposed_for }
-import ./climbs { choose, starts_after_warm_up }
+import ./climbs { Choice, choose, starts_after_warm_up }
 import ./corrections { Corrections }
 import ./efforts { Effort, full_marks }
 import ./matching { Matching }
@@ -203,21 +203,47 @@ proof fn each_effort_is_in_its_place(
 
 // This is the heart of it, for any candidates. Here `ridden` picks the true ones among them.
 pub proof fn the_true_pairings_are_chosen(found: [Pairing], warm_up: Size, ridden: [Size]) {
-  require is_in_plan_order(found) and is_chain(found, ridden) and is_perfect(found, ridden)
-  require every it in found { it.slot.has_warm_up and it.effort.span.length() > 0 }
-  require every it in found { it.slot.due >= warm_up and not it.is_by_hand }
-  require every pick in ridden { not found[pick].is_weak }
-
-  // The ride has no other efforts, apart from weak climbs in the warm-up if she rode any interval.
-  require every it in found {
-    starts(found, ridden).has(it.effort.span.start)
-      or (it.is_weak and it.effort.span.end <= warm_up and ridden.size > 0)
-  }
-
+  require is_in_plan_order(found) and is_chain(found, ridden) and are_ideal(found, warm_up, ridden)
   claim choose(found, warm_up).matched().map(it => it.effort.span.start) == starts(found, ridden)
   claim every it in choose(found, warm_up).matched() { it.effort.span.start == it.slot.due }
 
-  choice = choose(found, warm_up)
+  // No effort is more punctual than a true one, so none of those is ever taken for a surge.
+  prove every earlier: Choice { not earlier.is_first_to_share_out(found, found, warm_up) } by {
+    if earlier.is_first_to_share_out(found, found, warm_up) {
+      a_choice_among_the_true_pairings(earlier, found, warm_up, ridden)
+    }
+  }
+
+  a_choice_among_the_true_pairings(choose(found, warm_up), found, warm_up, ridden)
+}
+
+spec fn are_ideal(found: [Pairing], warm_up: Size, ridden: [Size]) -> Bool {
+  require is_chain(found, ridden)
+
+  is_perfect(found, ridden)
+    and (every it in found { it.slot.has_warm_up and it.effort.span.length() > 0 })
+    and (every it in found { it.slot.due >= warm_up and not it.is_by_hand })
+    and (every pick in ridden { not found[pick].is_weak })
+    // The ride has no other efforts, apart from weak climbs in the warm-up if she rode any
+    // interval.
+    and every it in found {
+      starts(found, ridden).has(it.effort.span.start)
+        or (it.is_weak and it.effort.span.end <= warm_up and ridden.size > 0)
+    }
+}
+
+proof fn a_choice_among_the_true_pairings(
+  choice: Choice,
+  found: [Pairing],
+  warm_up: Size,
+  ridden: [Size],
+) {
+  require is_chain(found, ridden) and are_ideal(found, warm_up, ridden)
+  require choice.has_every_good_one(found) and not choice.has_early_climb(found, warm_up)
+  require every it in choice.candidates { found.has(it) }
+  claim choice.matched().map(it => it.effort.span.start) == starts(found, ridden)
+  claim every it in choice.matched() { it.effort.span.start == it.slot.due }
+
   kept = ridden.map(pick => choice.candidates.find(found[pick]) else 0)
   prove kept.size == ridden.size and every at in 0..ridden.size {
     kept[at] < choice.candidates.size and choice.candidates[kept[at]] == found[ridden[at]]

@@ -27,10 +27,12 @@ pub data Performance {
 pub fn Performance.new(ride: Ride, interval: Interval, effort: Effort) -> Performance {
   claim result.effort == effort and result.has_its_results(ride, interval)
 
-  // The rules for climbs and for split repeats go by the results that are shown.
+  // The rules for climbs, split repeats and long efforts go by the results that are shown.
   claim is_cut_short(ride, interval, effort) == result.verdicts.has(:cut_short)
   claim is_weak(ride, interval, effort)
     == (result.verdicts.has(:under) or result.verdicts.has(:cut_short))
+  claim is_as_planned(ride, interval, effort)
+    == every it in result.verdicts { it is not :cut_short | :ran_long | :under | :over }
 
   // An effort is only Cut short if something was recorded on each side of it.
   claim if result.verdicts.has(:cut_short) {
@@ -151,6 +153,14 @@ proof fn strong_beats_make_a_strong_part(beats: [Beat], target: Target) {
 pub fn is_weak(ride: Ride, interval: Interval, effort: Effort) -> Bool {
   is_cut_short(ride, interval, effort)
     or part_of(working_beats(ride, interval, effort)).is_under(interval)
+}
+
+// Whether it would be none of Cut short, Ran long, Under target and Over target.
+pub fn is_as_planned(ride: Ride, interval: Interval, effort: Effort) -> Bool {
+  not is_cut_short(ride, interval, effort)
+    and effort.seconds() <= interval.most_seconds()
+    and (part_of(working_beats(ride, interval, effort)).percent() - 100).abs()
+      <= interval.tolerance()
 }
 
 // The working power as a percentage of the target.

@@ -517,3 +517,33 @@ test "the surges in a steady block aren't taken for a short set that she left ou
   expect review.told() == on_target(["15:00", "40:00"]) + skipped(5)
   expect review.repeats[..2].all(it => it.performance()?.watts == some(280))
 }
+
+test "a long effort is kept while it's nearer to its time than a surge is to a short interval's" {
+  // The block is due at 15:00 and the set at 29:00, so its overs are 12:00 early if it's on time.
+  plan = "15min warm-up, 3 x (2min 92%, 1min 110%), 5min easy, {short_set}"
+  (warm_up, is_kept) = each(("5", true), ("20:59", true), ("21", false))
+  said = told(plan, "{warm_up}@154 {ridden_blocks(1)} 30@154")
+  expect (said[0] != "Skipped") == is_kept and (said[1..5] == skipped(4)) == is_kept
+}
+
+test "a long effort's time may be counted from the effort before it" {
+  plan = "15min warm-up, 3min 400W, 5min easy, {blocks}, {short_set}"
+  expect told(plan, "1:15@0 60@154 3@400 5@154 {ridden_blocks(3)} 22@154")
+    == on_target(["1:01:15", "1:09:15", "1:23:15", "1:37:15"]) + skipped(4)
+}
+
+test "a set that averages out like a long interval keeps its efforts, if it's on time or she rode both" {
+  plan = "15min warm-up, 10 x 40s 120% / 20s easy, 5min easy, 10min threshold"
+  (warm_up, watts, last) = each((15, 154, "Skipped"), (30, 280, "On target 45:00"))
+  expect told(plan, "{warm_up}@154 {"0:40@336 0:20@154 ".repeat(10)} 5@154 10@{watts} 10@154")
+    == on_target(List.filled_by(10, at => "{warm_up + at}:00")) + [last]
+}
+
+test "the coach can give a long effort's surges to short intervals" {
+  plan = "15min warm-up, 3 x (2min 92%, 1min 110%), 5min easy, {short_set}"
+  ride = "15@154 {ridden_blocks(1)} 30@154"
+  overs = on_target(["17:00", "20:00", "23:00"])
+  expect Review(parser.parse(plan, 280), written(ride), Corrections([0])).told()[..4]
+    == skipped(1) + overs
+  expect by_hand(ride, [(2, "17:00", "18:00")], plan).told()[2..4] == overs[1..]
+}
