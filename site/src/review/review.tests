@@ -547,3 +547,23 @@ test "the coach can give a long effort's surges to short intervals" {
     == skipped(1) + overs
   expect by_hand(ride, [(2, "17:00", "18:00")], plan).told()[2..4] == overs[1..]
 }
+
+const hill_repeats = "15min warm-up, 5 x 3min 330W / 3min easy"
+
+test "coasting in the rests doesn't move a repeat that she rode easy" {
+  (easy_for, starts) = each(
+    ("2:50", ["26:50", "32:50", "38:50"]),
+    ("2:30", ["26:30", "32:30", "38:30"]),
+    ("3:30", ["27:30", "33:30", "39:30"]),
+    ("4:00", ["28:00", "34:00", "40:00"]),
+  )
+
+  ride = "15@160 3@330 3@0 {easy_for}@140 3@0 {"3@330 3@0 ".repeat(3)} 15@150"
+  expect told(hill_repeats, ride)
+    == on_target(["15:00"]) + skipped(1) + starts.map(it => "On target {it}")
+}
+
+test "a stop that outlasts a rest isn't taken for a skip" {
+  expect told(hill_repeats, "15@160 3@330 5@0 {"3@330 3@0 ".repeat(3)} 15@150")
+    == on_target(["15:00", "23:00", "29:00", "35:00"]) + skipped(1)
+}
