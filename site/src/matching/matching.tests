@@ -288,3 +288,38 @@ test "a repeat that's split into two efforts has the place that it would have ha
   later_part = intervals[split].due + first + lull
   expect found.map(it => if it == later_part { intervals[split].due } else { it }) == wanted
 }
+
+test "how she spends a planned rest changes no match, whichever repeats she rides easy" {
+  set_time_limit(120s)
+  workout = each(
+    four_by_five,
+    "15min warm-up, 5 x 3min 330W / 3min easy",
+    "15min warm-up, 6 x 1min 360W / 1min easy",
+    "15min warm-up, 6 x 15s 700W / 4min easy",
+    "15min warm-up, 2 x (3 x 2min 340W / 2min easy, 4min easy)",
+    "15min warm-up, 2 x (3 x 15s 700W / 2min easy, 4min easy)",
+  )
+
+  var rng = random.new(each(0..200))
+  var pedaled = List<Leg>(), coasted = List<Leg>()
+  for position, interval in parser.parse(workout, ftp).intervals() {
+    // She may coast for any part of a rest, or have the recording pause, and let it run over.
+    rest = interval.rest_before + rng.below(interval.rest_before / 10)
+    idle = if position == 0 { 0 } else if rng.chance(0.7) { rest } else { rng.below(rest) }
+    repeat = if rng.chance(0.7) {
+      Leg.steady(interval.seconds(), interval.watts())
+    } else {
+      :steady(interval.seconds() * rng.between(80, 130) / 100, 140)
+    }
+
+    pedaled += [:steady(rest, 100), repeat]
+    coasted += [
+      if rng.chance(0.8) { :stop(idle) } else { :gap(idle) },
+      :steady(rest - idle, 100),
+      repeat,
+    ]
+  }
+
+  expect starts(workout, rider.smooth(coasted + [easy(900)]))
+    == starts(workout, rider.smooth(pedaled + [easy(900)]))
+}
