@@ -54,7 +54,8 @@ pub fn candidates_for(
     }
   }
 
-  stops = ride.runs(ride.whole(), is_idle).filter(run => run.length() >= shortest_stop)
+  stops = ride.runs(ride.whole(), is_idle)
+    .filter(run => run.length() >= shortest_stop and not is_like_a_rest(run, intervals))
 
   // Repeats are alike, so the ride is searched once for each kind of interval.
   var found = Map<List<Step>, List<Attempt>>()
@@ -120,8 +121,7 @@ fn paired(slot: Slot, it: Attempt, found: [Attempt], stops: [Span]) -> Pairing {
     is_cut_short: it.is_cut_short,
     is_as_planned: it.is_as_planned,
     lead: lead_of(it, found, slot),
-    stopped_before: stopped_by(it.effort.span.start, stops),
-    stopped_through: stopped_by(it.effort.span.end, stops),
+    hold_up: hold_up_before(it.effort.span.start, stops, slot),
   }
 }
 
@@ -233,8 +233,17 @@ fn slot_at(position: Size, intervals: [Interval]) -> Slot {
   }
 }
 
-fn stopped_by(second: Size, stops: [Span]) -> Size {
-  stops.sum(stop => if stop.end <= second { stop.length() } else { 0 })
+// Coasting through a rest is only resting. It may be any of the plan's, since she may have skipped
+// the intervals around it. The first interval's is the warm-up.
+fn is_like_a_rest(stop: Span, intervals: [Interval]) -> Bool {
+  intervals.any(
+    it => it.due > it.rest_before and 2 * (stop.length() - it.rest_before).abs() <= it.rest_before
+  )
+}
+
+// A stop that fits into the rest before this interval held nothing up either.
+fn hold_up_before(second: Size, stops: [Span], slot: Slot) -> Span? {
+  stops.last_where(stop => stop.end <= second and stop.length() > slot.rest_before)
 }
 
 // This is why a search can be kept for the next interval that has the same steps.

@@ -14,7 +14,6 @@ pub data Slot {
   has_warm_up: Bool,           // The plan has one.
 }
 
-// Time at a stop is counted from the start of the ride, up to the effort's start and its end.
 pub data Pairing {
   slot: Slot,
   effort: Effort,
@@ -23,8 +22,7 @@ pub data Pairing {
   is_as_planned: Bool = false,  // Neither its length nor its power would be off.
   is_by_hand: Bool = false,
   lead: Size = 0,  // If it's the later part of a split repeat, how long before it that began.
-  stopped_before: Size = 0,
-  stopped_through: Size = 0,
+  hold_up: Span? = none,  // The last stop before it that was no rest.
 } where is_weak or not is_cut_short
 
 pub fn Pairing.comes_before(self, next: Pairing) -> Bool {
@@ -109,7 +107,11 @@ pub fn next_marks(previous: Pairing, next: Pairing) -> Int {
   skips = next.slot.position > previous.slot.position + 1
   rest = next.effort.span.start - previous.effort.span.end
   extra = extra_rest(previous, next)
-  stopped = next.stopped_before - previous.stopped_through
+  stopped = if next.hold_up is some(stop) and stop.start >= previous.effort.span.end {
+    stop.length()
+  } else {
+    0
+  }
 
   // There are several ways to follow a plan, and the rider gets the benefit of the doubt.
   by_the_clock = for_timing(next.lag() - previous.lag(), next, skips)

@@ -567,3 +567,23 @@ test "a stop that outlasts a rest isn't taken for a skip" {
   expect told(hill_repeats, "15@160 3@330 5@0 {"3@330 3@0 ".repeat(3)} 15@150")
     == on_target(["15:00", "23:00", "29:00", "35:00"]) + skipped(1)
 }
+
+test "a stop is a hold-up once it's over half as long again as the rest" {
+  (stop, missed) = each(("4:30", 1), ("4:31", 2))
+  said =
+    told("15min warm-up, 3 x 2min 330W / 3min easy", "15@160 2@330 3@140 {stop}@0 2@330 15@150")
+  expect said.find("Skipped") == missed
+}
+
+test "a traffic stop in a set of short repeats is a hold-up, though the plan has a longer rest" {
+  plan = "15min warm-up, 2 x (4 x 30s 360W / 30s easy, 5min easy)"
+  repeat = "0:30@360 0:30@140"
+  expect told(plan, "15@160 {repeat} 1:10@0 {repeat} {repeat} 15@150")[..4]
+    == on_target(["15:00", "17:10", "18:10"]) + skipped(1)
+}
+
+test "a repeat that she sat out can pass for a hold-up, unless she's back on time" {
+  (stop, missed) = each(("8", 1), ("8:10", 3))
+  said = told(four_by_five, "15@160 5@310 3@140 {stop}@0 5@310 3@140 5@310 15@150")
+  expect said.find("Skipped") == missed
+}
