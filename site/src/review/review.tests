@@ -587,3 +587,21 @@ test "a repeat that she sat out can pass for a hold-up, unless she's back on tim
   said = told(four_by_five, "15@160 5@310 3@140 {stop}@0 5@310 3@140 5@310 15@150")
   expect said.find("Skipped") == missed
 }
+
+const sprints = "15min warm-up, 4 x 10s sprint / 3min easy"
+
+fn over_target(starts: List<Text>) -> List<Text> { starts.map(start => "Over target {start}") }
+
+test "a strong sprint is over target, and not skipped" {
+  (watts, over) = each((1200, 696), (2000, 1496))
+  review = Review(parser.parse(sprints, 280), written("15@160 {"0:10@{watts} 3@140 ".repeat(4)}"))
+  expect review.told() == over_target(["15:00", "18:10", "21:20", "24:30"])
+  expect review.repeats.all(it => wording.remarks(it) == "Rode {over} W over the target.")
+}
+
+test "strong sprints keep their places after long rests, or a skip" {
+  expect told(sprints, "15@160 {"0:10@1000 5@140 ".repeat(4)}")
+    == over_target(["15:00", "20:10", "25:20", "30:30"])
+  expect told(sprints, "15@160 0:10@1200 6:10@140 {"0:10@1200 3@140 ".repeat(2)}")
+    == over_target(["15:00"]) + skipped(1) + over_target(["21:20", "24:30"])
+}
