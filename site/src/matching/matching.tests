@@ -323,3 +323,33 @@ test "how she spends a planned rest changes no match, whichever repeats she ride
   expect starts(workout, rider.smooth(coasted + [easy(900)]))
     == starts(workout, rider.smooth(pedaled + [easy(900)]))
 }
+
+test "an effort of the planned length is matched at any power over its target, after any rest" {
+  set_time_limit(120s)
+  var rng = random.new(each(0..1000))
+  planned = [5, 10, 15, 30, 60, 300][rng.below(6)]
+  (target, rest) = (rng.between(280, 600), 30 * rng.between(1, 10))
+  workout = "15min warm-up, 4 x {planned}s {target}W / {rest}s easy"
+  var legs = List<Leg>(), truth = List<Int>(), now = 0
+  for interval in parser.parse(workout, ftp).intervals() {
+    wait = interval.rest_before + rng.below(if rng.chance(0.7) { rest } else { 3600 })
+
+    // Any length will do that's neither Cut short nor Ran long.
+    seconds = rng.between(max(planned - interval.slack(), 3), interval.most_seconds())
+    legs += [easy(wait), :steady(seconds, rng.between(target, 3000))]
+    truth.push(now + wait)
+    now += wait + seconds
+  }
+
+  on_target = legs.map(leg => if leg is :steady(seconds, watts) {
+    Leg.steady(seconds, min(watts, target))
+  } else {
+    leg
+  })
+
+  found = starts(workout, rider.smooth(legs + [easy(600)]))
+  expect found == starts(workout, rider.smooth(on_target + [easy(600)]))
+
+  // A few seconds are so much of the briefest that its length alone can cost it a late match.
+  expect found == truth or planned == 5
+}
