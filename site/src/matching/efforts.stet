@@ -164,9 +164,18 @@ fn fit(effort: Effort, tally: Tally, interval: Interval) -> Marks {
   // Half an effort earns less than half, so that it never pays to cut one in two.
   for_length = share * (1.0 + share) / 2.0
 
+  // Bad timing costs less than 0.7 of the marks. So going too hard never takes an effort of the
+  // planned length below that, and leaves any other that share of what its length earns.
+  is_planned_length = wanted - interval.slack() <= seconds <= interval.most_seconds()
+  least_for_power = if is_planned_length { min(0.7 / for_length, 1.0) } else { 0.7 }
+
   // Going too hard is more common than going too easy, and counts less against a match.
   excess = F64(tally.joules) / F64(tally.recorded) / F64(interval.watts()) - 1.0
-  for_power = 1.0 - if excess < 0.0 { -1.5 * excess } else { 0.75 * excess }
+  for_power = if excess < 0.0 {
+    1.0 + 1.5 * excess
+  } else {
+    max(1.0 - 0.75 * excess, least_for_power)
+  }
 
   // The longer an interval is, the more stops it can be expected to have.
   for_each_pause = min(30, 9000 / wanted)
