@@ -392,3 +392,24 @@ test "a ride that was read at any spacing is written so that it reads back at 1"
   spaced = read(write(Ride { readings: readings + [200] + readings }), spacing).ride
   expect read(write(spaced)).ride == spaced
 }
+
+// 300 rows at 400 W, whose clock gains 10 minutes halfway through while `secs` doesn't.
+fn with_a_paused_clock(written: fn(Int) -> Text) -> Text {
+  rows = List.filled_by(300, row => "{row},{written(row + row / 150 * 600)},400")
+  "secs,timestamp,watts\n" + rows.join("\n")
+}
+
+test "a best effort doesn't bridge a pause in a clock that's beside a count of seconds" {
+  text = each(
+    with_a_paused_clock(it => "01/05/2026 {as_clock(36_000 + it)}"),
+    with_a_paused_clock(it => "{as_clock(36_000 + it)} AM"),
+    with_a_paused_clock(it => as_clock((86_280 + it) % 86_400).pad_start(8, fill: '0')),
+    with_a_paused_clock(it => "{1_777_622_400_000 + 1000 * it}"),
+    with_a_paused_clock(it => if it == 9 { "" } else { "2026-05-01 {as_clock(36_000 + it)}" }),
+  )
+
+  paused = read(text).ride
+  expect (paused.length(), ride.missing_count(paused.readings)) == (900, 600)
+  expect best_effort(paused, paused.whole(), 150)?.watts() == 400
+  expect best_effort(paused, paused.whole(), 151) is none
+}
