@@ -413,3 +413,66 @@ test "a best effort doesn't bridge a pause in a clock that's beside a count of s
   expect best_effort(paused, paused.whole(), 150)?.watts() == 400
   expect best_effort(paused, paused.whole(), 151) is none
 }
+
+// Ways to write a moment, and whether each is clear enough that it has to be read.
+table Style    | is_clear: Bool {
+  iso          | true
+  day_first    | true
+  american     | true
+  twelve_hours | true
+  time_of_day  | true
+  unix_seconds | true
+  unix_millis  | true
+  unix_micros  | false
+  no_seconds   | false
+  zoned        | false
+  compact      | false
+  spreadsheet  | false
+}
+
+// `now` counts from the start of the first of May.
+fn Style.cell(self, now: Int) -> Text {
+  (day, second) = (1 + now / 86_400, now % 86_400)
+  clock = as_clock(second).pad_start(8, fill: '0')
+  twelve =
+    "{as_clock((second + 39_600) % 43_200 + 3600)} {if second < 43_200 { "AM" } else { "pm" }}"
+  match self {
+    :iso => "2026-05-0{day} {clock}"
+    :day_first => "0{day}/05/2026 {clock}"
+    :american => "5/{day}/26 {twelve}"
+    :twelve_hours => twelve
+    :time_of_day => clock
+    :unix_seconds => "{1_777_593_600 + now}"
+    :unix_millis => "{1_777_593_600 + now}000"
+    :unix_micros => "{1_777_593_600 + now}000000"
+    :no_seconds => "0{day}/05/2026 {clock[..5]}"
+    :zoned => "0{day}/05/2026 {clock} GMT+2"
+    :compact => "2026050{day}T{clock.replace(":", "")}Z"
+    :spreadsheet => (46_143.0 + F64(now) / 86_400.0).to_fixed(6)
+  }
+}
+
+test "however a clock beside the seconds is written, its pauses are missing or warned of" {
+  style = Style.all[each(0..Style.all.size)]
+  var rng = random.new(each(0..60))
+  var wanted = List<Reading>()
+  for stretch in 0..rng.between(2, 4) {
+    if stretch > 0 { wanted.grow_by(rng.between(60, 4000), none) }
+    for _ in 0..rng.between(10, 40) { wanted.push(ride.Watts(rng.below(500))) }
+  }
+
+  // The ride often passes noon, one o'clock or midnight. A cell in the clock may be blank.
+  start = [36_000, 43_200, 46_800, 86_400][rng.below(4)] - rng.below(100)
+  blank = if rng.chance(0.5) { rng.between(1, 8) } else { -1 }
+  var table: List<List<Text>> = [["secs", "timestamp", "watts"]]
+  for second, reading in wanted {
+    watts = reading else continue
+    clock = if second == blank { "" } else { style.cell(start + second) }
+    table.push(["{table.size - 1}", clock, "{watts}"])
+  }
+
+  recording = read(table.map(row => row.join(",")).join("\n"))
+  is_warned = recording.lacks_time or recording.is_by_timer
+  expect is_warned == (recording.ride.readings != wanted)
+  expect not (is_warned and style.is_clear)
+}
