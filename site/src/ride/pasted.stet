@@ -1,12 +1,14 @@
 // Reads a ride from text: a table with columns for time and power, or just a list of numbers.
 import csv
-import time
 import ./ride { Reading, Ride }
 import ./samples { Recording, Sample, Spacing, Unreadable }
+import ./times { filled_in, goes_backward, keeps_step, number_in, times_in }
 
 // Says where a table keeps what we need. With no column for time, the rows are evenly spaced.
-data Layout { power: Size, time: TimeColumn? = none }
-data TimeColumn { at: Size, seconds_per_unit: F64 = 1.0 }
+data Layout { power: Size, time: TimeColumn? = none, passes_over_a_clock: Bool = false }
+
+// It has a time for each row that isn't blank. `may_be_a_clock` goes by how its cells look.
+data TimeColumn { at: Size, times: List<F64?>, may_be_a_clock: Bool = false }
 
 data Row { line: Size, cells: List<Text> }
 
@@ -23,13 +25,14 @@ pub fn read(text: Str, spacing: Spacing = 1) -> Recording {
       ride: read_rows(body, layout, spacing),
       lacks_time: layout.time is none,
       is_by_timer: layout.time is some(column) and names_a_timer(row.cell(column.at)),
+      passes_over_a_clock: layout.passes_over_a_clock,
     }
   }
 
   match rows.map(row => row.cells.size).max() else 1 {
     1 => Recording { ride: read_rows(rows, Layout { power: 0 }, spacing) }
     2 => Recording {
-      ride: read_rows(rows, Layout { power: 1, time: TimeColumn { at: 0 } }, spacing),
+      ride: read_rows(rows, Layout { power: 1, time: TimeColumn(0, "", rows) }, spacing),
     }
     else => fail Unreadable { message: "None of these columns is headed “watts” or “power”." }
   }
@@ -81,7 +84,7 @@ fn rows_of(pasted: Str) -> List<Row> {
 // Returns none unless the row is a header that names a column of power.
 fn layout_named_by(row: Row, body: [Row]) -> Layout? {
   if row.cells.any(cell => cell.to_float() is not none) { return none }
-  Layout { power: try column_for_power(row.cells), time: column_for_time(row.cells, body) }
+  Layout(try column_for_power(row.cells), row.cells, body)
 }
 
 // A heading with a number in it, such as "Power 30", may be a rolling average, so it comes last.
@@ -94,52 +97,72 @@ fn column_for_power(headings: [Text]) -> Size? {
   columns.min_by(at => headings[at].bytes.count(byte => byte.is_digit()))
 }
 
-fn column_for_time(headings: [Text], body: [Row]) -> TimeColumn? {
-  var usual = List<TimeColumn>(), others = List<TimeColumn>()
+fn Layout.new(power: Size, headings: [Text], body: [Row]) -> Layout {
+  // A column that has clock times in only some rows can't time the table alone.
+  var usual = List<TimeColumn>(), others = List<TimeColumn>(), patchy = List<TimeColumn>()
   for at, heading in headings {
     if plain_name(heading) is "minutes" | "timemin" {
       usual.insert(0, TimeColumn(at, heading, body))
     } else if is_usual_for_time(heading) {
       usual.push(TimeColumn(at, heading, body))
-    } else if has_clock_times(body, at) or words_in(heading).any(it => it is "time" | "duration") {
+    } else if has_clock_times(body, at) or is_named_for_time(heading, body, at) {
       others.push(TimeColumn(at, heading, body))
+    } else if body.any(row => is_clock_time(row.cell(at))) {
+      patchy.push(TimeColumn(at, heading, body))
     }
   }
 
-  // A timer stops when the recording is paused, so a clock beside it has gaps that it lacks.
   columns = usual + others
-  var chosen = try columns.first()
-  for other in columns[1..] {
-    if other.shows_more_gaps(chosen, body) else false { chosen = other }
+  first = columns.first_where(it => it.times.all(time => time is not none))
+    else return Layout { power, time: columns.first(), passes_over_a_clock: not patchy.is_empty() }
+
+  // A timer stops when the recording is paused, so a clock beside it has gaps that it lacks.
+  var at = first.at, times = first.times.filter_map(it => it), passes_over_a_clock = false
+  for other in (columns + patchy).filter(it => it.at != first.at) {
+    is_in_step = keeps_step(other.times, times)
+    if is_in_step {
+      filled = filled_in(other.times, times)
+      if length_of(filled) >= length_of(times) + 1.0 { (at, times) = (other.at, filled) }
+    }
+
+    // A pause can't be seen in the rows before a clock's first time, or after its last.
+    is_usable = is_in_step and other.times is [some(_), .., some(_)]
+    if other.may_be_a_clock and not is_usable { passes_over_a_clock = true }
   }
 
-  chosen
+  Layout { power, time: TimeColumn { at, times: times.map(it => some(it)) }, passes_over_a_clock }
 }
+
+fn length_of(times: [F64]) -> F64 { times[times.size - 1] - times[0] }
+
+// Unix time has been over this many seconds since 2001.
+const least_unix_time = 1e9
 
 fn TimeColumn.new(at: Size, heading: Str, body: [Row]) -> TimeColumn {
-  if body.any(row => row.cell(at).has(':')) { return TimeColumn { at } }
-  units = words_in(heading).filter_map(word => seconds_per(word))
-  TimeColumn { at, seconds_per_unit: units.last() else 1.0 }
+  cells = body.filter(row => not row.is_blank()).map(row => Text(row.cell(at)))
+  number = first_number(body, at)
+  unit = words_in(heading).filter_map(word => seconds_per(word)).last()
+    else if number >= 1000.0 * least_unix_time { 0.001 } else { 1.0 }
+  times = times_in(cells, if cells.any(cell => cell.has(':')) { 1.0 } else { unit })
+
+  // A count that rises and falls, such as the time in a lap, is no clock.
+  may_be_a_clock = number >= least_unix_time
+    or cells.any(cell => is_clock_time(cell))
+    or (cells.first() != cells.last() and not goes_backward(times))
+  TimeColumn { at, times, may_be_a_clock }
 }
 
-fn TimeColumn.time_in(self, row: Row) -> F64? {
-  (try seconds_in(row.cell(@at))) * @seconds_per_unit
+fn first_number(rows: [Row], column: Size) -> F64 {
+  number_in(rows.first_where(row => not row.cell(column).is_empty())?.cell(column) else "") else 0.0
 }
 
-// Whether it mostly keeps step with the other column, never goes backward, and runs for longer.
-// Returns none if either can't be read.
-fn TimeColumn.shows_more_gaps(self, other: TimeColumn, body: [Row]) -> Bool? {
-  rows = body.filter(row => not row.is_blank())
-  var in_step = 0, gained = 0.0
-  for at in 1..rows.size {
-    step = (try @time_in(rows[at])) - try @time_in(rows[at - 1])
-    other_step = (try other.time_in(rows[at])) - try other.time_in(rows[at - 1])
-    if step < 0.0 { return false }
-    if (step - other_step).abs() <= step / 2.0 { in_step += 1 }
-    gained += step - other_step
-  }
-
-  2 * in_step >= rows.size and gained >= 1.0
+fn is_named_for_time(heading: Str, rows: [Row], column: Size) -> Bool {
+  words_in(heading).any(word => match word {
+    "time" | "duration" => true
+    "timestamp" | "clock" | "date" | "epoch" | "unix" =>
+      first_number(rows, column) >= least_unix_time
+    else => false
+  })
 }
 
 // Makes "Power (W)" and "power_w" the same.
@@ -187,8 +210,8 @@ fn has_clock_times(rows: [Row], column: Size) -> Bool {
 const digits = ascii_set("0123456789")
 const in_a_clock_time = ascii_set("0123456789:.,+-ZAPMapm")
 
-// This allows more ways to write one than `seconds_in` does, so that a column of them is refused
-// and not passed over. A date has over four digits along with the hour.
+// This allows more ways to write one than `times_in` does, so that a column of them is refused
+// or warned of. A date has over four digits along with the hour.
 fn is_clock_time(cell: Str) -> Bool {
   (lead, some(rest)) = cell.cut(':') else return false
   count = lead.bytes.count(byte => byte.is_digit())
@@ -204,7 +227,7 @@ fn read_rows(rows: [Row], layout: Layout, spacing: Spacing) -> Ride {
     var time = F64(found.size * spacing)
     if layout.time is some(column) {
       if row.is_blank() { continue }
-      time = column.time_in(row) else fail row.complaint(column.at, "a time")
+      time = column.times[found.size] else fail row.complaint(column.at, "a time")
     }
 
     found.push(Sample { time, reading: row.reading(layout.power, thousands) })
@@ -263,22 +286,4 @@ fn has_thousands(cell: Str, mark: Str) -> Bool {
 
 fn Row.complaint(self, column: Size, wanted: Str) -> Unreadable {
   Unreadable { message: "Line {@line}: “{@cell(column).first_chars(20)}” isn't {wanted}." }
-}
-
-fn number_in(cell: Str) -> F64? {
-  number = try cell.replace(",", ".").to_float()
-  if number.is_finite() { number } else { none }
-}
-
-// Takes 75, 1:15, 0:01:15, or a date and a time of day.
-fn seconds_in(cell: Str) -> F64? {
-  if cell.size > 10 and cell[4] == '-' {
-    stamp = cell.replace_first(" ", "T")
-    moment = time.parse(stamp) else try time.parse("{stamp}Z")
-    return F64(moment.ms()) / 1000.0
-  }
-
-  var seconds = 0.0
-  for part in cell.split(':') { seconds = seconds * 60.0 + try number_in(part) }
-  seconds
 }

@@ -153,8 +153,9 @@ test "a best effort doesn't bridge a jump in time when a usual heading has a uni
 
 test "a column for time that can't be read, or goes backward, is refused" {
   expect complaint("Ride time,Watts\n0,1\nnoon,2") == "Line 3: “noon” isn't a time."
-  expect complaint("Zeit,Watts\n1.5.2026 8:00:00,1") == "Line 2: “1.5.2026 8:00:00” isn't a time."
-  expect complaint("Clock,Watts\n8:00:00 AM,1") == "Line 2: “8:00:00 AM” isn't a time."
+  expect complaint("Zeit,Watts\n1.5.2026 8:00,1") == "Line 2: “1.5.2026 8:00” isn't a time."
+  expect complaint("Clock,Watts\n8:00 AM,1") == "Line 2: “8:00 AM” isn't a time."
+  expect complaint("Clock,Watts\n12:59:59,1\n1:00:00,2") == "The time goes backward at reading 2."
   expect complaint("{each("Duration", "Zeit")},Watts\n0:05,1\n0:03,2")
     == "The time goes backward at reading 2."
 }
@@ -472,7 +473,69 @@ test "however a clock beside the seconds is written, its pauses are missing or w
   }
 
   recording = read(table.map(row => row.join(",")).join("\n"))
-  is_warned = recording.lacks_time or recording.is_by_timer
+  is_warned = recording.lacks_time or recording.is_by_timer or recording.passes_over_a_clock
   expect is_warned == (recording.ride.readings != wanted)
   expect not (is_warned and style.is_clear)
+}
+
+test "a clock that's written in a usual way can time a table alone, under any heading for one" {
+  style = Style.all.filter(it => it.is_clear)[each(0..7)]
+  rows = [86_398, 86_399, 86_402].map(now => "{style.cell(now)},200")
+  expect read("{each("timestamp", "Clock", "Local date")},Watts\n{rows.join("\n")}")
+    == Recording { ride: Ride { readings: [200, 200, none, none, 200] } }
+}
+
+// Eight rows at 300 W, which are counted by `secs`. The other column comes first or second.
+fn beside_secs(heading: Str, cells: Str) -> Recording {
+  is_first = each(true, false)
+  rows = [(Text("secs"), Text(heading), "Watts")]
+    + List.filled_by(8, row => (Text("{row}"), Text(cells.split('|').list()[row]), "300"))
+  read(
+    rows
+      .map(((secs, other, watts)) => if is_first {
+        "{other},{secs},{watts}"
+      } else {
+        "{secs},{other},{watts}"
+      })
+      .join("\n")
+  )
+}
+
+test "a reading whose clock is blank at a pause joins neither side of it" {
+  recording = beside_secs(each("timestamp", "Zeit"), "0:00|0:01|0:02|0:03||0:09|0:10|0:11")
+  expect recording == Recording {
+    ride: Ride { readings: [300, 300, 300, 300, none, none, 300, none, none, 300, 300, 300] },
+  }
+}
+
+test "a clock that can't be used is warned of, and the seconds time the ride" {
+  cells = each(
+    "0:00|0:01|0:02|0:03|0:04|0:05|0:06|",
+    "0:00||||9:04|||9:07",
+    "8:00 AM|8:00 AM|8:00 AM|8:00 AM|8:10 AM|8:10 AM|8:10 AM|8:10 AM",
+    "3:00:00|3:00:01|3:00:02||2:10:04|2:10:05|2:10:06|2:10:07",
+  )
+
+  expect beside_secs(each("timestamp", "Zeit"), cells)
+    == Recording { ride: Ride { readings: List.filled(8, 300) }, passes_over_a_clock: true }
+}
+
+test "there's no warning of a clock that shows no pause, or of a column that's no clock" {
+  (heading, cells) = each(
+    ("Zeit", "0:00|0:01|0:02||0:04|0:05|0:06|0:07"),
+    ("Contact time", "250|240|245|251|249|248|260|255"),
+    ("Time zone", "UTC|".repeat(8)),
+    ("Date", "2026-05-01|".repeat(4) + "2026-05-02|".repeat(4)),
+  )
+
+  expect beside_secs(heading, cells) == Recording { ride: Ride { readings: List.filled(8, 300) } }
+}
+
+test "no jumble of times makes the reader panic" (picks: List<(u8, u8)>) {
+  cells = [
+    "", "0", "1", "2", "0:01", "23:59:59", "0:00:00 AM", "1/5/26 0:00:01", "1e308:1e308:0 pm", "::",
+    "1777622400000",
+  ]
+  rows = picks.map(((a, b)) => "{cells[Int(a) % cells.size]},{cells[Int(b) % cells.size]},200")
+  _ = complaint("secs,timestamp,watts\n{rows.join("\n")}")
 }

@@ -5,8 +5,14 @@ import ./ride { Reading, Ride, Watts, average, joules, max_seconds }
 pub data Unreadable { message: Text }
 
 // A ride as it was read. Its gaps can't be seen if it came from a table with no column for time, or
-// if that column is a timer, which stops when the ride is paused.
-pub data Recording { ride: Ride, lacks_time: Bool = false, is_by_timer: Bool = false }
+// if that column is a timer, which stops when the ride is paused. Some may be hidden if the table
+// has a clock that couldn't be used.
+pub data Recording {
+  ride: Ride,
+  lacks_time: Bool = false,
+  is_by_timer: Bool = false,
+  passes_over_a_clock: Bool = false,
+}
 
 // The time is in seconds, on any clock.
 pub data Sample { time: F64, reading: Reading }

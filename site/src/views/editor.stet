@@ -220,6 +220,11 @@ view RideHalf() {
               <strong>"This time stops when the ride is paused, so gaps can't be seen."</strong>
             </p>
           }
+          if read.passes_over_a_clock {
+            <p>
+              <strong>"A column of clock times couldn't be used, so pauses may be hidden."</strong>
+            </p>
+          }
         }
         :blank => <RidePreview
           ride={session.workout.ride}

@@ -154,6 +154,29 @@ test "there's no warning of a timer if a clock beside it is used" {
   expect tab.texts(css(".ride-status p")) == ["This ride is 8:00 long, with 2:00 missing."]
 }
 
+test "the dialog warns of a clock that it can't use, and shows the pause in one that it can" {
+  tab = open_page()
+  is_usable = each(true, false)
+  rows = List.filled_by(300, row => {
+    now = row + row / 150 * 600
+    seconds = if is_usable { ":{(now % 60).zero_pad(2)}" } else { "" }
+    "{row},01/05/2026 10:{(now / 60).zero_pad(2)}{seconds},400"
+  })
+
+  fill_in(tab, "5min hard", "secs,timestamp,watts\n{rows.join("\n")}")
+  expect tab.texts(css(".ride-status p"))
+    == if is_usable {
+      ["This ride is 15:00 long, with 10:00 missing."]
+    } else {
+      [
+        "This ride is 5:00 long, with nothing missing.",
+        "A column of clock times couldn't be used, so pauses may be hidden.",
+      ]
+    }
+
+  expect tab.is_enabled("Match them up")
+}
+
 const spacing_field = "Seconds per reading"
 
 fn ride_status(tab: BrowserTab) -> List<Text> { tab.texts(css(".ride-status p")) }
