@@ -325,3 +325,14 @@ test "whatever word calls a step easy, a hard target in it is never taken for a 
 
   expect not (is_hard and label.is_empty()) and not said.steps[1].is_hard
 }
+
+// How many intervals a plan has and how long it is, at an FTP of 280.
+fn outline(text: Str) -> (Size, Size) {
+  plan = parse(text, 280)
+  (plan.intervals().size, plan.seconds())
+}
+
+test "a count in words on a line of its own repeats the lines below" {
+  count = each("4 rounds:", "4 repeats", "Repeat 4")
+  expect outline("15min warm-up\n{count}\n5min 310W\n3min easy") == (4, 47 * 60)
+}
