@@ -336,3 +336,17 @@ test "a count in words on a line of its own repeats the lines below" {
   count = each("4 rounds:", "4 repeats", "Repeat 4")
   expect outline("15min warm-up\n{count}\n5min 310W\n3min easy") == (4, 47 * 60)
 }
+
+test "however a line says nothing but a count, the plan is read as it is with 3x" {
+  word = each("rounds", "Repeats", "REPEAT", "repetitions")
+  count = each("3 {word}", "{word}: 3", "Main set - 3 {word} of", "Do 3 {word}", "Repeat 3")
+  line = each("{count}", "{count}:", "- {count}  # hard ones")
+  (before, after) = (each("", "10min warm-up\n", "2x\n1min on\n1min off\n"), each("\n", "\n\n"))
+  set = "5min 300W\n3min easy{after}90s cool-down"
+  expect steps("{before}{line}\n{set}") == steps("{before}3x\n{set}")
+}
+
+test "a title or a remark that mentions repeats is no count" {
+  remark = each("Week 3 repeats", "Hill repeats 4", "Try to finish all 4 rounds", "Round 2")
+  expect steps("{remark}\n1min on\n{remark}\n1min off") == "60@210* 60@110"
+}
