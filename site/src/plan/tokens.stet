@@ -87,6 +87,7 @@ const respellings = [
 // Notes are left out, and so are words that mean nothing here, such as "seated".
 pub fn tokens_of(line: Str) -> List<Token> {
   pieces = pieces_of(without_numbering(line.lower_ascii()).cut('#').0)
+  if count_in_words(pieces) is some(times) { return [:times(times)] }
   var tokens = List<Token>()
   var at: Size = 0
   while at < pieces.size {
@@ -105,6 +106,17 @@ pub fn tokens_of(line: Str) -> List<Token> {
   }
 
   with_count_in_front(without_asides(tokens))
+}
+
+// Reads a line such as "4 rounds:" or "Repeat 4". With other words, as in "Week 3 repeats", it's
+// likelier to be a title or a remark.
+fn count_in_words(pieces: [Text]) -> F64? {
+  said = pieces
+    .filter(it => letters.has(it[0]) or digits.has(it[0]) or it is "%" | "'" | "\"")
+    .filter(it => it is not "main" | "set" | "do" | "of" | "then")
+  names_repeats = said.any(it => it is "rounds" | "repeat" | "repeats" | "repetitions")
+  if said.size != 2 or not names_repeats or said.any(it => colons_in(it) > 0) { return none }
+  number_in(said[0]) else try number_in(said[1])
 }
 
 // Whether a line reads as a step, such as "ten minutes hard", but has no digits to time it by. The
