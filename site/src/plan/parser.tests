@@ -350,3 +350,11 @@ test "a title or a remark that mentions repeats is no count" {
   remark = each("Week 3 repeats", "Hill repeats 4", "Try to finish all 4 rounds", "Round 2")
   expect steps("{remark}\n1min on\n{remark}\n1min off") == "60@210* 60@110"
 }
+
+const no_target = "Say how hard each step is, as in 300W, 105% or easy."
+
+test "a step that only says where to ride has no target" {
+  expect steps("15min on rollers, 4 x 5min 310W / 3min easy") == "1: {no_target}"
+  expect parse("4 x 5min on / 3min off", 280).intervals().map(it => it.watts())
+    == [294, 294, 294, 294]
+}
