@@ -1,3 +1,5 @@
+import random
+
 // Each step is its seconds and its watts, with a star if it's an effort. FTP is 200.
 fn steps(text: Str) -> Text {
   plan = parse(text, 200) catch mistake { return "{mistake.line else 0}: {mistake.message}" }
@@ -357,4 +359,33 @@ test "a step that only says where to ride has no target" {
   expect steps("15min on rollers, 4 x 5min 310W / 3min easy") == "1: {no_target}"
   expect parse("4 x 5min on / 3min off", 280).intervals().map(it => it.watts())
     == [294, 294, 294, 294]
+}
+
+test "“on” before any other word is no target, and the step is refused" {
+  var rng = random.new(each(0..50))
+  made_up = List.filled_by(7, _ => u8(rng.between(97, 122))).utf8_lossy()
+  place = each("on {made_up}", "on-{made_up}", "on my {made_up}", "on Zwift at 90rpm")
+  expect steps("1min hard\n{each("15min {place}", "{place} for 15min")}") == "2: {no_target}"
+  expect steps("1min hard\n15mn {place}") == "2: Give 15 a unit, such as min, s, W or %."
+  expect steps("1min hard\nten minutes on {made_up}") == "2: {in_words}"
+  expect steps("{place} 2x\n{place} 2 x 1min tempo {place} / 1min easy")
+    == "60@166* 60@110 ".repeat(4).trim()
+}
+
+test "“on” is a target whatever joins it to its rest" {
+  link = each(
+    " / ",
+    "/",
+    ", ",
+    " ",
+    " - ",
+    " then ",
+    " with ",
+    " and ",
+    " followed by ",
+    " at 95rpm, ",
+    " seated, ",
+  )
+  expect steps("2 x 1min on{link}2min off") == "60@210* 120@110 60@210* 120@110"
+  expect steps("on for 1min, off for 2min") == "60@210* 120@110"
 }
