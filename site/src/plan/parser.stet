@@ -69,13 +69,13 @@ fn has_units(tokens: [Token]) -> Bool {
 
 // Above the steps, "Week 3 threshold" is a heading. Among them, "20mn tempo" is a mistake.
 fn lacks_a_unit(tokens: [Token]) -> Bool {
-  tokens.any(token => token is :bare(_)) and tokens.any(token => token is :zone(_))
+  tokens.any(token => token is :bare(_)) and tokens.any(token => token.is_word())
 }
 
 fn has_hard(steps: [Step]) -> Bool { steps.any(step => step.is_hard) }
 
 fn count_alone(tokens: [Token]) -> F64? {
-  numbers = tokens.filter(token => token is not :zone(_) | :separator)
+  numbers = tokens.filter(token => not token.is_word() and token is not :separator)
   [:times(times)] = numbers else return none
   times
 }
@@ -155,7 +155,7 @@ fn Line.sequence(edit self, ends_at_rest: Bool = false) -> List<Step> fails Mist
 
 // Reads a repeat or a bracket, if that's what comes next. Any words before it are only a label.
 fn Line.group(edit self) -> List<Step>? fails Mistake {
-  start = @at + try @tokens[@at..].find_where(token => token is not :zone(_))
+  start = @at + try @tokens[@at..].find_where(token => not token.is_word())
   match @tokens[start] {
     :times(times) => {
       @at = start + 1
@@ -207,6 +207,7 @@ fn Line.step(edit self) -> Step? {
       :watts(watts) => said.targets.push(watts)
       :percent(percent) => said.targets.push(F64(@ftp) * percent / 100.0)
       :zone(zone) => said.zones.push(zone)
+      :place => {}
       :bare(number) => fail @mistake("Give {number} a unit, such as min, s, W or %.")
       :other_measure => fail @mistake("Give the target in watts, or as a percentage of FTP.")
       else => break
@@ -230,7 +231,7 @@ fn Line.step_from(self, said: Wording) -> Step {
   seconds = Seconds.of(length.round().to_int_clamped())
     else fail @mistake("A step lasts from 1 second to 24 hours.")
 
-  // "On" only says how hard if nothing else does, since it may be as in "on rollers".
+  // "On" only says how hard if nothing else does, since it may be as in "on 6% grades".
   zone = said.zones.min_by(it => it == :on)
   power = said.targets.last()
     else zone.map(it => F64(@ftp * it.percent) / 100.0)

@@ -5,12 +5,16 @@ pub type Token =
   | watts(F64)
   | percent(F64)
   | zone(Zone)
+  | place  // As in "on rollers", which begins like a zone.
   | times(F64)
   | bare(F64)
   | other_measure  // Of how hard to ride, such as W/kg or a share of heart rate.
   | open
   | close
   | separator
+
+// It's a word that describes a step, which may also stand in a label.
+pub fn Token.is_word(self) -> Bool { self is :zone(_) | :place }
 
 // A word for how hard to ride, and the share of FTP that it stands for if no number is given.
 pub table Zone | percent: Int {
@@ -93,7 +97,7 @@ pub fn tokens_of(line: Str) -> List<Token> {
   while at < pieces.size {
     if number_in(pieces[at]) is none {
       if not is_no_zone(pieces, at) and token_for_word(pieces[at]) is some(token) {
-        tokens.push(token)
+        tokens.push(if names_a_place(pieces, at) { :place } else { token })
       }
     } else if range_of_power(pieces, at) is some((middle, last)) {
       tokens.push(middle)
@@ -250,6 +254,15 @@ fn is_no_zone(pieces: [Text], at: Size) -> Bool {
       piece_at(pieces, if piece_at(pieces, at - 1) == "of" { at - 2 } else { at - 1 }) == "%"
     else => false
   }
+}
+
+// "On" is only a target if what follows is no word, or one that can go on from a target.
+fn names_a_place(pieces: [Text], at: Size) -> Bool {
+  next = piece_at(pieces, if piece_at(pieces, at + 1) == "-" { at + 2 } else { at + 1 })
+  pieces[at] == "on"
+    and letters.has(next.get(0) else ' ')
+    and token_for_word(next) is none
+    and next is not "and" | "at" | "for" | "followed" | "to" | "x" | "seated" | "standing"
 }
 
 fn token_for_word(word: Str) -> Token? {
