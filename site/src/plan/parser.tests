@@ -389,3 +389,9 @@ test "“on” is a target whatever joins it to its rest" {
   expect steps("2 x 1min on{link}2min off") == "60@210* 120@110 60@210* 120@110"
   expect steps("on for 1min, off for 2min") == "60@210* 120@110"
 }
+
+test "a set whose rest comes first doesn't repeat the easy step after it" {
+  expect steps("12min warm-up, 4 x 3min easy / 5min 310W, 10min easy")
+    == "1: Put brackets round what's repeated."
+  expect outline("12min warm-up, 4 x (3min easy / 5min 310W), 10min easy") == (4, 54 * 60)
+}
