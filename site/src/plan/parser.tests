@@ -395,3 +395,22 @@ test "a set whose rest comes first doesn't repeat the easy step after it" {
     == "1: Put brackets round what's repeated."
   expect outline("12min warm-up, 4 x (3min easy / 5min 310W), 10min easy") == (4, 54 * 60)
 }
+
+test "a set with no brackets repeats one rest, wherever that comes in it, or the plan is refused" {
+  (hard, wanted) = each(("5min 300W", "300@300*"), ("2min 95%, 1min 110%", "120@190* 60@220*"))
+  (set, once) =
+    each(("{hard} / 3min easy", "{wanted} 180@110"), ("3min easy / {hard}", "180@110 {wanted}"))
+  (next, last) = each(
+    ("90s easy", "90@110"),
+    ("90s endurance", "90@136"),
+    ("90s 100W, 1min hard", "90@100 60@210*"),
+    ("(1min easy, 1min hard)", "60@110 60@210*"),
+    ("2 x 1min on / 1min off", "60@210* 60@110 60@210* 60@110"),
+  )
+
+  link = each(", ", " then ", " + ", "\n")
+  read = steps("3 x {set}{link}{next}")
+  if link == "\n" or set.starts_with(hard) or not read.contains(": ") {
+    expect read == "{once} ".repeat(3) + last
+  }
+}
