@@ -127,7 +127,8 @@ fn Line.read(edit self) -> List<Step> {
   steps
 }
 
-// A repeat without brackets ends with its rest, and never takes in a cool-down.
+// A repeat without brackets ends with its rest, and never takes in a cool-down. If it began with
+// its rest, there's no telling whether another is part of it.
 fn Line.sequence(edit self, ends_at_rest: Bool = false) -> List<Step> fails Mistake {
   if @depth == max_nesting { fail @mistake("These repeats are nested too deeply.") }
   @depth += 1
@@ -143,6 +144,13 @@ fn Line.sequence(edit self, ends_at_rest: Bool = false) -> List<Step> fails Mist
     if ends_at_rest and @tokens[start..@at].has(:zone(:cool_down)) {
       @at = start
       break
+    }
+
+    if ends_at_rest
+        and has_hard(steps)
+        and not steps[0].is_hard
+        and more.any(it => not it.is_hard) {
+      fail @mistake("Put brackets round what's repeated.")
     }
 
     steps.append(more)
