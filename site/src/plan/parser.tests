@@ -414,3 +414,10 @@ test "a set with no brackets repeats one rest, wherever that comes in it, or the
     expect read == "{once} ".repeat(3) + last
   }
 }
+
+const may_be_meters = "This “m” could be meters. Give the step's time in min or s."
+
+test "a distance isn't read as minutes" {
+  expect steps("15min warm-up, 6 x 200m sprint / 3min easy") == "1: {may_be_meters}"
+  expect parse("90m tempo", 280).steps == [Step { seconds: 5400, watts: 232, is_hard: true }]
+}
