@@ -421,3 +421,13 @@ test "a distance isn't read as minutes" {
   expect steps("15min warm-up, 6 x 200m sprint / 3min easy") == "1: {may_be_meters}"
   expect parse("90m tempo", 280).steps == [Step { seconds: 5400, watts: 232, is_hard: true }]
 }
+
+test "“m” is minutes below 100, and from there up it's refused wherever it is" {
+  number = each(1, 60, 99, 100, 101, 250, 1000, 5000)
+  length = each("{number}m", "{number} M", "{number}-m", "1-{number}m", "{number}-1m")
+  step = each("{length} sprint", "sprint for {length}", "2 x ({length} 300W, 1min easy)")
+  read = steps("1min on\n1min off\n{step}")
+  expect (read == "3: {may_be_meters}") == (number >= 100)
+  expect read.contains(": ") == (number >= 100)
+  expect parse("{min(number, 1000)}min tempo", 200).seconds() == 60 * min(number, 1000)
+}
