@@ -64,7 +64,14 @@ pub fn parse(text: Str, ftp: Ftp) -> Plan {
 }
 
 fn has_units(tokens: [Token]) -> Bool {
-  tokens.any(token => token is :duration(_) | :times(_) | :watts(_) | :percent(_) | :other_measure)
+  tokens.any(
+    token => token is :duration(_)
+      | :minutes_or_meters(_)
+      | :times(_)
+      | :watts(_)
+      | :percent(_)
+      | :other_measure
+  )
 }
 
 // Above the steps, "Week 3 threshold" is a heading. Among them, "20mn tempo" is a mistake.
@@ -217,6 +224,8 @@ fn Line.step(edit self) -> Step? {
       :zone(zone) => said.zones.push(zone)
       :place => {}
       :bare(number) => fail @mistake("Give {number} a unit, such as min, s, W or %.")
+      :minutes_or_meters(_) =>
+        fail @mistake("This “m” could be meters. Give the step's time in min or s.")
       :other_measure => fail @mistake("Give the target in watts, or as a percentage of FTP.")
       else => break
     }

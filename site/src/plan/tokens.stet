@@ -2,6 +2,7 @@
 
 pub type Token =
   | duration(F64)
+  | minutes_or_meters(F64)
   | watts(F64)
   | percent(F64)
   | zone(Zone)
@@ -307,6 +308,7 @@ fn token_for_number(pieces: [Text], at: Size) -> Token? {
   colons = colons_in(pieces[at])
   if colons == 1 and seconds_in(unit) == some(3600.0) { return :duration(number * 60.0) }
   if colons > 0 { return :duration(number) }
+  if unit == "m" and max(low, own) >= 100.0 { return :minutes_or_meters(number) }
   if seconds_in(unit) is some(seconds) { return :duration(number * seconds) }
   match unit {
     "w" | "watts" if piece_at(pieces, at + 3) == "kg" => :other_measure
@@ -357,8 +359,12 @@ fn piece_at(pieces: [Text], at: Int) -> Str { pieces.get(at) else "" }
 pub fn read_seconds(text: Str) -> Size? {
   tokens = tokens_of(text)
   if tokens is [:bare(seconds)] { return Size.of(try seconds.round().to_int()) }
-  durations =
-    tokens.filter_map(token => if token is :duration(seconds) { some(seconds) } else { none })
+  durations = tokens.filter_map(token => match token {
+    :duration(seconds) => some(seconds)
+    :minutes_or_meters(minutes) => some(60.0 * minutes)
+    else => none
+  })
+
   if durations.is_empty() or durations.size < tokens.size { return none }
   Size.of(try durations.sum().round().to_int())
 }
