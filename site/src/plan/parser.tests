@@ -431,3 +431,5 @@ test "“m” is minutes below 100, and from there up it's refused wherever it i
   expect read.contains(": ") == (number >= 100)
   expect parse("{min(number, 1000)}min tempo", 200).seconds() == 60 * min(number, 1000)
 }
+
+test "a range of zones means its middle" { expect parse("5min Z4-Z5", 280).steps[0].watts == 301 }
