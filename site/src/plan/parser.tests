@@ -433,3 +433,32 @@ test "“m” is minutes below 100, and from there up it's refused wherever it i
 }
 
 test "a range of zones means its middle" { expect parse("5min Z4-Z5", 280).steps[0].watts == 301 }
+
+// Each zone's name, and its share of FTP.
+const zones = [
+  ("recovery", 55), ("endurance", 68), ("tempo", 83), ("threshold", 100), ("VO2max", 115),
+  ("anaerobic", 135), ("sprint", 180),
+]
+
+test "any range of zones is the step that its range in percent would be" {
+  (low, high) = (each(1..=7), each(1..=7))
+  link = each("-", " - ", "–", "—", " to ")
+  (first, second) = each(("Z{low}", "Z{high}"), ("zone {low}", "{high}"), ("z{low}", "Zone {high}"))
+  named = if min(low, high) > 1 {
+    zones[low - 1].0 + link + zones[high - 1].0
+  } else {
+    "Z{low}{link}Z{high}"
+  }
+
+  range = each("{first}{link}{second}", named)
+  (before, after) = each(("5min ", ""), ("", " for 5min"), ("2 x 5min (", ") / 1min easy"))
+  percents = "{zones[low - 1].1}-{zones[high - 1].1}%"
+  expect steps("1min on\n{before}{range}{after}") == steps("1min on\n{before}{percents}{after}")
+}
+
+test "a range of zones gives way to a number, and words that only describe a step make none" {
+  expect steps("Z4-Z5 intervals\n5min 240W Z4-Z5, 5min Z4 - 3min Z1") == "300@240* 300@200* 180@110"
+  expect steps("5min threshold - hard, 10min easy to threshold") == "300@200* 600@110"
+  expect steps("5min Z4-Z5 on a 6% grade")
+    == "1: This step is called hard, but its target is under half of FTP."
+}
