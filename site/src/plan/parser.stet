@@ -209,7 +209,12 @@ fn Line.bracket(edit self) -> List<Step> fails Mistake {
 }
 
 // What has been said so far about one step.
-data Wording { seconds: F64? = none, targets: List<F64> = [], zones: List<Zone> = [] }
+data Wording {
+  seconds: F64? = none,
+  targets: List<F64> = [],
+  zones: List<Zone> = [],
+  range_of_zones: F64? = none,
+}
 
 // Returns none for a remark that has no numbers in it.
 fn Line.step(edit self) -> Step? {
@@ -222,6 +227,7 @@ fn Line.step(edit self) -> Step? {
       :watts(watts) => said.targets.push(watts)
       :percent(percent) => said.targets.push(F64(@ftp) * percent / 100.0)
       :zone(zone) => said.zones.push(zone)
+      :zones(percent) => said.range_of_zones = percent
       :place => {}
       :bare(number) => fail @mistake("Give {number} a unit, such as min, s, W or %.")
       :minutes_or_meters(_) =>
@@ -250,8 +256,9 @@ fn Line.step_from(self, said: Wording) -> Step {
 
   // "On" only says how hard if nothing else does, since it may be as in "on 6% grades".
   zone = said.zones.min_by(it => it == :on)
+  percent = said.range_of_zones else zone.map(it => F64(it.percent))
   power = said.targets.last()
-    else zone.map(it => F64(@ftp * it.percent) / 100.0)
+    else percent.map(it => F64(@ftp) * it / 100.0)
     else fail @mistake("Say how hard each step is, as in 300W, 105% or easy.")
   watts =
     Target.of(power.round().to_int_clamped()) else fail @mistake("A target is from 1 to 3000 W.")
@@ -269,10 +276,9 @@ fn Line.step_from(self, said: Wording) -> Step {
     fail @mistake("This step has two targets. Put a note after “#”.")
   }
 
-  if zone is some(called)
-      and called != :on
-      and called.percent >= effort_percent
-      and 2 * watts < @ftp {
+  is_called_hard = (percent else 0.0) >= F64(effort_percent)
+    and (said.range_of_zones is not none or zone != some(:on))
+  if is_called_hard and 2 * watts < @ftp {
     fail @mistake("This step is called hard, but its target is under half of FTP.")
   }
 

@@ -6,7 +6,8 @@ pub type Token =
   | watts(F64)
   | percent(F64)
   | zone(Zone)
-  | place  // As in "on rollers", which begins like a zone.
+  | zones(percent: F64)  // A range of them, and its middle.
+  | place                // As in "on rollers", which begins like a zone.
   | times(F64)
   | bare(F64)
   | other_measure  // Of how hard to ride, such as W/kg or a share of heart rate.
@@ -15,7 +16,7 @@ pub type Token =
   | separator
 
 // It's a word that describes a step, which may also stand in a label.
-pub fn Token.is_word(self) -> Bool { self is :zone(_) | :place }
+pub fn Token.is_word(self) -> Bool { self is :zone(_) | :zones(_) | :place }
 
 // A word for how hard to ride, and the share of FTP that it stands for if no number is given.
 pub table Zone | percent: Int {
@@ -96,7 +97,10 @@ pub fn tokens_of(line: Str) -> List<Token> {
   var tokens = List<Token>()
   var at: Size = 0
   while at < pieces.size {
-    if number_in(pieces[at]) is none {
+    if range_of_zones(pieces, at) is some((middle, last)) {
+      tokens.push(middle)
+      at = last
+    } else if number_in(pieces[at]) is none {
       if not is_no_zone(pieces, at) and token_for_word(pieces[at]) is some(token) {
         tokens.push(if names_a_place(pieces, at) { :place } else { token })
       }
@@ -294,6 +298,25 @@ fn range_of_power(pieces: [Text], at: Size) -> (Token, Size)? {
     ("%", :bare(_)) if high >= low => (:percent(middle), last)
     else => none
   }
+}
+
+// The same for Z4-Z5, Z4-5 or tempo to threshold.
+fn range_of_zones(pieces: [Text], at: Size) -> (Token, Size)? {
+  low = try end_of_a_range(pieces[at])
+  link = if piece_at(pieces, at + 1) is "spot" | "max" { at + 2 } else { at + 1 }
+  if is_no_zone(pieces, at) or piece_at(pieces, link) is not "-" | "to" { return none }
+
+  last = link + 1
+  word = try pieces.get(last)
+  is_numbered = pieces[at].starts_with("z") and token_for_number(pieces, last) is some(:bare(_))
+  high = try end_of_a_range(if is_numbered { "z{word}" } else { word })
+  (:zones(F64(low.percent + high.percent) / 2.0), last)
+}
+
+// Words such as "easy" and "hard" only describe a step, as in "threshold - hard".
+fn end_of_a_range(word: Str) -> Zone? {
+  zone = try zone_named(word)
+  if word == "z1" or not (zone.is_easy() or zone is :hard | :on) { zone } else { none }
 }
 
 // The pieces round a number say what it is. A range, such as 4-6min, is read as its middle.
