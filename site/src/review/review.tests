@@ -605,3 +605,20 @@ test "strong sprints keep their places after long rests, or a skip" {
   expect told(sprints, "15@160 0:10@1200 6:10@140 {"0:10@1200 3@140 ".repeat(2)}")
     == over_target(["15:00"]) + skipped(1) + over_target(["21:20", "24:30"])
 }
+
+test "a fade is told by each half's share of its own target, where those differ" {
+  plan = parser.parse("15min warm-up, 3 x (5min 250W, 5min 310W, 5min easy)", 280)
+  stepped = Review(plan, written("15@160 {"5@260 5@295 5@140 ".repeat(3)} 5@150"))
+  expect stepped.verdicts() == [:faded, :faded, :faded]
+  expect stepped.repeats.map(it => (it.performance()?.fade, wording.remarks(it))) == List.filled(
+    3,
+    (some(8), Text("The first half was at 104% of its target, and the second at 95%.")),
+  )
+
+  steady = Review(
+    parser.parse("15min warm-up, 5min 310W, 5min easy", 280),
+    written("15@160 2:30@320 2:30@288 5@140"),
+  )
+  expect steady.verdicts() == [:faded]
+  expect wording.remarks(steady.repeats[0]) == "The second half was 10% weaker than the first."
+}
