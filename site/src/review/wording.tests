@@ -1,4 +1,6 @@
+import random
 import ../examples/rider { Leg }
+import ../matching/corrections { Corrections }
 import ../plan/parser
 
 test "the summary says what became of each interval" {
@@ -25,4 +27,39 @@ test "the summary says what became of each interval" {
     "7. 4 min at 300 W: Partly recorded. The recording breaks off next to it, so it may have been longer.",
     "8. 1:30 at 480–520 W: Not reached. The recording ends before this one could have been done.",
   ]
+}
+
+// The number that follows `lead` in a remark.
+fn percent_after(lead: Str, said: Str) -> Int? { (try said.cut_text(lead).1).cut('%').0.to_int() }
+
+test "whatever the halves' targets, what's said of a fade is true of the watts that she rode" {
+  var rng = random.new(each(0..1000))
+  (first_target, half) = (rng.between(240, 340), 30 * rng.between(1, 10))
+  second_target = if rng.chance(0.3) { first_target } else { rng.between(240, 340) }
+  (first, second) = (first_target + rng.between(-10, 40), second_target + rng.between(-40, 10))
+  plan = parser.parse("5min easy, {half}s {first_target}W, {half}s {second_target}W", 280)
+  ride = rider.smooth([
+    :steady(300, 100),
+    :steady(half, first),
+    :steady(half, second),
+    :steady(300, 100),
+  ])
+  var whole = Corrections()
+  expect whole.match_by_hand(0, ride.whole(), ride, plan.intervals()[0]) is none
+  repeat = Review(plan, ride, whole).repeats[0]
+  said = remarks(repeat)
+
+  expect second < first or not said.contains("weaker")
+  if not repeat.verdicts().has(:faded) { return }
+  share = [(first, first_target), (second, second_target), (first - second, first)].map(
+    ((part, of)) => (100.0 * F64(part) / F64(of)).round().to_int()
+  )
+  expect ["The first half was at ", "and the second at ", "The second half was "].map(
+    it => percent_after(it, said)
+  )
+    == if first_target == second_target {
+      [none, none, share[2]]
+    } else {
+      [share[0], share[1], none]
+    }
 }
