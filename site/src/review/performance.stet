@@ -18,7 +18,7 @@ pub data Performance {
   halves: List<Part>,
   quarters: List<Part>,
   steps: List<Part>,  // One for each step of the interval, or for each side of a pause.
-  fade: Int,          // How much weaker the second half was than the first, in percent.
+  fade: Int,          // The percent by which the share of its target fell from half to half.
   stopped: Size,
   missing: Size,
   verdicts: List<Verdict> = [],
@@ -166,7 +166,7 @@ pub fn is_as_planned(ride: Ride, interval: Interval, effort: Effort) -> Bool {
 // The working power as a percentage of the target.
 pub fn Performance.percent(self) -> Int { @working.percent() }
 
-fn Part.percent(self) -> Int {
+pub fn Part.percent(self) -> Int {
   claim 2 * (result * @target - 100 * @watts).abs() <= @target
 
   (200 * @watts + @target) / (2 * @target)

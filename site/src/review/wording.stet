@@ -47,6 +47,7 @@ fn remark(verdict: Verdict, performance: Performance, interval: Interval) -> Tex
       "Rode {clock(effort.span.length() - performance.stopped)} of {planned}."
     :cut_short => "Ended after {clock(effort.span.length())} of {planned}."
     :ran_long => "Went on for {clock(effort.seconds())}, where the plan has {planned}."
+    :faded if performance.halves is [first, second] and first.target != second.target => "The first half was at {first.percent()}% of its target, and the second at {second.percent()}%."
     :faded => "The second half was {performance.fade}% weaker than the first."
     :under => "Rode {working.target - working.watts} W under the target."
     :over => "Rode {working.watts - working.target} W over the target."

@@ -52,7 +52,8 @@ pub view Intervals() {
     </data_table.Table>
     <footer>
       <p class="note">
-        "The average counts a stop as zero. Time, share of target and pacing leave stops out."
+        "The average counts a stop as zero. Time, share of target and pacing leave stops out. "
+        "Pacing holds each half against its own target."
       </p>
       <button class="ghost small" on.click={await copy_summary()}>
         <Icon name={icons.copy_icon}/>"Copy for the rider"

@@ -52,7 +52,8 @@ pub view HelpButton() {
         <p>
           "An effort is cut short if it's over a tenth shorter than planned. It's under or over "
           "target if it's more than 5% off. It has faded if its second half is below the target, "
-          "and more than 5% weaker than its first. Intervals under two minutes are allowed 10%."
+          "and more than 5% weaker than its first, each as a share of its own target. Intervals under "
+          "two minutes are allowed 10%."
         </p>
         <p>
           "Drag across the ride to set the cursors, or drag one of them. To zoom, use the slider "
