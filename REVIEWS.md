@@ -1,5 +1,9 @@
 # Reviews
 
+Bugs 1, 2, 4, 5, 6 and 10 have since been fixed, and so has the first file in 11. README.md gives the
+others as limits, along with those of the new rules. The owner settled the questions as the page
+worked then.
+
 ## 2027-01-09, at a55700d
 
 **Tried:** about 90 wordings of a plan and 55 of a ride; smooth and jagged rides at 1 to 10 seconds
