@@ -437,7 +437,7 @@ test "a range of zones means its middle" { expect parse("5min Z4-Z5", 280).steps
 // Each zone's name, and its share of FTP.
 const zones = [
   ("recovery", 55), ("endurance", 68), ("tempo", 83), ("threshold", 100), ("VO2max", 115),
-  ("anaerobic", 135), ("sprint", 180),
+  ("anaerobic", 135), ("Z7", 180),
 ]
 
 test "any range of zones is the step that its range in percent would be" {
@@ -458,6 +458,7 @@ test "any range of zones is the step that its range in percent would be" {
 
 test "a range of zones gives way to a number, and words that only describe a step make none" {
   expect steps("Z4-Z5 intervals\n5min 240W Z4-Z5, 5min Z4 - 3min Z1") == "300@240* 300@200* 180@110"
+  expect steps("5min tempo - sprint finish") == "300@166*"
   expect steps("5min threshold - hard, 10min easy to threshold") == "300@200* 600@110"
   expect steps("5min Z4-Z5 on a 6% grade")
     == "1: This step is called hard, but its target is under half of FTP."

@@ -313,10 +313,14 @@ fn range_of_zones(pieces: [Text], at: Size) -> (Token, Size)? {
   (:zones(F64(low.percent + high.percent) / 2.0), last)
 }
 
-// Words such as "easy" and "hard" only describe a step, as in "threshold - hard".
+// Words such as "easy", "hard" and "sprint" only describe a step, as in "tempo - sprint finish".
 fn end_of_a_range(word: Str) -> Zone? {
   zone = try zone_named(word)
-  if word == "z1" or not (zone.is_easy() or zone is :hard | :on) { zone } else { none }
+  if word.starts_with("z") or not (zone.is_easy() or zone is :hard | :on | :sprint) {
+    zone
+  } else {
+    none
+  }
 }
 
 // The pieces round a number say what it is. A range, such as 4-6min, is read as its middle.
