@@ -56,6 +56,7 @@ pub proof fn a_skip_shifts_nothing(ride: Ride, plan: Plan, ridden: [Size], marks
 
     the_true_pairings_are_chosen(found, intervals[0].due, picks)
     matched = choose(found, intervals[0].due).matched()
+    prove every it in matched { found.has(it) and describes(it, ride, intervals) }
     prove every it in matched {
       it.slot.position < intervals.size and it.effort.span.start == intervals[it.slot.position].due
     }
