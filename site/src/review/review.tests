@@ -548,6 +548,61 @@ test "the coach can give a long effort's surges to short intervals" {
   expect by_hand(ride, [(2, "17:00", "18:00")], plan).told()[2..4] == overs[1..]
 }
 
+const hills_then_threshold = "15min warm-up, 4 x 5min 105% / 3min easy, 20min threshold"
+const two_long_ones = "2 x (20min threshold, 5min easy)"
+
+// She may coast in a rest, have the recording pause, or pedal.
+const ways_to_rest = ["0", "gap", "100"]
+
+fn up_the_hill(warm_up: Int, rest: Str) -> Text {
+  "{warm_up}@160 {"5@294 3@{rest} ".repeat(4)} 30@150"
+}
+
+fn blocks_resting_at(rest: Str) -> Text { "{"2@258 1@308 ".repeat(3)}5@{rest} ".repeat(3) }
+
+test "hill repeats that start late aren't taken for a long interval that she left out" {
+  late = each(35, 30, 40)
+  expect told(hills_then_threshold, up_the_hill(late, each(ways_to_rest)))
+    == on_target([0, 8, 16, 24].map(it => clock(60 * (late + it)))) + skipped(1)
+}
+
+test "hill repeats in the place of a long interval that she left out aren't taken for it" {
+  plan = "15min warm-up, 20min threshold, 5min easy, 4 x 5min 105% / 3min easy"
+  expect told(plan, up_the_hill(15, each(ways_to_rest)))
+    == skipped(1) + on_target(["15:00", "23:00", "31:00", "39:00"])
+}
+
+test "two blocks and the rest between them aren't taken for a long interval that she left out" {
+  rest = each(ways_to_rest)
+  plan = "15min warm-up\n{blocks}\n{two_long_ones}\n4 x (1min 120%, 2min easy)"
+  expect told(plan, "15@160 {blocks_resting_at(rest)} {"1@336 2@{rest} ".repeat(4)} 10@150")
+    == on_target(["15:00", "29:00", "43:00"])
+      + skipped(2)
+      + on_target(["57:00", "1:00:00", "1:03:00", "1:06:00"])
+}
+
+test "a short set and the blocks after it aren't taken for long intervals that she left out" {
+  rest = each(ways_to_rest)
+  plan = "15min warm-up\n{two_long_ones}\n8 x (30s 130%, 30s easy)\n{blocks}"
+  expect told(plan, "15@160 {"0:30@364 0:30@{rest} ".repeat(8)} {blocks_resting_at(rest)} 10@150")
+    == skipped(2)
+      + on_target(List.filled_by(8, at => "{15 + at}:00"))
+      + on_target(["23:00", "37:00", "51:00"])
+}
+
+test "a long interval keeps its effort through a traffic stop, when she leaves out a short set" {
+  expect told(hills_then_threshold, "47@160 10@280 3@0 10@280 15@150")
+    == skipped(4) + ["Interrupted 47:00"]
+
+  plan = "15min warm-up\n{blocks}\n{short_set}"
+  expect told(plan, "15@154 {blocks_resting_at("0")} 22@154")
+    == on_target(["15:00", "29:00", "43:00"]) + skipped(4)
+  expect told(
+    plan,
+    "15@154 {ridden_blocks(2)} 2@258 1@308 1@258 0:40@0 1@258 1@308 2@258 1@308 27@154",
+  ) == on_target(["15:00", "29:00"]) + ["Interrupted 43:00"] + skipped(4)
+}
+
 const hill_repeats = "15min warm-up, 5 x 3min 330W / 3min easy"
 
 test "coasting in the rests doesn't move a repeat that she rode easy" {
