@@ -3,6 +3,7 @@ import ../examples/rider { Leg }
 import ../plan/parser
 import ../plan/plan { Interval }
 import ../review/review { Review }
+import ../ride/span { Span }
 
 const long_intervals = [
   "3 x (2min 92%, 1min 110%)",
@@ -100,4 +101,118 @@ test "whichever long intervals and short sets she leaves out, those that she rod
   for position, start in found {
     expect ((start else 0) - (truth[position] else 0)).abs() <= 30
   }
+}
+
+// Several of each of these, less their rests or with them, come to about the power of a long one.
+const sets_like_long_ones = [
+  "(5min 105%), 3min easy",
+  "(3min 105%), 3min easy",
+  "(6min 90%), 2min easy",
+  "(2min 100%), 1min easy",
+  "(1min 105%), 1min easy",
+  "(30s 130%), 15s easy",
+  "(20s 150%), 10s easy",
+  "(3 x (2min 92%, 1min 110%)), 5min easy",
+  "(3 x (1min 110%, 90s 92%)), 4min easy",
+]
+
+const steady_long_ones = ["12min threshold", "15min 105%", "20min threshold", "30min 90%"]
+
+// A set with one or two long intervals before it or after it. Returns the set's positions too.
+fn set_beside_long_ones(edit rng: Rng) -> (Text, Span) {
+  (repeats, longs) = (rng.between(2, 8), rng.between(1, 2))
+  set = "{repeats} x ({sets_like_long_ones[rng.below(sets_like_long_ones.size)]})"
+  long = "{longs} x ({steady_long_ones[rng.below(steady_long_ones.size)]}, 5min easy)"
+  if rng.chance(0.5) {
+    ("15min warm-up\n{set}, 4min easy\n{long}", Span { start: 0, end: repeats })
+  } else {
+    ("15min warm-up\n{long}\n{set}", Span { start: longs, end: longs + repeats })
+  }
+}
+
+fn steps_of(interval: Interval, percent: Int = 100) -> List<Leg> {
+  interval.steps.map(step => Leg.steady(step.seconds, step.watts * percent / 100))
+}
+
+// She pedals, coasts or has the recording pause, or else coasts for a while and then it pauses.
+fn resting(seconds: Int, way: Int) -> List<Leg> {
+  match way {
+    0 => [:steady(seconds, 100)]
+    1 => [:stop(seconds)]
+    2 => [:gap(seconds)]
+    else => [:stop(seconds / 3), :gap(seconds - seconds / 3)]
+  }
+}
+
+// Each interval has an effort within 30 seconds of when she started it, or none if she didn't.
+fn expect_starts(review: Review, truth: [Int?]) {
+  found = review.repeats.map(it => it.performance()?.effort.span.start)
+  expect found.map(it => it is not none) == truth.map(it => it is not none)
+  for position, start in found {
+    expect ((start else 0) - (truth[position] else 0)).abs() <= 30
+  }
+}
+
+test "repeats keep their efforts however she spends their rests, and whenever she starts them" {
+  set_time_limit(120s)
+  (seed, way) = (each(0..400), each(0..4))
+  var rng = random.new(seed)
+  (workout, set) = set_beside_long_ones(edit rng)
+
+  // The overs of a block could pass for this last set, which she leaves out with the long ones.
+  has_overs = workout.contains("1min 110%")
+  plan = parser.parse(if has_overs { "{workout}\n4 x 1min 120% / 2min easy" } else { workout }, 280)
+  intervals = plan.intervals()
+  var now = if has_overs {
+    intervals[set.start].due + rng.below(300)
+  } else {
+    900 + rng.below(2400)
+  }
+
+  var legs: List<Leg> = [:steady(now, 160)], truth = List<Int?>()
+  percent = if set.length() > 2 and not has_overs { rng.between(92, 108) } else { 100 }
+  for position, interval in intervals {
+    truth.push(if set.has(position) { some(now) } else { none })
+    if not set.has(position) { continue }
+    rest = intervals[set.end - 1].rest_before
+    legs += steps_of(interval, percent) + resting(rest, way)
+    now += interval.seconds() + rest
+  }
+
+  legs.push(:steady(3600, 150))
+  ride = if rng.chance(0.5) { rider.smooth(legs) } else { rider.jagged(legs, seed) }
+  expect_starts(Review(plan, ride), truth)
+}
+
+test "a long interval keeps its effort through a stop, unless that parts it into two repeats" {
+  set_time_limit(120s)
+  seed = each(0..600)
+  var rng = random.new(seed)
+  (workout, set) = set_beside_long_ones(edit rng)
+  plan = parser.parse(workout, 280)
+  intervals = plan.intervals()
+  repeat = intervals[set.start]
+  var legs = List<Leg>(), truth = List<Int?>(), now = 0
+  for position, interval in intervals {
+    legs.push(:steady(interval.rest_before, 154))
+    now += interval.rest_before
+    truth.push(if set.has(position) { none } else { some(now) })
+    now += interval.seconds()
+    if set.has(position) {
+      legs.push(:steady(interval.seconds(), 154))
+      continue
+    }
+
+    first = 30 * rng.between(interval.seconds() / 120, interval.seconds() / 40)
+    parts = [first, interval.seconds() - first]
+    is_two_repeats =
+      parts.all(it => repeat.seconds() - repeat.slack() <= it <= repeat.most_seconds())
+    stop = if is_two_repeats { 0 } else { rng.between(15, 180) }
+    legs += [Leg.steady(parts[0], interval.watts())]
+      + resting(stop, rng.between(1, 3))
+      + [:steady(parts[1], interval.watts())]
+    now += stop
+  }
+
+  expect_starts(Review(plan, rider.smooth(legs + [:steady(3600, 154)])), truth)
 }
