@@ -1,11 +1,11 @@
 // Pairs each interval with every effort that might be an attempt at it.
 import ../plan/plan { Ftp, Interval, Step }
-import ../review/performance { is_as_planned, is_cut_short, is_weak }
+import ../review/performance { is_as_planned, is_cut_short, is_full_length, is_weak }
 import ../ride/ride { Ride, max_seconds }
 import ../ride/span { Span }
 import ./align { is_in_plan_order }
 import ./around { has_orderly_hand_matches }
-import ./by_hand { effort_by_hand }
+import ./by_hand { effort_by_hand, is_slack }
 import ./corrections { Corrections }
 import ./efforts { Effort, efforts_for, is_idle }
 import ./pairing { Pairing, Slot, is_resumed }
@@ -14,15 +14,29 @@ import ./pairing { Pairing, Slot, is_resumed }
 const shortest_stop = 30
 
 // An effort, and how it falls short as the interval that it was found for.
-data Attempt { effort: Effort, is_weak: Bool, is_cut_short: Bool, is_as_planned: Bool }
+data Attempt { effort: Effort, is_weak: Bool, is_cut_short: Bool, is_as_planned: Bool, is_full_length: Bool, riding: List<Span> }
 
 fn Attempt.new(take effort: Effort, ride: Ride, interval: Interval) -> Attempt {
   Attempt {
     is_weak: is_weak(ride, interval, effort),
     is_cut_short: is_cut_short(ride, interval, effort),
     is_as_planned: is_as_planned(ride, interval, effort),
+    is_full_length: is_full_length(ride, interval, effort),
+    riding: riding_in(effort, ride, interval),
     effort,
   }
+}
+
+// A rest can be too brief to be a pause, so the slack seconds are left out too.
+fn riding_in(effort: Effort, ride: Ride, interval: Interval) -> List<Span> {
+  lowest = interval.lowest_watts()
+  var pieces: List<Span> = [effort.span]
+  for pause in effort.pauses {
+    last = pieces.remove(pieces.size - 1)
+    pieces.append(last.without(pause))
+  }
+
+  pieces.flat_map(piece => ride.runs(piece, it => not is_slack(it, lowest)))
 }
 
 pub fn candidates_for(
@@ -120,6 +134,8 @@ fn paired(slot: Slot, it: Attempt, found: [Attempt], stops: [Span]) -> Pairing {
     is_weak: it.is_weak,
     is_cut_short: it.is_cut_short,
     is_as_planned: it.is_as_planned,
+    is_full_length: it.is_full_length,
+    riding: it.riding,
     lead: lead_of(it, found, slot),
     hold_up: hold_up_before(it.effort.span.start, stops, slot),
   }

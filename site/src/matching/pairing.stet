@@ -20,7 +20,9 @@ pub data Pairing {
   is_weak: Bool = false,  // As this interval, it would be under target or cut short.
   is_cut_short: Bool = false,
   is_as_planned: Bool = false,  // Neither its length nor its power would be off.
+  is_full_length: Bool = false,  // Its length is right, with no help from a gap beside it.
   is_by_hand: Bool = false,
+  riding: List<Span> = [],  // The parts of its effort that are neither slack nor a pause.
   lead: Size = 0,  // If it's the later part of a split repeat, how long before it that began.
   hold_up: Span? = none,  // The last stop before it that was no rest.
 } where is_weak or not is_cut_short

@@ -1,6 +1,7 @@
 // Keeps a long effort from being shared out among shorter intervals. Each match earns marks, so a
 // few surges can outscore the effort that they're part of.
-import ./pairing { Pairing }
+import ../ride/span { Span }
+import ./pairing { Pairing, extra_rest }
 
 pub fn is_surge_in(long: Pairing, it: Pairing) -> Bool {
   not it.is_by_hand and it.slot.seconds < long.slot.seconds and overlap(it, long)
@@ -10,10 +11,11 @@ fn overlap(one: Pairing, other: Pairing) -> Bool {
   one.effort.span.start < other.effort.span.end and other.effort.span.start < one.effort.span.end
 }
 
-// `long` is as planned, and isn't matched whole. A part of it has gone to a shorter interval whose
-// time is further off, while a longer one goes without.
+// `long` is as planned, holds no repeat, and isn't matched whole. A part of it has gone to a
+// shorter interval whose time is further off, while a longer one goes without.
 pub spec fn is_shared_out(long: Pairing, matched: [Pairing], candidates: [Pairing]) -> Bool {
   long.is_as_planned
+    and not holds_a_repeat(long, matched)
     and (every it in matched {
       it.is_cut_short or it.slot.seconds < long.slot.seconds or not overlap(it, long)
     })
@@ -41,10 +43,54 @@ pub fn shared_out(matched: [Pairing], candidates: [Pairing]) -> Pairing? {
       and matched.all(it => {
         it.is_cut_short or it.slot.seconds < long.slot.seconds or not overlap(it, long)
       })
+      and not holds_a_repeat(long, matched)
   })
 
   // The earliest is settled first, since later efforts are timed from what's matched in it.
   shared.min_by(it => it.effort.span.start)
+}
+
+// A stop in a long stretch may be traffic, or the rest between two repeats. Two halves that are off
+// target as repeats are likelier to be the long effort, so at another power it takes three.
+fn holds_a_repeat(long: Pairing, matched: [Pairing]) -> Bool {
+  for count in 2..=3 {
+    for first in 0..=matched.size - count {
+      in_a_row = matched[first..first + count]
+      if in_a_row.any(it => overlap(it, long))
+          and (count == 3 or in_a_row.all(it => it.is_as_planned))
+          and are_repeats(in_a_row, long) {
+        return true
+      }
+    }
+  }
+
+  false
+}
+
+// Each follows the last after about the time that the plan has between them, and both stand apart.
+fn are_repeats(in_a_row: [Pairing], long: Pairing) -> Bool {
+  for at in 1..in_a_row.size {
+    (earlier, later) = (in_a_row[at - 1], in_a_row[at])
+    rest = later.slot.rest_before
+    if 2 * extra_rest(earlier, later).abs() > rest
+        or not stands_apart(earlier, long, rest)
+        or not stands_apart(later, long, rest) {
+      return false
+    }
+  }
+
+  in_a_row.all(it => it.is_full_length and it.slot.seconds < long.slot.seconds)
+}
+
+// A surge has more of the long effort beside it, where a repeat has a break on each side. A tenth
+// of that may be riding, since a jagged trace blurs the edges.
+fn stands_apart(it: Pairing, long: Pairing, rest: Size) -> Bool {
+  Span { start, end } = it.effort.span
+  sides = [
+    Span { start: max(start - rest / 2, 0), end: start },
+    Span { start: end, end: end + rest / 2 },
+  ]
+  10 * sides.sum(side => long.riding.sum(run => run.overlap(side)?.length() else 0)) <= rest
 }
 
 // Its interval has no effort, or only one that's cut short.
@@ -60,7 +106,7 @@ fn is_more_punctual(long: Pairing, part: Pairing, matched: [Pairing]) -> Bool {
 }
 
 // A rider who starts a long interval at the second it's due, and rides it as planned, isn't told
-// that she skipped it for shorter ones that were due at some other time.
+// that she skipped it for shorter ones that were due at some other time, unless it holds a repeat.
 pub proof fn a_punctual_effort_is_kept(
   long: Pairing,
   part: Pairing,
@@ -69,6 +115,7 @@ pub proof fn a_punctual_effort_is_kept(
 ) {
   require candidates.has(long) and not is_shared_out(long, matched, candidates)
   require long.is_as_planned and long.effort.span.start == long.slot.due
+  require not holds_a_repeat(long, matched)
   require matched.has(part) and not part.is_by_hand and part.effort.span.start != part.slot.due
   require long.effort.span.start
     <= part.effort.span.start

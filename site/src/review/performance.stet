@@ -163,6 +163,11 @@ pub fn is_as_planned(ride: Ride, interval: Interval, effort: Effort) -> Bool {
       <= interval.tolerance()
 }
 
+// Whether it would be neither Cut short nor Ran long, even with no gap beside it to hide more.
+pub fn is_full_length(ride: Ride, interval: Interval, effort: Effort) -> Bool {
+  shortfall(ride, interval, effort) <= 0 and effort.seconds() <= interval.most_seconds()
+}
+
 // The working power as a percentage of the target.
 pub fn Performance.percent(self) -> Int { @working.percent() }
 

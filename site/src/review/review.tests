@@ -603,6 +603,40 @@ test "a long interval keeps its effort through a traffic stop, when she leaves o
   ) == on_target(["15:00", "29:00"]) + ["Interrupted 43:00"] + skipped(4)
 }
 
+test "the last repeat keeps its effort, though its rest could be a stop in what follows it" {
+  rest = each(ways_to_rest)
+  repeats = on_target(["25:00", "33:00", "41:00", "49:00"])
+  expect told(hills_then_threshold, "25@160 {"5@294 3@{rest} ".repeat(4)} 12@280 15@150")
+    == repeats + ["Cut short 57:00"]
+}
+
+test "a stop that parts a long interval into two repeats is a rest, if it's about as long as one" {
+  plan = "15min warm-up, 2 x 5min 105% / 3min easy, 10min threshold"
+  (stop, is_a_rest) = each(("1:29", false), ("1:30", true), ("4:30", true), ("4:31", false))
+  said = told(plan, "31@160 5@280 {stop}@0 5@280 15@150")
+  expect said.map(it => it == "Skipped") == [not is_a_rest, not is_a_rest, is_a_rest]
+  expect told(plan, "31@160 4@280 3@0 6@280 15@150") == skipped(2) + ["Interrupted 31:00"]
+}
+
+test "it takes three repeats to part a long effort if they're off target" {
+  plan = "15min warm-up, 3 x 5min 105% / 3min easy, 10min threshold"
+  expect told(plan, "39@160 {"5@270 3@0 ".repeat(2)} 15@150") == skipped(3) + ["Interrupted 39:00"]
+  expect told(plan, "39@160 {"5@270 3@0 ".repeat(3)} 15@150")
+    == ["39:00", "47:00", "55:00"].map(start => "Under target {start}") + skipped(1)
+}
+
+test "a stop between two surges is no rest, since the long effort goes on beside them" {
+  plan = "15min warm-up, 3 x (2min 92%, 1min 110%), 5min easy, 8 x 30s 115% / 30s easy"
+  expect told(plan, "15@154 2@258 0:30@308 0:30@0 0:30@308 {"2@258 1@308 ".repeat(2)} 30@154")
+    == ["Interrupted 15:00"] + skipped(8)
+}
+
+test "blocks that start late keep their efforts, though each could be a longer interval" {
+  plan = "15min warm-up\n{blocks}\n10min threshold"
+  expect told(plan, "38@160 {blocks_resting_at("110")} 30@150")
+    == on_target(["38:00", "52:00", "1:06:00"]) + skipped(1)
+}
+
 const hill_repeats = "15min warm-up, 5 x 3min 330W / 3min easy"
 
 test "coasting in the rests doesn't move a repeat that she rode easy" {
