@@ -47,7 +47,13 @@ pub fn shared_out(matched: [Pairing], candidates: [Pairing]) -> Pairing? {
   })
 
   // The earliest is settled first, since later efforts are timed from what's matched in it.
-  shared.min_by(it => it.effort.span.start)
+  earliest = try shared.min_by(it => it.effort.span.start)
+
+  // But blocks can't be told to be its repeats while their own overs are shared out.
+  shared
+      .filter(it => earliest.effort.span.has((it.effort.span.start + it.effort.span.end) / 2))
+      .min_by(it => (it.slot.seconds, it.effort.span.length()))
+    else earliest
 }
 
 // A stop in a long stretch may be traffic, or the rest between two repeats. Two halves that are off

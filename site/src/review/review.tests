@@ -637,6 +637,12 @@ test "blocks that start late keep their efforts, though each could be a longer i
     == on_target(["38:00", "52:00", "1:06:00"]) + skipped(1)
 }
 
+test "blocks keep their efforts when she leaves out both a short set and longer intervals" {
+  plan = "15min warm-up\n{blocks}\n{two_long_ones}\n{short_set}"
+  expect told(plan, "15@160 {blocks_resting_at(each(ways_to_rest))} 70@150")
+    == on_target(["15:00", "29:00", "43:00"]) + skipped(6)
+}
+
 const hill_repeats = "15min warm-up, 5 x 3min 330W / 3min easy"
 
 test "coasting in the rests doesn't move a repeat that she rode easy" {
