@@ -643,6 +643,17 @@ test "blocks keep their efforts when she leaves out both a short set and longer 
     == on_target(["15:00", "29:00", "43:00"]) + skipped(6)
 }
 
+test "a recording that pauses for a rest doesn't make one repeat into a longer interval" {
+  plan = "15min warm-up, 3 x 5min 105% / 3min easy, 8min threshold"
+  expect told(plan, "39@160 5@294 3@{each(ways_to_rest)} 30@150")
+    == ["On target 39:00"] + skipped(3)
+}
+
+test "a long interval keeps its effort if the recording pauses in it, or breaks off" {
+  ride = each("5@280 3@gap 15@280 30@150", "5@280 15@gap 30@150", "5@280")
+  expect told(hills_then_threshold, "47@160 {ride}") == skipped(4) + ["Partly recorded 47:00"]
+}
+
 const hill_repeats = "15min warm-up, 5 x 3min 330W / 3min easy"
 
 test "coasting in the rests doesn't move a repeat that she rode easy" {
