@@ -216,3 +216,24 @@ test "a long interval keeps its effort through a stop, unless that parts it into
 
   expect_starts(Review(plan, rider.smooth(legs + [:steady(3600, 154)])), truth)
 }
+
+test "a rest with the recording paused changes no match, though it could hide a longer interval" {
+  set_time_limit(120s)
+  var rng = random.new(each(0..400))
+  (planned, rest) = (60 * rng.between(2, 10), 60 * rng.between(2, 5))
+  set = "{rng.between(2, 5)} x {planned}s 105% / {rest}s easy"
+  long = "{planned + rng.between(rest / 2, 2 * rest)}s 105%, {rest}s easy"
+  parts = if rng.chance(0.5) { "{set}\n{long}" } else { "{long}\n{set}" }
+  plan = parser.parse("15min warm-up\n{parts}", 280)
+
+  // She rides some of the repeats easy, and leaves out the longer interval.
+  warm_up = Leg.steady(900 + rng.below(2400), 160)
+  powers = List.filled_by(plan.intervals().size - 1, _ => if rng.chance(0.6) { 294 } else { 150 })
+  starts = [0, 2].map(way => {
+    legs = powers.flat_map(watts => [Leg.steady(planned, watts)] + resting(rest, way))
+    review = Review(plan, rider.smooth([warm_up] + legs + [:steady(3600, 150)]))
+    review.repeats.map(it => it.performance()?.effort.span.start)
+  })
+
+  expect starts[1] == starts[0]
+}
