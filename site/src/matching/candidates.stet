@@ -71,6 +71,8 @@ pub fn candidates_for(
   stops = ride.runs(ride.whole(), is_idle)
     .filter(run => run.length() >= shortest_stop and not is_like_a_rest(run, intervals))
 
+  coasted = with_rests_coasted(ride, intervals)
+
   // Repeats are alike, so the ride is searched once for each kind of interval.
   var found = Map<List<Step>, List<Attempt>>()
   var candidates = List<Pairing>()
@@ -113,17 +115,17 @@ pub fn candidates_for(
 
     slot = slot_at(position, intervals)
     free = found[interval.steps].filter(it => not corrections.overlap(it.effort.span))
-    candidates.append(free.map(it => paired(slot, it, free, stops)))
+    candidates.append(free.map(it => paired(slot, it, free, stops, coasted, interval)))
     if corrections.hand_match(position) is some(span) {
       attempt = Attempt(effort_by_hand(span, ride, interval), ride, interval)
-      candidates.push(Pairing { ..paired(slot, attempt, free, stops), is_by_hand: true })
+      candidates.push(Pairing { ..paired(slot, attempt, free, stops, coasted, interval), is_by_hand: true })
     }
   }
 
   candidates
 }
 
-fn paired(slot: Slot, it: Attempt, found: [Attempt], stops: [Span]) -> Pairing {
+fn paired(slot: Slot, it: Attempt, found: [Attempt], stops: [Span], coasted: Ride, interval: Interval) -> Pairing {
   claim result.slot == slot and result.effort == it.effort and not result.is_by_hand
   claim result.is_weak == it.is_weak and result.is_cut_short == it.is_cut_short
   claim result.is_as_planned == it.is_as_planned
@@ -135,6 +137,7 @@ fn paired(slot: Slot, it: Attempt, found: [Attempt], stops: [Span]) -> Pairing {
     is_cut_short: it.is_cut_short,
     is_as_planned: it.is_as_planned,
     is_full_length: it.is_full_length,
+    leans_on_a_rest: not it.is_cut_short and not it.is_full_length and is_cut_short(coasted, interval, it.effort),
     riding: it.riding,
     lead: lead_of(it, found, slot),
     hold_up: hold_up_before(it.effort.span.start, stops, slot),
@@ -255,6 +258,13 @@ fn is_like_a_rest(stop: Span, intervals: [Interval]) -> Bool {
   intervals.any(
     it => it.due > it.rest_before and 2 * (stop.length() - it.rest_before).abs() <= it.rest_before
   )
+}
+
+// The ride as it would be if the recording had run on through each stop that's like a rest.
+fn with_rests_coasted(take ride: Ride, intervals: [Interval]) -> Ride {
+  rests = ride.runs(ride.whole(), is_idle).filter(run => is_like_a_rest(run, intervals))
+  for rest in rests { ride.readings[rest.start..rest.end].fill(0) }
+  ride
 }
 
 // A stop that fits into the rest before this interval held nothing up either.

@@ -15,9 +15,10 @@ fn overlap(one: Pairing, other: Pairing) -> Bool {
 // shorter interval whose time is further off, while a longer one goes without.
 pub spec fn is_shared_out(long: Pairing, matched: [Pairing], candidates: [Pairing]) -> Bool {
   long.is_as_planned
+    and not long.leans_on_a_rest
     and not holds_a_repeat(long, matched)
     and (every it in matched {
-      it.is_cut_short or it.slot.seconds < long.slot.seconds or not overlap(it, long)
+      falls_short(it) or it.slot.seconds < long.slot.seconds or not overlap(it, long)
     })
     and any part in matched {
       is_surge_in(long, part)
@@ -39,9 +40,10 @@ pub fn shared_out(matched: [Pairing], candidates: [Pairing]) -> Pairing? {
   shorter = matched.filter(it => it.slot.seconds < longest)
   shared = candidates.filter(long => {
     long.is_as_planned
+      and not long.leans_on_a_rest
       and shorter.any(part => is_surge_in(long, part) and is_more_punctual(long, part, matched))
       and matched.all(it => {
-        it.is_cut_short or it.slot.seconds < long.slot.seconds or not overlap(it, long)
+        falls_short(it) or it.slot.seconds < long.slot.seconds or not overlap(it, long)
       })
       and not holds_a_repeat(long, matched)
   })
@@ -99,9 +101,12 @@ fn stands_apart(it: Pairing, long: Pairing, rest: Size) -> Bool {
   10 * sides.sum(side => long.riding.sum(run => run.overlap(side)?.length() else 0)) <= rest
 }
 
-// Its interval has no effort, or only one that's cut short.
+// A gap that's as long as a rest is only resting, and hides no more of an effort.
+fn falls_short(it: Pairing) -> Bool { it.is_cut_short or it.leans_on_a_rest }
+
+// Its interval has no effort, or only one that falls short.
 fn goes_without(candidate: Pairing, matched: [Pairing]) -> Bool {
-  matched.all(it => it.slot.position != candidate.slot.position or it.is_cut_short)
+  matched.all(it => it.slot.position != candidate.slot.position or falls_short(it))
 }
 
 // Both are timed by the plan's timetable, and then from the effort before. Neither will do alone,
@@ -121,7 +126,7 @@ pub proof fn a_punctual_effort_is_kept(
 ) {
   require candidates.has(long) and not is_shared_out(long, matched, candidates)
   require long.is_as_planned and long.effort.span.start == long.slot.due
-  require not holds_a_repeat(long, matched)
+  require not long.leans_on_a_rest and not holds_a_repeat(long, matched)
   require matched.has(part) and not part.is_by_hand and part.effort.span.start != part.slot.due
   require long.effort.span.start
     <= part.effort.span.start
