@@ -348,6 +348,17 @@ test "however a line says nothing but a count, the plan is read as it is with 3x
   expect steps("{before}{line}\n{set}") == steps("{before}3x\n{set}")
 }
 
+test "numbered repeats are headings, and aren't multiplied" {
+  (before, after) = (each("", "\n"), each("", ":"))
+  repeats = [1, 2, 3].map(it => "{before}Repeat {it}{after}\n5min {300 + 10 * it}W\n3min easy")
+  expect outline("15min warm-up\n{repeats.join("\n")}") == (3, 39 * 60)
+}
+
+test "a plan with no “Repeat 1” still counts by its other numbers" {
+  plan = "15min warm-up\nRepeat 4\n5min 310W\n3min easy\n\nRepeat 2\n1min 400W\n2min easy"
+  expect outline(plan) == (6, 53 * 60)
+}
+
 test "a title or a remark that mentions repeats is no count" {
   remark = each("Week 3 repeats", "Hill repeats 4", "Try to finish all 4 rounds", "Round 2")
   expect steps("{remark}\n1min on\n{remark}\n1min off") == "60@210* 60@110"
