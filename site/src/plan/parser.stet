@@ -1,7 +1,7 @@
 // Reads a plan as a coach writes it, such as "15min warm-up, 4 x 5min @ 300W / 3min easy".
 import ../ride/ride { max_seconds }
 import ./plan { Ftp, Plan, Seconds, Step, Target }
-import ./tokens { Token, Zone, is_step_in_words }
+import ./tokens { Token, Zone, is_step_in_words, number_of_repeat }
 
 // A step is an effort from this share of FTP up, which is where the tempo zone begins.
 const effort_percent = 76
@@ -24,7 +24,9 @@ data Block { line: Size, times: F64, steps: List<Step> = [] }
 pub fn parse(text: Str, ftp: Ftp) -> Plan {
   var plan = Plan { ftp, steps: [] }
   var block: Block? = none
+  headings = numbered_headings(text.lines())
   for index, written in text.lines() + [""] {
+    if headings.has(index) { continue }
     if is_step_in_words(written) {
       fail Mistake {
         line: index + 1,
@@ -61,6 +63,27 @@ pub fn parse(text: Str, ftp: Ftp) -> Plan {
 
   check_whole(plan)
   plan
+}
+
+// Nobody writes "Repeat 1" for a count, so in a plan that has it, such lines only number the
+// repeats. Returns their indexes.
+fn numbered_headings(lines: [Str]) -> Set<Size> {
+  var headings = Set<Size>(), last = 0.0
+  if not lines.any(line => number_of_repeat(line) == some(1.0)) { return headings }
+  for index, line in lines {
+    number = number_of_repeat(line) else continue
+    if number != 1.0 and number != last + 1.0 {
+      fail Mistake {
+        line: index + 1,
+        message: "Number the repeats in order, or write a count as in “4x”.",
+      }
+    }
+
+    headings.add(index)
+    last = number
+  }
+
+  headings
 }
 
 fn has_units(tokens: [Token]) -> Bool {

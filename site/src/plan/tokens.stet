@@ -92,7 +92,7 @@ const respellings = [
 
 // Notes are left out, and so are words that mean nothing here, such as "seated".
 pub fn tokens_of(line: Str) -> List<Token> {
-  pieces = pieces_of(without_numbering(line.lower_ascii()).cut('#').0)
+  pieces = pieces_before_note(line)
   if count_in_words(pieces) is some(times) { return [:times(times)] }
   var tokens = List<Token>()
   var at: Size = 0
@@ -115,6 +115,18 @@ pub fn tokens_of(line: Str) -> List<Token> {
   }
 
   with_count_in_front(without_asides(tokens))
+}
+
+fn pieces_before_note(line: Str) -> List<Text> {
+  pieces_of(without_numbering(line.lower_ascii()).cut('#').0)
+}
+
+// The 2 in a line that only says "Repeat 2", which may be a count or a heading.
+pub fn number_of_repeat(line: Str) -> F64? {
+  pieces = pieces_before_note(line)
+  word = try pieces.find("repeat")
+  if pieces[..word].any(it => number_in(it) is not none) { return none }
+  count_in_words(pieces)
 }
 
 // Reads a line such as "4 rounds:" or "Repeat 4". With other words, as in "Week 3 repeats", it's
