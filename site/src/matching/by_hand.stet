@@ -6,7 +6,9 @@ import ./efforts { Effort }
 
 const longest_dip = 10
 
-pub fn is_slack(reading: Reading, lowest_target: Int) -> Bool { 2 * (reading else 0) < lowest_target }
+pub fn is_slack(reading: Reading, lowest_target: Int) -> Bool {
+  2 * (reading else 0) < lowest_target
+}
 
 // README.md's rule, written out again on purpose.
 pub spec fn is_slack_at(second: Int, ride: Ride, interval: Interval) -> Bool {

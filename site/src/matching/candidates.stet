@@ -14,7 +14,14 @@ import ./pairing { Pairing, Slot, is_resumed }
 const shortest_stop = 30
 
 // An effort, and how it falls short as the interval that it was found for.
-data Attempt { effort: Effort, is_weak: Bool, is_cut_short: Bool, is_as_planned: Bool, is_full_length: Bool, riding: List<Span> }
+data Attempt {
+  effort: Effort,
+  is_weak: Bool,
+  is_cut_short: Bool,
+  is_as_planned: Bool,
+  is_full_length: Bool,
+  riding: List<Span>,
+}
 
 fn Attempt.new(take effort: Effort, ride: Ride, interval: Interval) -> Attempt {
   Attempt {
@@ -118,14 +125,24 @@ pub fn candidates_for(
     candidates.append(free.map(it => paired(slot, it, free, stops, coasted, interval)))
     if corrections.hand_match(position) is some(span) {
       attempt = Attempt(effort_by_hand(span, ride, interval), ride, interval)
-      candidates.push(Pairing { ..paired(slot, attempt, free, stops, coasted, interval), is_by_hand: true })
+      candidates.push(Pairing {
+        ..paired(slot, attempt, free, stops, coasted, interval),
+        is_by_hand: true,
+      })
     }
   }
 
   candidates
 }
 
-fn paired(slot: Slot, it: Attempt, found: [Attempt], stops: [Span], coasted: Ride, interval: Interval) -> Pairing {
+fn paired(
+  slot: Slot,
+  it: Attempt,
+  found: [Attempt],
+  stops: [Span],
+  coasted: Ride,
+  interval: Interval,
+) -> Pairing {
   claim result.slot == slot and result.effort == it.effort and not result.is_by_hand
   claim result.is_weak == it.is_weak and result.is_cut_short == it.is_cut_short
   claim result.is_as_planned == it.is_as_planned
@@ -137,7 +154,9 @@ fn paired(slot: Slot, it: Attempt, found: [Attempt], stops: [Span], coasted: Rid
     is_cut_short: it.is_cut_short,
     is_as_planned: it.is_as_planned,
     is_full_length: it.is_full_length,
-    leans_on_a_rest: not it.is_cut_short and not it.is_full_length and is_cut_short(coasted, interval, it.effort),
+    leans_on_a_rest: not it.is_cut_short
+      and not it.is_full_length
+      and is_cut_short(coasted, interval, it.effort),
     riding: it.riding,
     lead: lead_of(it, found, slot),
     hold_up: hold_up_before(it.effort.span.start, stops, slot),

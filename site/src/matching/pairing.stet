@@ -19,8 +19,8 @@ pub data Pairing {
   effort: Effort,
   is_weak: Bool = false,  // As this interval, it would be under target or cut short.
   is_cut_short: Bool = false,
-  is_as_planned: Bool = false,  // Neither its length nor its power would be off.
-  is_full_length: Bool = false,  // Its length is right, with no help from a gap beside it.
+  is_as_planned: Bool = false,    // Neither its length nor its power would be off.
+  is_full_length: Bool = false,   // Its length is right, with no help from a gap beside it.
   leans_on_a_rest: Bool = false,  // It would be cut short if she'd coasted in a rest that's a gap.
   is_by_hand: Bool = false,
   riding: List<Span> = [],  // The parts of its effort that are neither slack nor a pause.

@@ -51,11 +51,13 @@ pub fn shared_out(matched: [Pairing], candidates: [Pairing]) -> Pairing? {
   // The earliest is settled first, since later efforts are timed from what's matched in it.
   earliest = try shared.min_by(it => it.effort.span.start)
 
-  // But blocks can't be told to be its repeats while their own overs are shared out.
-  shared
-      .filter(it => earliest.effort.span.has((it.effort.span.start + it.effort.span.end) / 2))
-      .min_by(it => (it.slot.seconds, it.effort.span.length()))
-    else earliest
+  // But a shorter one inside it goes first, since a block can't be seen to be one of its repeats
+  // until that block is matched.
+  shared.min_by(it => {
+    span = it.effort.span
+    is_inside = earliest.effort.span.has((span.start + span.end) / 2)
+    (not is_inside, it.slot.seconds, span.length())
+  })
 }
 
 // A stop in a long stretch may be traffic, or the rest between two repeats. Two halves that are off
@@ -94,11 +96,12 @@ fn are_repeats(in_a_row: [Pairing], long: Pairing) -> Bool {
 // of that may be riding, since a jagged trace blurs the edges.
 fn stands_apart(it: Pairing, long: Pairing, rest: Size) -> Bool {
   Span { start, end } = it.effort.span
-  sides = [
-    Span { start: max(start - rest / 2, 0), end: start },
-    Span { start: end, end: end + rest / 2 },
-  ]
-  10 * sides.sum(side => long.riding.sum(run => run.overlap(side)?.length() else 0)) <= rest
+  beside = riding_between(start - rest / 2, start, long) + riding_between(end, end + rest / 2, long)
+  10 * beside <= rest
+}
+
+fn riding_between(start: Int, end: Int, long: Pairing) -> i128 {
+  long.riding.sum(run => i128(max(min(run.end, end) - max(run.start, start), 0)))
 }
 
 // A gap that's as long as a rest is only resting, and hides no more of an effort.
