@@ -654,6 +654,30 @@ test "a long interval keeps its effort if the recording pauses in it, or breaks 
   expect told(hills_then_threshold, "47@160 {ride}") == skipped(4) + ["Partly recorded 47:00"]
 }
 
+test "repeats can still be taken for a long interval if their rests run over by more than half" {
+  (rest, ridden) = each(("4:30", 4), ("4:31", 1))
+  said = told(hills_then_threshold, "35@160 {"5@294 {rest}@0 ".repeat(4)} 30@150")
+  expect said.count(it => it != "Skipped") == ridden
+
+  plan = "15min warm-up\n{blocks}\n10min threshold"
+  expect told(plan, "38@160 {"{"2@258 1@308 ".repeat(3)}8@110 ".repeat(3)} 30@150")
+    == skipped(3) + ["On target 55:00", "Extra 38:00 to 47:00", "Extra 1:12:00 to 1:21:00"]
+}
+
+test "a rest that's too brief to be a pause is only a break at under half of the long target" {
+  plan = "15min warm-up, 10 x 40s 120% / 20s easy, 5min easy, 10min threshold"
+  (watts, ridden) = each((139, 10), (140, 1))
+  said = told(plan, "30@154 {"0:40@336 0:20@{watts} ".repeat(10)} 30@154")
+  expect said.count(it => it != "Skipped") == ridden
+}
+
+test "a repeat can run into the long interval after it, if she pedals through a very short rest" {
+  plan = "15min warm-up, 4 x 20s 150% / 10s easy, 20min threshold"
+  (rest, missed) = each(("0", 0), ("gap", 0), ("100", 1))
+  said = told(plan, "15@160 {"0:20@420 0:10@{rest} ".repeat(4)} 20@280 15@150")
+  expect said.count(it => it == "Skipped") == missed
+}
+
 const hill_repeats = "15min warm-up, 5 x 3min 330W / 3min easy"
 
 test "coasting in the rests doesn't move a repeat that she rode easy" {

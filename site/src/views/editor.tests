@@ -12,6 +12,18 @@ test "the dialog says what it has understood, and then the page shows it" {
   expect tab.texts(css("h1")) == ["Tuesday"] and tab.count(css("dialog")) == 0
 }
 
+test "numbered repeats are counted once each, and a number that's out of order is pointed out" {
+  tab = open_page()
+  (last, said) = each(
+    (3, "3 intervals in 39:00"),
+    (4, "Line 8: Number the repeats in order, or write a count as in “4x”."),
+  )
+
+  repeats = [1, 2, last].map(it => "Repeat {it}\n5min 310W\n3min easy")
+  fill_in(tab, "15min warm-up\n{repeats.join("\n")}", "")
+  expect tab.texts(css(".plan-status p")) == [said]
+}
+
 test "a mistake is pointed out, and nothing can be matched until it's mended" {
   tab = open_page()
   fill_in(tab, "10min easy\n4x5 hard", "200\noops")

@@ -1,5 +1,7 @@
 import test_tabs { css }
-import ../helpers { choose, cursors, open_small_workout, point_at, rows, story }
+import ../helpers {
+  choose, cursors, fill_in, lines_of, open_page, open_small_workout, point_at, rows, story,
+}
 
 with test_tabs
 
@@ -52,4 +54,22 @@ test "the review can be copied for the rider" {
   lines = (tab.copied() else "").lines().map(line => Text(line))
   expect lines.size == 5 and lines[0] == "Tuesday: 3 of 4 intervals ridden"
   expect lines[4] == "4. 2 min at 300 W: Cut short. Ended after 1:10 of 2:00."
+}
+
+test "hill repeats with a coast back down are what the rider is told that she rode" {
+  tab = open_page()
+  repeats = lines_of([(300, "294"), (180, "0")]).repeat(4)
+  ride = lines_of([(2100, "160")]) + repeats + lines_of([(1800, "150")])
+  fill_in(tab, "Hills\n15min warm-up, 4 x 5min 105% / 3min easy, 20min threshold", ride)
+  tab.type("FTP in watts", "280")
+  tab.click("Match them up")
+  tab.click("Copy for the rider")
+  expect (tab.copied() else "").lines() == [
+    "Hills: 4 of 5 intervals ridden",
+    "1. 5 min at 294 W: On target. Held 294 W for 5:00.",
+    "2. 5 min at 294 W: On target. Held 294 W for 5:00.",
+    "3. 5 min at 294 W: On target. Held 294 W for 5:00.",
+    "4. 5 min at 294 W: On target. Held 294 W for 5:00.",
+    "5. 20 min at 280 W: Skipped. It was due at about 1:07:00, and no effort matches it.",
+  ]
 }
