@@ -1,4 +1,4 @@
-// What the page tests share.
+// What the page tests share. The tests of matching and review have rides.tests.
 import test_tabs { BrowserTab, css, open_tab, wait }
 
 pub fn open_page() -> BrowserTab {

@@ -1,23 +1,21 @@
 import random
+import ../rides { easy, four_by_five, hard, review_of }
 import ../examples/rider { Leg }
 import ../plan/parser
-import ../review/review { Review }
 import ../ride/span { Span }
 
 const workouts = [
-  "15min warm-up, 4 x 5min 310W / 3min easy",
+  four_by_five,
   "20min warm-up, 3 x 8min 290W / 4min easy",
   "15min warm-up, 6 x 1min 340W / 1min easy",
   "15min warm-up, 3 x 5min 310W / 3min easy, 3min 250W",
 ]
 
-fn easy(seconds: Int) -> Leg { :steady(seconds, 160) }
-
 // `is_weak` goes by the results that the coach is shown.
 data Match { position: Size, span: Span, is_weak: Bool }
 
 fn matches(workout: Str, legs: [Leg]) -> List<Match> {
-  Review(parser.parse(workout, 280), rider.smooth(legs)).repeats.filter_map(repeat => Match {
+  review_of(workout, rider.smooth(legs)).repeats.filter_map(repeat => Match {
     position: repeat.position,
     span: (try repeat.performance()).effort.span,
     is_weak: repeat.verdicts().any(it => it is :under | :cut_short),
@@ -110,42 +108,50 @@ test "a poor attempt that's on time is never taken for a climb, wherever it come
   }
 }
 
-const hard = Leg.steady(300, 310)
 const weak = Leg.steady(300, 285)
 
 // The interval that each effort is taken for, in four times five minutes.
 fn numbers(legs: List<Leg>) -> List<Int> {
-  matches(workouts[0], legs + [easy(900)]).map(it => it.position + 1)
+  matches(four_by_five, legs + [easy(900)]).map(it => it.position + 1)
 }
 
 test "the warm-up counts as done if the first good effort is at most 30 seconds early" {
-  rest = [hard, easy(180), hard, easy(180), hard]
+  rest = [hard(300), easy(180), hard(300), easy(180), hard(300)]
   expect numbers([easy(300), weak, easy(270)] + rest) == [1, 2, 3]
   expect numbers([easy(300), weak, easy(269)] + rest) == [1, 2, 3, 4]
 }
 
 test "a weak stretch that outlasts the warm-up may be an interval" {
-  expect numbers([easy(600), weak, easy(180), hard]).size == 1
-  expect numbers([easy(601), weak, easy(180), hard]) == [1, 2]
+  expect numbers([easy(600), weak, easy(180), hard(300)]).size == 1
+  expect numbers([easy(601), weak, easy(180), hard(300)]) == [1, 2]
 }
 
 test "a weak last effort may be 15 minutes late, on top of what the plan has before it" {
-  three = [easy(900), hard, easy(180), hard, easy(180), hard]
+  three = [easy(900), hard(300), easy(180), hard(300), easy(180), hard(300)]
   expect numbers(three + [easy(180 + 900), weak]) == [1, 2, 3, 4]
   expect numbers(three + [easy(180 + 901), weak]) == [1, 2, 3]
-  expect numbers([easy(900), hard, easy(1140 + 900), weak]) == [1, 4]
-  expect numbers([easy(900), hard, easy(1140 + 901), weak]) == [1]
+  expect numbers([easy(900), hard(300), easy(1140 + 900), weak]) == [1, 4]
+  expect numbers([easy(900), hard(300), easy(1140 + 901), weak]) == [1]
 }
 
 test "a weak effort may be as late as it likes if it's the only one, or isn't the last" {
   expect numbers([easy(5000), weak]) == [1]
-  expect numbers([easy(900), hard, easy(3000), weak, easy(180), hard]) == [1, 2, 3]
+  expect numbers([easy(900), hard(300), easy(3000), weak, easy(180), hard(300)]) == [1, 2, 3]
 }
 
 test "the efforts aren't moved up to make a late climb look punctual" {
-  expect numbers([easy(900), hard, easy(660), hard, easy(180 + 901), weak]) == [1, 3]
+  expect numbers([easy(900), hard(300), easy(660), hard(300), easy(180 + 901), weak]) == [1, 3]
 }
 
 test "efforts that made room for a late climb go back to their places" {
-  expect numbers([easy(900), hard, easy(660), hard, easy(180), hard, easy(1500), weak]) == [1, 3, 4]
+  expect numbers([
+    easy(900),
+    hard(300),
+    easy(660),
+    hard(300),
+    easy(180),
+    hard(300),
+    easy(1500),
+    weak,
+  ]) == [1, 3, 4]
 }

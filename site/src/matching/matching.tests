@@ -1,9 +1,9 @@
 import random
+import ../rides { easy, four_by_five, hard }
 import ../examples/rider { Leg }
 import ../plan/parser
 
 const ftp = 280
-const four_by_five = "15min warm-up, 4 x 5min 310W / 3min easy"
 
 const workouts = [
   four_by_five,
@@ -20,10 +20,6 @@ fn starts(workout: Str, ride: Ride, struck_out: List<Size> = []) -> List<Int> {
   Matching(ride, intervals, ftp, Corrections(struck_out)).efforts
     .map(effort => effort?.span.start else -1)
 }
-
-fn easy(seconds: Int) -> Leg { :steady(seconds, 160) }
-
-fn hard(seconds: Int) -> Leg { :steady(seconds, 310) }
 
 // Follows a workout, but rides easily through each interval whose bit is set in `skips`. Returns
 // the legs, and when each interval really started.

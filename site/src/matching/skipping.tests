@@ -1,8 +1,9 @@
+import ../rides { four_by_five }
 import ../examples/rider { Leg }
 import ../plan/parser
 
 const workouts = [
-  "15min warm-up, 4 x 5min 310W / 3min easy",
+  four_by_five,
   "15min warm-up, 4 x 15min 90% / 5min easy",
   "15min warm-up, 2 x (2 x 30s 130% / 30s easy, 5min easy)",
   "15min warm-up, 4 x (3 x (2min 95%, 1min 110%), 5min easy)",
@@ -32,7 +33,7 @@ test "a ride that follows the plan to the letter is one that the proof is about"
 }
 
 test "it still is with a weak climb in the warm-up, but not with a strong one or a late start" {
-  intervals = parser.parse(workouts[0], 280).intervals()
+  intervals = parser.parse(four_by_five, 280).intervals()
   ridden: List<Size> = [0, 2]
   (watts, after, is_covered) = each((280, 300, true), (310, 300, false), (150, 301, false))
   warm_up: List<Leg> = [:steady(300, 150), :steady(300, watts), :steady(after, 150)]

@@ -1,70 +1,63 @@
 import random
+import ../rides {
+  by_hand, four_by_five, on_target, review_of, skipped, told, told_of, verdicts, written,
+}
 import ../examples/rider { Leg }
 import ../format { clock }
-import ../plan/tokens { read_seconds }
 import ../plan/parser
 import ./wording
 
 const three_repeats = "10min easy, 3 x 4min 300W / 2min easy"
-const hard = Leg.steady(240, 300)
+const first_two = "10@150 4@300 2@150 4@300 2@150"
 
-fn easy(seconds: Int) -> Leg { :steady(seconds, 150) }
-
-fn review_of(legs: List<Leg>, struck_out: List<Size> = []) -> Review {
-  Review(parser.parse(three_repeats, 280), rider.smooth(legs), Corrections(struck_out))
-}
-
-fn Review.verdicts(self) -> List<Verdict> { @repeats.map(repeat => repeat.verdict()) }
+fn of_three(ride: Str) -> List<Verdict> { verdicts(review_of(three_repeats, written(ride))) }
 
 test "a skipped repeat is shown where it was due, going by its neighbors" {
-  middle = review_of([easy(700), hard, easy(480), hard, easy(60)])
-  expect middle.verdicts() == [:on_target, :skipped, :on_target]
+  middle = review_of(three_repeats, written("11:40@150 4@300 8@150 4@300 1@150"))
+  expect verdicts(middle) == [:on_target, :skipped, :on_target]
   expect middle.repeats[1].span() == Span { start: 1060, end: 1300 }
 
-  first = review_of([easy(1000), hard, easy(120), hard, easy(60)])
-  expect first.verdicts() == [:skipped, :on_target, :on_target]
+  first = review_of(three_repeats, written("16:40@150 4@300 2@150 4@300 1@150"))
+  expect verdicts(first) == [:skipped, :on_target, :on_target]
   expect first.repeats[0].span() == Span { start: 640, end: 880 }
 }
 
 test "a repeat that was due in a gap is unrecorded, but one that was due at a stop is skipped" {
-  expect review_of([easy(600), hard, easy(100), :gap(280), easy(100), hard, easy(60)]).verdicts()
+  expect of_three("10@150 4@300 1:40@150 4:40@gap 1:40@150 4@300 1@150")
     == [:on_target, :unrecorded, :on_target]
-  expect review_of([easy(600), hard, easy(100), :stop(280), easy(100), hard, easy(60)]).verdicts()
+  expect of_three("10@150 4@300 1:40@150 4:40@0 1:40@150 4@300 1@150")
     == [:on_target, :skipped, :on_target]
 }
 
 test "a repeat that was due after the recording ends wasn't reached" {
-  review = review_of([easy(600), hard, easy(400)])
-  expect review.verdicts() == [:on_target, :skipped, :not_reached]
+  review = review_of(three_repeats, written("10@150 4@300 6:40@150"))
+  expect verdicts(review) == [:on_target, :skipped, :not_reached]
   expect review.repeats[2].span() is none
 }
 
 test "a repeat that the coach strikes out is skipped, and a spare effort is an extra" {
-  review = review_of([easy(600), hard, easy(120), hard, easy(120), hard, easy(9)], struck_out: [2])
-  expect review.verdicts() == [:on_target, :on_target, :skipped]
+  review = review_of(three_repeats, written("{first_two} 4@300 0:09@150"), marked: [2])
+  expect verdicts(review) == [:on_target, :on_target, :skipped]
   expect review.extras == [Span { start: 1320, end: 1560 }]
 }
 
 test "an extra is a minute or more above 90% of FTP" {
   (seconds, watts, count) = each((60, 253, 1), (59, 400, 0), (90, 252, 0))
-  repeat = [hard, easy(120)]
-  review = review_of([easy(600)] + repeat + repeat + repeat + [easy(600), :steady(seconds, watts)])
-  expect review.extras.size == count
+  ride = written("{first_two} 4@300 12@150 0:{seconds}@{watts}")
+  expect review_of(three_repeats, ride).extras.size == count
 }
 
 test "half of an interval's time decides whether it's unrecorded, not reached or skipped" {
-  two = [easy(600), hard, easy(120), hard, easy(120)]
-  expect review_of(two + [:gap(120), easy(600)]).verdicts()[2] == :unrecorded
-  expect review_of(two + [:gap(119), easy(600)]).verdicts()[2] == :skipped
-  expect review_of(two + [easy(120)]).verdicts()[2] == :not_reached
-  expect review_of(two + [easy(121)]).verdicts()[2] == :skipped
+  expect of_three("{first_two} 2@gap 10@150")[2] == :unrecorded
+  expect of_three("{first_two} 1:59@gap 10@150")[2] == :skipped
+  expect of_three("{first_two} 2@150")[2] == :not_reached
+  expect of_three("{first_two} 2:01@150")[2] == :skipped
 }
 
 test "a gap only hides a late repeat if it's as long as the repeat, and begins in its time" {
-  two = [easy(600), hard, easy(120), hard, easy(120)]
-  expect review_of(two + [easy(239), :gap(240), easy(600)]).verdicts()[2] == :unrecorded
-  expect review_of(two + [easy(239), :gap(239), easy(600)]).verdicts()[2] == :skipped
-  expect review_of(two + [easy(240), :gap(900), easy(600)]).verdicts()[2] == :skipped
+  expect of_three("{first_two} 3:59@150 4@gap 10@150")[2] == :unrecorded
+  expect of_three("{first_two} 3:59@150 3:59@gap 10@150")[2] == :skipped
+  expect of_three("{first_two} 4@150 15@gap 10@150")[2] == :skipped
 }
 
 data Stretch { seconds: u8, watts: u16? }
@@ -91,37 +84,7 @@ test "any ride at all gets a review whose spans lie within it" (
   for repeat in Review(plan, ride).repeats { expect (repeat.span()?.end else 0) <= ride.length() }
 }
 
-const four_by_five = "15min warm-up, 4 x 5min 310W / 3min easy"
 const three_of_four = "5@310 3@150 5@310 3@150 5@310"
-
-// In a ride, 5@160 is five minutes at 160 W, 0:40@0 is a stop, and 0:40@gap wasn't recorded.
-fn written(ride: Str) -> Ride {
-  legs = ride.words().list().map(word => {
-    (time, power) = word.cut('@')
-    (minutes, rest) = time.cut(':')
-    seconds = 60 * whole(minutes) + whole(rest else "0")
-    if power == "gap" { Leg.gap(seconds) } else { :steady(seconds, whole(power else "")) }
-  })
-
-  rider.smooth(legs)
-}
-
-fn whole(number: Str) -> Int { number.to_int() else panic("“{number}” is no number") }
-
-// What's said of each interval and each extra.
-fn told(plan: Str, ride: Str) -> List<Text> {
-  Review(parser.parse(plan, 280), written(ride)).told()
-}
-
-fn Review.told(self) -> List<Text> {
-  repeats = @repeats.map(it => if it.performance() is some(done) {
-    "{it.verdict().label} {clock(done.effort.span.start)}{if it.is_by_hand { " by hand" } else { "" }}"
-  } else {
-    Text(it.verdict().label)
-  })
-
-  repeats + @extras.map(it => "Extra {clock(it.start)} to {clock(it.end)}")
-}
 
 test "a climb in the warm-up doesn't take a skipped repeat's place" {
   expect told(four_by_five, "5@160 5@240 5@160 {three_of_four} 15@160")
@@ -150,9 +113,8 @@ test "a pause that's over the limit splits an effort, and the other part is an e
     == ["Cut short 15:00", "Extra 22:00 to 24:00"]
 
   expect told("15min easy, 20min 280W", "15@160 12@280 2@120 8@280 15@160") == ["Interrupted 15:00"]
-  eased = [easy(900), :steady(720, 280), :steady(150, 120), :steady(480, 280), easy(900)]
-  review = Review(parser.parse("15min easy, 20min 280W", 280), rider.smooth(eased))
-  expect review.verdicts() == [:cut_short] and review.extras == [Span { start: 1770, end: 2250 }]
+  expect told("15min easy, 20min 280W", "15@150 12@280 2:30@120 8@280 15@150")
+    == ["Cut short 15:00", "Extra 29:30 to 37:30"]
 }
 
 const tempo = "20min endurance, 3 x 15min 80% / 5min endurance"
@@ -161,11 +123,11 @@ test "tempo blocks are found inside an endurance ride" {
   legs = [Leg.steady(1200, 205)]
     + List.filled(3, [Leg.steady(900, 230), :steady(300, 205)]).flat_map(block => block)
     + [:steady(900, 205)]
-  done = Review(parser.parse(tempo, 280), rider.smooth(legs)).repeats.map(it => it.performance())
+  done = review_of(tempo, rider.smooth(legs)).repeats.map(it => it.performance())
   expect done.map(it => (it?.effort.span.start, it?.effort.seconds(), it?.watts))
     == [(1200, 900, 230), (2400, 900, 230), (3600, 900, 230)]
   expect done.all(it => it?.verdicts == [:on_target])
-  expect Review(parser.parse(tempo, 280), rider.jagged(legs, each(0..20))).verdicts()
+  expect verdicts(review_of(tempo, rider.jagged(legs, each(0..20))))
     == [:on_target, :on_target, :on_target]
 }
 
@@ -184,7 +146,7 @@ test "a tempo block in an endurance ride gets its own result when it isn't on ta
 
   half = Leg.steady(450, 230)
   ride = rider.smooth([:steady(1200, 205), half, :stop(60), half, :steady(3600, 205)])
-  expect Review(parser.parse(tempo, 280), ride).verdicts() == [:interrupted, :skipped, :skipped]
+  expect verdicts(review_of(tempo, ride)) == [:interrupted, :skipped, :skipped]
 }
 
 test "a tempo block is found after a short lead-in, or a rest that's cut to a minute" {
@@ -199,14 +161,12 @@ test "in a smooth trace, a rise of less than a tenth doesn't make an effort" {
 
 test "coasting round corners doesn't cut steady riding into efforts" {
   legs = List.filled(8, [Leg.steady(900, 228), :stop(8)]).flat_map(stretch => stretch)
-  expect Review(parser.parse(tempo, 280), rider.smooth(legs)).verdicts()
-    == [:skipped, :skipped, :skipped]
+  expect verdicts(review_of(tempo, rider.smooth(legs))) == [:skipped, :skipped, :skipped]
 }
 
 test "an effort that goes on too long isn't trimmed to look right" {
-  plan = parser.parse("15min easy, 5min 310W", 280)
-  ride = rider.jagged([easy(900), :steady(380, 310), easy(900)], each(0..50))
-  expect Review(plan, ride).verdicts() == [:ran_long]
+  ride = rider.jagged([:steady(900, 150), :steady(380, 310), :steady(900, 150)], each(0..50))
+  expect verdicts(review_of("15min easy, 5min 310W", ride)) == [:ran_long]
   expect told("20min easy, 3 x (1min 125%, 2min 85%)", "20@150 {"1@350 2@238 ".repeat(4)} 20@150")
     == ["Ran long 20:00"]
 }
@@ -217,30 +177,27 @@ test "a short effort is found at the very least power that's on target" {
 
 test "a range of power means its middle" {
   range = each("290-310W", "290W-310W", "290 to 310W", "290W to 310W", "@ 290 to 310W")
-  plan = parser.parse("5min easy, 2 x 5min {range} / 3min easy", 280)
-  ride = rider.smooth([easy(300), :steady(300, 292), easy(180), :steady(300, 292), easy(180)])
-  expect Review(plan, ride).repeats
+  plan = "5min easy, 2 x 5min {range} / 3min easy"
+  expect review_of(plan, written("5@150 5@292 3@150 5@292 3@150")).repeats
       .map(it => (wording.prescription(it.interval), it.verdict(), it.performance()?.percent()))
     == [("5 min at 300 W", :on_target, 97), ("5 min at 300 W", :on_target, 97)]
 }
 
 test "a repeat that was ridden a little late, in a gap, isn't called skipped" {
-  review = review_of([easy(600), hard, easy(250), :gap(260), easy(120), hard, easy(600)])
-  expect review.verdicts() == [:on_target, :unrecorded, :on_target]
+  expect of_three("10@150 4@300 4:10@150 4:20@gap 2@150 4@300 10@150")
+    == [:on_target, :unrecorded, :on_target]
 }
 
 test "an effort isn't cut short by a gap that lasts to the end of the recording" {
-  (half, rest) = (Leg.steady(120, 300), easy(120))
-  expect review_of([easy(600), hard, rest, hard, rest, half, :gap(20)]).verdicts()[2]
-    == :partly_recorded
-  expect review_of([:gap(20), half, rest, hard, rest, hard, rest]).verdicts()[0] == :partly_recorded
+  expect of_three("{first_two} 2@300 0:20@gap")[2] == :partly_recorded
+  expect of_three("0:20@gap 2@300 2@150 4@300 2@150 4@300 2@150")[0] == :partly_recorded
 }
 
 test "any minute that's all above 90% of FTP, and outside the efforts, is part of an extra" {
   var rng = random.new(each(0..300))
   ride =
     rider.smooth(List.filled_by(14, _ => Leg.steady(rng.between(10, 400), rng.between(150, 330))))
-  review = Review(parser.parse(three_repeats, 280), ride)
+  review = review_of(three_repeats, ride)
   efforts = review.repeats.filter_map(it => it.performance()?.effort.span)
   var run = 0
   for second, reading in ride.readings {
@@ -261,7 +218,7 @@ test "hard riding that runs on from an effort is an extra" {
 // The review of four repeats, of which the first is ridden like this and the others are perfect.
 fn first_ridden_as(attempt: Str) -> Review {
   ride = written("15@160 {attempt} 3@140 5@310 3@140 5@310 3@140 5@310 15@150")
-  Review(parser.parse(four_by_five, 280), ride)
+  review_of(four_by_five, ride)
 }
 
 test "a long stop doesn't make up for riding little of a repeat" {
@@ -292,8 +249,7 @@ test "a repeat with soft pedaling in it takes one place, and doesn't hide a skip
   ride = "15@160 2:10@310 0:40@140 2:10@310 3@140 5@310 3@140 5@310 15@150"
   expect told(four_by_five, ride)
     == ["Cut short 15:00", "On target 23:00", "On target 31:00", "Skipped", "Extra 17:50 to 20:00"]
-  expect wording.headline(Review(parser.parse(four_by_five, 280), written(ride)))
-    == "3 of 4 intervals ridden"
+  expect wording.headline(review_of(four_by_five, written(ride))) == "3 of 4 intervals ridden"
   expect told("15min warm-up, 2 x 20min 270W / 5min easy", "15@160 9@270 2:30@120 8:30@270 15@150")
     == ["Cut short 15:00", "Skipped", "Extra 26:30 to 35:00"]
 }
@@ -336,21 +292,6 @@ test "short repeats with a coast between them pass for one" {
     == ["Interrupted 15:00", "Interrupted 25:00", "Skipped", "Skipped"]
 }
 
-// Each hand match is an interval's number, and the times at the two cursors.
-fn by_hand(ride: Str, matches: List<(Size, Str, Str)>, workout: Str = four_by_five) -> Review {
-  (plan, recorded) = (parser.parse(workout, 280), written(ride))
-  var corrections = Corrections()
-  for (number, from, to) in matches {
-    stretch = Span { start: second_at(from), end: second_at(to) }
-    refusal = corrections.match_by_hand(number - 1, stretch, recorded, plan.intervals()[number - 1])
-    if refusal is not none { panic("interval {number} was refused") }
-  }
-
-  Review(plan, recorded, corrections)
-}
-
-fn second_at(time: Str) -> Size { read_seconds(time) else panic("“{time}” is no time") }
-
 const two_more = "3@140 5@310 3@140 5@310"
 const long_wait = "15@160 2:30@310 4@0 2:30@310 {two_more} 15@150"
 
@@ -359,7 +300,7 @@ test "a hand match joins the halves of a repeat, and the skip after it comes to 
     == ["Cut short 15:00", "Cut short 21:30", "On target 27:00", "On target 35:00"]
 
   review = by_hand(long_wait, [(1, "15:00", "24:20")])
-  expect review.told()
+  expect told_of(review)
     == ["Interrupted 15:00 by hand", "On target 27:00", "On target 35:00", "Skipped"]
   expect review.repeats[0].span() == Span { start: 900, end: 1440 }
   expect review.repeats[0].performance().map(it => (it.watts, it.percent())) == some((172, 100))
@@ -374,7 +315,7 @@ test "a hand match joins the halves of a repeat, and the skip after it comes to 
 test "the earlier intervals are fitted again, and timed by the hand match" {
   ride = "4@160 5@310 6@160 5@310 {two_more} 15@150"
   expect told(four_by_five, ride)[0] == "On target 4:00"
-  expect by_hand(ride, [(3, "31:00", "36:00")]).told() == [
+  expect told_of(by_hand(ride, [(3, "31:00", "36:00")])) == [
     "On target 15:00",
     "On target 23:00",
     "On target 31:00 by hand",
@@ -385,7 +326,7 @@ test "the earlier intervals are fitted again, and timed by the hand match" {
 
 test "a later effort is timed from the hand match, and not from the start of the ride" {
   ride = "23@150 5@190 11@150 5@310 15@150"
-  expect by_hand(ride, [(1, "23:00", "28:00")]).told()
+  expect told_of(by_hand(ride, [(1, "23:00", "28:00")]))
     == ["Under target 23:00 by hand", "Skipped", "On target 39:00", "Skipped"]
   expect told(four_by_five, ride)[2] == "Skipped"
 }
@@ -395,7 +336,7 @@ test "a weak and late effort is the last interval if the coach says so" {
   ridden: List<Text> = ["On target 15:00", "On target 23:00", "On target 31:00"]
   expect told(four_by_five, ride) == ridden + ["Skipped", "Extra 1:01:00 to 1:04:00"]
   review = by_hand(ride, [(4, "1:01:00", "1:04:00")])
-  expect review.told() == ridden + ["Cut short 1:01:00 by hand"]
+  expect told_of(review) == ridden + ["Cut short 1:01:00 by hand"]
   expect wording.remarks(review.repeats[3]) == "Ended after 3:00 of 5:00. Matched by hand."
 }
 
@@ -403,21 +344,21 @@ test "the parts of a split repeat only take two places if both are matched by ha
   ride = "15@160 2:10@310 0:40@140 2:10@310 {two_more} 15@150"
   first: (Size, Str, Str) = (1, "15:00", "17:10")
   second: (Size, Str, Str) = (2, "17:50", "20:00")
-  expect by_hand(ride, [first]).told() == [
+  expect told_of(by_hand(ride, [first])) == [
     "Cut short 15:00 by hand",
     "On target 23:00",
     "On target 31:00",
     "Skipped",
     "Extra 17:50 to 20:00",
   ]
-  expect by_hand(ride, [second]).told() == [
+  expect told_of(by_hand(ride, [second])) == [
     "Skipped",
     "Cut short 17:50 by hand",
     "On target 23:00",
     "On target 31:00",
     "Extra 15:00 to 17:10",
   ]
-  expect by_hand(ride, [first, second]).told()
+  expect told_of(by_hand(ride, [first, second]))
     == ["Cut short 15:00 by hand", "Cut short 17:50 by hand", "On target 23:00", "On target 31:00"]
   expect by_hand(ride, [second, first]) == by_hand(ride, [first, second])
 }
@@ -425,14 +366,14 @@ test "the parts of a split repeat only take two places if both are matched by ha
 test "the page's own part is the one that's left out, even if it fits better" {
   workout = "15min easy, 5min 310W, 2min easy, 15s 700W, 2min easy, 5min 310W"
   ride = "15@160 3@310 0:50@100 0:15@700 0:50@100 4@310 15@150"
-  expect by_hand(ride, [(1, "15:00", "18:00")], workout).told()
+  expect told_of(by_hand(ride, [(1, "15:00", "18:00")], workout))
     == ["Cut short 15:00 by hand", "On target 18:50", "Skipped", "Extra 19:55 to 23:55"]
 }
 
 test "a hand match goes on across a gap of any length" {
   ride = "15@160 1:15@310 3:01@gap 1:15@310 3@140 5@310 {two_more} 15@150"
   review = by_hand(ride, [(1, "15:00", "20:31")])
-  expect review.told()
+  expect told_of(review)
     == ["Partly recorded 15:00 by hand", "On target 23:31", "On target 31:31", "On target 39:31"]
   expect review.repeats[0].verdicts() == [:partly_recorded]
   expect review.repeats[0].performance()?.watts == some(310)
@@ -454,14 +395,14 @@ test "a hand match is judged apart from its own kind of pause, at any power" {
 
 test "an interval between two hand matches gets only what lies between them" {
   two: List<(Size, Str, Str)> = [(1, "15:00", "24:20"), (3, "27:00", "32:00")]
-  expect by_hand(long_wait, two).told()
+  expect told_of(by_hand(long_wait, two))
     == ["Interrupted 15:00 by hand", "Skipped", "On target 27:00 by hand", "On target 35:00"]
-  expect by_hand(long_wait, two + [(3, "35:00", "40:00")]).told()
+  expect told_of(by_hand(long_wait, two + [(3, "35:00", "40:00")]))
     == ["Interrupted 15:00 by hand", "On target 27:00", "On target 35:00 by hand", "Skipped"]
 }
 
 test "what's left of an effort that a hand match overlaps is an extra" {
-  expect by_hand("15@160 5@310 {two_more} 15@150", [(1, "15:00", "23:01")]).told() == [
+  expect told_of(by_hand("15@160 5@310 {two_more} 15@150", [(1, "15:00", "23:01")])) == [
     "Interrupted 15:00 by hand",
     "Skipped",
     "On target 31:00",
@@ -474,15 +415,15 @@ test "the rules for climbs count from a hand match, and never leave one out" {
   // The page finds no good effort here, since the hard riding goes on for too long to be one.
   steady = "5@160 4@260 6@160 25@310"
   expect told(four_by_five, steady)[0] == "Cut short 5:00"
-  expect by_hand(steady, [(2, "23:00", "28:00")]).told()[0] == "Skipped"
+  expect told_of(by_hand(steady, [(2, "23:00", "28:00")]))[0] == "Skipped"
 
   climb = "5@160 5@260 5@160 5@310 {two_more} 15@150"
-  expect by_hand(climb, [(1, "5:00", "10:00")]).told()
+  expect told_of(by_hand(climb, [(1, "5:00", "10:00")]))
     == ["Under target 5:00 by hand", "On target 15:00", "On target 23:00", "On target 31:00"]
 
   (wait, last) = each(("18", "Under target 38:00"), ("18:01", "Skipped"))
   late = "15@150 5@190 {wait}@150 5@240 15@150"
-  expect by_hand(late, [(1, "15:00", "20:00")], "15min easy, 2 x 5min 310W / 3min easy").told()
+  expect told_of(by_hand(late, [(1, "15:00", "20:00")], "15min easy, 2 x 5min 310W / 3min easy"))
     == ["Under target 15:00 by hand", last]
 }
 
@@ -490,10 +431,6 @@ const blocks = "3 x (3 x (2min 92%, 1min 110%), 5min easy)"
 const short_set = "4 x 1min 120% / 2min easy"
 
 fn ridden_blocks(count: Size) -> Text { "{"2@258 1@308 ".repeat(3)}5@154 ".repeat(count) }
-
-fn on_target(starts: List<Text>) -> List<Text> { starts.map(start => "On target {start}") }
-
-fn skipped(count: Size) -> List<Text> { List.filled(count, "Skipped") }
 
 test "leaving out a short set doesn't cost her a block of over-unders" {
   expect told("15min warm-up\n{blocks}\n{short_set}", "15@154 {ridden_blocks(3)} 22@154")
@@ -513,8 +450,8 @@ test "leaving out a block of over-unders doesn't cost her the short set" {
 test "the surges in a steady block aren't taken for a short set that she left out" {
   plan = "15min warm-up, 2 x 20min threshold / 5min easy, 5 x 1min 115% / 1min easy"
   ride = "15@154 {"{"1@310 1@250 ".repeat(10)}5@154 ".repeat(2)} 20@154"
-  review = Review(parser.parse(plan, 280), written(ride))
-  expect review.told() == on_target(["15:00", "40:00"]) + skipped(5)
+  review = review_of(plan, written(ride))
+  expect told_of(review) == on_target(["15:00", "40:00"]) + skipped(5)
   expect review.repeats[..2].all(it => it.performance()?.watts == some(280))
 }
 
@@ -543,9 +480,8 @@ test "the coach can give a long effort's surges to short intervals" {
   plan = "15min warm-up, 3 x (2min 92%, 1min 110%), 5min easy, {short_set}"
   ride = "15@154 {ridden_blocks(1)} 30@154"
   overs = on_target(["17:00", "20:00", "23:00"])
-  expect Review(parser.parse(plan, 280), written(ride), Corrections([0])).told()[..4]
-    == skipped(1) + overs
-  expect by_hand(ride, [(2, "17:00", "18:00")], plan).told()[2..4] == overs[1..]
+  expect told_of(review_of(plan, written(ride), marked: [0]))[..4] == skipped(1) + overs
+  expect told_of(by_hand(ride, [(2, "17:00", "18:00")], plan))[2..4] == overs[1..]
 }
 
 const hills_then_threshold = "15min warm-up, 4 x 5min 105% / 3min easy, 20min threshold"
@@ -724,8 +660,8 @@ fn over_target(starts: List<Text>) -> List<Text> { starts.map(start => "Over tar
 
 test "a strong sprint is over target, and not skipped" {
   (watts, over) = each((1200, 696), (2000, 1496))
-  review = Review(parser.parse(sprints, 280), written("15@160 {"0:10@{watts} 3@140 ".repeat(4)}"))
-  expect review.told() == over_target(["15:00", "18:10", "21:20", "24:30"])
+  review = review_of(sprints, written("15@160 {"0:10@{watts} 3@140 ".repeat(4)}"))
+  expect told_of(review) == over_target(["15:00", "18:10", "21:20", "24:30"])
   expect review.repeats.all(it => wording.remarks(it) == "Rode {over} W over the target.")
 }
 
@@ -737,18 +673,16 @@ test "strong sprints keep their places after long rests, or a skip" {
 }
 
 test "a fade is told by each half's share of its own target, where those differ" {
-  plan = parser.parse("15min warm-up, 3 x (5min 250W, 5min 310W, 5min easy)", 280)
-  stepped = Review(plan, written("15@160 {"5@260 5@295 5@140 ".repeat(3)} 5@150"))
-  expect stepped.verdicts() == [:faded, :faded, :faded]
+  plan = "15min warm-up, 3 x (5min 250W, 5min 310W, 5min easy)"
+  stepped = review_of(plan, written("15@160 {"5@260 5@295 5@140 ".repeat(3)} 5@150"))
+  expect verdicts(stepped) == [:faded, :faded, :faded]
   expect stepped.repeats.map(it => (it.performance()?.fade, wording.remarks(it))) == List.filled(
     3,
     (some(8), Text("The first half was at 104% of its target, and the second at 95%.")),
   )
 
-  steady = Review(
-    parser.parse("15min warm-up, 5min 310W, 5min easy", 280),
-    written("15@160 2:30@320 2:30@288 5@140"),
-  )
-  expect steady.verdicts() == [:faded]
+  steady =
+    review_of("15min warm-up, 5min 310W, 5min easy", written("15@160 2:30@320 2:30@288 5@140"))
+  expect verdicts(steady) == [:faded]
   expect wording.remarks(steady.repeats[0]) == "The second half was 10% weaker than the first."
 }

@@ -1,9 +1,9 @@
 import test_tabs { BrowserTab, becomes_true, css, open_blank_tab, wait }
+import ../rides { four_by_five }
 import ../helpers { choose, cursors, enter, fill_in, lines_of, open_page, rows, story }
 
 with test_tabs
 
-const four_by_five = "15min warm-up, 4 x 5min 310W / 3min easy"
 const one_more: List<(Int, Str)> = [(180, "140"), (300, "310")]
 
 fn paste_ride(tab: BrowserTab, middle: List<(Int, Str)>) {
