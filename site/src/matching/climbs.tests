@@ -1,8 +1,8 @@
 import random
-import ../rides { easy, four_by_five, hard, review_of }
 import ../examples/rider { Leg }
 import ../plan/parser
 import ../ride/span { Span }
+import ../rides { easy, four_by_five, hard, review_of, told }
 
 const workouts = [
   four_by_five,
@@ -20,6 +20,29 @@ fn matches(workout: Str, legs: [Leg]) -> List<Match> {
     span: (try repeat.performance()).effort.span,
     is_weak: repeat.verdicts().any(it => it is :under | :cut_short),
   })
+}
+
+const three_of_four = "5@310 3@150 5@310 3@150 5@310"
+
+test "a climb in the warm-up doesn't take a skipped repeat's place" {
+  expect told(four_by_five, "5@160 5@240 5@160 {three_of_four} 15@160")
+    == ["On target 15:00", "On target 23:00", "On target 31:00", "Skipped"]
+  expect told(four_by_five, "5@160 5@280 5@160 5@310 11@150 5@310 3@150 5@310 15@160")
+    == ["On target 15:00", "Skipped", "On target 31:00", "On target 39:00", "Extra 5:00 to 10:00"]
+}
+
+test "a climb long after the last repeat isn't the next one, unless it's as good as one" {
+  ridden: List<Text> = ["On target 15:00", "On target 23:00", "On target 31:00"]
+  expect told(four_by_five, "15@160 {three_of_four} 40@160 4@260 10@160")
+    == ridden + ["Skipped", "Extra 1:16:00 to 1:20:00"]
+  expect told(four_by_five, "15@160 {three_of_four} 40@160 5@310 10@160")
+    == ridden + ["On target 1:16:00"]
+}
+
+test "a weak repeat still counts if it's a little late, or if the whole workout began early" {
+  expect told(four_by_five, "15@160 {three_of_four} 10@160 5@260 10@160")[3] == "Under target 46:00"
+  expect told(four_by_five, "5@160 {"5@260 3@150 ".repeat(4)} 10@160")
+    == ["5:00", "13:00", "21:00", "29:00"].map(start => "Under target {start}")
 }
 
 test "weak climbs in the warm-up or long after the workout change no match, whatever is skipped" {

@@ -1,5 +1,6 @@
 import ../examples/rider { Leg }
 import ../plan/plan { Step }
+import ../rides { four_by_five, review_of, told, verdicts }
 
 // The start, end and marks of each effort that might be five minutes at 300 W.
 fn proposed(legs: List<Leg>) -> List<(Size, Size, Marks)> {
@@ -35,4 +36,30 @@ test "the rider may have been working during a gap, so it can make up the length
 
 test "a fading effort keeps its tail" {
   expect proposed([:ramp(300, 340, 220), :steady(60, 150)]).has((0, 300, 901))
+}
+
+test "a pause that's over the limit splits an effort, and the other part is an extra" {
+  expect told("15min easy, 5min 310W", "15@160 3@310 3@0 2@310 15@160") == ["Interrupted 15:00"]
+  expect told("15min easy, 5min 310W", "15@160 3@310 4@0 2@310 15@160")
+    == ["Cut short 15:00", "Extra 22:00 to 24:00"]
+
+  expect told("15min easy, 20min 280W", "15@160 12@280 2@120 8@280 15@160") == ["Interrupted 15:00"]
+  expect told("15min easy, 20min 280W", "15@150 12@280 2:30@120 8@280 15@150")
+    == ["Cut short 15:00", "Extra 29:30 to 37:30"]
+}
+
+test "short repeats with a coast between them pass for one" {
+  expect told(four_by_five, "15@160 2@310 3@0 2@310 3@0 2@310 3@0 2@310 15@150")
+    == ["Interrupted 15:00", "Interrupted 25:00", "Skipped", "Skipped"]
+}
+
+test "an effort that goes on too long isn't trimmed to look right" {
+  ride = rider.jagged([:steady(900, 150), :steady(380, 310), :steady(900, 150)], each(0..50))
+  expect verdicts(review_of("15min easy, 5min 310W", ride)) == [:ran_long]
+  expect told("20min easy, 3 x (1min 125%, 2min 85%)", "20@150 {"1@350 2@238 ".repeat(4)} 20@150")
+    == ["Ran long 20:00"]
+}
+
+test "a short effort is found at the very least power that's on target" {
+  expect told("10min easy, 1min 80%", "10@150 1@201 10@150") == ["On target 10:00"]
 }

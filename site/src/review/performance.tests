@@ -1,7 +1,11 @@
 import random
 import ../examples/rider { Leg }
+import ../format { clock }
 import ../matching/matching { Matching }
 import ../plan/parser
+import ../rides { four_by_five, review_of, told, written }
+import ./wording
+import ./review { Review }
 
 // Rides the legs between two minutes of easy pedaling, as an attempt at the one interval.
 fn perform(legs: List<Leg>, workout: Str = "5min 300W") -> Performance {
@@ -123,6 +127,12 @@ test "an effort that runs into a long gap isn't said to be cut short" {
   expect perform([:steady(180, 300), :stop(90)]).verdicts == [:cut_short]
 }
 
+test "an effort isn't cut short by a gap that lasts to the end of the recording" {
+  plan = "10min easy, 3 x 4min 300W / 2min easy"
+  expect told(plan, "10@150 4@300 2@150 4@300 2@150 2@300 0:20@gap")[2] == "Partly recorded 22:00"
+  expect told(plan, "0:20@gap 2@300 2@150 4@300 2@150 4@300 2@150")[0] == "Partly recorded 0:20"
+}
+
 test "over-unders keep their targets across a stop, whether or not the clock ran" {
   workout = "150s 270W, 150s 330W"
   paused = perform([:steady(100, 270), :stop(40), :steady(50, 270), :steady(150, 330)], workout)
@@ -172,4 +182,34 @@ test "a gap next to an effort only has to hide what its stop doesn't count for" 
   stopped = [Leg.steady(60, 300), :stop(120), :steady(60, 300)]
   expect perform(stopped + [:gap(75)]).verdicts == [:interrupted, :partly_recorded]
   expect perform(stopped + [:gap(74)]).verdicts == [:cut_short, :interrupted]
+}
+
+// The review of four repeats, of which the first is ridden like this and the others are perfect.
+fn first_ridden_as(attempt: Str) -> Review {
+  ride = written("15@160 {attempt} 3@140 5@310 3@140 5@310 3@140 5@310 15@150")
+  review_of(four_by_five, ride)
+}
+
+test "a long stop doesn't make up for riding little of a repeat" {
+  repeats = first_ridden_as("0:45@310 3@0 0:45@310").repeats
+  expect repeats[0].verdicts() == [:cut_short, :interrupted]
+  expect wording.remarks(repeats[0])
+    == "Rode 1:30 of 5:00. Stopped or eased off for 3:00, and averaged 310 W apart from that."
+  expect repeats[1..].map(it => (it.verdict(), clock(it.span()?.start else 0)))
+    == [(:on_target, "22:30"), (:on_target, "30:30"), (:on_target, "38:30")]
+}
+
+test "a stop counts for a quarter of the planned time at most, and a gap counts in full" {
+  expect first_ridden_as("1:40@310 1:45@0 1:35@310").repeats[0].verdicts() == [:interrupted]
+  expect first_ridden_as("1:40@310 1:46@gap 1:34@310").repeats[0].verdicts() == [:partly_recorded]
+
+  short = first_ridden_as("1:40@310 1:46@0 1:34@310").repeats[0]
+  expect short.verdicts() == [:cut_short, :interrupted]
+  expect wording.remarks(short).starts_with("Rode 3:14 of 5:00. ")
+}
+
+test "the time that she's said to have ridden takes in the missing seconds" {
+  short = first_ridden_as("0:45@310 2@0 0:30@gap 0:45@310").repeats[0]
+  expect short.verdicts() == [:cut_short, :interrupted, :partly_recorded]
+  expect wording.remarks(short).starts_with("Rode 2:00 of 5:00. ")
 }

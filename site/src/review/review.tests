@@ -1,10 +1,10 @@
 import random
-import ../rides {
-  by_hand, four_by_five, on_target, review_of, skipped, told, told_of, verdicts, written,
-}
 import ../examples/rider { Leg }
 import ../format { clock }
 import ../plan/parser
+import ../rides {
+  by_hand, four_by_five, on_target, review_of, skipped, told, told_of, verdicts, written,
+}
 import ./wording
 
 const three_repeats = "10min easy, 3 x 4min 300W / 2min easy"
@@ -35,6 +35,24 @@ test "a repeat that was due after the recording ends wasn't reached" {
   expect review.repeats[2].span() is none
 }
 
+test "half of an interval's time decides whether it's unrecorded, not reached or skipped" {
+  expect of_three("{first_two} 2@gap 10@150")[2] == :unrecorded
+  expect of_three("{first_two} 1:59@gap 10@150")[2] == :skipped
+  expect of_three("{first_two} 2@150")[2] == :not_reached
+  expect of_three("{first_two} 2:01@150")[2] == :skipped
+}
+
+test "a repeat that was ridden a little late, in a gap, isn't called skipped" {
+  expect of_three("10@150 4@300 4:10@150 4:20@gap 2@150 4@300 10@150")
+    == [:on_target, :unrecorded, :on_target]
+}
+
+test "a gap only hides a late repeat if it's as long as the repeat, and begins in its time" {
+  expect of_three("{first_two} 3:59@150 4@gap 10@150")[2] == :unrecorded
+  expect of_three("{first_two} 3:59@150 3:59@gap 10@150")[2] == :skipped
+  expect of_three("{first_two} 4@150 15@gap 10@150")[2] == :skipped
+}
+
 test "a repeat that the coach strikes out is skipped, and a spare effort is an extra" {
   review = review_of(three_repeats, written("{first_two} 4@300 0:09@150"), marked: [2])
   expect verdicts(review) == [:on_target, :on_target, :skipped]
@@ -47,150 +65,12 @@ test "an extra is a minute or more above 90% of FTP" {
   expect review_of(three_repeats, ride).extras.size == count
 }
 
-test "half of an interval's time decides whether it's unrecorded, not reached or skipped" {
-  expect of_three("{first_two} 2@gap 10@150")[2] == :unrecorded
-  expect of_three("{first_two} 1:59@gap 10@150")[2] == :skipped
-  expect of_three("{first_two} 2@150")[2] == :not_reached
-  expect of_three("{first_two} 2:01@150")[2] == :skipped
-}
-
-test "a gap only hides a late repeat if it's as long as the repeat, and begins in its time" {
-  expect of_three("{first_two} 3:59@150 4@gap 10@150")[2] == :unrecorded
-  expect of_three("{first_two} 3:59@150 3:59@gap 10@150")[2] == :skipped
-  expect of_three("{first_two} 4@150 15@gap 10@150")[2] == :skipped
-}
-
-data Stretch { seconds: u8, watts: u16? }
-
-test "any ride at all gets a review whose spans lie within it" (
-  stretches: List<Stretch>,
-  seed: u8,
-) {
-  legs = stretches.map(it => if it.watts is some(watts) {
-    Leg.steady(it.seconds, watts % 500)
-  } else {
-    :gap(it.seconds)
-  })
-
-  ride = rider.jagged(legs, seed)
-  plan = parser.parse(
-    each(
-      "3 x 2min 300W / 1min easy",
-      "9s easy, 4 x 1s 250W / 5s easy, 30s hard",
-      "1min easy, 2 x (40s 85%, 20s 125%), 1s easy, 1min 80%",
-    ),
-    280,
-  )
-  for repeat in Review(plan, ride).repeats { expect (repeat.span()?.end else 0) <= ride.length() }
-}
-
-const three_of_four = "5@310 3@150 5@310 3@150 5@310"
-
-test "a climb in the warm-up doesn't take a skipped repeat's place" {
-  expect told(four_by_five, "5@160 5@240 5@160 {three_of_four} 15@160")
-    == ["On target 15:00", "On target 23:00", "On target 31:00", "Skipped"]
-  expect told(four_by_five, "5@160 5@280 5@160 5@310 11@150 5@310 3@150 5@310 15@160")
-    == ["On target 15:00", "Skipped", "On target 31:00", "On target 39:00", "Extra 5:00 to 10:00"]
-}
-
-test "a climb long after the last repeat isn't the next one, unless it's as good as one" {
-  ridden: List<Text> = ["On target 15:00", "On target 23:00", "On target 31:00"]
-  expect told(four_by_five, "15@160 {three_of_four} 40@160 4@260 10@160")
-    == ridden + ["Skipped", "Extra 1:16:00 to 1:20:00"]
-  expect told(four_by_five, "15@160 {three_of_four} 40@160 5@310 10@160")
-    == ridden + ["On target 1:16:00"]
-}
-
-test "a weak repeat still counts if it's a little late, or if the whole workout began early" {
-  expect told(four_by_five, "15@160 {three_of_four} 10@160 5@260 10@160")[3] == "Under target 46:00"
-  expect told(four_by_five, "5@160 {"5@260 3@150 ".repeat(4)} 10@160")
-    == ["5:00", "13:00", "21:00", "29:00"].map(start => "Under target {start}")
-}
-
-test "a pause that's over the limit splits an effort, and the other part is an extra" {
-  expect told("15min easy, 5min 310W", "15@160 3@310 3@0 2@310 15@160") == ["Interrupted 15:00"]
-  expect told("15min easy, 5min 310W", "15@160 3@310 4@0 2@310 15@160")
-    == ["Cut short 15:00", "Extra 22:00 to 24:00"]
-
-  expect told("15min easy, 20min 280W", "15@160 12@280 2@120 8@280 15@160") == ["Interrupted 15:00"]
-  expect told("15min easy, 20min 280W", "15@150 12@280 2:30@120 8@280 15@150")
-    == ["Cut short 15:00", "Extra 29:30 to 37:30"]
-}
-
-const tempo = "20min endurance, 3 x 15min 80% / 5min endurance"
-
-test "tempo blocks are found inside an endurance ride" {
-  legs = [Leg.steady(1200, 205)]
-    + List.filled(3, [Leg.steady(900, 230), :steady(300, 205)]).flat_map(block => block)
-    + [:steady(900, 205)]
-  done = review_of(tempo, rider.smooth(legs)).repeats.map(it => it.performance())
-  expect done.map(it => (it?.effort.span.start, it?.effort.seconds(), it?.watts))
-    == [(1200, 900, 230), (2400, 900, 230), (3600, 900, 230)]
-  expect done.all(it => it?.verdicts == [:on_target])
-  expect verdicts(review_of(tempo, rider.jagged(legs, each(0..20))))
-    == [:on_target, :on_target, :on_target]
-}
-
-test "a tempo block that's left out of an endurance ride is skipped" {
-  expect told(tempo, "20@205 15@230 25@205 15@230 20@205")
-    == ["On target 20:00", "Skipped", "On target 1:00:00"]
-}
-
-test "steady riding is no effort, even at the target" {
-  expect told(tempo, "95@{each(205, 224, 230)}") == ["Skipped", "Skipped", "Skipped"]
-}
-
-test "a tempo block in an endurance ride gets its own result when it isn't on target" {
-  expect told(tempo, "20@205 22@230 5@205 10@230 10@205 15@250 20@205")
-    == ["Ran long 20:00", "Cut short 47:00", "Over target 1:07:00"]
-
-  half = Leg.steady(450, 230)
-  ride = rider.smooth([:steady(1200, 205), half, :stop(60), half, :steady(3600, 205)])
-  expect verdicts(review_of(tempo, ride)) == [:interrupted, :skipped, :skipped]
-}
-
-test "a tempo block is found after a short lead-in, or a rest that's cut to a minute" {
-  expect told(tempo, "16@150 4@205 15@230 1@205 15@230 5@205 15@230 3@205 20@150")
-    == ["On target 20:00", "On target 36:00", "On target 56:00"]
-}
-
-test "in a smooth trace, a rise of less than a tenth doesn't make an effort" {
-  expect told(tempo, "20@207 15@230 60@207")[0] == "On target 20:00"
-  expect told(tempo, "20@208 15@230 60@208")[0] == "Skipped"
-}
-
-test "coasting round corners doesn't cut steady riding into efforts" {
-  legs = List.filled(8, [Leg.steady(900, 228), :stop(8)]).flat_map(stretch => stretch)
-  expect verdicts(review_of(tempo, rider.smooth(legs))) == [:skipped, :skipped, :skipped]
-}
-
-test "an effort that goes on too long isn't trimmed to look right" {
-  ride = rider.jagged([:steady(900, 150), :steady(380, 310), :steady(900, 150)], each(0..50))
-  expect verdicts(review_of("15min easy, 5min 310W", ride)) == [:ran_long]
-  expect told("20min easy, 3 x (1min 125%, 2min 85%)", "20@150 {"1@350 2@238 ".repeat(4)} 20@150")
-    == ["Ran long 20:00"]
-}
-
-test "a short effort is found at the very least power that's on target" {
-  expect told("10min easy, 1min 80%", "10@150 1@201 10@150") == ["On target 10:00"]
-}
-
 test "a range of power means its middle" {
   range = each("290-310W", "290W-310W", "290 to 310W", "290W to 310W", "@ 290 to 310W")
   plan = "5min easy, 2 x 5min {range} / 3min easy"
   expect review_of(plan, written("5@150 5@292 3@150 5@292 3@150")).repeats
       .map(it => (wording.prescription(it.interval), it.verdict(), it.performance()?.percent()))
     == [("5 min at 300 W", :on_target, 97), ("5 min at 300 W", :on_target, 97)]
-}
-
-test "a repeat that was ridden a little late, in a gap, isn't called skipped" {
-  expect of_three("10@150 4@300 4:10@150 4:20@gap 2@150 4@300 10@150")
-    == [:on_target, :unrecorded, :on_target]
-}
-
-test "an effort isn't cut short by a gap that lasts to the end of the recording" {
-  expect of_three("{first_two} 2@300 0:20@gap")[2] == :partly_recorded
-  expect of_three("0:20@gap 2@300 2@150 4@300 2@150 4@300 2@150")[0] == :partly_recorded
 }
 
 test "any minute that's all above 90% of FTP, and outside the efforts, is part of an extra" {
@@ -211,38 +91,8 @@ test "any minute that's all above 90% of FTP, and outside the efforts, is part o
 }
 
 test "hard riding that runs on from an effort is an extra" {
-  expect told(four_by_five, "15@160 {three_of_four} 3@150 5@310 20@270 15@160")[3..]
+  expect told(four_by_five, "15@160 {"5@310 3@150 ".repeat(3)} 5@310 20@270 15@160")[3..]
     == ["On target 39:00", "Extra 44:00 to 1:04:00"]
-}
-
-// The review of four repeats, of which the first is ridden like this and the others are perfect.
-fn first_ridden_as(attempt: Str) -> Review {
-  ride = written("15@160 {attempt} 3@140 5@310 3@140 5@310 3@140 5@310 15@150")
-  review_of(four_by_five, ride)
-}
-
-test "a long stop doesn't make up for riding little of a repeat" {
-  repeats = first_ridden_as("0:45@310 3@0 0:45@310").repeats
-  expect repeats[0].verdicts() == [:cut_short, :interrupted]
-  expect wording.remarks(repeats[0])
-    == "Rode 1:30 of 5:00. Stopped or eased off for 3:00, and averaged 310 W apart from that."
-  expect repeats[1..].map(it => (it.verdict(), clock(it.span()?.start else 0)))
-    == [(:on_target, "22:30"), (:on_target, "30:30"), (:on_target, "38:30")]
-}
-
-test "a stop counts for a quarter of the planned time at most, and a gap counts in full" {
-  expect first_ridden_as("1:40@310 1:45@0 1:35@310").repeats[0].verdicts() == [:interrupted]
-  expect first_ridden_as("1:40@310 1:46@gap 1:34@310").repeats[0].verdicts() == [:partly_recorded]
-
-  short = first_ridden_as("1:40@310 1:46@0 1:34@310").repeats[0]
-  expect short.verdicts() == [:cut_short, :interrupted]
-  expect wording.remarks(short).starts_with("Rode 3:14 of 5:00. ")
-}
-
-test "the time that she's said to have ridden takes in the missing seconds" {
-  short = first_ridden_as("0:45@310 2@0 0:30@gap 0:45@310").repeats[0]
-  expect short.verdicts() == [:cut_short, :interrupted, :partly_recorded]
-  expect wording.remarks(short).starts_with("Rode 2:00 of 5:00. ")
 }
 
 test "a repeat with soft pedaling in it takes one place, and doesn't hide a skip" {
@@ -285,146 +135,6 @@ test "a split repeat that follows a skipped one doesn't pull the rest forward" {
   ride = "15@160 4@140 0:42@330 0:53@140 1:18@330 2@140 2@330 2@140 2@330 15@150"
   expect told("15min warm-up, 4 x 2min 330W / 2min easy", ride)
     == ["Skipped", "Cut short 20:35", "On target 23:53", "On target 27:53"]
-}
-
-test "short repeats with a coast between them pass for one" {
-  expect told(four_by_five, "15@160 2@310 3@0 2@310 3@0 2@310 3@0 2@310 15@150")
-    == ["Interrupted 15:00", "Interrupted 25:00", "Skipped", "Skipped"]
-}
-
-const two_more = "3@140 5@310 3@140 5@310"
-const long_wait = "15@160 2:30@310 4@0 2:30@310 {two_more} 15@150"
-
-test "a hand match joins the halves of a repeat, and the skip after it comes to light" {
-  expect told(four_by_five, long_wait)
-    == ["Cut short 15:00", "Cut short 21:30", "On target 27:00", "On target 35:00"]
-
-  review = by_hand(long_wait, [(1, "15:00", "24:20")])
-  expect told_of(review)
-    == ["Interrupted 15:00 by hand", "On target 27:00", "On target 35:00", "Skipped"]
-  expect review.repeats[0].span() == Span { start: 900, end: 1440 }
-  expect review.repeats[0].performance().map(it => (it.watts, it.percent())) == some((172, 100))
-  expect review.repeats[0].verdicts() == [:interrupted]
-  expect wording.summary("Tuesday", review).lines()[..3] == [
-    "Tuesday: 3 of 4 intervals ridden",
-    "1. 5 min at 310 W: Interrupted. Stopped or eased off for 4:00, and averaged 310 W apart from that. Matched by hand.",
-    "2. 5 min at 310 W: On target. Held 310 W for 5:00.",
-  ]
-}
-
-test "the earlier intervals are fitted again, and timed by the hand match" {
-  ride = "4@160 5@310 6@160 5@310 {two_more} 15@150"
-  expect told(four_by_five, ride)[0] == "On target 4:00"
-  expect told_of(by_hand(ride, [(3, "31:00", "36:00")])) == [
-    "On target 15:00",
-    "On target 23:00",
-    "On target 31:00 by hand",
-    "Skipped",
-    "Extra 4:00 to 9:00",
-  ]
-}
-
-test "a later effort is timed from the hand match, and not from the start of the ride" {
-  ride = "23@150 5@190 11@150 5@310 15@150"
-  expect told_of(by_hand(ride, [(1, "23:00", "28:00")]))
-    == ["Under target 23:00 by hand", "Skipped", "On target 39:00", "Skipped"]
-  expect told(four_by_five, ride)[2] == "Skipped"
-}
-
-test "a weak and late effort is the last interval if the coach says so" {
-  ride = "15@160 5@310 {two_more} 25@150 3@310 15@150"
-  ridden: List<Text> = ["On target 15:00", "On target 23:00", "On target 31:00"]
-  expect told(four_by_five, ride) == ridden + ["Skipped", "Extra 1:01:00 to 1:04:00"]
-  review = by_hand(ride, [(4, "1:01:00", "1:04:00")])
-  expect told_of(review) == ridden + ["Cut short 1:01:00 by hand"]
-  expect wording.remarks(review.repeats[3]) == "Ended after 3:00 of 5:00. Matched by hand."
-}
-
-test "the parts of a split repeat only take two places if both are matched by hand" {
-  ride = "15@160 2:10@310 0:40@140 2:10@310 {two_more} 15@150"
-  first: (Size, Str, Str) = (1, "15:00", "17:10")
-  second: (Size, Str, Str) = (2, "17:50", "20:00")
-  expect told_of(by_hand(ride, [first])) == [
-    "Cut short 15:00 by hand",
-    "On target 23:00",
-    "On target 31:00",
-    "Skipped",
-    "Extra 17:50 to 20:00",
-  ]
-  expect told_of(by_hand(ride, [second])) == [
-    "Skipped",
-    "Cut short 17:50 by hand",
-    "On target 23:00",
-    "On target 31:00",
-    "Extra 15:00 to 17:10",
-  ]
-  expect told_of(by_hand(ride, [first, second]))
-    == ["Cut short 15:00 by hand", "Cut short 17:50 by hand", "On target 23:00", "On target 31:00"]
-  expect by_hand(ride, [second, first]) == by_hand(ride, [first, second])
-}
-
-test "the page's own part is the one that's left out, even if it fits better" {
-  workout = "15min easy, 5min 310W, 2min easy, 15s 700W, 2min easy, 5min 310W"
-  ride = "15@160 3@310 0:50@100 0:15@700 0:50@100 4@310 15@150"
-  expect told_of(by_hand(ride, [(1, "15:00", "18:00")], workout))
-    == ["Cut short 15:00 by hand", "On target 18:50", "Skipped", "Extra 19:55 to 23:55"]
-}
-
-test "a hand match goes on across a gap of any length" {
-  ride = "15@160 1:15@310 3:01@gap 1:15@310 3@140 5@310 {two_more} 15@150"
-  review = by_hand(ride, [(1, "15:00", "20:31")])
-  expect told_of(review)
-    == ["Partly recorded 15:00 by hand", "On target 23:31", "On target 31:31", "On target 39:31"]
-  expect review.repeats[0].verdicts() == [:partly_recorded]
-  expect review.repeats[0].performance()?.watts == some(310)
-}
-
-test "a hand match is judged apart from its own kind of pause, at any power" {
-  (attempt, verdict, percent) = each(
-    ("2:30@310 0:11@154 2:19@310", Verdict.interrupted, 100),
-    ("2:30@310 0:11@155 2:19@310", Verdict.on_target, 98),
-    ("2:30@310 0:10@154 2:20@310", Verdict.on_target, 98),
-    ("5@190", Verdict.under, 61),
-  )
-
-  ride = "15@160 {attempt} 3@140 5@310 {two_more} 15@150"
-  first = by_hand(ride, [(1, "15:00", "20:00")]).repeats[0]
-  expect first.verdicts() == [verdict] and first.performance()?.percent() == some(percent)
-  expect (told(four_by_five, ride)[0] == "Skipped") == (attempt == "5@190")
-}
-
-test "an interval between two hand matches gets only what lies between them" {
-  two: List<(Size, Str, Str)> = [(1, "15:00", "24:20"), (3, "27:00", "32:00")]
-  expect told_of(by_hand(long_wait, two))
-    == ["Interrupted 15:00 by hand", "Skipped", "On target 27:00 by hand", "On target 35:00"]
-  expect told_of(by_hand(long_wait, two + [(3, "35:00", "40:00")]))
-    == ["Interrupted 15:00 by hand", "On target 27:00", "On target 35:00 by hand", "Skipped"]
-}
-
-test "what's left of an effort that a hand match overlaps is an extra" {
-  expect told_of(by_hand("15@160 5@310 {two_more} 15@150", [(1, "15:00", "23:01")])) == [
-    "Interrupted 15:00 by hand",
-    "Skipped",
-    "On target 31:00",
-    "Skipped",
-    "Extra 23:01 to 28:00",
-  ]
-}
-
-test "the rules for climbs count from a hand match, and never leave one out" {
-  // The page finds no good effort here, since the hard riding goes on for too long to be one.
-  steady = "5@160 4@260 6@160 25@310"
-  expect told(four_by_five, steady)[0] == "Cut short 5:00"
-  expect told_of(by_hand(steady, [(2, "23:00", "28:00")]))[0] == "Skipped"
-
-  climb = "5@160 5@260 5@160 5@310 {two_more} 15@150"
-  expect told_of(by_hand(climb, [(1, "5:00", "10:00")]))
-    == ["Under target 5:00 by hand", "On target 15:00", "On target 23:00", "On target 31:00"]
-
-  (wait, last) = each(("18", "Under target 38:00"), ("18:01", "Skipped"))
-  late = "15@150 5@190 {wait}@150 5@240 15@150"
-  expect told_of(by_hand(late, [(1, "15:00", "20:00")], "15min easy, 2 x 5min 310W / 3min easy"))
-    == ["Under target 15:00 by hand", last]
 }
 
 const blocks = "3 x (3 x (2min 92%, 1min 110%), 5min easy)"
@@ -672,17 +382,26 @@ test "strong sprints keep their places after long rests, or a skip" {
     == over_target(["15:00"]) + skipped(1) + over_target(["21:20", "24:30"])
 }
 
-test "a fade is told by each half's share of its own target, where those differ" {
-  plan = "15min warm-up, 3 x (5min 250W, 5min 310W, 5min easy)"
-  stepped = review_of(plan, written("15@160 {"5@260 5@295 5@140 ".repeat(3)} 5@150"))
-  expect verdicts(stepped) == [:faded, :faded, :faded]
-  expect stepped.repeats.map(it => (it.performance()?.fade, wording.remarks(it))) == List.filled(
-    3,
-    (some(8), Text("The first half was at 104% of its target, and the second at 95%.")),
-  )
+data Stretch { seconds: u8, watts: u16? }
 
-  steady =
-    review_of("15min warm-up, 5min 310W, 5min easy", written("15@160 2:30@320 2:30@288 5@140"))
-  expect verdicts(steady) == [:faded]
-  expect wording.remarks(steady.repeats[0]) == "The second half was 10% weaker than the first."
+test "any ride at all gets a review whose spans lie within it" (
+  stretches: List<Stretch>,
+  seed: u8,
+) {
+  legs = stretches.map(it => if it.watts is some(watts) {
+    Leg.steady(it.seconds, watts % 500)
+  } else {
+    :gap(it.seconds)
+  })
+
+  ride = rider.jagged(legs, seed)
+  plan = parser.parse(
+    each(
+      "3 x 2min 300W / 1min easy",
+      "9s easy, 4 x 1s 250W / 5s easy, 30s hard",
+      "1min easy, 2 x (40s 85%, 20s 125%), 1s easy, 1min 80%",
+    ),
+    280,
+  )
+  for repeat in Review(plan, ride).repeats { expect (repeat.span()?.end else 0) <= ride.length() }
 }

@@ -2,6 +2,7 @@ import random
 import ../examples/rider { Leg }
 import ../matching/corrections { Corrections }
 import ../plan/parser
+import ../rides { review_of, verdicts, written }
 
 test "the summary says what became of each interval" {
   rest = Leg.steady(120, 150)
@@ -27,6 +28,21 @@ test "the summary says what became of each interval" {
     "7. 4 min at 300 W: Partly recorded. The recording breaks off next to it, so it may have been longer.",
     "8. 1:30 at 480–520 W: Not reached. The recording ends before this one could have been done.",
   ]
+}
+
+test "a fade is told by each half's share of its own target, where those differ" {
+  plan = "15min warm-up, 3 x (5min 250W, 5min 310W, 5min easy)"
+  stepped = review_of(plan, written("15@160 {"5@260 5@295 5@140 ".repeat(3)} 5@150"))
+  expect verdicts(stepped) == [:faded, :faded, :faded]
+  expect stepped.repeats.map(it => (it.performance()?.fade, remarks(it))) == List.filled(
+    3,
+    (some(8), Text("The first half was at 104% of its target, and the second at 95%.")),
+  )
+
+  steady =
+    review_of("15min warm-up, 5min 310W, 5min easy", written("15@160 2:30@320 2:30@288 5@140"))
+  expect verdicts(steady) == [:faded]
+  expect remarks(steady.repeats[0]) == "The second half was 10% weaker than the first."
 }
 
 // The number that follows `lead` in a remark.
