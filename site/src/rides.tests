@@ -4,6 +4,7 @@ import ./examples/rider { Leg }
 import ./format { clock }
 import ./matching/corrections { Corrections }
 import ./plan/parser
+import ./plan/plan { Interval }
 import ./plan/tokens { read_seconds }
 import ./review/review { Review }
 import ./review/verdict { Verdict }
@@ -69,3 +70,51 @@ pub fn skipped(count: Size) -> List<Text> { List.filled(count, "Skipped") }
 
 // The most serious verdict on each interval.
 pub fn verdicts(review: Review) -> List<Verdict> { review.repeats.map(repeat => repeat.verdict()) }
+
+// When each interval's effort starts, or none if it has no effort.
+pub fn starts(plan: Str, ride: Ride, marked: List<Size> = []) -> List<Int?> {
+  review_of(plan, ride, marked).repeats.map(it => it.performance()?.effort.span.start)
+}
+
+// Each interval has an effort within 30 seconds of when she started it, or none if she didn't.
+pub fn expect_starts(plan: Str, ride: Ride, truth: [Int?]) {
+  found = starts(plan, ride)
+  expect found.map(it => it is not none) == truth.map(it => it is not none)
+  for position, start in found {
+    expect ((start else 0) - (truth[position] else 0)).abs() <= 30
+  }
+}
+
+pub fn intervals_of(plan: Str) -> List<Interval> { parser.parse(plan, 280).intervals() }
+
+pub fn steps_of(interval: Interval, percent: Int = 100) -> List<Leg> {
+  interval.steps.map(step => Leg.steady(step.seconds, step.watts * percent / 100))
+}
+
+// What she does about one interval. It has no `effort` if she leaves it out.
+pub data Turn { extra_rest: Int = 0, effort: List<Leg>? }
+
+// Follows a plan, and rides `easily` in the rests and through the intervals that she leaves out.
+// Returns the legs, and when each interval really started.
+pub fn follow(
+  plan: Str,
+  easily: fn(Int) -> Leg,
+  turn_for: fn(Size, Interval) -> Turn,
+) -> (List<Leg>, List<Int?>) {
+  var legs = List<Leg>(), truth = List<Int?>()
+  for position, interval in intervals_of(plan) {
+    turn = turn_for(position, interval)
+    legs.push(easily(interval.rest_before + turn.extra_rest))
+    truth.push(if turn.effort is none { none } else { some(legs.sum(seconds_of)) })
+    legs += turn.effort else [easily(interval.seconds())]
+  }
+
+  (legs, truth)
+}
+
+fn seconds_of(leg: Leg) -> Int {
+  match leg {
+    :steady(seconds, _) | :open_road(seconds, _) | :ramp(seconds, _, _) => seconds
+    :stop(seconds) | :gap(seconds) => seconds
+  }
+}

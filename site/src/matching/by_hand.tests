@@ -1,11 +1,10 @@
 import ../examples/rider { Leg }
-import ../plan/parser
 import ../review/verdict { Verdict }
-import ../rides { by_hand, four_by_five, hard, told, told_of }
+import ../rides { by_hand, four_by_five, hard, intervals_of, told, told_of }
 
 // What's left of the whole ride as a hand match for the workout's one interval, and its pauses.
 fn edges_and_pauses(workout: Str, legs: List<Leg>) -> List<(Int, Int)> {
-  (ride, interval) = (rider.smooth(legs), parser.parse(workout, 280).intervals()[0])
+  (ride, interval) = (rider.smooth(legs), intervals_of(workout)[0])
   span = trimmed(ride.whole(), ride, interval) else return []
   ([span] + effort_by_hand(span, ride, interval).pauses).map(it => (it.start, it.end))
 }

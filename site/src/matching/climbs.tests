@@ -1,8 +1,7 @@
 import random
 import ../examples/rider { Leg }
-import ../plan/parser
 import ../ride/span { Span }
-import ../rides { easy, four_by_five, hard, review_of, told }
+import ../rides { easy, four_by_five, hard, intervals_of, review_of, told }
 
 const workouts = [
   four_by_five,
@@ -48,7 +47,7 @@ test "a weak repeat still counts if it's a little late, or if the whole workout 
 test "weak climbs in the warm-up or long after the workout change no match, whatever is skipped" {
   workout = workouts[each(0..workouts.size)]
   var rng = random.new(each(0..60))
-  intervals = parser.parse(workout, 280).intervals()
+  intervals = intervals_of(workout)
   first = intervals[0]
   climbs = List.filled_by(3, _ => if rng.chance(0.5) {
     Leg.steady(first.seconds(), first.watts() * rng.between(75, 88) / 100)
@@ -79,7 +78,7 @@ test "weak climbs in the warm-up or long after the workout change no match, what
 test "any ride's first and last matches keep to the two rules" {
   workout = workouts[each(0..workouts.size)]
   var rng = random.new(each(0..150))
-  intervals = parser.parse(workout, 280).intervals()
+  intervals = intervals_of(workout)
   var legs = List<Leg>()
   for _ in 0..rng.between(1, 7) {
     legs.push(easy(rng.between(60, if rng.chance(0.7) { 600 } else { 2400 })))
@@ -106,7 +105,7 @@ test "a poor attempt that's on time is never taken for a climb, wherever it come
   workout = workouts[each(0..workouts.size)]
   var rng = random.new(each(0..100))
   var legs = List<Leg>(), truth = List<(Size, Size, Bool)>()
-  intervals = parser.parse(workout, 280).intervals()
+  intervals = intervals_of(workout)
   for position, interval in intervals {
     (planned, target) = (interval.seconds(), interval.watts())
     (seconds, watts) = match rng.below(4) {

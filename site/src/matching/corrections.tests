@@ -2,11 +2,12 @@ import random { Rng }
 import ../examples/rider { Leg }
 import ../plan/parser
 import ../review/review { Review }
+import ../rides { intervals_of }
 
 // The ride is hard from 0 to 100 and from 200 to 600, with a stop between.
 fn Corrections.try_to_match(edit self, position: Size, start: Size, end: Size) -> Refusal? {
   ride = rider.smooth([:steady(100, 300), :stop(100), :steady(400, 300)])
-  interval = parser.parse("1min 300W", 280).intervals()[0]
+  interval = intervals_of("1min 300W")[0]
   @match_by_hand(position, Span { start, end }, ride, interval)
 }
 
@@ -72,7 +73,7 @@ fn rough_ride(edit rng: Rng) -> Ride {
   if rng.chance(0.5) { rider.smooth(legs) } else { rider.jagged(legs, rng.below(1000)) }
 }
 
-// The seconds of the stretch that aren't slack, going by the ticket's words.
+// The seconds of the stretch that aren't slack, worked out apart from by_hand.stet.
 fn working_seconds(stretch: Span, ride: Ride, interval: Interval) -> List<Size> {
   List.filled_by(stretch.length(), at => Size(stretch.start + at)).filter(second => {
     ride.readings[second] is some(watts) and interval.steps.any(step => 2 * watts >= step.watts)

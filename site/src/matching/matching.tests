@@ -1,9 +1,8 @@
 import random
-import ../rides { easy, four_by_five, hard }
 import ../examples/rider { Leg }
-import ../plan/parser
-
-const ftp = 280
+import ../rides {
+  Turn, easy, expect_starts, follow, four_by_five, hard, intervals_of, starts, steps_of,
+}
 
 const workouts = [
   four_by_five,
@@ -14,44 +13,30 @@ const workouts = [
   "15min easy, 1min 125%, 2min easy, 2min 120%, 2min easy, 3min 115%, 3min easy, 2min 120%",
 ]
 
-// When each interval was found to start, or -1 if it wasn't found.
-fn starts(workout: Str, ride: Ride, struck_out: List<Size> = []) -> List<Int> {
-  intervals = parser.parse(workout, ftp).intervals()
-  Matching(ride, intervals, ftp, Corrections(struck_out)).efforts
-    .map(effort => effort?.span.start else -1)
-}
-
-// Follows a workout, but rides easily through each interval whose bit is set in `skips`. Returns
-// the legs, and when each interval really started.
-fn follow(workout: Str, skips: Int, extra_rest: fn() -> Int) -> (List<Leg>, List<Int>) {
-  var legs = List<Leg>(), truth = List<Int>(), now = 0
+// Rides a workout on the open road, and leaves out each interval whose bit is set in `skips`.
+fn with_skips(workout: Str, skips: Int, extra_rest: fn() -> Int) -> (List<Leg>, List<Int?>) {
   var has_missed_a_start = false
-  for position, interval in parser.parse(workout, ftp).intervals() {
-    is_skipped = (skips >> position) & 1 == 1
-    rest = interval.rest_before + if is_skipped or has_missed_a_start { 0 } else { extra_rest() }
+  (legs, truth) = follow(
+    workout,
+    seconds => :open_road(seconds, 155),
+    (position, interval) => {
+      is_skipped = (skips >> position) & 1 == 1
+      extra = if is_skipped or has_missed_a_start { 0 } else { extra_rest() }
 
-    // Skipping the start of a set of short repeats and then starting late leaves the same trace as
-    // a long break and giving up early. So after such a skip, this rider is on time.
-    starts_a_short_set = interval.seconds() == 30 and interval.rest_before > 30
-    has_missed_a_start = is_skipped and (has_missed_a_start or starts_a_short_set)
-    legs.push(:open_road(rest, 155))
-    if is_skipped {
-      legs.push(:open_road(interval.seconds(), 155))
-      truth.push(-1)
-    } else {
-      for step in interval.steps { legs.push(:steady(step.seconds, step.watts)) }
-      truth.push(now + rest)
-    }
-
-    now += rest + interval.seconds()
-  }
+      // Skipping the start of a set of short repeats and then starting late leaves the same trace
+      // as a long break and giving up early. So after such a skip, this rider is on time.
+      starts_a_short_set = interval.seconds() == 30 and interval.rest_before > 30
+      has_missed_a_start = is_skipped and (has_missed_a_start or starts_a_short_set)
+      Turn { extra_rest: extra, effort: if is_skipped { none } else { steps_of(interval) } }
+    },
+  )
 
   (legs + [:open_road(900, 160)], truth)
 }
 
 test "whichever intervals are skipped, the rest are found to the second" {
   workout = workouts[each(0..workouts.size)]
-  (legs, truth) = follow(workout, each(0..16), () => 0)
+  (legs, truth) = with_skips(workout, each(0..16), () => 0)
   expect starts(workout, rider.smooth(legs)) == truth
 }
 
@@ -62,11 +47,9 @@ test "skips shift nothing in a jagged ride whose efforts all start late" {
   seed = each(0..300)
   var rng = random.new(seed)
   skips = rng.below(65_536) & rng.below(65_536)
-  shortest_rest = parser.parse(workout, ftp).intervals().map(it => it.rest_before).min() else 0
-  (legs, truth) = follow(workout, skips, () => rng.below(shortest_rest / 3))
-  found = starts(workout, rider.jagged(legs, seed))
-  expect found.map(start => start < 0) == truth.map(start => start < 0)
-  for position, start in found { expect (start - truth[position]).abs() <= 30 }
+  shortest_rest = intervals_of(workout).map(it => it.rest_before).min() else 0
+  (legs, truth) = with_skips(workout, skips, () => rng.below(shortest_rest / 3))
+  expect_starts(workout, rider.jagged(legs, seed), truth)
 }
 
 test "a traffic stop doesn't turn one repeat into two, even if the last was skipped" {
@@ -83,7 +66,7 @@ test "a traffic stop doesn't turn one repeat into two, even if the last was skip
     hard(300),
     easy(900),
   ])
-  expect starts(four_by_five, ride) == [900, 1380, 1860 + seconds, -1]
+  expect starts(four_by_five, ride) == [900, 1380, 1860 + seconds, none]
 }
 
 test "a long stop during a rest isn't taken for a skipped repeat" {
@@ -91,7 +74,7 @@ test "a long stop during a rest isn't taken for a skipped repeat" {
     easy(900), hard(300), easy(90), :stop(420), easy(90), hard(300), easy(180), hard(300),
     easy(900),
   ])
-  expect starts(four_by_five, ride) == [900, 1800, 2280, -1]
+  expect starts(four_by_five, ride) == [900, 1800, 2280, none]
 }
 
 test "hill repeats with a coast back down aren't joined up" {
@@ -106,21 +89,21 @@ test "a climb on the way home doesn't fill the place of a skipped repeat" {
     easy(900), hard(300), easy(660), hard(300), easy(180), hard(300), easy(1500), :steady(240, 280),
     easy(60),
   ])
-  expect starts(four_by_five, ride) == [900, -1, 1860, 2340]
+  expect starts(four_by_five, ride) == [900, none, 1860, 2340]
 }
 
 test "a rung that's left out of a ladder, with its rest, shifts none of the others" {
   workout =
     "10min easy, 1min 310W, 2min easy, 2min 310W, 2min easy, 3min 310W, 2min easy, 4min 310W"
   ride = rider.smooth([easy(600), hard(60), easy(120), hard(180), easy(120), hard(240), easy(60)])
-  expect starts(workout, ride) == [600, -1, 780, 1080]
+  expect starts(workout, ride) == [600, none, 780, 1080]
 }
 
 test "giving up on a set early doesn't pull the next set forward" {
   workout = "10min easy, 2 x (3 x 1min 310W / 1min easy, 5min easy)"
   repeat = [hard(60), easy(60)]
   ride = rider.smooth([easy(600)] + repeat + repeat + [easy(300)] + repeat + repeat + repeat)
-  expect starts(workout, ride) == [600, 720, -1, 1140, 1260, 1380]
+  expect starts(workout, ride) == [600, 720, none, 1140, 1260, 1380]
 }
 
 test "going on to the next block a repeat early doesn't move the repeats that were on time" {
@@ -129,29 +112,30 @@ test "going on to the next block a repeat early doesn't move the repeats that we
   legs = [easy(900)]
     + List.filled(ridden, [hard(300), easy(180)]).flat_map(repeat => repeat)
     + [:steady(120, 360), easy(1800)]
-  truth = [900, 1380, if ridden == 3 { 1860 } else { -1 }, -1, 900 + 480 * ridden]
+  truth: List<Int?> = [900, 1380, if ridden == 3 { 1860 } else { none }, none, 900 + 480 * ridden]
   expect starts(workout, rider.smooth(legs)) == truth
-  expect starts(workout, rider.jagged(legs, each(0..50))).map(start => start < 0)
-    == truth.map(start => start < 0)
+  expect starts(workout, rider.jagged(legs, each(0..50))).map(start => start is none)
+    == truth.map(start => start is none)
 }
 
 test "an interval that's struck out gives up its effort, and the rest make room" {
   ride = rider.smooth([easy(900), hard(300), easy(180), hard(300), easy(180), hard(300), easy(900)])
-  expect starts(four_by_five, ride) == [900, 1380, 1860, -1]
-  expect starts(four_by_five, ride, struck_out: [1]) == [900, -1, 1380, 1860]
-  expect starts("6 x 5min 310W / 3min easy", ride, struck_out: [1]) == [900, -1, 1380, 1860, -1, -1]
+  expect starts(four_by_five, ride) == [900, 1380, 1860, none]
+  expect starts(four_by_five, ride, marked: [1]) == [900, none, 1380, 1860]
+  expect starts("6 x 5min 310W / 3min easy", ride, marked: [1])
+    == [900, none, 1380, 1860, none, none]
 }
 
 test "a repeat that's cut to the next interval's length passes for it, until that's struck out" {
   workout = "15min warm-up, 3 x 5min 310W / 3min easy, 3min 250W"
   ride = rider.smooth([easy(900), hard(300), easy(180), hard(300), easy(180), hard(180), easy(900)])
-  expect starts(workout, ride) == [900, 1380, -1, 1860]
-  expect starts(workout, ride, struck_out: [3]) == [900, 1380, 1860, -1]
+  expect starts(workout, ride) == [900, 1380, none, 1860]
+  expect starts(workout, ride, marked: [3]) == [900, 1380, 1860, none]
 }
 
 test "a ride with no efforts, or no seconds, matches nothing" {
   legs: List<Leg> = each([], [:gap(4000)], [:stop(4000)], [easy(4000)])
-  expect starts(four_by_five, rider.smooth(legs)) == [-1, -1, -1, -1]
+  expect starts(four_by_five, rider.smooth(legs)) == [none, none, none, none]
 }
 
 test "a long break before a set that's then given up isn't taken for skipping its start" {
@@ -169,13 +153,13 @@ test "a long break before a set that's then given up isn't taken for skipping it
       + repeat
       + [easy(600)]
   )
-  expect starts(workout, ride) == [600, 660, 720, 780, 1140 + extra, 1200 + extra, -1, -1]
+  expect starts(workout, ride) == [600, 660, 720, 780, 1140 + extra, 1200 + extra, none, none]
 }
 
 test "an hour's effort is still one effort after forty junctions" {
   stretch = [Leg.steady(90, 240), :stop(20)]
   ride = rider.smooth([easy(600)] + List.filled(40, stretch).flat_map(legs => legs) + [easy(600)])
-  effort = Matching(ride, parser.parse("10min easy, 1h 240W", ftp).intervals(), ftp).efforts[0]
+  effort = Matching(ride, intervals_of("10min easy, 1h 240W"), 280).efforts[0]
   expect effort?.span.start == 600 and effort?.seconds() == 3600
 }
 
@@ -192,14 +176,14 @@ test "efforts on a rolling road, with corners to coast round, are found near whe
     seed,
   )
   found = starts(four_by_five, ride)
-  expect found[1] == -1
+  expect found[1] is none
   for position in [0, 2, 3] {
-    expect (found[position] - (900 + 480 * position)).abs() <= 120
+    expect found[position] is some(start) and (start - (900 + 480 * position)).abs() <= 120
   }
 }
 
 test "a recording with a reading only every few seconds is still matched" {
-  (legs, truth) = follow(four_by_five, 2, () => 0)
+  (legs, truth) = with_skips(four_by_five, 2, () => 0)
   readings = rider.smooth(legs).readings
   sparse =
     List.filled_by(readings.size, second => if second % 5 == 0 { readings[second] } else { none })
@@ -216,7 +200,7 @@ test "a repeat that's split by soft pedaling keeps its own place, whichever othe
 
   seed = each(0..200)
   var rng = random.new(seed)
-  intervals = parser.parse(workout, ftp).intervals()
+  intervals = intervals_of(workout)
   (planned, watts) = (intervals[0].seconds(), intervals[0].watts())
   split = rng.below(intervals.size)
   var legs = List<Leg>(), is_ridden = List<Bool>()
@@ -235,9 +219,9 @@ test "a repeat that's split by soft pedaling keeps its own place, whichever othe
   legs.push(easy(900))
   found =
     starts(workout, if each(true, false) { rider.smooth(legs) } else { rider.jagged(legs, seed) })
-  expect found.map(start => start >= 0) == is_ridden
+  expect found.map(start => start is not none) == is_ridden
   for position, start in found {
-    expect start < 0 or -30 <= start - intervals[position].due < planned
+    expect -30 <= (start else continue) - intervals[position].due < planned
   }
 }
 
@@ -252,7 +236,7 @@ test "a repeat that's split into two efforts has the place that it would have ha
   )
 
   var rng = random.new(each(0..300))
-  intervals = parser.parse(workout, ftp).intervals()
+  intervals = intervals_of(workout)
   (planned, watts) = (intervals[0].seconds(), intervals[0].watts())
 
   // Both parts are cut short, and she may or may not make up the time of the lull.
@@ -282,7 +266,8 @@ test "a repeat that's split into two efforts has the place that it would have ha
   wanted = starts(workout, rider.smooth(whole + [easy(900)]))
   found = starts(workout, rider.smooth(parted + [easy(900)]))
   later_part = intervals[split].due + first + lull
-  expect found.map(it => if it == later_part { intervals[split].due } else { it }) == wanted
+  expect found.map(it => if it == some(later_part) { some(intervals[split].due) } else { it })
+    == wanted
 }
 
 test "how she spends a planned rest changes no match, whichever repeats she rides easy" {
@@ -298,7 +283,7 @@ test "how she spends a planned rest changes no match, whichever repeats she ride
 
   var rng = random.new(each(0..200))
   var pedaled = List<Leg>(), coasted = List<Leg>()
-  for position, interval in parser.parse(workout, ftp).intervals() {
+  for position, interval in intervals_of(workout) {
     // She may coast for any part of a rest, or have the recording pause, and let it run over.
     rest = interval.rest_before + rng.below(interval.rest_before / 10)
     idle = if position == 0 { 0 } else if rng.chance(0.7) { rest } else { rng.below(rest) }
@@ -326,25 +311,22 @@ test "an effort of the planned length is matched at any power over its target, a
   planned = [5, 10, 15, 30, 60, 300][rng.below(6)]
   (target, rest) = (rng.between(280, 600), 30 * rng.between(1, 10))
   workout = "15min warm-up, 4 x {planned}s {target}W / {rest}s easy"
-  var legs = List<Leg>(), truth = List<Int>(), now = 0
-  for interval in parser.parse(workout, ftp).intervals() {
-    wait = interval.rest_before + rng.below(if rng.chance(0.7) { rest } else { 3600 })
+  (legs, truth) = follow(workout, easy, (_, interval) => {
+    extra_rest = rng.below(if rng.chance(0.7) { rest } else { 3600 })
 
     // Any length will do that's neither Cut short nor Ran long.
     seconds = rng.between(max(planned - interval.slack(), 3), interval.most_seconds())
-    legs += [easy(wait), :steady(seconds, rng.between(target, 3000))]
-    truth.push(now + wait)
-    now += wait + seconds
-  }
+    Turn { extra_rest, effort: [:steady(seconds, rng.between(target, 3000))] }
+  })
 
-  on_target = legs.map(leg => if leg is :steady(seconds, watts) {
+  at_target = legs.map(leg => if leg is :steady(seconds, watts) {
     Leg.steady(seconds, min(watts, target))
   } else {
     leg
   })
 
   found = starts(workout, rider.smooth(legs + [easy(600)]))
-  expect found == starts(workout, rider.smooth(on_target + [easy(600)]))
+  expect found == starts(workout, rider.smooth(at_target + [easy(600)]))
 
   // A few seconds are so much of the briefest that its length alone can cost it a late match.
   expect found == truth or planned == 5

@@ -1,6 +1,5 @@
-import ../rides { four_by_five }
 import ../examples/rider { Leg }
-import ../plan/parser
+import ../rides { Turn, follow, four_by_five, intervals_of, steps_of }
 
 const workouts = [
   four_by_five,
@@ -12,30 +11,30 @@ const workouts = [
 ]
 
 // Rides the intervals in `ridden` exactly, after the legs of `warm_up`, and the rest at 150 W.
-fn to_the_letter(intervals: [Interval], ridden: [Size], warm_up: List<Leg>) -> Ride {
-  var legs = warm_up
-  for position, interval in intervals {
-    if position > 0 { legs.push(:steady(interval.rest_before, 150)) }
-    for step in interval.steps {
-      legs.push(:steady(step.seconds, if ridden.has(position) { step.watts } else { 150 }))
-    }
-  }
+fn to_the_letter(plan: Str, ridden: [Size], warm_up: List<Leg>) -> Ride {
+  (legs, _) = follow(
+    plan,
+    seconds => :steady(seconds, 150),
+    (position, interval) => Turn {
+      effort: if ridden.has(position) { steps_of(interval) } else { none },
+    },
+  )
 
-  rider.smooth(legs + [:steady(600, 150)])
+  rider.smooth(warm_up + legs[1..] + [:steady(600, 150)])
 }
 
 test "a ride that follows the plan to the letter is one that the proof is about" {
-  intervals = parser.parse(workouts[each(0..workouts.size)], 280).intervals()
+  plan = workouts[each(0..workouts.size)]
   bits = each(0..16)
   all: List<Size> = [0, 1, 2, 3]
   ridden = all.filter(position => (bits >> position) & 1 == 1)
-  expect is_ideal(to_the_letter(intervals, ridden, [:steady(900, 150)]), intervals, 280, ridden)
+  expect is_ideal(to_the_letter(plan, ridden, [:steady(900, 150)]), intervals_of(plan), 280, ridden)
 }
 
 test "it still is with a weak climb in the warm-up, but not with a strong one or a late start" {
-  intervals = parser.parse(four_by_five, 280).intervals()
   ridden: List<Size> = [0, 2]
   (watts, after, is_covered) = each((280, 300, true), (310, 300, false), (150, 301, false))
   warm_up: List<Leg> = [:steady(300, 150), :steady(300, watts), :steady(after, 150)]
-  expect is_ideal(to_the_letter(intervals, ridden, warm_up), intervals, 280, ridden) == is_covered
+  ride = to_the_letter(four_by_five, ridden, warm_up)
+  expect is_ideal(ride, intervals_of(four_by_five), 280, ridden) == is_covered
 }

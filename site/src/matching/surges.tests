@@ -1,9 +1,8 @@
 import random { Rng }
 import ../examples/rider { Leg }
-import ../plan/parser
 import ../plan/plan { Interval }
-import ../review/review { Review }
 import ../ride/span { Span }
+import ../rides { Turn, expect_starts, follow, intervals_of, starts, steps_of }
 
 const long_intervals = [
   "3 x (2min 92%, 1min 110%)",
@@ -39,51 +38,22 @@ fn is_long(interval: Interval) -> Bool { interval.seconds() > 300 }
 
 // A long, steady interval is ridden in surges and lulls that average out at its target.
 fn ridden(interval: Interval, edit rng: Rng) -> List<Leg> {
-  if interval.steps.size > 1 or not is_long(interval) {
-    return interval.steps.map(step => Leg.steady(step.seconds, step.watts))
-  }
+  if interval.steps.size > 1 or not is_long(interval) { return steps_of(interval) }
 
   (seconds, swing) = (30 * rng.between(1, 2), rng.between(20, 60))
   wave = [Leg.steady(seconds, interval.watts() + swing), :steady(seconds, interval.watts() - swing)]
   List.filled(interval.seconds() / seconds / 2, wave).flat_map(legs => legs)
 }
 
-// She rides easily through the intervals that she leaves out. Returns the legs, and when each
-// interval really started.
-fn follow(
-  intervals: [Interval],
-  is_ridden: [Bool],
-  most_extra_rest: Int,
-  edit rng: Rng,
-) -> (List<Leg>, List<Int?>) {
-  var legs = List<Leg>(), truth = List<Int?>(), now = 0
-  for position, interval in intervals {
-    extra = if is_long(interval) { rng.between(0, most_extra_rest) } else { 0 }
-    legs.push(:steady(interval.rest_before + extra, 154))
-    now += interval.rest_before + extra
-    truth.push(if is_ridden[position] { some(now) } else { none })
-    legs += if is_ridden[position] {
-      ridden(interval, edit rng)
-    } else {
-      [:steady(interval.seconds(), 154)]
-    }
-
-    now += interval.seconds()
-  }
-
-  (legs + [:steady(900, 154)], truth)
-}
-
 test "whichever long intervals and short sets she leaves out, those that she rode keep their efforts" {
   set_time_limit(120s)
   seed = each(0..600)
   var rng = random.new(seed)
-  plan = parser.parse(any_plan(edit rng), 280)
-  intervals = plan.intervals()
+  plan = any_plan(edit rng)
 
   // A set is ridden or left out as a whole.
   var is_ridden = List<Bool>()
-  for interval in intervals {
+  for interval in intervals_of(plan) {
     is_in_a_set = interval.rest_before < 240
     is_ridden.push(
       if is_in_a_set {
@@ -94,13 +64,19 @@ test "whichever long intervals and short sets she leaves out, those that she rod
     )
   }
 
-  (legs, truth) = follow(intervals, is_ridden, 60 * rng.below(2), edit rng)
+  most_extra_rest = 60 * rng.below(2)
+  (workout, truth) = follow(
+    plan,
+    seconds => :steady(seconds, 154),
+    (position, interval) => Turn {
+      extra_rest: if is_long(interval) { rng.between(0, most_extra_rest) } else { 0 },
+      effort: if is_ridden[position] { ridden(interval, edit rng) } else { none },
+    },
+  )
+
+  legs = workout + [:steady(900, 154)]
   ride = if rng.chance(0.5) { rider.smooth(legs) } else { rider.jagged(legs, seed) }
-  found = Review(plan, ride).repeats.map(it => it.performance()?.effort.span.start)
-  expect found.map(it => it is not none) == is_ridden
-  for position, start in found {
-    expect ((start else 0) - (truth[position] else 0)).abs() <= 30
-  }
+  expect_starts(plan, ride, truth)
 }
 
 // Several of each of these, less their rests or with them, come to about the power of a long one.
@@ -130,10 +106,6 @@ fn set_beside_long_ones(edit rng: Rng) -> (Text, Span) {
   }
 }
 
-fn steps_of(interval: Interval, percent: Int = 100) -> List<Leg> {
-  interval.steps.map(step => Leg.steady(step.seconds, step.watts * percent / 100))
-}
-
 // She pedals, coasts or has the recording pause, or else coasts for a while and then it pauses.
 fn resting(seconds: Int, way: Int) -> List<Leg> {
   match way {
@@ -141,15 +113,6 @@ fn resting(seconds: Int, way: Int) -> List<Leg> {
     1 => [:stop(seconds)]
     2 => [:gap(seconds)]
     else => [:stop(seconds / 3), :gap(seconds - seconds / 3)]
-  }
-}
-
-// Each interval has an effort within 30 seconds of when she started it, or none if she didn't.
-fn expect_starts(review: Review, truth: [Int?]) {
-  found = review.repeats.map(it => it.performance()?.effort.span.start)
-  expect found.map(it => it is not none) == truth.map(it => it is not none)
-  for position, start in found {
-    expect ((start else 0) - (truth[position] else 0)).abs() <= 30
   }
 }
 
@@ -161,8 +124,8 @@ test "repeats keep their efforts however she spends their rests, and whenever sh
 
   // The overs of a block could pass for this last set, which she leaves out with the long ones.
   has_overs = workout.contains("1min 110%")
-  plan = parser.parse(if has_overs { "{workout}\n4 x 1min 120% / 2min easy" } else { workout }, 280)
-  intervals = plan.intervals()
+  plan = if has_overs { "{workout}\n4 x 1min 120% / 2min easy" } else { workout }
+  intervals = intervals_of(plan)
   var now = if has_overs {
     intervals[set.start].due + rng.below(300)
   } else {
@@ -181,40 +144,31 @@ test "repeats keep their efforts however she spends their rests, and whenever sh
 
   legs.push(:steady(3600, 150))
   ride = if rng.chance(0.5) { rider.smooth(legs) } else { rider.jagged(legs, seed) }
-  expect_starts(Review(plan, ride), truth)
+  expect_starts(plan, ride, truth)
 }
 
 test "a long interval keeps its effort through a stop, unless that parts it into two repeats" {
   set_time_limit(120s)
-  seed = each(0..600)
-  var rng = random.new(seed)
-  (workout, set) = set_beside_long_ones(edit rng)
-  plan = parser.parse(workout, 280)
-  intervals = plan.intervals()
-  repeat = intervals[set.start]
-  var legs = List<Leg>(), truth = List<Int?>(), now = 0
-  for position, interval in intervals {
-    legs.push(:steady(interval.rest_before, 154))
-    now += interval.rest_before
-    truth.push(if set.has(position) { none } else { some(now) })
-    now += interval.seconds()
-    if set.has(position) {
-      legs.push(:steady(interval.seconds(), 154))
-      continue
-    }
+  var rng = random.new(each(0..600))
+  (plan, set) = set_beside_long_ones(edit rng)
+  repeat = intervals_of(plan)[set.start]
+  (legs, truth) = follow(
+    plan,
+    seconds => :steady(seconds, 154),
+    (position, interval) => {
+      if set.has(position) { return Turn { effort: none } }
+      first = 30 * rng.between(interval.seconds() / 120, interval.seconds() / 40)
+      parts = [first, interval.seconds() - first]
+      is_two_repeats =
+        parts.all(it => repeat.seconds() - repeat.slack() <= it <= repeat.most_seconds())
+      stop = resting(if is_two_repeats { 0 } else { rng.between(15, 180) }, rng.between(1, 3))
+      (before, after) =
+        (Leg.steady(parts[0], interval.watts()), Leg.steady(parts[1], interval.watts()))
+      Turn { effort: [before] + stop + [after] }
+    },
+  )
 
-    first = 30 * rng.between(interval.seconds() / 120, interval.seconds() / 40)
-    parts = [first, interval.seconds() - first]
-    is_two_repeats =
-      parts.all(it => repeat.seconds() - repeat.slack() <= it <= repeat.most_seconds())
-    stop = if is_two_repeats { 0 } else { rng.between(15, 180) }
-    legs += [Leg.steady(parts[0], interval.watts())]
-      + resting(stop, rng.between(1, 3))
-      + [:steady(parts[1], interval.watts())]
-    now += stop
-  }
-
-  expect_starts(Review(plan, rider.smooth(legs + [:steady(3600, 154)])), truth)
+  expect_starts(plan, rider.smooth(legs + [:steady(3600, 154)]), truth)
 }
 
 test "a rest with the recording paused changes no match, though it could hide a longer interval" {
@@ -224,16 +178,15 @@ test "a rest with the recording paused changes no match, though it could hide a 
   set = "{rng.between(2, 5)} x {planned}s 105% / {rest}s easy"
   long = "{planned + rng.between(rest / 2, 2 * rest)}s 105%, {rest}s easy"
   parts = if rng.chance(0.5) { "{set}\n{long}" } else { "{long}\n{set}" }
-  plan = parser.parse("15min warm-up\n{parts}", 280)
+  plan = "15min warm-up\n{parts}"
 
   // She rides some of the repeats easy, and leaves out the longer interval.
   warm_up = Leg.steady(900 + rng.below(2400), 160)
-  powers = List.filled_by(plan.intervals().size - 1, _ => if rng.chance(0.6) { 294 } else { 150 })
-  starts = [0, 2].map(way => {
+  powers = List.filled_by(intervals_of(plan).size - 1, _ => if rng.chance(0.6) { 294 } else { 150 })
+  found = [0, 2].map(way => {
     legs = powers.flat_map(watts => [Leg.steady(planned, watts)] + resting(rest, way))
-    review = Review(plan, rider.smooth([warm_up] + legs + [:steady(3600, 150)]))
-    review.repeats.map(it => it.performance()?.effort.span.start)
+    starts(plan, rider.smooth([warm_up] + legs + [:steady(3600, 150)]))
   })
 
-  expect starts[1] == starts[0]
+  expect found[1] == found[0]
 }

@@ -2,15 +2,14 @@ import random
 import ../examples/rider { Leg }
 import ../format { clock }
 import ../matching/matching { Matching }
-import ../plan/parser
-import ../rides { four_by_five, review_of, told, written }
-import ./wording
+import ../rides { four_by_five, intervals_of, review_of, told, written }
 import ./review { Review }
+import ./wording
 
 // Rides the legs between two minutes of easy pedaling, as an attempt at the one interval.
 fn perform(legs: List<Leg>, workout: Str = "5min 300W") -> Performance {
   ride = rider.smooth([:steady(120, 150)] + legs + [:steady(120, 150)])
-  intervals = parser.parse("2min easy, {workout}", 280).intervals()
+  intervals = intervals_of("2min easy, {workout}")
   effort = Matching(ride, intervals, 280).efforts[0] else panic("no effort was found")
   Performance(ride, intervals[0], effort)
 }
