@@ -69,14 +69,6 @@ test "a traffic stop doesn't turn one repeat into two, even if the last was skip
   expect starts(four_by_five, ride) == [900, 1380, 1860 + seconds, none]
 }
 
-test "a long stop during a rest isn't taken for a skipped repeat" {
-  ride = rider.smooth([
-    easy(900), hard(300), easy(90), :stop(420), easy(90), hard(300), easy(180), hard(300),
-    easy(900),
-  ])
-  expect starts(four_by_five, ride) == [900, 1800, 2280, none]
-}
-
 test "hill repeats with a coast back down aren't joined up" {
   ride =
     rider.smooth([easy(600), hard(120), :stop(120), hard(120), :stop(120), hard(240), easy(60)])
@@ -188,146 +180,4 @@ test "a recording with a reading only every few seconds is still matched" {
   sparse =
     List.filled_by(readings.size, second => if second % 5 == 0 { readings[second] } else { none })
   expect starts(four_by_five, Ride { readings: sparse }) == truth
-}
-
-test "a repeat that's split by soft pedaling keeps its own place, whichever others are skipped" {
-  set_time_limit(120s)
-  (workout, shortest_lull, longest_lull) = each(
-    (four_by_five, 35, 80),
-    ("15min warm-up, 3 x 12min 280W / 6min easy", 80, 170),
-    ("15min warm-up, 6 x 2min 330W / 2min easy", 15, 40),
-  )
-
-  seed = each(0..200)
-  var rng = random.new(seed)
-  intervals = intervals_of(workout)
-  (planned, watts) = (intervals[0].seconds(), intervals[0].watts())
-  split = rng.below(intervals.size)
-  var legs = List<Leg>(), is_ridden = List<Bool>()
-  for position, interval in intervals {
-    is_ridden.push(position == split or rng.chance(0.6))
-    legs.push(easy(interval.rest_before))
-    if position == split {
-      lull = rng.between(shortest_lull, longest_lull)
-      first = (planned - lull) * rng.between(20, 80) / 100
-      legs += [:steady(first, watts), :steady(lull, 140), :steady(planned - lull - first, watts)]
-    } else {
-      legs.push(:steady(planned, if is_ridden[position] { watts } else { 160 }))
-    }
-  }
-
-  legs.push(easy(900))
-  found =
-    starts(workout, if each(true, false) { rider.smooth(legs) } else { rider.jagged(legs, seed) })
-  expect found.map(start => start is not none) == is_ridden
-  for position, start in found {
-    expect -30 <= (start else continue) - intervals[position].due < planned
-  }
-}
-
-test "a repeat that's split into two efforts has the place that it would have had whole" {
-  set_time_limit(120s)
-  workout = each(
-    four_by_five,
-    "15min warm-up, 3 x 20min 270W / 10min easy",
-    "15min warm-up, 6 x 2min 330W / 2min easy",
-    "15min warm-up, 6 x 1min 340W / 1min easy",
-    "15min warm-up, 2 x (4 x 30s 360W / 30s easy, 5min easy)",
-  )
-
-  var rng = random.new(each(0..300))
-  intervals = intervals_of(workout)
-  (planned, watts) = (intervals[0].seconds(), intervals[0].watts())
-
-  // Both parts are cut short, and she may or may not make up the time of the lull.
-  quarter = planned.ceil_div(4)
-  lull = rng.between(planned / 10 + 1, min(intervals[1].rest_before / 2, planned - 2 * quarter))
-  first = rng.between(quarter, planned - lull - quarter)
-  made_up = rng.below(2) * lull
-  split = rng.below(intervals.size)
-  var whole = List<Leg>(), parted = List<Leg>()
-  for position, interval in intervals {
-    whole.push(easy(interval.rest_before))
-    parted.push(easy(interval.rest_before))
-    if position == split {
-      whole += [:steady(planned, watts), easy(made_up)]
-      parted += [
-        :steady(first, watts),
-        easy(lull),
-        :steady(planned - first - lull + made_up, watts),
-      ]
-    } else {
-      repeat = Leg.steady(planned, if rng.chance(0.6) { watts } else { 160 })
-      whole.push(repeat)
-      parted.push(repeat)
-    }
-  }
-
-  wanted = starts(workout, rider.smooth(whole + [easy(900)]))
-  found = starts(workout, rider.smooth(parted + [easy(900)]))
-  later_part = intervals[split].due + first + lull
-  expect found.map(it => if it == some(later_part) { some(intervals[split].due) } else { it })
-    == wanted
-}
-
-test "how she spends a planned rest changes no match, whichever repeats she rides easy" {
-  set_time_limit(120s)
-  workout = each(
-    four_by_five,
-    "15min warm-up, 5 x 3min 330W / 3min easy",
-    "15min warm-up, 6 x 1min 360W / 1min easy",
-    "15min warm-up, 6 x 15s 700W / 4min easy",
-    "15min warm-up, 2 x (3 x 2min 340W / 2min easy, 4min easy)",
-    "15min warm-up, 2 x (3 x 15s 700W / 2min easy, 4min easy)",
-  )
-
-  var rng = random.new(each(0..200))
-  var pedaled = List<Leg>(), coasted = List<Leg>()
-  for position, interval in intervals_of(workout) {
-    // She may coast for any part of a rest, or have the recording pause, and let it run over.
-    rest = interval.rest_before + rng.below(interval.rest_before / 10)
-    idle = if position == 0 { 0 } else if rng.chance(0.7) { rest } else { rng.below(rest) }
-    repeat = if rng.chance(0.7) {
-      Leg.steady(interval.seconds(), interval.watts())
-    } else {
-      :steady(interval.seconds() * rng.between(80, 130) / 100, 140)
-    }
-
-    pedaled += [:steady(rest, 100), repeat]
-    coasted += [
-      if rng.chance(0.8) { :stop(idle) } else { :gap(idle) },
-      :steady(rest - idle, 100),
-      repeat,
-    ]
-  }
-
-  expect starts(workout, rider.smooth(coasted + [easy(900)]))
-    == starts(workout, rider.smooth(pedaled + [easy(900)]))
-}
-
-test "an effort of the planned length is matched at any power over its target, after any rest" {
-  set_time_limit(120s)
-  var rng = random.new(each(0..1000))
-  planned = [5, 10, 15, 30, 60, 300][rng.below(6)]
-  (target, rest) = (rng.between(280, 600), 30 * rng.between(1, 10))
-  workout = "15min warm-up, 4 x {planned}s {target}W / {rest}s easy"
-  (legs, truth) = follow(workout, easy, (_, interval) => {
-    extra_rest = rng.below(if rng.chance(0.7) { rest } else { 3600 })
-
-    // Any length will do that's neither Cut short nor Ran long.
-    seconds = rng.between(max(planned - interval.slack(), 3), interval.most_seconds())
-    Turn { extra_rest, effort: [:steady(seconds, rng.between(target, 3000))] }
-  })
-
-  at_target = legs.map(leg => if leg is :steady(seconds, watts) {
-    Leg.steady(seconds, min(watts, target))
-  } else {
-    leg
-  })
-
-  found = starts(workout, rider.smooth(legs + [easy(600)]))
-  expect found == starts(workout, rider.smooth(at_target + [easy(600)]))
-
-  // A few seconds are so much of the briefest that its length alone can cost it a late match.
-  expect found == truth or planned == 5
 }

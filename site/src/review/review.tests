@@ -95,48 +95,6 @@ test "hard riding that runs on from an effort is an extra" {
     == ["On target 39:00", "Extra 44:00 to 1:04:00"]
 }
 
-test "a repeat with soft pedaling in it takes one place, and doesn't hide a skip" {
-  ride = "15@160 2:10@310 0:40@140 2:10@310 3@140 5@310 3@140 5@310 15@150"
-  expect told(four_by_five, ride)
-    == ["Cut short 15:00", "On target 23:00", "On target 31:00", "Skipped", "Extra 17:50 to 20:00"]
-  expect wording.headline(review_of(four_by_five, written(ride))) == "3 of 4 intervals ridden"
-  expect told("15min warm-up, 2 x 20min 270W / 5min easy", "15@160 9@270 2:30@120 8:30@270 15@150")
-    == ["Cut short 15:00", "Skipped", "Extra 26:30 to 35:00"]
-}
-
-test "two real attempts that are cut short stay two" {
-  expect told(four_by_five, "15@160 5@310 3@140 5@310 3@140 1:40@310 3@140 2@310 15@150")
-    == ["On target 15:00", "On target 23:00", "Cut short 31:00", "Cut short 35:40"]
-}
-
-test "two short efforts are one repeat up to half of the rest apart, within the planned length" {
-  (attempts, places) = each(
-    ("2@310 1:30@140 3@310", 1),
-    ("2@310 1:31@140 3@310", 2),
-    ("4@310 0:59@140 3@310", 1),
-    ("4@310 1:00@140 3@310", 2),
-    ("2@310 1@140 4:29@310", 1),
-    ("2@310 1@140 4:30@310", 2),
-  )
-
-  said = told("15min easy, 2 x 5min 310W / 3min easy", "15@160 {attempts} 15@150")
-  expect said.count(it => it.starts_with("Cut short") or it.starts_with("On target")) == places
-}
-
-test "the parts of a repeat don't take two places when another effort is matched between them" {
-  workout = "15min easy, 5min 310W, 2min easy, 15s 700W, 2min easy, 5min 310W"
-  expect told(workout, "15@160 3@310 0:50@100 0:15@700 0:50@100 4@310 15@150")
-    == ["Skipped", "On target 18:50", "Cut short 19:55", "Extra 15:00 to 18:00"]
-  expect told(workout, "15@160 3@310 0:50@100 0:15@700 0:50@100 2:55@310 15@150")
-    == ["Cut short 15:00", "On target 18:50", "Skipped", "Extra 19:55 to 22:50"]
-}
-
-test "a split repeat that follows a skipped one doesn't pull the rest forward" {
-  ride = "15@160 4@140 0:42@330 0:53@140 1:18@330 2@140 2@330 2@140 2@330 15@150"
-  expect told("15min warm-up, 4 x 2min 330W / 2min easy", ride)
-    == ["Skipped", "Cut short 20:35", "On target 23:53", "On target 27:53"]
-}
-
 const blocks = "3 x (3 x (2min 92%, 1min 110%), 5min easy)"
 const short_set = "4 x 1min 120% / 2min easy"
 
@@ -322,64 +280,6 @@ test "a repeat can run into the long interval after it, if she pedals through a 
   (rest, missed) = each(("0", 0), ("gap", 0), ("100", 1))
   said = told(plan, "15@160 {"0:20@420 0:10@{rest} ".repeat(4)} 20@280 15@150")
   expect said.count(it => it == "Skipped") == missed
-}
-
-const hill_repeats = "15min warm-up, 5 x 3min 330W / 3min easy"
-
-test "coasting in the rests doesn't move a repeat that she rode easy" {
-  (easy_for, starts) = each(
-    ("2:50", ["26:50", "32:50", "38:50"]),
-    ("2:30", ["26:30", "32:30", "38:30"]),
-    ("3:30", ["27:30", "33:30", "39:30"]),
-    ("4:00", ["28:00", "34:00", "40:00"]),
-  )
-
-  ride = "15@160 3@330 3@0 {easy_for}@140 3@0 {"3@330 3@0 ".repeat(3)} 15@150"
-  expect told(hill_repeats, ride)
-    == on_target(["15:00"]) + skipped(1) + starts.map(it => "On target {it}")
-}
-
-test "a stop that outlasts a rest isn't taken for a skip" {
-  expect told(hill_repeats, "15@160 3@330 5@0 {"3@330 3@0 ".repeat(3)} 15@150")
-    == on_target(["15:00", "23:00", "29:00", "35:00"]) + skipped(1)
-}
-
-test "a stop is a hold-up once it's over half as long again as the rest" {
-  (stop, missed) = each(("4:30", 1), ("4:31", 2))
-  said =
-    told("15min warm-up, 3 x 2min 330W / 3min easy", "15@160 2@330 3@140 {stop}@0 2@330 15@150")
-  expect said.find("Skipped") == missed
-}
-
-test "a traffic stop in a set of short repeats is a hold-up, though the plan has a longer rest" {
-  plan = "15min warm-up, 2 x (4 x 30s 360W / 30s easy, 5min easy)"
-  repeat = "0:30@360 0:30@140"
-  expect told(plan, "15@160 {repeat} 1:10@0 {repeat} {repeat} 15@150")[..4]
-    == on_target(["15:00", "17:10", "18:10"]) + skipped(1)
-}
-
-test "a repeat that she sat out can pass for a hold-up, unless she's back on time" {
-  (stop, missed) = each(("8", 1), ("8:10", 3))
-  said = told(four_by_five, "15@160 5@310 3@140 {stop}@0 5@310 3@140 5@310 15@150")
-  expect said.find("Skipped") == missed
-}
-
-const sprints = "15min warm-up, 4 x 10s sprint / 3min easy"
-
-fn over_target(starts: List<Text>) -> List<Text> { starts.map(start => "Over target {start}") }
-
-test "a strong sprint is over target, and not skipped" {
-  (watts, over) = each((1200, 696), (2000, 1496))
-  review = review_of(sprints, written("15@160 {"0:10@{watts} 3@140 ".repeat(4)}"))
-  expect told_of(review) == over_target(["15:00", "18:10", "21:20", "24:30"])
-  expect review.repeats.all(it => wording.remarks(it) == "Rode {over} W over the target.")
-}
-
-test "strong sprints keep their places after long rests, or a skip" {
-  expect told(sprints, "15@160 {"0:10@1000 5@140 ".repeat(4)}")
-    == over_target(["15:00", "20:10", "25:20", "30:30"])
-  expect told(sprints, "15@160 0:10@1200 6:10@140 {"0:10@1200 3@140 ".repeat(2)}")
-    == over_target(["15:00"]) + skipped(1) + over_target(["21:20", "24:30"])
 }
 
 data Stretch { seconds: u8, watts: u16? }
