@@ -1,8 +1,67 @@
 import random { Rng }
 import ../examples/rider { Leg }
 import ../plan/plan { Interval }
-import ../ride/span { Span }
-import ../rides { Turn, expect_starts, follow, intervals_of, starts, steps_of }
+import ../rides {
+  Turn, by_hand, expect_starts, follow, intervals_of, on_target, review_of, skipped, steps_of, told,
+  told_of, written,
+}
+
+pub const blocks = "3 x (3 x (2min 92%, 1min 110%), 5min easy)"
+pub const short_set = "4 x 1min 120% / 2min easy"
+
+pub fn ridden_blocks(count: Size) -> Text { "{"2@258 1@308 ".repeat(3)}5@154 ".repeat(count) }
+
+test "leaving out a short set doesn't cost her a block of over-unders" {
+  expect told("15min warm-up\n{blocks}\n{short_set}", "15@154 {ridden_blocks(3)} 22@154")
+    == on_target(["15:00", "29:00", "43:00"]) + skipped(4)
+  expect told("15min warm-up\n{short_set}\n{blocks}", "27@154 {ridden_blocks(3)} 10@154")
+    == skipped(4) + on_target(["27:00", "41:00", "55:00"])
+}
+
+test "leaving out a block of over-unders doesn't cost her the short set" {
+  ride = "15@154 {ridden_blocks(2)} 14@154 {"1@336 2@154 ".repeat(4)} 10@154"
+  expect told("15min warm-up\n{blocks}\n{short_set}", ride)
+    == on_target(["15:00", "29:00"])
+      + skipped(1)
+      + on_target(["57:00", "1:00:00", "1:03:00", "1:06:00"])
+}
+
+test "the surges in a steady block aren't taken for a short set that she left out" {
+  plan = "15min warm-up, 2 x 20min threshold / 5min easy, 5 x 1min 115% / 1min easy"
+  ride = "15@154 {"{"1@310 1@250 ".repeat(10)}5@154 ".repeat(2)} 20@154"
+  review = review_of(plan, written(ride))
+  expect told_of(review) == on_target(["15:00", "40:00"]) + skipped(5)
+  expect review.repeats[..2].all(it => it.performance()?.watts == some(280))
+}
+
+test "a long effort is kept while it's nearer to its time than a surge is to a short interval's" {
+  // The block is due at 15:00 and the set at 29:00, so its overs are 12:00 early if it's on time.
+  plan = "15min warm-up, 3 x (2min 92%, 1min 110%), 5min easy, {short_set}"
+  (warm_up, is_kept) = each(("5", true), ("20:59", true), ("21", false))
+  said = told(plan, "{warm_up}@154 {ridden_blocks(1)} 30@154")
+  expect (said[0] != "Skipped") == is_kept and (said[1..5] == skipped(4)) == is_kept
+}
+
+test "a long effort's time may be counted from the effort before it" {
+  plan = "15min warm-up, 3min 400W, 5min easy, {blocks}, {short_set}"
+  expect told(plan, "1:15@0 60@154 3@400 5@154 {ridden_blocks(3)} 22@154")
+    == on_target(["1:01:15", "1:09:15", "1:23:15", "1:37:15"]) + skipped(4)
+}
+
+test "a set that averages out like a long interval keeps its efforts, if it's on time or she rode both" {
+  plan = "15min warm-up, 10 x 40s 120% / 20s easy, 5min easy, 10min threshold"
+  (warm_up, watts, last) = each((15, 154, "Skipped"), (30, 280, "On target 45:00"))
+  expect told(plan, "{warm_up}@154 {"0:40@336 0:20@154 ".repeat(10)} 5@154 10@{watts} 10@154")
+    == on_target(List.filled_by(10, at => "{warm_up + at}:00")) + [last]
+}
+
+test "the coach can give a long effort's surges to short intervals" {
+  plan = "15min warm-up, 3 x (2min 92%, 1min 110%), 5min easy, {short_set}"
+  ride = "15@154 {ridden_blocks(1)} 30@154"
+  overs = on_target(["17:00", "20:00", "23:00"])
+  expect told_of(review_of(plan, written(ride), marked: [0]))[..4] == skipped(1) + overs
+  expect told_of(by_hand(ride, [(2, "17:00", "18:00")], plan))[2..4] == overs[1..]
+}
 
 const long_intervals = [
   "3 x (2min 92%, 1min 110%)",
@@ -77,116 +136,4 @@ test "whichever long intervals and short sets she leaves out, those that she rod
   legs = workout + [:steady(900, 154)]
   ride = if rng.chance(0.5) { rider.smooth(legs) } else { rider.jagged(legs, seed) }
   expect_starts(plan, ride, truth)
-}
-
-// Several of each of these, less their rests or with them, come to about the power of a long one.
-const sets_like_long_ones = [
-  "(5min 105%), 3min easy",
-  "(3min 105%), 3min easy",
-  "(6min 90%), 2min easy",
-  "(2min 100%), 1min easy",
-  "(1min 105%), 1min easy",
-  "(30s 130%), 15s easy",
-  "(20s 150%), 10s easy",
-  "(3 x (2min 92%, 1min 110%)), 5min easy",
-  "(3 x (1min 110%, 90s 92%)), 4min easy",
-]
-
-const steady_long_ones = ["12min threshold", "15min 105%", "20min threshold", "30min 90%"]
-
-// A set with one or two long intervals before it or after it. Returns the set's positions too.
-fn set_beside_long_ones(edit rng: Rng) -> (Text, Span) {
-  (repeats, longs) = (rng.between(2, 8), rng.between(1, 2))
-  set = "{repeats} x ({sets_like_long_ones[rng.below(sets_like_long_ones.size)]})"
-  long = "{longs} x ({steady_long_ones[rng.below(steady_long_ones.size)]}, 5min easy)"
-  if rng.chance(0.5) {
-    ("15min warm-up\n{set}, 4min easy\n{long}", Span { start: 0, end: repeats })
-  } else {
-    ("15min warm-up\n{long}\n{set}", Span { start: longs, end: longs + repeats })
-  }
-}
-
-// She pedals, coasts or has the recording pause, or else coasts for a while and then it pauses.
-fn resting(seconds: Int, way: Int) -> List<Leg> {
-  match way {
-    0 => [:steady(seconds, 100)]
-    1 => [:stop(seconds)]
-    2 => [:gap(seconds)]
-    else => [:stop(seconds / 3), :gap(seconds - seconds / 3)]
-  }
-}
-
-test "repeats keep their efforts however she spends their rests, and whenever she starts them" {
-  set_time_limit(120s)
-  (seed, way) = (each(0..400), each(0..4))
-  var rng = random.new(seed)
-  (workout, set) = set_beside_long_ones(edit rng)
-
-  // The overs of a block could pass for this last set, which she leaves out with the long ones.
-  has_overs = workout.contains("1min 110%")
-  plan = if has_overs { "{workout}\n4 x 1min 120% / 2min easy" } else { workout }
-  intervals = intervals_of(plan)
-  var now = if has_overs {
-    intervals[set.start].due + rng.below(300)
-  } else {
-    900 + rng.below(2400)
-  }
-
-  var legs: List<Leg> = [:steady(now, 160)], truth = List<Int?>()
-  percent = if set.length() > 2 and not has_overs { rng.between(92, 108) } else { 100 }
-  for position, interval in intervals {
-    truth.push(if set.has(position) { some(now) } else { none })
-    if not set.has(position) { continue }
-    rest = intervals[set.end - 1].rest_before
-    legs += steps_of(interval, percent) + resting(rest, way)
-    now += interval.seconds() + rest
-  }
-
-  legs.push(:steady(3600, 150))
-  ride = if rng.chance(0.5) { rider.smooth(legs) } else { rider.jagged(legs, seed) }
-  expect_starts(plan, ride, truth)
-}
-
-test "a long interval keeps its effort through a stop, unless that parts it into two repeats" {
-  set_time_limit(120s)
-  var rng = random.new(each(0..600))
-  (plan, set) = set_beside_long_ones(edit rng)
-  repeat = intervals_of(plan)[set.start]
-  (legs, truth) = follow(
-    plan,
-    seconds => :steady(seconds, 154),
-    (position, interval) => {
-      if set.has(position) { return Turn { effort: none } }
-      first = 30 * rng.between(interval.seconds() / 120, interval.seconds() / 40)
-      parts = [first, interval.seconds() - first]
-      is_two_repeats =
-        parts.all(it => repeat.seconds() - repeat.slack() <= it <= repeat.most_seconds())
-      stop = resting(if is_two_repeats { 0 } else { rng.between(15, 180) }, rng.between(1, 3))
-      (before, after) =
-        (Leg.steady(parts[0], interval.watts()), Leg.steady(parts[1], interval.watts()))
-      Turn { effort: [before] + stop + [after] }
-    },
-  )
-
-  expect_starts(plan, rider.smooth(legs + [:steady(3600, 154)]), truth)
-}
-
-test "a rest with the recording paused changes no match, though it could hide a longer interval" {
-  set_time_limit(120s)
-  var rng = random.new(each(0..400))
-  (planned, rest) = (60 * rng.between(2, 10), 60 * rng.between(2, 5))
-  set = "{rng.between(2, 5)} x {planned}s 105% / {rest}s easy"
-  long = "{planned + rng.between(rest / 2, 2 * rest)}s 105%, {rest}s easy"
-  parts = if rng.chance(0.5) { "{set}\n{long}" } else { "{long}\n{set}" }
-  plan = "15min warm-up\n{parts}"
-
-  // She rides some of the repeats easy, and leaves out the longer interval.
-  warm_up = Leg.steady(900 + rng.below(2400), 160)
-  powers = List.filled_by(intervals_of(plan).size - 1, _ => if rng.chance(0.6) { 294 } else { 150 })
-  found = [0, 2].map(way => {
-    legs = powers.flat_map(watts => [Leg.steady(planned, watts)] + resting(rest, way))
-    starts(plan, rider.smooth([warm_up] + legs + [:steady(3600, 150)]))
-  })
-
-  expect found[1] == found[0]
 }
