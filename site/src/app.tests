@@ -17,6 +17,26 @@ test "the page opens on an example, and says how it went" {
     == ["On target", "Interrupted", "On target", "Skipped", "Faded", "Cut short"]
 }
 
+test "the workout that README.md begins with is reviewed as it says" {
+  tab = open_page()
+  tab.click("Paste plan and ride")
+  tab.type("FTP in watts", "280")
+  tab.type("Plan", "1min warm-up, 3 x 1min 300W / 1min easy")
+  readings = [(6, 150), (6, 300), (18, 150), (3, 320), (3, 260), (6, 150)]
+  tab.paste("Ride", readings.map(((count, watts)) => "{watts} ".repeat(count)).join(""))
+  tab.type("Seconds per reading", "10")
+  expect tab.texts(css(".preview p"))
+    == ["3 intervals in 7:00", "This ride is 7:00 long, with nothing missing."]
+  tab.click("Match them up")
+  tab.click("Copy for the rider")
+  expect (tab.copied() else "").lines() == [
+    "Workout: 2 of 3 intervals ridden",
+    "1. 1 min at 300 W: On target. Held 300 W for 1:00.",
+    "2. 1 min at 300 W: Skipped. It was due at about 3:00, and no effort matches it.",
+    "3. 1 min at 300 W: Faded. The second half was 19% weaker than the first.",
+  ]
+}
+
 test "the other examples are reviewed as they were ridden" {
   tab = open_tab("/")
   tab.click("Examples")

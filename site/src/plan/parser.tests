@@ -501,6 +501,18 @@ test "any range of zones is the step that its range in percent would be" {
   expect steps("1min on\n{before}{range}{after}") == steps("1min on\n{before}{percents}{after}")
 }
 
+test "ranges of several kinds can meet in a plan" {
+  counted = parse("15min warm-up, 3-5 x 4-6min 290-310W / 3min easy", 280)
+  expect counted.intervals().map(it => (it.seconds(), it.watts())) == List.filled(4, (300, 300))
+  expect counted.seconds() == 47 * 60
+  expect steps("15min warm-up, 3-4 x 5min 300W / 3min easy")
+    == "1: Repeat it a whole number of times."
+
+  zoned = parse("15min warm-up, 20min Z2-Z3, 10min sweet spot to threshold", 280)
+  expect zoned.intervals().map(it => (it.seconds(), it.watts())) == [(600, 266)]
+  expect zoned.seconds() == 45 * 60
+}
+
 test "a range of zones gives way to a number, and words that only describe a step make none" {
   expect steps("Z4-Z5 intervals\n5min 240W Z4-Z5, 5min Z4 - 3min Z1") == "300@240* 300@200* 180@110"
   expect steps("5min tempo - sprint finish") == "300@166*"

@@ -107,6 +107,17 @@ test "a pause that's brief or slight isn't mentioned" {
   expect paused(300, :steady(70, 200)) == [:under, :ran_long]
 }
 
+test "three stops of 10 seconds count against her power, and three of 11 are pauses" {
+  (stop, verdict, said) = each(
+    ("0:10", Verdict.under, "Rode 30 W under the target."),
+    ("0:11", Verdict.interrupted, "Stopped or eased off for 0:33, and averaged 300 W apart from that."),
+  )
+
+  ride = written("15@160 {"1@300 {stop}@0 ".repeat(3)} 1:30@300 10@150")
+  only = review_of("15min warm-up, 5min 300W", ride).repeats[0]
+  expect only.verdicts() == [verdict] and wording.remarks(only) == said
+}
+
 test "one side of a stop is taken alone if it's the better fit" {
   expect paused(30, :stop(118)) == [:interrupted] and paused(30, :stop(119)) == [:cut_short]
   late = perform([:steady(57, 300), :stop(60), :steady(3, 300)], "1min 300W")

@@ -1,5 +1,5 @@
 import test_tabs { BrowserTab, becomes_true, css }
-import ../helpers { choose, enter, fill_in, open_page, small_plan, small_ride, story }
+import ../helpers { choose, enter, fill_in, lines_of, open_page, small_plan, small_ride, story }
 
 with test_tabs
 
@@ -189,6 +189,27 @@ test "the dialog warns of a clock that it can't use, and shows the pause in one 
   expect tab.is_enabled("Match them up")
 }
 
+test "the dialog can warn of two things at once, and still takes the ride" {
+  tab = open_page()
+  paces = List.filled_by(300, second => "{second},5:30,300").join("\n")
+  (table, first_warning) = each(
+    ("Moving time,Pace,Watts\n{paces}", timer_warning),
+    (
+      "Note,Watts\n10:00:00,300{"\n,300".repeat(299)}",
+      "No column for time was found, so each row counts as one second.",
+    ),
+  )
+
+  fill_in(tab, "5min hard", table)
+  expect tab.texts(css(".ride-status p")) == [
+    "This ride is 5:00 long, with nothing missing.",
+    first_warning,
+    "A column of clock times couldn't be used, so pauses may be hidden.",
+  ]
+  tab.click("Match them up")
+  expect tab.texts(css(".summary dd")) == ["5:00", "300 W", "90 kJ", "0:00"]
+}
+
 const spacing_field = "Seconds per reading"
 
 fn ride_status(tab: BrowserTab) -> List<Text> { tab.texts(css(".ride-status p")) }
@@ -296,6 +317,24 @@ test "a real gap is still missing at 5 seconds per reading, and no best effort b
   expect tab.texts(css(".summary dd")) == ["1:10", "260 W", "7 kJ", "0:45"]
   expect best(tab, 15) == "Best 15 s: 300 W, from 0:00."
   expect best(tab, 16) == "Every 16 s here has a gap in it."
+}
+
+test "hill repeats with blank rests are found at 5 seconds per reading, and so are their bests" {
+  set_time_limit(120s)
+  tab = open_page()
+  repeats = lines_of([(60, "294"), (36, "")]).repeat(4)
+  list = lines_of([(420, "160")]) + repeats + lines_of([(360, "150")])
+  fill_in(tab, "15min warm-up, 4 x 5min 105% / 3min easy, 20min threshold", list)
+  tab.type("FTP in watts", "280")
+  tab.type(spacing_field, "5")
+  expect ride_status(tab) == ["This ride is 1:37:00 long, with 12:00 missing."]
+  tab.click("Match them up")
+  expect tab.texts(css(".intervals tbody td")).chunks(7).map(cells => "{cells[1]} {cells[2]}")
+    == ["On target 35:00", "On target 43:00", "On target 51:00", "On target 59:00", "Skipped –"]
+  enter(tab, "Duration", "4-6min")
+  expect tab.texts(css(".answer")) == ["Best 5 min: 294 W, from 35:00."]
+  enter(tab, "Duration", "31m")
+  expect tab.texts(css(".answer")) == ["Best 31 min: 182 W, from 9:00."]
 }
 
 test "she can't go on without seconds per reading from 1 to 10, even with the ride left blank" {
