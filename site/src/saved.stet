@@ -11,11 +11,12 @@ pub data Saved {
   plan: Text = "",
   ftp: Ftp = 250,
   ride: Text = "",
-  struck_out: List<Size> = [],
+  marked_skipped: List<Size> = [],
   by_hand: List<SavedMatch> = [],
 }
 
-pub Saved is Json
+// The marks keep the name that they were first saved under.
+pub Saved is Json { marked_skipped as "struck_out" }
 
 pub data SavedMatch { position: Size, start: Size, end: Size }
 pub SavedMatch is Json
@@ -29,7 +30,7 @@ pub fn Saved.of(workout: Workout) -> Saved {
     plan: workout.plan_text,
     ftp: workout.plan.ftp,
     ride: pasted.write(workout.ride),
-    struck_out: workout.corrections.struck_out(),
+    marked_skipped: workout.corrections.marked_skipped(),
     by_hand: workout.corrections.hand_matches()
       .map(((position, span)) => SavedMatch { position, start: span.start, end: span.end }),
   }
@@ -39,7 +40,7 @@ pub fn Saved.of(workout: Workout) -> Saved {
 pub fn Saved.workout(self) -> Workout? {
   plan = parser.parse(@plan, @ftp) catch _ { return none }
   ride = pasted.read(@ride).ride catch _ { return none }
-  var workout = Workout { plan_text: @plan, plan, ride, corrections: Corrections(@struck_out) }
+  var workout = Workout { plan_text: @plan, plan, ride, corrections: Corrections(@marked_skipped) }
 
   // Another version of the page may have read the plan differently, so each one is checked again.
   for SavedMatch { position, start, end } in @by_hand {
@@ -56,7 +57,7 @@ test "a workout reads back with its marks and hand matches" {
   var workout = Workout("3 x 5min 300W / 3min easy", 280, ride)
   expect workout.match_by_hand(2, Span { start: 4, end: 6 }) is none
   expect workout.match_by_hand(0, Span { start: 0, end: 4 }) is none
-  workout.corrections.strike_out(1)
+  workout.corrections.mark_skipped(1)
   expect json.decode<Saved>(json.encode(Saved.of(workout))).workout() == workout
 }
 

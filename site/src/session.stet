@@ -81,7 +81,7 @@ pub fn open_own(take own: Workout) {
 // Holds another plan against the ride that's on the page.
 pub fn change_plan(text: Str, take plan: Plan) {
   changed = @workout.with_plan(text, plan)
-  if changed.corrections.struck_out() != @workout.corrections.struck_out() {
+  if changed.corrections.marked_skipped() != @workout.corrections.marked_skipped() {
     toasts.show("The intervals have changed, so mark any skipped ones again.", kind: :warning)
   }
 
@@ -96,8 +96,8 @@ pub fn change_plan(text: Str, take plan: Plan) {
 }
 
 // The coach may know what the trace can't show, such as which of several like repeats was skipped.
-pub fn strike_out(at: Size) {
-  @workout.corrections.strike_out(at)
+pub fn mark_skipped(at: Size) {
+  @workout.corrections.mark_skipped(at)
   save()
   select(at)
 }

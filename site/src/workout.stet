@@ -41,7 +41,7 @@ test "a mark stays while the intervals up to it keep their lengths" {
   unmarked = Workout("4 x 5min 300W / 3min easy", 280, Ride { readings: [200] })
   marked = Workout { ..unmarked, corrections: Corrections([1, 3]) }
   changed = marked.with_plan(text, parser.parse(text, 250))
-  expect changed.corrections.struck_out().map(at => "{at}").join(" ") == kept
+  expect changed.corrections.marked_skipped().map(at => "{at}").join(" ") == kept
 }
 
 test "a hand match stays by the same rule, and is trimmed for its new target" {

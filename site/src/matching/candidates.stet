@@ -53,7 +53,7 @@ pub fn candidates_for(
   corrections: Corrections,
 ) -> List<Pairing> {
   claim is_in_plan_order(result)
-  claim every it in result { not corrections.is_struck_out(it.slot.position) }
+  claim every it in result { not corrections.is_marked_skipped(it.slot.position) }
 
   claim has_orderly_hand_matches(result)
 
@@ -66,7 +66,7 @@ pub fn candidates_for(
   }
 
   claim every position in 0..intervals.size {
-    if not corrections.is_struck_out(position)
+    if not corrections.is_marked_skipped(position)
         and proposed_for(position, ride, intervals, ftp) returns efforts {
       every effort in efforts {
         corrections.overlap(effort.span)
@@ -93,7 +93,7 @@ pub fn candidates_for(
     }
 
     invariant every done in 0..position {
-      if not corrections.is_struck_out(done)
+      if not corrections.is_marked_skipped(done)
           and proposed_for(done, ride, intervals, ftp) returns efforts {
         every effort in efforts {
           corrections.overlap(effort.span)
@@ -108,7 +108,7 @@ pub fn candidates_for(
       }
     }
 
-    if corrections.is_struck_out(position) { continue }
+    if corrections.is_marked_skipped(position) { continue }
     if not found.has(interval.steps) {
       found[interval.steps] = search(position, ride, intervals, ftp)
       prove every at in 0..intervals.size {

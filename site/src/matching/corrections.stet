@@ -24,19 +24,21 @@ pub type Corrections { made: Map<Size, Correction> }
     }
   }
 
-pub fn Corrections.new(struck_out: [Size] = []) -> Corrections {
+pub fn Corrections.new(marked_skipped: [Size] = []) -> Corrections {
   claim every it: Size {
-    result.at(it) == if struck_out.has(it) { some(:skipped) } else { none }
+    result.at(it) == if marked_skipped.has(it) { some(:skipped) } else { none }
   }
 
   var corrections = Corrections { made: Map() }
-  for position in struck_out { corrections.strike_out(position) }
+  for position in marked_skipped { corrections.mark_skipped(position) }
   corrections
 }
 
 pub fn Corrections.at(self, position: Size) -> Correction? { @made.get(position) }
 
-pub fn Corrections.is_struck_out(self, position: Size) -> Bool { @at(position) is some(:skipped) }
+pub fn Corrections.is_marked_skipped(self, position: Size) -> Bool {
+  @at(position) is some(:skipped)
+}
 
 pub fn Corrections.is_by_hand(self, position: Size) -> Bool { @at(position) is some(:by_hand(_)) }
 
@@ -57,12 +59,12 @@ pub fn Corrections.overlap(self, span: Span) -> Bool {
 }
 
 // The positions of the intervals that are marked as skipped.
-pub fn Corrections.struck_out(self) -> List<Size> {
-  @made.keys().filter(position => @is_struck_out(position)).sorted()
+pub fn Corrections.marked_skipped(self) -> List<Size> {
+  @made.keys().filter(position => @is_marked_skipped(position)).sorted()
 }
 
-pub fn Corrections.strike_out(edit self, position: Size) {
-  claim @is_struck_out(position)
+pub fn Corrections.mark_skipped(edit self, position: Size) {
+  claim @is_marked_skipped(position)
   claim every other: Size { other == position or @at(other) == old @at(other) }
 
   @made[position] = :skipped

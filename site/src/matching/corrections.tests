@@ -48,10 +48,10 @@ test "hand matches may touch, and an interval's old one is never in the way" {
 
 test "a mark and a hand match replace each other, and undoing one doesn't bring the other back" {
   var corrections = second_and_fourth()
-  corrections.strike_out(1)
+  corrections.mark_skipped(1)
   expect corrections.at(1) == some(:skipped)
   expect corrections.try_to_match(1, 0, 20) is none
-  expect corrections.struck_out().is_empty()
+  expect corrections.marked_skipped().is_empty()
   corrections.undo(1)
   expect corrections.at(1) is none
 }
@@ -94,7 +94,7 @@ fn correct_at_random(edit rng: Rng, ride: Ride, intervals: [Interval]) -> Correc
 
     match rng.below(6) {
       0 => {
-        corrections.strike_out(position)
+        corrections.mark_skipped(position)
         model[position] = :skipped
       }
       1 => {
@@ -143,7 +143,7 @@ test "whatever she corrects, each hand match is kept as it is and no second coun
     }
 
     Span { start, end } = done.effort.span
-    expect reached <= start and not corrections.is_struck_out(repeat.position)
+    expect reached <= start and not corrections.is_marked_skipped(repeat.position)
     expect review.extras.all(it => it.end <= start or end <= it.start)
     reached = end
     if by_hand is some(span) {
@@ -168,7 +168,7 @@ test "the order in which she makes her corrections doesn't matter, and all can b
   rng.shuffle(edit positions)
   var again = Corrections()
   for at in positions {
-    if first.is_struck_out(at) { again.strike_out(at) }
+    if first.is_marked_skipped(at) { again.mark_skipped(at) }
     if first.hand_match(at) is some(span) {
       expect again.match_by_hand(at, span, ride, intervals[at]) is none
     }

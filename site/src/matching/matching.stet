@@ -30,7 +30,7 @@ pub fn Matching.new(
 ) -> Matching {
   claim result.efforts.size == intervals.size
   claim every position, effort in result.efforts {
-    if corrections.is_struck_out(position) { effort is none }
+    if corrections.is_marked_skipped(position) { effort is none }
   }
 
   // The efforts are those of the best chain, among all the candidates that aren't left out.
@@ -69,7 +69,7 @@ pub fn Matching.new(
   matching = matching_of(choice.chain, choice.candidates, intervals.size)
   prove every it in choice.matched() {
     is_candidate(it, ride, intervals, ftp, corrections)
-      and not corrections.is_struck_out(it.slot.position)
+      and not corrections.is_marked_skipped(it.slot.position)
   }
 
   proof the_first_rule_carries_over(matching, choice.matched(), ride, intervals, corrections)

@@ -110,7 +110,7 @@ test "going on to the next block a repeat early doesn't move the repeats that we
     == truth.map(start => start is none)
 }
 
-test "an interval that's struck out gives up its effort, and the rest make room" {
+test "an interval that's marked as skipped gives up its effort, and the rest make room" {
   ride = rider.smooth([easy(900), hard(300), easy(180), hard(300), easy(180), hard(300), easy(900)])
   expect starts(four_by_five, ride) == [900, 1380, 1860, none]
   expect starts(four_by_five, ride, marked: [1]) == [900, none, 1380, 1860]
@@ -118,7 +118,7 @@ test "an interval that's struck out gives up its effort, and the rest make room"
     == [900, none, 1380, 1860, none, none]
 }
 
-test "a repeat that's cut to the next interval's length passes for it, until that's struck out" {
+test "a repeat that's cut to the next interval's length passes for it, until that's marked" {
   workout = "15min warm-up, 3 x 5min 310W / 3min easy, 3min 250W"
   ride = rider.smooth([easy(900), hard(300), easy(180), hard(300), easy(180), hard(180), easy(900)])
   expect starts(workout, ride) == [900, 1380, none, 1860]

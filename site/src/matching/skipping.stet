@@ -15,7 +15,7 @@ import ./pairing { Pairing }
 // no other is matched, whichever intervals her efforts resemble. The coach may mark any of the
 // skipped ones, or none, and has matched none by hand.
 pub proof fn a_skip_shifts_nothing(ride: Ride, plan: Plan, ridden: [Size], marks: Corrections) {
-  require is_rising(ridden) and every position in ridden { not marks.is_struck_out(position) }
+  require is_rising(ridden) and every position in ridden { not marks.is_marked_skipped(position) }
   require every position: Size { not marks.is_by_hand(position) }
   claim if plan.intervals() returns intervals
       and is_ideal(ride, intervals, plan.ftp, ridden) returns true

@@ -110,7 +110,11 @@ test "a pause that's brief or slight isn't mentioned" {
 test "three stops of 10 seconds count against her power, and three of 11 are pauses" {
   (stop, verdict, said) = each(
     ("0:10", Verdict.under, "Rode 30 W under the target."),
-    ("0:11", Verdict.interrupted, "Stopped or eased off for 0:33, and averaged 300 W apart from that."),
+    (
+      "0:11",
+      Verdict.interrupted,
+      "Stopped or eased off for 0:33, and averaged 300 W apart from that.",
+    ),
   )
 
   ride = written("15@160 {"1@300 {stop}@0 ".repeat(3)} 1:30@300 10@150")

@@ -38,12 +38,12 @@ pub fn Review.new(plan: Plan, ride: Ride, corrections: Corrections = Corrections
 
   // Unless it's marked, the reason that's given for an absent one fits the recording.
   claim every at, it in result.repeats {
-    corrections.is_struck_out(at) or it.has_a_fair_reason(ride)
+    corrections.is_marked_skipped(at) or it.has_a_fair_reason(ride)
   }
 
   // One that's marked as skipped says so, and no extra shares a second with an effort.
   claim every at, it in result.repeats {
-    if corrections.is_struck_out(at) { it.outcome is :absent(:skipped, _) }
+    if corrections.is_marked_skipped(at) { it.outcome is :absent(:skipped, _) }
   }
 
   claim every it in result.repeats {
@@ -63,7 +63,7 @@ pub fn Review.new(plan: Plan, ride: Ride, corrections: Corrections = Corrections
     }
 
     invariant every at, it in repeats {
-      corrections.is_struck_out(at) or it.has_a_fair_reason(ride)
+      corrections.is_marked_skipped(at) or it.has_a_fair_reason(ride)
     }
 
     outcome: Outcome = if efforts[position] is some(effort) {
@@ -71,7 +71,7 @@ pub fn Review.new(plan: Plan, ride: Ride, corrections: Corrections = Corrections
     } else {
       (start, room) = where_due(position, intervals, efforts, ride)
       due = Span { start, end: start + interval.seconds() }
-      verdict = if corrections.is_struck_out(position) {
+      verdict = if corrections.is_marked_skipped(position) {
         :skipped
       } else {
         why_absent(due, room, ride)

@@ -50,7 +50,7 @@ test "a gap only hides a late repeat if it's as long as the repeat, and begins i
   expect of_three("{first_two} 4@150 15@gap 10@150")[2] == :skipped
 }
 
-test "a repeat that the coach strikes out is skipped, and a spare effort is an extra" {
+test "a repeat that the coach marks is skipped, and a spare effort is an extra" {
   review = review_of(three_repeats, written("{first_two} 4@300 0:09@150"), marked: [2])
   expect verdicts(review) == [:on_target, :on_target, :skipped]
   expect review.extras == [Span { start: 1320, end: 1560 }]

@@ -41,8 +41,8 @@ pub view Chart() {
 }
 
 view Story(repeat: Repeat) {
-  live is_struck_out = session.workout.corrections.is_struck_out(repeat.position)
-  live is_corrected = @is_struck_out or repeat.is_by_hand
+  live is_marked_skipped = session.workout.corrections.is_marked_skipped(repeat.position)
+  live is_corrected = @is_marked_skipped or repeat.is_by_hand
 
   <h2>
     "Interval {repeat.number()}: {wording.prescription(repeat.interval)} "
@@ -50,9 +50,9 @@ view Story(repeat: Repeat) {
   </h2>
   <p>
     <span>
-      if @is_struck_out { "You marked this one as skipped." } else { {wording.remarks(repeat)} }
+      if @is_marked_skipped { "You marked this one as skipped." } else { {wording.remarks(repeat)} }
     </span>
-    if repeat.verdict() != :skipped or @is_struck_out {
+    if repeat.verdict() != :skipped or @is_marked_skipped {
       " "
       <button
         class="link"
@@ -60,7 +60,7 @@ view Story(repeat: Repeat) {
           if @is_corrected {
             session.undo_correction(repeat.position)
           } else {
-            session.strike_out(repeat.position)
+            session.mark_skipped(repeat.position)
           }
         }
       >
@@ -69,7 +69,9 @@ view Story(repeat: Repeat) {
     }
     if repeat.is_by_hand {
       " "
-      <button class="link" on.click={session.strike_out(repeat.position)}>"Mark as skipped"</button>
+      <button class="link" on.click={session.mark_skipped(repeat.position)}>
+        "Mark as skipped"
+      </button>
     }
   </p>
 }
