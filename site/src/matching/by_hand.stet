@@ -6,6 +6,7 @@ import ./efforts { Effort }
 
 const longest_dip = 10
 
+// A second is slack if it has too little power to be part of the effort, or is missing.
 pub fn is_slack(reading: Reading, lowest_target: Int) -> Bool {
   2 * (reading else 0) < lowest_target
 }

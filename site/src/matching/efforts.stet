@@ -84,7 +84,7 @@ pub fn patience(interval: Interval) -> Int { (interval.seconds() / 20).clamp(2, 
 
 // This errs toward yes, since the verdict goes by rounded figures.
 pub fn Effort.is_on_target(self, interval: Interval) -> Bool {
-  interval.seconds() - interval.slack() <= @seconds() <= interval.most_seconds()
+  interval.least_seconds() <= @seconds() <= interval.most_seconds()
     and (@watts - interval.watts()).abs() * 100 <= interval.watts() * (interval.tolerance() + 1)
 }
 
@@ -166,7 +166,7 @@ fn fit(effort: Effort, tally: Tally, interval: Interval) -> Marks {
 
   // Bad timing costs less than 0.7 of the marks. So going too hard never takes an effort of the
   // planned length below that, and leaves any other that share of what its length earns.
-  is_planned_length = wanted - interval.slack() <= seconds <= interval.most_seconds()
+  is_planned_length = interval.least_seconds() <= seconds <= interval.most_seconds()
   least_for_power = if is_planned_length { min(0.7 / for_length, 1.0) } else { 0.7 }
 
   // Going too hard is more common than going too easy, and counts less against a match.

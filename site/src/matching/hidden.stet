@@ -14,7 +14,7 @@ const shortest_attempt = 120
 pub fn hidden_efforts(ride: Ride, interval: Interval, sides: Sides) -> List<Effort> {
   claim every it in result { it.is_within_limits(ride, interval.seconds()) }
 
-  (tolerance, slack) = (interval.tolerance(), interval.slack())
+  tolerance = interval.tolerance()
   low = interval.lowest_watts() * 80 / 100
   spells = bursts(ride, low, patience(interval))
 
@@ -48,7 +48,7 @@ pub fn hidden_efforts(ride: Ride, interval: Interval, sides: Sides) -> List<Effo
     judged = if effort.is_on_target(interval) { sides } else { Sides { ..sides, near: sides.far } }
     brisk_seconds > interval.most_seconds()
       and effort.watts * 100 >= interval.watts() * (99 - tolerance)
-      and effort.seconds() >= min(interval.seconds() - slack, shortest_attempt)
+      and effort.seconds() >= min(interval.least_seconds(), shortest_attempt)
       and judged.are_weaker(ride, effort.span, around)
   })
 }

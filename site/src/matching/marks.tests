@@ -31,7 +31,7 @@ test "an effort of the planned length is matched at any power over its target, a
     extra_rest = rng.below(if rng.chance(0.7) { rest } else { 3600 })
 
     // Any length will do that's neither Cut short nor Ran long.
-    seconds = rng.between(max(planned - interval.slack(), 3), interval.most_seconds())
+    seconds = rng.between(max(interval.least_seconds(), 3), interval.most_seconds())
     Turn { extra_rest, effort: [:steady(seconds, rng.between(target, 3000))] }
   })
 

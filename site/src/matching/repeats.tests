@@ -217,8 +217,7 @@ test "a long interval keeps its effort through a stop, unless that parts it into
       if set.has(position) { return Turn { effort: none } }
       first = 30 * rng.between(interval.seconds() / 120, interval.seconds() / 40)
       parts = [first, interval.seconds() - first]
-      is_two_repeats =
-        parts.all(it => repeat.seconds() - repeat.slack() <= it <= repeat.most_seconds())
+      is_two_repeats = parts.all(it => repeat.least_seconds() <= it <= repeat.most_seconds())
       stop = resting(if is_two_repeats { 0 } else { rng.between(15, 180) }, rng.between(1, 3))
       (before, after) =
         (Leg.steady(parts[0], interval.watts()), Leg.steady(parts[1], interval.watts()))

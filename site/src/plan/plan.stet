@@ -88,8 +88,8 @@ pub fn Interval.tolerance(self) -> Int {
   if @seconds() < 120 { 10 } else { 5 }
 }
 
-// An effort may be this many seconds short.
-pub fn Interval.slack(self) -> Size { max(@seconds() / 10, 3) }
+// The shortest that an effort may be and still be on target.
+pub fn Interval.least_seconds(self) -> Int { @seconds() - max(@seconds() / 10, 3) }
 
 // The longest that an effort may last and still be on target.
 pub fn Interval.most_seconds(self) -> Size { @seconds() + max(@seconds() / 5, 6) }

@@ -212,7 +212,7 @@ fn stopped_in(ride: Ride, effort: Effort) -> Size {
 // The workout's clock may have run on at a stop, so stops count for up to a quarter of the time.
 fn shortfall(ride: Ride, interval: Interval, effort: Effort) -> Int {
   uncounted = max(stopped_in(ride, effort) - interval.seconds() / 4, 0)
-  interval.seconds() - interval.slack() - (effort.span.length() - uncounted)
+  interval.least_seconds() - (effort.span.length() - uncounted)
 }
 
 pub fn is_cut_short(ride: Ride, interval: Interval, effort: Effort) -> Bool {
