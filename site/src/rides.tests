@@ -55,13 +55,13 @@ fn second_at(time: Str) -> Size { read_seconds(time) else panic("“{time}” is
 pub fn told(plan: Str, ride: Str) -> List<Text> { told_of(review_of(plan, written(ride))) }
 
 pub fn told_of(review: Review) -> List<Text> {
-  repeats = review.repeats.map(it => if it.performance() is some(done) {
+  said = review.entries.map(it => if it.performance() is some(done) {
     "{it.verdict().label} {clock(done.effort.span.start)}{if it.is_by_hand { " by hand" } else { "" }}"
   } else {
     Text(it.verdict().label)
   })
 
-  repeats + review.extras.map(it => "Extra {clock(it.start)} to {clock(it.end)}")
+  said + review.extras.map(it => "Extra {clock(it.start)} to {clock(it.end)}")
 }
 
 pub fn on_target(starts: List<Text>) -> List<Text> { starts.map(start => "On target {start}") }
@@ -69,11 +69,11 @@ pub fn on_target(starts: List<Text>) -> List<Text> { starts.map(start => "On tar
 pub fn skipped(count: Size) -> List<Text> { List.filled(count, "Skipped") }
 
 // The most serious verdict on each interval.
-pub fn verdicts(review: Review) -> List<Verdict> { review.repeats.map(repeat => repeat.verdict()) }
+pub fn verdicts(review: Review) -> List<Verdict> { review.entries.map(entry => entry.verdict()) }
 
 // When each interval's effort starts, or none if it has no effort.
 pub fn starts(plan: Str, ride: Ride, marked: List<Size> = []) -> List<Int?> {
-  review_of(plan, ride, marked).repeats.map(it => it.performance()?.effort.span.start)
+  review_of(plan, ride, marked).entries.map(it => it.performance()?.effort.span.start)
 }
 
 // Each interval has an effort within 30 seconds of when she started it, or none if she didn't.

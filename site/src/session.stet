@@ -4,7 +4,7 @@ import widgets/toasts
 import ./chart/viewport { Viewport }
 import ./examples/examples { Example }
 import ./plan/plan { Plan }
-import ./review/review { Repeat, Review }
+import ./review/review { Entry, Review }
 import ./review/wording
 import ./ride/best { Best, best_effort }
 import ./ride/span { Span }
@@ -32,7 +32,7 @@ pub live duration = if @pointed_at is none { @picked } else { @pointed_at }
 pub live review = Review(@workout.plan, @workout.ride, @workout.corrections)
 pub live shown = @viewport.shown
 pub live cursors = @viewport.cursors
-pub live selected: Repeat? = if @position is some(at) { @review.repeats.get(at) } else { none }
+pub live selected: Entry? = if @position is some(at) { @review.entries.get(at) } else { none }
 
 pub live best: Best? = if @duration is some(seconds) {
   best_effort(@workout.ride, @cursors, seconds)
@@ -138,18 +138,18 @@ pub fn pick_duration(seconds: Size?) {
 
 pub fn point_at_duration(seconds: Size?) { @pointed_at = seconds }
 
-// Zooms in on a repeat, and puts the cursors round it.
+// Zooms in on an interval, and puts the cursors round it.
 pub fn select(at: Size) {
-  repeat = @review.repeats.get(at) else return
+  entry = @review.entries.get(at) else return
   @position = at
-  span = repeat.span() else return zoom_out_fully()
+  span = entry.span() else return zoom_out_fully()
   @viewport.place_cursors(span.start, span.end)
   zoom_to_cursors()
 }
 
-// Steps to the next or the previous repeat. From the whole ride, that's the first or the last.
+// Steps to the next or the previous interval. From the whole ride, that's the first or the last.
 pub fn select_beside(step: Int) {
-  last = @review.repeats.size - 1
+  last = @review.entries.size - 1
   from = @position else if step > 0 { -1 } else { last + 1 }
   select((from + step).clamp(0, last))
 }

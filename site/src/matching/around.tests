@@ -12,9 +12,9 @@ test "a hand match joins the halves of a repeat, and the skip after it comes to 
   review = by_hand(long_wait, [(1, "15:00", "24:20")])
   expect told_of(review)
     == ["Interrupted 15:00 by hand", "On target 27:00", "On target 35:00", "Skipped"]
-  expect review.repeats[0].span() == Span { start: 900, end: 1440 }
-  expect review.repeats[0].performance().map(it => (it.watts, it.percent())) == some((172, 100))
-  expect review.repeats[0].verdicts() == [:interrupted]
+  expect review.entries[0].span() == Span { start: 900, end: 1440 }
+  expect review.entries[0].performance().map(it => (it.watts, it.percent())) == some((172, 100))
+  expect review.entries[0].verdicts() == [:interrupted]
   expect wording.summary("Tuesday", review).lines()[..3] == [
     "Tuesday: 3 of 4 intervals ridden",
     "1. 5 min at 310 W: Interrupted. Stopped or eased off for 4:00, and averaged 310 W apart from that. Matched by hand.",
@@ -65,7 +65,7 @@ test "a weak and late effort is the last interval if the coach says so" {
   expect told(four_by_five, ride) == ridden + ["Skipped", "Extra 1:01:00 to 1:04:00"]
   review = by_hand(ride, [(4, "1:01:00", "1:04:00")])
   expect told_of(review) == ridden + ["Cut short 1:01:00 by hand"]
-  expect wording.remarks(review.repeats[3]) == "Ended after 3:00 of 5:00. Matched by hand."
+  expect wording.remarks(review.entries[3]) == "Ended after 3:00 of 5:00. Matched by hand."
 }
 
 test "the rules for climbs count from a hand match, and never leave one out" {

@@ -34,8 +34,8 @@ test "a hand match goes on across a gap of any length" {
   review = by_hand(ride, [(1, "15:00", "20:31")])
   expect told_of(review)
     == ["Partly recorded 15:00 by hand", "On target 23:31", "On target 31:31", "On target 39:31"]
-  expect review.repeats[0].verdicts() == [:partly_recorded]
-  expect review.repeats[0].performance()?.watts == some(310)
+  expect review.entries[0].verdicts() == [:partly_recorded]
+  expect review.entries[0].performance()?.watts == some(310)
 }
 
 test "a hand match is judged apart from its own kind of pause, at any power" {
@@ -47,7 +47,7 @@ test "a hand match is judged apart from its own kind of pause, at any power" {
   )
 
   ride = "15@160 {attempt} {"3@140 5@310 ".repeat(3)} 15@150"
-  first = by_hand(ride, [(1, "15:00", "20:00")]).repeats[0]
+  first = by_hand(ride, [(1, "15:00", "20:00")]).entries[0]
   expect first.verdicts() == [verdict] and first.performance()?.percent() == some(percent)
   expect (told(four_by_five, ride)[0] == "Skipped") == (attempt == "5@190")
 }

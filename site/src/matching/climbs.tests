@@ -14,10 +14,10 @@ const workouts = [
 data Match { position: Size, span: Span, is_weak: Bool }
 
 fn matches(workout: Str, legs: [Leg]) -> List<Match> {
-  review_of(workout, rider.smooth(legs)).repeats.filter_map(repeat => Match {
-    position: repeat.position,
-    span: (try repeat.performance()).effort.span,
-    is_weak: repeat.verdicts().any(it => it is :under | :cut_short),
+  review_of(workout, rider.smooth(legs)).entries.filter_map(entry => Match {
+    position: entry.position,
+    span: (try entry.performance()).effort.span,
+    is_weak: entry.verdicts().any(it => it is :under | :cut_short),
   })
 }
 

@@ -134,20 +134,20 @@ test "whatever she corrects, each hand match is kept as it is and no second coun
   corrections = correct_at_random(edit rng, ride, plan.intervals())
   review = Review(plan, ride, corrections)
   var reached = 0
-  for repeat in review.repeats {
-    by_hand = corrections.hand_match(repeat.position)
-    expect repeat.is_by_hand == (by_hand is not none)
-    done = repeat.performance() else {
+  for entry in review.entries {
+    by_hand = corrections.hand_match(entry.position)
+    expect entry.is_by_hand == (by_hand is not none)
+    done = entry.performance() else {
       expect by_hand is none
       continue
     }
 
     Span { start, end } = done.effort.span
-    expect reached <= start and not corrections.is_marked_skipped(repeat.position)
+    expect reached <= start and not corrections.is_marked_skipped(entry.position)
     expect review.extras.all(it => it.end <= start or end <= it.start)
     reached = end
     if by_hand is some(span) {
-      working = working_seconds(span, ride, repeat.interval)
+      working = working_seconds(span, ride, entry.interval)
       lulls = List.filled_by(working.size - 1, at => Span {
         start: working[at] + 1,
         end: working[at + 1],

@@ -7,7 +7,7 @@ test "tempo blocks are found inside an endurance ride" {
   legs = [Leg.steady(1200, 205)]
     + List.filled(3, [Leg.steady(900, 230), :steady(300, 205)]).flat_map(block => block)
     + [:steady(900, 205)]
-  done = review_of(tempo, rider.smooth(legs)).repeats.map(it => it.performance())
+  done = review_of(tempo, rider.smooth(legs)).entries.map(it => it.performance())
   expect done.map(it => (it?.effort.span.start, it?.effort.seconds(), it?.watts))
     == [(1200, 900, 230), (2400, 900, 230), (3600, 900, 230)]
   expect done.all(it => it?.verdicts == [:on_target])

@@ -11,7 +11,7 @@ test "a strong sprint is over target, and not skipped" {
   (watts, over) = each((1200, 696), (2000, 1496))
   review = review_of(sprints, written("15@160 {"0:10@{watts} 3@140 ".repeat(4)}"))
   expect told_of(review) == over_target(["15:00", "18:10", "21:20", "24:30"])
-  expect review.repeats.all(it => wording.remarks(it) == "Rode {over} W over the target.")
+  expect review.entries.all(it => wording.remarks(it) == "Rode {over} W over the target.")
 }
 
 test "strong sprints keep their places after long rests, or a skip" {

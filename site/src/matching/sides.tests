@@ -36,8 +36,8 @@ test "any effort that's on target is found to the second, if each side is a tent
   }
 
   review = plan.review(rider.smooth(legs + [:steady(3600, watts * 9 / 10)]))
-  expect review.repeats.map(it => it.performance()?.effort.span) == truth
-  expect review.repeats.all(it => it.verdicts() == [:on_target])
+  expect review.entries.map(it => it.performance()?.effort.span) == truth
+  expect review.entries.all(it => it.verdicts() == [:on_target])
 }
 
 test "in a jagged ride too, long efforts stand out from riding that's a tenth weaker" {
@@ -53,9 +53,9 @@ test "in a jagged ride too, long efforts stand out from riding that's a tenth we
   ])
 
   ride = rider.jagged([Leg.steady(1200, around)] + legs + [:steady(5400, around)], seed)
-  for repeat in plan.review(ride).repeats {
-    expect repeat.verdict() == if is_ridden[repeat.position] { :on_target } else { :skipped }
-    expect ((repeat.span()?.start else 0) - repeat.interval.due).abs() <= 90
+  for entry in plan.review(ride).entries {
+    expect entry.verdict() == if is_ridden[entry.position] { :on_target } else { :skipped }
+    expect ((entry.span()?.start else 0) - entry.interval.due).abs() <= 90
   }
 }
 
@@ -66,7 +66,7 @@ test "steady riding is no effort, at any power, whether it's smooth or jagged" {
   plan = any_repeats(edit rng, if is_jagged { 300 } else { 10 })
   legs = [Leg.steady(12_000, plan.watts * rng.between(65, 110) / 100)]
   ride = if is_jagged { rider.jagged(legs, seed) } else { rider.smooth(legs) }
-  expect plan.review(ride).repeats.all(it => it.performance() is none)
+  expect plan.review(ride).entries.all(it => it.performance() is none)
 }
 
 test "over-unders are found too, even if the riding around them is stronger than their unders" {
@@ -77,6 +77,6 @@ test "over-unders are found too, even if the riding around them is stronger than
   plan = parser.parse("20min easy, 2 x (3 x ({steps.join(", ")}), 5min easy)", 280)
   set = List.filled(3, pair).flat_map(legs => legs) + [Leg.steady(300, around)]
   ride = rider.smooth([Leg.steady(1200, around)] + set + set + [:steady(1800, around)])
-  expect Review(plan, ride).repeats.map(it => (it.verdict(), it.span()?.start, it.span()?.end))
+  expect Review(plan, ride).entries.map(it => (it.verdict(), it.span()?.start, it.span()?.end))
     == [(:on_target, 1200, 1740), (:on_target, 2040, 2580)]
 }

@@ -31,7 +31,7 @@ test "the surges in a steady block aren't taken for a short set that she left ou
   ride = "15@154 {"{"1@310 1@250 ".repeat(10)}5@154 ".repeat(2)} 20@154"
   review = review_of(plan, written(ride))
   expect told_of(review) == on_target(["15:00", "40:00"]) + skipped(5)
-  expect review.repeats[..2].all(it => it.performance()?.watts == some(280))
+  expect review.entries[..2].all(it => it.performance()?.watts == some(280))
 }
 
 test "a long effort is kept while it's nearer to its time than a surge is to a short interval's" {

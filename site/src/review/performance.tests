@@ -118,7 +118,7 @@ test "three stops of 10 seconds count against her power, and three of 11 are pau
   )
 
   ride = written("15@160 {"1@300 {stop}@0 ".repeat(3)} 1:30@300 10@150")
-  only = review_of("15min warm-up, 5min 300W", ride).repeats[0]
+  only = review_of("15min warm-up, 5min 300W", ride).entries[0]
   expect only.verdicts() == [verdict] and wording.remarks(only) == said
 }
 
@@ -205,25 +205,25 @@ fn first_ridden_as(attempt: Str) -> Review {
 }
 
 test "a long stop doesn't make up for riding little of a repeat" {
-  repeats = first_ridden_as("0:45@310 3@0 0:45@310").repeats
-  expect repeats[0].verdicts() == [:cut_short, :interrupted]
-  expect wording.remarks(repeats[0])
+  entries = first_ridden_as("0:45@310 3@0 0:45@310").entries
+  expect entries[0].verdicts() == [:cut_short, :interrupted]
+  expect wording.remarks(entries[0])
     == "Rode 1:30 of 5:00. Stopped or eased off for 3:00, and averaged 310 W apart from that."
-  expect repeats[1..].map(it => (it.verdict(), clock(it.span()?.start else 0)))
+  expect entries[1..].map(it => (it.verdict(), clock(it.span()?.start else 0)))
     == [(:on_target, "22:30"), (:on_target, "30:30"), (:on_target, "38:30")]
 }
 
 test "a stop counts for a quarter of the planned time at most, and a gap counts in full" {
-  expect first_ridden_as("1:40@310 1:45@0 1:35@310").repeats[0].verdicts() == [:interrupted]
-  expect first_ridden_as("1:40@310 1:46@gap 1:34@310").repeats[0].verdicts() == [:partly_recorded]
+  expect first_ridden_as("1:40@310 1:45@0 1:35@310").entries[0].verdicts() == [:interrupted]
+  expect first_ridden_as("1:40@310 1:46@gap 1:34@310").entries[0].verdicts() == [:partly_recorded]
 
-  short = first_ridden_as("1:40@310 1:46@0 1:34@310").repeats[0]
+  short = first_ridden_as("1:40@310 1:46@0 1:34@310").entries[0]
   expect short.verdicts() == [:cut_short, :interrupted]
   expect wording.remarks(short).starts_with("Rode 3:14 of 5:00. ")
 }
 
 test "the time that she's said to have ridden takes in the missing seconds" {
-  short = first_ridden_as("0:45@310 2@0 0:30@gap 0:45@310").repeats[0]
+  short = first_ridden_as("0:45@310 2@0 0:30@gap 0:45@310").entries[0]
   expect short.verdicts() == [:cut_short, :interrupted, :partly_recorded]
   expect wording.remarks(short).starts_with("Rode 2:00 of 5:00. ")
 }

@@ -12,23 +12,24 @@ import ./verdict { Verdict }
 // An interval that wasn't found has the span where it was due, if the ride leaves room for one.
 pub type Outcome = ridden(Performance) | absent(verdict: Verdict, due: Span?)
 
-pub data Repeat { key position: Size, interval: Interval, outcome: Outcome, is_by_hand: Bool }
+// What became of one interval.
+pub data Entry { key position: Size, interval: Interval, outcome: Outcome, is_by_hand: Bool }
 
 // `extras` are hard stretches that the plan didn't ask for.
-pub data Review { repeats: List<Repeat>, extras: List<Span> }
+pub data Review { entries: List<Entry>, extras: List<Span> }
 
 pub fn Review.new(plan: Plan, ride: Ride, corrections: Corrections = Corrections()) -> Review {
-  // Each of the plan's intervals has one repeat, which tells of the effort that was matched to it.
+  // Each of the plan's intervals has one entry, which tells of the effort that was matched to it.
   claim if plan.intervals() returns planned
       and Matching(ride, planned, plan.ftp, corrections) returns matching {
-    result.repeats.size == planned.size and every at, it in result.repeats {
+    result.entries.size == planned.size and every at, it in result.entries {
       it.position == at and it.interval == planned[at] and it.tells_of(matching.efforts[at], ride)
     }
   }
 
   // Just the hand matches are shown as such, each as ridden, over the seconds that the coach gave
   // it.
-  claim every at, it in result.repeats {
+  claim every at, it in result.entries {
     if it.is_by_hand {
       it.outcome is :ridden(done) and corrections.hand_match(at) == some(done.effort.span)
     } else {
@@ -37,16 +38,16 @@ pub fn Review.new(plan: Plan, ride: Ride, corrections: Corrections = Corrections
   }
 
   // Unless it's marked, the reason that's given for an absent one fits the recording.
-  claim every at, it in result.repeats {
+  claim every at, it in result.entries {
     corrections.is_marked_skipped(at) or it.has_a_fair_reason(ride)
   }
 
   // One that's marked as skipped says so, and no extra shares a second with an effort.
-  claim every at, it in result.repeats {
+  claim every at, it in result.entries {
     if corrections.is_marked_skipped(at) { it.outcome is :absent(:skipped, _) }
   }
 
-  claim every it in result.repeats {
+  claim every it in result.entries {
     if it.outcome is :ridden(done) {
       every extra in result.extras {
         extra.end <= done.effort.span.start or done.effort.span.end <= extra.start
@@ -56,13 +57,13 @@ pub fn Review.new(plan: Plan, ride: Ride, corrections: Corrections = Corrections
 
   intervals = plan.intervals()
   efforts = Matching(ride, intervals, plan.ftp, corrections).efforts
-  var repeats = List<Repeat>()
+  var entries = List<Entry>()
   for position, interval in intervals {
-    invariant repeats.size == position and every at, it in repeats {
+    invariant entries.size == position and every at, it in entries {
       it.position == at and it.interval == intervals[at] and it.tells_of(efforts[at], ride)
     }
 
-    invariant every at, it in repeats {
+    invariant every at, it in entries {
       corrections.is_marked_skipped(at) or it.has_a_fair_reason(ride)
     }
 
@@ -80,7 +81,7 @@ pub fn Review.new(plan: Plan, ride: Ride, corrections: Corrections = Corrections
       :absent(verdict, due.overlap(room))
     }
 
-    repeats.push(Repeat {
+    entries.push(Entry {
       position,
       interval,
       outcome,
@@ -88,10 +89,10 @@ pub fn Review.new(plan: Plan, ride: Ride, corrections: Corrections = Corrections
     })
   }
 
-  Review { repeats, extras: extras(ride, plan, efforts) }
+  Review { entries, extras: extras(ride, plan, efforts) }
 }
 
-pub spec fn Repeat.tells_of(self, matched: Effort?, ride: Ride) -> Bool {
+pub spec fn Entry.tells_of(self, matched: Effort?, ride: Ride) -> Bool {
   match @outcome {
     :ridden(done) => matched == some(done.effort)
       and Performance(ride, @interval, done.effort) returns _
@@ -101,7 +102,7 @@ pub spec fn Repeat.tells_of(self, matched: Effort?, ride: Ride) -> Bool {
 }
 
 // Nobody is said to have skipped an interval that a gap could be hiding, or is excused without one.
-spec fn Repeat.has_a_fair_reason(self, ride: Ride) -> Bool {
+spec fn Entry.has_a_fair_reason(self, ride: Ride) -> Bool {
   match @outcome {
     :absent(:skipped, some(due)) => not gap_could_hide(@interval.seconds(), due, ride)
     :absent(:unrecorded, some(due)) => gap_could_hide(@interval.seconds(), due, ride)
@@ -123,19 +124,19 @@ spec fn gap_could_hide(planned: Int, due: Span, ride: Ride) -> Bool {
       })
 }
 
-// The highest target among the repeats that fall within `span`.
+// The highest target among the intervals that fall within `span`.
 pub fn Review.highest_target(self, span: Span) -> Int {
-  within = @repeats.filter(repeat => repeat.span()?.overlap(span) is not none)
-  within.flat_map(repeat => repeat.interval.steps).map(step => step.watts).max() else 0
+  within = @entries.filter(entry => entry.span()?.overlap(span) is not none)
+  within.flat_map(entry => entry.interval.steps).map(step => step.watts).max() else 0
 }
 
-pub fn Repeat.number(self) -> Int { @position + 1 }
+pub fn Entry.number(self) -> Int { @position + 1 }
 
-pub fn Repeat.performance(self) -> read Performance? {
+pub fn Entry.performance(self) -> read Performance? {
   if @outcome is :ridden(performance) { performance } else { none }
 }
 
-pub fn Repeat.verdicts(self) -> List<Verdict> {
+pub fn Entry.verdicts(self) -> List<Verdict> {
   match @outcome {
     :ridden(performance) => performance.verdicts
     :absent(verdict, _) => [verdict]
@@ -143,10 +144,10 @@ pub fn Repeat.verdicts(self) -> List<Verdict> {
 }
 
 // The most serious one.
-pub fn Repeat.verdict(self) -> Verdict { @verdicts()[0] }
+pub fn Entry.verdict(self) -> Verdict { @verdicts()[0] }
 
 // Where it was ridden, or else where it was due.
-pub fn Repeat.span(self) -> Span? {
+pub fn Entry.span(self) -> Span? {
   match @outcome {
     :ridden(performance) => performance.effort.span
     :absent(_, due) => due

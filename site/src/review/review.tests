@@ -12,11 +12,11 @@ fn of_three(ride: Str) -> List<Verdict> { verdicts(review_of(three_repeats, writ
 test "a skipped repeat is shown where it was due, going by its neighbors" {
   middle = review_of(three_repeats, written("11:40@150 4@300 8@150 4@300 1@150"))
   expect verdicts(middle) == [:on_target, :skipped, :on_target]
-  expect middle.repeats[1].span() == Span { start: 1060, end: 1300 }
+  expect middle.entries[1].span() == Span { start: 1060, end: 1300 }
 
   first = review_of(three_repeats, written("16:40@150 4@300 2@150 4@300 1@150"))
   expect verdicts(first) == [:skipped, :on_target, :on_target]
-  expect first.repeats[0].span() == Span { start: 640, end: 880 }
+  expect first.entries[0].span() == Span { start: 640, end: 880 }
 }
 
 test "a repeat that was due in a gap is unrecorded, but one that was due at a stop is skipped" {
@@ -29,7 +29,7 @@ test "a repeat that was due in a gap is unrecorded, but one that was due at a st
 test "a repeat that was due after the recording ends wasn't reached" {
   review = review_of(three_repeats, written("10@150 4@300 6:40@150"))
   expect verdicts(review) == [:on_target, :skipped, :not_reached]
-  expect review.repeats[2].span() is none
+  expect review.entries[2].span() is none
 }
 
 test "half of an interval's time decides whether it's unrecorded, not reached or skipped" {
@@ -65,7 +65,7 @@ test "an extra is a minute or more above 90% of FTP" {
 test "a range of power means its middle" {
   range = each("290-310W", "290W-310W", "290 to 310W", "290W to 310W", "@ 290 to 310W")
   plan = "5min easy, 2 x 5min {range} / 3min easy"
-  expect review_of(plan, written("5@150 5@292 3@150 5@292 3@150")).repeats
+  expect review_of(plan, written("5@150 5@292 3@150 5@292 3@150")).entries
       .map(it => (wording.prescription(it.interval), it.verdict(), it.performance()?.percent()))
     == [("5 min at 300 W", :on_target, 97), ("5 min at 300 W", :on_target, 97)]
 }
@@ -75,7 +75,7 @@ test "any minute that's all above 90% of FTP, and outside the efforts, is part o
   ride =
     rider.smooth(List.filled_by(14, _ => Leg.steady(rng.between(10, 400), rng.between(150, 330))))
   review = review_of(three_repeats, ride)
-  efforts = review.repeats.filter_map(it => it.performance()?.effort.span)
+  efforts = review.entries.filter_map(it => it.performance()?.effort.span)
   var run = 0
   for second, reading in ride.readings {
     is_unasked = (reading else 0) > 252 and not efforts.any(it => it.has(second))
@@ -113,5 +113,5 @@ test "any ride at all gets a review whose spans lie within it" (
     ),
     280,
   )
-  for repeat in Review(plan, ride).repeats { expect (repeat.span()?.end else 0) <= ride.length() }
+  for entry in Review(plan, ride).entries { expect (entry.span()?.end else 0) <= ride.length() }
 }

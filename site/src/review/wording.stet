@@ -3,7 +3,7 @@ import ../format { clock, duration }
 import ../matching/corrections { Refusal }
 import ../plan/plan { Interval }
 import ./performance { Performance }
-import ./review { Repeat, Review }
+import ./review { Entry, Review }
 import ./verdict { Verdict }
 
 pub fn prescription(interval: Interval) -> Text {
@@ -13,23 +13,23 @@ pub fn prescription(interval: Interval) -> Text {
 }
 
 pub fn headline(review: Review) -> Text {
-  ridden = review.repeats.count(repeat => repeat.performance() is not none)
-  "{ridden} of {review.repeats.size.with_noun("interval", "intervals")} ridden"
+  ridden = review.entries.count(entry => entry.performance() is not none)
+  "{ridden} of {review.entries.size.with_noun("interval", "intervals")} ridden"
 }
 
-// How many repeats have each verdict as their most serious.
+// How many intervals have each verdict as their most serious.
 pub fn tally(review: Review) -> List<(Verdict, Int)> {
   Verdict.all
-    .map(verdict => (verdict, review.repeats.count(repeat => repeat.verdict() == verdict)))
+    .map(verdict => (verdict, review.entries.count(entry => entry.verdict() == verdict)))
     .filter(entry => entry.1 > 0)
 }
 
-// A sentence for each of the repeat's verdicts.
-pub fn remarks(repeat: Repeat) -> Text {
-  match repeat.outcome {
+// A sentence for each of the entry's verdicts.
+pub fn remarks(entry: Entry) -> Text {
+  match entry.outcome {
     :ridden(performance) => {
-      said = performance.verdicts.map(it => remark(it, performance, repeat.interval)).join(" ")
-      if repeat.is_by_hand { "{said} Matched by hand." } else { said }
+      said = performance.verdicts.map(it => remark(it, performance, entry.interval)).join(" ")
+      if entry.is_by_hand { "{said} Matched by hand." } else { said }
     }
     :absent(:not_reached, _) => "The recording ends before this one could have been done."
     :absent(:unrecorded, _) =>
@@ -67,7 +67,7 @@ pub fn refusal(reason: Refusal) -> Text {
 
 // Plain text, to send to the rider.
 pub fn summary(title: Str, review: Review) -> Text {
-  lines = review.repeats.map(
+  lines = review.entries.map(
     it => "{it.number()}. {prescription(it.interval)}: {it.verdict().label}. {remarks(it)}"
   )
   (["{title}: {headline(review)}"] + lines).join("\n")

@@ -34,7 +34,7 @@ test "a fade is told by each half's share of its own target, where those differ"
   plan = "15min warm-up, 3 x (5min 250W, 5min 310W, 5min easy)"
   stepped = review_of(plan, written("15@160 {"5@260 5@295 5@140 ".repeat(3)} 5@150"))
   expect verdicts(stepped) == [:faded, :faded, :faded]
-  expect stepped.repeats.map(it => (it.performance()?.fade, remarks(it))) == List.filled(
+  expect stepped.entries.map(it => (it.performance()?.fade, remarks(it))) == List.filled(
     3,
     (some(8), Text("The first half was at 104% of its target, and the second at 95%.")),
   )
@@ -42,7 +42,7 @@ test "a fade is told by each half's share of its own target, where those differ"
   steady =
     review_of("15min warm-up, 5min 310W, 5min easy", written("15@160 2:30@320 2:30@288 5@140"))
   expect verdicts(steady) == [:faded]
-  expect remarks(steady.repeats[0]) == "The second half was 10% weaker than the first."
+  expect remarks(steady.entries[0]) == "The second half was 10% weaker than the first."
 }
 
 // The number that follows `lead` in a remark.
@@ -62,11 +62,11 @@ test "whatever the halves' targets, what's said of a fade is true of the watts t
   ])
   var whole = Corrections()
   expect whole.match_by_hand(0, ride.whole(), ride, plan.intervals()[0]) is none
-  repeat = Review(plan, ride, whole).repeats[0]
-  said = remarks(repeat)
+  entry = Review(plan, ride, whole).entries[0]
+  said = remarks(entry)
 
   expect second < first or not said.contains("weaker")
-  if not repeat.verdicts().has(:faded) { return }
+  if not entry.verdicts().has(:faded) { return }
   share = [(first, first_target), (second, second_target), (first - second, first)].map(
     ((part, of)) => (100.0 * F64(part) / F64(of)).round().to_int()
   )

@@ -1,7 +1,7 @@
 // The plan above the ride, with the controls for looking closer.
 import icons { Icon }
 import ../chart/frame { Frame }
-import ../review/review { Repeat }
+import ../review/review { Entry }
 import ../review/wording
 import ../session
 import ./badge { Badge }
@@ -18,8 +18,8 @@ pub view Chart() {
   <section id="chart" class="panel chart" aria-label="Chart">
     <header>
       <div class="story" aria-live="polite">
-        if session.selected is some(repeat) {
-          <Story repeat={repeat}/>
+        if session.selected is some(entry) {
+          <Story entry={entry}/>
         } else {
           <h2>"The plan and the ride"</h2>
           <p>
@@ -40,36 +40,36 @@ pub view Chart() {
   </section>
 }
 
-view Story(repeat: Repeat) {
-  live is_marked_skipped = session.workout.corrections.is_marked_skipped(repeat.position)
-  live is_corrected = @is_marked_skipped or repeat.is_by_hand
+view Story(entry: Entry) {
+  live is_marked_skipped = session.workout.corrections.is_marked_skipped(entry.position)
+  live is_corrected = @is_marked_skipped or entry.is_by_hand
 
   <h2>
-    "Interval {repeat.number()}: {wording.prescription(repeat.interval)} "
-    <Badge verdict={repeat.verdict()}/>
+    "Interval {entry.number()}: {wording.prescription(entry.interval)} "
+    <Badge verdict={entry.verdict()}/>
   </h2>
   <p>
     <span>
-      if @is_marked_skipped { "You marked this one as skipped." } else { {wording.remarks(repeat)} }
+      if @is_marked_skipped { "You marked this one as skipped." } else { {wording.remarks(entry)} }
     </span>
-    if repeat.verdict() != :skipped or @is_marked_skipped {
+    if entry.verdict() != :skipped or @is_marked_skipped {
       " "
       <button
         class="link"
         on.click={
           if @is_corrected {
-            session.undo_correction(repeat.position)
+            session.undo_correction(entry.position)
           } else {
-            session.mark_skipped(repeat.position)
+            session.mark_skipped(entry.position)
           }
         }
       >
         if @is_corrected { "Undo" } else { "Mark as skipped" }
       </button>
     }
-    if repeat.is_by_hand {
+    if entry.is_by_hand {
       " "
-      <button class="link" on.click={session.mark_skipped(repeat.position)}>
+      <button class="link" on.click={session.mark_skipped(entry.position)}>
         "Mark as skipped"
       </button>
     }
@@ -89,7 +89,7 @@ view Toolbar() {
     <Tool
       label="Next interval"
       icon={icons.chevron_right}
-      disabled={@number == some(session.review.repeats.size)}
+      disabled={@number == some(session.review.entries.size)}
       on.click={session.select_beside(1)}
     />
     <Tool

@@ -16,12 +16,10 @@ pub view HandMenu() {
   <menus.Menu id="match-by-hand" class="small" popup_label={@question}>
     view label() { <Icon name={icons.hand}/>"Match by hand" }
     <p class="note question" aria-hidden="true">{@question}</p>
-    for repeat in session.review.repeats {
-      <menus.MenuItem on.click={session.match_by_hand(repeat.position)}>
-        <span class="prescribed">
-          "{repeat.number()}. {wording.prescription(repeat.interval)} "
-        </span>
-        <Badge verdict={repeat.verdict()}/>
+    for entry in session.review.entries {
+      <menus.MenuItem on.click={session.match_by_hand(entry.position)}>
+        <span class="prescribed">"{entry.number()}. {wording.prescription(entry.interval)} "</span>
+        <Badge verdict={entry.verdict()}/>
       </menus.MenuItem>
     }
   </menus.Menu>

@@ -6,7 +6,7 @@ import widgets/toasts
 import ../format { clock }
 import ../plan/parser { max_intervals }
 import ../review/performance { Part }
-import ../review/review { Repeat }
+import ../review/review { Entry }
 import ../review/wording
 import ../session
 import ./badge { Badge }
@@ -15,10 +15,10 @@ import ./badge { Badge }
 data Row { number: Int, start: Int?, seconds: Int?, watts: Int?, percent: Int?, fade: Int? }
 Row is fields.Fields { writes_null = true }
 
-fn row_for(repeat: Repeat) -> Row {
-  done = repeat.performance()
+fn row_for(entry: Entry) -> Row {
+  done = entry.performance()
   Row {
-    number: repeat.number(),
+    number: entry.number(),
     start: done?.effort.span.start,
     seconds: done?.effort.seconds(),
     watts: done?.watts,
@@ -37,7 +37,7 @@ pub view Intervals() {
     data_table.column("percent", "Of target"),
     data_table.column("fade", "Pacing"),
   ]
-  live rows = session.review.repeats.map(repeat => row_for(repeat))
+  live rows = session.review.entries.map(entry => row_for(entry))
   var query = data_table.Query { page_size: max_intervals }
   live table =
     data_table.table(@rows, row => "{row.number}", @columns, @query, on.query: @query = value)
@@ -45,8 +45,8 @@ pub view Intervals() {
   <section class="panel intervals" aria-label="Intervals">
     <data_table.Table table={@table} label="Intervals">
       view cell(row, field) {
-        if session.review.repeats.get(row.number - 1) is some(repeat) {
-          <Cell repeat={repeat} field={field}/>
+        if session.review.entries.get(row.number - 1) is some(entry) {
+          <Cell entry={entry} field={field}/>
         }
       }
     </data_table.Table>
@@ -70,33 +70,33 @@ fn copy_summary() {
   }
 }
 
-view Cell(repeat: Repeat, field: Str) {
+view Cell(entry: Entry, field: Str) {
   if field == "number" {
     <button
       class="plain row-link prescribed"
-      aria-current={session.selected?.position == some(repeat.position)}
+      aria-current={session.selected?.position == some(entry.position)}
       on.click={
-        session.select(repeat.position)
+        session.select(entry.position)
         Window.scroll_into_view("chart")
       }
     >
-      <b>"{repeat.number()}"</b>
-      " {wording.prescription(repeat.interval)}"
+      <b>"{entry.number()}"</b>
+      " {wording.prescription(entry.interval)}"
     </button>
   } else if field == "verdicts" {
     <span class="verdicts">
-      for verdict in repeat.verdicts() { <Badge verdict={verdict}/> }
-      if repeat.is_by_hand {
+      for verdict in entry.verdicts() { <Badge verdict={verdict}/> }
+      if entry.is_by_hand {
         <span class="badge"><Icon name={icons.hand}/>"By hand"</span>
       }
     </span>
-  } else if repeat.performance() is some(done) {
+  } else if entry.performance() is some(done) {
     match field {
       "start" => "{clock(done.effort.span.start)}"
       "seconds" => "{clock(done.effort.seconds())}"
       "watts" => "{done.watts} W"
       "percent" => "{done.percent()}%"
-      else => <span class="pacing tone-{repeat.verdict().tone.name}">
+      else => <span class="pacing tone-{entry.verdict().tone.name}">
         <Quarters parts={done.quarters}/><span>{change(done.fade)}</span>
       </span>
     }

@@ -1,7 +1,7 @@
 // The plan drawn as blocks, and the ribbons that tie each interval to its effort in the ride.
 import ../chart/frame { Frame, across }
 import ../plan/plan { Interval, Plan, Step }
-import ../review/review { Repeat }
+import ../review/review { Entry }
 import ../review/wording
 import ../ride/span { Span }
 import ../session
@@ -11,7 +11,7 @@ pub view PlanStrip() {
 
   <div class="strip">
     <Profile plan={@plan}/>
-    for repeat in session.review.repeats { <Block plan={@plan} repeat={repeat}/> }
+    for entry in session.review.entries { <Block plan={@plan} entry={entry}/> }
   </div>
 }
 
@@ -28,43 +28,43 @@ pub view Profile(plan: Plan, shows_efforts: Bool = false) {
   </svg>
 }
 
-view Block(plan: Plan, repeat: Repeat) {
-  live edges = edges_of(plan, repeat.interval)
+view Block(plan: Plan, entry: Entry) {
+  live edges = edges_of(plan, entry.interval)
 
   <svg
-    class="layer tone-{repeat.verdict().tone.name}"
+    class="layer tone-{entry.verdict().tone.name}"
     viewBox="0 0 100 100"
     preserveAspectRatio="none"
     aria-hidden="true"
   >
     <path
       class="block"
-      class.absent={repeat.performance() is none}
-      d={outline(plan, repeat.interval.steps, repeat.interval.due)}
+      class.absent={entry.performance() is none}
+      d={outline(plan, entry.interval.steps, entry.interval.due)}
     />
   </svg>
   <button
     class="plain number"
     style.left="{@edges.0}%"
     style.width="{@edges.1 - @edges.0}%"
-    aria-label="Interval {repeat.number()}"
-    aria-pressed={session.selected?.position == some(repeat.position)}
-    data-tip="{repeat.number()}. {wording.prescription(repeat.interval)}: {repeat.verdict().label}"
-    class.absent={repeat.performance() is none}
-    on.click={session.select(repeat.position)}
+    aria-label="Interval {entry.number()}"
+    aria-pressed={session.selected?.position == some(entry.position)}
+    data-tip="{entry.number()}. {wording.prescription(entry.interval)}: {entry.verdict().label}"
+    class.absent={entry.performance() is none}
+    on.click={session.select(entry.position)}
   >
-    <span>"{repeat.number()}"</span>
+    <span>"{entry.number()}"</span>
   </button>
 }
 
 pub view Ribbons(frame: Frame) {
   <svg class="ribbons" viewBox="0 0 100 100" preserveAspectRatio="none" aria-hidden="true">
-    for repeat in session.review.repeats {
-      seen = repeat.performance()?.effort.span.overlap(frame.shown) else continue
-      (left, right) = edges_of(session.workout.plan, repeat.interval)
+    for entry in session.review.entries {
+      seen = entry.performance()?.effort.span.overlap(frame.shown) else continue
+      (left, right) = edges_of(session.workout.plan, entry.interval)
       (start, end) = (frame.x(seen.start), frame.x(seen.end))
       <path
-        class="tone-{repeat.verdict().tone.name}"
+        class="tone-{entry.verdict().tone.name}"
         d="M{left} 0C{left} 55 {start} 45 {start} 100H{end}C{end} 45 {right} 55 {right} 0Z"
       />
     }

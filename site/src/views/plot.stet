@@ -105,8 +105,8 @@ fn turn_wheel(event: PointerEvent) {
 }
 
 fn select_at(second: Size) {
-  repeat = session.review.repeats.first_where(it => it.span()?.has(second) else false) else return
-  session.select(repeat.position)
+  entry = session.review.entries.first_where(it => it.span()?.has(second) else false) else return
+  session.select(entry.position)
 }
 
 // The average of each quarter of the chosen effort, once there's room to read them.

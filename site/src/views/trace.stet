@@ -2,7 +2,7 @@
 import icons { Icon }
 import ../chart/frame { Frame }
 import ../format { clock }
-import ../review/review { Repeat }
+import ../review/review { Entry }
 import ../ride/span { Span }
 import ../session
 
@@ -24,9 +24,9 @@ pub view Trace(frame: Frame) {
     for extra in session.review.extras key extra.start {
       <path class="power extra" d={frame.trace(session.workout.ride, extra)}/>
     }
-    for repeat in session.review.repeats {
-      if repeat.span()?.overlap(frame.shown) is not none {
-        <Attempt frame={frame} repeat={repeat}/>
+    for entry in session.review.entries {
+      if entry.span()?.overlap(frame.shown) is not none {
+        <Attempt frame={frame} entry={entry}/>
       }
     }
   </svg>
@@ -46,12 +46,12 @@ pub view Trace(frame: Frame) {
       <Caption frame={frame} span={seen} text="Extra"/>
     }
   }
-  for repeat in session.review.repeats {
-    if repeat.is_by_hand and repeat.span()?.overlap(frame.shown) is some(seen) {
+  for entry in session.review.entries {
+    if entry.is_by_hand and entry.span()?.overlap(frame.shown) is some(seen) {
       <div
         class="by-hand"
         role="img"
-        aria-label="Interval {repeat.number()} is matched by hand"
+        aria-label="Interval {entry.number()} is matched by hand"
         style.left="{frame.x(seen.start)}%"
         style.width="{frame.width(seen)}%"
       >
@@ -61,9 +61,9 @@ pub view Trace(frame: Frame) {
   }
 }
 
-view Attempt(frame: Frame, repeat: Repeat) {
-  <g class="attempt tone-{repeat.verdict().tone.name}">
-    match repeat.outcome {
+view Attempt(frame: Frame, entry: Entry) {
+  <g class="attempt tone-{entry.verdict().tone.name}">
+    match entry.outcome {
       :ridden(done) => {
         <path class="band" d={frame.bands([done.effort.span])}/>
         <path class="power" d={frame.trace(session.workout.ride, done.effort.span)}/>
@@ -71,7 +71,7 @@ view Attempt(frame: Frame, repeat: Repeat) {
       }
       :absent(_, due) => {
         span = due else return
-        top = frame.y(repeat.interval.watts())
+        top = frame.y(entry.interval.watts())
         <rect
           class="absent"
           x={frame.x(span.start)}
