@@ -6,10 +6,8 @@ import ../ride/ride { Reading, Ride, joules, max_seconds, missing_count, recorde
 import ../ride/span { Span }
 import ./bursts { bursts }
 import ./hidden { hidden_efforts }
+import ./marks { Marks, fit }
 import ./sides { Sides }
-
-pub const full_marks = 1000
-pub type Marks = Int where 0 <= it <= full_marks
 
 const longest_traffic_stop = 180
 
@@ -131,7 +129,7 @@ fn starting_with(pieces: [Span], ride: Ride, interval: Interval, low: Int) -> Li
       found.push(Effort {
         ..effort,
         watts: tally.joules / tally.recorded,
-        fit: fit(effort, tally, interval),
+        fit: tally.fit_of(effort, interval),
       })
     }
   }
@@ -156,32 +154,10 @@ fn is_pause(ride: Ride, pause: Span, wanted: Int, low: Int) -> Bool {
 // `unseen` counts the missing seconds in an effort's pauses, when the rider may have been working.
 data Tally { joules: Int = 0, recorded: Int = 0, unseen: Int = 0 }
 
-fn fit(effort: Effort, tally: Tally, interval: Interval) -> Marks {
-  wanted = interval.seconds()
-  seconds = wanted.clamp(effort.seconds(), effort.seconds() + tally.unseen)
-  share = F64(min(seconds, wanted)) / F64(max(seconds, wanted))
-
-  // Half an effort earns less than half, so that it never pays to cut one in two.
-  for_length = share * (1.0 + share) / 2.0
-
-  // Bad timing costs less than 0.7 of the marks. So going too hard never takes an effort of the
-  // planned length below that, and leaves any other that share of what its length earns.
-  is_planned_length = interval.least_seconds() <= seconds <= interval.most_seconds()
-  least_for_power = if is_planned_length { min(0.7 / for_length, 1.0) } else { 0.7 }
-
-  // Going too hard is more common than going too easy, and counts less against a match.
-  excess = F64(tally.joules) / F64(tally.recorded) / F64(interval.watts()) - 1.0
-  for_power = if excess < 0.0 {
-    1.0 + 1.5 * excess
-  } else {
-    max(1.0 - 0.75 * excess, least_for_power)
-  }
-
-  // The longer an interval is, the more stops it can be expected to have.
-  for_each_pause = min(30, 9000 / wanted)
-  for_pauses = effort.pauses.sum(pause => for_each_pause + 150 * pause.length() / wanted)
-  marks = F64(full_marks) * for_length * for_power - F64(for_pauses)
-  marks.round().to_int_clamped(0, full_marks)
+// The unseen seconds count for as much as brings the effort nearest to the planned length.
+fn Tally.fit_of(self, effort: Effort, interval: Interval) -> Marks {
+  seconds = interval.seconds().clamp(effort.seconds(), effort.seconds() + @unseen)
+  fit(seconds, F64(@joules) / F64(@recorded), effort.pauses, interval)
 }
 
 // The levels find much the same efforts. Of those that nearly coincide, only the best is kept.

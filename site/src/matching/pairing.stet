@@ -1,7 +1,8 @@
 // Says how believable it is that an effort was a certain interval, given the match before it.
 import ../ride/ride { max_seconds }
 import ../ride/span { Span }
-import ./efforts { Effort, full_marks }
+import ./efforts { Effort }
+import ./marks { full_marks, most_for_a_mistimed_skip, most_for_bad_timing }
 
 // An interval's place in the plan.
 pub data Slot {
@@ -62,11 +63,6 @@ pub fn extra_rest(previous: Pairing, next: Pairing) -> Int {
 fn planned_between(earlier: Pairing, later: Pairing) -> Int {
   later.slot.due - earlier.slot.due - earlier.slot.seconds
 }
-
-// Bad timing never costs as much as a good effort earns, so any amount of extra rest is allowed.
-// It can cost more where it implies a skip, so that a skip isn't the excuse for every long rest.
-const most_for_bad_timing = 450
-const most_for_a_mistimed_skip = 600
 
 // A rider may leave out an interval along with its rest, and most often that's the end of a set.
 const for_jumping_ahead = 120

@@ -6,7 +6,8 @@ import ./align { is_best_chain, is_chain, is_in_plan_order, score }
 import ./candidates { candidates_for, describes, is_candidate, proposed_for }
 import ./climbs { Choice, choose, starts_after_warm_up }
 import ./corrections { Corrections }
-import ./efforts { Effort, full_marks }
+import ./efforts { Effort }
+import ./marks { full_marks }
 import ./matching { Matching }
 import ./pairing { Pairing }
 
