@@ -1,10 +1,12 @@
 import ../ride/span { Span }
 import ./efforts { Effort }
+import ./measure { Measure }
 import ./pairing { Slot }
 
 // The plan is a 10-minute warm-up, and then four times 5 minutes hard and 3 easy. Each effort is a
 // perfect one, which starts at the given minute. The answer is the repeat that each was taken for.
 fn repeats_for(minutes: List<Size>, has_warm_up: Bool = true) -> List<Size> {
+  measure = Measure { length: :full, power: :on_target }
   var candidates = List<Pairing>()
   for position in 0..4 {
     warm_up = if has_warm_up { 600 } else { 0 }
@@ -12,7 +14,7 @@ fn repeats_for(minutes: List<Size>, has_warm_up: Bool = true) -> List<Size> {
     slot = Slot { position, due: warm_up + 480 * position, seconds: 300, rest_before, has_warm_up }
     for minute in minutes {
       span = Span { start: 60 * minute, end: 60 * minute + 300 }
-      candidates.push(Pairing { slot, effort: Effort { span, fit: 1000 } })
+      candidates.push(Pairing { slot, effort: Effort { span, fit: 1000 }, measure })
     }
   }
 

@@ -1,6 +1,5 @@
 // Pairs each interval with every effort that might be an attempt at it.
 import ../plan/plan { Ftp, Interval, Step }
-import ../review/performance { is_as_planned, is_cut_short, is_full_length, is_weak }
 import ../ride/ride { Ride, max_seconds }
 import ../ride/span { Span }
 import ./align { is_in_plan_order }
@@ -8,27 +7,18 @@ import ./around { has_orderly_hand_matches }
 import ./by_hand { effort_by_hand, is_slack }
 import ./corrections { Corrections }
 import ./efforts { Effort, efforts_for, is_idle }
+import ./measure { Measure, length_of }
 import ./pairing { Pairing, Slot, is_resumed }
 
 // Anything shorter is just coasting, which is part of a rest and doesn't hold it up.
 const shortest_stop = 30
 
-// An effort, and how it falls short as the interval that it was found for.
-data Attempt {
-  effort: Effort,
-  is_weak: Bool,
-  is_cut_short: Bool,
-  is_as_planned: Bool,
-  is_full_length: Bool,
-  riding: List<Span>,
-}
+// An effort, and how it measures up to the interval that it was found for.
+data Attempt { effort: Effort, measure: Measure, riding: List<Span> }
 
 fn Attempt.new(take effort: Effort, ride: Ride, interval: Interval) -> Attempt {
   Attempt {
-    is_weak: is_weak(ride, interval, effort),
-    is_cut_short: is_cut_short(ride, interval, effort),
-    is_as_planned: is_as_planned(ride, interval, effort),
-    is_full_length: is_full_length(ride, interval, effort),
+    measure: Measure(ride, interval, effort),
     riding: riding_in(effort, ride, interval),
     effort,
   }
@@ -144,19 +134,14 @@ fn paired(
   interval: Interval,
 ) -> Pairing {
   claim result.slot == slot and result.effort == it.effort and not result.is_by_hand
-  claim result.is_weak == it.is_weak and result.is_cut_short == it.is_cut_short
-  claim result.is_as_planned == it.is_as_planned
+  claim result.measure == it.measure
 
   Pairing {
     slot,
     effort: it.effort,
-    is_weak: it.is_weak,
-    is_cut_short: it.is_cut_short,
-    is_as_planned: it.is_as_planned,
-    is_full_length: it.is_full_length,
-    leans_on_a_rest: not it.is_cut_short
-      and not it.is_full_length
-      and is_cut_short(coasted, interval, it.effort),
+    measure: it.measure,
+    leans_on_a_rest: it.measure.length == :runs_into_a_gap
+      and length_of(coasted, interval, it.effort) == :cut_short,
     riding: it.riding,
     lead: lead_of(it, found, slot),
     hold_up: hold_up_before(it.effort.span.start, stops, slot),
@@ -166,14 +151,14 @@ fn paired(
 // How long before this attempt an earlier part of the same repeat began, or 0 if there's none.
 // `found` is in order of start.
 fn lead_of(attempt: Attempt, found: [Attempt], slot: Slot) -> Size {
-  if not attempt.is_cut_short { return 0 }
+  if not attempt.measure.is_cut_short() { return 0 }
   span = attempt.effort.span
   for earlier in found[
     found.partition_point(it => it.effort.span.start + slot.seconds <= span.start)..
   ] {
     first = earlier.effort.span
     if first.start >= span.start { break }
-    if earlier.is_cut_short and is_resumed(first, span, slot.seconds, slot.rest_before) {
+    if earlier.measure.is_cut_short() and is_resumed(first, span, slot.seconds, slot.rest_before) {
       return span.start - first.start
     }
   }
@@ -204,10 +189,8 @@ pub spec fn is_candidate(
 // What a pairing says of its interval and its effort is true.
 pub spec fn describes(it: Pairing, ride: Ride, intervals: [Interval]) -> Bool {
   interval = intervals.get(it.slot.position) else return false
-  is_weak(ride, interval, it.effort) returns _
-    and it.is_weak == is_weak(ride, interval, it.effort)
-    and it.is_cut_short == is_cut_short(ride, interval, it.effort)
-    and it.is_as_planned == is_as_planned(ride, interval, it.effort)
+  Measure(ride, interval, it.effort) returns _
+    and it.measure == Measure(ride, interval, it.effort)
     and it.slot.due == interval.due
     and it.slot.seconds == interval.seconds()
     and it.slot.rest_before == interval.rest_before
@@ -239,10 +222,8 @@ spec fn is_all_found(
   proposed_for(position, ride, intervals, ftp) returns _
     and found.map(it => it.effort) == proposed_for(position, ride, intervals, ftp)
     and every it in found {
-      is_weak(ride, intervals[position], it.effort) returns _
-        and it.is_weak == is_weak(ride, intervals[position], it.effort)
-        and it.is_cut_short == is_cut_short(ride, intervals[position], it.effort)
-        and it.is_as_planned == is_as_planned(ride, intervals[position], it.effort)
+      Measure(ride, intervals[position], it.effort) returns _
+        and it.measure == Measure(ride, intervals[position], it.effort)
     }
 }
 

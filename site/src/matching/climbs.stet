@@ -95,7 +95,7 @@ fn Choice.without_strays(self, found: [Pairing], warm_up: Size) -> List<Pairing>
 
   claim if result is some(kept)
       and (@has_early_climb(found, warm_up) or not @shares_out_a_long_effort()) {
-    every it in @candidates { it.is_weak or kept.has(it) }
+    every it in @candidates { it.measure.is_weak() or kept.has(it) }
   }
 
   matched = @matched()
@@ -108,7 +108,9 @@ fn Choice.without_strays(self, found: [Pairing], warm_up: Size) -> List<Pairing>
     @candidates.filter(it => not is_weak_and_late(previous, it))
   } else {
     spare = try spare_part(matched)
-    @candidates.filter(it => it.is_by_hand or not (it.is_cut_short and it.effort == spare.effort))
+    @candidates.filter(
+      it => it.is_by_hand or not (it.measure.is_cut_short() and it.effort == spare.effort)
+    )
   }
 }
 
@@ -124,7 +126,7 @@ pub spec fn Choice.shares_out_a_long_effort(self) -> Bool {
 }
 
 pub spec fn Choice.has_every_good_one(self, usable: [Pairing]) -> Bool {
-  every it in usable { it.is_weak or @candidates.has(it) }
+  every it in usable { it.measure.is_weak() or @candidates.has(it) }
 }
 
 // It shares out a long effort, with only weak stretches left out so far and no climb to blame.
@@ -145,14 +147,14 @@ pub spec fn Choice.is_first_to_share_out(
 pub spec fn Choice.has_early_climb(self, found: [Pairing], warm_up: Size) -> Bool {
   (starts_after_warm_up(@matched(), warm_up) or starts_after_warm_up(found, warm_up))
     and any it in @matched() {
-      it.is_weak and not it.is_by_hand and it.effort.span.end <= warm_up
+      it.measure.is_weak() and not it.is_by_hand and it.effort.span.end <= warm_up
     }
 }
 
 // The last effort is a weak one of the page's own that's over 15 minutes late.
 pub spec fn Choice.has_late_climb(self) -> Bool {
   @matched() is [.., before, last]
-    and last.is_weak
+    and last.measure.is_weak()
     and not last.is_by_hand
     and is_late(before, last)
 }
@@ -170,14 +172,14 @@ spec fn Choice.rules_out(self, it: Pairing, found: [Pairing], warm_up: Size) -> 
     and @matched() is [.., before, _]
     and it.effort.span.start >= before.effort.span.end
     and is_late(before, it)
-  is_a_spare_part = it.is_cut_short
+  is_a_spare_part = it.measure.is_cut_short()
     and any part in @matched() { part.effort == it.effort and is_spare(part, @matched()) }
   is_a_surge = any long in @candidates {
     is_shared_out(long, @matched(), @candidates) and is_surge_in(long, it)
   }
 
   @candidates.has(it)
-    and (is_a_surge or (it.is_weak and (in_warm_up or on_way_home or is_a_spare_part)))
+    and (is_a_surge or (it.measure.is_weak() and (in_warm_up or on_way_home or is_a_spare_part)))
 }
 
 spec fn Choice.is_between(self, kept: [Pairing], found: [Pairing]) -> Bool {
@@ -185,24 +187,24 @@ spec fn Choice.is_between(self, kept: [Pairing], found: [Pairing]) -> Bool {
 }
 
 pub spec fn starts_after_warm_up(efforts: [Pairing], warm_up: Size) -> Bool {
-  starts = efforts.filter(it => not it.is_weak).map(it => it.effort.span.start)
+  starts = efforts.filter(it => not it.measure.is_weak()).map(it => it.effort.span.start)
   starts.min() is some(first) and first + 30 >= warm_up
 }
 
 fn is_weak_in_warm_up(it: Pairing, warm_up: Size) -> Bool {
-  it.is_weak and not it.is_by_hand and it.effort.span.end <= warm_up
+  it.measure.is_weak() and not it.is_by_hand and it.effort.span.end <= warm_up
 }
 
 // Whether the first of these efforts that isn't weak leaves time for the whole warm-up.
 fn waits_for(warm_up: Size, efforts: [Pairing]) -> Bool {
   claim result == starts_after_warm_up(efforts, warm_up)
 
-  efforts.any(it => not it.is_weak)
-    and efforts.all(it => it.is_weak or it.effort.span.start >= warm_up - early_start)
+  efforts.any(it => not it.measure.is_weak())
+    and efforts.all(it => it.measure.is_weak() or it.effort.span.start >= warm_up - early_start)
 }
 
 fn is_weak_and_late(previous: Pairing, next: Pairing) -> Bool {
-  next.is_weak
+  next.measure.is_weak()
     and not next.is_by_hand
     and next.effort.span.start >= previous.effort.span.end
     and extra_rest(previous, next) > most_lateness

@@ -1,6 +1,5 @@
 // Fits a ride's efforts to a plan's intervals.
 import ../plan/plan { Ftp, Interval }
-import ../review/performance { is_cut_short, is_weak }
 import ../ride/ride { Ride }
 import ./align { is_best_chain, is_chain }
 import ./by_hand { effort_by_hand }
@@ -8,6 +7,7 @@ import ./candidates { candidates_for, describes, is_candidate, proposed_for }
 import ./climbs { choose, is_late, starts_after_warm_up }
 import ./corrections { Corrections }
 import ./efforts { Effort }
+import ./measure { Measure, length_of }
 import ./pairing { Pairing }
 import ./splits { has_split_repeat }
 
@@ -106,8 +106,8 @@ spec fn Matching.is_first_good_one(self, first: Int, ride: Ride, intervals: [Int
 
   every at in 0..=first {
     if @efforts[at] is some(it) {
-      is_weak(ride, intervals[at], it) returns _
-        and is_weak(ride, intervals[at], it) == (at < first)
+      Measure(ride, intervals[at], it) returns _
+        and Measure(ride, intervals[at], it).is_weak() == (at < first)
     }
   }
 }
@@ -127,7 +127,8 @@ pub spec fn Matching.keeps_climbs_from_the_way_home(
           and @efforts[before] is some(previous)
           and @are_last_two(before, at)
           and not corrections.is_by_hand(at)
-          and is_weak(ride, intervals[at], last) returns true {
+          and Measure(ride, intervals[at], last) returns measure
+          and measure.is_weak() {
         planned_between = intervals[at].due - (intervals[before].due + intervals[before].seconds())
         last.span.start <= previous.span.end + planned_between + 900
       }
@@ -150,8 +151,8 @@ pub spec fn Matching.has_no_split_repeat(
       if effort is some(second)
           and @efforts[before] is some(first)
           and not (corrections.is_by_hand(before) and corrections.is_by_hand(at))
-          and is_cut_short(ride, intervals[before], first) returns true
-          and is_cut_short(ride, intervals[at], second) returns true {
+          and length_of(ride, intervals[before], first) returns :cut_short
+          and length_of(ride, intervals[at], second) returns :cut_short {
         planned_between = intervals[at].due - (intervals[before].due + intervals[before].seconds())
         second.span.start >= first.span.start + intervals[before].seconds()
           or 2 * (second.span.start - first.span.end) > planned_between
@@ -223,7 +224,7 @@ proof fn the_first_rule_carries_over(
 
   require if intervals.size > 0 and starts_after_warm_up(matched, intervals[0].due) {
     every it in matched {
-      not it.is_weak or it.is_by_hand or it.effort.span.end > intervals[0].due
+      not it.measure.is_weak() or it.is_by_hand or it.effort.span.end > intervals[0].due
     }
   }
 
@@ -236,9 +237,11 @@ proof fn the_first_rule_carries_over(
       starts_after_warm_up(matched, intervals[0].due)
     }
   } by {
-    prove any it in matched { not it.is_weak }
-    prove every it in matched { it.is_weak or it.slot.position >= first }
-    prove every it in matched { it.is_weak or it.effort.span.start + 30 >= intervals[0].due }
+    prove any it in matched { not it.measure.is_weak() }
+    prove every it in matched { it.measure.is_weak() or it.slot.position >= first }
+    prove every it in matched {
+      it.measure.is_weak() or it.effort.span.start + 30 >= intervals[0].due
+    }
   }
 }
 
@@ -258,7 +261,7 @@ proof fn the_second_rule_carries_over(
   }
 
   require if matched is [.., before, last] {
-    not last.is_weak or last.is_by_hand or not is_late(before, last)
+    not last.measure.is_weak() or last.is_by_hand or not is_late(before, last)
   }
 
   claim matching.keeps_climbs_from_the_way_home(ride, intervals, corrections)

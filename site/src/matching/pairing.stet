@@ -3,6 +3,7 @@ import ../ride/ride { max_seconds }
 import ../ride/span { Span }
 import ./efforts { Effort }
 import ./marks { full_marks, most_for_a_mistimed_skip, most_for_bad_timing }
+import ./measure { Measure }
 
 // An interval's place in the plan.
 pub data Slot {
@@ -18,16 +19,13 @@ pub data Slot {
 pub data Pairing {
   slot: Slot,
   effort: Effort,
-  is_weak: Bool = false,  // As this interval, it would be under target or cut short.
-  is_cut_short: Bool = false,
-  is_as_planned: Bool = false,    // Neither its length nor its power would be off.
-  is_full_length: Bool = false,   // Its length is right, with no help from a gap beside it.
+  measure: Measure,
   leans_on_a_rest: Bool = false,  // It would be cut short if she'd coasted in a rest that's a gap.
   is_by_hand: Bool = false,
   riding: List<Span> = [],  // The parts of its effort that are neither slack nor a pause.
   lead: Size = 0,  // If it's the later part of a split repeat, how long before it that began.
   hold_up: Span? = none,  // The last stop before it that was no rest.
-} where is_weak or not is_cut_short
+} where not leans_on_a_rest or measure.length == :runs_into_a_gap
 
 pub fn Pairing.comes_before(self, next: Pairing) -> Bool {
   @slot.position < next.slot.position and @effort.span.end <= next.effort.span.start
@@ -41,8 +39,8 @@ pub fn is_resumed(first: Span, second: Span, planned: Size, rest: Int) -> Bool {
 
 // The coach may know that they were two attempts, and match both by hand.
 pub fn Pairing.is_resumed_by(self, later: Pairing) -> Bool {
-  @is_cut_short
-    and later.is_cut_short
+  @measure.is_cut_short()
+    and later.measure.is_cut_short()
     and not (@is_by_hand and later.is_by_hand)
     and is_resumed(@effort.span, later.effort.span, @slot.seconds, planned_between(self, later))
 }

@@ -1,6 +1,5 @@
 // The proof that a skipped interval never shifts the rest out of place.
 import ../plan/plan { Ftp, Interval, Plan, is_timetable }
-import ../review/performance { is_weak }
 import ../ride/ride { Ride }
 import ./align { is_best_chain, is_chain, is_in_plan_order, score }
 import ./candidates { candidates_for, describes, is_candidate, proposed_for }
@@ -9,6 +8,7 @@ import ./corrections { Corrections }
 import ./efforts { Effort }
 import ./marks { full_marks }
 import ./matching { Matching }
+import ./measure { Measure }
 import ./pairing { Pairing }
 
 // Say that a rider keeps to the plan's timetable, rides the intervals at the positions in `ridden`
@@ -102,11 +102,14 @@ fn is_ideal_at(
   interval = intervals[position]
   efforts = proposed_for(position, ride, intervals, ftp)
   is_found = efforts.any(
-    it => is_exact(it, interval.due, interval.seconds()) and not is_weak(ride, interval, it)
+    it => is_exact(it, interval.due, interval.seconds())
+      and not Measure(ride, interval, it).is_weak()
   )
   (is_found or not ridden.has(position)) and efforts.all(it => {
     ridden.any(other => it.span.start == intervals[other].due)
-      or (ridden.size > 0 and it.span.end <= intervals[0].due and is_weak(ride, interval, it))
+      or (ridden.size > 0
+        and it.span.end <= intervals[0].due
+        and Measure(ride, interval, it).is_weak())
   })
 }
 
@@ -117,14 +120,14 @@ fn is_exact(effort: Effort, due: Size, seconds: Size) -> Bool {
 spec fn is_true_pairing(it: Pairing, position: Size) -> Bool {
   it.slot.position == position
     and is_exact(it.effort, it.slot.due, it.slot.seconds)
-    and not it.is_weak
+    and not it.measure.is_weak()
 }
 
 spec fn is_explained(it: Pairing, intervals: [Interval], ridden: [Size]) -> Bool {
   require intervals.size > 0 and every position in ridden { position < intervals.size }
 
   (any position in ridden { it.effort.span.start == intervals[position].due })
-    or (it.is_weak and it.effort.span.end <= intervals[0].due and ridden.size > 0)
+    or (it.measure.is_weak() and it.effort.span.end <= intervals[0].due and ridden.size > 0)
 }
 
 proof fn a_true_pairing_is_found(
@@ -225,12 +228,12 @@ spec fn are_ideal(found: [Pairing], warm_up: Size, ridden: [Size]) -> Bool {
   is_perfect(found, ridden)
     and (every it in found { it.slot.has_warm_up and it.effort.span.length() > 0 })
     and (every it in found { it.slot.due >= warm_up and not it.is_by_hand })
-    and (every pick in ridden { not found[pick].is_weak })
+    and (every pick in ridden { not found[pick].measure.is_weak() })
     // The ride has no other efforts, apart from weak climbs in the warm-up if she rode any
     // interval.
     and every it in found {
       starts(found, ridden).has(it.effort.span.start)
-        or (it.is_weak and it.effort.span.end <= warm_up and ridden.size > 0)
+        or (it.measure.is_weak() and it.effort.span.end <= warm_up and ridden.size > 0)
     }
 }
 
@@ -254,7 +257,7 @@ proof fn a_choice_among_the_true_pairings(
   prove starts(choice.candidates, kept) == starts(found, ridden)
 
   // If she rode anything, it came after the warm-up, so no climb was matched.
-  prove every it in found { it.is_weak or it.effort.span.start >= warm_up }
+  prove every it in found { it.measure.is_weak() or it.effort.span.start >= warm_up }
   prove if ridden.size > 0 {
     found.has(found[ridden[0]]) and starts_after_warm_up(found, warm_up)
   }

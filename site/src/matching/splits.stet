@@ -7,8 +7,8 @@ import ./pairing { Pairing }
 pub spec fn are_one_repeat(first: Pairing, second: Pairing) -> Bool {
   planned_between = second.slot.due - (first.slot.due + first.slot.seconds)
   first.comes_before(second)
-    and first.is_cut_short
-    and second.is_cut_short
+    and first.measure.is_cut_short()
+    and second.measure.is_cut_short()
     and not (first.is_by_hand and second.is_by_hand)
     and second.effort.span.start - first.effort.span.start < first.slot.seconds
     and 2 * (second.effort.span.start - first.effort.span.end) <= planned_between

@@ -14,7 +14,7 @@ fn overlap(one: Pairing, other: Pairing) -> Bool {
 // `long` is as planned, holds no repeat, and isn't matched whole. A part of it has gone to a
 // shorter interval whose time is further off, while a longer one goes without.
 pub spec fn is_shared_out(long: Pairing, matched: [Pairing], candidates: [Pairing]) -> Bool {
-  long.is_as_planned
+  long.measure.is_as_planned()
     and not long.leans_on_a_rest
     and not holds_a_repeat(long, matched)
     and (every it in matched {
@@ -39,7 +39,7 @@ pub fn shared_out(matched: [Pairing], candidates: [Pairing]) -> Pairing? {
   longest = try candidates.filter(it => goes_without(it, matched)).map(it => it.slot.seconds).max()
   shorter = matched.filter(it => it.slot.seconds < longest)
   shared = candidates.filter(long => {
-    long.is_as_planned
+    long.measure.is_as_planned()
       and not long.leans_on_a_rest
       and shorter.any(part => is_surge_in(long, part) and is_more_punctual(long, part, matched))
       and matched.all(it => {
@@ -67,7 +67,7 @@ fn holds_a_repeat(long: Pairing, matched: [Pairing]) -> Bool {
     for first in 0..=matched.size - count {
       in_a_row = matched[first..first + count]
       if in_a_row.any(it => overlap(it, long))
-          and (count == 3 or in_a_row.all(it => it.is_as_planned))
+          and (count == 3 or in_a_row.all(it => it.measure.is_as_planned()))
           and are_repeats(in_a_row, long) {
         return true
       }
@@ -89,7 +89,7 @@ fn are_repeats(in_a_row: [Pairing], long: Pairing) -> Bool {
     }
   }
 
-  in_a_row.all(it => it.is_full_length and it.slot.seconds < long.slot.seconds)
+  in_a_row.all(it => it.measure.length == :full and it.slot.seconds < long.slot.seconds)
 }
 
 // A surge has more of the long effort beside it, where a repeat has a break on each side. A tenth
@@ -105,7 +105,7 @@ fn riding_between(start: Int, end: Int, long: Pairing) -> i128 {
 }
 
 // A gap that's as long as a rest is only resting, and hides no more of an effort.
-fn falls_short(it: Pairing) -> Bool { it.is_cut_short or it.leans_on_a_rest }
+fn falls_short(it: Pairing) -> Bool { it.measure.is_cut_short() or it.leans_on_a_rest }
 
 // Its interval has no effort, or only one that falls short.
 fn goes_without(candidate: Pairing, matched: [Pairing]) -> Bool {
@@ -128,7 +128,7 @@ pub proof fn a_punctual_effort_is_kept(
   candidates: [Pairing],
 ) {
   require candidates.has(long) and not is_shared_out(long, matched, candidates)
-  require long.is_as_planned and long.effort.span.start == long.slot.due
+  require long.measure.is_as_planned() and long.effort.span.start == long.slot.due
   require not long.leans_on_a_rest and not holds_a_repeat(long, matched)
   require matched.has(part) and not part.is_by_hand and part.effort.span.start != part.slot.due
   require long.effort.span.start

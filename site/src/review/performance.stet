@@ -1,15 +1,13 @@
-// Measures how an effort was ridden.
+// How an effort was ridden: its figures, and the results that it earns.
+import ../matching/beats { Beat, Part, part_of, working_beats }
 import ../matching/efforts { Effort }
+import ../matching/measure { Length, Measure, could_hide, length_of, power_of, stopped_in }
 import ../plan/plan { Interval, Target }
-import ../ride/ride { Reading, Ride, Watts, average, joules, missing_count, recorded_count }
-import ../ride/span { Span }
+import ../ride/ride { Ride, average, missing_count, recorded_count }
 import ./verdict { Verdict }
 
 // A pause or a dropout that's shorter than this isn't worth a remark.
 const least_to_mention = 10
-
-// Some of an effort's working seconds, with their average and the average that was asked for.
-pub data Part { span: Span, watts: Watts, target: Target }
 
 pub data Performance {
   effort: Effort,
@@ -28,10 +26,10 @@ pub fn Performance.new(ride: Ride, interval: Interval, effort: Effort) -> Perfor
   claim result.effort == effort and result.has_its_results(ride, interval)
 
   // The rules for climbs, split repeats and long efforts go by the results that are shown.
-  claim is_cut_short(ride, interval, effort) == result.verdicts.has(:cut_short)
-  claim is_weak(ride, interval, effort)
-    == (result.verdicts.has(:under) or result.verdicts.has(:cut_short))
-  claim is_as_planned(ride, interval, effort)
+  spec measure = Measure(ride, interval, effort)
+  claim measure.is_cut_short() == result.verdicts.has(:cut_short)
+  claim measure.is_weak() == (result.verdicts.has(:under) or result.verdicts.has(:cut_short))
+  claim measure.is_as_planned()
     == every it in result.verdicts { it is not :cut_short | :ran_long | :under | :over }
 
   // An effort is only Cut short if something was recorded on each side of it.
@@ -149,148 +147,33 @@ proof fn strong_beats_make_a_strong_part(beats: [Beat], target: Target) {
   prove recorded_count(beats.map(beat => beat.reading)) == beats.size
 }
 
-// Whether the effort's result would be Under target or Cut short.
-pub fn is_weak(ride: Ride, interval: Interval, effort: Effort) -> Bool {
-  is_cut_short(ride, interval, effort)
-    or part_of(working_beats(ride, interval, effort)).is_under(interval)
-}
-
-// Whether it would be none of Cut short, Ran long, Under target and Over target.
-pub fn is_as_planned(ride: Ride, interval: Interval, effort: Effort) -> Bool {
-  not is_cut_short(ride, interval, effort)
-    and effort.seconds() <= interval.most_seconds()
-    and (part_of(working_beats(ride, interval, effort)).percent() - 100).abs()
-      <= interval.tolerance()
-}
-
-// Whether it would be neither Cut short nor Ran long, even with no gap beside it to hide more.
-pub fn is_full_length(ride: Ride, interval: Interval, effort: Effort) -> Bool {
-  shortfall(ride, interval, effort) <= 0 and effort.seconds() <= interval.most_seconds()
-}
-
 // The working power as a percentage of the target.
 pub fn Performance.percent(self) -> Int { @working.percent() }
-
-pub fn Part.percent(self) -> Int {
-  claim 2 * (result * @target - 100 * @watts).abs() <= @target
-
-  (200 * @watts + @target) / (2 * @target)
-}
-
-fn Part.is_under(self, interval: Interval) -> Bool { @percent() < 100 - interval.tolerance() }
 
 fn Performance.judge(edit self, ride: Ride, interval: Interval) {
   proved require @stopped == stopped_in(ride, @effort)
   claim identical(self, Performance { ..old self, verdicts: @verdicts })
   claim @has_its_results(ride, interval)
-  claim @verdicts.has(:cut_short) == is_cut_short(ride, interval, @effort)
-  claim @verdicts.has(:under) == @working.is_under(interval)
+  claim @verdicts.has(:cut_short) == (length_of(ride, interval, @effort) == :cut_short)
+  claim @verdicts.has(:under) == (power_of(@working, interval) == :under)
 
-  earned = Verdict.all.filter(it => @earns(it, interval, ride))
+  length = length_of(ride, interval, @effort)
+  earned = Verdict.all.filter(it => @earns(it, length, interval))
   @verdicts = if earned.is_empty() { [:on_target] } else { earned }
 }
 
-fn Performance.earns(self, verdict: Verdict, interval: Interval, ride: Ride) -> Bool {
+fn Performance.earns(self, verdict: Verdict, length: Length, interval: Interval) -> Bool {
   match verdict {
-    :cut_short => is_cut_short(ride, interval, @effort)
+    :cut_short => length == :cut_short
     :faded =>
       @fade > interval.tolerance() and @halves.last() is some(half) and half.watts < half.target
-    :under => @working.is_under(interval)
-    :over => @percent() > 100 + interval.tolerance()
-    :ran_long => @effort.seconds() > interval.most_seconds()
+    :under => power_of(@working, interval) == :under
+    :over => power_of(@working, interval) == :over
+    :ran_long => length == :ran_long
     :interrupted => @stopped >= least_to_mention
-    :partly_recorded => @missing >= least_to_mention or may_be_unseen(ride, interval, @effort)
+    :partly_recorded => @missing >= least_to_mention or length == :runs_into_a_gap
     :skipped | :not_reached | :unrecorded | :on_target => false
   }
-}
-
-// The recorded seconds of its pauses. She may have been working in the missing ones.
-fn stopped_in(ride: Ride, effort: Effort) -> Size {
-  effort.pauses.sum(pause => recorded_count(ride.during(pause)))
-}
-
-// The workout's clock may have run on at a stop, so stops count for up to a quarter of the time.
-fn shortfall(ride: Ride, interval: Interval, effort: Effort) -> Int {
-  uncounted = max(stopped_in(ride, effort) - interval.seconds() / 4, 0)
-  interval.least_seconds() - (effort.span.length() - uncounted)
-}
-
-pub fn is_cut_short(ride: Ride, interval: Interval, effort: Effort) -> Bool {
-  shortfall(ride, interval, effort) > 0 and not may_be_unseen(ride, interval, effort)
-}
-
-fn may_be_unseen(ride: Ride, interval: Interval, effort: Effort) -> Bool {
-  seconds = shortfall(ride, interval, effort)
-  seconds > 0 and could_hide(seconds, ride, effort.span)
-}
-
-// Whether the effort could have been this much longer, in seconds next to it that weren't recorded.
-fn could_hide(seconds: Int, ride: Ride, span: Span) -> Bool {
-  require seconds > 0 and span.end <= ride.length()
-  claim if every second in 0..span.start { ride.readings[second] is none } { result }
-  claim if every second in span.end..ride.length() { ride.readings[second] is none } { result }
-
-  // Away from the ends of the recording, there's no such doubt unless a second is missing nearby.
-  spec is_inside = span.start > 0 and span.end + 3 <= ride.length()
-  claim if not is_inside { result }
-  claim if is_inside and result {
-    any second in max(span.start - 3, 0)..span.end + 3 {
-      ride.readings[second] is none and not span.has(second)
-    }
-  }
-
-  // A burst's edge may be a weak pedal stroke or two away from the gap.
-  near = Span { start: max(span.start - 3, 0), end: span.end + 3 }
-  if near.end > ride.length() { return true }
-
-  // A gap at either end of the recording could be of any length.
-  if ride.readings[..span.start].all(it => it is none)
-      or ride.readings[near.end - 1..].all(it => it is none) {
-    return true
-  }
-
-  reach = Span { start: max(near.start - seconds, 0), end: min(near.end + seconds, ride.length()) }
-  gaps = ride.gaps(reach).filter(gap => gap.overlap(near) is not none and gap.overlap(span) is none)
-  gaps.sum(gap => gap.length()) >= seconds
-}
-
-data Beat { second: Size, reading: Reading, target: Target }
-
-// The effort's recorded seconds outside its pauses, each with the target at that point.
-fn working_beats(ride: Ride, interval: Interval, effort: Effort) -> List<Beat> {
-  require effort.span.end <= ride.length()
-  claim result.map(beat => beat.second)
-    == range_list(effort.span.start, effort.span.end).filter(second => {
-      ride.readings[second] is not none and effort.pauses.all(pause => not pause.has(second))
-    })
-
-  claim every beat in result { beat.reading == ride.readings[beat.second] }
-  claim every beat in result {
-    any step in interval.steps { step.watts == beat.target }
-  }
-
-  claim if effort.pauses.is_empty() {
-    every beat in result {
-      beat.target == interval.watts_at(beat.second - effort.span.start)
-    }
-  }
-
-  // Some riders stop the workout's clock for a pause, and some let it run.
-  wanted = interval.seconds()
-  clock_ran = (effort.span.length() - wanted).abs() < (effort.seconds() - wanted).abs()
-
-  var beats = List<Beat>(), clock = 0
-  for second in effort.span.start..effort.span.end {
-    is_paused = effort.pauses.any(pause => pause.has(second))
-    reading = ride.readings[second]
-    if not is_paused and reading is not none {
-      beats.push(Beat { second, reading, target: interval.watts_at(clock) })
-    }
-
-    if clock_ran or not is_paused { clock += 1 }
-  }
-
-  beats
 }
 
 // There are fewer parts if there aren't enough beats to go round.
@@ -319,17 +202,6 @@ fn split_by_target(beats: [Beat]) -> List<Part> {
   }
 
   parts
-}
-
-fn part_of(beats: [Beat]) -> Part {
-  claim average(beats.map(beat => beat.reading)) == some(result.watts)
-  claim 2 * (result.target * beats.size - beats.sum(beat => beat.target)).abs() <= beats.size
-
-  Part {
-    span: Span { start: beats[0].second, end: beats[beats.size - 1].second + 1 },
-    watts: average(beats.map(beat => beat.reading)) else panic("a beat is recorded"),
-    target: (2 * beats.sum(beat => beat.target) + beats.size) / (2 * beats.size),
-  }
 }
 
 // Each half is held against its own target, so that a prescribed step down isn't a fade.

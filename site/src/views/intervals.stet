@@ -4,8 +4,8 @@ import icons { Icon }
 import extra/data_table
 import widgets/toasts
 import ../format { clock }
+import ../matching/beats { Part }
 import ../plan/parser { max_intervals }
-import ../review/performance { Part }
 import ../review/review { Entry }
 import ../review/wording
 import ../session

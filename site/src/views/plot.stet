@@ -1,8 +1,8 @@
 // The trace, with everything that answers to the pointer.
 import extra/gestures
 import ../chart/frame { Frame }
-import ../review/performance { Part }
 import ../format { clock }
+import ../matching/beats { Part }
 import ../ride/ride { average }
 import ../ride/span { Span }
 import ../session
