@@ -1,40 +1,14 @@
 // Pairs each interval with every effort that might be an attempt at it.
 import ../plan/plan { Ftp, Interval, Step }
 import ../ride/ride { Ride, max_seconds }
-import ../ride/span { Span }
 import ./align { is_in_plan_order }
 import ./around { has_orderly_hand_matches }
-import ./by_hand { effort_by_hand, is_slack }
+import ./by_hand { effort_by_hand }
 import ./corrections { Corrections }
-import ./efforts { Effort, efforts_for, is_idle }
-import ./measure { Measure, length_of }
+import ./efforts { Effort, efforts_for }
+import ./measure { Measure }
 import ./pairing { Pairing, Slot, is_resumed }
-
-// Anything shorter is just coasting, which is part of a rest and doesn't hold it up.
-const shortest_stop = 30
-
-// An effort, and how it measures up to the interval that it was found for.
-data Attempt { effort: Effort, measure: Measure, riding: List<Span> }
-
-fn Attempt.new(take effort: Effort, ride: Ride, interval: Interval) -> Attempt {
-  Attempt {
-    measure: Measure(ride, interval, effort),
-    riding: riding_in(effort, ride, interval),
-    effort,
-  }
-}
-
-// A rest can be too brief to be a pause, so the slack seconds are left out too.
-fn riding_in(effort: Effort, ride: Ride, interval: Interval) -> List<Span> {
-  lowest = interval.lowest_watts()
-  var pieces: List<Span> = [effort.span]
-  for pause in effort.pauses {
-    last = pieces.remove(pieces.size - 1)
-    pieces.append(last.without(pause))
-  }
-
-  pieces.flat_map(piece => ride.runs(piece, it => not is_slack(it, lowest)))
-}
+import ./stops { Stops }
 
 pub fn candidates_for(
   ride: Ride,
@@ -65,13 +39,10 @@ pub fn candidates_for(
     }
   }
 
-  stops = ride.runs(ride.whole(), is_idle)
-    .filter(run => run.length() >= shortest_stop and not is_like_a_rest(run, intervals))
-
-  coasted = with_rests_coasted(ride, intervals)
+  stops = Stops(ride, intervals)
 
   // Repeats are alike, so the ride is searched once for each kind of interval.
-  var found = Map<List<Step>, List<Attempt>>()
+  var found = Map<List<Step>, List<Pairing>>()
   var candidates = List<Pairing>()
   for position, interval in intervals {
     invariant every it in candidates { it.slot.position < position }
@@ -100,59 +71,45 @@ pub fn candidates_for(
 
     if corrections.is_marked_skipped(position) { continue }
     if not found.has(interval.steps) {
-      found[interval.steps] = search(position, ride, intervals, ftp)
+      found[interval.steps] = search(position, ride, intervals, ftp, stops)
       prove every at in 0..intervals.size {
         if intervals[at].steps == interval.steps {
           is_all_found(found[interval.steps], at, ride, intervals, ftp)
         }
       } by {
-        like_intervals_are_searched_alike(position, at, ride, intervals, ftp)
+        like_intervals_are_searched_alike(position, at, ride, intervals, ftp, stops)
       }
     }
 
     slot = slot_at(position, intervals)
     free = found[interval.steps].filter(it => not corrections.overlap(it.effort.span))
-    candidates.append(free.map(it => paired(slot, it, free, stops, coasted, interval)))
+    candidates.append(free.map(it => timed_for(slot, it, free, stops)))
     if corrections.hand_match(position) is some(span) {
-      attempt = Attempt(effort_by_hand(span, ride, interval), ride, interval)
-      candidates.push(Pairing {
-        ..paired(slot, attempt, free, stops, coasted, interval),
-        is_by_hand: true,
-      })
+      fixed = Pairing(slot, effort_by_hand(span, ride, interval), ride, interval, stops)
+      candidates.push(Pairing { ..timed_for(slot, fixed, free, stops), is_by_hand: true })
     }
   }
 
   candidates
 }
 
-fn paired(
-  slot: Slot,
-  it: Attempt,
-  found: [Attempt],
-  stops: [Span],
-  coasted: Ride,
-  interval: Interval,
-) -> Pairing {
-  claim result.slot == slot and result.effort == it.effort and not result.is_by_hand
-  claim result.measure == it.measure
+// The same effort, for an interval with the same steps in this slot.
+fn timed_for(slot: Slot, it: Pairing, found: [Pairing], stops: Stops) -> Pairing {
+  claim result == Pairing { ..it, slot, lead: result.lead, hold_up: result.hold_up }
 
   Pairing {
+    ..it,
     slot,
-    effort: it.effort,
-    measure: it.measure,
-    leans_on_a_rest: it.measure.length == :runs_into_a_gap
-      and length_of(coasted, interval, it.effort) == :cut_short,
-    riding: it.riding,
     lead: lead_of(it, found, slot),
-    hold_up: hold_up_before(it.effort.span.start, stops, slot),
+    hold_up: stops.hold_up_before(it.effort.span.start, slot.rest_before),
   }
 }
 
-// How long before this attempt an earlier part of the same repeat began, or 0 if there's none.
+// How long before this effort an earlier part of the same repeat began, or 0 if there's none.
 // `found` is in order of start.
-fn lead_of(attempt: Attempt, found: [Attempt], slot: Slot) -> Size {
-  if not attempt.measure.is_cut_short() { return 0 }
-  span = attempt.effort.span
+fn lead_of(later: Pairing, found: [Pairing], slot: Slot) -> Size {
+  if not later.measure.is_cut_short() { return 0 }
+  span = later.effort.span
   for earlier in found[
     found.partition_point(it => it.effort.span.start + slot.seconds <= span.start)..
   ] {
@@ -202,16 +159,24 @@ pub fn proposed_for(position: Size, ride: Ride, intervals: [Interval], ftp: Ftp)
   efforts_for(ride, intervals[position], ftp, shortest_rest(intervals[position], intervals))
 }
 
-// The same, each with how it falls short.
-fn search(position: Size, ride: Ride, intervals: [Interval], ftp: Ftp) -> List<Attempt> {
+// The same, each measured. Where it falls in the ride's timing is left to `timed_for`.
+fn search(
+  position: Size,
+  ride: Ride,
+  intervals: [Interval],
+  ftp: Ftp,
+  stops: Stops,
+) -> List<Pairing> {
   require position < intervals.size
   claim is_all_found(result, position, ride, intervals, ftp)
 
-  proposed_for(position, ride, intervals, ftp).map(it => Attempt(it, ride, intervals[position]))
+  slot = slot_at(position, intervals)
+  proposed_for(position, ride, intervals, ftp)
+    .map(it => Pairing(slot, it, ride, intervals[position], stops))
 }
 
 spec fn is_all_found(
-  found: [Attempt],
+  found: [Pairing],
   position: Size,
   ride: Ride,
   intervals: [Interval],
@@ -224,6 +189,7 @@ spec fn is_all_found(
     and every it in found {
       Measure(ride, intervals[position], it.effort) returns _
         and it.measure == Measure(ride, intervals[position], it.effort)
+        and not it.is_by_hand
     }
 }
 
@@ -252,26 +218,6 @@ fn slot_at(position: Size, intervals: [Interval]) -> Slot {
   }
 }
 
-// Coasting through a rest is only resting. It may be any of the plan's, since she may have skipped
-// the intervals around it. The first interval's is the warm-up.
-fn is_like_a_rest(stop: Span, intervals: [Interval]) -> Bool {
-  intervals.any(
-    it => it.due > it.rest_before and 2 * (stop.length() - it.rest_before).abs() <= it.rest_before
-  )
-}
-
-// The ride as it would be if the recording had run on through each stop that's like a rest.
-fn with_rests_coasted(take ride: Ride, intervals: [Interval]) -> Ride {
-  rests = ride.runs(ride.whole(), is_idle).filter(run => is_like_a_rest(run, intervals))
-  for rest in rests { ride.readings[rest.start..rest.end].fill(0) }
-  ride
-}
-
-// A stop that fits into the rest before this interval held nothing up either.
-fn hold_up_before(second: Size, stops: [Span], slot: Slot) -> Span? {
-  stops.last_where(stop => stop.end <= second and stop.length() > slot.rest_before)
-}
-
 // This is why a search can be kept for the next interval that has the same steps.
 proof fn like_intervals_are_searched_alike(
   one: Size,
@@ -279,10 +225,11 @@ proof fn like_intervals_are_searched_alike(
   ride: Ride,
   intervals: [Interval],
   ftp: Ftp,
+  stops: Stops,
 ) {
   require one < intervals.size and other < intervals.size
   require intervals[one].steps == intervals[other].steps
-  claim if search(one, ride, intervals, ftp) returns found {
+  claim if search(one, ride, intervals, ftp, stops) returns found {
     is_all_found(found, other, ride, intervals, ftp)
   }
 }

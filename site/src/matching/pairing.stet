@@ -1,9 +1,12 @@
-// Says how believable it is that an effort was a certain interval, given the match before it.
-import ../ride/ride { max_seconds }
+// Pairs an effort with an interval, and says how believable that is, given the match before it.
+import ../plan/plan { Interval }
+import ../ride/ride { Ride, max_seconds }
 import ../ride/span { Span }
+import ./by_hand { is_slack }
 import ./efforts { Effort }
 import ./marks { full_marks, most_for_a_mistimed_skip, most_for_bad_timing }
 import ./measure { Measure }
+import ./stops { Stops }
 
 // An interval's place in the plan.
 pub data Slot {
@@ -16,16 +19,53 @@ pub data Slot {
   has_warm_up: Bool,           // The plan has one.
 }
 
+// An effort, taken for an interval. `is_candidate` in candidates.stet vouches for the slot's times
+// and the next three fields. Working out those below them is only tested.
 pub data Pairing {
   slot: Slot,
   effort: Effort,
   measure: Measure,
-  leans_on_a_rest: Bool = false,  // It would be cut short if she'd coasted in a rest that's a gap.
   is_by_hand: Bool = false,
-  riding: List<Span> = [],  // The parts of its effort that are neither slack nor a pause.
+
+  // The rule for long efforts goes by these.
+  leans_on_a_rest: Bool = false,  // The gap that it runs into is only a rest.
+  riding: List<Span> = [],        // The parts of its effort that are neither slack nor a pause.
+
+  // The marks for its timing go by these.
   lead: Size = 0,  // If it's the later part of a split repeat, how long before it that began.
   hold_up: Span? = none,  // The last stop before it that was no rest.
 } where not leans_on_a_rest or measure.length == :runs_into_a_gap
+
+// Measures an effort. What this works out holds for any interval with the same steps.
+pub fn Pairing.new(
+  slot: Slot,
+  take effort: Effort,
+  ride: Ride,
+  interval: Interval,
+  stops: Stops,
+) -> Pairing {
+  measure = Measure(ride, interval, effort)
+  Pairing {
+    slot,
+    measure,
+    leans_on_a_rest: measure.length == :runs_into_a_gap
+      and stops.is_cut_short_if_coasted(effort, interval),
+    riding: riding_in(effort, ride, interval),
+    effort,
+  }
+}
+
+// A rest can be too brief to be a pause, so the slack seconds are left out too.
+fn riding_in(effort: Effort, ride: Ride, interval: Interval) -> List<Span> {
+  lowest = interval.lowest_watts()
+  var pieces: List<Span> = [effort.span]
+  for pause in effort.pauses {
+    last = pieces.remove(pieces.size - 1)
+    pieces.append(last.without(pause))
+  }
+
+  pieces.flat_map(piece => ride.runs(piece, it => not is_slack(it, lowest)))
+}
 
 pub fn Pairing.comes_before(self, next: Pairing) -> Bool {
   @slot.position < next.slot.position and @effort.span.end <= next.effort.span.start

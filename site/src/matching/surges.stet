@@ -2,6 +2,7 @@
 // few surges can outscore the effort that they're part of.
 import ../ride/span { Span }
 import ./pairing { Pairing, extra_rest }
+import ./stops { is_within_half_a_rest }
 
 pub fn is_surge_in(long: Pairing, it: Pairing) -> Bool {
   not it.is_by_hand and it.slot.seconds < long.slot.seconds and overlap(it, long)
@@ -82,7 +83,7 @@ fn are_repeats(in_a_row: [Pairing], long: Pairing) -> Bool {
   for at in 1..in_a_row.size {
     (earlier, later) = (in_a_row[at - 1], in_a_row[at])
     rest = later.slot.rest_before
-    if 2 * extra_rest(earlier, later).abs() > rest
+    if not is_within_half_a_rest(extra_rest(earlier, later), rest)
         or not stands_apart(earlier, long, rest)
         or not stands_apart(later, long, rest) {
       return false
@@ -104,7 +105,7 @@ fn riding_between(start: Int, end: Int, long: Pairing) -> i128 {
   long.riding.sum(run => i128(max(min(run.end, end) - max(run.start, start), 0)))
 }
 
-// A gap that's as long as a rest is only resting, and hides no more of an effort.
+// It's cut short, or is only spared that by a rest that wasn't recorded.
 fn falls_short(it: Pairing) -> Bool { it.measure.is_cut_short() or it.leans_on_a_rest }
 
 // Its interval has no effort, or only one that falls short.
