@@ -75,7 +75,7 @@ test "weak climbs in the warm-up or long after the workout change no match, what
   expect matches(workout, legs + [easy(600)]).map(it => (it.position, it.span.start)) == truth
 }
 
-test "any ride's first and last matches keep to the two rules" {
+test "any ride's first and last matches keep to the rules for the warm-up and the way home" {
   workout = workouts[each(0..workouts.size)]
   var rng = random.new(each(0..150))
   intervals = intervals_of(workout)

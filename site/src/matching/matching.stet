@@ -4,7 +4,8 @@ import ../ride/ride { Ride }
 import ./align { is_best_chain, is_chain }
 import ./by_hand { effort_by_hand }
 import ./candidates { candidates_for, describes, is_candidate, proposed_for }
-import ./climbs { choose, is_late, starts_after_warm_up }
+import ./choice { choose }
+import ./climbs { is_late, starts_after_warm_up }
 import ./corrections { Corrections }
 import ./efforts { Effort }
 import ./measure { Measure, length_of }
@@ -72,8 +73,20 @@ pub fn Matching.new(
       and not corrections.is_marked_skipped(it.slot.position)
   }
 
-  proof the_first_rule_carries_over(matching, choice.matched(), ride, intervals, corrections)
-  proof the_second_rule_carries_over(matching, choice.matched(), ride, intervals, corrections)
+  proof the_rule_for_the_warm_up_carries_over(
+    matching,
+    choice.matched(),
+    ride,
+    intervals,
+    corrections,
+  )
+  proof the_rule_for_the_way_home_carries_over(
+    matching,
+    choice.matched(),
+    ride,
+    intervals,
+    corrections,
+  )
   proof the_rule_for_splits_carries_over(matching, choice.matched(), ride, intervals, corrections)
   matching
 }
@@ -209,7 +222,7 @@ spec fn is_in_order(matched: [Pairing]) -> Bool {
 }
 
 // `choose` keeps each rule for its pairings. These lemmas carry that over to the matching.
-proof fn the_first_rule_carries_over(
+proof fn the_rule_for_the_warm_up_carries_over(
   matching: Matching,
   matched: [Pairing],
   ride: Ride,
@@ -245,7 +258,7 @@ proof fn the_first_rule_carries_over(
   }
 }
 
-proof fn the_second_rule_carries_over(
+proof fn the_rule_for_the_way_home_carries_over(
   matching: Matching,
   matched: [Pairing],
   ride: Ride,

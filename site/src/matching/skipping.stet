@@ -3,7 +3,8 @@ import ../plan/plan { Ftp, Interval, Plan, is_timetable }
 import ../ride/ride { Ride }
 import ./align { is_best_chain, is_chain, is_in_plan_order, score }
 import ./candidates { candidates_for, describes, is_candidate, proposed_for }
-import ./climbs { Choice, choose, starts_after_warm_up }
+import ./choice { Choice, choose }
+import ./climbs { has_early_climb, starts_after_warm_up }
 import ./corrections { Corrections }
 import ./efforts { Effort }
 import ./marks { full_marks }
@@ -244,7 +245,7 @@ proof fn a_choice_among_the_true_pairings(
   ridden: [Size],
 ) {
   require is_chain(found, ridden) and are_ideal(found, warm_up, ridden)
-  require choice.has_every_good_one(found) and not choice.has_early_climb(found, warm_up)
+  require choice.has_every_good_one(found) and not has_early_climb(choice.matched(), found, warm_up)
   require every it in choice.candidates { found.has(it) }
   claim choice.matched().map(it => it.effort.span.start) == starts(found, ridden)
   claim every it in choice.matched() { it.effort.span.start == it.slot.due }
