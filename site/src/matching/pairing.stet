@@ -71,6 +71,10 @@ pub fn Pairing.comes_before(self, next: Pairing) -> Bool {
   @slot.position < next.slot.position and @effort.span.end <= next.effort.span.start
 }
 
+pub fn Pairing.overlaps(self, other: Pairing) -> Bool {
+  @effort.span.overlap(other.effort.span) is not none
+}
+
 // The trace can't always tell one repeat with a lull in it from two poor attempts. So this is the
 // rule for efforts that are both cut short, where the plan has `rest` between their intervals.
 pub fn is_resumed(first: Span, second: Span, planned: Size, rest: Int) -> Bool {

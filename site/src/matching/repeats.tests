@@ -1,7 +1,6 @@
 import random { Rng }
 import ../examples/rider { Leg }
 import ../format { clock }
-import ../ride/span { Span }
 import ../rides {
   Turn, expect_starts, follow, intervals_of, on_target, skipped, starts, steps_of, told,
 }

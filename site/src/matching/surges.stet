@@ -1,15 +1,10 @@
 // Keeps a long effort from being shared out among shorter intervals. Each match earns marks, so a
 // few surges can outscore the effort that they're part of.
-import ../ride/span { Span }
-import ./pairing { Pairing, extra_rest }
-import ./stops { is_within_half_a_rest }
+import ./pairing { Pairing }
+import ./repeats { holds_a_repeat }
 
 pub fn is_surge_in(long: Pairing, it: Pairing) -> Bool {
-  not it.is_by_hand and it.slot.seconds < long.slot.seconds and overlap(it, long)
-}
-
-fn overlap(one: Pairing, other: Pairing) -> Bool {
-  one.effort.span.start < other.effort.span.end and other.effort.span.start < one.effort.span.end
+  not it.is_by_hand and it.slot.seconds < long.slot.seconds and it.overlaps(long)
 }
 
 // `long` is as planned, holds no repeat, and isn't matched whole. A part of it has gone to a
@@ -19,7 +14,7 @@ pub spec fn is_shared_out(long: Pairing, matched: [Pairing], candidates: [Pairin
     and not long.leans_on_a_rest
     and not holds_a_repeat(long, matched)
     and (every it in matched {
-      falls_short(it) or it.slot.seconds < long.slot.seconds or not overlap(it, long)
+      falls_short(it) or it.slot.seconds < long.slot.seconds or not it.overlaps(long)
     })
     and any part in matched {
       is_surge_in(long, part)
@@ -44,7 +39,7 @@ pub fn shared_out(matched: [Pairing], candidates: [Pairing]) -> Pairing? {
       and not long.leans_on_a_rest
       and shorter.any(part => is_surge_in(long, part) and is_more_punctual(long, part, matched))
       and matched.all(it => {
-        falls_short(it) or it.slot.seconds < long.slot.seconds or not overlap(it, long)
+        falls_short(it) or it.slot.seconds < long.slot.seconds or not it.overlaps(long)
       })
       and not holds_a_repeat(long, matched)
   })
@@ -59,50 +54,6 @@ pub fn shared_out(matched: [Pairing], candidates: [Pairing]) -> Pairing? {
     is_inside = earliest.effort.span.has((span.start + span.end) / 2)
     (not is_inside, it.slot.seconds, span.length())
   })
-}
-
-// A stop in a long stretch may be traffic, or the rest between two repeats. Two halves that are off
-// target as repeats are likelier to be the long effort, so at another power it takes three.
-fn holds_a_repeat(long: Pairing, matched: [Pairing]) -> Bool {
-  for count in 2..=3 {
-    for first in 0..=matched.size - count {
-      in_a_row = matched[first..first + count]
-      if in_a_row.any(it => overlap(it, long))
-          and (count == 3 or in_a_row.all(it => it.measure.is_as_planned()))
-          and are_repeats(in_a_row, long) {
-        return true
-      }
-    }
-  }
-
-  false
-}
-
-// Each follows the last after about the time that the plan has between them, and both stand apart.
-fn are_repeats(in_a_row: [Pairing], long: Pairing) -> Bool {
-  for at in 1..in_a_row.size {
-    (earlier, later) = (in_a_row[at - 1], in_a_row[at])
-    rest = later.slot.rest_before
-    if not is_within_half_a_rest(extra_rest(earlier, later), rest)
-        or not stands_apart(earlier, long, rest)
-        or not stands_apart(later, long, rest) {
-      return false
-    }
-  }
-
-  in_a_row.all(it => it.measure.length == :full and it.slot.seconds < long.slot.seconds)
-}
-
-// A surge has more of the long effort beside it, where a repeat has a break on each side. A tenth
-// of that may be riding, since a jagged trace blurs the edges.
-fn stands_apart(it: Pairing, long: Pairing, rest: Size) -> Bool {
-  Span { start, end } = it.effort.span
-  beside = riding_between(start - rest / 2, start, long) + riding_between(end, end + rest / 2, long)
-  10 * beside <= rest
-}
-
-fn riding_between(start: Int, end: Int, long: Pairing) -> i128 {
-  long.riding.sum(run => i128(max(min(run.end, end) - max(run.start, start), 0)))
 }
 
 // It's cut short, or is only spared that by a rest that wasn't recorded.
