@@ -97,6 +97,13 @@ fn Choice.without_strays(self, found: [Pairing], warm_up: Size) -> List<Pairing>
     every it in @candidates { it.measure.is_weak() or kept.has(it) }
   }
 
+  // What's left out never comes back, and each rule judges by what's matched now. So the order
+  // matters, and one rule is applied at a time:
+  // 1. A climb in the warm-up goes first, since the efforts after it are timed from it, and a good
+  //    one could then pass for a surge. The claim above, which skipping.stet needs, relies on this.
+  // 2. Surges go next, since a poor last attempt could look late if it were timed from one of them.
+  // 3. A climb on the way home goes while the efforts that show it to be late are still matched.
+  // 4. A spare part goes last, since it may only have been matched because of one of the others.
   matched = @matched()
   if matches_early_climb(matched, found, warm_up) {
     @candidates.filter(it => not is_weak_in_warm_up(it, warm_up))
