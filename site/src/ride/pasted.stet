@@ -1,16 +1,16 @@
 // Reads a ride from text: a table with columns for time and power, or just a list of numbers.
-import csv
-import ./ride { Reading, Ride }
+import ./cells { number_in, plain_name, words_in }
+import ./ride { Ride }
+import ./rows { Row, rows_of }
 import ./samples { Recording, Sample, Spacing, Unreadable }
-import ./times { filled_in, goes_backward, keeps_step, number_in, times_in }
+import ./times { filled_in, goes_backward, keeps_step, times_in }
+import ./watts { WattsColumn, column_for_power }
 
 // Says where a table keeps what we need. With no column for time, the rows are evenly spaced.
 data Layout { power: Size, time: TimeColumn? = none, passes_over_a_clock: Bool = false }
 
 // It has a time for each row that isn't blank. `may_be_a_clock` goes by how its cells look.
 data TimeColumn { at: Size, times: List<F64?>, may_be_a_clock: Bool = false }
-
-data Row { line: Size, cells: List<Text> }
 
 pub fn read(text: Str, spacing: Spacing = 1) -> Recording {
   rows = rows_of(text.trim_prefix("\u{feff}"))
@@ -48,53 +48,10 @@ pub fn write(ride: Ride) -> Text {
   text
 }
 
-fn rows_of(pasted: Str) -> List<Row> {
-  text = pasted.trim()
-
-  // A list that's all on one line, such as a JSON array, is stood up as a column.
-  if not text.has('\n') {
-    list = text.trim_prefix("[").trim_suffix("]")
-    cells = if list.has('\t') {
-      list.split('\t').list()
-    } else if list.has(',') {
-      list.split(',').list()
-    } else {
-      list.words().list()
-    }
-
-    return cells.map(cell => Row { line: 1, cells: [cell.trim()] })
-  }
-
-  // In a table from a spreadsheet, a tab at the start is a first column with no heading.
-  separator = csv.guess_separator(text)
-  var start = pasted.size - pasted.trim_start().size
-  while separator == '\t' and start > 0 and pasted[start - 1] == '\t' { start -= 1 }
-
-  var reader = csv.reader_with_blank_lines(pasted[start..].trim_end(), separator)
-  var rows = List<Row>()
-  while reader.next() catch error {
-    fail Unreadable { message: "Line {error.line} isn't valid CSV." }
-  } {
-    rows.push(Row { line: reader.line, cells: reader.row.map(cell => Text(cell.trim())) })
-  }
-
-  rows
-}
-
 // Returns none unless the row is a header that names a column of power.
 fn layout_named_by(row: Row, body: [Row]) -> Layout? {
   if row.cells.any(cell => cell.to_float() is not none) { return none }
   Layout(try column_for_power(row.cells), row.cells, body)
-}
-
-// A heading with a number in it, such as "Power 30", may be a rolling average, so it comes last.
-fn column_for_power(headings: [Text]) -> Size? {
-  columns = List.filled_by(headings.size, at => Size(at)).filter(at => {
-    plain_name(headings[at]) is "watts" | "power" | "powerw" | "powerwatts" | "pwr"
-      and not headings[at].has('%')
-  })
-
-  columns.min_by(at => headings[at].bytes.count(byte => byte.is_digit()))
 }
 
 fn Layout.new(power: Size, headings: [Text], body: [Row]) -> Layout {
@@ -165,11 +122,6 @@ fn is_named_for_time(heading: Str, rows: [Row], column: Size) -> Bool {
   })
 }
 
-// Makes "Power (W)" and "power_w" the same.
-fn plain_name(cell: Str) -> Text {
-  cell.lower_ascii().bytes.filter(byte => byte is 'a'..='z').utf8_lossy()
-}
-
 fn is_usual_for_time(heading: Str) -> Bool {
   name = plain_name(heading)
   name is "t" | "s" | "datetime" | "min"
@@ -181,17 +133,6 @@ fn is_usual_for_time(heading: Str) -> Bool {
 fn names_a_timer(heading: Str) -> Bool {
   name = heading.lower_ascii()
   name.contains("moving") or name.contains("timer")
-}
-
-// Makes "Ride time", "ride_time" and "rideTime" the same.
-fn words_in(heading: Str) -> List<Text> {
-  var spaced = ""
-  for at, byte in heading.bytes {
-    if at > 0 and byte is 'A'..='Z' and heading[at - 1] is 'a'..='z' { spaced.push(' ') }
-    spaced.push(if byte is 'a'..='z' | 'A'..='Z' { byte } else { ' ' })
-  }
-
-  spaced.lower_ascii().words().list().map(word => Text(word))
 }
 
 // A heading may give its unit, as in "Duration (min)".
@@ -207,7 +148,6 @@ fn has_clock_times(rows: [Row], column: Size) -> Bool {
   rows.all(row => row.is_blank() or is_clock_time(row.cell(column)))
 }
 
-const digits = ascii_set("0123456789")
 const in_a_clock_time = ascii_set("0123456789:.,+-ZAPMapm")
 
 // This allows more ways to write one than `times_in` does, so that a column of them is refused
@@ -221,7 +161,7 @@ fn is_clock_time(cell: Str) -> Bool {
 }
 
 fn read_rows(rows: [Row], layout: Layout, spacing: Spacing) -> Ride {
-  thousands = thousands_mark(rows.map(row => Text(row.cell(layout.power))))
+  watts = WattsColumn(layout.power, rows)
   var found = List<Sample>()
   for row in rows {
     var time = F64(found.size * spacing)
@@ -230,7 +170,7 @@ fn read_rows(rows: [Row], layout: Layout, spacing: Spacing) -> Ride {
       time = column.times[found.size] else fail row.complaint(column.at, "a time")
     }
 
-    found.push(Sample { time, reading: row.reading(layout.power, thousands) })
+    found.push(Sample { time, reading: watts.reading(row) })
   }
 
   if is_crowded(found) {
@@ -251,39 +191,4 @@ fn is_crowded(found: [Sample]) -> Bool {
   }
 
   false
-}
-
-fn Row.is_blank(self) -> Bool { @cells.all(cell => cell.is_empty()) }
-
-// A row may leave off its last cells.
-fn Row.cell(self, column: Size) -> Str { @cells.get(column) else "" }
-
-// Under a single heading, a comma is part of the number.
-fn Row.as_one_cell(self) -> Row {
-  Row { line: @line, cells: [@cells.filter(cell => not cell.is_empty()).join(",")] }
-}
-
-fn Row.reading(self, column: Size, thousands: Text?) -> Reading {
-  cell = @cell(column)
-  if cell.lower_ascii() is "" | "-" | "--" | "null" | "nan" | "na" | "n/a" | "none" { return none }
-  plain = if thousands is some(mark) { cell.replace(mark, "") } else { Text(cell) }
-  samples.reading_of(number_in(plain) else fail @complaint(column, "a number of watts"))
-}
-
-// By itself, 1,050 could be about one watt. The rest of its column shows which it is.
-fn thousands_mark(cells: [Text]) -> Text? {
-  marks: List<Text> = [",", "."]
-  marks.first_where(mark => {
-    marked = cells.filter(cell => cell.contains(mark))
-    not marked.is_empty() and marked.all(cell => has_thousands(cell, mark))
-  })
-}
-
-fn has_thousands(cell: Str, mark: Str) -> Bool {
-  (lead, some(rest)) = cell.cut_text(mark) else return false
-  lead.bytes is ['1'..='9'] | ['1'..='9', '0'..='9'] and rest.bytes.skip(0, digits) == 3
-}
-
-fn Row.complaint(self, column: Size, wanted: Str) -> Unreadable {
-  Unreadable { message: "Line {@line}: “{@cell(column).first_chars(20)}” isn't {wanted}." }
 }

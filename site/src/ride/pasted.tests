@@ -1,4 +1,5 @@
 import random
+import ./ride { Reading }
 import ./best { best_effort }
 
 fn complaint(text: Str) -> Text {
@@ -27,10 +28,6 @@ test "the seconds that a table's clock jumps over are missing" {
 
 test "several samples in one second are averaged" {
   expect read("0,100\n0.2,300\n0.4,\n1,250").ride.readings == [200, 250]
-}
-
-test "a reading that no rider could produce is missing, and not zero" {
-  expect read("200\n65535\n-1\n3000").ride.readings == [200, none, none, 3000]
 }
 
 test "what can't be read is refused with a reason" {
@@ -168,12 +165,6 @@ test "only a table of several columns can lack one for time" {
   expect not read(text).lacks_time
 }
 
-test "a spreadsheet's first column stays in place when it has no heading" {
-  expect read("\n\tWatts\n0:00\t200\n0:02\t210\n").ride.readings == [200, none, 210]
-  expect read("\tWatts\n1\t200\n2\t210").ride.readings == [200, 210]
-  expect read(each("\t200\n210", "\tt,Watts\n\t0,200\n\t1,210")).ride.readings == [200, 210]
-}
-
 test "a best effort doesn't bridge a pause that only the second column for time shows" {
   text = "timer_time,timestamp,power\n"
     + [(0, 0), (1, 1), (2, 2), (3, 6), (4, 7)]
@@ -281,49 +272,6 @@ test "a table may have 50 rows in each second, but not 60" {
   rate = each(50, 60)
   text = List.filled_by(3 * rate, row => "{F64(row) / F64(rate)},200").join("\n")
   expect complaint(text).starts_with(if rate == 50 { "It was read." } else { "Over 55 rows" })
-}
-
-test "a sprint with a thousands separator isn't read as one watt" {
-  text = each("Time\tWatts\n0\t900\n1\t1,050", "Watts\n900\n1,050", "t;Watts\n0;900\n1;1.050")
-  expect read(text).ride.readings == [900, 1050]
-}
-
-test "a blank cell in a spreadsheet's row is a missing second" {
-  expect read("200\t\t210").ride.readings == [200, none, 210]
-}
-
-fn as_a_spreadsheet_writes(watts: Int, thousands: Str, decimals: Str) -> Text {
-  whole = if watts < 1000 { "{watts}" } else { watts.with_commas().replace(",", thousands) }
-  whole + decimals
-}
-
-test "any ride reads back from a spreadsheet, whatever its number format and its direction" {
-  var rng = random.new(each(0..40))
-  var wanted: List<Reading> = [ride.Watts(rng.between(100, 999))]
-  for _ in 0..10 {
-    if rng.chance(0.2) { wanted.push(none) }
-    wanted.push(ride.Watts(rng.below(3001)))
-  }
-
-  (thousands, decimals) =
-    each(("", each("", ".0", ",0", ".000", ",000")), (",", each("", ".0")), (".", each("", ",0")))
-
-  cells =
-    wanted.map(it => it.map(watts => as_a_spreadsheet_writes(watts, thousands, decimals)) else "")
-  rows = List.filled_by(cells.size, at => [Text("{at}"), cells[at]])
-  text = each(
-    "Time\tWatts\n" + rows.map(row => row.join("\t")).join("\n"),
-    "Time;Watts\n" + rows.map(row => row.join(";")).join("\n"),
-    "Time,Watts\n" + rows.map(row => "{row[0]},\"{row[1]}\"").join("\n"),
-    "Watts\n" + cells.join("\n"),
-    cells.join("\t"),
-  )
-
-  expect read(text).ride.readings == wanted
-}
-
-test "a reading of about one watt isn't taken for a thousand" {
-  expect read("Watts\n{each("1.050\n200.125", "1,050\n200,125")}").ride.readings == [1, 200]
 }
 
 test "a pause is either seen or warned of, whatever the timer is called and wherever it is" {

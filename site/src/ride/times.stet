@@ -1,6 +1,7 @@
 // Reads a table's column of times, and holds one such column against another. A row whose cell
 // can't be read has no time.
 import time
+import ./cells { number_in }
 
 const day = 86_400.0
 
@@ -52,11 +53,6 @@ fn seconds_in(cell: Str) -> F64? {
   var seconds = 0.0
   for part in cell.split(':') { seconds = seconds * 60.0 + try number_in(part) }
   seconds
-}
-
-pub fn number_in(cell: Str) -> F64? {
-  number = try cell.replace(",", ".").to_float()
-  if number.is_finite() { number } else { none }
 }
 
 pub fn goes_backward(times: [F64?]) -> Bool {
