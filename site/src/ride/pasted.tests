@@ -159,10 +159,10 @@ test "a column for time that can't be read, or goes backward, is refused" {
 
 test "only a table of several columns can lack one for time" {
   expect read("{each("Cadence", "Overtime")},Watts\n90,200\n95,210")
-    == Recording { ride: Ride { readings: [200, 210] }, lacks_time: true }
+    == Recording { ride: Ride { readings: [200, 210] }, warnings: [:no_time] }
   text =
     each("200\n210", "200,210", "Watts\n200", "0,200\n1,210", "t,Watts\n0,1", "a,Watts\n0:00,1")
-  expect not read(text).lacks_time
+  expect read(text).warnings.is_empty()
 }
 
 test "a best effort doesn't bridge a pause that only the second column for time shows" {
@@ -293,12 +293,12 @@ test "a pause is either seen or warned of, whatever the timer is called and wher
   table = [[Text(timer), other, "Watts"]][..] + rows
   recording = read(table.map(row => order.map(column => row[column]).join(",")).join("\n"))
   expect ride.missing_count(recording.ride.readings) == if is_clock { 10 } else { 0 }
-  expect recording.is_by_timer == not is_clock and not recording.lacks_time
+  expect recording.warnings == if is_clock { [] } else { [:timer] }
 }
 
 test "only the heading of the column that's used for time makes it a timer" {
   text = each("Time,Moving,Watts\n0,1,200", "Elapsed,Timer,Watts\n0,0,200", "Timer\nWatts\n200")
-  expect not read(text).is_by_timer
+  expect read(text).warnings.is_empty()
 }
 
 test "with no column for time, each reading lasts for the spacing, and so does a blank" {
@@ -421,7 +421,7 @@ test "however a clock beside the seconds is written, its pauses are missing or w
   }
 
   recording = read(table.map(row => row.join(",")).join("\n"))
-  is_warned = recording.lacks_time or recording.is_by_timer or recording.passes_over_a_clock
+  is_warned = not recording.warnings.is_empty()
   expect is_warned == (recording.ride.readings != wanted)
   expect not (is_warned and style.is_clear)
 }
@@ -465,7 +465,7 @@ test "a clock that can't be used is warned of, and the seconds time the ride" {
   )
 
   expect beside_secs(each("timestamp", "Zeit"), cells)
-    == Recording { ride: Ride { readings: List.filled(8, 300) }, passes_over_a_clock: true }
+    == Recording { ride: Ride { readings: List.filled(8, 300) }, warnings: [:unused_clock] }
 }
 
 test "there's no warning of a clock that shows no pause, or of a column that's no clock" {

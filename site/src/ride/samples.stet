@@ -4,15 +4,13 @@ import ./ride { Reading, Ride, Watts, average, joules, max_seconds }
 // Says why a record can't be read, in words for the person who gave it.
 pub data Unreadable { message: Text }
 
-// A ride as it was read. Its gaps can't be seen if it came from a table with no column for time, or
-// if that column is a timer, which stops when the ride is paused. Some may be hidden if the table
-// has a clock that couldn't be used.
-pub data Recording {
-  ride: Ride,
-  lacks_time: Bool = false,
-  is_by_timer: Bool = false,
-  passes_over_a_clock: Bool = false,
-}
+// A ride as it was read, with each reason why it may have gaps that can't be seen.
+pub data Recording { ride: Ride, warnings: List<Warning> = [] }
+
+pub type Warning =
+  | no_time       // The table has no column for time.
+  | timer         // Its column for time stops when the ride is paused.
+  | unused_clock  // It has a clock that couldn't be used.
 
 // The time is in seconds, on any clock.
 pub data Sample { time: F64, reading: Reading }

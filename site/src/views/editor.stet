@@ -9,6 +9,7 @@ import ../draft { RideDraft, read_file, read_plan, read_ride, read_spacing }
 import ../format { clock }
 import ../plan/plan { Ftp }
 import ../ride/ride { Ride, missing_count }
+import ../ride/samples { Spacing, Warning }
 import ../saved { Saved, SavedDraft }
 import ../session
 import ../workout { Workout }
@@ -210,20 +211,8 @@ view RideHalf() {
       match @ride {
         :ready(read) => {
           <RidePreview ride={read.ride} lead="This ride is"/>
-          if read.lacks_time and @spacing is some(seconds) {
-            length = if seconds == 1 { "one second" } else { "{seconds} seconds" }
-            <p>
-              <strong>"No column for time was found, so each row counts as {length}."</strong>
-            </p>
-          } else if read.is_by_timer {
-            <p>
-              <strong>"This time stops when the ride is paused, so gaps can't be seen."</strong>
-            </p>
-          }
-          if read.passes_over_a_clock {
-            <p>
-              <strong>"A column of clock times couldn't be used, so pauses may be hidden."</strong>
-            </p>
+          if @spacing is some(seconds) {
+            for warning in read.warnings { <p><strong>{words_for(warning, seconds)}</strong></p> }
           }
         }
         :blank => <RidePreview
@@ -242,6 +231,15 @@ view RideHalf() {
       "until the next, for up to that long, and the rest of a longer jump is still missing."
     </p>
   </section>
+}
+
+fn words_for(warning: Warning, spacing: Spacing) -> Text {
+  match warning {
+    :no_time if spacing == 1 => "No column for time was found, so each row counts as one second."
+    :no_time => "No column for time was found, so each row counts as {spacing} seconds."
+    :timer => "This time stops when the ride is paused, so gaps can't be seen."
+    :unused_clock => "A column of clock times couldn't be used, so pauses may be hidden."
+  }
 }
 
 view RidePreview(ride: Ride, lead: Str) {
