@@ -1,5 +1,6 @@
 // What the coach has typed or pasted so far, and what it comes to.
-import ./plan/parser { Mistake }
+import ./plan/mistake { Mistake }
+import ./plan/parser
 import ./plan/plan { Ftp, Plan }
 import ./ride/files
 import ./ride/samples { Recording, Spacing }

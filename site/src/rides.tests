@@ -5,11 +5,11 @@ import ./format { clock }
 import ./matching/corrections { Corrections }
 import ./plan/parser
 import ./plan/plan { Interval }
-import ./plan/tokens { read_seconds }
 import ./review/review { Review }
 import ./review/verdict { Verdict }
 import ./ride/ride { Ride }
 import ./ride/span { Span }
+import ./typed_time { read_seconds }
 
 pub const four_by_five = "15min warm-up, 4 x 5min 310W / 3min easy"
 

@@ -1,7 +1,11 @@
 // Reads a plan as a coach writes it, such as "15min warm-up, 4 x 5min @ 300W / 3min easy".
 import ../ride/ride { max_seconds }
+import ./counts { numbered_headings }
+import ./lines { is_step_in_words, tokens_of }
+import ./mistake { Mistake }
 import ./plan { Ftp, Plan, Seconds, Step, Target }
-import ./tokens { Token, Zone, is_step_in_words, number_of_repeat }
+import ./tokens { Token }
+import ./zones { Zone }
 
 // A step is an effort from this share of FTP up, which is where the tempo zone begins.
 const effort_percent = 76
@@ -13,9 +17,6 @@ const never_easy_percent = 90.0
 pub const max_intervals = 100
 const max_steps = 1000
 const max_nesting = 8
-
-// `line` is none if the fault is in the plan as a whole.
-pub data Mistake { line: Size?, message: Text }
 
 // A line that's only a count, such as "Main set 4x", repeats the lines up to the next blank one or
 // the cool-down.
@@ -34,7 +35,7 @@ pub fn parse(text: Str, ftp: Ftp) -> Plan {
       }
     }
 
-    tokens = tokens.tokens_of(written)
+    tokens = tokens_of(written)
     count = count_alone(tokens)
     is_step = has_units(tokens)
       or (lacks_a_unit(tokens) and (block is not none or not plan.steps.is_empty()))
@@ -63,27 +64,6 @@ pub fn parse(text: Str, ftp: Ftp) -> Plan {
 
   check_whole(plan)
   plan
-}
-
-// Nobody writes "Repeat 1" for a count, so in a plan that has it, such lines only number the
-// repeats. Returns their indexes.
-fn numbered_headings(lines: [Str]) -> Set<Size> {
-  var headings = Set<Size>(), last = 0.0
-  if not lines.any(line => number_of_repeat(line) == some(1.0)) { return headings }
-  for index, line in lines {
-    number = number_of_repeat(line) else continue
-    if number != 1.0 and number != last + 1.0 {
-      fail Mistake {
-        line: index + 1,
-        message: "Number the repeats in order, or write a count as in “4x”.",
-      }
-    }
-
-    headings.add(index)
-    last = number
-  }
-
-  headings
 }
 
 fn has_units(tokens: [Token]) -> Bool {
@@ -250,7 +230,7 @@ fn Line.step(edit self) -> Step? {
       :watts(watts) => said.targets.push(watts)
       :percent(percent) => said.targets.push(F64(@ftp) * percent / 100.0)
       :zone(zone) => said.zones.push(zone)
-      :zones(percent) => said.range_of_zones = percent
+      :range_of_zones(percent) => said.range_of_zones = percent
       :place => {}
       :bare(number) => fail @mistake("Give {number} a unit, such as min, s, W or %.")
       :minutes_or_meters(_) =>

@@ -2,9 +2,9 @@
 import extra/data_table
 import widgets/toasts
 import ../format { clock, duration }
-import ../plan/tokens { read_seconds }
 import ../ride/figures { Benchmark, Figures }
 import ../session
+import ../typed_time { read_seconds }
 import ./curve_chart { CurveChart }
 
 pub view BestEfforts() {
