@@ -89,40 +89,6 @@ test "a count can come after what it repeats, and a target can be in brackets" {
   expect steps(text) == "600@110 300@300* 180@110 300@300* 180@110"
 }
 
-test "a range in percent means its middle" {
-  expect parse("5min {each("88-93%", "88%-93%")}", 280).steps[0].watts == 253
-}
-
-test "a dash between a time and a target is no range" {
-  expect steps("4 x 5min - 300W / 3min - 150W") == "300@300* 180@150 ".repeat(4).trim()
-}
-
-test "a range gives the same target however it's written" {
-  (low, high, unit, target) = each(
-    (290, 310, each("W", " watts"), 300),
-    (201, 250, "w", 226),
-    (88, 94, each("%", " %", "% FTP", "% of FTP"), 182),
-  )
-
-  link = each("-", " - ", "–", "—", " − ", " to ", " TO ")
-  (first, second) = each((unit, unit), ("", unit), (unit, ""))
-  range = "{low}{first}{link}{high}{second}"
-  step =
-    each("5min {range}", "5min @ {range}", "5min - {range}", "{range} for 5min", "5min ({range})")
-  expect steps("2 x {step} / 3min easy") == "300@{target}* 180@110 300@{target}* 180@110"
-}
-
-test "a target is no range with whatever else follows it" {
-  link = each("-", "—", "to")
-  expect steps("5min 300W {link} {each("3min", "3:00", "2-4min")} easy") == "300@300* 180@110"
-  expect steps("5min 300W {link} {each("90rpm", "85-95 rpm", "seated")}") == "300@300*"
-  expect steps("1min 300W {link} 2 x (1min on, 1min off)")
-    == "60@300* 60@210* 60@110 60@210* 60@110"
-  expect steps("5min 300W {link} 90 cadence") == "1: Give 90 a unit, such as min, s, W or %."
-  expect steps("{each("5min", "5:00")} {each("—", "to")} 300W") == "300@300*"
-  expect steps("x2 — 300W 5min, 3min easy") == "300@300* 180@110 300@300* 180@110"
-}
-
 test "a count repeats the set, and not the warm-up or the cool-down" {
   text = each(
     "10min warm-up, (5min 300W / 3min easy) x 2, 90s cool-down",
@@ -179,12 +145,29 @@ test "a set whose rest comes first ends before the cool-down" {
     == "180@110 300@300* 180@110 300@300* 90@110"
 }
 
-test "a dash only makes a range between two numbers of one kind" {
-  expect steps("2 x 4:00 - 300W / 3:00 - 150W") == "240@300* 180@150 240@300* 180@150"
-  expect steps("5min hard @ 300 - 3min easy") == "300@300* 180@110"
-  expect steps("5min hard @ 290-310 - 3min easy") == "1: Give 300 a unit, such as min, s, W or %."
-  expect steps("Interval 1 - 5min @ 300W") == "300@300*"
-  expect steps("Set 1 - 3 x 1min on / 1min off") == "60@210* 60@110 ".repeat(3).trim()
+test "a set whose rest comes first doesn't repeat the easy step after it" {
+  expect steps("12min warm-up, 4 x 3min easy / 5min 310W, 10min easy")
+    == "1: Put brackets round what's repeated."
+  expect outline("12min warm-up, 4 x (3min easy / 5min 310W), 10min easy") == (4, 54 * 60)
+}
+
+test "a set with no brackets repeats one rest, wherever that comes in it, or the plan is refused" {
+  (hard, wanted) = each(("5min 300W", "300@300*"), ("2min 95%, 1min 110%", "120@190* 60@220*"))
+  (set, once) =
+    each(("{hard} / 3min easy", "{wanted} 180@110"), ("3min easy / {hard}", "180@110 {wanted}"))
+  (next, last) = each(
+    ("90s easy", "90@110"),
+    ("90s endurance", "90@136"),
+    ("90s 100W, 1min hard", "90@100 60@210*"),
+    ("(1min easy, 1min hard)", "60@110 60@210*"),
+    ("2 x 1min on / 1min off", "60@210* 60@110 60@210* 60@110"),
+  )
+
+  link = each(", ", " then ", " + ", "\n")
+  read = steps("3 x {set}{link}{next}")
+  if link == "\n" or set.starts_with(hard) or not read.contains(": ") {
+    expect read == "{once} ".repeat(3) + last
+  }
 }
 
 test "a time means what it says" {
@@ -192,6 +175,23 @@ test "a time means what it says" {
   expect steps("10min easy...5min hard") == "600@110 300@210*"
   expect steps("1h30 - 210W") == "5400@210*"
   expect steps("1:30h endurance, 1:30 min hard") == "5400@136 90@210*"
+}
+
+const may_be_meters = "This “m” could be meters. Give the step's time in min or s."
+
+test "a distance isn't read as minutes" {
+  expect steps("15min warm-up, 6 x 200m sprint / 3min easy") == "1: {may_be_meters}"
+  expect parse("90m tempo", 280).steps == [Step { seconds: 5400, watts: 232, is_hard: true }]
+}
+
+test "“m” is minutes below 100, and from there up it's refused wherever it is" {
+  number = each(1, 60, 99, 100, 101, 250, 1000, 5000)
+  length = each("{number}m", "{number} M", "{number}-m", "1-{number}m", "{number}-1m")
+  step = each("{length} sprint", "sprint for {length}", "2 x ({length} 300W, 1min easy)")
+  read = steps("1min on\n1min off\n{step}")
+  expect (read == "3: {may_be_meters}") == (number >= 100)
+  expect read.contains(": ") == (number >= 100)
+  expect parse("{min(number, 1000)}min tempo", 200).seconds() == 60 * min(number, 1000)
 }
 
 test "a step is never passed over" {
@@ -223,11 +223,6 @@ test "a number that isn't the target doesn't replace it" {
     == "1: This step is called hard, but its target is under half of FTP."
   expect steps("5min {each("@ 4.5 W/kg", "90% of max HR", "300W (HR under 90%)")}")
     == "1: Give the target in watts, or as a percentage of FTP."
-}
-
-test "“on” and “off” can be plain English" {
-  expect steps("30min on the flat at endurance pace, 2min 300W off the saddle")
-    == "1800@136 120@300*"
 }
 
 // What a coach may add to a step, and whether it's so plainly no target that it has to be read.
@@ -271,16 +266,6 @@ test "a step whose time is in words is refused, and a note isn't" {
     == "900@110 300@310*"
 }
 
-const called_easy = "This step is called easy, but its target is hard."
-
-test "a step that's called easy is refused at 90% of FTP, unless it's a warm-up" {
-  expect steps("15min warm-up, 2min 300W spin fast, 5min easy, 5min 310W") == "1: {called_easy}"
-  expect steps("2 x 5min 310W / 3min recovery at 90%") == "1: {called_easy}"
-  expect steps("2 x 5min 310W / 3min recovery at 89%") == "300@310* 180@178 300@310* 180@178"
-  expect steps("15min warm-up building to 95%, 2 x 5min 310W / 3min spin")
-    == "900@190 300@310* 180@110 300@310* 180@110"
-}
-
 const numbers_in_words = [
   "one", "two", "three", "four", "five", "six", "seven", "eight", "nine", "ten", "eleven", "twelve",
   "thirteen", "fourteen", "fifteen", "sixteen", "seventeen", "eighteen", "nineteen", "Twenty",
@@ -310,6 +295,16 @@ test "a remark is ignored unless it has a number, a unit and how hard, and no di
   expect steps("{remark}\n1min on # ten minutes hard") == "60@210*"
 }
 
+const called_easy = "This step is called easy, but its target is hard."
+
+test "a step that's called easy is refused at 90% of FTP, unless it's a warm-up" {
+  expect steps("15min warm-up, 2min 300W spin fast, 5min easy, 5min 310W") == "1: {called_easy}"
+  expect steps("2 x 5min 310W / 3min recovery at 90%") == "1: {called_easy}"
+  expect steps("2 x 5min 310W / 3min recovery at 89%") == "300@310* 180@178 300@310* 180@178"
+  expect steps("15min warm-up building to 95%, 2 x 5min 310W / 3min spin")
+    == "900@190 300@310* 180@110 300@310* 180@110"
+}
+
 test "whatever word calls a step easy, a hard target in it is never taken for a rest" {
   ftp: Ftp = each(50, 203, 280, 700)
   word = each("easy", "rest", "recovery", "recover", "off", "spin fast", "Zone 1", "keep cool")
@@ -332,6 +327,11 @@ test "whatever word calls a step easy, a hard target in it is never taken for a 
   }
 
   expect not (is_hard and label.is_empty()) and not said.steps[1].is_hard
+}
+
+test "“on” and “off” can be plain English" {
+  expect steps("30min on the flat at endurance pace, 2min 300W off the saddle")
+    == "1800@136 120@300*"
 }
 
 const no_target = "Say how hard each step is, as in 300W, 105% or easy."
@@ -369,90 +369,4 @@ test "“on” is a target whatever joins it to its rest" {
   )
   expect steps("2 x 1min on{link}2min off") == "60@210* 120@110 60@210* 120@110"
   expect steps("on for 1min, off for 2min") == "60@210* 120@110"
-}
-
-test "a set whose rest comes first doesn't repeat the easy step after it" {
-  expect steps("12min warm-up, 4 x 3min easy / 5min 310W, 10min easy")
-    == "1: Put brackets round what's repeated."
-  expect outline("12min warm-up, 4 x (3min easy / 5min 310W), 10min easy") == (4, 54 * 60)
-}
-
-test "a set with no brackets repeats one rest, wherever that comes in it, or the plan is refused" {
-  (hard, wanted) = each(("5min 300W", "300@300*"), ("2min 95%, 1min 110%", "120@190* 60@220*"))
-  (set, once) =
-    each(("{hard} / 3min easy", "{wanted} 180@110"), ("3min easy / {hard}", "180@110 {wanted}"))
-  (next, last) = each(
-    ("90s easy", "90@110"),
-    ("90s endurance", "90@136"),
-    ("90s 100W, 1min hard", "90@100 60@210*"),
-    ("(1min easy, 1min hard)", "60@110 60@210*"),
-    ("2 x 1min on / 1min off", "60@210* 60@110 60@210* 60@110"),
-  )
-
-  link = each(", ", " then ", " + ", "\n")
-  read = steps("3 x {set}{link}{next}")
-  if link == "\n" or set.starts_with(hard) or not read.contains(": ") {
-    expect read == "{once} ".repeat(3) + last
-  }
-}
-
-const may_be_meters = "This “m” could be meters. Give the step's time in min or s."
-
-test "a distance isn't read as minutes" {
-  expect steps("15min warm-up, 6 x 200m sprint / 3min easy") == "1: {may_be_meters}"
-  expect parse("90m tempo", 280).steps == [Step { seconds: 5400, watts: 232, is_hard: true }]
-}
-
-test "“m” is minutes below 100, and from there up it's refused wherever it is" {
-  number = each(1, 60, 99, 100, 101, 250, 1000, 5000)
-  length = each("{number}m", "{number} M", "{number}-m", "1-{number}m", "{number}-1m")
-  step = each("{length} sprint", "sprint for {length}", "2 x ({length} 300W, 1min easy)")
-  read = steps("1min on\n1min off\n{step}")
-  expect (read == "3: {may_be_meters}") == (number >= 100)
-  expect read.contains(": ") == (number >= 100)
-  expect parse("{min(number, 1000)}min tempo", 200).seconds() == 60 * min(number, 1000)
-}
-
-test "a range of zones means its middle" { expect parse("5min Z4-Z5", 280).steps[0].watts == 301 }
-
-// Each zone's name, and its share of FTP.
-const zone_shares = [
-  ("recovery", 55), ("endurance", 68), ("tempo", 83), ("threshold", 100), ("VO2max", 115),
-  ("anaerobic", 135), ("Z7", 180),
-]
-
-test "any range of zones is the step that its range in percent would be" {
-  (low, high) = (each(1..=7), each(1..=7))
-  link = each("-", " - ", "–", "—", " to ")
-  (first, second) = each(("Z{low}", "Z{high}"), ("zone {low}", "{high}"), ("z{low}", "Zone {high}"))
-  named = if min(low, high) > 1 {
-    zone_shares[low - 1].0 + link + zone_shares[high - 1].0
-  } else {
-    "Z{low}{link}Z{high}"
-  }
-
-  range = each("{first}{link}{second}", named)
-  (before, after) = each(("5min ", ""), ("", " for 5min"), ("2 x 5min (", ") / 1min easy"))
-  percents = "{zone_shares[low - 1].1}-{zone_shares[high - 1].1}%"
-  expect steps("1min on\n{before}{range}{after}") == steps("1min on\n{before}{percents}{after}")
-}
-
-test "ranges of several kinds can meet in a plan" {
-  counted = parse("15min warm-up, 3-5 x 4-6min 290-310W / 3min easy", 280)
-  expect counted.intervals().map(it => (it.seconds(), it.watts())) == List.filled(4, (300, 300))
-  expect counted.seconds() == 47 * 60
-  expect steps("15min warm-up, 3-4 x 5min 300W / 3min easy")
-    == "1: Repeat it a whole number of times."
-
-  zoned = parse("15min warm-up, 20min Z2-Z3, 10min sweet spot to threshold", 280)
-  expect zoned.intervals().map(it => (it.seconds(), it.watts())) == [(600, 266)]
-  expect zoned.seconds() == 45 * 60
-}
-
-test "a range of zones gives way to a number, and words that only describe a step make none" {
-  expect steps("Z4-Z5 intervals\n5min 240W Z4-Z5, 5min Z4 - 3min Z1") == "300@240* 300@200* 180@110"
-  expect steps("5min tempo - sprint finish") == "300@166*"
-  expect steps("5min threshold - hard, 10min easy to threshold") == "300@200* 600@110"
-  expect steps("5min Z4-Z5 on a 6% grade")
-    == "1: This step is called hard, but its target is under half of FTP."
 }

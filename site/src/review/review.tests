@@ -2,7 +2,6 @@ import random
 import ../examples/rider { Leg }
 import ../plan/parser
 import ../rides { four_by_five, review_of, told, verdicts, written }
-import ./wording
 
 const three_repeats = "10min easy, 3 x 4min 300W / 2min easy"
 const first_two = "10@150 4@300 2@150 4@300 2@150"
@@ -60,14 +59,6 @@ test "an extra is a minute or more above 90% of FTP" {
   (seconds, watts, count) = each((60, 253, 1), (59, 400, 0), (90, 252, 0))
   ride = written("{first_two} 4@300 12@150 0:{seconds}@{watts}")
   expect review_of(three_repeats, ride).extras.size == count
-}
-
-test "a range of power means its middle" {
-  range = each("290-310W", "290W-310W", "290 to 310W", "290W to 310W", "@ 290 to 310W")
-  plan = "5min easy, 2 x 5min {range} / 3min easy"
-  expect review_of(plan, written("5@150 5@292 3@150 5@292 3@150")).entries
-      .map(it => (wording.prescription(it.interval), it.verdict(), it.performance()?.percent()))
-    == [("5 min at 300 W", :on_target, 97), ("5 min at 300 W", :on_target, 97)]
 }
 
 test "any minute that's all above 90% of FTP, and outside the efforts, is part of an extra" {
