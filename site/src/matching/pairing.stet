@@ -19,8 +19,8 @@ pub data Slot {
   has_warm_up: Bool,           // The plan has one.
 }
 
-// An effort, taken for an interval. `is_candidate` in candidates.stet vouches for the slot's times
-// and the next three fields. Working out those below them is only tested.
+// An effort, taken for an interval. `is_candidate` in candidates.stet vouches for `effort`,
+// `measure`, `is_by_hand` and the slot's times. Working out the other fields is only tested.
 pub data Pairing {
   slot: Slot,
   effort: Effort,

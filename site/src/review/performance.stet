@@ -31,6 +31,8 @@ pub fn Performance.new(ride: Ride, interval: Interval, effort: Effort) -> Perfor
   claim measure.is_weak() == (result.verdicts.has(:under) or result.verdicts.has(:cut_short))
   claim measure.is_as_planned()
     == every it in result.verdicts { it is not :cut_short | :ran_long | :under | :over }
+  claim (measure.length == :ran_long) == result.verdicts.has(:ran_long)
+  claim if measure.length == :runs_into_a_gap { result.verdicts.has(:partly_recorded) }
 
   // An effort is only Cut short if something was recorded on each side of it.
   claim if result.verdicts.has(:cut_short) {
