@@ -1,7 +1,7 @@
 import random
 import ../examples/rider { Leg }
 import ../ride/span { Span }
-import ../rides { easy, four_by_five, hard, intervals_of, review_of, told }
+import ../rides { easy, four_by_five, hard, intervals_of, review_of, starts, told }
 
 const workouts = [
   four_by_five,
@@ -36,6 +36,14 @@ test "a climb long after the last repeat isn't the next one, unless it's as good
     == ridden + ["Skipped", "Extra 1:16:00 to 1:20:00"]
   expect told(four_by_five, "15@160 {three_of_four} 40@160 5@310 10@160")
     == ridden + ["On target 1:16:00"]
+}
+
+test "a climb on the way home doesn't fill the place of a skipped repeat" {
+  ride = rider.smooth([
+    easy(900), hard(300), easy(660), hard(300), easy(180), hard(300), easy(1500), :steady(240, 280),
+    easy(60),
+  ])
+  expect starts(four_by_five, ride) == [900, none, 1860, 2340]
 }
 
 test "a weak repeat still counts if it's a little late, or if the whole workout began early" {

@@ -2,7 +2,7 @@ import random { Rng }
 import ../examples/rider { Leg }
 import ../plan/parser
 import ../review/review { Review }
-import ../rides { intervals_of }
+import ../rides { easy, four_by_five, hard, intervals_of, starts }
 
 // The ride is hard from 0 to 100 and from 200 to 600, with a stop between.
 fn Corrections.try_to_match(edit self, position: Size, start: Size, end: Size) -> Refusal? {
@@ -54,6 +54,21 @@ test "a mark and a hand match replace each other, and undoing one doesn't bring 
   expect corrections.marked_skipped().is_empty()
   corrections.undo(1)
   expect corrections.at(1) is none
+}
+
+test "an interval that's marked as skipped gives up its effort, and the rest make room" {
+  ride = rider.smooth([easy(900), hard(300), easy(180), hard(300), easy(180), hard(300), easy(900)])
+  expect starts(four_by_five, ride) == [900, 1380, 1860, none]
+  expect starts(four_by_five, ride, marked: [1]) == [900, none, 1380, 1860]
+  expect starts("6 x 5min 310W / 3min easy", ride, marked: [1])
+    == [900, none, 1380, 1860, none, none]
+}
+
+test "a repeat that's cut to the next interval's length passes for it, until that's marked" {
+  workout = "15min warm-up, 3 x 5min 310W / 3min easy, 3min 250W"
+  ride = rider.smooth([easy(900), hard(300), easy(180), hard(300), easy(180), hard(180), easy(900)])
+  expect starts(workout, ride) == [900, 1380, none, 1860]
+  expect starts(workout, ride, marked: [3]) == [900, 1380, 1860, none]
 }
 
 const workouts = [

@@ -1,6 +1,6 @@
 import ../examples/rider { Leg }
 import ../plan/plan { Step }
-import ../rides { four_by_five, review_of, told, verdicts }
+import ../rides { easy, four_by_five, review_of, told, verdicts }
 
 // The start, end and marks of each effort that might be five minutes at 300 W.
 fn proposed(legs: List<Leg>) -> List<(Size, Size, Marks)> {
@@ -62,4 +62,11 @@ test "an effort that goes on too long isn't trimmed to look right" {
 
 test "a short effort is found at the very least power that's on target" {
   expect told("10min easy, 1min 80%", "10@150 1@201 10@150") == ["On target 10:00"]
+}
+
+test "an hour's effort is still one effort after forty junctions" {
+  stretch = [Leg.steady(90, 240), :stop(20)]
+  ride = rider.smooth([easy(600)] + List.filled(40, stretch).flat_map(legs => legs) + [easy(600)])
+  effort = review_of("10min easy, 1h 240W", ride).entries[0].performance()?.effort
+  expect effort?.span.start == 600 and effort?.seconds() == 3600
 }

@@ -76,14 +76,6 @@ test "hill repeats with a coast back down aren't joined up" {
   expect starts(workout, ride) == [600, 840, 1080]
 }
 
-test "a climb on the way home doesn't fill the place of a skipped repeat" {
-  ride = rider.smooth([
-    easy(900), hard(300), easy(660), hard(300), easy(180), hard(300), easy(1500), :steady(240, 280),
-    easy(60),
-  ])
-  expect starts(four_by_five, ride) == [900, none, 1860, 2340]
-}
-
 test "a rung that's left out of a ladder, with its rest, shifts none of the others" {
   workout =
     "10min easy, 1min 310W, 2min easy, 2min 310W, 2min easy, 3min 310W, 2min easy, 4min 310W"
@@ -110,21 +102,6 @@ test "going on to the next block a repeat early doesn't move the repeats that we
     == truth.map(start => start is none)
 }
 
-test "an interval that's marked as skipped gives up its effort, and the rest make room" {
-  ride = rider.smooth([easy(900), hard(300), easy(180), hard(300), easy(180), hard(300), easy(900)])
-  expect starts(four_by_five, ride) == [900, 1380, 1860, none]
-  expect starts(four_by_five, ride, marked: [1]) == [900, none, 1380, 1860]
-  expect starts("6 x 5min 310W / 3min easy", ride, marked: [1])
-    == [900, none, 1380, 1860, none, none]
-}
-
-test "a repeat that's cut to the next interval's length passes for it, until that's marked" {
-  workout = "15min warm-up, 3 x 5min 310W / 3min easy, 3min 250W"
-  ride = rider.smooth([easy(900), hard(300), easy(180), hard(300), easy(180), hard(180), easy(900)])
-  expect starts(workout, ride) == [900, 1380, none, 1860]
-  expect starts(workout, ride, marked: [3]) == [900, 1380, 1860, none]
-}
-
 test "a ride with no efforts, or no seconds, matches nothing" {
   legs: List<Leg> = each([], [:gap(4000)], [:stop(4000)], [easy(4000)])
   expect starts(four_by_five, rider.smooth(legs)) == [none, none, none, none]
@@ -146,13 +123,6 @@ test "a long break before a set that's then given up isn't taken for skipping it
       + [easy(600)]
   )
   expect starts(workout, ride) == [600, 660, 720, 780, 1140 + extra, 1200 + extra, none, none]
-}
-
-test "an hour's effort is still one effort after forty junctions" {
-  stretch = [Leg.steady(90, 240), :stop(20)]
-  ride = rider.smooth([easy(600)] + List.filled(40, stretch).flat_map(legs => legs) + [easy(600)])
-  effort = Matching(ride, intervals_of("10min easy, 1h 240W"), 280).efforts[0]
-  expect effort?.span.start == 600 and effort?.seconds() == 3600
 }
 
 test "efforts on a rolling road, with corners to coast round, are found near where they began" {
